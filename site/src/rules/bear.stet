@@ -1,0 +1,109 @@
+// What the bear is wearing, how worn it is, and the scraps that he carries.
+//
+// Neither his fabrics nor his bag are stored. Both are worked out from what he has found and how he
+// has been mended, so they can't disagree with the history under his portrait.
+import json { Json }
+import ./fabric { Fabric }
+import ./part { Part }
+
+pub const worn_through = 100
+
+pub type Wear = Int where 0 <= it <= worn_through
+
+// `place` is where the part last took a knock, such as "a shelf in the library".
+pub data Condition { wear: Wear = 0, place: Text = "" }
+pub Condition is Json
+
+pub data Repair { part: Part, fabric: Fabric, torn_on: Text }
+pub Repair is Json
+
+pub type Bear {
+  conditions: [Condition; 6],
+  pub readonly found: List<Fabric>,
+  pub readonly repairs: List<Repair>,
+}
+  // Every patch was cut from a scrap of its own fabric, and no scrap was used twice.
+  claim every fabric in Fabric.all {
+    @repairs.count(repair => repair.fabric == fabric) <= @found.count(scrap => scrap == fabric)
+  }
+
+pub Bear is Json
+
+pub fn Bear.new() -> Bear {
+  claim every part: Part {
+    result.fabric_on(part) == :plush and result.wear_on(part) == 0
+  }
+
+  claim every fabric: Fabric { result.scraps_of(fabric) == 0 }
+
+  Bear { conditions: [Condition {}; 6], found: [], repairs: [] }
+}
+
+// A part's one outer fabric is its latest patch, or the plush that he was made in.
+pub fn Bear.fabric_on(self, part: Part) -> Fabric {
+  @repairs.last_where(repair => repair.part == part)?.fabric else :plush
+}
+
+pub fn Bear.wear_on(self, part: Part) -> Wear { @conditions[Int(part)].wear }
+
+pub fn Bear.is_torn(self, part: Part) -> Bool { @wear_on(part) == worn_through }
+
+pub fn Bear.last_knock(self, part: Part) -> Str { @conditions[Int(part)].place }
+
+pub fn Bear.scraps_of(self, fabric: Fabric) -> Int {
+  claim result >= 0
+
+  @found.count(scrap => scrap == fabric) - @repairs.count(repair => repair.fabric == fabric)
+}
+
+pub fn Bear.wears(self, fabric: Fabric) -> Bool { Part.all.any(part => @fabric_on(part) == fabric) }
+
+// The part that's to be mended now. A tear has to wait while the bag is empty.
+pub fn Bear.part_to_mend(self) -> Part? {
+  claim if result is some(part) { @is_torn(part) }
+  claim (result is not none)
+    == ((any part: Part { @is_torn(part) }) and (any fabric: Fabric { @scraps_of(fabric) > 0 }))
+
+  if Fabric.all.all(fabric => @scraps_of(fabric) == 0) { return none }
+  Part.all.first_where(part => @is_torn(part))
+}
+
+pub fn Bear.collect(edit self, scrap: Fabric) {
+  claim @scraps_of(scrap) == old @scraps_of(scrap) + 1
+  claim every other: Fabric { other == scrap or @scraps_of(other) == old @scraps_of(other) }
+  claim identical(self, Bear { ..old self, found: @found })
+
+  @found.push(scrap)
+}
+
+// Wears one part down. A part that's already torn stays as it is.
+pub fn Bear.take_damage(edit self, part: Part, damage: Wear, place: Str) {
+  claim @wear_on(part) == min(old @wear_on(part) + damage, worn_through)
+  claim every other: Part { other == part or @wear_on(other) == old @wear_on(other) }
+  claim identical(self, Bear { ..old self, conditions: @conditions })
+
+  if damage == 0 or @is_torn(part) { return }
+  @conditions[Int(part)] = Condition { wear: min(@wear_on(part) + damage, worn_through), place }
+}
+
+// Sews a scrap over a torn part. Returns false if the part isn't torn, or he has no such scrap.
+pub fn Bear.mend(edit self, part: Part, scrap: Fabric) -> Bool {
+  claim result == (old @is_torn(part) and old @scraps_of(scrap) > 0)
+  claim if not result { identical(self, old self) }
+  claim if result { @fabric_on(part) == scrap and @wear_on(part) == 0 }
+  claim if result { @scraps_of(scrap) == old @scraps_of(scrap) - 1 }
+  claim if result {
+    @repairs == old @repairs + [Repair { part, fabric: scrap, torn_on: old @last_knock(part) }]
+  }
+
+  claim every other: Fabric { other == scrap or @scraps_of(other) == old @scraps_of(other) }
+  claim every other: Part {
+    other == part
+      or (@fabric_on(other) == old @fabric_on(other) and @wear_on(other) == old @wear_on(other))
+  }
+
+  if not @is_torn(part) or @scraps_of(scrap) == 0 { return false }
+  @repairs.push(Repair { part, fabric: scrap, torn_on: @last_knock(part) })
+  @conditions[Int(part)] = Condition {}
+  true
+}
