@@ -41,6 +41,13 @@ pub fn Bear.new() -> Bear {
 
 // A part's one outer fabric is its latest patch, or the plush that he was made in.
 pub fn Bear.fabric_on(self, part: Part) -> Fabric {
+  claim if @repairs.all(repair => repair.part != part) { result == :plush }
+  claim every i in 0..@repairs.size {
+    if @repairs[i].part == part and @repairs[i + 1..].all(later => later.part != part) {
+      result == @repairs[i].fabric
+    }
+  }
+
   @repairs.last_where(repair => repair.part == part)?.fabric else :plush
 }
 

@@ -1,0 +1,81 @@
+// What happens where the bear touches the house.
+import ./bear { Bear, Wear, worn_through }
+import ./body { Body, effective_mass }
+import ./fabric { Fabric }
+import ./part { Part }
+import ./shape { Lobe }
+import ./slab { Overlap, Slab }
+import ./vector { Vector, toward }
+
+// A landing is hard above this speed, which is a little more than a hop's.
+pub const hard_speed = 600.0
+
+// Each time that this much is added to that speed, plush takes one more point of wear.
+const speed_per_wear = 5.0
+
+// Nothing bounces below this speed, so that even rubber comes to rest.
+const least_bouncing_speed = 260.0
+
+// `lever` runs from his center to the touching point, and `speed` is how fast he's coming in.
+pub data Contact { part: Part, slab: Slab, overlap: Overlap, lever: Vector, speed: F64 }
+
+fn contact_of(body: Body, lobe: Lobe, slab: Slab) -> Contact? {
+  offset = lobe.center.turned(toward(body.angle))
+  overlap = try slab.overlap(body.position + offset, lobe.radius)
+  lever = offset - overlap.normal * lobe.radius
+  Contact { part: lobe.part, slab, overlap, lever, speed: -body.velocity.dot(overlap.normal) }
+}
+
+// Every place where he touches, starting with the one that touched first.
+pub fn find_contacts(body: Body, slabs: [Slab]) -> List<Contact> {
+  var contacts = List<Contact>()
+  for slab in slabs {
+    if slab.overlap(body.position, shape.reach) is none { continue }
+    contacts.append(shape.lobes.filter_map(lobe => contact_of(body, lobe, slab)))
+  }
+
+  contacts.sort_with((a, b) => a.age() > b.age())
+  contacts
+}
+
+// How long ago it began. Two parts can land within one step, and this tells which was first.
+fn Contact.age(self) -> F64 { @overlap.depth / max(@speed, 1.0) }
+
+pub fn Contact.is_hard(self) -> Bool { @speed > hard_speed }
+
+// Moves him out of whatever he has sunk into, and lets each touching fabric act on him.
+pub fn resolve(edit body: Body, bear: Bear, contacts: [Contact]) {
+  // Each contact uses the fabric on the part that touches.
+  claim before rebound(_, contact, fabric) { fabric == bear.fabric_on(contact.part) }
+
+  start = body.position
+  for contact in contacts {
+    normal = contact.overlap.normal
+    body.position += normal * max(contact.overlap.depth - (body.position - start).dot(normal), 0.0)
+    rebound(edit body, contact, bear.fabric_on(contact.part))
+  }
+}
+
+fn rebound(edit body: Body, contact: Contact, fabric: Fabric) {
+  (lever, normal) = (contact.lever, contact.overlap.normal)
+
+  // His stuffing spreads a blow through his center, so a bounce goes straight even off one ear. A
+  // gentler touch pushes where it is, and tips him over.
+  is_blow = contact.speed > least_bouncing_speed
+  (bounce, push_at) = if is_blow { (fabric.bounce, Vector {}) } else { (0.0, lever) }
+  closing = -body.velocity_at(push_at).dot(normal)
+  if closing <= 0.0 { return }
+  pressure = (1.0 + bounce) * closing * effective_mass(push_at, normal)
+  body.push(push_at, normal * pressure)
+
+  tangent = normal.quarter_turn()
+  slip = (body.velocity_at(lever) - contact.slab.surface_velocity()).dot(tangent)
+  most = fabric.grip * pressure
+  body.push(lever, tangent * (-slip * effective_mass(lever, tangent)).clamp(-most, most))
+}
+
+// How much a landing at this speed wears a fabric.
+pub fn damage(fabric: Fabric, speed: F64) -> Wear {
+  force = ((speed - hard_speed) / speed_per_wear).to_int_clamped(0, 1000)
+  min(force * fabric.wear_percent / 100, worn_through)
+}

@@ -1,0 +1,96 @@
+import ./slab { block, plank }
+import ./vector { at }
+
+const floor = block(:floor, -5000.0, 0.0, 10000.0, 200.0)
+
+// A bear in plush, apart from one patch.
+pub fn patched(part: Part, fabric: Fabric) -> Bear {
+  var bear = Bear()
+  bear.collect(fabric)
+  bear.take_damage(part, 100, "the floor")
+  _ = bear.mend(part, fabric)
+  bear
+}
+
+// He's `height` above the origin, with this part turned toward ground of this tilt.
+pub fn leading_with(part: Part, height: F64, tilt: F64 = 0.0) -> Body {
+  upright = Body { position: at(0.0, -shape.reach - height).turned(toward(tilt)), leading: part }
+  Body { ..upright, angle: upright.turn_needed(part, tilt) }
+}
+
+fn after_seconds(seconds: F64, take body: Body, bear: Bear, ground: Slab) -> Body {
+  for _ in 0..(seconds * 240.0).to_int_clamped() {
+    body.steer(:still, ground.tilt(), 1.0 / 240.0)
+    body.fall(1.0 / 240.0)
+    contacts = find_contacts(body, [ground])
+    resolve(edit body, bear, contacts)
+  }
+
+  body
+}
+
+// How far down a slope he has gone a second after he's put on it.
+fn slide(bear: Bear, part: Part, degrees: F64) -> F64 {
+  along = toward(degrees.to_radians())
+  slope = plank(:banister, along * -500.0, along * 3000.0)
+  placed = leading_with(part, shape.radius - shape.reach, slope.tilt())
+  after_seconds(1.0, placed, bear, slope).position.dot(along)
+}
+
+// How high he is at the top of the first bounce, after falling 300.
+fn bounce_height(bear: Bear, part: Part) -> F64 {
+  -after_seconds(1.17, leading_with(part, 300.0), bear, floor).position.y - shape.radius
+}
+
+test "the part that's turned to the ground is the only one that touches it" {
+  for part in Part.all {
+    var body = after_seconds(1.0, leading_with(part, 20.0), Bear(), floor)
+    body.position.y += 0.5
+    contacts = find_contacts(body, [floor])
+    expect not contacts.is_empty() and contacts.all(contact => contact.part == part)
+  }
+}
+
+test "satin slides only when it's the part that touches" {
+  for patch in Part.all {
+    for down in Part.all {
+      distance = slide(patched(patch, :satin), down, 22.0)
+
+      // Half of 1500 × (sin 22° - 0.02 cos 22°) is 267.
+      expect if down == patch { 255.0 < distance < 280.0 } else { distance < 15.0 }
+    }
+  }
+}
+
+test "corduroy grips a steep slope only when it's the part that touches" {
+  for patch in Part.all {
+    for down in Part.all {
+      distance = slide(patched(patch, :corduroy), down, 45.0)
+      expect if down == patch { distance < 20.0 } else { distance > 200.0 }
+    }
+  }
+}
+
+test "rubber bounces only when it's the part that touches" {
+  for patch in Part.all {
+    for down in Part.all {
+      height = bounce_height(patched(patch, :rubber), down)
+
+      // 300 × 0.85² is 217.
+      expect if down == patch { 195.0 < height < 230.0 } else { height < 10.0 }
+    }
+  }
+}
+
+test "when two parts land within a step, the one that was nearer is first" {
+  // Between his left leg and his left arm, a small turn decides which is lower.
+  for (degrees, first) in [(-76.0, Part.left_leg), (-86.0, Part.left_arm)] {
+    body = Body { position: at(0.0, -41.0), velocity: at(0.0, 1400.0), angle: degrees.to_radians() }
+    contacts = find_contacts(body, [floor])
+    expect contacts.size == 2 and contacts[0].part == first
+  }
+}
+
+expect damage(:plush, 600.0) == 0
+expect Fabric.all.map(fabric => damage(fabric, 1000.0)) == [80, 56, 40, 6, 4]
+expect damage(:plush, 1400.0) == 100
