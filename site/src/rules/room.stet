@@ -1,0 +1,55 @@
+// What a room is made of. The rooms themselves are in ../rooms.
+import json { Json }
+import ./fabric { Fabric }
+import ./slab { Slab, block }
+import ./vector { Vector }
+
+// The rooms, in the order that he goes through them.
+pub table RoomName | title: Str  | phrase: Str {
+  attic            | "The Attic" | "in the attic"
+}
+
+pub RoomName is Json
+
+pub fn RoomName.next(self) -> RoomName? { RoomName.all.get(Int(self) + 1) }
+
+pub data Scrap { fabric: Fabric, position: Vector }
+
+// A place that he goes back to after a mishap. `spot` is on the ground. If the way on calls for a
+// fabric, there's a workbasket of it here.
+pub data Stop { spot: Vector, hint: Text, basket: Fabric? = none }
+
+pub table Mishap | message: Str {
+  fall           | "Oof! That was a long way down."
+  splash         | "Splash! Out he comes to dry."
+  cat            | "The thump woke the cat! Only felt lands quietly."
+  child          | "Shh! She nearly woke. Only felt lands quietly."
+}
+
+pub data Hazard { mishap: Mishap, left: F64, right: F64, top: F64 }
+
+// `exit` is the spot on the ground where the room ends.
+pub data Room {
+  size: Vector,
+  slabs: List<Slab>,
+  stops: List<Stop>,
+  scraps: List<Scrap>,
+  hazards: List<Hazard> = [],
+  exit: Vector,
+}
+
+// The same room with a wall at each end.
+pub fn Room.walled(take self) -> Room {
+  for x in [-200.0, @size.x] {
+    @slabs.push(block(:wall, x, -2000.0, 200.0, @size.y + 2400.0))
+  }
+
+  self
+}
+
+pub fn Hazard.has(self, point: Vector) -> Bool { @left < point.x < @right and point.y > @top }
+
+// Whether a point is over a spot on the ground, and no higher than he could hop.
+pub fn is_over(point: Vector, spot: Vector) -> Bool {
+  (point.x - spot.x).abs() < 70.0 and 0.0 < spot.y - point.y < 200.0
+}
