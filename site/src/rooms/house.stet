@@ -1,0 +1,12 @@
+import ../rules/room { Room, RoomName }
+import ./attic
+
+pub fn room_named(name: RoomName) -> Room {
+  layout = match name {
+    :attic => attic.layout
+  }
+
+  layout.walled()
+}
+
+pub fn scrap_count() -> Int { RoomName.all.sum(name => room_named(name).scraps.size) }

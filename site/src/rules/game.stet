@@ -1,0 +1,130 @@
+// His journey through the house: the scraps that he picks up, the stops that he passes, and the
+// doors between the rooms.
+import json { Json }
+import ../rooms/house
+import ./bear { Bear }
+import ./body { Spin }
+import ./fabric { Fabric }
+import ./part { Part }
+import ./room { Mishap, Room, RoomName, Stop, is_over }
+import ./tumble { Landing, Tumble }
+import ./vector { Vector }
+
+// He can't cross a thin shelf in a step this short, even at his top speed.
+const longest_step = 1.0 / 240.0
+
+const pickup_range = 78.0
+
+// How fast time runs in a long fall, so that there's time to turn him.
+const slow_pace = 0.38
+
+// All that's kept between visits. `picked` has the room and the number of each scrap he's taken.
+pub data Journey {
+  bear: Bear = Bear(),
+  room: RoomName = :attic,
+  stop: Size = 0,
+  picked: List<(RoomName, Int)> = [],
+  is_home: Bool = false,
+}
+
+pub Journey is Json
+
+pub type Event =
+  | landed(Landing)
+  | tore(Landing)
+  | found(Fabric)
+  | reached_stop
+  | mishap(Mishap)
+  | left_room
+
+pub data Game { journey: Journey, room: Room, tumble: Tumble, pace: F64 = 1.0 }
+
+// Takes up a journey at the last stop that he passed.
+pub fn Game.new(take journey: Journey) -> Game {
+  claim result.journey.bear == journey.bear
+
+  room = house.room_named(journey.room)
+  if journey.stop >= room.stops.size { journey.stop = 0 }
+  tumble = Tumble(room.stops[journey.stop].spot)
+  Game { journey, room, tumble }
+}
+
+pub fn Game.stop(self) -> read Stop { @room.stops[@journey.stop] }
+
+pub fn Game.position(self) -> Vector { @tumble.body.position }
+
+pub fn Game.has_picked(self, scrap: Int) -> Bool { @journey.picked.has((@journey.room, scrap)) }
+
+pub fn Game.return_to_stop(edit self) {
+  @tumble = Tumble(@stop().spot)
+  @pace = 1.0
+}
+
+// Goes on to the next room, or ends the journey if this was the last.
+pub fn Game.go_through_door(edit self) {
+  claim @journey.bear == old @journey.bear
+
+  if @journey.room.next() is some(next) {
+    self = Game(Journey { ..@journey, room: next, stop: 0 })
+  } else {
+    @journey.is_home = true
+  }
+}
+
+// Moves everything on by one frame. It ends early at anything that interrupts the play.
+pub fn Game.advance(edit self, seconds: F64, spin: Spin) -> List<Event> {
+  // Tumbling never mends him, so his fabrics change only by the player's choice.
+  claim @journey.bear.repairs == old @journey.bear.repairs
+
+  @tumble.look_ahead(@room.slabs)
+  wanted_pace = if @tumble.is_in_long_fall() { slow_pace } else { 1.0 }
+  @pace = if @tumble.is_diving() { 1.0 } else { vector.approach(@pace, wanted_pace, 6.0 * seconds) }
+
+  var events = List<Event>()
+  steps = (seconds * @pace / longest_step).ceil().to_int_clamped(1, 100)
+  for _ in 0..steps {
+    @step(seconds * @pace / F64(steps), spin, edit events)
+    if events.any(event => event is :tore(_) | :mishap(_)) { return events }
+  }
+
+  @look_around(edit events)
+  events
+}
+
+fn Game.step(edit self, seconds: F64, spin: Spin, edit events: List<Event>) {
+  contacts = @tumble.fly(spin, @room.slabs, seconds)
+  was_torn = Part.all.filter(part => @journey.bear.is_torn(part))
+  landing = @tumble.land(edit @journey.bear, contacts, @journey.room) else return
+  events.push(:landed(landing))
+  if @journey.bear.is_torn(landing.part) and not was_torn.has(landing.part) {
+    events.push(:tore(landing))
+  }
+}
+
+fn Game.look_around(edit self, edit events: List<Event>) {
+  @pick_up_scraps(edit events)
+  @visit_stops(edit events)
+  here = @position()
+  if @room.hazards.first_where(hazard => hazard.has(here)) is some(hazard) {
+    events.push(:mishap(hazard.mishap))
+  } else if is_over(here, @room.exit) and not @tumble.is_in_air() {
+    events.push(:left_room)
+  }
+}
+
+fn Game.pick_up_scraps(edit self, edit events: List<Event>) {
+  for number, scrap in @room.scraps {
+    if (scrap.position - @position()).length() > pickup_range or @has_picked(number) { continue }
+    @journey.picked.push((@journey.room, number))
+    @journey.bear.collect(scrap.fabric)
+    events.push(:found(scrap.fabric))
+  }
+}
+
+fn Game.visit_stops(edit self, edit events: List<Event>) {
+  number = @room.stops.find_where(stop => is_over(@position(), stop.spot)) else return
+  if number != @journey.stop {
+    @journey.stop = number
+    events.push(:reached_stop)
+  }
+}
