@@ -1,12 +1,11 @@
+// The Patchwork Tumble: roll a teddy bear through a house, and mend him as he tears.
 import ./art/cloth
-import ./art/teddy { Teddy }
-import ./rules/bear { Bear }
+import ./keys
+import ./screens/stage { Stage }
 
 view Page() {
-  <main>
+  <main on.keydown={keys.press(event)} on.keyup={keys.release(event)}>
     <svg class="weaves" aria-hidden="true"><cloth.Weaves/></svg>
-    <svg viewBox="-60 -60 120 120" width="400" role="img" aria-label="The bear">
-      <Teddy bear={Bear()}/>
-    </svg>
+    <Stage/>
   </main>
 }

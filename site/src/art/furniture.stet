@@ -1,0 +1,103 @@
+// The things that he can land on. Each is drawn to fill its slab, `w` wide and `h` deep.
+import ../rules/slab { Slab }
+
+const spines: List<Literal> = ["#b8483e", "#3f7f86", "#d9a441", "#5b5ea6", "#6f8f4f", "#c9703f"]
+
+pub fn spine_color(number: Int) -> Literal { spines[number.floor_mod(spines.size)] }
+
+// How many pieces of about this size fill a length.
+pub fn pieces(length: F64, size: F64) -> Int { (length / size).round().to_int_clamped(1, 200) }
+
+pub view Furniture(slab: Slab) {
+  (w, h) = (slab.length, slab.depth)
+
+  <g
+    class="inked"
+    transform="translate({slab.corner.x} {slab.corner.y}) rotate({slab.tilt().to_degrees()})"
+  >
+    match slab.kind {
+      :wall => <rect width={w} height={h} fill="#241a24"/>
+      :floor => <Floor w={w} h={h}/>
+      :trunk => <Trunk w={w} h={h}/>
+      :box => <Carton w={w} h={h}/>
+      :books => <BookPile w={w} h={h} seed={pieces(slab.corner.x, 30.0)}/>
+      :drawers => <Drawers w={w} h={h}/>
+      else => <Timber w={w} h={h}/>
+    }
+  </g>
+}
+
+view Floor(w: F64, h: F64) {
+  <rect width={w} height={h} fill="#4a2f26"/>
+  <rect width={w} height="34" fill="#a9713f"/>
+  for i in 1..pieces(w, 230.0) { <path d="M{i * 230} 0v34m-115 0v70" opacity=".5"/> }
+  <path d="M0 104h{w}" opacity=".4"/>
+  <path class="shine" d="M3 5h{w - 6.0}"/>
+}
+
+view Timber(w: F64, h: F64) {
+  <rect width={w} height={h} rx="4" fill="#b57c45"/>
+  for i in 0..pieces(w, 170.0) - 1 {
+    <path
+      d="M{i * 170 + 40} {h * (0.45 + F64(i % 2) * 0.25)}q40 -5 70 0t60 0"
+      fill="none"
+      opacity=".22"
+    />
+  }
+  <path class="shine" d="M6 5h{w - 12.0}"/>
+}
+
+view Trunk(w: F64, h: F64) {
+  <rect width={w} height={h} rx="8" fill="#35787b"/>
+  <path d="M0 {h * 0.32}h{w}"/>
+  for i, x in [w * 0.16, w * 0.84 - 26.0] key i {
+    <rect x={x} width="26" height={h} fill="#8a5532"/>
+  }
+  <rect x={w / 2.0 - 17.0} y={h * 0.32 - 14.0} width="34" height="38" rx="6" fill="#e8bb55"/>
+  <path d="M{w / 2.0} {h * 0.32}v10" stroke-width="5"/>
+  <path class="shine" d="M8 5h{w - 16.0}"/>
+}
+
+view Carton(w: F64, h: F64) {
+  <rect width={w} height={h} rx="3" fill="#c99a5f"/>
+  <path d="M{w / 2.0 - 15.0} 0v{h * 0.4}l7 -6l8 6l8 -6l7 6V0z" fill="#ecd3a2" stroke-width="1.5"/>
+  if h > 120.0 {
+    <path
+      d="M30 {h - 24.0}v-40m-10 12l10 -12l10 12M64 {h - 24.0}v-40m-10 12l10 -12l10 12"
+      fill="none"
+      opacity=".5"
+    />
+  }
+  <path class="shine" d="M6 5h{w - 12.0}"/>
+}
+
+view BookPile(w: F64, h: F64, seed: Int) {
+  count = pieces(h, 30.0)
+  thickness = h / F64(count)
+
+  for i in 0..count {
+    <g transform="translate(0 {F64(i) * thickness})">
+      <rect width={w} height={thickness} rx="5" fill={spine_color(seed + i)}/>
+      <path
+        d="M16 4v{thickness - 8.0}M{w - 16.0} 4v{thickness - 8.0}M{w * 0.35} {thickness / 2.0}h{w * 0.3}"
+        stroke="#f5dc9a"
+      />
+    </g>
+  }
+}
+
+view Drawers(w: F64, h: F64) {
+  count = pieces(h, 125.0)
+  pitch = (h - 44.0) / F64(count)
+
+  <rect width={w} height={h} fill="#8a5636"/>
+  <rect width={w} height="24" rx="4" fill="#b57c45"/>
+  for i in 0..count {
+    y = 38.0 + F64(i) * pitch
+    <rect x="22" y={y} width={w - 44.0} height={pitch - 14.0} rx="6" fill="#9d663e"/>
+    for side, x in [w * 0.27, w * 0.73] key side {
+      <circle cx={x} cy={y + pitch / 2.0 - 7.0} r="9" fill="#e8bb55"/>
+    }
+  }
+  <path class="shine" d="M6 5h{w - 12.0}"/>
+}

@@ -1,0 +1,44 @@
+// The things that he can pick up or pass, each drawn with its foot at the origin.
+import ../rules/fabric { Fabric }
+import ./cloth { Cutting }
+
+pub view LooseScrap(fabric: Fabric) {
+  <g class="scrap" data-fabric={fabric.name}>
+    <circle r="58" fill="url(#glow)"/>
+    <g class="bobbing"><Cutting fabric={fabric}/></g>
+  </g>
+}
+
+// A cotton reel marks a stop, and its needle flies a flag at the one that he would go back to.
+pub view Reel(is_current: Bool) {
+  <g class="inked" stroke-width="2">
+    <path d="M0-48v-66" stroke="#dfe3ea" stroke-width="3"/>
+    if is_current { <path class="flag" d="M2-112l44 13l-44 14z" fill="#f2c14e"/> }
+    <rect
+      x="-15"
+      y="-43"
+      width="30"
+      height="36"
+      fill={if is_current { "#d8433f" } else { "#9a8f96" }}
+    />
+    <path d="M-15-35l30 3m-30 5l30 3m-30 5l30 3" stroke-width="1" opacity=".5"/>
+    <path d="M-21-50h42l-4 8h-34zM-21 0h42l-4-8h-34z" fill="#e3bd84"/>
+  </g>
+}
+
+pub view Door() {
+  <circle cy="-130" r="260" fill="url(#glow)"/>
+  <g class="inked">
+    <path d="M-102 0v-250a102 84 0 0 1 204 0v250z" fill="#f0e2c8"/>
+    <path d="M-84 0v-248a84 68 0 0 1 168 0v248z" fill="#ffd98a"/>
+    <path d="M84 0v-248q-2-38-44-58v318z" fill="#b8483e"/>
+    <circle cx="51" cy="-130" r="5" fill="#e8bb55" stroke-width="2"/>
+    <path
+      class="beckoning"
+      d="M-48-150h48m-18-18l18 18l-18 18"
+      fill="none"
+      stroke="#c9703f"
+      stroke-width="9"
+    />
+  </g>
+}

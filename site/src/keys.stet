@@ -1,0 +1,29 @@
+// What each key does.
+import ./controls
+import ./play
+
+pub fn press(event: KeyEvent) {
+  if event.ctrl or event.meta or event.alt or play.phase != :playing { return }
+  key = event.key.lower_ascii()
+  command = command_for(key) else return
+  event.prevent_default()
+  if event.repeat { return }
+  match command {
+    :left => play.start_spin(key, :left)
+    :right => play.start_spin(key, :right)
+    :hop => play.hop()
+    :thump => play.thump()
+  }
+}
+
+pub fn release(event: KeyEvent) { controls.release(event.key.lower_ascii()) }
+
+type Command = left | right | hop | thump
+
+table command_for(key: Str) -> Command? {
+  "arrowleft" or "a"      => :left
+  "arrowright" or "d"     => :right
+  "arrowup" or "w" or " " => :hop
+  "arrowdown" or "s"      => :thump
+  else                    => none
+}

@@ -1,0 +1,37 @@
+// Which piece of the room is on the screen.
+import ./game { Game }
+import ./vector { Vector, at }
+
+// At least this much of the room shows, whatever the window's shape.
+const least_view = at(760.0, 800.0)
+
+pub fn view_size(window_width: Int, window_height: Int) -> Vector {
+  window = at(F64(max(window_width, 1)), F64(max(window_height, 1)))
+  window * max(least_view.x / window.x, least_view.y / window.y)
+}
+
+// It looks ahead of him, and down toward where he'll land.
+pub fn focus_of(game: Game) -> Vector {
+  here = game.position()
+  drop = (game.tumble.ahead?.path.last()?.y else here.y) - here.y
+  lead = (game.tumble.body.velocity.x * 0.45).clamp(-300.0, 400.0)
+  here + at(lead, (drop * 0.6).clamp(0.0, 290.0) - 10.0)
+}
+
+pub fn follow(focus: Vector, game: Game, seconds: F64) -> Vector {
+  focus + (focus_of(game) - focus) * min(seconds * 4.5, 1.0)
+}
+
+// The view's top left corner. It stays between the room's walls and above its floor.
+pub fn corner(focus: Vector, view: Vector, room_size: Vector) -> Vector {
+  wanted = focus - view / 2.0
+  spare = room_size - view
+  x = if spare.x < 0.0 { spare.x / 2.0 } else { wanted.x.clamp(0.0, spare.x) }
+  at(x, min(wanted.y, spare.y + view.y * 0.12))
+}
+
+expect view_size(1600, 800) == at(1600.0, 800.0)
+expect view_size(380, 800) == at(760.0, 1600.0)
+expect corner(at(100.0, 500.0), at(1000.0, 800.0), at(3000.0, 1200.0)) == at(0.0, 100.0)
+expect corner(at(2900.0, 1190.0), at(1000.0, 800.0), at(3000.0, 1200.0)) == at(2000.0, 496.0)
+expect corner(at(100.0, 500.0), at(4000.0, 800.0), at(3000.0, 1200.0)).x == -500.0

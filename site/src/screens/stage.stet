@@ -1,0 +1,82 @@
+// The room and the bear in it, as the camera sees them.
+import ../art/decor
+import ../art/furniture { Furniture }
+import ../art/markers
+import ../art/teddy { Mood, Teddy }
+import ../play
+import ../rooms/attic_scenery
+import ../rooms/house
+import ../rules/camera
+import ../rules/room { RoomName }
+import ../rules/vector { Vector }
+
+var view_size = measure_view()
+
+fn measure_view() -> Vector {
+  (width, height) = Window.size()
+  camera.view_size(width, height)
+}
+
+task follow_window_size {
+  loop {
+    await Window.wait_for(["resize"])
+    @view_size = measure_view()
+  }
+}
+
+pub fn translate(to: Vector) -> Text { "translate({to.x.to_fixed(1)} {to.y.to_fixed(1)})" }
+
+pub view Stage() {
+  live corner = camera.corner(play.focus, @view_size, play.game.room.size)
+
+  <svg
+    class="stage"
+    viewBox="0 0 {@view_size.x} {@view_size.y}"
+    role="img"
+    aria-label="The bear {play.room_name.phrase}"
+  >
+    <decor.Lights/>
+    <g transform={translate(@corner * -1.0)}>
+      <Fittings key={play.room_name} name={play.room_name}/>
+      <Pickups/>
+      <Hero/>
+    </g>
+  </svg>
+}
+
+// All that stays the same for as long as he's in a room.
+view Fittings(name: RoomName) {
+  room = house.room_named(name)
+
+  match name {
+    :attic => <attic_scenery.Scenery/>
+  }
+  <g transform={translate(room.exit)}><markers.Door/></g>
+  for i, slab in room.slabs key i { <Furniture slab={slab}/> }
+}
+
+view Pickups() {
+  live room = house.room_named(play.room_name)
+  live current_stop = play.game.journey.stop
+  live picked = play.game.journey.picked
+
+  for i, stop in @room.stops key i {
+    <g transform={translate(stop.spot)}><markers.Reel is_current={i == @current_stop}/></g>
+  }
+  for i, scrap in @room.scraps key i {
+    if @picked.has((play.room_name, i)) { continue }
+    <g transform={translate(scrap.position)}><markers.LooseScrap fabric={scrap.fabric}/></g>
+  }
+}
+
+view Hero() {
+  live body = play.game.tumble.body
+  live mood: Mood = if @body.velocity.length() > 650.0 { :startled } else { :content }
+
+  <g
+    id="hero"
+    transform="{translate(@body.position)} rotate({@body.angle.to_degrees().to_fixed(1)})"
+  >
+    <Teddy bear={play.bear} mood={@mood}/>
+  </g>
+}
