@@ -32,3 +32,17 @@ body { margin: 0; background: var(--night); color: var(--ink) }
 
 @keyframes bob { from { transform: translateY(-5px) rotate(-12deg) } to { transform: translateY(5px) rotate(8deg) } }
 @keyframes beckon { to { transform: translateX(14px) } }
+
+.swatch { flex: none; width: var(--swatch, 1.4rem); height: var(--swatch, 1.4rem) }
+
+/* A dialog is a piece of linen with a stitched hem. */
+dialog.sampler {
+  padding: 2rem;
+  border: 0;
+  background: var(--linen);
+  color: var(--ink);
+  outline: 2px dashed var(--thread);
+  outline-offset: -10px;
+}
+
+dialog::backdrop { background: #1a121c99; backdrop-filter: none }

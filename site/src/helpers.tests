@@ -15,3 +15,20 @@ pub fn hero_position(tab: BrowserTab) -> Vector {
   [x, y] = pair.split(' ').list().filter_map(word => word.to_float()) else panic("{transform}")
   at(x, y)
 }
+
+// The fabric that's drawn on each part, in the order head, arms, tummy and legs.
+pub fn drawn_fabrics(tab: BrowserTab, drawing: Str) -> List<Text> {
+  ["head", "left_arm", "right_arm", "tummy", "left_leg", "right_leg"].map(part => {
+    fill = tab.attribute(css("{drawing} [data-part={part}]"), "fill") else panic("no {part}")
+    fill.replace("url(#", "").replace(")", "")
+  })
+}
+
+// The counts of satin, corduroy, rubber and felt in his bag.
+pub fn bag(tab: BrowserTab) -> List<Text> { tab.texts(css(".bag b")) }
+
+// Thumps him down, and waits for whatever comes of it.
+pub fn thump(tab: BrowserTab) {
+  tab.press("down")
+  wait(2s)
+}

@@ -2,9 +2,12 @@
 import ./controls
 import ./rules/body { Spin }
 import ./rules/camera
+import ./rules/fabric { Fabric }
 import ./rules/game { Event, Game, Journey }
+import ./rules/part { Part }
 
-pub type Phase = playing
+// In an interlude, the room stands still for a moment to show what has just happened.
+pub type Phase = playing | interlude | mending
 
 pub var phase = Phase.playing
 pub var game = Game(Journey {})
@@ -36,7 +39,36 @@ task run_frames {
     // A hidden tab gets no frames, so a long gap counts as a short one.
     seconds = min(now - last_frame, 50.0) / 1000.0
     last_frame = now
-    _ = @game.advance(seconds, controls.spin)
+    events = @game.advance(seconds, controls.spin)
     @focus = camera.follow(@focus, @game, seconds)
+    react_to(events)
+    if @phase != :playing { return }
   }
+}
+
+fn react_to(events: [Event]) {
+  if @bear.part_to_mend() is not none { stop_to_mend() }
+}
+
+action stop_to_mend() {
+  skip if running
+
+  @phase = :interlude
+  await sleep(700ms)
+  carry_on()
+}
+
+// The play goes on only once every tear that can be mended has been.
+fn carry_on() {
+  if @bear.part_to_mend() is none {
+    @phase = :playing
+  } else {
+    // A dialog keeps its keys to itself, so the page wouldn't hear these being let go.
+    controls.release_all()
+    @phase = :mending
+  }
+}
+
+pub fn mend(part: Part, scrap: Fabric) {
+  if @game.journey.bear.mend(part, scrap) { carry_on() }
 }

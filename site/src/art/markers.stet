@@ -11,7 +11,7 @@ pub view LooseScrap(fabric: Fabric) {
 
 // A cotton reel marks a stop, and its needle flies a flag at the one that he would go back to.
 pub view Reel(is_current: Bool) {
-  <g class="inked" stroke-width="2">
+  <g class="inked" transform="translate(-84 0)">
     <path d="M0-48v-66" stroke="#dfe3ea" stroke-width="3"/>
     if is_current { <path class="flag" d="M2-112l44 13l-44 14z" fill="#f2c14e"/> }
     <rect

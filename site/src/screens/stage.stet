@@ -71,7 +71,14 @@ view Pickups() {
 
 view Hero() {
   live body = play.game.tumble.body
-  live mood: Mood = if @body.velocity.length() > 650.0 { :startled } else { :content }
+  live is_flying = @body.velocity.length() > 650.0
+  live mood: Mood = if play.phase == :interlude {
+    :wincing
+  } else if @is_flying {
+    :startled
+  } else {
+    :content
+  }
 
   <g
     id="hero"

@@ -1,0 +1,67 @@
+.hud {
+  position: fixed;
+  inset: 0;
+  display: grid;
+  grid-template: "room hint tools" auto ". . ." 1fr "bag parts ." auto / 1fr auto 1fr;
+  gap: .5rem .75rem;
+  align-items: start;
+  padding: .75rem;
+  user-select: none;
+  -webkit-user-select: none;
+}
+
+/* A woven name tape, sewn on with running stitch. */
+.label {
+  margin: 0;
+  padding: .5rem 1rem;
+  border-radius: 10px;
+  background: var(--linen);
+  outline: 1.5px dashed var(--thread);
+  outline-offset: -5px;
+  box-shadow: 0 3px 10px #0006;
+}
+
+small { display: block; color: #75573d; font-size: .75rem; line-height: 1.2; white-space: nowrap }
+ul { display: flex; margin: 0; padding: 0; list-style: none }
+li { margin: 0 }
+
+header { grid-area: room; justify-self: start }
+h1 { margin: 0; font-size: 1.2rem; line-height: 1.2; white-space: nowrap }
+
+.hint { grid-area: hint; justify-self: center; max-width: 36rem }
+.hint p { padding: .65rem 1.2rem; font-size: 1.05rem; line-height: 1.35; text-align: center }
+
+.bag { grid-area: bag; place-self: end start; --swatch: 1.6rem }
+.bag ul { gap: .6rem; margin-top: .2rem }
+.bag li { display: flex; align-items: center; gap: .2rem }
+.bag .none { opacity: .4 }
+
+.parts { grid-area: parts; place-self: end center; gap: .15rem; padding: .5rem; --swatch: 1.8rem }
+
+.parts li {
+  display: grid;
+  grid-template-columns: auto 1fr;
+  column-gap: .35rem;
+  align-items: center;
+  width: 7.1rem;
+  padding: .3rem .4rem;
+  border-radius: 7px;
+}
+
+.parts li :global(.swatch) { grid-row: span 2 }
+.parts b { font-size: .85rem; line-height: 1.1 }
+.parts [aria-current=true] { background: var(--ink); color: var(--linen) }
+.parts [aria-current=true] small { color: #ecd6ae }
+.parts .torn b { color: #c5322b }
+.parts .torn[aria-current=true] b { color: #ffa79f }
+
+progress { grid-column: span 2; width: 100%; height: 4px; margin-top: .25rem; appearance: none; border: 0; background: #8a6a4a44 }
+progress::-webkit-progress-bar { background: none }
+progress::-webkit-progress-value { background: #e0a12e }
+progress::-moz-progress-bar { background: #e0a12e }
+
+@media (prefers-reduced-motion: no-preference) {
+  .hint p, .bag b { animation: pop .35s ease-out }
+}
+
+@keyframes pop { from { opacity: 0; transform: scale(1.15) } }

@@ -1,0 +1,65 @@
+// What's shown over the room: where he is, what to do, what he's wearing and what's in his bag.
+import ../art/cloth { Swatch }
+import ../play
+import ../rules/bear { worn_through }
+import ../rules/fabric { patches }
+import ../rules/part { Part }
+import ../rules/room { RoomName }
+
+// Spinning right brings the parts round in this order.
+const rolling_order: List<Part> = [:head, :left_arm, :left_leg, :tummy, :right_leg, :right_arm]
+
+pub view Hud() {
+  live hint = play.game.stop().hint
+
+  <div class="hud">
+    <header class="label">
+      <small>"Room {Int(play.room_name) + 1} of {RoomName.all.size}"</small>
+      <h1>{play.room_name.title}</h1>
+    </header>
+    <div class="hint" role="status"><p class="label" key={@hint}>{@hint}</p></div>
+    <Bag/>
+    <Parts/>
+  </div>
+}
+
+view Bag() {
+  <section class="bag label" aria-label="Scraps in his bag">
+    <small>"Scrap bag"</small>
+    <ul>
+      for fabric in patches {
+        count = play.bear.scraps_of(fabric)
+        <li class.none={count == 0} title="{fabric.label} {fabric.knack}">
+          <Swatch fabric={fabric}/>
+          <span class="sr-only">"{fabric.label}: "</span>
+          <b key={count}>"{count}"</b>
+        </li>
+      }
+    </ul>
+  </section>
+}
+
+view Parts() {
+  live leading = play.game.tumble.body.leading
+
+  <ul class="parts label" aria-label="What he's wearing">
+    for part in rolling_order {
+      fabric = play.bear.fabric_on(part)
+      <li
+        aria-current={if part == @leading { "true" } else { "false" }}
+        class.torn={play.bear.is_torn(part)}
+      >
+        <Swatch fabric={fabric}/>
+        <small>{part.label}</small>
+        <b>
+          if play.bear.is_torn(part) { "Torn" } else { "{fabric.label}" }
+        </b>
+        <progress
+          aria-label="{part.label} strength"
+          max={worn_through}
+          value={worn_through - play.bear.wear_on(part)}
+        ></progress>
+      </li>
+    }
+  </ul>
+}

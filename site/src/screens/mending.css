@@ -1,0 +1,50 @@
+.mending[open] {
+  display: grid;
+  grid-template-columns: 1fr 1.15fr;
+  gap: 1.75rem;
+  align-items: center;
+  width: min(46rem, 100vw - 1.5rem);
+  max-width: none;
+}
+
+form { display: grid; gap: .7rem }
+form > * { margin: 0 }
+h2 { font-size: 1.6rem }
+fieldset { display: grid; gap: .4rem; padding: 0; border: 0 }
+button { width: 100%; min-height: 2.7rem; font-size: 1.05rem }
+.key-help { text-align: center }
+.preview { width: 100% }
+
+.choice {
+  position: relative;
+  display: flex;
+  align-items: center;
+  gap: .7rem;
+  padding: .4rem .8rem .4rem .5rem;
+  border: 2px solid #e4d2ae;
+  border-radius: 10px;
+  background: #fffaf0;
+  font-size: 1rem;
+  font-weight: normal;
+  cursor: pointer;
+  --swatch: 2.2rem;
+}
+
+.choice input { position: absolute; inset: 0; width: 100%; height: 100%; margin: 0; opacity: 0; cursor: inherit }
+.choice small { margin-left: auto; white-space: nowrap }
+.choice:has(:checked) { border-color: var(--primary); background: #fff }
+.choice:has(:focus-visible) { outline: 2px solid var(--primary); outline-offset: 1px }
+.choice:has(:disabled) { opacity: .45; cursor: not-allowed }
+
+@media (prefers-reduced-motion: no-preference) {
+  .sewing { animation: sew .55s ease-in-out infinite alternate }
+}
+
+@keyframes sew { to { transform: translate(-6px, 2px) } }
+
+@media (max-width: 600px) {
+  .mending[open] { grid-template-columns: 1fr; gap: .75rem }
+  .preview { width: 11rem; margin: auto }
+}
+
+@media (pointer: coarse) { .key-help { display: none } }
