@@ -35,8 +35,10 @@ body { margin: 0; background: var(--night); color: var(--ink) }
 
 .swatch { flex: none; width: var(--swatch, 1.4rem); height: var(--swatch, 1.4rem) }
 
-/* A dialog is a piece of linen with a stitched hem. */
-dialog.sampler {
+/* A menu is a piece of linen with a stitched hem. */
+.sampler {
+  border-radius: 18px;
+  box-shadow: 0 12px 50px #0008;
   padding: 2rem;
   border: 0;
   background: var(--linen);

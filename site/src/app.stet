@@ -1,18 +1,25 @@
 // The Patchwork Tumble: roll a teddy bear through a house, and mend him as he tears.
+import widgets/dialog
 import ./art/cloth
 import ./keys
 import ./play
 import ./screens/hud { Hud }
 import ./screens/mending { Mending }
+import ./screens/menus
 import ./screens/stage { Stage }
+
+// A bear is only ever thrown away after the player has agreed to it.
+claim before play.start_over() { dialog.confirm returned true }
 
 view Page() {
   <main on.keydown={keys.press(event)} on.keyup={keys.release(event)}>
     <svg class="weaves" aria-hidden="true"><cloth.Weaves/></svg>
     <Stage/>
-    <Hud/>
+    if play.phase == :title { <menus.Title/> } else { <Hud/> }
+    if play.phase == :paused { <menus.Paused/> }
     if play.phase == :mending and play.bear.part_to_mend() is some(part) {
       <Mending key={part} part={part}/>
     }
+    <dialog.ConfirmDialog/>
   </main>
 }

@@ -1,17 +1,17 @@
-import test_tabs { css, open_tab, wait }
-import ./helpers { hero_position, hold }
+import test_tabs { css, wait }
+import ./helpers { hero_position, hold, start }
 
 with test_tabs
 
 test "he starts out in plush all over" {
-  tab = open_tab("/")
+  tab = start()
   expect tab.count(css("#hero [data-part]")) == 6
   expect tab.count(css("#hero [data-part][fill='url(#plush)']")) == 6
 }
 
 test "he rolls while a key is held, and settles when it's let go" {
   key = each("right", "d")
-  tab = open_tab("/")
+  tab = start()
   hold(tab, key, 700ms)
   wait(1s)
   rest = hero_position(tab)
@@ -21,7 +21,7 @@ test "he rolls while a key is held, and settles when it's let go" {
 }
 
 test "with both ways held, the later key wins until it's let go" {
-  tab = open_tab("/")
+  tab = start()
   tab.key_down("right")
   hold(tab, "left", 400ms)
   expect hero_position(tab).x < 180.0
@@ -31,7 +31,7 @@ test "with both ways held, the later key wins until it's let go" {
 
 test "holding the hop key hops once" {
   key = each("up", "space")
-  tab = open_tab("/")
+  tab = start()
   tab.key_down(key)
   wait(370ms)
   expect hero_position(tab).y < 420.0
@@ -44,7 +44,7 @@ test "holding the hop key hops once" {
 }
 
 test "a scrap disappears when he rolls through it" {
-  tab = open_tab("/")
+  tab = start()
   expect tab.count(css(".scrap[data-fabric=felt]")) == 2
   hold(tab, "right", 2200ms)
   expect tab.count(css(".scrap[data-fabric=felt]")) == 1

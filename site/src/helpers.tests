@@ -1,6 +1,23 @@
 // Ways for page tests to work the controls and to read the picture.
-import test_tabs { BrowserTab, css, wait }
+import json
+import test_tabs { BrowserTab, css, open_tab, wait }
+import ./rules/game { Journey }
 import ./rules/vector { Vector, at }
+
+pub fn start() -> BrowserTab {
+  tab = open_tab("/")
+  tab.click("Start rolling")
+  tab
+}
+
+// Opens the page on a journey that was saved earlier.
+pub fn take_up(journey: Journey) -> BrowserTab {
+  tab = open_tab("/")
+  tab.store(:local, "journey", json.encode(journey))
+  tab.reload()
+  tab.click(css(".title .primary"))
+  tab
+}
 
 pub fn hold(tab: BrowserTab, key: Str, time: Duration) {
   tab.key_down(key)

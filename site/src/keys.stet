@@ -2,8 +2,20 @@
 import ./controls
 import ./play
 
+type Command = left | right | hop | thump | go_back | pause
+
+table command_for(key: Str) -> Command? {
+  "arrowleft" or "a"      => :left
+  "arrowright" or "d"     => :right
+  "arrowup" or "w" or " " => :hop
+  "arrowdown" or "s"      => :thump
+  "r"                     => :go_back
+  "escape" or "p"         => :pause
+  else                    => none
+}
+
 pub fn press(event: KeyEvent) {
-  if event.ctrl or event.meta or event.alt or play.phase != :playing { return }
+  if event.ctrl or event.meta or event.alt or play.phase is not :playing | :interlude { return }
   key = event.key.lower_ascii()
   command = command_for(key) else return
   event.prevent_default()
@@ -13,17 +25,9 @@ pub fn press(event: KeyEvent) {
     :right => play.start_spin(key, :right)
     :hop => play.hop()
     :thump => play.thump()
+    :go_back => if play.phase == :playing { play.return_to_stop() }
+    :pause => play.pause()
   }
 }
 
 pub fn release(event: KeyEvent) { controls.release(event.key.lower_ascii()) }
-
-type Command = left | right | hop | thump
-
-table command_for(key: Str) -> Command? {
-  "arrowleft" or "a"      => :left
-  "arrowright" or "d"     => :right
-  "arrowup" or "w" or " " => :hop
-  "arrowdown" or "s"      => :thump
-  else                    => none
-}

@@ -1,4 +1,5 @@
 // The game that's being played, and the loop that moves it on.
+import storage
 import ./controls
 import ./rules/body { Spin }
 import ./rules/camera
@@ -7,14 +8,35 @@ import ./rules/game { Event, Game, Journey }
 import ./rules/part { Part }
 
 // In an interlude, the room stands still for a moment to show what has just happened.
-pub type Phase = playing | interlude | mending
+pub type Phase = title | playing | paused | interlude | mending
 
-pub var phase = Phase.playing
-pub var game = Game(Journey {})
+live saved = storage.slot("journey", Journey {})
+
+pub var phase = Phase.title
+pub var game = Game(@saved.value)
 pub var focus = camera.focus_of(@game)
 
 pub live bear = @game.journey.bear
 pub live room_name = @game.journey.room
+pub live saved_journey = @saved.value
+
+// This reads what's saved afresh, since another tab may have played on.
+pub fn take_up_journey() { begin(@saved.value) }
+
+pub fn start_over() {
+  begin(Journey {})
+  save()
+}
+
+fn begin(journey: Journey) {
+  @game = Game(journey)
+  @focus = camera.focus_of(@game)
+  carry_on()
+}
+
+fn save() {
+  if @game.journey != @saved.value { @saved.set(@game.journey) }
+}
 
 pub fn start_spin(source: Str, spin: Spin) {
   controls.hold(source, spin)
@@ -29,11 +51,39 @@ pub fn thump() {
   if @phase == :playing { @game.tumble.thump_down() }
 }
 
+pub fn pause() {
+  if @phase == :playing { open(:paused) }
+}
+
+pub fn return_to_stop() {
+  @game.return_to_stop()
+  carry_on()
+}
+
+pub fn mend(part: Part, scrap: Fabric) {
+  if not @game.journey.bear.mend(part, scrap) { return }
+  save()
+
+  // The wait before another repair stops a double click from making both.
+  if @bear.part_to_mend() is none { carry_on() } else { stop_to_mend() }
+}
+
+// The play goes on only once every tear that can be mended has been.
+pub fn carry_on() {
+  if @bear.part_to_mend() is none { @phase = :playing } else { open(:mending) }
+}
+
+// A dialog keeps its keys to itself, so the page might not hear the held ones being let go.
+fn open(dialog: Phase) {
+  controls.release_all()
+  @phase = dialog
+}
+
 task run_frames {
   run while @phase == :playing
 
   var last_frame = await Window.next_frame()
-  loop {
+  while @phase == :playing {
     now = await Window.next_frame()
 
     // A hidden tab gets no frames, so a long gap counts as a short one.
@@ -41,12 +91,12 @@ task run_frames {
     last_frame = now
     events = @game.advance(seconds, controls.spin)
     @focus = camera.follow(@focus, @game, seconds)
-    react_to(events)
-    if @phase != :playing { return }
+    if not events.is_empty() { react_to(events) }
   }
 }
 
 fn react_to(events: [Event]) {
+  save()
   if @bear.part_to_mend() is not none { stop_to_mend() }
 }
 
@@ -56,19 +106,4 @@ action stop_to_mend() {
   @phase = :interlude
   await sleep(700ms)
   carry_on()
-}
-
-// The play goes on only once every tear that can be mended has been.
-fn carry_on() {
-  if @bear.part_to_mend() is none {
-    @phase = :playing
-  } else {
-    // A dialog keeps its keys to itself, so the page wouldn't hear these being let go.
-    controls.release_all()
-    @phase = :mending
-  }
-}
-
-pub fn mend(part: Part, scrap: Fabric) {
-  if @game.journey.bear.mend(part, scrap) { carry_on() }
 }

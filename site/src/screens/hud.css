@@ -31,6 +31,19 @@ h1 { margin: 0; font-size: 1.2rem; line-height: 1.2; white-space: nowrap }
 .hint { grid-area: hint; justify-self: center; max-width: 36rem }
 .hint p { padding: .65rem 1.2rem; font-size: 1.05rem; line-height: 1.35; text-align: center }
 
+.tools { grid-area: tools; display: flex; gap: .5rem; justify-self: end }
+
+button {
+  width: 2.7rem;
+  height: 2.7rem;
+  padding: 0;
+  border: 0;
+  border-radius: 50%;
+  background: var(--linen);
+  color: var(--ink);
+  box-shadow: inset 0 0 0 3px var(--linen), inset 0 0 0 4.5px var(--thread), 0 3px 10px #0006;
+}
+
 .bag { grid-area: bag; place-self: end start; --swatch: 1.6rem }
 .bag ul { gap: .6rem; margin-top: .2rem }
 .bag li { display: flex; align-items: center; gap: .2rem }

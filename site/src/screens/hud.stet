@@ -1,4 +1,5 @@
 // What's shown over the room: where he is, what to do, what he's wearing and what's in his bag.
+import icons { Icon }
 import ../art/cloth { Swatch }
 import ../play
 import ../rules/bear { worn_through }
@@ -18,6 +19,9 @@ pub view Hud() {
       <h1>{play.room_name.title}</h1>
     </header>
     <div class="hint" role="status"><p class="label" key={@hint}>{@hint}</p></div>
+    <div class="tools">
+      <button aria-label="Pause" on.click={play.pause()}><Icon name={icons.pause}/></button>
+    </div>
     <Bag/>
     <Parts/>
   </div>

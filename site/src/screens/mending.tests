@@ -1,10 +1,12 @@
-import test_tabs { BrowserTab, css, open_tab, wait }
-import ../helpers { bag, drawn_fabrics, hero_position, hold, thump }
+import test_tabs { css, wait }
+import ../helpers { bag, drawn_fabrics, hero_position, hold, start, take_up, thump }
+import ../rules/bear { Bear }
+import ../rules/game { Journey }
 
 with test_tabs
 
 test "a tear with an empty bag waits, and is mended with the first scrap that he finds" {
-  tab = open_tab("/")
+  tab = start()
   thump(tab)
   expect tab.count(css("dialog")) == 0
   expect tab.count(css("#hero .tear")) == 1 and tab.count(css("#hero [data-part=tummy] .tear")) == 1
@@ -24,7 +26,7 @@ test "a tear with an empty bag waits, and is mended with the first scrap that he
 }
 
 test "Escape doesn't get out of a repair, and he doesn't move until it's made" {
-  tab = open_tab("/")
+  tab = start()
   thump(tab)
   hold(tab, "right", 3s)
   waiting_at = hero_position(tab)
@@ -37,11 +39,45 @@ test "Escape doesn't get out of a repair, and he doesn't move until it's made" {
 }
 
 test "a tap turns the next part to the floor, and that's the one that a thump tears" {
-  tab = open_tab("/")
+  tab = start()
   tab.press("right")
   wait(1s)
   expect tab.texts(css(".parts [aria-current=true] small")) == ["Right leg"]
   thump(tab)
   expect tab.texts(css(".parts .torn small")) == ["Right leg"]
   expect tab.count(css("#hero [data-part=right_leg] .tear")) == 1
+}
+
+// His head and his left leg are torn, and he has two satin scraps and one of rubber.
+fn torn_twice() -> Journey {
+  var bear = Bear()
+  for scrap in [Fabric.satin, :rubber, :satin] { bear.collect(scrap) }
+  bear.take_damage(:head, 100, "a beam in the attic")
+  bear.take_damage(:left_leg, 100, "a box in the attic")
+  Journey { bear }
+}
+
+test "trying a patch on spends nothing, and sewing it spends one scrap" {
+  tab = take_up(torn_twice())
+  expect tab.texts(css(".choice small")) == ["2 scraps", "none", "1 scrap", "none"]
+  tab.click("Rubber")
+  expect drawn_fabrics(tab, ".preview") == ["rubber", "plush", "plush", "plush", "plush", "plush"]
+  expect drawn_fabrics(tab, "#hero").all(fabric => fabric == "plush")
+  expect bag(tab) == ["2", "0", "1", "0"]
+
+  tab.click("Sew on the rubber")
+  expect bag(tab) == ["2", "0", "0", "0"] and tab.count(css("dialog")) == 0
+  wait(1s)
+  expect tab.is_visible("His left leg has torn!") and tab.is_disabled("Rubber")
+  tab.click("Sew on the satin")
+  expect bag(tab) == ["1", "0", "0", "0"]
+  expect drawn_fabrics(tab, "#hero") == ["rubber", "plush", "plush", "plush", "satin", "plush"]
+}
+
+test "a reload neither escapes a repair nor gives back its scrap" {
+  tab = take_up(torn_twice())
+  tab.click("Sew on the satin")
+  tab.reload()
+  tab.click("Carry on in the attic")
+  expect tab.is_visible("His left leg has torn!") and bag(tab) == ["1", "0", "1", "0"]
 }

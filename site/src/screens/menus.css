@@ -1,0 +1,63 @@
+.title {
+  position: fixed;
+  inset: 0;
+  display: grid;
+  padding: .75rem;
+  overflow: auto;
+  background: #1a121c66;
+}
+
+.cover {
+  display: grid;
+  grid-template-columns: 1fr 1.5fr;
+  gap: 1.5rem 2rem;
+  align-items: center;
+  max-width: 52rem;
+  margin: auto;
+}
+
+.cover > svg { width: 100%; overflow: visible }
+.blurb { display: grid; gap: 1rem }
+.blurb p { margin: 0; font-size: 1.08rem; line-height: 1.5 }
+h1 { margin: 0; color: #a53a31; font-size: clamp(2rem, 5vw, 3rem); line-height: 1 }
+h1 small { display: block; color: #75573d; font-size: .5em; font-style: italic; font-weight: normal }
+h2 { margin: 0 0 1rem; font-size: 1.6rem }
+button { min-height: 2.7rem; padding-inline: 1.3rem; font-size: 1.05rem }
+
+.paused { width: min(46rem, 100vw - 1.5rem); max-width: none }
+.paused .row { justify-content: center; margin-top: 1.5rem }
+
+.guide { grid-column: 1 / -1; display: grid; gap: 1rem; padding-top: 1.25rem; border-top: 2px dashed var(--thread) }
+ul { display: flex; flex-wrap: wrap; justify-content: space-between; gap: .6rem 1.1rem; margin: 0; padding: 0; list-style: none }
+li { display: flex; align-items: center; gap: .45rem; margin: 0; --swatch: 2.2rem }
+.keys { font-size: .92rem }
+
+kbd {
+  display: grid;
+  place-items: center;
+  width: 1.7rem;
+  height: 1.7rem;
+  padding: 0;
+  border: 1px solid var(--thread);
+  border-bottom-width: 3px;
+  border-radius: 6px;
+  background: #fff;
+  color: var(--ink);
+  font: bold .9rem system-ui, sans-serif;
+}
+
+@media (prefers-reduced-motion: no-preference) {
+  .rocking { animation: rock 2.4s ease-in-out infinite alternate }
+}
+
+@keyframes rock { from { transform: translateX(-3px) rotate(-7deg) } to { transform: translateX(3px) rotate(7deg) } }
+
+@media (max-width: 600px) {
+  .cover { grid-template-columns: 1fr; gap: 1rem; text-align: center }
+  .cover > svg { width: 10rem; margin: auto }
+  .cover .row { justify-content: center }
+  .fabrics { display: grid; grid-template-columns: 1fr 1fr; text-align: left }
+  .keys { justify-content: center }
+}
+
+@media (pointer: coarse) { .keyboard-only { display: none } }

@@ -1,0 +1,94 @@
+// The first screen and the pause menu, which both explain the fabrics and the keys.
+import widgets/dialog
+import ../art/cloth { Swatch }
+import ../art/teddy { Teddy }
+import ../play
+import ../rules/bear { Bear }
+import ../rules/fabric { Fabric, patches }
+import ../rules/game { Journey }
+import ../rules/part { Part }
+
+const cover_star = well_mended_bear()
+
+fn well_mended_bear() -> Bear {
+  var bear = Bear()
+  for i, part in [Part.left_arm, :tummy, :right_leg, :right_arm] {
+    bear.collect(patches[i])
+    bear.take_damage(part, 100, "the cover")
+    _ = bear.mend(part, patches[i])
+  }
+
+  bear
+}
+
+pub view Title() {
+  live has_begun = play.saved_journey != Journey {}
+
+  <section class="title">
+    <div class="sampler cover">
+      <svg viewBox="-58 -56 116 112" role="img" aria-label="A patchwork teddy bear">
+        <g class="rocking">
+          <Teddy bear={if @has_begun { play.saved_journey.bear } else { cover_star }}/>
+        </g>
+      </svg>
+      <div class="blurb">
+        <h1><small>"The"</small>" Patchwork Tumble"</h1>
+        <p>
+          "He's been left in the attic, and it's nearly bedtime. Roll him home. Hard landings wear "
+          "through whichever part hits first, and each patch that you sew on changes how that side lands."
+        </p>
+        <div class="row">
+          <button class="primary" autofocus on.click={play.take_up_journey()}>
+            if @has_begun { "Carry on {play.saved_journey.room.phrase}" } else { "Start rolling" }
+          </button>
+          if @has_begun { <StartOver/> }
+        </div>
+      </div>
+      <Guide/>
+    </div>
+  </section>
+}
+
+pub view Paused() {
+  <dialog.Dialog class="sampler paused" aria-label="Paused" on.close={play.carry_on()}>
+    <h2>"Paused"</h2>
+    <Guide/>
+    <div class="row">
+      <button class="primary" autofocus on.click={play.carry_on()}>"Carry on"</button>
+      <button on.click={play.return_to_stop()}>"Back to the last reel"</button>
+      <StartOver/>
+    </div>
+  </dialog.Dialog>
+}
+
+pub view StartOver() {
+  action ask() {
+    skip if running
+
+    is_sure = await dialog.confirm(
+      "Start again with a new bear?",
+      detail: "This one's patches and history will be lost.",
+      accept: "Start again",
+      is_destructive: true,
+    )
+    if is_sure { play.start_over() }
+  }
+
+  <button on.click={ask()}>"New bear"</button>
+}
+
+view Guide() {
+  <div class="guide">
+    <ul class="fabrics">
+      for fabric in patches {
+        <li><Swatch fabric={fabric}/><span><b>{fabric.label}</b>" {fabric.knack}"</span></li>
+      }
+    </ul>
+    <ul class="keys">
+      <li><kbd>"←"</kbd><kbd>"→"</kbd>"Hold to roll, tap to turn"</li>
+      <li><kbd>"↑"</kbd>"Hop"</li>
+      <li><kbd>"↓"</kbd>"Thump down hard"</li>
+      <li class="keyboard-only"><kbd>"R"</kbd>"Back to the last reel"</li>
+    </ul>
+  </div>
+}

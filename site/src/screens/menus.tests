@@ -1,0 +1,68 @@
+import test_tabs { css, open_tab, wait }
+import ../helpers { bag, hero_position, hold, start }
+
+with test_tabs
+
+test "nothing moves behind the first screen" {
+  tab = open_tab("/")
+  before = hero_position(tab)
+  hold(tab, "right", 1s)
+  expect hero_position(tab) == before and not tab.is_visible("New bear")
+}
+
+test "a pause holds him in the air, and forgets the keys that were down" {
+  tab = start()
+  tab.key_down("right")
+  tab.press("up")
+  wait(300ms)
+  tab.press("escape")
+  paused_at = hero_position(tab)
+  wait(1s)
+  expect tab.is_visible("Paused") and hero_position(tab) == paused_at
+  tab.click("Carry on")
+  wait(3s)
+  expect hero_position(tab).y > 505.0 and hero_position(tab).x < 450.0
+}
+
+test "R and the pause menu both take him back to the last reel" {
+  tab = start()
+  hold(tab, "right", 3s)
+  tab.press("r")
+  expect hero_position(tab).x == 980.0
+  hold(tab, "left", 300ms)
+  tab.click("Pause")
+  tab.click("Back to the last reel")
+  expect hero_position(tab).x == 980.0 and not tab.is_visible("Paused")
+}
+
+test "a journey outlasts a reload, and its scraps can't be picked up again" {
+  tab = start()
+  hold(tab, "right", 3s)
+  tab.reload()
+  tab.click("Carry on in the attic")
+  expect hero_position(tab).x == 980.0
+  hold(tab, "left", 1500ms)
+  expect hero_position(tab).x < 700.0 and bag(tab) == ["0", "0", "0", "1"]
+}
+
+test "a new bear has to be confirmed" {
+  tab = start()
+  hold(tab, "right", 3s)
+  tab.click("Pause")
+  tab.click("New bear")
+  tab.click("Cancel")
+  expect bag(tab) == ["0", "0", "0", "1"]
+  tab.click("New bear")
+  tab.click("Start again")
+  expect bag(tab) == ["0", "0", "0", "0"] and hero_position(tab).x == 210.0
+  tab.reload()
+  expect tab.is_visible("Start rolling")
+}
+
+test "a save that can't be read gives a new bear" {
+  tab = open_tab("/")
+  tab.store(:local, "journey", `{"room": "the moon"}`)
+  tab.reload()
+  tab.click("Start rolling")
+  expect tab.texts(css("h1")) == ["The Attic"]
+}
