@@ -19,7 +19,8 @@ body { margin: 0; background: var(--night); color: var(--ink) }
 /* The patterns wouldn't paint if this were `display: none`. */
 .weaves { position: absolute; width: 0; height: 0 }
 
-.stage { position: fixed; inset: 0; width: 100%; height: 100%; max-width: none }
+.stage { position: fixed; inset: 0; width: 100%; height: 100%; max-width: none; transition: opacity .4s }
+.stage.leaving { opacity: 0 }
 
 /* Whatever he can touch has a dark outline and a bright top edge. */
 .inked { stroke: #2e1b16; stroke-width: 3; stroke-linejoin: round; stroke-linecap: round }

@@ -1,5 +1,6 @@
-import test_tabs { css, wait }
-import ./helpers { hero_position, hold, start }
+import test_tabs { becomes_true, css, wait }
+import ./helpers { bag, hero_position, hold, start, take_up, thump }
+import ./rules/game { Journey }
 
 with test_tabs
 
@@ -48,4 +49,39 @@ test "a scrap disappears when he rolls through it" {
   expect tab.count(css(".scrap[data-fabric=felt]")) == 2
   hold(tab, "right", 2200ms)
   expect tab.count(css(".scrap[data-fabric=felt]")) == 1
+}
+
+test "at a workbasket, the hints lead from no satin to sliding on it" {
+  tab = take_up(Journey { room: :stairs, stop: 1 })
+  wait(1s)
+  expect bag(tab) == ["1", "0", "0", "0"]
+  expect tab.has_text(css(".hint"), "press ↓ to thump it until it tears")
+  thump(tab)
+  tab.click("Sew on the satin")
+  wait(1s)
+  expect bag(tab) == ["0", "0", "0", "0"]
+  expect tab.has_text(css(".hint"), "tap until the satin is underneath")
+}
+
+test "falling short says so, and puts him back at the reel" {
+  tab = take_up(Journey { room: :stairs, stop: 1 })
+  tab.key_down("right")
+  expect becomes_true(10s, () => tab.is_visible("Oof! He fell short."))
+  tab.key_up("right")
+  wait(2s)
+  expect hero_position(tab).x == 2000.0 and not tab.is_visible("Oof! He fell short.")
+}
+
+test "the door leads to the next room, which is where a reload finds him" {
+  tab = take_up(Journey { stop: 3 })
+  tab.key_down("right")
+  for _ in 0..12 {
+    if tab.is_visible("The Stairs") { break }
+    tab.press("up")
+    wait(800ms)
+  }
+
+  expect tab.is_visible("The Stairs")
+  tab.reload()
+  expect tab.is_visible("Continue on the stairs")
 }

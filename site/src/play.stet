@@ -6,6 +6,7 @@ import ./rules/camera
 import ./rules/fabric { Fabric }
 import ./rules/game { Event, Game, Journey }
 import ./rules/part { Part }
+import ./rules/room { Mishap }
 
 // In an interlude, the room stands still for a moment to show what has just happened.
 pub type Phase = title | playing | paused | interlude | mending
@@ -15,6 +16,7 @@ live saved = storage.slot("journey", Journey {})
 pub var phase = Phase.title
 pub var game = Game(@saved.value)
 pub var focus = camera.focus_of(@game)
+pub var mishap: Mishap? = none
 
 pub live bear = @game.journey.bear
 pub live room_name = @game.journey.room
@@ -57,6 +59,7 @@ pub fn pause() {
 
 pub fn return_to_stop() {
   @game.return_to_stop()
+  @focus = camera.focus_of(@game)
   carry_on()
 }
 
@@ -97,7 +100,36 @@ task run_frames {
 
 fn react_to(events: [Event]) {
   save()
-  if @bear.part_to_mend() is not none { stop_to_mend() }
+  for event in events {
+    if event is :mishap(what) { return rescue(what) }
+  }
+
+  if @bear.part_to_mend() is not none {
+    stop_to_mend()
+  } else if events.has(:left_room) {
+    leave_room()
+  }
+}
+
+action rescue(what: Mishap) {
+  skip if running
+
+  @phase = :interlude
+  @mishap = what
+  await sleep(1800ms)
+  @mishap = none
+  return_to_stop()
+}
+
+pub action leave_room() {
+  skip if running
+
+  @phase = :interlude
+  await sleep(450ms)
+  @game.go_through_door()
+  @focus = camera.focus_of(@game)
+  save()
+  carry_on()
 }
 
 action stop_to_mend() {

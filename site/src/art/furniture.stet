@@ -22,6 +22,9 @@ pub view Furniture(slab: Slab) {
       :box => <Carton w={w} h={h}/>
       :books => <BookPile w={w} h={h} seed={pieces(slab.corner.x, 30.0)}/>
       :drawers => <Drawers w={w} h={h}/>
+      :cupboard => <Cupboard w={w} h={h}/>
+      :stair => <Step w={w} h={h}/>
+      :banister => <Rail w={w} h={h} color="#c4803f"/>
       else => <Timber w={w} h={h}/>
     }
   </g>
@@ -100,4 +103,58 @@ view Drawers(w: F64, h: F64) {
     }
   }
   <path class="shine" d="M6 5h{w - 12.0}"/>
+}
+
+view Cupboard(w: F64, h: F64) {
+  count = pieces(w, 230.0)
+  pitch = (w - 24.0) / F64(count)
+
+  <rect width={w} height={h} fill="#d9ccb0"/>
+  <rect width={w} height="24" rx="4" fill="#f0e6cf"/>
+  for i in 0..count {
+    x = 20.0 + F64(i) * pitch
+    <rect x={x} y="42" width={pitch - 16.0} height={h - 62.0} rx="6" fill="#e6dbc1"/>
+    <rect
+      x={x + 34.0}
+      y="70"
+      width={pitch - 84.0}
+      height={h - 118.0}
+      rx="4"
+      fill="#d9ccb0"
+      stroke-opacity=".3"
+    />
+    <circle
+      cx={x + (if i % 2 == 0 { pitch - 33.0 } else { 17.0 })}
+      cy={min(h / 2.0, 200.0)}
+      r="7"
+      fill="#e8bb55"
+    />
+  }
+}
+
+view Step(w: F64, h: F64) {
+  <rect width={w + 1.0} height={h} fill="#5d3a2b" stroke="none"/>
+  for i in 0..pieces(w, 130.0) {
+    pitch = w / F64(pieces(w, 130.0))
+    <rect
+      x={F64(i) * pitch + 20.0}
+      y="70"
+      width={pitch - 40.0}
+      height={h}
+      rx="6"
+      fill="#523226"
+      stroke="none"
+    />
+  }
+  <path d="M{w} 0v{h}" stroke-opacity=".5"/>
+  <rect width={w} height="36" rx="4" fill="#b57c45"/>
+  <rect width={w} height="15" rx="5" fill="#b8483e"/>
+  <path d="M10 8h{w - 20.0}" stroke="#f2c14e" stroke-width="2" stroke-dasharray="6 8"/>
+}
+
+// One length of a rail, with no line across its ends, so that several run together.
+view Rail(w: F64, h: F64, color: Literal) {
+  <rect x="-3" width={w + 6.0} height={h} fill={color} stroke="none"/>
+  <path d="M-2 0h{w + 4.0}M-3 {h}h{w + 6.0}"/>
+  <path class="shine" d="M0 7h{w}" stroke-linecap="butt"/>
 }

@@ -1,9 +1,11 @@
 import ../rules/room { Room, RoomName }
 import ./attic
+import ./stairs
 
 pub fn room_named(name: RoomName) -> Room {
   layout = match name {
     :attic => attic.layout
+    :stairs => stairs.layout
   }
 
   layout.walled()

@@ -127,4 +127,41 @@ fn Game.visit_stops(edit self, edit events: List<Event>) {
     @journey.stop = number
     events.push(:reached_stop)
   }
+
+  if @stop().basket is some(fabric) and offer_scrap(edit @journey.bear, fabric) {
+    events.push(:found(fabric))
+  }
+}
+
+// A workbasket gives a scrap only to a bear who has none of its fabric.
+fn offer_scrap(edit bear: Bear, fabric: Fabric) -> Bool {
+  // However he has spent his scraps, he never leaves without the fabric that he needs.
+  claim bear.wears(fabric) or bear.scraps_of(fabric) > 0
+  claim result == not (old bear.wears(fabric) or old bear.scraps_of(fabric) > 0)
+
+  if bear.wears(fabric) or bear.scraps_of(fabric) > 0 { return false }
+  bear.collect(fabric)
+  true
+}
+
+// The fabric that the way on calls for, if he isn't wearing it yet.
+pub fn Game.missing_fabric(self) -> Fabric? {
+  needed = try @stop().basket
+  if @journey.bear.wears(needed) { none } else { needed }
+}
+
+// Of the scraps in his bag, it's the one that he needs, or else the one that he has most of.
+pub fn Game.suggested_scrap(self) -> Fabric {
+  bear = @journey.bear
+  if @missing_fabric() is some(needed) and bear.scraps_of(needed) > 0 { return needed }
+  Fabric.all.max_by(fabric => bear.scraps_of(fabric)) else panic("there are fabrics")
+}
+
+pub fn Game.hint(self) -> Text {
+  needed = @missing_fabric() else return @stop().hint
+  if @journey.bear.scraps_of(needed) == 0 {
+    return "He needs {needed.name} here. There's a scrap of it in the workbasket."
+  }
+
+  "He needs {needed.name} here. Turn a part you can spare to the floor, and press ↓ to thump it until it tears."
 }

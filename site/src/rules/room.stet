@@ -5,8 +5,9 @@ import ./slab { Slab, block }
 import ./vector { Vector }
 
 // The rooms, in the order that he goes through them.
-pub table RoomName | title: Str  | phrase: Str {
-  attic            | "The Attic" | "in the attic"
+pub table RoomName | title: Str   | phrase: Str {
+  attic            | "The Attic"  | "in the attic"
+  stairs           | "The Stairs" | "on the stairs"
 }
 
 pub RoomName is Json
@@ -20,7 +21,7 @@ pub data Scrap { fabric: Fabric, position: Vector }
 pub data Stop { spot: Vector, hint: Text, basket: Fabric? = none }
 
 pub table Mishap | message: Str {
-  fall           | "Oof! That was a long way down."
+  short          | "Oof! He fell short."
   splash         | "Splash! Out he comes to dry."
   cat            | "The thump woke the cat! Only felt lands quietly."
   child          | "Shh! She nearly woke. Only felt lands quietly."
@@ -49,7 +50,7 @@ pub fn Room.walled(take self) -> Room {
 
 pub fn Hazard.has(self, point: Vector) -> Bool { @left < point.x < @right and point.y > @top }
 
-// Whether a point is over a spot on the ground, and no higher than he could hop.
+// Whether a point is over a spot on the ground, and not far above it.
 pub fn is_over(point: Vector, spot: Vector) -> Bool {
-  (point.x - spot.x).abs() < 70.0 and 0.0 < spot.y - point.y < 200.0
+  (point.x - spot.x).abs() < 70.0 and 0.0 < spot.y - point.y < 280.0
 }

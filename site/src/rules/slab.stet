@@ -1,5 +1,5 @@
 // Everything that the bear can land on is a rectangle, which may be tilted.
-import ./vector { Vector, at }
+import ./vector { Vector, at, toward }
 
 // What a slab is. `belt_speed` is how fast its surface runs to the right.
 pub table Kind  | noun: Str           | belt_speed: F64 {
@@ -36,6 +36,19 @@ pub fn block(kind: Kind, x: F64, y: F64, width: F64, height: F64) -> Slab {
 pub fn plank(kind: Kind, from: Vector, to: Vector, depth: F64 = 30.0) -> Slab {
   length = (to - from).length()
   Slab { kind, corner: from, along: (to - from) / length, length, depth }
+}
+
+// A slope of this length that curls up at the bottom, like a ski jump. It isn't steep enough for
+// plush to slide on.
+pub fn chute(kind: Kind, top: Vector, length: F64) -> List<Slab> {
+  var slabs = List<Slab>(), from = top
+  for degrees in [10.0, 23.0, 15.0, 7.0, -1.0, -9.0, -17.0, -25.0] {
+    to = from + toward(degrees.to_radians()) * (if degrees == 23.0 { length } else { 70.0 })
+    slabs.push(plank(kind, from, to))
+    from = to
+  }
+
+  slabs
 }
 
 pub fn Slab.end(self) -> Vector { @corner + @along * @length }

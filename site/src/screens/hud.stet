@@ -11,7 +11,7 @@ import ../rules/room { RoomName }
 const rolling_order: List<Part> = [:head, :left_arm, :left_leg, :tummy, :right_leg, :right_arm]
 
 pub view Hud() {
-  live hint = play.game.stop().hint
+  live hint = play.mishap?.message else play.game.hint()
 
   <div class="hud">
     <header class="label">

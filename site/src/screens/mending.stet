@@ -9,7 +9,8 @@ import ../rules/part { Part }
 import ../rules/shape
 
 pub view Mending(part: Part) {
-  var choice = first_choice()
+  var suggestion = play.game.suggested_scrap()
+  var choice = @suggestion
 
   // A tear has to be mended, so Escape does nothing.
   <dialog.AlertDialog class="sampler mending" aria-labelledby="mending-title" on.close={}>
@@ -31,7 +32,7 @@ pub view Mending(part: Part) {
               aria-label={fabric.label}
               checked={fabric == @choice}
               disabled={count == 0}
-              autofocus={fabric == first_choice()}
+              autofocus={fabric == @suggestion}
               on.change={@choice = fabric}
             />
             <Swatch fabric={fabric}/>
@@ -46,10 +47,6 @@ pub view Mending(part: Part) {
       <small class="key-help">"Choose with the arrow keys, and sew with Enter."</small>
     </form>
   </dialog.AlertDialog>
-}
-
-fn first_choice() -> Fabric {
-  Fabric.all.first_where(fabric => play.bear.scraps_of(fabric) > 0) else :plush
 }
 
 fn with_patch(take bear: Bear, part: Part, scrap: Fabric) -> Bear {

@@ -78,6 +78,6 @@ test "a reload neither escapes a repair nor gives back its scrap" {
   tab = take_up(torn_twice())
   tab.click("Sew on the satin")
   tab.reload()
-  tab.click("Carry on in the attic")
+  tab.click("Continue in the attic")
   expect tab.is_visible("His left leg has torn!") and bag(tab) == ["1", "0", "1", "0"]
 }

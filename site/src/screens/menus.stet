@@ -39,7 +39,7 @@ pub view Title() {
         </p>
         <div class="row">
           <button class="primary" autofocus on.click={play.take_up_journey()}>
-            if @has_begun { "Carry on {play.saved_journey.room.phrase}" } else { "Start rolling" }
+            if @has_begun { "Continue {play.saved_journey.room.phrase}" } else { "Start rolling" }
           </button>
           if @has_begun { <StartOver/> }
         </div>

@@ -39,7 +39,7 @@ test "a journey outlasts a reload, and its scraps can't be picked up again" {
   tab = start()
   hold(tab, "right", 3s)
   tab.reload()
-  tab.click("Carry on in the attic")
+  tab.click("Continue in the attic")
   expect hero_position(tab).x == 980.0
   hold(tab, "left", 1500ms)
   expect hero_position(tab).x < 700.0 and bag(tab) == ["0", "0", "0", "1"]

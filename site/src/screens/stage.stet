@@ -6,6 +6,7 @@ import ../art/teddy { Mood, Teddy }
 import ../play
 import ../rooms/attic_scenery
 import ../rooms/house
+import ../rooms/stairs_scenery
 import ../rules/camera
 import ../rules/room { RoomName }
 import ../rules/vector { Vector }
@@ -31,6 +32,7 @@ pub view Stage() {
 
   <svg
     class="stage"
+    class.leaving={play.leave_room.running}
     viewBox="0 0 {@view_size.x} {@view_size.y}"
     role="img"
     aria-label="The bear {play.room_name.phrase}"
@@ -50,6 +52,7 @@ view Fittings(name: RoomName) {
 
   match name {
     :attic => <attic_scenery.Scenery/>
+    :stairs => <stairs_scenery.Scenery/>
   }
   <g transform={translate(room.exit)}><markers.Door/></g>
   for i, slab in room.slabs key i { <Furniture slab={slab}/> }
@@ -61,7 +64,10 @@ view Pickups() {
   live picked = play.game.journey.picked
 
   for i, stop in @room.stops key i {
-    <g transform={translate(stop.spot)}><markers.Reel is_current={i == @current_stop}/></g>
+    <g transform={translate(stop.spot)}>
+      <markers.Reel is_current={i == @current_stop}/>
+      if stop.basket is some(fabric) { <markers.Workbasket fabric={fabric}/> }
+    </g>
   }
   for i, scrap in @room.scraps key i {
     if @picked.has((play.room_name, i)) { continue }
@@ -72,7 +78,7 @@ view Pickups() {
 view Hero() {
   live body = play.game.tumble.body
   live is_flying = @body.velocity.length() > 650.0
-  live mood: Mood = if play.phase == :interlude {
+  live mood: Mood = if play.phase == :interlude and not play.leave_room.running {
     :wincing
   } else if @is_flying {
     :startled

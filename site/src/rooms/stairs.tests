@@ -1,0 +1,30 @@
+import ../rules/contact { patched }
+import ../rules/part { Part }
+import ./pilot { Pilot }
+
+pub fn play_stairs(edit pilot: Pilot) {
+  pilot.roll_to(2000.0)
+  pilot.dress()
+  pilot.slide_from(2450.0, :satin)
+  pilot.leave()
+}
+
+test "satin carries him over the stairwell, whichever part it's on" {
+  var pilot = Pilot(:stairs, stop: 1)
+  pilot.game.journey.bear = patched(each(Part.all), :satin)
+  pilot.slide_from(2450.0, :satin)
+  expect pilot.mishap is none and pilot.x() > 4560.0
+}
+
+test "in plush he falls short, wherever he hops" {
+  var pilot = Pilot(:stairs, stop: 1)
+  pilot.hop_at(3700.0 + F64(each(0..9)) * 50.0)
+  pilot.hold(:right, 4.0)
+  expect pilot.mishap == :short
+}
+
+test "the stairs can be finished by a bear who arrives with nothing" {
+  var pilot = Pilot(:stairs)
+  play_stairs(edit pilot)
+  expect pilot.has_left
+}
