@@ -6,7 +6,7 @@ import ../rules/vector { at }
 
 pub const step_count = 8
 
-pub const banister = chute(:banister, at(2400.0, 1300.0), 1250.0)
+pub const banister = chute(:banister, at(2400.0, 1300.0), 1650.0)
 
 fn flight() -> List<Slab> {
   List.filled_by(step_count, i => {
@@ -15,12 +15,12 @@ fn flight() -> List<Slab> {
 }
 
 pub const layout = Room {
-  size: at(5700.0, 2300.0),
+  size: at(6000.0, 2440.0),
   slabs: flight() + banister + [
     block(:stair, 0.0, 400.0, 560.0, 2400.0),
     block(:stair, 1600.0, 1300.0, 800.0, 1500.0),
-    block(:drawers, 4560.0, 1920.0, 560.0, 800.0),
-    block(:cupboard, 5120.0, 1920.0, 580.0, 800.0),
+    block(:drawers, 4860.0, 2070.0, 560.0, 800.0),
+    block(:cupboard, 5420.0, 2070.0, 580.0, 800.0),
   ],
   stops: [
     Stop {
@@ -32,15 +32,15 @@ pub const layout = Room {
       basket: :satin,
       hint: "Roll onto the banister, tap until the satin is underneath, and then let him slide.",
     },
-    Stop { spot: at(4980.0, 1920.0), hint: "Wheee! On to the library." },
+    Stop { spot: at(5330.0, 2070.0), hint: "Wheee! On to the library." },
   ],
   scraps: [
     Scrap { fabric: :corduroy, position: at(760.0, 520.0) },
     Scrap { fabric: :rubber, position: at(900.0, 300.0) },
     Scrap { fabric: :felt, position: at(1280.0, 900.0) },
     Scrap { fabric: :satin, position: at(1500.0, 900.0) },
-    Scrap { fabric: :corduroy, position: at(4330.0, 1650.0) },
+    Scrap { fabric: :corduroy, position: at(4680.0, 1810.0) },
   ],
-  hazards: [Hazard { mishap: :short, left: 2400.0, right: 4560.0, top: 2280.0 }],
-  exit: at(5540.0, 1920.0),
+  hazards: [Hazard { mishap: :short, left: 2400.0, right: 4860.0, top: 2400.0 }],
+  exit: at(5840.0, 2070.0),
 }

@@ -17,20 +17,21 @@ pub view Scenery() {
   <NightWindow x={2350} y={1020} curtains="#8c3f46"/>
   <Picture x={2950} y={1220} subject={:flower}/>
   <Picture x={3300} y={1370} subject={:hills} tilt={-3}/>
-  <Lamp x={3720} y={1400}/>
+  <Lamp x={4050} y={1540}/>
+  <Picture x={3650} y={1520} subject={:boat}/>
   <Clock/>
-  <NightWindow x={4860} y={1600} curtains="#8c3f46" has_moon={false}/>
+  <NightWindow x={5200} y={1750} curtains="#8c3f46" has_moon={false}/>
   <Balusters/>
 }
 
 // The lower flight runs on down behind the banister.
 view Balusters() {
-  for i in 0..13 {
+  for i in 0..16 {
     (x, top) = (2400 + i * 120, 1320 + i * 50)
     <rect x={x} y={top + 270} width="121" height="1400" fill={woodwork}/>
     <rect x={x} y={top + 270} width="128" height="14" rx="4" fill="#3f6a61"/>
     for side, offset in [30, 90] key side {
-      y = min(top + side * 25 + 10, 1840)
+      y = min(top + side * 25 + 10, 1996)
       <path d="M{x + offset} {y}V{top + 270}" stroke="#6f8b80" stroke-width="10"/>
       <ellipse cx={x + offset} cy={top + 200} rx="10" ry="26" fill="#6f8b80"/>
     }
@@ -38,7 +39,7 @@ view Balusters() {
 }
 
 view Clock() {
-  <g transform="translate(4290 2000)">
+  <g transform="translate(4630 2150)">
     <path d="M-90-60a90 90 0 0 1 180 0v90h-20v800h-140v-800h-20z" fill={woodwork}/>
     <circle cy="-56" r="62" fill="#a9b5a2"/>
     <path
