@@ -26,12 +26,20 @@ body { margin: 0; background: var(--night); color: var(--ink) }
 .inked { stroke: #2e1b16; stroke-width: 3; stroke-linejoin: round; stroke-linecap: round }
 .shine { stroke: #fff1cf; stroke-opacity: .45 }
 
+.aim polyline { fill: none; stroke: var(--linen); stroke-width: 4; stroke-linecap: round; stroke-dasharray: 12 16; opacity: .7 }
+
 @media (prefers-reduced-motion: no-preference) {
   .bobbing { animation: bob 1.6s ease-in-out infinite alternate }
+  .breathing, .flickering { transform-box: fill-box; transform-origin: bottom }
+  .breathing { animation: swell 1.8s ease-in-out infinite alternate }
+  .flickering { animation: swell .3s ease-in-out infinite alternate }
+  .snoring { animation: snore 3.6s ease-out infinite }
   .beckoning { animation: beckon .8s ease-in-out infinite alternate }
 }
 
 @keyframes bob { from { transform: translateY(-5px) rotate(-12deg) } to { transform: translateY(5px) rotate(8deg) } }
+@keyframes swell { to { transform: scaleY(1.07) } }
+@keyframes snore { from, to { opacity: 0 } 30% { opacity: 1 } to { transform: translate(10px, -30px) } }
 @keyframes beckon { to { transform: translateX(14px) } }
 
 .swatch { flex: none; width: var(--swatch, 1.4rem); height: var(--swatch, 1.4rem) }

@@ -1,5 +1,6 @@
-import test_tabs { becomes_true, css, wait }
+import test_tabs { BrowserTab, becomes_true, css, wait }
 import ./helpers { bag, hero_position, hold, start, take_up, thump }
+import ./rules/contact { patched }
 import ./rules/game { Journey }
 
 with test_tabs
@@ -84,4 +85,31 @@ test "the door leads to the next room, which is where a reload finds him" {
   expect tab.is_visible("The Stairs")
   tab.reload()
   expect tab.is_visible("Continue on the stairs")
+}
+
+// Rolls him off the last shelf in the library, and taps until this fabric is leading.
+fn drop_by_the_cat(fabric: Str) -> BrowserTab {
+  tab = take_up(Journey { room: :library, stop: 3, bear: patched(:head, :felt) })
+  tab.key_down("right")
+  expect becomes_true(5s, () => tab.count(css(".aim")) == 1)
+  tab.key_up("right")
+  while tab.texts(css(".parts [aria-current=true] b")) != [fabric] { tab.press("right") }
+  expect tab.attribute(css(".aim path"), "fill") == "url(#{fabric.lower_ascii()})"
+  expect becomes_true(5s, () => tab.count(css(".aim")) == 0)
+  wait(200ms)
+  tab
+}
+
+test "the fabric that the fall's marker shows is the one that lands by the cat" {
+  quiet = drop_by_the_cat("Felt")
+  expect quiet.count(css(".cat.awake")) == 0 and hero_position(quiet).y > 1700.0
+
+  // He falls 620 and lands at 1,364, which is 152 points for plush and so 7 for felt.
+  expect quiet.attribute(css("progress[aria-label='Head strength']"), "value") == "93"
+  quiet.close()
+
+  loud = drop_by_the_cat("Plush")
+  expect loud.count(css(".cat.awake")) == 1 and loud.has_text(css(".hint"), "woke the cat")
+  wait(2s)
+  expect hero_position(loud).x == 1880.0 and loud.count(css(".cat.awake")) == 0
 }

@@ -23,6 +23,7 @@ pub view Furniture(slab: Slab) {
       :books => <BookPile w={w} h={h} seed={pieces(slab.corner.x, 30.0)}/>
       :drawers => <Drawers w={w} h={h}/>
       :cupboard => <Cupboard w={w} h={h}/>
+      :rug => <Rug w={w} h={h}/>
       :stair => <Step w={w} h={h}/>
       :banister => <Rail w={w} h={h} color="#c4803f"/>
       else => <Timber w={w} h={h}/>
@@ -157,4 +158,15 @@ view Rail(w: F64, h: F64, color: Literal) {
   <rect x="-3" width={w + 6.0} height={h} fill={color} stroke="none"/>
   <path d="M-2 0h{w + 4.0}M-3 {h}h{w + 6.0}"/>
   <path class="shine" d="M0 7h{w}" stroke-linecap="butt"/>
+}
+
+view Rug(w: F64, h: F64) {
+  <Floor w={w} h={h}/>
+  <rect width={w} height="24" rx="10" fill="#35787b"/>
+  <path
+    d="M18 17{"l12-10l12 10".repeat(pieces(w, 24.0) - 2)}"
+    fill="none"
+    stroke="#f2c14e"
+    stroke-width="2.5"
+  />
 }

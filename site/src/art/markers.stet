@@ -29,17 +29,17 @@ pub view Reel(is_current: Bool) {
 pub view Workbasket(fabric: Fabric) {
   <g class="basket" transform="translate(104 0)">
     <circle cy="-60" r="130" fill="url(#glow)"/>
-    <path d="M-42-50a42 62 0 0 1 84 0" fill="none" stroke="#c79552" stroke-width="7"/>
+    <path d="M-42-50a42 62 0 0 1 84 0" fill="none" stroke="#8c3f46" stroke-width="7"/>
     <g transform="translate(-16 -62) rotate(-18)"><Cutting fabric={fabric}/></g>
     <g transform="translate(16 -66) rotate(14)"><Cutting fabric={fabric}/></g>
-    <path d="M-52-52h104l-10 52h-84z" fill="#c79552"/>
+    <path d="M-52-52h104l-10 52h-84z" fill="#8c3f46"/>
     <path
       d="M-48-36h96M-45-24h90M-43-11h86"
-      stroke="#8f6334"
+      stroke="#b8676a"
       stroke-width="5"
       stroke-dasharray="11 7"
     />
-    <rect x="-56" y="-57" width="112" height="11" rx="5" fill="#e3bd84"/>
+    <rect x="-56" y="-57" width="112" height="11" rx="5" fill="#f0e2c8"/>
     <g transform="translate(0 -140)">
       <rect x="-56" y="-17" width="112" height="32" rx="6" fill="#fbf1dc"/>
       <text y="6" text-anchor="middle" font-size="20" font-weight="bold" fill="#3a2318">

@@ -1,11 +1,13 @@
 import ../rules/room { Room, RoomName }
 import ./attic
+import ./library
 import ./stairs
 
 pub fn room_named(name: RoomName) -> Room {
   layout = match name {
     :attic => attic.layout
     :stairs => stairs.layout
+    :library => library.layout
   }
 
   layout.walled()

@@ -104,6 +104,17 @@ pub fn Pilot.slide_from(edit self, x: F64, fabric: Fabric) {
   @hold_until(:still, 6.0, it => it.game.journey.stop != stop)
 }
 
+// Rolls off a ledge to the right, and turns a fabric down on the way.
+pub fn Pilot.drop_on(edit self, fabric: Fabric) {
+  @hold_until(:right, 5.0, it => it.game.tumble.is_in_long_fall())
+
+  // It takes a person a moment to let go and look.
+  @hold(:right, 0.2)
+  @hold(:still, 0.3)
+  @turn_to(fabric)
+  @hold_until(:still, 3.0, it => not it.game.tumble.is_in_air())
+}
+
 pub fn Pilot.leave(edit self) {
   for _ in 0..5 {
     @roll_to(@game.room.exit.x)

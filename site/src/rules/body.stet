@@ -53,13 +53,19 @@ pub fn Body.lead_with_next(edit self, spin: Spin) {
 }
 
 // Spins him, or else settles him with his leading part square to the ground.
-pub fn Body.steer(edit self, spin: Spin, tilt: F64, seconds: F64) {
+pub fn Body.steer(edit self, spin: Spin, tilt: F64, seconds: F64, is_in_air: Bool = false) {
   turn = @turn_needed(@leading, tilt)
   has_gone_past = -pi / 2.0 < turn * spin.sign < 0.0
   if has_gone_past { @lead_with_next(spin) }
 
+  // He settles twice as smartly in the air, so that he keeps up with quick taps in a slowed fall.
+  agility = if is_in_air and spin == :still { 2.0 } else { 1.0 }
   wanted = if spin == :still { turn * settling_rate } else { spin.sign * top_spin }
-  @spin = approach(@spin, wanted.clamp(-top_spin, top_spin), spin_acceleration * seconds)
+  @spin = approach(
+    @spin,
+    wanted.clamp(-top_spin, top_spin) * agility,
+    spin_acceleration * agility * agility * seconds,
+  )
 }
 
 // Spinning in the air carries him a little that way.

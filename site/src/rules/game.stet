@@ -4,9 +4,10 @@ import json { Json }
 import ../rooms/house
 import ./bear { Bear }
 import ./body { Spin }
+import ./contact
 import ./fabric { Fabric }
 import ./part { Part }
-import ./room { Mishap, Room, RoomName, Stop, is_over }
+import ./room { Mishap, Room, RoomName, Stop, is_over, sleeper_on }
 import ./tumble { Landing, Tumble }
 import ./vector { Vector }
 
@@ -16,7 +17,7 @@ const longest_step = 1.0 / 240.0
 const pickup_range = 78.0
 
 // How fast time runs in a long fall, so that there's time to turn him.
-const slow_pace = 0.38
+const slow_pace = 0.3
 
 // All that's kept between visits. `picked` has the room and the number of each scrap he's taken.
 pub data Journey {
@@ -99,6 +100,9 @@ fn Game.step(edit self, seconds: F64, spin: Spin, edit events: List<Event>) {
   if @journey.bear.is_torn(landing.part) and not was_torn.has(landing.part) {
     events.push(:tore(landing))
   }
+
+  is_loud = landing.speed > contact.hard_speed and landing.fabric != :felt
+  if is_loud and sleeper_on(landing.surface) is some(sleeper) { events.push(:mishap(sleeper)) }
 }
 
 fn Game.look_around(edit self, edit events: List<Event>) {

@@ -1,13 +1,14 @@
 // What a room is made of. The rooms themselves are in ../rooms.
 import json { Json }
 import ./fabric { Fabric }
-import ./slab { Slab, block }
+import ./slab { Kind, Slab, block }
 import ./vector { Vector }
 
 // The rooms, in the order that he goes through them.
-pub table RoomName | title: Str   | phrase: Str {
-  attic            | "The Attic"  | "in the attic"
-  stairs           | "The Stairs" | "on the stairs"
+pub table RoomName | title: Str    | phrase: Str {
+  attic            | "The Attic"   | "in the attic"
+  stairs           | "The Stairs"  | "on the stairs"
+  library          | "The Library" | "in the library"
 }
 
 pub RoomName is Json
@@ -25,6 +26,13 @@ pub table Mishap | message: Str {
   splash         | "Splash! Out he comes to dry."
   cat            | "The thump woke the cat! Only felt lands quietly."
   child          | "Shh! She nearly woke. Only felt lands quietly."
+}
+
+// Who is woken by a hard landing on this, unless it's on felt.
+pub table sleeper_on(surface: Kind) -> Mishap? {
+  :rug => :cat
+  :bed => :child
+  else => none
 }
 
 pub data Hazard { mishap: Mishap, left: F64, right: F64, top: F64 }

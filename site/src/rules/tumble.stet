@@ -91,7 +91,7 @@ pub fn Tumble.fly(edit self, spin: Spin, slabs: [Slab], seconds: F64) -> List<Co
   @seconds_in_air += seconds
   if @thump == :rising and @body.velocity.y >= 0.0 { @dive() }
   if @is_in_air() { @body.drift(spin, seconds) }
-  @body.steer(spin, @ahead?.tilt else @ground_tilt, seconds)
+  @body.steer(spin, @ahead?.tilt else @ground_tilt, seconds, is_in_air: @is_in_air())
   @body.fall(seconds)
   contact.find_contacts(@body, slabs)
 }

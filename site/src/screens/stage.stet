@@ -1,4 +1,5 @@
 // The room and the bear in it, as the camera sees them.
+import ../art/cloth
 import ../art/decor
 import ../art/furniture { Furniture }
 import ../art/markers
@@ -6,8 +7,10 @@ import ../art/teddy { Mood, Teddy }
 import ../play
 import ../rooms/attic_scenery
 import ../rooms/house
+import ../rooms/library_scenery
 import ../rooms/stairs_scenery
 import ../rules/camera
+import ../rules/contact
 import ../rules/room { RoomName }
 import ../rules/vector { Vector }
 
@@ -41,6 +44,7 @@ pub view Stage() {
     <g transform={translate(@corner * -1.0)}>
       <Fittings key={play.room_name} name={play.room_name}/>
       <Pickups/>
+      <Aim/>
       <Hero/>
     </g>
   </svg>
@@ -53,6 +57,7 @@ view Fittings(name: RoomName) {
   match name {
     :attic => <attic_scenery.Scenery/>
     :stairs => <stairs_scenery.Scenery/>
+    :library => <library_scenery.Scenery is_cat_awake={play.mishap == :cat}/>
   }
   <g transform={translate(room.exit)}><markers.Door/></g>
   for i, slab in room.slabs key i { <Furniture slab={slab}/> }
@@ -72,6 +77,27 @@ view Pickups() {
   for i, scrap in @room.scraps key i {
     if @picked.has((play.room_name, i)) { continue }
     <g transform={translate(scrap.position)}><markers.LooseScrap fabric={scrap.fabric}/></g>
+  }
+}
+
+// Before a hard landing, a line of stitches runs to where he'll come down, and ends in the fabric
+// that he's leading with.
+view Aim() {
+  live fabric = play.bear.fabric_on(play.game.tumble.body.leading)
+
+  ahead = play.game.tumble.ahead else return
+  spot = ahead.path.last() else return
+
+  if ahead.speed > contact.hard_speed {
+    <g class="aim">
+      <polyline
+        points={ahead.path.reversed().map(point => "{point.x.round()},{point.y.round()}").join(" ")}
+      />
+      <g transform="{translate(spot)} rotate({ahead.tilt.to_degrees()}) translate(0 26)">
+        <circle r="34" fill="#fbf1dc"/>
+        <cloth.Cutting fabric={@fabric}/>
+      </g>
+    </g>
   }
 }
 
