@@ -24,6 +24,8 @@ pub view Furniture(slab: Slab) {
       :drawers => <Drawers w={w} h={h}/>
       :cupboard => <Cupboard w={w} h={h}/>
       :rug => <Rug w={w} h={h}/>
+      :sponge => <Sponge w={w} h={h}/>
+      :towels => <Towels w={w} h={h}/>
       :stair => <Step w={w} h={h}/>
       :banister => <Rail w={w} h={h} color="#c4803f"/>
       else => <Timber w={w} h={h}/>
@@ -169,4 +171,37 @@ view Rug(w: F64, h: F64) {
     stroke="#f2c14e"
     stroke-width="2.5"
   />
+}
+
+view Sponge(w: F64, h: F64) {
+  <rect width={w} height={h} rx="10" fill="#f0cf62"/>
+  for i in 0..pieces(w, 26.0) - 1 {
+    <circle
+      cx={i * 26 + 24}
+      cy={16 + (i * 23) % 38}
+      r={3 + i % 3 * 2}
+      fill="#cfa63c"
+      stroke="none"
+    />
+  }
+}
+
+view Towels(w: F64, h: F64) {
+  colors: List<Literal> = ["#e9a7a9", "#f0e6cf", "#8cc4c0", "#e8c877"]
+  count = pieces(h, 58.0)
+  thickness = h / F64(count)
+
+  for i in 0..count {
+    <g transform="translate(0 {F64(i) * thickness})">
+      <rect width={w} height={thickness} rx="12" fill={colors[i % colors.size]}/>
+      <path
+        d="M{w - 60.0} 3v{thickness - 6.0}m-18 0V3"
+        stroke="#fff"
+        stroke-opacity=".6"
+        stroke-width="6"
+        stroke-linecap="butt"
+      />
+      <path d="M0 {thickness / 2.0}h{w * 0.7}" opacity=".3"/>
+    </g>
+  }
 }

@@ -1,5 +1,6 @@
 import ../rules/room { Room, RoomName }
 import ./attic
+import ./bathroom
 import ./library
 import ./stairs
 
@@ -8,6 +9,7 @@ pub fn room_named(name: RoomName) -> Room {
     :attic => attic.layout
     :stairs => stairs.layout
     :library => library.layout
+    :bathroom => bathroom.layout
   }
 
   layout.walled()

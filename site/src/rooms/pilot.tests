@@ -115,6 +115,21 @@ pub fn Pilot.drop_on(edit self, fabric: Fabric) {
   @hold_until(:still, 3.0, it => not it.game.tumble.is_in_air())
 }
 
+// Thumps down on a fabric beside a wall on his right, and steers over it as he rises.
+pub fn Pilot.bounce_up(edit self, wall: F64, fabric: Fabric, thumps: Int) {
+  if @x() < wall - 140.0 { @roll_to(wall - 140.0) }
+  @hold(:still, 0.5)
+  @turn_to(fabric)
+  for _ in 0..thumps {
+    @hold_until(:still, 1.0, it => it.game.tumble.body.velocity.y > -100.0)
+    @game.tumble.thump_down()
+    @hold_until(:still, 1.0, it => it.game.tumble.body.velocity.y < -700.0)
+    @hold(:still, 0.15)
+  }
+
+  @hold(:right, 1.8)
+}
+
 pub fn Pilot.leave(edit self) {
   for _ in 0..5 {
     @roll_to(@game.room.exit.x)

@@ -5,10 +5,11 @@ import ./slab { Kind, Slab, block }
 import ./vector { Vector }
 
 // The rooms, in the order that he goes through them.
-pub table RoomName | title: Str    | phrase: Str {
-  attic            | "The Attic"   | "in the attic"
-  stairs           | "The Stairs"  | "on the stairs"
-  library          | "The Library" | "in the library"
+pub table RoomName | title: Str     | phrase: Str {
+  attic            | "The Attic"    | "in the attic"
+  stairs           | "The Stairs"   | "on the stairs"
+  library          | "The Library"  | "in the library"
+  bathroom         | "The Bathroom" | "in the bathroom"
 }
 
 pub RoomName is Json

@@ -6,6 +6,7 @@ import ../art/markers
 import ../art/teddy { Mood, Teddy }
 import ../play
 import ../rooms/attic_scenery
+import ../rooms/bathroom_scenery
 import ../rooms/house
 import ../rooms/library_scenery
 import ../rooms/stairs_scenery
@@ -46,6 +47,7 @@ pub view Stage() {
       <Pickups/>
       <Aim/>
       <Hero/>
+      if play.room_name == :bathroom { <bathroom_scenery.Water/> }
     </g>
   </svg>
 }
@@ -58,6 +60,7 @@ view Fittings(name: RoomName) {
     :attic => <attic_scenery.Scenery/>
     :stairs => <stairs_scenery.Scenery/>
     :library => <library_scenery.Scenery is_cat_awake={play.mishap == :cat}/>
+    :bathroom => <bathroom_scenery.Scenery/>
   }
   <g transform={translate(room.exit)}><markers.Door/></g>
   for i, slab in room.slabs key i { <Furniture slab={slab}/> }
