@@ -34,12 +34,14 @@ body { margin: 0; background: var(--night); color: var(--ink) }
   .breathing { animation: swell 1.8s ease-in-out infinite alternate }
   .flickering { animation: swell .3s ease-in-out infinite alternate }
   .snoring { animation: snore 3.6s ease-out infinite }
+  .running { animation: run .25s linear infinite }
   .beckoning { animation: beckon .8s ease-in-out infinite alternate }
 }
 
 @keyframes bob { from { transform: translateY(-5px) rotate(-12deg) } to { transform: translateY(5px) rotate(8deg) } }
 @keyframes swell { to { transform: scaleY(1.07) } }
 @keyframes snore { from, to { opacity: 0 } 30% { opacity: 1 } to { transform: translate(10px, -30px) } }
+@keyframes run { to { stroke-dashoffset: -75 } }
 @keyframes beckon { to { transform: translateX(14px) } }
 
 .swatch { flex: none; width: var(--swatch, 1.4rem); height: var(--swatch, 1.4rem) }

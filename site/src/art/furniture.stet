@@ -26,6 +26,8 @@ pub view Furniture(slab: Slab) {
       :rug => <Rug w={w} h={h}/>
       :sponge => <Sponge w={w} h={h}/>
       :towels => <Towels w={w} h={h}/>
+      :roller_towel => <Belt w={w} h={h} color="#f0e6cf" stripe="#4c8fb8"/>
+      :ironing_board => <Rail w={w} h={h} color="#a9d0d8"/>
       :stair => <Step w={w} h={h}/>
       :banister => <Rail w={w} h={h} color="#c4803f"/>
       else => <Timber w={w} h={h}/>
@@ -204,4 +206,17 @@ view Towels(w: F64, h: F64) {
       <path d="M0 {thickness / 2.0}h{w * 0.7}" opacity=".3"/>
     </g>
   }
+}
+
+// A loop of cloth on two rollers. Its stripes run round at the speed that it carries him.
+view Belt(w: F64, h: F64, color: Literal, stripe: Literal) {
+  r = h / 2.0
+  loop_path = "M{r - 20.0} 9H{w - r + 20.0}a{r - 9.0} {r - 9.0} 0 0 1 0 {h - 18.0}H{r - 20.0}a{r - 9.0} {r - 9.0} 0 0 1 0 {18.0 - h}z"
+
+  <g fill="none" stroke-linecap="butt">
+    <path d={loop_path} stroke-width="23"/>
+    <path d={loop_path} stroke={color} stroke-width="17"/>
+    <path class="running" d={loop_path} stroke={stripe} stroke-width="17" stroke-dasharray="30 45"/>
+  </g>
+  for i, x in [r - 20.0, w - r + 20.0] key i { <circle cx={x} cy={r} r="11" fill="#b57c45"/> }
 }

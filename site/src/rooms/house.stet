@@ -1,6 +1,7 @@
 import ../rules/room { Room, RoomName }
 import ./attic
 import ./bathroom
+import ./laundry
 import ./library
 import ./stairs
 
@@ -10,6 +11,7 @@ pub fn room_named(name: RoomName) -> Room {
     :stairs => stairs.layout
     :library => library.layout
     :bathroom => bathroom.layout
+    :laundry => laundry.layout
   }
 
   layout.walled()

@@ -130,6 +130,14 @@ pub fn Pilot.bounce_up(edit self, wall: F64, fabric: Fabric, thumps: Int) {
   @hold(:right, 1.8)
 }
 
+// Rolls to the foot of a belt, turns a fabric to it, and waits to be carried past its top.
+pub fn Pilot.ride_belt(edit self, foot: F64, top: F64, fabric: Fabric) {
+  @roll_to(foot)
+  @hold(:still, 1.0)
+  @turn_to(fabric)
+  @hold_until(:still, 8.0, it => it.x() > top)
+}
+
 pub fn Pilot.leave(edit self) {
   for _ in 0..5 {
     @roll_to(@game.room.exit.x)

@@ -10,6 +10,7 @@ pub table RoomName | title: Str     | phrase: Str {
   stairs           | "The Stairs"   | "on the stairs"
   library          | "The Library"  | "in the library"
   bathroom         | "The Bathroom" | "in the bathroom"
+  laundry          | "The Laundry"  | "in the laundry"
 }
 
 pub RoomName is Json

@@ -8,6 +8,7 @@ import ../play
 import ../rooms/attic_scenery
 import ../rooms/bathroom_scenery
 import ../rooms/house
+import ../rooms/laundry_scenery
 import ../rooms/library_scenery
 import ../rooms/stairs_scenery
 import ../rules/camera
@@ -48,6 +49,7 @@ pub view Stage() {
       <Aim/>
       <Hero/>
       if play.room_name == :bathroom { <bathroom_scenery.Water/> }
+      if play.room_name == :laundry { <laundry_scenery.Water/> }
     </g>
   </svg>
 }
@@ -61,6 +63,7 @@ view Fittings(name: RoomName) {
     :stairs => <stairs_scenery.Scenery/>
     :library => <library_scenery.Scenery is_cat_awake={play.mishap == :cat}/>
     :bathroom => <bathroom_scenery.Scenery/>
+    :laundry => <laundry_scenery.Scenery/>
   }
   <g transform={translate(room.exit)}><markers.Door/></g>
   for i, slab in room.slabs key i { <Furniture slab={slab}/> }
