@@ -30,7 +30,11 @@ pub view Furniture(slab: Slab) {
       :ironing_board => <Rail w={w} h={h} color="#a9d0d8"/>
       :stair => <Step w={w} h={h}/>
       :banister => <Rail w={w} h={h} color="#c4803f"/>
-      else => <Timber w={w} h={h}/>
+      :scarf => <Belt w={w} h={h} color="#d8433f" stripe="#f2c14e"/>
+      :slide => <Rail w={w} h={h} color="#e8793a"/>
+      :blocks => <ToyBlocks w={w} h={h}/>
+      :bed => <Quilt w={w} h={h}/>
+      :beam | :shelf => <Timber w={w} h={h}/>
     }
   </g>
 }
@@ -219,4 +223,49 @@ view Belt(w: F64, h: F64, color: Literal, stripe: Literal) {
     <path class="running" d={loop_path} stroke={stripe} stroke-width="17" stroke-dasharray="30 45"/>
   </g>
   for i, x in [r - 20.0, w - r + 20.0] key i { <circle cx={x} cy={r} r="11" fill="#b57c45"/> }
+}
+
+view ToyBlocks(w: F64, h: F64) {
+  across = pieces(w, 140.0)
+
+  for i, letter in ["B", "E", "D", "T", "E", "D"][..across * pieces(h, 140.0)] key i {
+    <g transform="translate({i % across * 140} {i / across * 140})">
+      <rect width="140" height="140" rx="8" fill={spine_color(i)}/>
+      <rect x="18" y="18" width="104" height="104" rx="8" fill="#f0e2c8" stroke="none"/>
+      <text
+        x="70"
+        y="100"
+        text-anchor="middle"
+        font-size="88"
+        font-weight="bold"
+        fill={spine_color(i)}
+        stroke="none"
+      >
+        {letter}
+      </text>
+    </g>
+  }
+}
+
+view Quilt(w: F64, h: F64) {
+  colors: List<Literal> = ["#d98a94", "#f0e2c8", "#7fb5ad", "#e6c36a", "#9d8fd0"]
+
+  <rect width={w} height={h} fill="#5d3a2b"/>
+  for row in 0..3 {
+    for column in 0..pieces(w, 100.0) {
+      <g transform="translate({column * 100} {row * 80})">
+        <rect width="100" height="80" rx="6" fill={colors[(column + row * 2) % colors.size]}/>
+        <rect
+          x="10"
+          y="10"
+          width="80"
+          height="60"
+          fill="none"
+          stroke-width="1.5"
+          stroke-dasharray="6 7"
+          opacity=".5"
+        />
+      </g>
+    }
+  }
 }

@@ -34,6 +34,32 @@ pub view Cat(is_awake: Bool) {
   </g>
 }
 
+// She lies with her arm out, toward the place where he belongs.
+pub view Child(is_stirring: Bool) {
+  <g stroke-linecap="round" stroke-linejoin="round">
+    <circle cx="-120" cy="-60" r="420" fill="url(#glow)"/>
+    <path d="M190 0v-300a25 25 0 0 1 50 0V0z" fill="#b57c45"/>
+    <path class="breathing" d="M-720 0q40-70 200-76q110 6 220-34q130-30 260-10V0z" fill="#8a7cc0"/>
+    <path d="M-70 0q-22-50 4-96q130-26 250 0q24 48 0 96z" fill="#f5ecdc"/>
+    <g transform="translate(34 -112) rotate(58)">
+      <path d="M-76 10q-8-92 76-92t76 92q22 40-6 60h-140q-28-20-6-60z" fill="#54301f"/>
+      <ellipse cy="6" rx="62" ry="64" fill="#e0a67c"/>
+      <path d="M-66-6q-2-66 66-66t66 66q-30-8-48-36q-34 32-84 36z" fill="#54301f"/>
+      <path d="M-38 34h0M38 34h0" stroke="#d9837a" stroke-width="20" opacity=".6"/>
+      <g fill="none" stroke="#3a2318" stroke-width="4">
+        if is_stirring {
+          <path d="M-36 8l20 6l-20 6M36 8l-20 6l20 6M-9 48q9-7 18 0"/>
+        } else {
+          <path d="M-37 12q11 11 22 0M15 12q11 11 22 0M-10 42q10 9 20 0"/>
+        }
+      </g>
+    </g>
+    <path d="M-56-74q-40 50-100 54" fill="none" stroke="#d98a94" stroke-width="38"/>
+    <circle cx="-180" cy="-19" r="18" fill="#e0a67c"/>
+    <g transform="translate(-20 -220)"><Snore is_awake={is_stirring}/></g>
+  </g>
+}
+
 view Snore(is_awake: Bool) {
   <g fill="#fbf1dc" font-weight="bold" font-style="italic">
     if is_awake {

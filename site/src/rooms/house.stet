@@ -3,6 +3,7 @@ import ./attic
 import ./bathroom
 import ./laundry
 import ./library
+import ./nursery
 import ./stairs
 
 pub fn room_named(name: RoomName) -> Room {
@@ -12,6 +13,7 @@ pub fn room_named(name: RoomName) -> Room {
     :library => library.layout
     :bathroom => bathroom.layout
     :laundry => laundry.layout
+    :nursery => nursery.layout
   }
 
   layout.walled()

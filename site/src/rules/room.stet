@@ -11,6 +11,7 @@ pub table RoomName | title: Str     | phrase: Str {
   library          | "The Library"  | "in the library"
   bathroom         | "The Bathroom" | "in the bathroom"
   laundry          | "The Laundry"  | "in the laundry"
+  nursery          | "The Nursery"  | "in the nursery"
 }
 
 pub RoomName is Json

@@ -10,6 +10,7 @@ import ../rooms/bathroom_scenery
 import ../rooms/house
 import ../rooms/laundry_scenery
 import ../rooms/library_scenery
+import ../rooms/nursery_scenery
 import ../rooms/stairs_scenery
 import ../rules/camera
 import ../rules/contact
@@ -64,8 +65,9 @@ view Fittings(name: RoomName) {
     :library => <library_scenery.Scenery is_cat_awake={play.mishap == :cat}/>
     :bathroom => <bathroom_scenery.Scenery/>
     :laundry => <laundry_scenery.Scenery/>
+    :nursery => <nursery_scenery.Scenery is_child_stirring={play.mishap == :child}/>
   }
-  <g transform={translate(room.exit)}><markers.Door/></g>
+  if name.next() is not none { <g transform={translate(room.exit)}><markers.Door/></g> }
   for i, slab in room.slabs key i { <Furniture slab={slab}/> }
 }
 

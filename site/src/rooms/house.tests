@@ -1,0 +1,61 @@
+import ../rules/body { Spin }
+import ./attic { play_attic }
+import ./bathroom { play_bathroom }
+import ./laundry { play_laundry }
+import ./library { play_library }
+import ./nursery { play_nursery }
+import ./pilot { Pilot }
+import ./stairs { play_stairs }
+
+test "one bear can go through the whole house, on a slow screen or a fast one" {
+  var pilot = Pilot(:attic, frame_rate: each(30.0, 60.0, 144.0))
+  for room in RoomName.all {
+    expect pilot.game.journey.room == room and not pilot.game.journey.is_home
+    match room {
+      :attic => play_attic(edit pilot)
+      :stairs => play_stairs(edit pilot)
+      :library => play_library(edit pilot)
+      :bathroom => play_bathroom(edit pilot)
+      :laundry => play_laundry(edit pilot)
+      :nursery => play_nursery(edit pilot)
+    }
+
+    expect pilot.has_left
+    pilot.game.go_through_door()
+    pilot.has_left = false
+  }
+
+  expect pilot.game.journey.is_home
+}
+
+test "he can sit safely at every stop" {
+  for room in RoomName.all {
+    for stop in 0..room_named(room).stops.size {
+      var pilot = Pilot(room, stop)
+      start = pilot.game.position()
+      pilot.hold(:still, 1.0)
+      expect (pilot.game.position() - start).length() < 2.0 and not pilot.is_done()
+    }
+  }
+}
+
+type Move = hold(Spin) | hop | thump
+
+test "no play at any stop puts him inside the furniture, or out of the room" (
+  room: RoomName,
+  stop: u8,
+  moves: List<Move>,
+) {
+  var pilot = Pilot(room, Int(stop) % room_named(room).stops.size)
+  for move in moves {
+    match move {
+      :hold(spin) => pilot.hold(spin, 0.8)
+      :hop => pilot.game.tumble.hop()
+      :thump => pilot.game.tumble.thump_down()
+    }
+
+    (here, size) = (pilot.game.position(), pilot.game.room.size)
+    expect 0.0 < here.x < size.x and here.y < size.y
+    expect pilot.game.room.slabs.all(slab => slab.overlap(here, 10.0) is none)
+  }
+}
