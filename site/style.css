@@ -21,6 +21,7 @@ body { margin: 0; background: var(--night); color: var(--ink) }
 
 .stage { position: fixed; inset: 0; width: 100%; height: 100%; max-width: none; transition: opacity .4s }
 .stage.leaving { opacity: 0 }
+.stage.leaving.lingering { transition: opacity 1s .8s }
 
 /* Whatever he can touch has a dark outline and a bright top edge. */
 .inked { stroke: #2e1b16; stroke-width: 3; stroke-linejoin: round; stroke-linecap: round }
@@ -57,5 +58,9 @@ body { margin: 0; background: var(--night); color: var(--ink) }
   outline: 2px dashed var(--thread);
   outline-offset: -10px;
 }
+
+.sampler .row > *, .sampler .primary { min-height: 2.7rem; padding-inline: 1.1rem; font-size: 1.05rem }
+.sampler .row > button:not(.primary) { background: #ecdab4; color: var(--ink) }
+.sampler .row > button:not(.primary):hover { background: #e2ca9a }
 
 dialog::backdrop { background: #1a121c99; backdrop-filter: none }

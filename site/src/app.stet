@@ -3,6 +3,7 @@ import widgets/dialog
 import ./art/cloth
 import ./keys
 import ./play
+import ./screens/ending { Ending }
 import ./screens/hud { Hud }
 import ./screens/mending { Mending }
 import ./screens/menus
@@ -13,13 +14,17 @@ claim before play.start_over() { dialog.confirm returned true }
 
 view Page() {
   <main on.keydown={keys.press(event)} on.keyup={keys.release(event)}>
-    <svg class="weaves" aria-hidden="true"><cloth.Weaves/></svg>
-    <Stage/>
-    if play.phase == :title { <menus.Title/> } else { <Hud/> }
-    if play.phase == :paused { <menus.Paused/> }
-    if play.phase == :mending and play.bear.part_to_mend() is some(part) {
-      <Mending key={part} part={part}/>
-    }
+    if play.phase == :home { <Ending/> } else { <House/> }
     <dialog.ConfirmDialog/>
   </main>
+}
+
+view House() {
+  <svg class="weaves" aria-hidden="true"><cloth.Weaves/></svg>
+  <Stage/>
+  if play.phase == :title { <menus.Title/> } else { <Hud/> }
+  if play.phase == :paused { <menus.Paused/> }
+  if play.phase == :mending and play.bear.part_to_mend() is some(part) {
+    <Mending key={part} part={part}/>
+  }
 }

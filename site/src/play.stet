@@ -9,7 +9,7 @@ import ./rules/part { Part }
 import ./rules/room { Mishap }
 
 // In an interlude, the room stands still for a moment to show what has just happened.
-pub type Phase = title | playing | paused | interlude | mending
+pub type Phase = title | playing | paused | interlude | mending | home
 
 live saved = storage.slot("journey", Journey {})
 
@@ -71,15 +71,26 @@ pub fn mend(part: Part, scrap: Fabric) {
   if @bear.part_to_mend() is none { carry_on() } else { stop_to_mend() }
 }
 
+pub fn rename(name: Str) {
+  @game.journey.name = name
+  save()
+}
+
 // The play goes on only once every tear that can be mended has been.
 pub fn carry_on() {
-  if @bear.part_to_mend() is none { @phase = :playing } else { open(:mending) }
+  if @game.journey.is_home {
+    open(:home)
+  } else if @bear.part_to_mend() is none {
+    @phase = :playing
+  } else {
+    open(:mending)
+  }
 }
 
 // A dialog keeps its keys to itself, so the page might not hear the held ones being let go.
-fn open(dialog: Phase) {
+fn open(screen: Phase) {
   controls.release_all()
-  @phase = dialog
+  @phase = screen
 }
 
 task run_frames {
@@ -125,7 +136,7 @@ pub action leave_room() {
   skip if running
 
   @phase = :interlude
-  await sleep(450ms)
+  await sleep(if @room_name.next() is none { 1800ms } else { 450ms })
   @game.go_through_door()
   @focus = camera.focus_of(@game)
   save()

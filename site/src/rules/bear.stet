@@ -65,6 +65,24 @@ pub fn Bear.scraps_of(self, fabric: Fabric) -> Int {
 
 pub fn Bear.wears(self, fabric: Fabric) -> Bool { Part.all.any(part => @fabric_on(part) == fabric) }
 
+// Where this part comes in his history, counting from 1.
+pub fn Bear.repair_numbers(self, part: Part) -> List<Int> {
+  var numbers = List<Int>()
+  for i, repair in @repairs {
+    if repair.part == part { numbers.push(i + 1) }
+  }
+
+  numbers
+}
+
+// How he was dressed after this many repairs, leaving out any wear.
+pub fn Bear.after_repairs(self, count: Size) -> Bear {
+  require count <= @repairs.size
+  claim result.repairs == @repairs[..count]
+
+  Bear { conditions: [Condition {}; 6], found: @found, repairs: @repairs[..count] }
+}
+
 // The part that's to be mended now. A tear has to wait while the bag is empty.
 pub fn Bear.part_to_mend(self) -> Part? {
   claim if result is some(part) { @is_torn(part) }

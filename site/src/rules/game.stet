@@ -26,6 +26,7 @@ pub data Journey {
   stop: Size = 0,
   picked: List<(RoomName, Int)> = [],
   is_home: Bool = false,
+  name: Text = "",
 }
 
 pub Journey is Json

@@ -11,7 +11,7 @@ form { display: grid; gap: .7rem }
 form > * { margin: 0 }
 h2 { font-size: 1.6rem }
 fieldset { display: grid; gap: .4rem; padding: 0; border: 0 }
-button { width: 100%; min-height: 2.7rem; font-size: 1.05rem }
+button { width: 100% }
 .key-help { text-align: center }
 .preview { width: 100% }
 

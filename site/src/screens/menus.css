@@ -22,7 +22,6 @@
 h1 { margin: 0; color: #a53a31; font-size: clamp(2rem, 5vw, 3rem); line-height: 1 }
 h1 small { display: block; color: #75573d; font-size: .5em; font-style: italic; font-weight: normal }
 h2 { margin: 0 0 1rem; font-size: 1.6rem }
-button { min-height: 2.7rem; padding-inline: 1.3rem; font-size: 1.05rem }
 
 .paused { width: min(46rem, 100vw - 1.5rem); max-width: none }
 .paused .row { justify-content: center; margin-top: 1.5rem }

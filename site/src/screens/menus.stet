@@ -21,6 +21,11 @@ fn well_mended_bear() -> Bear {
   bear
 }
 
+fn invitation(journey: Journey) -> Text {
+  if journey.is_home { return "See his portrait" }
+  if journey == Journey {} { "Start rolling" } else { "Continue {journey.room.phrase}" }
+}
+
 pub view Title() {
   live has_begun = play.saved_journey != Journey {}
 
@@ -39,7 +44,7 @@ pub view Title() {
         </p>
         <div class="row">
           <button class="primary" autofocus on.click={play.take_up_journey()}>
-            if @has_begun { "Continue {play.saved_journey.room.phrase}" } else { "Start rolling" }
+            {invitation(play.saved_journey)}
           </button>
           if @has_begun { <StartOver/> }
         </div>

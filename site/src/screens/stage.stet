@@ -38,6 +38,7 @@ pub view Stage() {
 
   <svg
     class="stage"
+    class.lingering={play.room_name.next() is none}
     class.leaving={play.leave_room.running}
     viewBox="0 0 {@view_size.x} {@view_size.y}"
     role="img"

@@ -1,0 +1,87 @@
+import test_tabs { BrowserTab, becomes_true, css, wait }
+import ../helpers { drawn_fabrics, take_up }
+import ../rules/contact { patched }
+import ../rules/fabric { Fabric }
+import ../rules/game { Journey }
+
+with test_tabs
+
+// His head was patched twice and his left leg once, and one scrap is left over.
+fn homecoming() -> BrowserTab {
+  var bear = Bear()
+  bear.collect(:rubber)
+  for (part, scrap, place) in [
+    (Part.head, Fabric.felt, "the floor in the attic"),
+    (:left_leg, :corduroy, "a step on the stairs"),
+    (:head, :satin, "a shelf in the library"),
+  ] {
+    bear.collect(scrap)
+    bear.take_damage(part, 100, place)
+    expect bear.mend(part, scrap)
+  }
+
+  take_up(Journey { bear, room: :nursery, picked: [(:attic, 0), (:stairs, 2)], is_home: true })
+}
+
+test "the portrait and the history tell of every repair" {
+  tab = homecoming()
+  expect drawn_fabrics(tab, "#portrait")
+    == ["satin", "plush", "plush", "plush", "corduroy", "plush"]
+  expect tab.texts(css("li b"))
+    == ["Head, patched with felt", "Left leg, patched with corduroy", "Head, patched with satin"]
+  expect tab.texts(css("li small")) == [
+    "The plush wore through on the floor in the attic.",
+    "The plush wore through on a step on the stairs.",
+    "The felt wore through on a shelf in the library.",
+  ]
+  expect tab.texts(css("dd")) == ["3", "2 of 27", "4 of 6"]
+  expect tab.count(css(".tag")) == 2
+  expect tab.texts(css("[data-tag=head] text")) == ["1", "3"]
+  expect tab.texts(css("[data-tag=left_leg] text")) == ["2"]
+  expect tab.attribute(css("[data-tag=left_leg] g path"), "fill") == "url(#corduroy)"
+}
+
+test "choosing a repair shows him as he was then, and choosing it again brings him back" {
+  tab = homecoming()
+  tab.click(css("li:first-child button"))
+  expect drawn_fabrics(tab, "#portrait") == ["felt", "plush", "plush", "plush", "plush", "plush"]
+  expect tab.is_visible("As he was after repair 1")
+  tab.click(css("li:first-child button"))
+  expect drawn_fabrics(tab, "#portrait")[0] == "satin"
+}
+
+test "his name is kept, and is on the saved portrait along with its fabrics" {
+  tab = homecoming()
+  tab.type("His name", "Rags & Co")
+  tab.reload()
+  tab.click("See his portrait")
+  expect tab.is_visible("Rags & Co is home")
+  tab.click("Save the portrait")
+  picture = tab.downloads()[0].text()
+  expect picture.contains("Rags &amp; Co") and picture.contains(`<pattern id="corduroy"`)
+}
+
+test "a bear who was never mended has a history that says so" {
+  tab = take_up(Journey { room: :nursery, is_home: true })
+  expect tab.is_visible("He never had a single stitch.")
+  expect tab.texts(css("dd")) == ["0", "0 of 27", "6 of 6"]
+}
+
+test "a soft landing on the bed leads to the portrait, and a new bear starts in the attic" {
+  set_time_limit(120s)
+  tab = take_up(Journey { room: :nursery, stop: 4, bear: patched(:head, :felt) })
+  tab.set_frame_rate(20)
+  tab.key_down("right")
+  expect becomes_true(5s, () => tab.count(css(".aim")) == 1)
+  tab.key_up("right")
+  while tab.texts(css(".parts [aria-current=true] b")) != ["Felt"] { tab.press("right") }
+  wait(4s)
+  tab.key_down("right")
+  expect becomes_true(6s, () => tab.is_visible("Teddy is home"))
+  expect tab.texts(css("li b")) == ["Head, patched with felt"]
+
+  tab.click("New bear")
+  tab.click("Start again")
+  expect tab.is_visible("The Attic")
+  expect drawn_fabrics(tab, "#hero").all(fabric => fabric == "plush")
+}
