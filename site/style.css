@@ -19,15 +19,9 @@ body { margin: 0; background: var(--night); color: var(--ink) }
 /* The patterns wouldn't paint if this were `display: none`. */
 .weaves { position: absolute; width: 0; height: 0 }
 
-.stage { position: fixed; inset: 0; width: 100%; height: 100%; max-width: none; transition: opacity .4s }
-.stage.leaving { opacity: 0 }
-.stage.leaving.lingering { transition: opacity 1s .8s }
-
 /* Whatever he can touch has a dark outline and a bright top edge. */
 .inked { stroke: #2e1b16; stroke-width: 3; stroke-linejoin: round; stroke-linecap: round }
 .shine { stroke: #fff1cf; stroke-opacity: .45 }
-
-.aim polyline { fill: none; stroke: var(--linen); stroke-width: 4; stroke-linecap: round; stroke-dasharray: 12 16; opacity: .7 }
 
 @media (prefers-reduced-motion: no-preference) {
   .bobbing { animation: bob 1.6s ease-in-out infinite alternate }

@@ -1,4 +1,4 @@
-import test_tabs { BrowserTab, becomes_true, css, wait }
+import test_tabs { BrowserTab, becomes_true, css, open_tab, wait }
 import ./helpers { bag, hero_position, hold, start, take_up, thump }
 import ./rules/contact { patched }
 import ./rules/game { Journey }
@@ -90,6 +90,7 @@ test "the door leads to the next room, which is where a reload finds him" {
 // Rolls him off the last shelf in the library, and taps until this fabric is leading.
 fn drop_by_the_cat(fabric: Str) -> BrowserTab {
   tab = take_up(Journey { room: :library, stop: 3, bear: patched(:head, :felt) })
+  tab.set_frame_rate(20)
   tab.key_down("right")
   expect becomes_true(5s, () => tab.count(css(".aim")) == 1)
   tab.key_up("right")
@@ -101,7 +102,9 @@ fn drop_by_the_cat(fabric: Str) -> BrowserTab {
 }
 
 test "the fabric that the fall's marker shows is the one that lands by the cat" {
+  set_time_limit(120s)
   quiet = drop_by_the_cat("Felt")
+  expect quiet.texts(css(".burst text")) == ["hush"]
   expect quiet.count(css(".cat.awake")) == 0 and hero_position(quiet).y > 1700.0
 
   // He falls 620 and lands at 1,364, which is 152 points for plush and so 7 for felt.
@@ -109,7 +112,23 @@ test "the fabric that the fall's marker shows is the one that lands by the cat" 
   quiet.close()
 
   loud = drop_by_the_cat("Plush")
+  expect loud.texts(css(".burst text")) == ["rrrip!"]
   expect loud.count(css(".cat.awake")) == 1 and loud.has_text(css(".hint"), "woke the cat")
   wait(2s)
   expect hero_position(loud).x == 1880.0 and loud.count(css(".cat.awake")) == 0
+}
+
+test "the sound is on at first, plays without a fault, and stays off once it's turned off" {
+  set_time_limit(120s)
+  tab = open_tab("/")
+  tab.set_frame_rate(20)
+  tab.click("Start rolling")
+  expect tab.attribute("Sound", "aria-pressed") == "true"
+  thump(tab)
+  hold(tab, "right", 3s)
+  tab.click("Sew on the felt")
+  tab.click("Sound")
+  tab.reload()
+  tab.click("Continue in the attic")
+  expect tab.attribute("Sound", "aria-pressed") == "false"
 }

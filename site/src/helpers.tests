@@ -4,15 +4,23 @@ import test_tabs { BrowserTab, css, open_tab, wait }
 import ./rules/game { Journey }
 import ./rules/vector { Vector, at }
 
-pub fn start() -> BrowserTab {
+// The simulated browser has no sound, so a test that makes any has to run in Chromium, which is
+// slower.
+pub fn open_muted() -> BrowserTab {
   tab = open_tab("/")
+  tab.store(:local, "muted", "true")
+  tab
+}
+
+pub fn start() -> BrowserTab {
+  tab = open_muted()
   tab.click("Start rolling")
   tab
 }
 
 // Opens the page on a journey that was saved earlier.
 pub fn take_up(journey: Journey) -> BrowserTab {
-  tab = open_tab("/")
+  tab = open_muted()
   tab.store(:local, "journey", json.encode(journey))
   tab.reload()
   tab.click(css(".title .primary"))

@@ -1,12 +1,14 @@
 // The game that's being played, and the loop that moves it on.
 import storage
 import ./controls
+import ./effects
 import ./rules/body { Spin }
 import ./rules/camera
 import ./rules/fabric { Fabric }
 import ./rules/game { Event, Game, Journey }
 import ./rules/part { Part }
 import ./rules/room { Mishap }
+import ./sound
 
 // In an interlude, the room stands still for a moment to show what has just happened.
 pub type Phase = title | playing | paused | interlude | mending | home
@@ -32,8 +34,13 @@ pub fn start_over() {
 
 fn begin(journey: Journey) {
   @game = Game(journey)
-  @focus = camera.focus_of(@game)
+  cut_to_bear()
   carry_on()
+}
+
+fn cut_to_bear() {
+  @focus = camera.focus_of(@game)
+  effects.clear()
 }
 
 fn save() {
@@ -59,13 +66,14 @@ pub fn pause() {
 
 pub fn return_to_stop() {
   @game.return_to_stop()
-  @focus = camera.focus_of(@game)
+  cut_to_bear()
   carry_on()
 }
 
 pub fn mend(part: Part, scrap: Fabric) {
   if not @game.journey.bear.mend(part, scrap) { return }
   save()
+  sound.sew()
 
   // The wait before another repair stops a double click from making both.
   if @bear.part_to_mend() is none { carry_on() } else { stop_to_mend() }
@@ -105,12 +113,15 @@ task run_frames {
     last_frame = now
     events = @game.advance(seconds, controls.spin)
     @focus = camera.follow(@focus, @game, seconds)
+    effects.relax(seconds)
     if not events.is_empty() { react_to(events) }
   }
 }
 
 fn react_to(events: [Event]) {
   save()
+  effects.show(events, @game.position())
+  for event in events { sound.play(event) }
   for event in events {
     if event is :mishap(what) { return rescue(what) }
   }
@@ -138,7 +149,7 @@ pub action leave_room() {
   @phase = :interlude
   await sleep(if @room_name.next() is none { 1800ms } else { 450ms })
   @game.go_through_door()
-  @focus = camera.focus_of(@game)
+  cut_to_bear()
   save()
   carry_on()
 }

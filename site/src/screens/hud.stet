@@ -6,6 +6,7 @@ import ../rules/bear { worn_through }
 import ../rules/fabric { patches }
 import ../rules/part { Part }
 import ../rules/room { RoomName }
+import ../sound
 
 // Spinning right brings the parts round in this order.
 const rolling_order: List<Part> = [:head, :left_arm, :left_leg, :tummy, :right_leg, :right_arm]
@@ -20,6 +21,9 @@ pub view Hud() {
     </header>
     <div class="hint" role="status"><p class="label" key={@hint}>{@hint}</p></div>
     <div class="tools">
+      <button aria-label="Sound" aria-pressed={not sound.is_muted} on.click={sound.toggle()}>
+        <Icon name={if sound.is_muted { icons.volume_x } else { icons.volume_2 }}/>
+      </button>
       <button aria-label="Pause" on.click={play.pause()}><Icon name={icons.pause}/></button>
     </div>
     <Bag/>

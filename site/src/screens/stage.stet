@@ -4,6 +4,7 @@ import ../art/decor
 import ../art/furniture { Furniture }
 import ../art/markers
 import ../art/teddy { Mood, Teddy }
+import ../effects
 import ../play
 import ../rooms/attic_scenery
 import ../rooms/bathroom_scenery
@@ -15,6 +16,7 @@ import ../rooms/stairs_scenery
 import ../rules/camera
 import ../rules/contact
 import ../rules/room { RoomName }
+import ../rules/shape
 import ../rules/vector { Vector }
 
 var view_size = measure_view()
@@ -52,6 +54,7 @@ pub view Stage() {
       <Hero/>
       if play.room_name == :bathroom { <bathroom_scenery.Water/> }
       if play.room_name == :laundry { <laundry_scenery.Water/> }
+      <Bursts/>
     </g>
   </svg>
 }
@@ -112,6 +115,7 @@ view Aim() {
 
 view Hero() {
   live body = play.game.tumble.body
+  live squashing = "translate(0 {effects.squash * shape.radius}) scale({1.0 + effects.squash} {1.0 - effects.squash})"
   live is_flying = @body.velocity.length() > 650.0
   live mood: Mood = if play.phase == :interlude and not play.leave_room.running {
     :wincing
@@ -123,8 +127,23 @@ view Hero() {
 
   <g
     id="hero"
-    transform="{translate(@body.position)} rotate({@body.angle.to_degrees().to_fixed(1)})"
+    transform="{translate(@body.position)} {@squashing} rotate({@body.angle.to_degrees().to_fixed(1)})"
   >
     <Teddy bear={play.bear} mood={@mood}/>
   </g>
+}
+
+view Bursts() {
+  for burst in effects.bursts {
+    <g class="burst" transform={translate(burst.position)}>
+      for i in 0..(if burst.is_tear { 9 } else { 0 }) {
+        <g transform="rotate({i * 22 - 88})">
+          <circle cy={-80 - i % 3 * 22} r={7 + i * 5 % 7} fill="#fffaf0"/>
+        </g>
+      }
+      <text y={if burst.is_tear { -140 } else { -100 }} fill={cloth.color(burst.fabric)}>
+        {burst.word}
+      </text>
+    </g>
+  }
 }
