@@ -46,5 +46,5 @@ view WashingLine(x: Int, y: Int, count: Int) {
 
 // The water in the wash trough is drawn in front of him, so that he sinks into it.
 pub view Water() {
-  <path d="M1000 2200V1780{"q20-34 40 0".repeat(137)}V2200z" fill="#8fc6dd" opacity=".8"/>
+  <path d="M1000 2140V1780{"q20-34 40 0".repeat(137)}V2140z" fill="#8fc6dd" opacity=".8"/>
 }

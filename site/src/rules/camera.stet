@@ -22,16 +22,16 @@ pub fn follow(focus: Vector, game: Game, seconds: F64) -> Vector {
   focus + (focus_of(game) - focus) * min(seconds * 4.5, 1.0)
 }
 
-// The view's top left corner. It stays between the room's walls and above its floor.
+// The view's top left corner. It stays between the room's walls. Its middle stays a fixed way above
+// the floor, so that on a tall screen he isn't hidden behind the controls.
 pub fn corner(focus: Vector, view: Vector, room_size: Vector) -> Vector {
-  wanted = focus - view / 2.0
-  spare = room_size - view
-  x = if spare.x < 0.0 { spare.x / 2.0 } else { wanted.x.clamp(0.0, spare.x) }
-  at(x, min(wanted.y, spare.y + view.y * 0.12))
+  spare = room_size.x - view.x
+  x = if spare < 0.0 { spare / 2.0 } else { (focus.x - view.x / 2.0).clamp(0.0, spare) }
+  at(x, min(focus.y, room_size.y - 300.0) - view.y / 2.0)
 }
 
 expect view_size(1600, 800) == at(1600.0, 800.0)
 expect view_size(380, 800) == at(760.0, 1600.0)
 expect corner(at(100.0, 500.0), at(1000.0, 800.0), at(3000.0, 1200.0)) == at(0.0, 100.0)
-expect corner(at(2900.0, 1190.0), at(1000.0, 800.0), at(3000.0, 1200.0)) == at(2000.0, 496.0)
+expect corner(at(2900.0, 1190.0), at(1000.0, 800.0), at(3000.0, 1200.0)) == at(2000.0, 500.0)
 expect corner(at(100.0, 500.0), at(4000.0, 800.0), at(3000.0, 1200.0)).x == -500.0

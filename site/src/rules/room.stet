@@ -50,12 +50,13 @@ pub data Room {
   exit: Vector,
 }
 
-// The same room with a wall at each end.
+// The same room with a wall at each end, and a foundation under it.
 pub fn Room.walled(take self) -> Room {
   for x in [-200.0, @size.x] {
     @slabs.push(block(:wall, x, -2000.0, 200.0, @size.y + 2400.0))
   }
 
+  @slabs.push(block(:wall, -200.0, @size.y + 240.0, @size.x + 400.0, 2000.0))
   self
 }
 

@@ -2,10 +2,11 @@
   position: fixed;
   inset: 0;
   display: grid;
-  grid-template: "room hint tools" auto ". . ." 1fr "bag parts ." auto / 1fr auto 1fr;
+  grid-template: "room hint tools" auto "left . right" 1fr "bag parts ." auto / 1fr auto 1fr;
   gap: .5rem .75rem;
   align-items: start;
   padding: .75rem;
+  touch-action: none;
   user-select: none;
   -webkit-user-select: none;
 }
@@ -72,6 +73,37 @@ progress { grid-column: span 2; width: 100%; height: 4px; margin-top: .25rem; ap
 progress::-webkit-progress-bar { background: none }
 progress::-webkit-progress-value { background: #e0a12e }
 progress::-moz-progress-bar { background: #e0a12e }
+
+@media (max-width: 1240px) {
+  .parts li { display: flex; flex-direction: column; width: 3.9rem; padding: .25rem .2rem }
+  .parts small { font-size: .68rem }
+  .parts b { font-size: .68rem }
+}
+
+/* On a phone that's on its side, the room needs all the height that it can get. */
+@media (max-height: 480px) {
+  .hud { grid-template: "room hint tools" auto "bag hint ." 1fr "left parts right" auto / 1fr auto 1fr; gap: .35rem; padding: .4rem }
+  .label { padding: .4rem .7rem }
+  .hint p { padding: .5rem .8rem; font-size: .82rem }
+  h1 { font-size: 1rem }
+  .bag { align-self: start; --swatch: 1.1rem }
+  .bag small, .parts small { display: none }
+  .parts { padding: .35rem; --swatch: 1.3rem }
+  .parts li { width: 3.3rem }
+}
+
+@media (max-width: 760px) and (min-height: 481px) {
+  .hud {
+    grid-template: "room tools" auto "hint hint" 1fr "bag bag" auto "parts parts" auto "left right" auto / 1fr 1fr;
+    padding: .5rem;
+  }
+
+  .hint p { font-size: .92rem }
+  .bag { --swatch: 1.3rem }
+  .bag small { display: none }
+  .parts { justify-self: stretch; gap: 0; padding: .4rem }
+  .parts li { flex: 1; width: 0 }
+}
 
 @media (prefers-reduced-motion: no-preference) {
   .hint p, .bag b { animation: pop .35s ease-out }

@@ -7,6 +7,7 @@ import ../rules/fabric { patches }
 import ../rules/part { Part }
 import ../rules/room { RoomName }
 import ../sound
+import ./touchpad { Touchpad }
 
 // Spinning right brings the parts round in this order.
 const rolling_order: List<Part> = [:head, :left_arm, :left_leg, :tummy, :right_leg, :right_arm]
@@ -28,6 +29,7 @@ pub view Hud() {
     </div>
     <Bag/>
     <Parts/>
+    <Touchpad/>
   </div>
 }
 

@@ -47,4 +47,11 @@ button { width: 100% }
   .preview { width: 11rem; margin: auto }
 }
 
+@media (max-height: 480px) {
+  .mending[open] { grid-template-columns: 1fr 2.6fr; gap: 1rem; padding: 1.4rem }
+  form { gap: .45rem }
+  fieldset { grid-template-columns: 1fr 1fr }
+  .choice { gap: .4rem; font-size: .85rem; --swatch: 1.7rem }
+}
+
 @media (pointer: coarse) { .key-help { display: none } }

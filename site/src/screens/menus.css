@@ -56,6 +56,7 @@ kbd {
   .cover > svg { width: 10rem; margin: auto }
   .cover .row { justify-content: center }
   .fabrics { display: grid; grid-template-columns: 1fr 1fr; text-align: left }
+  .fabrics b { display: block }
   .keys { justify-content: center }
 }
 

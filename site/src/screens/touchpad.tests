@@ -1,0 +1,42 @@
+import test_tabs { BrowserTab, css, open_blank_tab, wait }
+import ../helpers { hero_position }
+
+with test_tabs
+
+fn start_on_phone(width: Int, height: Int) -> BrowserTab {
+  tab = open_blank_tab()
+  tab.add_touch_screen()
+  tab.resize(width, height)
+  tab.visit("/")
+  tab.set_frame_rate(20)
+  tab.tap("Start rolling")
+  tab
+}
+
+test "one thumb rolls him while the other hops, and a canceled touch lets go" {
+  set_time_limit(120s)
+  tab = start_on_phone(390, 800)
+  tab.finger_down("Spin right", 30.0, 30.0)
+  wait(300ms)
+  tab.finger_down("Hop", 30.0, 30.0, finger: 2)
+  tab.finger_up(finger: 2)
+  wait(350ms)
+  expect hero_position(tab).x > 260.0 and hero_position(tab).y < 440.0
+  tab.cancel_touch()
+  wait(2s)
+  rest = hero_position(tab)
+  wait(500ms)
+  expect (hero_position(tab) - rest).length() < 1.0 and rest.x < 900.0
+}
+
+test "on a phone, either way up, nothing over the room overlaps or runs off the screen" {
+  set_time_limit(120s)
+  (width, height) = each((360, 700), (740, 360))
+  tab = start_on_phone(width, height)
+  boxes = tab.bounding_boxes(css(".hud .label, .hud button"))
+  expect boxes.size == 10
+  for i, box in boxes {
+    expect box.x >= 0.0 and box.x + box.width <= F64(width) and box.y + box.height <= F64(height)
+    expect not boxes[..i].any(other => other.overlaps(box))
+  }
+}
