@@ -26,8 +26,19 @@ fn contact_of(body: Body, lobe: Lobe, slab: Slab) -> Contact? {
   Contact { part: lobe.part, slab, overlap, lever, speed: -body.velocity.dot(overlap.normal) }
 }
 
+spec fn overlaps(body: Body, lobe: Lobe, slab: Slab) -> Bool {
+  slab.overlap(body.position + lobe.center.turned(toward(body.angle)), lobe.radius) is not none
+}
+
 // Every place where he touches, starting with the one that touched first.
 pub fn find_contacts(body: Body, slabs: [Slab]) -> List<Contact> {
+  // A contact only ever names a part that really overlaps its slab.
+  claim every contact in result {
+    any lobe in shape.lobes {
+      lobe.part == contact.part and overlaps(body, lobe, contact.slab)
+    }
+  }
+
   var contacts = List<Contact>()
   for slab in slabs {
     if slab.overlap(body.position, shape.reach) is none { continue }

@@ -78,6 +78,11 @@ pub fn Game.advance(edit self, seconds: F64, spin: Spin) -> List<Event> {
   // Tumbling never mends him, so his fabrics change only by the player's choice.
   claim @journey.bear.repairs == old @journey.bear.repairs
 
+  // No part is worn, and so none tears, without a landing on that very part.
+  claim every part: Part {
+    @journey.bear.wear_on(part) == old @journey.bear.wear_on(part) or has_landed_on(part, result)
+  }
+
   @tumble.look_ahead(@room.slabs)
   wanted_pace = if @tumble.is_in_long_fall() { slow_pace } else { 1.0 }
   @pace = if @tumble.is_diving() { 1.0 } else { vector.approach(@pace, wanted_pace, 6.0 * seconds) }
@@ -91,6 +96,10 @@ pub fn Game.advance(edit self, seconds: F64, spin: Spin) -> List<Event> {
 
   @look_around(edit events)
   events
+}
+
+spec fn has_landed_on(part: Part, events: [Event]) -> Bool {
+  any event in events { event is :landed(landing) and landing.part == part }
 }
 
 fn Game.step(edit self, seconds: F64, spin: Spin, edit events: List<Event>) {
