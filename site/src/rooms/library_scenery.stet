@@ -1,5 +1,5 @@
 import ../art/decor { Lamp, NightWindow, Picture, Wallpaper }
-import ../art/furniture { spine_color }
+import ../art/furniture/pieces { spine_color }
 import ../art/sleepers { Cat }
 import ../rules/vector { at }
 import ./library

@@ -1,7 +1,7 @@
 // The room and the bear in it, as the camera sees them.
 import ../art/cloth
 import ../art/decor
-import ../art/furniture { Furniture }
+import ../art/furniture/furniture { Furniture }
 import ../art/markers
 import ../art/teddy { Mood, Teddy }
 import ../effects
