@@ -65,7 +65,9 @@ test "at a workbasket, the hints lead from no satin to sliding on it" {
 }
 
 test "falling short says so, and puts him back at the reel" {
+  set_time_limit(120s)
   tab = take_up(Journey { room: :stairs, stop: 1 })
+  tab.set_frame_rate(20)
   tab.key_down("right")
   expect becomes_true(10s, () => tab.is_visible("Oof! He fell short."))
   tab.key_up("right")
@@ -74,7 +76,9 @@ test "falling short says so, and puts him back at the reel" {
 }
 
 test "the door leads to the next room, which is where a reload finds him" {
+  set_time_limit(120s)
   tab = take_up(Journey { stop: 3 })
+  tab.set_frame_rate(20)
   tab.key_down("right")
   for _ in 0..12 {
     if tab.is_visible("The Stairs") { break }
@@ -131,4 +135,11 @@ test "the sound is on at first, plays without a fault, and stays off once it's t
   tab.reload()
   tab.click("Continue in the attic")
   expect tab.attribute("Sound", "aria-pressed") == "false"
+}
+
+test "no run of clicks, keys and reloads breaks the page" {
+  set_time_limit(120s)
+  tab = start()
+  tab.set_frame_rate(20)
+  tab.run_random_steps(60)
 }

@@ -30,4 +30,8 @@ pub fn press(event: KeyEvent) {
   }
 }
 
-pub fn release(event: KeyEvent) { controls.release(event.key.lower_ascii()) }
+pub fn release(event: KeyEvent) {
+  // A hop by Space mustn't also press whichever button has the focus.
+  if event.key == " " and play.phase == :playing { event.prevent_default() }
+  controls.release(event.key.lower_ascii())
+}

@@ -25,7 +25,7 @@ pub const layout = Room {
     },
     Stop {
       spot: at(2400.0, 1080.0),
-      hint: "Tap ← or → to turn the next part to the floor. He stays as you leave him.",
+      hint: "Tap ← or → to turn the next part to the floor. The dark label below shows which it is.",
     },
   ],
   scraps: [

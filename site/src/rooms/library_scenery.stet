@@ -4,6 +4,14 @@ import ../art/sleepers { Cat }
 import ../rules/vector { at }
 import ./library
 
+// Where each row starts, and how many books it has.
+const rows_of_books: List<(Int, Int, Int)> = [
+  (100, 5, 24), (1300, 5, 20),
+  (30, 400, 17), (900, 400, 12), (1620, 400, 8),
+  (380, 780, 12), (1200, 780, 7), (1720, 780, 13),
+  (60, 1160, 14), (820, 1160, 8), (1400, 1160, 9),
+]
+
 pub view Scenery(is_cat_awake: Bool) {
   <Wallpaper size={library.layout.size} color="#5a2f38" tile={at(110.0, 110.0)}>
     <path d="M0 55L55 0l55 55l-55 55z" fill="none" stroke="#653842" stroke-width="4"/>
@@ -12,13 +20,7 @@ pub view Scenery(is_cat_awake: Bool) {
   <rect y="-400" width="2286" height="1560" fill="#33211f"/>
   <path d="M0 20h2250M0 418h2250M0 798h340" stroke="#291a19" stroke-width="30"/>
   <g opacity=".36">
-    for i, (x, y, count) in [
-      (30, 400, 17), (900, 400, 12), (1620, 400, 8), (380, 780, 12), (1200, 780, 7),
-      (1720, 780, 13), (60, 1160, 14), (820, 1160, 8), (1400, 1160, 9), (100, 5, 24), (1300, 5, 20),
-    ]
-        key i {
-      <Spines x={x} y={y} count={count}/>
-    }
+    for i, (x, y, count) in rows_of_books key i { <Spines x={x} y={y} count={count}/> }
   </g>
   <Lamp x={780} y={110} shade="#4f8a66"/>
   <Lamp x={1490} y={110} shade="#4f8a66"/>

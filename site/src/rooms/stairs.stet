@@ -36,7 +36,7 @@ pub const layout = Room {
   ],
   scraps: [
     Scrap { fabric: :corduroy, position: at(760.0, 520.0) },
-    Scrap { fabric: :rubber, position: at(900.0, 300.0) },
+    Scrap { fabric: :rubber, position: at(800.0, 280.0) },
     Scrap { fabric: :felt, position: at(1280.0, 900.0) },
     Scrap { fabric: :satin, position: at(1500.0, 900.0) },
     Scrap { fabric: :corduroy, position: at(4680.0, 1810.0) },

@@ -43,6 +43,9 @@ test "a tap turns the next part to the floor, and that's the one that a thump te
   tab.press("right")
   wait(1s)
   expect tab.texts(css(".parts [aria-current=true] small")) == ["Right leg"]
+
+  // His right leg is at (28, 22), so it's straight down after a turn of 51.8 degrees.
+  expect (tab.attribute(css("#hero"), "transform") else "").ends_with("rotate(51.8)")
   thump(tab)
   expect tab.texts(css(".parts .torn small")) == ["Right leg"]
   expect tab.count(css("#hero [data-part=right_leg] .tear")) == 1

@@ -33,7 +33,7 @@ task follow_window_size {
   }
 }
 
-pub fn translate(to: Vector) -> Text { "translate({to.x.to_fixed(1)} {to.y.to_fixed(1)})" }
+fn translate(to: Vector) -> Text { "translate({to.x.to_fixed(1)} {to.y.to_fixed(1)})" }
 
 pub view Stage() {
   live corner = camera.corner(play.focus, @view_size, play.game.room.size)
