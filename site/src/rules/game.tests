@@ -39,3 +39,15 @@ test "he goes back to the last stop that he passed, as worn as he was" {
 test "a saved stop that the room doesn't have becomes its first" {
   expect Game(Journey { stop: 99 }).position() == at(210.0, 512.0)
 }
+
+test "a scrap that he took in one room doesn't use up one in the next" {
+  game = Game(Journey { room: :stairs, picked: [(:attic, 0), (:stairs, 2)] })
+  expect not game.has_picked(0) and game.has_picked(2)
+}
+
+test "a workbasket gives one scrap, and the hint says where to get it" {
+  var game = Game(Journey { room: :laundry, stop: 1 })
+  expect game.hint() == "He needs corduroy here. There's a scrap of it in the workbasket."
+  _ = play_for(edit game, 1.0)
+  expect game.journey.bear.found == [Fabric.corduroy]
+}

@@ -85,3 +85,16 @@ test "a soft landing on the bed leads to the portrait, and a new bear starts in 
   expect tab.is_visible("The Attic")
   expect drawn_fabrics(tab, "#hero").all(fabric => fabric == "plush")
 }
+
+test "a part that was mended often shows its latest three patches, and the history has them all" {
+  var bear = Bear()
+  for scrap in [Fabric.felt, :satin, :rubber, :corduroy] {
+    bear.collect(scrap)
+    bear.take_damage(:tummy, 100, "the floor in the attic")
+    expect bear.mend(:tummy, scrap)
+  }
+
+  tab = take_up(Journey { bear, room: :nursery, is_home: true })
+  expect tab.texts(css("[data-tag=tummy] text")) == ["2", "3", "4"]
+  expect tab.count(css("li")) == 4
+}
