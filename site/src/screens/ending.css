@@ -31,7 +31,7 @@ li b, li small { display: block; line-height: 1.25 }
 li small { color: #6b4e36 }
 .count { flex: none; width: 1.3rem; font-weight: bold; text-align: right }
 
-.row input { flex: 1 1 8rem; width: auto; min-width: 0 }
+.row input { flex: 1 1 9.5rem; width: auto; min-width: 0 }
 
 @media (prefers-reduced-motion: no-preference) {
   .ending { animation: appear 1.2s ease-out }
