@@ -31,7 +31,7 @@ The brief left these open:
 
 ## The rules that it keeps
 
-**Each contact uses the fabric on the part that actually touches.** It's proved that a contact names a part whose circle overlaps the surface, and that its friction and bounce are worked out with that part's fabric. The geometry itself, that no touch is missed, and the motion that results are only tested. Those tests slide, grip and bounce with a patch on each of the six parts and each of the six turned down.
+**Each contact uses the fabric on the part that actually touches.** It's proved that a contact names a part whose circle overlaps the surface, and that the code for friction and bounce is only ever given that part's fabric. The geometry itself, that no touch is missed, and the motion that results are only tested. Those tests slide, grip and bounce with a patch on each of the six parts and each of the six turned down.
 
 **Every part wears exactly one outer fabric.** It's proved that this is the part's latest patch, or plush if it has none, and that tumbling never changes it.
 
@@ -39,7 +39,7 @@ The brief left these open:
 
 **Only the part that took the damage can tear.** A part is torn just when its wear is full. It's proved that no part's wear changes in a frame unless that part landed in it, and that a hard landing wears only the first of the contacts that came in hard. Putting the contacts in the order that they began is only tested, as is how much wear a speed causes.
 
-It's also proved that a workbasket's offer leaves him wearing or carrying its fabric, and that the page starts a new bear only after the player has confirmed it.
+It's also proved that a workbasket's offer leaves him wearing or carrying its fabric, and that "New bear" throws the old one away only after the player has confirmed it.
 
 These are only tested:
 - A scripted player, with the same controls, finishes each room from plain plush and an empty bag, and the whole house at 30, 60 and 144 frames a second.

@@ -57,4 +57,5 @@ body { margin: 0; background: var(--night); color: var(--ink) }
 .sampler .row > button:not(.primary) { background: #ecdab4; color: var(--ink) }
 .sampler .row > button:not(.primary):hover { background: #e2ca9a }
 
+dialog.confirm { background: var(--linen) }
 dialog::backdrop { background: #1a121c99; backdrop-filter: none }
