@@ -87,6 +87,13 @@ fn rebound(edit body: Body, contact: Contact, fabric: Fabric) {
 
 // How much a landing at this speed wears a fabric.
 pub fn damage(fabric: Fabric, speed: F64) -> Wear {
+  claim if speed <= hard_speed { result == 0 }
+
   force = ((speed - hard_speed) / speed_per_wear).to_int_clamped(0, 1000)
   min(force * fabric.wear_percent / 100, worn_through)
+}
+
+// Felt is never a worse choice for a landing than another fabric, and plush is never a better one.
+pub proof fn felt_wears_least(fabric: Fabric, speed: F64) {
+  claim damage(:felt, speed) <= damage(fabric, speed) <= damage(:plush, speed)
 }

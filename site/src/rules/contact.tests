@@ -94,3 +94,8 @@ test "when two parts land within a step, the one that was nearer is first" {
 expect damage(:plush, 600.0) == 0
 expect Fabric.all.map(fabric => damage(fabric, 1000.0)) == [80, 56, 40, 6, 4]
 expect damage(:plush, 1400.0) == 100
+expect [604.0, 605.0, 1099.0, 1100.0].map(speed => damage(:plush, speed)) == [0, 1, 99, 100]
+
+test "a faster landing never does less damage" (fabric: Fabric, speed: u16, more: u8) {
+  expect damage(fabric, F64(speed)) <= damage(fabric, F64(speed) + F64(more))
+}

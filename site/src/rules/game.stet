@@ -2,7 +2,7 @@
 // doors between the rooms.
 import json { Json }
 import ../rooms/house
-import ./bear { Bear }
+import ./bear { Bear, worn_through }
 import ./body { Spin }
 import ./contact
 import ./fabric { Fabric }
@@ -78,9 +78,18 @@ pub fn Game.advance(edit self, seconds: F64, spin: Spin) -> List<Event> {
   // Tumbling never mends him, so his fabrics change only by the player's choice.
   claim @journey.bear.repairs == old @journey.bear.repairs
 
-  // No part is worn, and so none tears, without a landing on that very part.
+  claim landings_use_his_fabrics(result, old @journey.bear)
+  claim wear_adds_up(old @journey.bear, result, @journey.bear)
+  claim tears_are_reported(old @journey.bear, result, @journey.bear)
+
+  // Whatever the sums are, no wear is ever undone, and no part is worn, and so none tears, without
+  // a hard landing on that very part.
   claim every part: Part {
-    @journey.bear.wear_on(part) == old @journey.bear.wear_on(part) or has_landed_on(part, result)
+    @journey.bear.wear_on(part) >= old @journey.bear.wear_on(part)
+  }
+
+  claim every part: Part {
+    @journey.bear.wear_on(part) == old @journey.bear.wear_on(part) or has_hit_hard(part, result)
   }
 
   @tumble.look_ahead(@room.slabs)
@@ -90,32 +99,77 @@ pub fn Game.advance(edit self, seconds: F64, spin: Spin) -> List<Event> {
   var events = List<Event>()
   steps = (seconds * @pace / longest_step).ceil().to_int_clamped(1, 100)
   for _ in 0..steps {
-    @step(seconds * @pace / F64(steps), spin, edit events)
+    invariant wear_adds_up(old @journey.bear, events, @journey.bear)
+    invariant tears_are_reported(old @journey.bear, events, @journey.bear)
+
+    events.append(@step(seconds * @pace / F64(steps), spin))
     if events.any(event => event is :tore(_) | :mishap(_)) { return events }
   }
 
-  @look_around(edit events)
-  events
+  events + @look_around()
 }
 
-spec fn has_landed_on(part: Part, events: [Event]) -> Bool {
-  any event in events { event is :landed(landing) and landing.part == part }
+// Each landing is on the fabric that its part wears, and does that fabric's damage for its speed.
+spec fn landings_use_his_fabrics(events: [Event], bear: Bear) -> Bool {
+  every event in events {
+    if event is :landed(landing) {
+      landing.fabric == bear.fabric_on(landing.part)
+        and landing.damage == contact.damage(landing.fabric, landing.speed)
+    }
+  }
 }
 
-fn Game.step(edit self, seconds: F64, spin: Spin, edit events: List<Event>) {
+// A part's wear grows by just the damage of its own landings, until it's worn through.
+spec fn wear_adds_up(before: Bear, events: [Event], after: Bear) -> Bool {
+  every part: Part {
+    taken = events.sum(event => damage_to(part, event))
+    after.wear_on(part) == min(before.wear_on(part) + taken, worn_through)
+  }
+}
+
+spec fn damage_to(part: Part, event: Event) -> Int {
+  if event is :landed(landing) and landing.part == part { landing.damage } else { 0 }
+}
+
+// A part that has just torn is named by one tear, and every other part by none.
+spec fn tears_are_reported(before: Bear, events: [Event], after: Bear) -> Bool {
+  every part: Part {
+    tears = events.count(event => event is :tore(landing) and landing.part == part)
+    tears == if after.is_torn(part) and not before.is_torn(part) { 1 } else { 0 }
+  }
+}
+
+spec fn has_hit_hard(part: Part, events: [Event]) -> Bool {
+  any event in events {
+    event is :landed(landing) and landing.part == part and landing.speed > contact.hard_speed
+  }
+}
+
+fn Game.step(edit self, seconds: F64, spin: Spin) -> List<Event> {
+  claim landings_use_his_fabrics(result, old @journey.bear)
+  claim wear_adds_up(old @journey.bear, result, @journey.bear)
+  claim tears_are_reported(old @journey.bear, result, @journey.bear)
+
   contacts = @tumble.fly(spin, @room.slabs, seconds)
   was_torn = Part.all.filter(part => @journey.bear.is_torn(part))
-  landing = @tumble.land(edit @journey.bear, contacts, @journey.room) else return
-  events.push(:landed(landing))
+  landing = @tumble.land(edit @journey.bear, contacts, @journey.room) else return []
+  var events: List<Event> = [:landed(landing)]
   if @journey.bear.is_torn(landing.part) and not was_torn.has(landing.part) {
     events.push(:tore(landing))
   }
 
   is_loud = landing.speed > contact.hard_speed and landing.fabric != :felt
   if is_loud and sleeper_on(landing.surface) is some(sleeper) { events.push(:mishap(sleeper)) }
+  events
 }
 
-fn Game.look_around(edit self, edit events: List<Event>) {
+fn Game.look_around(edit self) -> List<Event> {
+  claim every event in result { event is not :landed(_) | :tore(_) }
+  claim every part: Part {
+    @journey.bear.wear_on(part) == old @journey.bear.wear_on(part)
+  }
+
+  var events = List<Event>()
   @pick_up_scraps(edit events)
   @visit_stops(edit events)
   here = @position()
@@ -124,6 +178,8 @@ fn Game.look_around(edit self, edit events: List<Event>) {
   } else if is_over(here, @room.exit) and not @tumble.is_in_air() {
     events.push(:left_room)
   }
+
+  events
 }
 
 fn Game.pick_up_scraps(edit self, edit events: List<Event>) {

@@ -32,6 +32,10 @@ pub data Landing {
   damage: Wear,
 }
 
+spec fn Landing.is_from(self, touch: Contact) -> Bool {
+  @part == touch.part and @surface == touch.slab.kind and identical(@speed, touch.speed)
+}
+
 pub type Tumble {
   pub readonly body: Body,
   pub readonly ahead: Forecast? = none,
@@ -102,8 +106,11 @@ pub fn Tumble.land(edit self, edit bear: Bear, contacts: [Contact], room: RoomNa
   claim if result is none { identical(bear, old bear) }
   claim if result is some(landing) {
     landing.fabric == old bear.fabric_on(landing.part)
-      and (any touch in contacts { touch.part == landing.part })
+      and landing.damage == contact.damage(landing.fabric, landing.speed)
+      and (any touch in contacts { landing.is_from(touch) })
   }
+
+  claim if not contacts.any(touch => touch.is_hard()) { identical(bear, old bear) }
 
   claim every part: Part {
     taken = if result is some(landing) and landing.part == part { landing.damage } else { 0 }
@@ -112,7 +119,7 @@ pub fn Tumble.land(edit self, edit bear: Bear, contacts: [Contact], room: RoomNa
 
   // A hard landing belongs to the first part that comes in hard.
   claim if contacts.first_where(touch => touch.is_hard()) is some(first) {
-    result is some(landing) and landing.part == first.part
+    result is some(landing) and landing.is_from(first)
   }
 
   position = @body.position
