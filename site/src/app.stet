@@ -3,6 +3,8 @@ import widgets/dialog
 import ./art/cloth
 import ./keys
 import ./play
+import ./rules/bear { Bear }
+import ./rules/game { Game }
 import ./screens/ending { Ending }
 import ./screens/hud { Hud }
 import ./screens/mending { Mending }
@@ -11,6 +13,16 @@ import ./screens/stage { Stage }
 
 // A bear is only ever thrown away after the player has agreed to it.
 claim before play.start_over() { dialog.confirm returned true }
+
+// Nor can other code get round that, by swapping the whole game for another.
+claim never uses Game.new except [play.start_over, play.saved_game, Game.go_through_door]
+
+// Only the mending dialog makes a repair.
+claim never uses Bear.mend except [Mending]
+
+// He finds scraps and takes knocks only in a frame of play.
+claim never uses Bear.collect except [Game.advance]
+claim never uses Bear.take_damage except [Game.advance]
 
 view Page() {
   <main on.keydown={keys.press(event)} on.keyup={keys.release(event)}>

@@ -16,7 +16,7 @@ pub type Phase = title | playing | paused | interlude | mending | home
 live saved = storage.slot("journey", Journey {})
 
 pub var phase = Phase.title
-pub var game = Game(@saved.value)
+pub var game = saved_game()
 pub var focus = camera.focus_of(@game)
 pub var mishap: Mishap? = none
 
@@ -24,16 +24,18 @@ pub live bear = @game.journey.bear
 pub live room_name = @game.journey.room
 pub live saved_journey = @saved.value
 
+fn saved_game() -> Game { Game(@saved.value) }
+
 // This reads what's saved afresh, since another tab may have played on.
-pub fn take_up_journey() { begin(@saved.value) }
+pub fn take_up_journey() { begin(saved_game()) }
 
 pub fn start_over() {
-  begin(Journey {})
+  begin(Game(Journey {}))
   save()
 }
 
-fn begin(journey: Journey) {
-  @game = Game(journey)
+fn begin(take next: Game) {
+  @game = next
   cut_to_bear()
   carry_on()
 }
@@ -71,7 +73,7 @@ pub fn return_to_stop() {
 }
 
 pub fn mend(part: Part, scrap: Fabric) {
-  if not @game.journey.bear.mend(part, scrap) { return }
+  if not @game.mend(part, scrap) { return }
   save()
   sound.sew()
 
@@ -80,7 +82,7 @@ pub fn mend(part: Part, scrap: Fabric) {
 }
 
 pub fn rename(name: Str) {
-  @game.journey.name = name
+  @game.rename(name)
   save()
 }
 

@@ -16,9 +16,8 @@ pub fn play_laundry(edit pilot: Pilot) {
 }
 
 test "only corduroy rides the towel to the top, whichever part it's on" {
-  var pilot = Pilot(:laundry, stop: 1)
   fabric = each(Fabric.all)
-  pilot.game.journey.bear = patched(each(Part.all), fabric)
+  var pilot = Pilot(:laundry, stop: 1, bear: patched(each(Part.all), fabric))
   pilot.ride_belt(1000.0, 1900.0, fabric)
   expect (pilot.x() > 1900.0) == (fabric == :corduroy)
 }

@@ -1,4 +1,5 @@
 // A stand-in for the player, which has only the player's controls and taps no faster than they do.
+import ../rules/bear { Bear }
 import ../rules/body { Spin }
 import ../rules/fabric { Fabric }
 import ../rules/game { Game, Journey }
@@ -14,8 +15,13 @@ pub data Pilot {
   has_left: Bool = false,
 }
 
-pub fn Pilot.new(room: RoomName, stop: Size = 0, frame_rate: F64 = 60.0) -> Pilot {
-  Pilot { game: Game(Journey { room, stop }), frame_rate }
+pub fn Pilot.new(
+  room: RoomName,
+  stop: Size = 0,
+  bear: Bear = Bear(),
+  frame_rate: F64 = 60.0,
+) -> Pilot {
+  Pilot { game: Game(Journey { bear, room, stop }), frame_rate }
 }
 
 pub fn Pilot.x(self) -> F64 { @game.position().x }
@@ -31,7 +37,7 @@ fn Pilot.frame(edit self, spin: Spin) {
   }
 
   while @game.journey.bear.part_to_mend() is some(part) {
-    expect @game.journey.bear.mend(part, @game.suggested_scrap())
+    expect @game.mend(part, @game.suggested_scrap())
   }
 }
 

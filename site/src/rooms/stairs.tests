@@ -10,8 +10,7 @@ pub fn play_stairs(edit pilot: Pilot) {
 }
 
 test "satin carries him over the stairwell, whichever part it's on" {
-  var pilot = Pilot(:stairs, stop: 1)
-  pilot.game.journey.bear = patched(each(Part.all), :satin)
+  var pilot = Pilot(:stairs, stop: 1, bear: patched(each(Part.all), :satin))
   pilot.slide_from(2450.0, :satin)
   expect pilot.mishap is none and pilot.x() > 4860.0
 }
@@ -30,8 +29,7 @@ test "the stairs can be finished by a bear who arrives with nothing" {
 }
 
 test "there's banister enough to roll a good way down it before he starts turning" {
-  var pilot = Pilot(:stairs, stop: 1)
-  pilot.game.journey.bear = patched(each(Part.all), :satin)
+  var pilot = Pilot(:stairs, stop: 1, bear: patched(each(Part.all), :satin))
   pilot.slide_from(2800.0, :satin)
   expect pilot.mishap is none and pilot.x() > 4860.0
 }

@@ -132,3 +132,9 @@ pub fn Bear.mend(edit self, part: Part, scrap: Fabric) -> Bool {
   @conditions[Int(part)] = Condition {}
   true
 }
+
+// How he would be after that repair.
+pub fn Bear.with_patch(take self, part: Part, scrap: Fabric) -> Bear {
+  _ = @mend(part, scrap)
+  self
+}

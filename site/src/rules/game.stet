@@ -39,11 +39,18 @@ pub type Event =
   | mishap(Mishap)
   | left_room
 
-pub data Game { journey: Journey, room: Room, tumble: Tumble, pace: F64 = 1.0 }
+// Other files can steer him, but only the functions here can change his journey.
+pub type Game {
+  pub readonly journey: Journey,
+  pub readonly room: Room,
+  pub tumble: Tumble,
+  pace: F64 = 1.0,
+}
+  claim @journey.stop < @room.stops.size
 
 // Takes up a journey at the last stop that he passed.
 pub fn Game.new(take journey: Journey) -> Game {
-  claim result.journey.bear == journey.bear
+  claim result.journey == Journey { ..journey, stop: result.journey.stop }
 
   room = house.room_named(journey.room)
   if journey.stop >= room.stops.size { journey.stop = 0 }
@@ -58,19 +65,36 @@ pub fn Game.position(self) -> Vector { @tumble.body.position }
 pub fn Game.has_picked(self, scrap: Int) -> Bool { @journey.picked.has((@journey.room, scrap)) }
 
 pub fn Game.return_to_stop(edit self) {
+  // He keeps his wear, his patches and his bag, and the scraps that he took stay taken.
+  claim @journey == old @journey
+
   @tumble = Tumble(@stop().spot)
   @pace = 1.0
 }
 
 // Goes on to the next room, or ends the journey if this was the last.
 pub fn Game.go_through_door(edit self) {
-  claim @journey.bear == old @journey.bear
+  claim @journey.bear == old @journey.bear and @journey.picked == old @journey.picked
 
   if @journey.room.next() is some(next) {
     self = Game(Journey { ..@journey, room: next, stop: 0 })
   } else {
     @journey.is_home = true
   }
+}
+
+// Makes a repair, and returns whether it went through, as Bear.mend does.
+pub fn Game.mend(edit self, part: Part, scrap: Fabric) -> Bool {
+  claim result == (old @journey.bear.is_torn(part) and old @journey.bear.scraps_of(scrap) > 0)
+  claim @journey == Journey { ..old @journey, bear: (old @journey.bear).with_patch(part, scrap) }
+
+  @journey.bear.mend(part, scrap)
+}
+
+pub fn Game.rename(edit self, name: Str) {
+  claim @journey == Journey { ..old @journey, name }
+
+  @journey.name = name
 }
 
 // Moves everything on by one frame. It ends early at anything that interrupts the play.

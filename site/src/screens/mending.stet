@@ -4,7 +4,7 @@ import ../art/cloth { Swatch }
 import ../art/teddy { Teddy }
 import ../play
 import ../rules/bear { Bear }
-import ../rules/fabric { Fabric, patches }
+import ../rules/fabric { patches }
 import ../rules/part { Part }
 import ../rules/shape
 
@@ -14,7 +14,7 @@ pub view Mending(part: Part) {
 
   // A tear has to be mended, so Escape does nothing.
   <dialog.AlertDialog class="sampler mending" aria-labelledby="mending-title" on.close={}>
-    <Preview bear={with_patch(play.bear, part, @choice)} part={part}/>
+    <Preview bear={play.bear.with_patch(part, @choice)} part={part}/>
     // A key that's still held from rolling him mustn't run through the choices.
     <form
       on.submit={play.mend(part, @choice)}
@@ -47,11 +47,6 @@ pub view Mending(part: Part) {
       <small class="key-help">"Choose with the arrow keys, and sew with Enter."</small>
     </form>
   </dialog.AlertDialog>
-}
-
-fn with_patch(take bear: Bear, part: Part, scrap: Fabric) -> Bear {
-  _ = bear.mend(part, scrap)
-  bear
 }
 
 // He lies in an embroidery hoop, with a needle in the part that's being mended.

@@ -1,6 +1,7 @@
 import test_tabs { css, wait }
 import ../helpers { bag, drawn_fabrics, hero_position, hold, start, take_up, thump }
 import ../rules/bear { Bear }
+import ../rules/fabric { Fabric }
 import ../rules/game { Journey }
 
 with test_tabs
