@@ -1,7 +1,7 @@
 import test_tabs { BrowserTab, becomes_true, css, open_tab, wait }
 import ./helpers { bag, hero_position, hold, start, take_up, thump }
 import ./rules/contact { patched }
-import ./rules/game { Journey }
+import ./rules/game { journey_with }
 
 with test_tabs
 
@@ -53,7 +53,7 @@ test "a scrap disappears when he rolls through it" {
 }
 
 test "at a workbasket, the hints lead from no satin to sliding on it" {
-  tab = take_up(Journey { room: :stairs, stop: 1 })
+  tab = take_up(journey_with(room: :stairs, stop: 1))
   wait(1s)
   expect bag(tab) == ["1", "0", "0", "0"]
   expect tab.has_text(css(".hint"), "press ↓ to thump it until it tears")
@@ -66,7 +66,7 @@ test "at a workbasket, the hints lead from no satin to sliding on it" {
 
 test "falling short says so, and puts him back at the reel" {
   set_time_limit(120s)
-  tab = take_up(Journey { room: :stairs, stop: 1 })
+  tab = take_up(journey_with(room: :stairs, stop: 1))
   tab.set_frame_rate(20)
   tab.key_down("right")
   expect becomes_true(10s, () => tab.is_visible("Oof! He fell short."))
@@ -77,7 +77,7 @@ test "falling short says so, and puts him back at the reel" {
 
 test "the door leads to the next room, which is where a reload finds him" {
   set_time_limit(120s)
-  tab = take_up(Journey { stop: 3 })
+  tab = take_up(journey_with(stop: 3))
   tab.set_frame_rate(20)
   tab.key_down("right")
   for _ in 0..12 {
@@ -93,7 +93,7 @@ test "the door leads to the next room, which is where a reload finds him" {
 
 // Rolls him off the last shelf in the library, and taps until this fabric is leading.
 fn drop_by_the_cat(fabric: Str) -> BrowserTab {
-  tab = take_up(Journey { room: :library, stop: 3, bear: patched(:head, :felt) })
+  tab = take_up(journey_with(room: :library, stop: 3, bear: patched(:head, :felt)))
   tab.set_frame_rate(20)
   tab.key_down("right")
   expect becomes_true(5s, () => tab.count(css(".aim")) == 1)

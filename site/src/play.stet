@@ -13,7 +13,7 @@ import ./sound
 // In an interlude, the room stands still for a moment to show what has just happened.
 pub type Phase = title | playing | paused | interlude | mending | home
 
-live saved = storage.slot("journey", Journey {})
+live saved = storage.slot("journey", Journey())
 
 pub var phase = Phase.title
 pub var game = saved_game()
@@ -30,7 +30,7 @@ fn saved_game() -> Game { Game(@saved.value) }
 pub fn take_up_journey() { begin(saved_game()) }
 
 pub fn start_over() {
-  begin(Game(Journey {}))
+  begin(Game(Journey()))
   save()
 }
 

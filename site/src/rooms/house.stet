@@ -7,6 +7,8 @@ import ./nursery
 import ./stairs
 
 pub fn room_named(name: RoomName) -> Room {
+  claim result.scraps.size == name.scrap_count
+
   layout = match name {
     :attic => attic.layout
     :stairs => stairs.layout
@@ -19,4 +21,4 @@ pub fn room_named(name: RoomName) -> Room {
   layout.walled()
 }
 
-pub fn scrap_count() -> Int { RoomName.all.sum(name => room_named(name).scraps.size) }
+pub const scrap_count = RoomName.all.sum(name => name.scrap_count)

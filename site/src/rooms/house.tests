@@ -1,4 +1,6 @@
+import json
 import ../rules/body { Spin }
+import ../rules/game { Journey }
 import ./attic { play_attic }
 import ./bathroom { play_bathroom }
 import ./laundry { play_laundry }
@@ -23,6 +25,9 @@ test "one bear can go through the whole house, on a slow screen or a fast one" {
     expect pilot.has_left
     pilot.game.go_through_door()
     pilot.has_left = false
+
+    // Whatever play makes can be read back, for all that a forged save is refused.
+    expect json.try_decode<Journey>(json.encode(pilot.game.journey)) == pilot.game.journey
   }
 
   expect pilot.game.journey.is_home

@@ -2,7 +2,7 @@
 import ../rules/bear { Bear }
 import ../rules/body { Spin }
 import ../rules/fabric { Fabric }
-import ../rules/game { Game, Journey }
+import ../rules/game { Game, journey_with }
 import ../rules/part { Part }
 import ../rules/room { Mishap, RoomName }
 
@@ -21,7 +21,7 @@ pub fn Pilot.new(
   bear: Bear = Bear(),
   frame_rate: F64 = 60.0,
 ) -> Pilot {
-  Pilot { game: Game(Journey { bear, room, stop }), frame_rate }
+  Pilot { game: Game(journey_with(room, stop, bear)), frame_rate }
 }
 
 pub fn Pilot.x(self) -> F64 { @game.position().x }

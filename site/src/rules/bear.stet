@@ -3,7 +3,7 @@
 // Neither his fabrics nor his bag are stored. Both are worked out from what he has found and how he
 // has been mended, so they can't disagree with the history under his portrait.
 import json { Json }
-import ./fabric { Fabric }
+import ./fabric { Fabric, Patch }
 import ./part { Part }
 
 pub const worn_through = 100
@@ -26,6 +26,7 @@ pub type Bear {
   claim every fabric in Fabric.all {
     @repairs.count(repair => repair.fabric == fabric) <= @found.count(scrap => scrap == fabric)
   }
+  claim not @found.has(:plush)
 
 pub Bear is Json
 
@@ -93,7 +94,7 @@ pub fn Bear.part_to_mend(self) -> Part? {
   Part.all.first_where(part => @is_torn(part))
 }
 
-pub fn Bear.collect(edit self, scrap: Fabric) {
+pub fn Bear.collect(edit self, scrap: Patch) {
   claim @scraps_of(scrap) == old @scraps_of(scrap) + 1
   claim every other: Fabric { other == scrap or @scraps_of(other) == old @scraps_of(other) }
   claim identical(self, Bear { ..old self, found: @found })

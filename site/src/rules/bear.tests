@@ -1,5 +1,12 @@
 import json
 
+// A bear in plush, with these scraps in his bag.
+pub fn carrying(scraps: [Patch]) -> Bear {
+  var bear = Bear()
+  for scrap in scraps { bear.collect(scrap) }
+  bear
+}
+
 test "knocks add up until the part tears, and the tear remembers where it happened" {
   var bear = Bear()
   bear.take_damage(:head, 60, "the stairs")
@@ -29,7 +36,7 @@ test "a saved bear who wears a patch that he never found can't be read" {
   expect json.try_decode<Bear>(saved.replace(`["felt"]`, `["satin"]`)) is none
 }
 
-type Happening = find(Fabric) | tear(Part) | mend(Part, Fabric)
+type Happening = find(Patch) | tear(Part) | mend(Part, Fabric)
 
 test "he matches a plain model that keeps a bag and a fabric for each part" (
   happenings: List<Happening>,

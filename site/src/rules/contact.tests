@@ -3,9 +3,10 @@ import ./vector { at }
 
 const floor = block(:floor, -5000.0, 0.0, 10000.0, 200.0)
 
-// A bear in plush, apart from one patch.
+// A bear in plush, apart from one part that's in this fabric.
 pub fn patched(part: Part, fabric: Fabric) -> Bear {
   var bear = Bear()
+  if fabric == :plush { return bear }
   bear.collect(fabric)
   bear.take_damage(part, 100, "the floor")
   _ = bear.mend(part, fabric)

@@ -14,8 +14,13 @@ pub table Fabric | label: Str | knack: Str     | grip: F64 | bounce: F64 | wear_
 
 pub Fabric is Json
 
-// The fabrics that lie about the house as scraps.
-pub const patches: List<Fabric> = [:satin, :corduroy, :rubber, :felt]
+// The fabrics that lie about the house as scraps. There's no more plush to be had.
+pub type Patch = Fabric where it != :plush
+
+pub const patches: List<Patch> = [:satin, :corduroy, :rubber, :felt]
+
+// The bag and the mending dialog show just these, so no scrap can go unseen.
+claim every patch: Patch { patches.has(patch) }
 
 // Satin slides, corduroy grips, rubber bounces and felt lands softly, each more than any other.
 claim every other: Fabric { other == :satin or Fabric.satin.grip < other.grip }

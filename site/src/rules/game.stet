@@ -5,7 +5,7 @@ import ../rooms/house
 import ./bear { Bear, worn_through }
 import ./body { Spin }
 import ./contact
-import ./fabric { Fabric }
+import ./fabric { Fabric, Patch }
 import ./part { Part }
 import ./room { Mishap, Room, RoomName, Stop, is_over, sleeper_on }
 import ./tumble { Landing, Tumble }
@@ -20,16 +20,47 @@ const pickup_range = 78.0
 const slow_pace = 0.3
 
 // All that's kept between visits. `picked` has the room and the number of each scrap he's taken.
-pub data Journey {
-  bear: Bear = Bear(),
-  room: RoomName = :attic,
-  stop: Size = 0,
-  picked: List<(RoomName, Int)> = [],
-  is_home: Bool = false,
-  name: Text = "",
+// A saved one that breaks a claim isn't read, and the player gets a new bear.
+pub type Journey {
+  pub readonly bear: Bear = Bear(),
+  pub readonly room: RoomName = :attic,
+  pub readonly stop: Size = 0,
+  pub readonly picked: List<(RoomName, Int)> = [],
+  pub readonly is_home: Bool = false,
+  pub readonly name: Text = "",
 }
+  // Each loose scrap that he has taken really lay in a room that he has been in.
+  claim every (room, number) in @picked {
+    0 <= number < room.scrap_count and Int(room) <= Int(@room)
+  }
+  // None was taken twice.
+  // allow(slow-guard): the house has few scraps, so a long list soon repeats one, and is refused.
+  claim every later in 0..@picked.size {
+    every earlier in 0..later { @picked[earlier] != @picked[later] }
+  }
+  claim @picked.size <= @bear.found.size
+  claim if @is_home { @room == :nursery }
 
 pub Journey is Json
+
+pub fn Journey.new() -> Journey { Journey {} }
+
+// How many of the house's loose scraps he has found.
+pub fn Journey.loose_scraps_found(self) -> Int {
+  claim result == @picked.size and result <= house.scrap_count
+
+  proof pigeonhole_in_range(
+    @picked,
+    ((room, number)) => scraps_before(room) + number,
+    0,
+    house.scrap_count,
+  )
+  @picked.size
+}
+
+spec fn scraps_before(room: RoomName) -> Int {
+  RoomName.all.sum(other => if Int(other) < Int(room) { other.scrap_count } else { 0 })
+}
 
 pub type Event =
   | landed(Landing)
@@ -47,6 +78,7 @@ pub type Game {
   pace: F64 = 1.0,
 }
   claim @journey.stop < @room.stops.size
+  claim @room.scraps.size == @journey.room.scrap_count
 
 // Takes up a journey at the last stop that he passed.
 pub fn Game.new(take journey: Journey) -> Game {
@@ -209,8 +241,8 @@ fn Game.look_around(edit self) -> List<Event> {
 fn Game.pick_up_scraps(edit self, edit events: List<Event>) {
   for number, scrap in @room.scraps {
     if (scrap.position - @position()).length() > pickup_range or @has_picked(number) { continue }
-    @journey.picked.push((@journey.room, number))
     @journey.bear.collect(scrap.fabric)
+    @journey.picked.push((@journey.room, number))
     events.push(:found(scrap.fabric))
   }
 }
@@ -228,7 +260,7 @@ fn Game.visit_stops(edit self, edit events: List<Event>) {
 }
 
 // A workbasket gives a scrap only to a bear who has none of its fabric.
-fn offer_scrap(edit bear: Bear, fabric: Fabric) -> Bool {
+fn offer_scrap(edit bear: Bear, fabric: Patch) -> Bool {
   // However he has spent his scraps, he never leaves without the fabric that he needs.
   claim bear.wears(fabric) or bear.scraps_of(fabric) > 0
   claim result == not (old bear.wears(fabric) or old bear.scraps_of(fabric) > 0)

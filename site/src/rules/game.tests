@@ -1,4 +1,16 @@
+import ./bear { carrying }
 import ./vector { at }
+
+// A journey that's part of the way along.
+pub fn journey_with(
+  room: RoomName = :attic,
+  stop: Size = 0,
+  bear: Bear = Bear(),
+  picked: List<(RoomName, Int)> = [],
+  is_home: Bool = false,
+) -> Journey {
+  Journey { bear, room, stop, picked, is_home }
+}
 
 // Plays for a time, or until he leaves the room, and returns what happened.
 pub fn play_for(edit game: Game, seconds: F64, spin: Spin = :still) -> List<Event> {
@@ -41,7 +53,8 @@ test "a saved stop that the room doesn't have becomes its first" {
 }
 
 test "a scrap that he took in one room doesn't use up one in the next" {
-  game = Game(Journey { room: :stairs, picked: [(:attic, 0), (:stairs, 2)] })
+  bear = carrying([:felt, :felt])
+  game = Game(Journey { bear, room: :stairs, picked: [(:attic, 0), (:stairs, 2)] })
   expect not game.has_picked(0) and game.has_picked(2)
 }
 
@@ -50,4 +63,24 @@ test "a workbasket gives one scrap, and the hint says where to get it" {
   expect game.hint() == "He needs corduroy here. There's a scrap of it in the workbasket."
   _ = play_for(edit game, 1.0)
   expect game.journey.bear.found == [Fabric.corduroy]
+}
+
+test "a saved journey is refused if play couldn't have made it" {
+  bear = carrying([:felt, :satin, :rubber])
+  journey = Journey { bear, room: :stairs, picked: [(:attic, 0), (:stairs, 4)] }
+  saved = json.encode(journey)
+  expect json.try_decode<Journey>(saved) == journey
+
+  (honest, forged) = each(
+    (`"satin"`, `"plush"`),
+    (`["stairs",4]`, `["attic",0]`),
+    (`["stairs",4]`, `["stairs",5]`),
+    (`["stairs",4]`, `["stairs",-1]`),
+    (`["stairs",4]`, `["library",4]`),
+    (`["stairs",4]`, `["stairs",4],["stairs",3],["stairs",2]`),
+    (`"is_home":false`, `"is_home":true`),
+    (`"wear":0`, `"wear":101`),
+  )
+  expect saved.contains(honest)
+  expect json.try_decode<Journey>(saved.replace(honest, forged)) is none
 }

@@ -1,28 +1,29 @@
 // What a room is made of. The rooms themselves are in ../rooms.
 import json { Json }
-import ./fabric { Fabric }
+import ./fabric { Patch }
 import ./slab { Kind, Slab, block }
 import ./vector { Vector }
 
-// The rooms, in the order that he goes through them.
-pub table RoomName | title: Str     | phrase: Str {
-  attic            | "The Attic"    | "in the attic"
-  stairs           | "The Stairs"   | "on the stairs"
-  library          | "The Library"  | "in the library"
-  bathroom         | "The Bathroom" | "in the bathroom"
-  laundry          | "The Laundry"  | "in the laundry"
-  nursery          | "The Nursery"  | "in the nursery"
+// The rooms, in the order that he goes through them. A saved journey is checked against the counts
+// of their loose scraps, which are here so that it doesn't depend on the rest of their layouts.
+pub table RoomName | title: Str     | phrase: Str       | scrap_count: Int {
+  attic            | "The Attic"    | "in the attic"    | 5
+  stairs           | "The Stairs"   | "on the stairs"   | 5
+  library          | "The Library"  | "in the library"  | 6
+  bathroom         | "The Bathroom" | "in the bathroom" | 4
+  laundry          | "The Laundry"  | "in the laundry"  | 4
+  nursery          | "The Nursery"  | "in the nursery"  | 3
 }
 
 pub RoomName is Json
 
 pub fn RoomName.next(self) -> RoomName? { RoomName.all.get(Int(self) + 1) }
 
-pub data Scrap { fabric: Fabric, position: Vector }
+pub data Scrap { fabric: Patch, position: Vector }
 
 // A place that he goes back to after a mishap. `spot` is on the ground. If the way on calls for a
 // fabric, there's a workbasket of it here.
-pub data Stop { spot: Vector, hint: Text, basket: Fabric? = none }
+pub data Stop { spot: Vector, hint: Text, basket: Patch? = none }
 
 pub table Mishap | message: Str {
   short          | "Oof! He fell short."

@@ -54,7 +54,7 @@ view Tally() {
     <div><dt>"Repairs"</dt><dd>"{play.bear.repairs.size}"</dd></div>
     <div>
       <dt>"Loose scraps found"</dt>
-      <dd>"{play.game.journey.picked.size} of {house.scrap_count()}"</dd>
+      <dd>"{play.game.journey.loose_scraps_found()} of {house.scrap_count}"</dd>
     </div>
     <div>
       <dt>"Parts still in plush"</dt>

@@ -2,7 +2,7 @@ import test_tabs { BrowserTab, becomes_true, css, wait }
 import ../helpers { drawn_fabrics, take_up }
 import ../rules/contact { patched }
 import ../rules/fabric { Fabric }
-import ../rules/game { Journey }
+import ../rules/game { journey_with }
 
 with test_tabs
 
@@ -20,7 +20,9 @@ fn homecoming() -> BrowserTab {
     expect bear.mend(part, scrap)
   }
 
-  take_up(Journey { bear, room: :nursery, picked: [(:attic, 0), (:stairs, 2)], is_home: true })
+  take_up(
+    journey_with(room: :nursery, bear: bear, picked: [(:attic, 0), (:stairs, 2)], is_home: true)
+  )
 }
 
 test "the portrait and the history tell of every repair" {
@@ -62,14 +64,14 @@ test "his name is kept, and is on the saved portrait along with its fabrics" {
 }
 
 test "a bear who was never mended has a history that says so" {
-  tab = take_up(Journey { room: :nursery, is_home: true })
+  tab = take_up(journey_with(room: :nursery, is_home: true))
   expect tab.is_visible("He never had a single stitch.")
   expect tab.texts(css("dd")) == ["0", "0 of 27", "6 of 6"]
 }
 
 test "a soft landing on the bed leads to the portrait, and a new bear starts in the attic" {
   set_time_limit(120s)
-  tab = take_up(Journey { room: :nursery, stop: 4, bear: patched(:head, :felt) })
+  tab = take_up(journey_with(room: :nursery, stop: 4, bear: patched(:head, :felt)))
   tab.set_frame_rate(20)
   tab.key_down("right")
   expect becomes_true(5s, () => tab.count(css(".aim")) == 1)
@@ -94,7 +96,7 @@ test "a part that was mended often shows its latest three patches, and the histo
     expect bear.mend(:tummy, scrap)
   }
 
-  tab = take_up(Journey { bear, room: :nursery, is_home: true })
+  tab = take_up(journey_with(room: :nursery, bear: bear, is_home: true))
   expect tab.texts(css("[data-tag=tummy] text")) == ["2", "3", "4"]
   expect tab.count(css("li")) == 4
 }

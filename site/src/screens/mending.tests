@@ -2,7 +2,7 @@ import test_tabs { css, wait }
 import ../helpers { bag, drawn_fabrics, hero_position, hold, start, take_up, thump }
 import ../rules/bear { Bear }
 import ../rules/fabric { Fabric }
-import ../rules/game { Journey }
+import ../rules/game { Journey, journey_with }
 
 with test_tabs
 
@@ -58,7 +58,7 @@ fn torn_twice() -> Journey {
   for scrap in [Fabric.satin, :rubber, :satin] { bear.collect(scrap) }
   bear.take_damage(:head, 100, "a beam in the attic")
   bear.take_damage(:left_leg, 100, "a box in the attic")
-  Journey { bear }
+  journey_with(bear: bear)
 }
 
 test "trying a patch on spends nothing, and sewing it spends one scrap" {

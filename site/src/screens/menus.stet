@@ -23,11 +23,11 @@ fn well_mended_bear() -> Bear {
 
 fn invitation(journey: Journey) -> Text {
   if journey.is_home { return "See his portrait" }
-  if journey == Journey {} { "Start rolling" } else { "Continue {journey.room.phrase}" }
+  if journey == Journey() { "Start rolling" } else { "Continue {journey.room.phrase}" }
 }
 
 pub view Title() {
-  live has_begun = play.saved_journey != Journey {}
+  live has_begun = play.saved_journey != Journey()
 
   <section class="title">
     <div class="sampler cover">

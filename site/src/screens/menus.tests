@@ -1,5 +1,9 @@
-import test_tabs { css, open_tab, wait }
-import ../helpers { bag, hero_position, hold, start }
+import json
+import test_tabs { BrowserTab, css, open_tab, wait }
+import ../helpers { bag, hero_position, hold, open_muted, start }
+import ../rules/bear { carrying }
+import ../rules/fabric { Fabric }
+import ../rules/game { Journey, journey_with }
 
 with test_tabs
 
@@ -65,4 +69,35 @@ test "a save that can't be read gives a new bear" {
   tab.reload()
   tab.click("Start rolling")
   expect tab.texts(css("h1")) == ["The Attic"]
+}
+
+// Opens the page on a save that has been edited by hand.
+fn open_forged(journey: Journey, honest: Str, forged: Str) -> BrowserTab {
+  tab = open_muted()
+  tab.store(:local, "journey", json.encode(journey))
+  tab.reload()
+  expect not tab.is_visible("Start rolling")
+  tab.store(:local, "journey", json.encode(journey).replace(honest, forged))
+  tab.reload()
+  tab
+}
+
+test "a save with a plush scrap gives a new bear, and no offer to sew it on" {
+  var bear = carrying([:felt])
+  bear.take_damage(:head, 100, "a beam in the attic")
+  tab = open_forged(journey_with(bear: bear), `"felt"`, `"plush"`)
+  tab.click("Start rolling")
+  wait(1s)
+  expect tab.count(css("dialog")) == 0 and tab.count(css("#hero .tear")) == 0
+}
+
+test "a save that lists one loose scrap 40 times gives a new bear, and is set aside" {
+  bear = carrying(List.filled(40, Fabric.felt))
+  home = journey_with(room: :nursery, bear: bear, picked: [(:attic, 0)], is_home: true)
+  repeated = List.filled(40, `["attic",0]`).join(",")
+  tab = open_forged(home, `["attic",0]`, repeated)
+  tab.click("Start rolling")
+  hold(tab, "right", 3s)
+  expect tab.texts(css("h1")) == ["The Attic"] and bag(tab) == ["0", "0", "0", "1"]
+  expect (tab.stored(:local, "journey.unread") else "").contains(repeated)
 }
