@@ -95,6 +95,7 @@ pub fn Bear.part_to_mend(self) -> Part? {
 }
 
 pub fn Bear.collect(edit self, scrap: Patch) {
+  claim @found == old @found + [scrap]
   claim @scraps_of(scrap) == old @scraps_of(scrap) + 1
   claim every other: Fabric { other == scrap or @scraps_of(other) == old @scraps_of(other) }
   claim identical(self, Bear { ..old self, found: @found })

@@ -138,6 +138,11 @@ pub fn Game.advance(edit self, seconds: F64, spin: Spin) -> List<Event> {
   claim wear_adds_up(old @journey.bear, result, @journey.bear)
   claim tears_are_reported(old @journey.bear, result, @journey.bear)
 
+  // He gains just the scraps that are reported, and a loose scrap that he has taken stays taken.
+  claim @journey.bear.found == old @journey.bear.found + finds_in(result)
+  claim @journey.picked.starts_with(old @journey.picked)
+  claim @journey.room == old @journey.room and @journey.is_home == old @journey.is_home
+
   // Whatever the sums are, no wear is ever undone, and no part is worn, and so none tears, without
   // a hard landing on that very part.
   claim every part: Part {
@@ -157,6 +162,7 @@ pub fn Game.advance(edit self, seconds: F64, spin: Spin) -> List<Event> {
   for _ in 0..steps {
     invariant wear_adds_up(old @journey.bear, events, @journey.bear)
     invariant tears_are_reported(old @journey.bear, events, @journey.bear)
+    invariant finds_in(events).is_empty() and @journey.bear.found == old @journey.bear.found
 
     events.append(@step(seconds * @pace / F64(steps), spin))
     if events.any(event => event is :tore(_) | :mishap(_)) { return events }
@@ -195,6 +201,10 @@ spec fn tears_are_reported(before: Bear, events: [Event], after: Bear) -> Bool {
   }
 }
 
+spec fn finds_in(events: [Event]) -> [Fabric] {
+  events.flat_map(event => if event is :found(fabric) { [fabric] } else { [] })
+}
+
 spec fn has_hit_hard(part: Part, events: [Event]) -> Bool {
   any event in events {
     event is :landed(landing) and landing.part == part and landing.speed > contact.hard_speed
@@ -205,6 +215,7 @@ fn Game.step(edit self, seconds: F64, spin: Spin) -> List<Event> {
   claim landings_use_his_fabrics(result, old @journey.bear)
   claim wear_adds_up(old @journey.bear, result, @journey.bear)
   claim tears_are_reported(old @journey.bear, result, @journey.bear)
+  claim finds_in(result).is_empty()
 
   contacts = @tumble.fly(spin, @room.slabs, seconds)
   was_torn = Part.all.filter(part => @journey.bear.is_torn(part))
@@ -225,9 +236,10 @@ fn Game.look_around(edit self) -> List<Event> {
     @journey.bear.wear_on(part) == old @journey.bear.wear_on(part)
   }
 
-  var events = List<Event>()
-  @pick_up_scraps(edit events)
-  @visit_stops(edit events)
+  claim @journey.bear.found == old @journey.bear.found + finds_in(result)
+
+  var events = @pick_up_scraps()
+  events.append(@visit_stops())
   here = @position()
   if @room.hazards.first_where(hazard => hazard.has(here)) is some(hazard) {
     events.push(:mishap(hazard.mishap))
@@ -238,17 +250,50 @@ fn Game.look_around(edit self) -> List<Event> {
   events
 }
 
-fn Game.pick_up_scraps(edit self, edit events: List<Event>) {
+fn Game.can_pick(self, number: Int) -> Bool {
+  scrap = @room.scraps.get(number) else return false
+  (scrap.position - @position()).length() <= pickup_range and not @has_picked(number)
+}
+
+fn Game.pick_up_scraps(edit self) -> List<Event> {
+  // He takes the loose scraps that are near and still there, and gets each one's own fabric.
+  spec taken = range_list(0, old @room.scraps.size).filter(number => old @can_pick(number))
+  claim @journey.picked == old @journey.picked + taken.map(number => (old @journey.room, number))
+  claim finds_in(result) == taken.map(number => (old @room.scraps)[number].fabric)
+  claim @journey.bear.found == old @journey.bear.found + finds_in(result)
+
+  var events = List<Event>()
   for number, scrap in @room.scraps {
-    if (scrap.position - @position()).length() > pickup_range or @has_picked(number) { continue }
+    invariant @journey.picked
+      == old @journey.picked
+        + range_list(0, number).filter(n => old @can_pick(n)).map(n => (old @journey.room, n))
+    invariant finds_in(events)
+      == range_list(0, number).filter(n => old @can_pick(n)).map(n => (old @room.scraps)[n].fabric)
+    invariant every n in number..@room.scraps.size { @has_picked(n) == old @has_picked(n) }
+
+    if not @can_pick(number) { continue }
     @journey.bear.collect(scrap.fabric)
     @journey.picked.push((@journey.room, number))
     events.push(:found(scrap.fabric))
   }
+
+  events
 }
 
-fn Game.visit_stops(edit self, edit events: List<Event>) {
-  number = @room.stops.find_where(stop => is_over(@position(), stop.spot)) else return
+fn Game.visit_stops(edit self) -> List<Event> {
+  // The only other scrap that he can get is one from the workbasket at his reel, if he lacks it.
+  claim @journey.bear.found == old @journey.bear.found + finds_in(result)
+  claim finds_in(result).size <= 1
+  claim every fabric in finds_in(result) {
+    @stop().basket == fabric
+      and not old @journey.bear.wears(fabric)
+      and old @journey.bear.scraps_of(fabric) == 0
+  }
+
+  claim @journey.picked == old @journey.picked
+
+  var events = List<Event>()
+  number = @room.stops.find_where(stop => is_over(@position(), stop.spot)) else return events
   if number != @journey.stop {
     @journey.stop = number
     events.push(:reached_stop)
@@ -257,6 +302,8 @@ fn Game.visit_stops(edit self, edit events: List<Event>) {
   if @stop().basket is some(fabric) and offer_scrap(edit @journey.bear, fabric) {
     events.push(:found(fabric))
   }
+
+  events
 }
 
 // A workbasket gives a scrap only to a bear who has none of its fabric.

@@ -84,3 +84,12 @@ test "a saved journey is refused if play couldn't have made it" {
   expect saved.contains(honest)
   expect json.try_decode<Journey>(saved.replace(honest, forged)) is none
 }
+
+test "a scrap is picked up from 78 away, and no further" {
+  // The attic's first scrap is at (730, 570), and he sits with his center 48 above a spot.
+  for (x, is_taken) in [(650.0, false), (654.0, true), (806.0, true), (810.0, false)] {
+    var game = Game(Journey {})
+    game.tumble = Tumble(at(x, 618.0))
+    expect game.advance(0.001, :still).has(:found(:felt)) == is_taken
+  }
+}
