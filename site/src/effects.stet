@@ -1,6 +1,6 @@
 // The passing flourishes: a word for each landing, a burst of stuffing, and a squash.
+import ./rules/event { Event }
 import ./rules/fabric { Fabric }
-import ./rules/game { Event }
 import ./rules/tumble { Landing }
 import ./rules/vector { Vector, at }
 

@@ -4,8 +4,9 @@ import ./controls
 import ./effects
 import ./rules/body { Spin }
 import ./rules/camera
+import ./rules/event { Event }
 import ./rules/fabric { Fabric }
-import ./rules/game { Event, Game, Journey }
+import ./rules/game { Game, Journey }
 import ./rules/part { Part }
 import ./rules/room { Mishap }
 import ./sound

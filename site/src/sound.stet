@@ -1,8 +1,8 @@
 // Every sound is a tone or two, made as it's needed.
 import browser
 import storage
+import ./rules/event { Event }
 import ./rules/fabric { Fabric }
-import ./rules/game { Event }
 
 live muted = storage.slot("muted", false)
 pub live is_muted = @muted.value

@@ -2,13 +2,17 @@
 // doors between the rooms.
 import json { Json }
 import ../rooms/house
-import ./bear { Bear, worn_through }
+import ./bear { Bear }
 import ./body { Spin }
 import ./contact
+import ./event {
+  Event, finds_in, has_hit_hard, landings_use_his_fabrics, loud_landings_wake, tears_are_reported,
+  wear_adds_up,
+}
 import ./fabric { Fabric, Patch }
 import ./part { Part }
-import ./room { Mishap, Room, RoomName, Stop, is_over, sleeper_on }
-import ./tumble { Landing, Tumble }
+import ./room { Room, RoomName, Stop, is_over, sleeper_on }
+import ./tumble { Tumble }
 import ./vector { Vector }
 
 // He can't cross a thin shelf in a step this short, even at his top speed.
@@ -61,14 +65,6 @@ pub fn Journey.loose_scraps_found(self) -> Int {
 spec fn scraps_before(room: RoomName) -> Int {
   RoomName.all.sum(other => if Int(other) < Int(room) { other.scrap_count } else { 0 })
 }
-
-pub type Event =
-  | landed(Landing)
-  | tore(Landing)
-  | found(Fabric)
-  | reached_stop
-  | mishap(Mishap)
-  | left_room
 
 // Other files can steer him, but only the functions here can change his journey.
 pub type Game {
@@ -137,6 +133,7 @@ pub fn Game.advance(edit self, seconds: F64, spin: Spin) -> List<Event> {
   claim landings_use_his_fabrics(result, old @journey.bear)
   claim wear_adds_up(old @journey.bear, result, @journey.bear)
   claim tears_are_reported(old @journey.bear, result, @journey.bear)
+  claim loud_landings_wake(result, old @journey.bear)
 
   // He gains just the scraps that are reported, and a loose scrap that he has taken stays taken.
   claim @journey.bear.found == old @journey.bear.found + finds_in(result)
@@ -171,51 +168,19 @@ pub fn Game.advance(edit self, seconds: F64, spin: Spin) -> List<Event> {
   events + @look_around()
 }
 
-// Each landing is on the fabric that its part wears, and does that fabric's damage for its speed.
-spec fn landings_use_his_fabrics(events: [Event], bear: Bear) -> Bool {
-  every event in events {
-    if event is :landed(landing) {
-      landing.fabric == bear.fabric_on(landing.part)
-        and landing.damage == contact.damage(landing.fabric, landing.speed)
-    }
-  }
-}
-
-// A part's wear grows by just the damage of its own landings, until it's worn through.
-spec fn wear_adds_up(before: Bear, events: [Event], after: Bear) -> Bool {
-  every part: Part {
-    taken = events.sum(event => damage_to(part, event))
-    after.wear_on(part) == min(before.wear_on(part) + taken, worn_through)
-  }
-}
-
-spec fn damage_to(part: Part, event: Event) -> Int {
-  if event is :landed(landing) and landing.part == part { landing.damage } else { 0 }
-}
-
-// A part that has just torn is named by one tear, and every other part by none.
-spec fn tears_are_reported(before: Bear, events: [Event], after: Bear) -> Bool {
-  every part: Part {
-    tears = events.count(event => event is :tore(landing) and landing.part == part)
-    tears == if after.is_torn(part) and not before.is_torn(part) { 1 } else { 0 }
-  }
-}
-
-spec fn finds_in(events: [Event]) -> [Fabric] {
-  events.flat_map(event => if event is :found(fabric) { [fabric] } else { [] })
-}
-
-spec fn has_hit_hard(part: Part, events: [Event]) -> Bool {
-  any event in events {
-    event is :landed(landing) and landing.part == part and landing.speed > contact.hard_speed
-  }
-}
-
 fn Game.step(edit self, seconds: F64, spin: Spin) -> List<Event> {
   claim landings_use_his_fabrics(result, old @journey.bear)
   claim wear_adds_up(old @journey.bear, result, @journey.bear)
   claim tears_are_reported(old @journey.bear, result, @journey.bear)
+  claim loud_landings_wake(result, old @journey.bear)
   claim finds_in(result).is_empty()
+
+  // Felt never wakes anyone, and nor does a soft landing.
+  claim if result.any(event => event is :mishap(_)) {
+    any part: Part {
+      has_hit_hard(part, result) and @journey.bear.fabric_on(part) != :felt
+    }
+  }
 
   contacts = @tumble.fly(spin, @room.slabs, seconds)
   was_torn = Part.all.filter(part => @journey.bear.is_torn(part))
