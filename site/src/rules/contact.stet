@@ -16,22 +16,43 @@ const speed_per_wear = 5.0
 // Nothing bounces below this speed, so that even rubber comes to rest.
 const least_bouncing_speed = 260.0
 
-// `lever` runs from his center to the touching point, and `speed` is how fast he's coming in.
-pub data Contact { part: Part, slab: Slab, overlap: Overlap, lever: Vector, speed: F64 }
+// A touch is timed to the nearest one of this many slices of a step.
+const slices = 256
 
-fn contact_of(body: Body, lobe: Lobe, slab: Slab) -> Contact? {
+// `lever` runs from his center to the touching point, `speed` is how fast he's coming in, and `age`
+// is how many slices of the step ago it began.
+pub data Contact { part: Part, slab: Slab, overlap: Overlap, lever: Vector, speed: F64, age: Int }
+
+fn contact_of(body: Body, lobe: Lobe, slab: Slab, seconds: F64) -> Contact? {
   offset = lobe.center.turned(toward(body.angle))
   overlap = try slab.overlap(body.position + offset, lobe.radius)
   lever = offset - overlap.normal * lobe.radius
-  Contact { part: lobe.part, slab, overlap, lever, speed: -body.velocity.dot(overlap.normal) }
+  speed = -body.velocity.dot(overlap.normal)
+  Contact { part: lobe.part, slab, overlap, lever, speed, age: age_of(body, lobe, slab, seconds) }
+}
+
+// Two parts can land within one step, and this tells which was first. It winds him back, since the
+// depth of a touch says little about its age when he's spinning, or has clipped a corner.
+fn age_of(body: Body, lobe: Lobe, slab: Slab, seconds: F64) -> Int {
+  var touching = 0, clear = slices
+  while clear - touching > 1 {
+    middle = (touching + clear) / 2
+    ago = seconds * F64(middle) / F64(slices)
+    offset = lobe.center.turned(toward(body.angle - body.spin * ago))
+    center = body.position - body.velocity * ago + offset
+    if slab.overlap(center, lobe.radius) is none { clear = middle } else { touching = middle }
+  }
+
+  touching
 }
 
 spec fn overlaps(body: Body, lobe: Lobe, slab: Slab) -> Bool {
   slab.overlap(body.position + lobe.center.turned(toward(body.angle)), lobe.radius) is not none
 }
 
-// Every place where he touches, starting with the one that touched first.
-pub fn find_contacts(body: Body, slabs: [Slab]) -> List<Contact> {
+// Every place where he touches after a step of this length, starting with the one that touched
+// first.
+pub fn find_contacts(body: Body, slabs: [Slab], seconds: F64) -> List<Contact> {
   // A contact only ever names a part that really overlaps its slab.
   claim every contact in result {
     any lobe in shape.lobes {
@@ -39,18 +60,26 @@ pub fn find_contacts(body: Body, slabs: [Slab]) -> List<Contact> {
     }
   }
 
+  // Of the slabs that are within his reach, none that a part overlaps is missed.
+  claim every slab in slabs {
+    every lobe in shape.lobes {
+      if slab.overlap(body.position, shape.reach) is not none and overlaps(body, lobe, slab) {
+        any contact in result { contact.part == lobe.part and identical(contact.slab, slab) }
+      }
+    }
+  }
+
+  claim every i in 1..result.size { result[i - 1].age >= result[i].age }
+
   var contacts = List<Contact>()
   for slab in slabs {
     if slab.overlap(body.position, shape.reach) is none { continue }
-    contacts.append(shape.lobes.filter_map(lobe => contact_of(body, lobe, slab)))
+    contacts.append(shape.lobes.filter_map(lobe => contact_of(body, lobe, slab, seconds)))
   }
 
-  contacts.sort_with((a, b) => a.age() > b.age())
+  contacts.sort_with((a, b) => a.age > b.age)
   contacts
 }
-
-// How long ago it began. Two parts can land within one step, and this tells which was first.
-fn Contact.age(self) -> F64 { @overlap.depth / max(@speed, 1.0) }
 
 pub fn Contact.is_hard(self) -> Bool { @speed > hard_speed }
 
@@ -58,6 +87,7 @@ pub fn Contact.is_hard(self) -> Bool { @speed > hard_speed }
 pub fn resolve(edit body: Body, bear: Bear, contacts: [Contact]) {
   // Each contact uses the fabric on the part that touches.
   claim before rebound(_, contact, fabric) { fabric == bear.fabric_on(contact.part) }
+  claim rebound.calls.size == contacts.size
 
   start = body.position
   for contact in contacts {

@@ -182,6 +182,10 @@ fn Game.step(edit self, seconds: F64, spin: Spin) -> List<Event> {
     }
   }
 
+  claim before Tumble.land(_, _, contacts, _) {
+    any Tumble.fly returned touching { identical(contacts, touching) }
+  }
+
   contacts = @tumble.fly(spin, @room.slabs, seconds)
   was_torn = Part.all.filter(part => @journey.bear.is_torn(part))
   landing = @tumble.land(edit @journey.bear, contacts, @journey.room) else return []

@@ -85,6 +85,8 @@ pub fn Tumble.look_ahead(edit self, slabs: [Slab]) {
 
 // Moves him through a moment, and returns what he's then touching, with the earliest touch first.
 pub fn Tumble.fly(edit self, spin: Spin, slabs: [Slab], seconds: F64) -> List<Contact> {
+  claim identical(result, contact.find_contacts(@body, slabs, seconds))
+
   if @seconds_to_hop > 0.0 and not @is_in_air() {
     @body.hop(@ground_normal)
     @seconds_in_air = hop_grace
@@ -97,7 +99,7 @@ pub fn Tumble.fly(edit self, spin: Spin, slabs: [Slab], seconds: F64) -> List<Co
   if @is_in_air() { @body.drift(spin, seconds) }
   @body.steer(spin, @ahead?.tilt else @ground_tilt, seconds, is_in_air: @is_in_air())
   @body.fall(seconds)
-  contact.find_contacts(@body, slabs)
+  contact.find_contacts(@body, slabs, seconds)
 }
 
 // Lets the contacts act on him. The part that came in first takes the wear, and no other does.
@@ -120,6 +122,11 @@ pub fn Tumble.land(edit self, edit bear: Bear, contacts: [Contact], room: RoomNa
   // A hard landing belongs to the first part that comes in hard.
   claim if contacts.first_where(touch => touch.is_hard()) is some(first) {
     result is some(landing) and landing.is_from(first)
+  }
+
+  // It's this bear's fabrics that act, at these contacts.
+  claim before contact.resolve(_, dressed, touches) {
+    dressed == old bear and identical(touches, contacts)
   }
 
   position = @body.position

@@ -1,5 +1,8 @@
+import random
+import ../rooms/house
 import ./contact { patched }
 import ./slab { block }
+import ./touch_model
 
 const floor: List<Slab> = [block(:floor, -5000.0, 0.0, 10000.0, 200.0)]
 
@@ -73,4 +76,48 @@ test "a long fall is seen coming, and a hop isn't taken for one" {
   _ = run(edit hopping, edit bear, :still, 0.6)
   expect falling.is_in_long_fall() and not hopping.is_in_long_fall()
   expect falling.ahead?.path.last() == at(0.0, -48.0)
+}
+
+// Throws him at one end of a slab, or somewhere along it, with the controls held or tapped at
+// random.
+fn thrown_at(slab: Slab, edit rng: random.Rng) -> Tumble {
+  share = (rng.float() * 3.0 - 1.0).clamp(0.0, 1.0)
+  target = slab.corner + slab.along * slab.length * share
+  Tumble {
+    body: Body {
+      position: target + at(rng.float() * 80.0 - 40.0, -110.0),
+      velocity: at(rng.float() * 800.0 - 400.0, 900.0 + rng.float() * 500.0),
+      angle: rng.float() * 6.28,
+      spin: rng.float() * 32.0 - 16.0,
+      leading: Part.all[rng.below(6)],
+    },
+    seconds_in_air: 1.0,
+  }
+}
+
+test "on every room's furniture, a hard landing wears just the part that a slow replay has hit first" {
+  name = each(RoomName.all)
+  slabs = house.room_named(name).slabs
+  var rng = random.new(1), close_calls = 0
+  for _ in 0..1000 {
+    var tumble = thrown_at(slabs[rng.below(slabs.size)], edit rng), bear = Bear()
+    nearby = slabs.filter(slab => slab.overlap(tumble.body.position, 200.0) is not none)
+    if nearby.any(slab => slab.overlap(tumble.body.position, shape.reach) is not none) { continue }
+    spin = Spin.all[rng.below(3)]
+    for _ in 0..20 {
+      contacts = tumble.fly(spin, slabs, 1.0 / 240.0)
+      if contacts.is_empty() { continue }
+
+      // A part that only glances off something does no damage, so the replay can't say who's worn.
+      if contacts.any(touch => touch.speed < 610.0) { break }
+      first = touch_model.first_to_touch(tumble.body, nearby, 1.0 / 240.0)
+      if contacts.any(touch => not first.has(touch.part)) { close_calls += 1 }
+      _ = tumble.land(edit bear, contacts, name)
+      worn = Part.all.filter(part => bear.wear_on(part) > 0)
+      expect worn.size == 1 and first.has(worn[0])
+      break
+    }
+  }
+
+  expect close_calls >= 20
 }
