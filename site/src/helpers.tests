@@ -1,6 +1,6 @@
 // Ways for page tests to work the controls and to read the picture.
 import json
-import test_tabs { BrowserTab, css, open_tab, wait }
+import test_tabs { BrowserTab, css, open_blank_tab, open_tab, wait }
 import ./rules/game { Journey }
 import ./rules/vector { Vector, at }
 
@@ -27,15 +27,31 @@ pub fn take_up(journey: Journey) -> BrowserTab {
   tab
 }
 
+// The same on a touch screen of this size, which has buttons over the room as well as labels.
+pub fn take_up_on_touch_screen(journey: Journey, width: Int, height: Int) -> BrowserTab {
+  tab = open_blank_tab()
+  tab.add_touch_screen()
+  tab.resize(width, height)
+  tab.visit("/")
+  tab.store(:local, "muted", "true")
+  tab.store(:local, "journey", json.encode(journey))
+  tab.reload()
+  tab.set_frame_rate(20)
+  tab.tap(css(".title .primary"))
+  tab
+}
+
 pub fn hold(tab: BrowserTab, key: Str, time: Duration) {
   tab.key_down(key)
   wait(time)
   tab.key_up(key)
 }
 
-// Where he's drawn in the room. His transform begins "translate(X Y)".
-pub fn hero_position(tab: BrowserTab) -> Vector {
-  transform = tab.attribute(css("#hero"), "transform") else panic("he has no transform")
+pub fn hero_position(tab: BrowserTab) -> Vector { position_of(tab, "#hero") }
+
+// Where something is drawn in the room. Its transform begins "translate(X Y)".
+pub fn position_of(tab: BrowserTab, selector: Str) -> Vector {
+  transform = tab.attribute(css(selector), "transform") else panic("{selector} has no transform")
   (pair, _) = transform.replace("translate(", "").cut(')')
   [x, y] = pair.split(' ').list().filter_map(word => word.to_float()) else panic("{transform}")
   at(x, y)

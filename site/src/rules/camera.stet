@@ -1,5 +1,6 @@
 // Which piece of the room is on the screen.
 import ./game { Game }
+import ./shape
 import ./vector { Vector, at }
 
 // At least this much of the room shows, whatever the window's shape.
@@ -30,6 +31,46 @@ pub fn corner(focus: Vector, view: Vector, room_size: Vector) -> Vector {
   at(x, min(focus.y, room_size.y - 300.0) - view.y / 2.0)
 }
 
+// A piece of the view, measured from its top left corner.
+pub data Area { left: F64, top: F64, right: F64, bottom: F64 }
+
+// The piece of the view that has no labels or buttons over it. These margins are in pixels, and go
+// with the three layouts in screens/hud.css.
+pub fn open_area(window_width: Int, window_height: Int) -> Area {
+  (side, top, bottom) = if window_height <= 480 {
+    (8.0, 105.0, 80.0)
+  } else if window_width <= 760 {
+    (8.0, 160.0, 225.0)
+  } else {
+    (165.0, 105.0, 105.0)
+  }
+
+  view = view_size(window_width, window_height)
+  scale = view.x / F64(max(window_width, 1))
+  Area {
+    left: side * scale,
+    top: top * scale,
+    right: view.x - side * scale,
+    bottom: view.y - bottom * scale,
+  }
+}
+
+// The nearest place to `point` that's at least `margin` inside the area.
+pub fn Area.nearest(self, point: Vector, margin: F64) -> Vector {
+  at(
+    max(min(point.x, @right - margin), @left + margin),
+    max(min(point.y, @bottom - margin), @top + margin),
+  )
+}
+
+// Moves the view's corner up or down, if that's needed to keep him out from behind the labels.
+pub fn keep_in_sight(corner: Vector, bear: Vector, area: Area) -> Vector {
+  at(corner.x, bear.y - area.nearest(bear - corner, shape.reach).y)
+}
+
+expect open_area(1280, 800).nearest(at(640.0, 400.0), 60.0) == at(640.0, 400.0)
+expect open_area(1280, 800).nearest(at(2000.0, 900.0), 60.0) == at(1055.0, 635.0)
+expect open_area(380, 800).nearest(at(-50.0, -50.0), 60.0) == at(76.0, 380.0)
 expect view_size(1600, 800) == at(1600.0, 800.0)
 expect view_size(380, 800) == at(760.0, 1600.0)
 expect corner(at(100.0, 500.0), at(1000.0, 800.0), at(3000.0, 1200.0)) == at(0.0, 100.0)

@@ -19,25 +19,29 @@ import ../rules/room { RoomName }
 import ../rules/shape
 import ../rules/vector { Vector }
 
-var view_size = measure_view()
+// The marker reaches this far from the spot that it marks.
+const marker_reach = 60.0
 
-fn measure_view() -> Vector {
-  (width, height) = Window.size()
-  camera.view_size(width, height)
-}
+var window_size = Window.size()
+live view_size = camera.view_size(@window_size.0, @window_size.1)
+live open_area = camera.open_area(@window_size.0, @window_size.1)
+
+live corner = camera.keep_in_sight(
+  camera.corner(play.focus, @view_size, play.game.room.size),
+  play.game.position(),
+  @open_area,
+)
 
 task follow_window_size {
   loop {
     await Window.wait_for(["resize"])
-    @view_size = measure_view()
+    @window_size = Window.size()
   }
 }
 
 fn translate(to: Vector) -> Text { "translate({to.x.to_fixed(1)} {to.y.to_fixed(1)})" }
 
 pub view Stage() {
-  live corner = camera.corner(play.focus, @view_size, play.game.room.size)
-
   <svg
     class="stage"
     class.lingering={play.room_name.next() is none}
@@ -93,12 +97,14 @@ view Pickups() {
 }
 
 // Before a hard landing, a line of stitches runs to where he'll come down, and ends in the fabric
-// that he's leading with.
+// that he's leading with. While that spot is out of sight, the marker waits as near as it can be
+// seen.
 view Aim() {
   live fabric = play.bear.fabric_on(play.game.tumble.body.leading)
 
   ahead = play.game.tumble.ahead else return
-  spot = ahead.path.last() else return
+  landing_spot = ahead.path.last() else return
+  spot = @corner + @open_area.nearest(landing_spot - @corner, marker_reach)
 
   if ahead.speed > contact.hard_speed {
     <g class="aim">

@@ -1,5 +1,5 @@
-import test_tabs { css, wait }
-import ../helpers { hold, start, take_up }
+import test_tabs { BoundingBox, BrowserTab, becomes_true, css, wait }
+import ../helpers { hero_position, hold, position_of, start, take_up, take_up_on_touch_screen }
 import ../rules/bear { Bear, carrying }
 import ../rules/game { journey_with }
 
@@ -42,4 +42,61 @@ test "a room shows its number and all of its scraps, whatever he picked up elsew
   wait(100ms)
   expect tab.texts(css("header small")) == ["Room 2 of 6"]
   expect tab.count(css(".scrap")) == 4 and tab.count(css(".scrap[data-fabric=felt]")) == 0
+}
+
+fn is_in_plain_sight(tab: BrowserTab, box: BoundingBox, width: Int, height: Int) -> Bool {
+  box.x > 0.0
+    and box.x + box.width < F64(width)
+    and box.y > 0.0
+    and box.y + box.height < F64(height)
+    and not tab.bounding_boxes(css(".hud .label, .hud button")).any(label => label.overlaps(box))
+}
+
+test "all through the drop by the cat, he and the marker can be seen, and it ends up where he lands" {
+  set_time_limit(120s)
+  (width, height) = each((1280, 800), (1024, 600), (360, 700), (740, 360))
+  tab = take_up_on_touch_screen(journey_with(room: :library, stop: 3), width, height)
+  tab.key_down("right")
+  expect becomes_true(5s, () => tab.count(css(".aim")) == 1)
+  tab.key_up("right")
+
+  var spots = List<Vector>()
+  while tab.count(css(".aim")) == 1 {
+    expect is_in_plain_sight(tab, tab.bounding_box(css(".aim > g > circle")), width, height)
+    expect is_in_plain_sight(tab, tab.bounding_box(css("#hero [data-part=head]")), width, height)
+    spots.push(position_of(tab, ".aim > g"))
+    wait(100ms)
+  }
+
+  // He lands with his center 48 above the rug, and for his last half second it's been right there.
+  landed = hero_position(tab)
+  expect spots.size > 10
+  for spot in spots[spots.size - 5..] {
+    expect spot.y == 1732.0 and (spot.x - landed.x).abs() < 40.0
+  }
+}
+
+test "no label or button reaches into the open area, on either side of each change of layout" {
+  set_time_limit(120s)
+
+  // This is the longest hint that there is.
+  tab = take_up_on_touch_screen(journey_with(room: :laundry, stop: 1), 1280, 800)
+  wait(1s)
+  expect tab.has_text(css(".hint"), "He needs corduroy here. Turn a part")
+  for (width, height) in [
+    (1241, 700), (1240, 700), (761, 481), (760, 481), (761, 480), (360, 640), (640, 360),
+  ] {
+    tab.resize(width, height)
+    area = camera.open_area(width, height)
+    scale = camera.view_size(width, height).x / F64(width)
+    open = BoundingBox {
+      x: area.left / scale,
+      y: area.top / scale,
+      width: (area.right - area.left) / scale,
+      height: (area.bottom - area.top) / scale,
+    }
+
+    expect tab.bounding_boxes(css(".hud .label, .hud button")).filter(box => box.overlaps(open))
+      == []
+  }
 }
