@@ -22,6 +22,8 @@ test "one bear can go through the whole house, on a slow screen or a fast one" {
       :nursery => play_nursery(edit pilot)
     }
 
+    // He passes every reel, so the routes to the scraps start where a player can get to.
+    for stop in 1..pilot.game.room.stops.size { expect pilot.stops_reached.has((room, stop)) }
     expect pilot.has_left
     pilot.game.go_through_door()
     pilot.has_left = false

@@ -13,6 +13,7 @@ pub data Pilot {
   held: Spin = :still,
   mishap: Mishap? = none,
   has_left: Bool = false,
+  stops_reached: List<(RoomName, Int)> = [],
 }
 
 pub fn Pilot.new(
@@ -33,6 +34,10 @@ fn Pilot.frame(edit self, spin: Spin) {
   @held = spin
   for event in @game.advance(1.0 / @frame_rate, spin) {
     if event is :mishap(mishap) { @mishap = mishap }
+    if event is :reached_stop {
+      @stops_reached.push((@game.journey.room, @game.journey.stop))
+    }
+
     if event is :left_room { @has_left = true }
   }
 
@@ -121,9 +126,8 @@ pub fn Pilot.drop_on(edit self, fabric: Fabric) {
   @hold_until(:still, 3.0, it => not it.game.tumble.is_in_air())
 }
 
-// Thumps down on a fabric beside a wall on his right, and steers over it as he rises.
-pub fn Pilot.bounce_up(edit self, wall: F64, fabric: Fabric, thumps: Int) {
-  if @x() < wall - 140.0 { @roll_to(wall - 140.0) }
+// Thumps down on a fabric where he is, and again from the top of each bounce.
+pub fn Pilot.bounce(edit self, fabric: Fabric, thumps: Int) {
   @hold(:still, 0.5)
   @turn_to(fabric)
   for _ in 0..thumps {
@@ -132,7 +136,12 @@ pub fn Pilot.bounce_up(edit self, wall: F64, fabric: Fabric, thumps: Int) {
     @hold_until(:still, 1.0, it => it.game.tumble.body.velocity.y < -700.0)
     @hold(:still, 0.15)
   }
+}
 
+// Bounces beside a wall on his right, and steers over it as he rises.
+pub fn Pilot.bounce_up(edit self, wall: F64, fabric: Fabric, thumps: Int) {
+  if @x() < wall - 140.0 { @roll_to(wall - 140.0) }
+  @bounce(fabric, thumps)
   @hold(:right, 1.8)
 }
 
