@@ -1,0 +1,218 @@
+# Mistakes for plant.py. Each has a name and a file in site/src, then the text to find, which must be
+# there just once, and what to put in its place. A line break in those is written \n.
+
+# The build's survivors weren't written down. These are what the tests that it added were aimed at.
+
+the camera ignores the floor's height: rules/camera.stet
+- min(focus.y, room_size.y - 300.0) - view.y / 2.0
++ min(focus.y, room_size.y - 900.0) - view.y / 2.0
+
+the camera doesn't follow him: play.stet
+- @focus = camera.follow(@focus, @game, seconds)
++ @focus = camera.follow(@focus, @game, 0.0)
+
+light wear isn't drawn: art/teddy.stet
+- } else if wear > 0 {
++ } else if wear > 50 {
+
+the flag flies at every reel so far: screens/stage.stet
+- is_current={i == @current_stop}
++ is_current={i <= @current_stop}
+
+a scrap is hidden by one from another room: screens/stage.stet
+- @picked.has((play.room_name, i))
++ @picked.any(taken => taken.1 == i)
+
+a scrap is used up by one from another room: rules/game.stet
+- @journey.picked.has((@journey.room, scrap))
++ @journey.picked.any(taken => taken.1 == scrap)
+
+rooms are numbered from 0: screens/hud.stet
+- Int(play.room_name) + 1
++ Int(play.room_name)
+
+the hint never points to the workbasket: rules/game.stet
+- scraps_of(needed) == 0 {
++ scraps_of(needed) < 0 {
+
+the portrait shows a part's earliest patches: art/portrait.stet
+- numbers[max(numbers.size - most_cuttings, 0)..]
++ numbers[..min(numbers.size, most_cuttings)]
+
+# Contacts and wear
+
+a touch's age leaves out his spin: rules/contact.stet
+- body.angle - body.spin * ago
++ body.angle
+
+a touch's age leaves out his sideways speed: rules/contact.stet
+- body.velocity * ago
++ Vector { y: body.velocity.y } * ago
+
+the latest touch comes first: rules/contact.stet
+- a.age > b.age
++ a.age < b.age
+
+slabs at the edge of his reach are missed: rules/shape.stet
+- pub const reach = 52.0
++ pub const reach = 50.0
+
+a contact uses the leading part's fabric: rules/contact.stet
+- rebound(edit body, contact, bear.fabric_on(contact.part))
++ rebound(edit body, contact, bear.fabric_on(body.leading))
+
+a belt doesn't carry him: rules/contact.stet
+- (body.velocity_at(lever) - contact.slab.surface_velocity())
++ body.velocity_at(lever)
+
+a sideways blow is never hard: rules/contact.stet
+- speed = -body.velocity.dot(overlap.normal)
++ speed = -body.velocity.y * overlap.normal.y
+
+a soft landing wears him: rules/contact.stet
+- to_int_clamped(0, 1000)
++ to_int_clamped(1, 1000)
+
+a landing does the leading part's damage: rules/tumble.stet
+- damage = contact.damage(fabric, first.speed)
++ damage = contact.damage(bear.fabric_on(@body.leading), first.speed)
+
+a landing is drawn at his center: rules/tumble.stet
+- point = position + first.lever
++ point = position
+
+a torn part tears again: rules/game.stet
+-  and not was_torn.has(landing.part)
++  and was_torn.size < 7
+
+a frame goes on after a tear: rules/game.stet
+- event is :tore(_) | :mishap(_)
++ event is :mishap(_)
+
+rubber lands as quietly as felt: rules/game.stet
+- and landing.fabric != :felt
++ and landing.fabric is not :felt | :rubber
+
+the bed has no sleeper: rules/room.stet
+- :bed => :child
++ :blocks => :child
+
+time doesn't slow in a fall: rules/game.stet
+- const slow_pace = 0.3
++ const slow_pace = 1.0
+
+the forecast ignores the ground's tilt: rules/forecast.stet
+- tilt: slab.tilt()
++ tilt: 0.0
+
+the forecast falls too slowly: rules/forecast.stet
+- velocity.y + gravity * step_seconds
++ velocity.y + gravity * 0.8 * step_seconds
+
+# Scraps and the journey
+
+a loose scrap counts twice: rules/game.stet
+- @journey.bear.collect(scrap.fabric)
++ for _ in 0..2 { @journey.bear.collect(scrap.fabric) }
+
+going back to a reel undoes his wear: rules/game.stet
+- @tumble = Tumble(@stop().spot)
++ (@tumble, @journey.bear) = (Tumble(@stop().spot), @journey.bear.after_repairs(@journey.bear.repairs.size))
+
+a door keeps his stop's number: rules/game.stet
+- room: next, stop: 0
++ room: next
+
+he can leave a room in the air: rules/game.stet
+- is_over(here, @room.exit) and not @tumble.is_in_air()
++ is_over(here, @room.exit)
+
+a scrap is out of reach: rooms/library.stet
+- at(3300.0, 1620.0)
++ at(3300.0, 1220.0)
+
+a key makes a repair: keys.stet
+- :hop => play.hop()
++ :hop => if event.shift { play.mend(:head, :felt) } else { play.hop() }
+
+a repair isn't saved: play.stet
+- if not @game.mend(part, scrap) { return }
++ if not @game.mend(part, scrap) { return }; if @bear.part_to_mend() is none { return carry_on() }
+
+a door isn't saved: play.stet
+- @game.go_through_door()
++ @game.go_through_door(); if @game.journey.is_home { return carry_on() }
+
+a tear that comes with a mishap isn't mended: play.stet
+- @game.return_to_stop()
++ @game.return_to_stop(); if @phase == :interlude { cut_to_bear(); @phase = :playing; return }
+
+the first screen takes up a stale journey: play.stet
+- pub fn take_up_journey() { begin(saved_game()) }
++ pub fn take_up_journey() { begin(@game) }
+
+a long gap between frames is played out: play.stet
+- min(now - last_frame, 50.0)
++ min(now - last_frame, 5000.0)
+
+keys stay held when the window loses the focus: controls.stet
+- Window.wait_for(["blur"])
++ Window.wait_for(["offline"])
+
+# What's drawn
+
+the marker can go off the screen: screens/stage.stet
+- @open_area.nearest(landing_spot - @corner, marker_reach)
++ (landing_spot - @corner)
+
+the marker shows the tummy's fabric: screens/stage.stet
+- fabric_on(play.game.tumble.body.leading)
++ fabric_on(:tummy)
+
+he's drawn turning the wrong way: screens/stage.stet
+- @body.angle.to_degrees()
++ (-@body.angle).to_degrees()
+
+a workbasket shows the wrong fabric: screens/stage.stet
+- <markers.Workbasket fabric={fabric}/>
++ <markers.Workbasket fabric={if fabric == :rubber { :felt } else { fabric }}/>
+
+a loose scrap is drawn in the wrong fabric: art/markers.stet
+- <g class="bobbing"><Cutting fabric={fabric}/></g>
++ <g class="bobbing"><Cutting fabric={:satin}/></g>
+
+slopes are drawn level: art/furniture/furniture.stet
+- slab.tilt().to_degrees()
++ slab.tilt()
+
+each part is drawn on the other side: art/teddy.stet
+- (x, y, r) = (lobe.center.x, lobe.center.y, lobe.radius)
++ (x, y, r) = (-lobe.center.x, lobe.center.y, lobe.radius)
+
+a tear is drawn on the opposite part: art/teddy.stet
+- middle.angle().to_degrees() + 90.0
++ middle.angle().to_degrees() - 90.0
+
+the row of parts shows the wrong swatch: screens/hud.stet
+- <Swatch fabric={fabric}/>\n        <small>
++ <Swatch fabric={:plush}/>\n        <small>
+
+the dialog always says that plush wore through: screens/mending.stet
+- {play.bear.fabric_on(part).name}
++ plush
+
+the dialog doesn't suggest the fabric that he needs: rules/game.stet
+- and bear.scraps_of(needed) > 0 { return needed }
++ and bear.scraps_of(needed) > 1 { return needed }
+
+the history shows the wrong swatch: screens/ending.stet
+- <Swatch fabric={repair.fabric}/>
++ <Swatch fabric={bear.fabric_on(repair.part)}/>
+
+a tag shows the wrong cutting: art/portrait.stet
+- bear.repairs[number - 1].fabric
++ bear.fabric_on(part)
+
+the first screen shows another bear: screens/menus.stet
+- if @has_begun { play.saved_journey.bear } else { cover_star }
++ cover_star
