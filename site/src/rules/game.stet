@@ -135,6 +135,9 @@ pub fn Game.advance(edit self, seconds: F64, spin: Spin) -> List<Event> {
   claim tears_are_reported(old @journey.bear, result, @journey.bear)
   claim loud_landings_wake(result, old @journey.bear)
 
+  // The play stops for a tear, so that he can be mended before another part goes.
+  claim result.count(event => event is :tore(_)) <= 1
+
   // He gains just the scraps that are reported, and a loose scrap that he has taken stays taken.
   claim @journey.bear.found == old @journey.bear.found + finds_in(result)
   claim @journey.picked.starts_with(old @journey.picked)
@@ -159,6 +162,7 @@ pub fn Game.advance(edit self, seconds: F64, spin: Spin) -> List<Event> {
   for _ in 0..steps {
     invariant wear_adds_up(old @journey.bear, events, @journey.bear)
     invariant tears_are_reported(old @journey.bear, events, @journey.bear)
+    invariant events.count(event => event is :tore(_)) == 0
     invariant finds_in(events).is_empty() and @journey.bear.found == old @journey.bear.found
 
     events.append(@step(seconds * @pace / F64(steps), spin))
@@ -173,6 +177,7 @@ fn Game.step(edit self, seconds: F64, spin: Spin) -> List<Event> {
   claim wear_adds_up(old @journey.bear, result, @journey.bear)
   claim tears_are_reported(old @journey.bear, result, @journey.bear)
   claim loud_landings_wake(result, old @journey.bear)
+  claim result.count(event => event is :tore(_)) <= 1
   claim finds_in(result).is_empty()
 
   // Felt never wakes anyone, and nor does a soft landing.

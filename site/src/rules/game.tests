@@ -93,3 +93,10 @@ test "a scrap is picked up from 78 away, and no further" {
     expect game.advance(0.001, :still).has(:found(:felt)) == is_taken
   }
 }
+
+test "he has to come down before he leaves a room, so a door is no way out of a landing" {
+  var game = Game(Journey {})
+  game.tumble = Tumble(at(3340.0, 480.0))
+  events = play_for(edit game, 5.0)
+  expect events.any(event => event is :tore(_)) and events.last() == :left_room
+}

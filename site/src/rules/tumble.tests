@@ -1,8 +1,9 @@
 import random
 import ../rooms/house
 import ./contact { patched }
-import ./slab { block }
+import ./slab { block, plank }
 import ./touch_model
+import ./vector { toward }
 
 const floor: List<Slab> = [block(:floor, -5000.0, 0.0, 10000.0, 200.0)]
 
@@ -120,4 +121,34 @@ test "on every room's furniture, a hard landing wears just the part that a slow 
   }
 
   expect close_calls >= 20
+}
+
+test "a sideways blow on a wall wears the arm that faces it, and is placed where they meet" {
+  wall: List<Slab> = [block(:wall, 100.0, -1000.0, 200.0, 2000.0)]
+  var tumble = Tumble { body: Body { position: at(0.0, 0.0), velocity: at(900.0, 0.0) } }
+  var bear = Bear(), landings = List<Landing>()
+  for _ in 0..24 {
+    contacts = tumble.fly(:still, wall, 1.0 / 240.0)
+    if tumble.land(edit bear, contacts, :attic) is some(landing) { landings.push(landing) }
+  }
+
+  // 900 is 300 more than a hard landing, and every 5 of that is a point.
+  expect wear(bear) == [0, 60, 0, 0, 0, 0]
+  expect landings.size == 1 and 100.0 <= landings[0].point.x < 104.0
+}
+
+test "the forecast is near to where and how hard he really lands, and he turns to meet a slope" {
+  degrees = each(-30.0, 0.0, 23.0)
+  along = toward(degrees.to_radians())
+  ground: List<Slab> = [plank(:banister, along * -3000.0, along * 3000.0)]
+  velocity = each(at(0.0, 0.0), at(500.0, -500.0), at(-350.0, 300.0))
+  var tumble = Tumble { body: Body { position: at(0.0, -600.0), velocity }, seconds_in_air: 1.0 }
+  tumble.look_ahead(ground)
+  ahead = copy tumble.ahead else panic("he's falling toward the ground")
+
+  var contacts = List<Contact>()
+  while contacts.is_empty() { contacts = tumble.fly(:still, ground, 1.0 / 240.0) }
+  expect (ahead.path[ahead.path.size - 1] - tumble.body.position).length() < 20.0
+  expect (ahead.speed - contacts[0].speed).abs() < 30.0
+  expect tumble.body.turn_needed(:tummy, degrees.to_radians()).abs() < 0.01
 }
