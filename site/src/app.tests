@@ -45,6 +45,27 @@ test "holding the hop key hops once" {
   expect hero_position(tab).y > 505.0
 }
 
+test "he doesn't move on while the tab is hidden" {
+  tab = start()
+  tab.press("up")
+  wait(300ms)
+  tab.hide()
+  wait(10s)
+  tab.show()
+  wait(50ms)
+  expect hero_position(tab).y < 420.0
+}
+
+test "a key that's held when the window loses the focus is let go" {
+  tab = start()
+  tab.key_down("right")
+  wait(300ms)
+  tab.hide()
+  tab.show()
+  wait(3s)
+  expect 210.0 < hero_position(tab).x < 450.0
+}
+
 test "a scrap disappears when he rolls through it" {
   tab = start()
   expect tab.count(css(".scrap[data-fabric=felt]")) == 2

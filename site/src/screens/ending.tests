@@ -81,6 +81,8 @@ test "a soft landing on the bed leads to the portrait, and a new bear starts in 
   tab.key_down("right")
   expect becomes_true(6s, () => tab.is_visible("Teddy is home"))
   expect tab.texts(css("li b")) == ["Head, patched with felt"]
+  tab.reload()
+  tab.click("See his portrait")
 
   tab.click("New bear")
   tab.click("Start again")

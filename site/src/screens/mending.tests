@@ -1,6 +1,7 @@
-import test_tabs { css, wait }
+import test_tabs { becomes_true, css, wait }
 import ../helpers { bag, drawn_fabrics, hero_position, hold, start, take_up, thump }
-import ../rules/bear { Bear }
+import ../rules/bear { Bear, carrying }
+import ../rules/contact { patched }
 import ../rules/fabric { Fabric }
 import ../rules/game { Journey, journey_with }
 
@@ -84,4 +85,33 @@ test "a reload neither escapes a repair nor gives back its scrap" {
   tab.reload()
   tab.click("Continue in the attic")
   expect tab.is_visible("His left leg has torn!") and bag(tab) == ["1", "0", "1", "0"]
+}
+
+test "a repair is saved the moment that it's made" {
+  var bear = carrying([:satin])
+  bear.take_damage(:head, 100, "a beam in the attic")
+  tab = take_up(journey_with(bear: bear))
+  tab.click("Sew on the satin")
+  tab.reload()
+  expect drawn_fabrics(tab, ".cover") == ["satin", "plush", "plush", "plush", "plush", "plush"]
+  tab.click("Continue in the attic")
+  expect tab.count(css("dialog")) == 0 and bag(tab) == ["0", "0", "0", "0"]
+}
+
+test "a tear that wakes the cat is mended once he's back at the reel, before he can move" {
+  set_time_limit(120s)
+  tab = take_up(journey_with(room: :library, stop: 3))
+  tab.set_frame_rate(20)
+  tab.key_down("right")
+  expect becomes_true(10s, () => tab.count(css(".cat.awake")) == 1)
+  wait(2s)
+  expect tab.is_visible("Sew on the felt") and hero_position(tab).x == 1880.0
+}
+
+test "the dialog names the fabric that wore through" {
+  var bear = patched(:left_arm, :corduroy)
+  bear.collect(:felt)
+  bear.take_damage(:left_arm, 100, "a box in the attic")
+  tab = take_up(journey_with(bear: bear))
+  expect tab.is_visible("The corduroy wore through on a box in the attic.")
 }

@@ -1,6 +1,6 @@
 import json
 import test_tabs { BrowserTab, css, open_tab, wait }
-import ../helpers { bag, hero_position, hold, open_muted, start }
+import ../helpers { bag, drawn_fabrics, hero_position, hold, open_muted, start, take_up }
 import ../rules/bear { carrying }
 import ../rules/fabric { Fabric }
 import ../rules/game { Journey, journey_with }
@@ -100,4 +100,28 @@ test "a save that lists one loose scrap 40 times gives a new bear, and is set as
   hold(tab, "right", 3s)
   expect tab.texts(css("h1")) == ["The Attic"] and bag(tab) == ["0", "0", "0", "1"]
   expect (tab.stored(:local, "journey.unread") else "").contains(repeated)
+}
+
+test "a tab that's waiting at the first screen takes up what another has played since" {
+  waiting = open_muted()
+  playing = start()
+  hold(playing, "right", 3s)
+  waiting.click("Continue in the attic")
+  expect hero_position(waiting).x == 980.0 and bag(waiting) == ["0", "0", "0", "1"]
+}
+
+test "if two tabs mend the same tear, the last to save wins whole, and one scrap is spent" {
+  var bear = carrying([:satin, :felt])
+  bear.take_damage(:head, 100, "a beam in the attic")
+  first = take_up(journey_with(bear: bear))
+  second = open_tab("/")
+  second.click("Continue in the attic")
+  first.click("Satin")
+  second.click("Felt")
+  first.click("Sew on the satin")
+  second.click("Sew on the felt")
+
+  first.reload()
+  first.click("Continue in the attic")
+  expect drawn_fabrics(first, "#hero")[0] == "felt" and bag(first) == ["1", "0", "0", "0"]
 }
