@@ -57,11 +57,23 @@ pub fn position_of(tab: BrowserTab, selector: Str) -> Vector {
   at(x, y)
 }
 
+// The fabric that a shape is filled with.
+pub fn fabric_of(tab: BrowserTab, selector: Str) -> Text {
+  fill = tab.attribute(css(selector), "fill") else panic("{selector} has no fill")
+  fill.replace("url(#", "").replace(")", "")
+}
+
 // The fabric that's drawn on each part, in the order head, arms, tummy and legs.
 pub fn drawn_fabrics(tab: BrowserTab, drawing: Str) -> List<Text> {
   ["head", "left_arm", "right_arm", "tummy", "left_leg", "right_leg"].map(part => {
-    fill = tab.attribute(css("{drawing} [data-part={part}]"), "fill") else panic("no {part}")
-    fill.replace("url(#", "").replace(")", "")
+    fabric_of(tab, "{drawing} [data-part={part}]")
+  })
+}
+
+// The fabric of the swatch in each item of a list.
+pub fn swatches(tab: BrowserTab, list: Str) -> List<Text> {
+  List.filled_by(tab.count(css("{list} li")), i => {
+    fabric_of(tab, "{list} li:nth-child({i + 1}) .swatch path")
   })
 }
 

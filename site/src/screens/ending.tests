@@ -1,5 +1,5 @@
 import test_tabs { BrowserTab, becomes_true, css, wait }
-import ../helpers { drawn_fabrics, take_up }
+import ../helpers { drawn_fabrics, fabric_of, swatches, take_up }
 import ../rules/contact { patched }
 import ../rules/fabric { Fabric }
 import ../rules/game { journey_with }
@@ -36,6 +36,9 @@ test "the portrait and the history tell of every repair" {
     "The plush wore through on a step on the stairs.",
     "The felt wore through on a shelf in the library.",
   ]
+  expect swatches(tab, "ol") == ["felt", "corduroy", "satin"]
+  expect [1, 2].map(i => fabric_of(tab, "[data-tag=head] > g:nth-of-type({i}) path"))
+    == ["felt", "satin"]
   expect tab.texts(css("dd")) == ["3", "2 of 27", "4 of 6"]
   expect tab.count(css(".tag")) == 2
   expect tab.texts(css("[data-tag=head] text")) == ["1", "3"]

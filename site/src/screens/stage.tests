@@ -1,7 +1,13 @@
 import test_tabs { BoundingBox, BrowserTab, becomes_true, css, wait }
-import ../helpers { hero_position, hold, position_of, start, take_up, take_up_on_touch_screen }
+import ../helpers {
+  fabric_of, hero_position, hold, position_of, start, swatches, take_up, take_up_on_touch_screen,
+}
+import ../rooms/house
 import ../rules/bear { Bear, carrying }
+import ../rules/contact { patched }
 import ../rules/game { journey_with }
+import ../rules/part { Part }
+import ../rules/vector { at }
 
 with test_tabs
 
@@ -42,6 +48,72 @@ test "a room shows its number and all of its scraps, whatever he picked up elsew
   wait(100ms)
   expect tab.texts(css("header small")) == ["Room 2 of 6"]
   expect tab.count(css(".scrap")) == 4 and tab.count(css(".scrap[data-fabric=felt]")) == 0
+}
+
+test "every loose scrap and workbasket is drawn where it is, in the fabric that it gives" {
+  name = each(RoomName.all)
+  room = house.room_named(name)
+  tab = take_up(journey_with(room: name))
+  for scrap in room.scraps {
+    expect fabric_of(tab, "{placed_at(scrap.position)} .scrap path") == scrap.fabric.name
+  }
+
+  expect tab.count(css(".basket")) == room.stops.count(stop => stop.basket is not none)
+  for stop in room.stops {
+    fabric = stop.basket else continue
+    basket = "{placed_at(stop.spot)} .basket"
+    expect fabric_of(tab, "{basket} > g:first-of-type path") == fabric.name
+    expect tab.texts(css("{basket} text")) == [fabric.label]
+  }
+}
+
+fn placed_at(spot: Vector) -> Text {
+  "[transform='translate({spot.x.to_fixed(1)} {spot.y.to_fixed(1)})']"
+}
+
+test "the swatches in the row of parts and in the bag go with their words" {
+  tab = take_up(journey_with(bear: patched(:left_leg, :rubber)))
+  expect tab.texts(css(".parts small"))[2] == "Left leg"
+  expect swatches(tab, ".parts") == ["plush", "plush", "rubber", "plush", "plush", "plush"]
+  expect swatches(tab, ".bag") == ["satin", "corduroy", "rubber", "felt"]
+}
+
+test "a roller towel is drawn at the slope that he rides" {
+  tab = take_up(journey_with(room: :laundry))
+
+  // It runs from (940, 1620) to (1860, 700).
+  transform = tab.attribute(css(".inked[transform^='translate(940']"), "transform") else ""
+  expect transform.replace(".0", "") == "translate(940 1620) rotate(-45)"
+}
+
+fn middle_of(box: BoundingBox) -> Vector { at(box.x + box.width / 2.0, box.y + box.height / 2.0) }
+
+test "each part is drawn on the circles that it touches with, and so is its tear" {
+  set_time_limit(120s)
+  var bear = Bear()
+  for part in Part.all { bear.take_damage(part, 100, "a box in the attic") }
+  tab = take_up(journey_with(bear: bear))
+
+  // At this size, a pixel is one of the room's units. He's sitting upright.
+  tab.resize(1280, 800)
+  wait(500ms)
+  center =
+    middle_of(tab.bounding_box(css("#hero [data-part=tummy] > path:first-child"))) - at(0.0, 17.0)
+  for part in Part.all {
+    lobes = shape.lobes.filter(lobe => lobe.part == part)
+    outlines = tab.bounding_boxes(css("#hero [data-part={part.name}] > path[stroke]"))
+    expect outlines.size == lobes.size
+    for i, lobe in lobes {
+      // An arm runs in to his shoulder, so it's the edge that faces outward that has to match.
+      (box, spot) = (outlines[i], center + lobe.center)
+      edge = if lobe.center.x < 0.0 { box.x + lobe.radius } else { box.x + box.width - lobe.radius }
+      expect (edge - spot.x).abs() < 2.0
+      expect box.y - 2.0 < spot.y - lobe.radius and spot.y + lobe.radius < box.y + box.height + 2.0
+    }
+
+    tear = middle_of(tab.bounding_box(css("#hero [data-part={part.name}] .tear")))
+    expect lobes.any(lobe => (center + lobe.center - tear).length() < lobe.radius)
+  }
 }
 
 fn is_in_plain_sight(tab: BrowserTab, box: BoundingBox, width: Int, height: Int) -> Bool {
