@@ -49,6 +49,15 @@ pub spec fn finds_in(events: [Event]) -> [Fabric] {
   events.flat_map(event => if event is :found(fabric) { [fabric] } else { [] })
 }
 
+// Whatever the sums are, no wear is ever undone, and no part is worn, and so none tears, without a
+// hard landing on that very part.
+pub spec fn wears_only_from_hard_landings(before: Bear, events: [Event], after: Bear) -> Bool {
+  every part: Part {
+    after.wear_on(part) == before.wear_on(part)
+      or (after.wear_on(part) > before.wear_on(part) and has_hit_hard(part, events))
+  }
+}
+
 pub spec fn has_hit_hard(part: Part, events: [Event]) -> Bool {
   any event in events {
     event is :landed(landing) and landing.part == part and landing.speed > contact.hard_speed

@@ -7,7 +7,7 @@ import ./body { Spin }
 import ./contact
 import ./event {
   Event, finds_in, has_hit_hard, landings_use_his_fabrics, loud_landings_wake, tears_are_reported,
-  wear_adds_up,
+  wear_adds_up, wears_only_from_hard_landings,
 }
 import ./fabric { Fabric, Patch }
 import ./part { Part }
@@ -132,6 +132,7 @@ pub fn Game.advance(edit self, seconds: F64, spin: Spin) -> List<Event> {
 
   claim landings_use_his_fabrics(result, old @journey.bear)
   claim wear_adds_up(old @journey.bear, result, @journey.bear)
+  claim wears_only_from_hard_landings(old @journey.bear, result, @journey.bear)
   claim tears_are_reported(old @journey.bear, result, @journey.bear)
   claim loud_landings_wake(result, old @journey.bear)
 
@@ -143,15 +144,9 @@ pub fn Game.advance(edit self, seconds: F64, spin: Spin) -> List<Event> {
   claim @journey.picked.starts_with(old @journey.picked)
   claim @journey.room == old @journey.room and @journey.is_home == old @journey.is_home
 
-  // Whatever the sums are, no wear is ever undone, and no part is worn, and so none tears, without
-  // a hard landing on that very part.
-  claim every part: Part {
-    @journey.bear.wear_on(part) >= old @journey.bear.wear_on(part)
-  }
-
-  claim every part: Part {
-    @journey.bear.wear_on(part) == old @journey.bear.wear_on(part) or has_hit_hard(part, result)
-  }
+  // There's one for each loose scrap that he has just taken, and at most one more, from a
+  // workbasket.
+  claim 0 <= finds_in(result).size - (@journey.picked.size - old @journey.picked.size) <= 1
 
   @tumble.look_ahead(@room.slabs)
   wanted_pace = if @tumble.is_in_long_fall() { slow_pace } else { 1.0 }
@@ -162,6 +157,8 @@ pub fn Game.advance(edit self, seconds: F64, spin: Spin) -> List<Event> {
   for _ in 0..steps {
     invariant wear_adds_up(old @journey.bear, events, @journey.bear)
     invariant tears_are_reported(old @journey.bear, events, @journey.bear)
+    invariant wears_only_from_hard_landings(old @journey.bear, events, @journey.bear)
+    invariant loud_landings_wake(events, old @journey.bear)
     invariant events.count(event => event is :tore(_)) == 0
     invariant finds_in(events).is_empty() and @journey.bear.found == old @journey.bear.found
 
@@ -175,6 +172,7 @@ pub fn Game.advance(edit self, seconds: F64, spin: Spin) -> List<Event> {
 fn Game.step(edit self, seconds: F64, spin: Spin) -> List<Event> {
   claim landings_use_his_fabrics(result, old @journey.bear)
   claim wear_adds_up(old @journey.bear, result, @journey.bear)
+  claim wears_only_from_hard_landings(old @journey.bear, result, @journey.bear)
   claim tears_are_reported(old @journey.bear, result, @journey.bear)
   claim loud_landings_wake(result, old @journey.bear)
   claim result.count(event => event is :tore(_)) <= 1
@@ -211,6 +209,7 @@ fn Game.look_around(edit self) -> List<Event> {
   }
 
   claim @journey.bear.found == old @journey.bear.found + finds_in(result)
+  claim 0 <= finds_in(result).size - (@journey.picked.size - old @journey.picked.size) <= 1
 
   var events = @pick_up_scraps()
   events.append(@visit_stops())
@@ -299,6 +298,11 @@ pub fn Game.missing_fabric(self) -> Fabric? {
 
 // Of the scraps in his bag, it's the one that he needs, or else the one that he has most of.
 pub fn Game.suggested_scrap(self) -> Fabric {
+  // The mending dialog never opens on a patch that can't be sewn on.
+  claim if @journey.bear.part_to_mend() is not none {
+    @journey.bear.scraps_of(result) > 0 and result != :plush
+  }
+
   bear = @journey.bear
   if @missing_fabric() is some(needed) and bear.scraps_of(needed) > 0 { return needed }
   Fabric.all.max_by(fabric => bear.scraps_of(fabric)) else panic("there are fabrics")
