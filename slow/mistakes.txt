@@ -216,3 +216,53 @@ a tag shows the wrong cutting: art/portrait.stet
 the first screen shows another bear: screens/menus.stet
 - if @has_begun { play.saved_journey.bear } else { cover_star }
 + cover_star
+
+# A second batch, chosen after the tests for the first had been written.
+
+a repair uses the suggested scrap, whatever was chosen: screens/mending.stet
+- play.mend(part, @choice)
++ play.mend(part, @suggestion)
+
+the bag counts scraps that he has spent: screens/hud.stet
+- count = play.bear.scraps_of(fabric)
++ count = play.bear.found.count(scrap => scrap == fabric)
+
+a splash is only noticed far down: rules/room.stet
+- point.y > @top }
++ point.y > @top + 150.0 }
+
+a reel counts from below: rules/room.stet
+- 0.0 < spot.y - point.y < 280.0
++ spot.y - point.y < 280.0
+
+a mishap leaves him where he is: play.stet
+- @mishap = none\n  return_to_stop()
++ @mishap = none\n  carry_on()
+
+he can hop while the room stands still: play.stet
+- if @phase == :playing { @game.tumble.hop() }
++ @game.tumble.hop()
+
+R works while a tear is waiting: keys.stet
+- if play.phase == :playing { play.return_to_stop() }
++ play.return_to_stop()
+
+a thump is slowed like any fall: rules/game.stet
+- if @tumble.is_diving() { 1.0 } else {
++ if false { 1.0 } else {
+
+the place of a tear names the wrong room: rules/game.stet
+- contacts, @journey.room)
++ contacts, :attic)
+
+a tap to the left turns him right: rules/body.stet
+- :left => 1
++ :left => -1
+
+the thump button hops: screens/touchpad.stet
+- on.pointerdown={play.thump()}
++ on.pointerdown={play.hop()}
+
+a step is too long for a thin shelf: rules/game.stet
+- 1.0 / 240.0
++ 1.0 / 40.0

@@ -100,3 +100,13 @@ test "he has to come down before he leaves a room, so a door is no way out of a 
   events = play_for(edit game, 5.0)
   expect events.any(event => event is :tore(_)) and events.last() == :left_room
 }
+
+test "time slows in a long fall, and a thump brings it straight back" {
+  var game = Game(Journey {})
+  game.tumble = Tumble(at(2300.0, 200.0))
+  _ = play_for(edit game, 0.8)
+  expect game.pace == 0.3
+  game.tumble.thump_down()
+  _ = game.advance(1.0 / 60.0, :still)
+  expect game.pace == 1.0
+}

@@ -115,3 +115,20 @@ test "the dialog names the fabric that wore through" {
   tab = take_up(journey_with(bear: bear))
   expect tab.is_visible("The corduroy wore through on a box in the attic.")
 }
+
+test "keys that are pressed between a tear and its dialog do nothing, then or afterward" {
+  tab = take_up(journey_with(room: :library, stop: 2, bear: carrying([:felt])))
+  hold(tab, "right", 300ms)
+  wait(1s)
+  tab.press("down")
+  expect becomes_true(2s, () => tab.count(css("#hero .tear")) == 1)
+  torn_at = hero_position(tab)
+  tab.press("up")
+  tab.press("r")
+  wait(1s)
+  expect hero_position(tab) == torn_at
+  expect tab.is_visible("The plush wore through on a cupboard in the library.")
+  tab.click("Sew on the felt")
+  wait(370ms)
+  expect hero_position(tab).y > torn_at.y - 20.0
+}

@@ -29,6 +29,16 @@ test "one thumb rolls him while the other hops, and a canceled touch lets go" {
   expect (hero_position(tab) - rest).length() < 1.0 and rest.x < 900.0
 }
 
+test "the left and thump buttons do as their keys do" {
+  set_time_limit(120s)
+  tab = start_on_phone(390, 800)
+  tab.tap("Spin left")
+  wait(1s)
+  tab.tap("Thump")
+  wait(2s)
+  expect tab.texts(css(".parts .torn small")) == ["Left leg"]
+}
+
 test "on a phone, either way up, nothing over the room overlaps or runs off the screen" {
   set_time_limit(120s)
   (width, height) = each((360, 700), (740, 360))
