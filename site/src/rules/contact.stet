@@ -88,6 +88,9 @@ pub fn resolve(edit body: Body, bear: Bear, contacts: [Contact]) {
   // Each contact uses the fabric on the part that touches.
   claim before rebound(_, contact, fabric) { fabric == bear.fabric_on(contact.part) }
   claim rebound.calls.size == contacts.size
+  claim every contact in contacts {
+    any rebound(_, acting, _) returned _ { identical(acting, contact) }
+  }
 
   start = body.position
   for contact in contacts {

@@ -125,6 +125,7 @@ pub fn Tumble.land(edit self, edit bear: Bear, contacts: [Contact], room: RoomNa
   }
 
   // It's this bear's fabrics that act, at these contacts.
+  claim contact.resolve.calls.size == 1
   claim before contact.resolve(_, dressed, touches) {
     dressed == old bear and identical(touches, contacts)
   }
