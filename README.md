@@ -7,6 +7,7 @@ It's a page of HTML and SVG, written in Stet. Stet's pages are experimental, and
     stet run --watch    # serves it at http://127.0.0.1:8080
     stet test
     stet prove
+    slow/plant.py       # plants known mistakes, and says what catches each
     stet release        # writes the site to site/dist
 
 ## How to play
@@ -25,33 +26,52 @@ The brief left these open:
 - He has six parts: a head, a tummy, two arms and two legs. Left and right are as you see them.
 - A tear has to be mended if there's a scrap in the bag. With an empty bag it waits, and the torn part goes on behaving as its fabric does.
 - Where the way on calls for a fabric, a workbasket gives one scrap of it to a bear who neither wears nor carries any.
-- Time slows in a long fall, and a marker shows where he'll land and the fabric that he's turning toward it. The marker is an estimate.
+- Time slows in a long fall, and a marker shows where he'll land and the fabric that he's turning toward it. The marker is an estimate. While that spot is off the screen or behind a label, the marker waits as near to it as it can be seen.
 - Falling short, falling in water or waking a sleeper sends him back to the last reel, with his wear and his patches.
-- The journey is saved in the browser. If two tabs play at once, the last to save wins.
+- The journey is saved in the browser. If two tabs play at once, the last to save wins. A save that's refused gives a new bear, and its text is kept under "journey.unread".
 
 ## The rules that it keeps
 
-**Each contact uses the fabric on the part that actually touches.** It's proved that a contact names a part whose circle overlaps the surface, and that the code for friction and bounce is only ever given that part's fabric. The geometry itself, that no touch is missed, and the motion that results are only tested. Those tests slide, grip and bounce with a patch on each of the six parts and each of the six turned down.
+**Each contact uses the fabric on the part that actually touches.** It's proved that a contact names a part whose circle overlaps the surface, that no such overlap is missed on furniture that's within his reach, and that the code for friction and bounce runs once for each contact, with that part's fabric. The proof stops at the geometry. Whether a circle overlaps, what's within reach and the motion that results are only tested. Those tests compare the touching parts with a slow replay, and slide, grip and bounce with a patch on each of the six parts and each of the six turned down.
 
 **Every part wears exactly one outer fabric.** It's proved that this is the part's latest patch, or plush if it has none, and that tumbling never changes it.
 
-**A repair spends exactly one scrap.** It's proved that a repair goes through just when the part is torn and he has that scrap, that it takes one scrap of that fabric and no other, and that it leaves the other parts alone. A refused repair changes nothing. No bear can have had more patches of a fabric than he has found scraps of it, and a saved one who has is refused.
+**A repair spends exactly one scrap.** It's proved that a repair goes through just when the part is torn and he has that scrap, that it takes one scrap of that fabric and no other, and that it leaves the other parts alone. A refused repair changes nothing, and the patch that's suggested is always in the bag. The compiler checks that only the mending dialog can make a repair. That it makes the one that was chosen, and only when asked, is tested.
 
-**Only the part that took the damage can tear.** A part is torn just when its wear is full. It's proved that no part's wear changes in a frame unless that part landed in it, and that a hard landing wears only the first of the contacts that came in hard. Putting the contacts in the order that they began is only tested, as is how much wear a speed causes.
+**Only the part that took the damage can tear.** A part is torn just when its wear is full. For every frame, it's proved that:
+- A part's wear grows by just the damage of its own landings, each for its own fabric and speed. Wear never goes down, and a soft landing wears nothing.
+- A hard landing wears only the earliest of the contacts that came in hard.
+- A part that has just torn is reported once, no other part is, and at most one tears.
 
-It's also proved that a workbasket's offer leaves him wearing or carrying its fabric, and that "New bear" throws the old one away only after the player has confirmed it.
+How long ago a contact began is only tested. The slow replay checks it to a hundredth of a step, on slopes, corners, belts and every room's furniture, with and without spin. It's proved that no fabric takes less damage than felt or more than plush, but the amounts are only tested, as is the speed of a contact.
+
+**Scraps are neither made nor lost.** It's proved that a frame adds just the scraps that it reports: one for each loose scrap that he takes, in that scrap's fabric, and at most one from the workbasket at his reel. A workbasket's offer leaves him wearing or carrying its fabric, and gives nothing if he already does. No loose scrap is taken twice, so the tally can't pass 27. Going back to a reel or through a door leaves his wear, his patches and his bag as they were. How near he has to be to a scrap or a reel is only tested.
+
+**A saved journey is checked each time that it's read,** and it's proved that play never makes one that those checks refuse. One is refused if it has:
+- a plush scrap, or more patches of a fabric than scraps of it;
+- a loose scrap that's listed twice, doesn't exist or lies in a room ahead, or more loose scraps than scraps found;
+- wear that's out of range, or a homecoming outside the nursery.
+
+A reel that the room doesn't have becomes its first. Nothing checks a save's name or places, or where its scraps came from, so one that's edited by hand can still have a full bag.
+
+It's also proved that a hard landing beside a sleeper wakes them unless it's on felt, that neither felt nor a soft landing wakes anyone, and that "New bear" throws the old one away only after the player has confirmed it. The compiler checks that only a frame of play can wear him or give him a scrap.
 
 These are only tested:
-- A scripted player, with the same controls, finishes each room from plain plush and an empty bag, and the whole house at 30, 60 and 144 frames a second.
+- A scripted player, with the same controls, finishes each room from plain plush and an empty bag. At 30, 60 and 144 frames a second, it finishes the whole house, and reaches each of the 27 loose scraps from a reel. Nobody has collected them all in one journey.
+- The cat sleeps on the rug, and the child in the bed.
 - The first obstacle for each fabric stops the plain attempts without it. A clever player may find other ways round.
-- What the page shows: the fabrics on the drawing, the bag, the hints, the portrait and its history, and the layout on a phone. The sounds are played in a test, but nobody has listened to them.
+- The marker and his head stay clear of the labels all through the drop by the cat, at four sizes of screen, and the marker ends up where he lands.
+- When the journey is saved, and what two tabs do to it.
+- What the page shows: the fabrics on the drawing and where each part is, the scraps, the bag, the hints, the portrait and its history, and the layout on a phone. The sounds are played in a test, but nobody has listened to them.
+
+slow/mistakes.txt has 64 mistakes to plant, and each is caught by a test, a proof or the compiler. The tests were written with that list in hand, and 5 of its last 12 got past at first, so expect other slips in the controls and the drawing to get past too.
 
 ## The code
 
 In site/src:
-- rules/ has the bear, the physics and the journey, with no vars or views. Start with bear.stet, contact.stet and tumble.stet.
+- rules/ has the bear, the physics and the journey, with no vars or views. Start with bear.stet, contact.stet and tumble.stet. event.stet says what a frame is proved to do, and touch_model.tests is the slow replay.
 - rooms/ has each room's layout and scenery, and the scripted player in pilot.tests.
 - art/ has the drawings, and screens/ has the stage, the menus and the ending.
-- play.stet holds the game and runs its frames.
+- play.stet holds the game and runs its frames, and app.stet has the claims on which code may change the bear.
 
 It uses Stet's look, icons and dialogs. It leaves out widgets/shortcuts, which hears presses but not held keys, and widgets/toasts, since a hint has to stay for as long as it applies. The history is a short list in a fixed order, so it doesn't use extra/data_table.
