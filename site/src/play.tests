@@ -1,5 +1,7 @@
-import test_tabs { open_tab, wait }
-import ./helpers { start, take_up }
+import json
+import test_tabs { BrowserTab, becomes_true, css, open_tab, wait }
+import ./helpers { hold, start, take_up }
+import ./rules/bear { carrying }
 import ./rules/contact { patched }
 import ./rules/game { journey_with }
 
@@ -16,4 +18,58 @@ test "a hop in a forgotten tab doesn't undo the journey that another has finishe
   later = open_tab("/")
   later.click("See his portrait")
   expect later.is_visible("Rags is home") and later.is_visible("Head, patched with felt")
+}
+
+// Each way in which a tab comes to save.
+type Deed = hop | tear | find | mishap | door | mend | rename | new_bear
+
+fn get_ready_for(deed: Deed) -> BrowserTab {
+  var torn = carrying([:felt])
+  torn.take_damage(:head, 100, "a beam in the attic")
+  tab = take_up(match deed {
+    :hop | :tear | :find => journey_with(bear: carrying([:felt]))
+    :mishap => journey_with(room: :bathroom, stop: 2)
+    :door => journey_with(room: :stairs, stop: 2)
+    :mend => journey_with(bear: torn)
+    :rename | :new_bear => journey_with(room: :nursery, is_home: true)
+  })
+
+  tab.set_frame_rate(20)
+  if deed == :new_bear { tab.click("New bear") }
+  if deed is :mishap | :door {
+    tab.key_down("right")
+    expect becomes_true(5s, () => {
+      tab.count(css(".leaving")) == 1 or tab.has_text(css(".hint"), "Splash!")
+    })
+  }
+
+  tab
+}
+
+fn attempt(tab: BrowserTab, deed: Deed) {
+  match deed {
+    :hop => tab.press("up")
+    :tear => tab.press("down")
+    :find => hold(tab, "right", 2s)
+    :mend => if tab.is_visible("Sew on the felt") { tab.click("Sew on the felt") }
+    :rename => if tab.is_visible("His name") { tab.type("His name", "B") }
+    :new_bear => if tab.is_visible("Start again") { tab.click("Start again") }
+    :mishap | :door => tab.key_up("right")
+  }
+
+  wait(2s)
+  tab.press("up")
+  wait(1s)
+}
+
+test "whatever a tab does, it never saves over a journey that it hasn't taken up" {
+  set_time_limit(120s)
+  deed = each(Deed.all)
+  tab = get_ready_for(deed)
+
+  // A tab that's frozen doesn't hear of another's saves.
+  newer = json.encode(journey_with(room: :laundry, bear: patched(:tummy, :satin)))
+  tab.store(:local, "journey", newer, is_heard: each(true, false))
+  attempt(tab, deed)
+  expect tab.stored(:local, "journey") == newer
 }
