@@ -28,7 +28,7 @@ The brief left these open:
 - Where the way on calls for a fabric, a workbasket gives one scrap of it to a bear who neither wears nor carries any.
 - Time slows in a long fall, and a marker shows where he'll land and the fabric that he's turning toward it. The marker is an estimate. While that spot is off the screen or behind a label, the marker waits as near to it as it can be seen.
 - Falling short, falling in water or waking a sleeper sends him back to the last reel, with his wear and his patches.
-- The journey is saved in the browser. If two tabs play at once, the last to save wins. A save that's refused gives a new bear, and its text is kept under "journey.unread".
+- The journey is saved in the browser. When one tab saves, any other goes back to the first screen, and can take up the journey from there. A save that's refused gives a new bear, and its text is kept under "journey.unread".
 
 ## The rules that it keeps
 

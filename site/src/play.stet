@@ -14,12 +14,13 @@ import ./sound
 // In an interlude, the room stands still for a moment to show what has just happened.
 pub type Phase = title | playing | paused | interlude | mending | home
 
-live saved = storage.slot("journey", Journey())
+live saved = storage.slot("journey", Journey(), on.outside_change: give_way())
 
 pub var phase = Phase.title
 pub var game = saved_game()
 pub var focus = camera.focus_of(@game)
 pub var mishap: Mishap? = none
+pub var has_given_way = false
 
 pub live bear = @game.journey.bear
 pub live room_name = @game.journey.room
@@ -46,8 +47,26 @@ fn cut_to_bear() {
   effects.clear()
 }
 
+// This may give way to another tab, so call it after any change of phase.
 fn save() {
-  if @game.journey != @saved.value { @saved.set(@game.journey) }
+  known = copy @saved.value
+  if @game.journey == known { return }
+
+  // A tab that was frozen hasn't heard of the saves that others made meanwhile.
+  @saved.read_again()
+  if @saved.value == known { @saved.set(@game.journey) } else { give_way() }
+}
+
+// Once another tab has saved, this one's game is out of date. It waits at the first screen, from
+// where it can only take up what's saved.
+fn give_way() {
+  if @phase == :title { return }
+  rescue.stop()
+  leave_room.stop()
+  stop_to_mend.stop()
+  @mishap = none
+  @has_given_way = true
+  open(:title)
 }
 
 pub fn start_spin(source: Str, spin: Spin) {
@@ -75,11 +94,11 @@ pub fn return_to_stop() {
 
 pub fn mend(part: Part, scrap: Fabric) {
   if not @game.mend(part, scrap) { return }
-  save()
   sound.sew()
 
   // The wait before another repair stops a double click from making both.
   if @bear.part_to_mend() is none { carry_on() } else { stop_to_mend() }
+  save()
 }
 
 pub fn rename(name: Str) {
@@ -117,12 +136,13 @@ task run_frames {
     events = @game.advance(seconds, controls.spin)
     @focus = camera.follow(@focus, @game, seconds)
     effects.relax(seconds)
-    if not events.is_empty() { react_to(events) }
+    if events.is_empty() { continue }
+    react_to(events)
+    save()
   }
 }
 
 fn react_to(events: [Event]) {
-  save()
   effects.show(events, @game.position())
   for event in events { sound.play(event) }
   for event in events {
@@ -153,8 +173,8 @@ pub action leave_room() {
   await sleep(if @room_name.next() is none { 1800ms } else { 450ms })
   @game.go_through_door()
   cut_to_bear()
-  save()
   carry_on()
+  save()
 }
 
 action stop_to_mend() {

@@ -1,6 +1,6 @@
 import json
 import test_tabs { BrowserTab, becomes_true, css, open_tab, wait }
-import ./helpers { hold, start, take_up }
+import ./helpers { bag, hold, start, take_up }
 import ./rules/bear { carrying }
 import ./rules/contact { patched }
 import ./rules/game { journey_with }
@@ -69,7 +69,26 @@ test "whatever a tab does, it never saves over a journey that it hasn't taken up
 
   // A tab that's frozen doesn't hear of another's saves.
   newer = json.encode(journey_with(room: :laundry, bear: patched(:tummy, :satin)))
-  tab.store(:local, "journey", newer, is_heard: each(true, false))
+  is_heard = each(true, false)
+  tab.store(:local, "journey", newer, is_heard: is_heard)
   attempt(tab, deed)
   expect tab.stored(:local, "journey") == newer
+
+  // A hop or a mishap changes nothing that's saved, so a frozen tab has had no cause to look.
+  if is_heard or deed is not :hop | :mishap { expect tab.is_visible("Continue in the laundry") }
+}
+
+test "with no room to save, he plays on, and is saved once there's room again" {
+  tab = take_up(journey_with(bear: carrying([:satin])))
+  tab.set_storage_full(true)
+  hold(tab, "right", 3s)
+  expect bag(tab) == ["1", "0", "0", "1"]
+  expect tab.has_text(css("body"), "couldn't be saved")
+
+  tab.set_storage_full(false)
+  tab.press("down")
+  wait(2s)
+  tab.reload()
+  tab.click("Continue in the attic")
+  expect bag(tab) == ["1", "0", "0", "1"]
 }

@@ -42,6 +42,11 @@ pub view Title() {
           "He's been left in the attic, and it's nearly bedtime. Roll him home. Hard landings wear "
           "through whichever part hits first, and each patch that you sew on changes how that side lands."
         </p>
+        if play.has_given_way {
+          <p role="alert">
+            <b>"His journey has gone on in another tab, so this one has stopped."</b>
+          </p>
+        }
         <div class="row">
           <button class="primary" autofocus on.click={play.take_up_journey()}>
             {invitation(play.saved_journey)}
@@ -70,13 +75,16 @@ pub view StartOver() {
   action ask() {
     skip if running
 
+    asked_about = copy play.saved_journey
     is_sure = await dialog.confirm(
       "Start again with a new bear?",
       detail: "This one's patches and history will be lost.",
       accept: "Start again",
       is_destructive: true,
     )
-    if is_sure { play.start_over() }
+
+    // A yes doesn't cover a journey that another tab saved while the question was open.
+    if is_sure and play.saved_journey == asked_about { play.start_over() }
   }
 
   <button on.click={ask()}>"New bear"</button>

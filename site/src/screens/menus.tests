@@ -106,11 +106,12 @@ test "a tab that's waiting at the first screen takes up what another has played 
   waiting = open_muted()
   playing = start()
   hold(playing, "right", 3s)
+  expect not waiting.has_text(css(".title"), "gone on in another tab")
   waiting.click("Continue in the attic")
   expect hero_position(waiting).x == 980.0 and bag(waiting) == ["0", "0", "0", "1"]
 }
 
-test "if two tabs mend the same tear, the last to save wins whole, and one scrap is spent" {
+test "if two tabs go to mend the same tear, the first to sew mends it, and one scrap is spent" {
   var bear = carrying([:satin, :felt])
   bear.take_damage(:head, 100, "a beam in the attic")
   first = take_up(journey_with(bear: bear))
@@ -119,9 +120,11 @@ test "if two tabs mend the same tear, the last to save wins whole, and one scrap
   first.click("Satin")
   second.click("Felt")
   first.click("Sew on the satin")
-  second.click("Sew on the felt")
+  expect not second.is_visible("Sew on the felt")
+  expect second.has_text(css(".title"), "gone on in another tab")
 
-  first.reload()
-  first.click("Continue in the attic")
-  expect drawn_fabrics(first, "#hero")[0] == "felt" and bag(first) == ["1", "0", "0", "0"]
+  second.click("Continue in the attic")
+  for tab in [first, second] {
+    expect drawn_fabrics(tab, "#hero")[0] == "satin" and bag(tab) == ["0", "0", "0", "1"]
+  }
 }
