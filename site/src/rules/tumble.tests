@@ -152,3 +152,42 @@ test "the forecast is near to where and how hard he really lands, and he turns t
   expect (ahead.speed - contacts[0].speed).abs() < 30.0
   expect tumble.body.turn_needed(:tummy, degrees.to_radians()).abs() < 0.01
 }
+
+// Throws him, and returns how he is just after his first touch.
+fn after_first_touch(body: Body, take bear: Bear, slabs: [Slab]) -> (Body, Bear) {
+  var tumble = Tumble { body, seconds_in_air: 1.0 }, contacts = List<Contact>()
+  while contacts.is_empty() { contacts = tumble.fly(:still, slabs, 1.0 / 240.0) }
+  _ = tumble.land(edit bear, contacts, :attic)
+  (tumble.body, bear)
+}
+
+test "a surface that's made of two slabs wears him, turns him back and is forecast as if it were one" {
+  // These are a floor, two slopes and a wall.
+  along = toward(each(0.0, 23.0, -45.0, 90.0).to_radians())
+  fabric = each(Fabric.all)
+  (start, join, end) = (along * -3000.0, at(0.0, 0.0), along * 3000.0)
+  whole: List<Slab> = [plank(:floor, start, end)]
+  var halves: List<Slab> = [plank(:floor, start, join), plank(:floor, join, end)]
+  var rng = random.new(1)
+  for _ in 0..200 {
+    halves.reverse()
+    body = Body {
+      position: at(rng.float() * 80.0 - 40.0, -53.0 - rng.float() * 6.0).turned(along),
+      velocity: at(rng.float() * 2000.0 - 1000.0, 300.0 + rng.float() * 800.0).turned(along),
+      angle: rng.float() * 6.28,
+      spin: rng.float() * 16.0 - 8.0,
+    }
+
+    bear = patched(Part.all[rng.below(6)], fabric)
+    (right_body, right_bear) = after_first_touch(body, bear, whole)
+    (his_body, his_bear) = after_first_touch(body, bear, halves)
+    expect wear(his_bear) == wear(right_bear)
+    expect (his_body.position - right_body.position).length() < 0.001
+    expect (his_body.velocity - right_body.velocity).length() < 0.001
+    expect (his_body.spin - right_body.spin).abs() < 0.001
+
+    right_speed = forecast.forecast(body, whole)?.speed else 0.0
+    his_speed = forecast.forecast(body, halves)?.speed else 0.0
+    expect (his_speed - right_speed).abs() < 0.001
+  }
+}
