@@ -23,9 +23,10 @@ const slices = 256
 // is how many slices of the step ago it began.
 pub data Contact { part: Part, slab: Slab, overlap: Overlap, lever: Vector, speed: F64, age: Int }
 
-fn contact_of(body: Body, lobe: Lobe, slab: Slab, seconds: F64) -> Contact? {
+fn contact_of(body: Body, lobe: Lobe, slab: Slab, slabs: [Slab], seconds: F64) -> Contact? {
   offset = lobe.center.turned(toward(body.angle))
-  overlap = try slab.overlap(body.position + offset, lobe.radius)
+  center = body.position + offset
+  overlap = (try slab.overlap(center, lobe.radius)).across_joins(slabs, center, lobe.radius)
   lever = offset - overlap.normal * lobe.radius
   speed = -body.velocity.dot(overlap.normal)
   Contact { part: lobe.part, slab, overlap, lever, speed, age: age_of(body, lobe, slab, seconds) }
@@ -74,7 +75,7 @@ pub fn find_contacts(body: Body, slabs: [Slab], seconds: F64) -> List<Contact> {
   var contacts = List<Contact>()
   for slab in slabs {
     if slab.overlap(body.position, shape.reach) is none { continue }
-    contacts.append(shape.lobes.filter_map(lobe => contact_of(body, lobe, slab, seconds)))
+    contacts.append(shape.lobes.filter_map(lobe => contact_of(body, lobe, slab, slabs, seconds)))
   }
 
   contacts.sort_with((a, b) => a.age > b.age)

@@ -16,7 +16,8 @@ pub fn forecast(body: Body, slabs: [Slab]) -> Forecast? {
     velocity.y = min(velocity.y + gravity * step_seconds, top_fall_speed)
     position += velocity * step_seconds
     for slab in slabs {
-      overlap = slab.overlap(position, shape.radius) else continue
+      touch = slab.overlap(position, shape.radius) else continue
+      overlap = touch.across_joins(slabs, position, shape.radius)
       speed = -velocity.dot(overlap.normal)
       if speed <= 0.0 { continue }
       position += overlap.normal * overlap.depth

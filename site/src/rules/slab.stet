@@ -1,6 +1,9 @@
 // Everything that the bear can land on is a rectangle, which may be tilted.
 import ./vector { Vector, at, toward }
 
+// Slabs that are nearer than this are joined.
+const hairline = 0.001
+
 // What a slab is. `belt_speed` is how fast its surface runs to the right.
 pub table Kind  | noun: Str           | belt_speed: F64 {
   floor         | "the floor"         | 0.0
@@ -76,4 +79,16 @@ pub fn Slab.overlap(self, center: Vector, radius: F64) -> Overlap? {
   }
 
   Overlap { normal: (outside / distance).turned(@along), depth: radius - distance }
+}
+
+// A circle that has sunk into one slab may reach the corner of another that's joined to it. That
+// corner doesn't stick out, so what the circle meets there is the first slab's surface.
+pub fn Overlap.across_joins(self, slabs: [Slab], center: Vector, radius: F64) -> Overlap {
+  point = center - @normal * (radius - @depth)
+  for slab in slabs {
+    if slab.overlap(point, hairline) is none { continue }
+    if slab.overlap(center, radius) is some(other) and other.depth > @depth { return other }
+  }
+
+  self
 }
