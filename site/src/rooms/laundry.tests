@@ -37,3 +37,13 @@ test "the laundry can be finished by a bear who arrives with nothing" {
   play_laundry(edit pilot)
   expect pilot.has_left
 }
+
+test "a thump as he rolls against the towel wears him, whenever it's pressed" {
+  for frames in 80..100 {
+    var pilot = Pilot(:laundry, stop: 1)
+    pilot.hold(:right, (F64(frames) + 0.5) / 60.0)
+    before = copy pilot.game.journey.bear
+    pilot.thump()
+    expect pilot.game.journey.bear != before
+  }
+}
