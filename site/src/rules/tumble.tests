@@ -191,3 +191,30 @@ test "a surface that's made of two slabs wears him, turns him back and is foreca
     expect (his_speed - right_speed).abs() < 0.001
   }
 }
+
+test "on every room's furniture, a thump drives him down, whatever he touches on the way up" {
+  name = each(RoomName.all)
+  slabs = house.room_named(name).slabs
+  var rng = random.new(1), from_ground = 0
+  for _ in 0..300 {
+    var tumble = thrown_at(slabs[rng.below(slabs.size)], edit rng)
+    if slabs.any(slab => slab.overlap(tumble.body.position, shape.reach) is not none) { continue }
+    var bear = patched(Part.all[rng.below(6)], Fabric.all[rng.below(5)]), has_dived = false
+    (spin, pressed_at) = (Spin.all[rng.below(3)], rng.below(240))
+    for step in 0..pressed_at + 360 {
+      if step == pressed_at {
+        if not tumble.is_in_air() { from_ground += 1 }
+        tumble.thump_down()
+      }
+
+      contacts = tumble.fly(spin, slabs, 1.0 / 240.0)
+      has_dived = step >= pressed_at and tumble.body.velocity.y > 1000.0
+      if has_dived { break }
+      _ = tumble.land(edit bear, contacts, name)
+    }
+
+    expect has_dived
+  }
+
+  expect from_ground > 50
+}
