@@ -152,5 +152,7 @@ fn Tumble.find_footing(edit self, contacts: [Contact]) {
   @ground_tilt = ground.slab.tilt()
   @seconds_in_air = 0.0
   @ahead = none
-  @thump = :idle
+
+  // If a thump meets the ground on its way up, he dives from there.
+  if @thump == :rising { @dive() } else { @thump = :idle }
 }
