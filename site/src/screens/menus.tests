@@ -28,6 +28,16 @@ test "a pause holds him in the air, and forgets the keys that were down" {
   expect hero_position(tab).y > 505.0 and hero_position(tab).x < 450.0
 }
 
+test "holding Escape leaves the game paused" {
+  tab = start()
+  tab.key_down("escape")
+  tab.key_repeat("escape")
+  tab.key_up("escape")
+  expect tab.is_visible("Paused")
+  tab.press("escape")
+  expect not tab.is_visible("Paused")
+}
+
 test "R and the pause menu both take him back to the last reel" {
   tab = start()
   hold(tab, "right", 3s)
