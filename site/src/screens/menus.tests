@@ -38,6 +38,31 @@ test "holding Escape leaves the game paused" {
   expect not tab.is_visible("Paused")
 }
 
+test "a key that opens or closes a menu does no more for being held" {
+  (key, clicks, focus): (Str, List<Text>, Str) = each(
+    ("escape", [], "Pause"),
+    ("p", [], "Pause"),
+    ("enter", [], "Pause"),
+    ("escape", ["Pause"], "Carry on"),
+    ("enter", ["Pause"], "Carry on"),
+    ("enter", ["Pause"], "Back to the last reel"),
+    ("enter", ["Pause"], "New bear"),
+    ("escape", ["Pause", "New bear"], "Cancel"),
+    ("enter", ["Pause", "New bear"], "Cancel"),
+  )
+  tab = start()
+  for button in clicks { tab.click(button) }
+  tab.focus(focus)
+  before = tab.count(css("dialog"))
+  tab.key_down(key)
+  after = tab.count(css("dialog"))
+  expect after != before
+  for _ in 0..3 {
+    tab.key_repeat(key)
+    expect tab.count(css("dialog")) == after
+  }
+}
+
 test "R and the pause menu both take him back to the last reel" {
   tab = start()
   hold(tab, "right", 3s)
