@@ -14,6 +14,11 @@ table command_for(key: Str) -> Command? {
   else                    => none
 }
 
+// A held key acts once. Its repeats would otherwise work whichever menu it has just opened.
+pub fn ignore_repeat(event: KeyEvent) {
+  if event.repeat { event.prevent_default() }
+}
+
 pub fn press(event: KeyEvent) {
   if event.ctrl or event.meta or event.alt or play.phase is not :playing | :interlude { return }
   key = event.key.lower_ascii()

@@ -2,6 +2,7 @@
 import widgets/dialog
 import ../art/cloth { Swatch }
 import ../art/teddy { Teddy }
+import ../keys
 import ../play
 import ../rules/bear { Bear }
 import ../rules/fabric { patches }
@@ -16,10 +17,7 @@ pub view Mending(part: Part) {
   <dialog.AlertDialog class="sampler mending" aria-labelledby="mending-title" on.close={}>
     <Preview bear={play.bear.with_patch(part, @choice)} part={part}/>
     // A key that's still held from rolling him mustn't run through the choices.
-    <form
-      on.submit={play.mend(part, @choice)}
-      on.keydown={if event.repeat { event.prevent_default() }}
-    >
+    <form on.submit={play.mend(part, @choice)} on.keydown={keys.ignore_repeat(event)}>
       <h2 id="mending-title">"His {part.label.lower_ascii()} has torn!"</h2>
       <p>"The {play.bear.fabric_on(part).name} wore through on {play.bear.last_knock(part)}."</p>
       <fieldset aria-label="Scraps">

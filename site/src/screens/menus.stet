@@ -2,6 +2,7 @@
 import widgets/dialog
 import ../art/cloth { Swatch }
 import ../art/teddy { Teddy }
+import ../keys
 import ../play
 import ../rules/bear { Bear }
 import ../rules/fabric { Fabric, patches }
@@ -60,7 +61,12 @@ pub view Title() {
 }
 
 pub view Paused() {
-  <dialog.Dialog class="sampler paused" aria-label="Paused" on.close={play.carry_on()}>
+  <dialog.Dialog
+    class="sampler paused"
+    aria-label="Paused"
+    on.close={play.carry_on()}
+    on.keydown={keys.ignore_repeat(event)}
+  >
     <h2>"Paused"</h2>
     <Guide/>
     <div class="row">
