@@ -66,6 +66,13 @@ test "his name is kept, and is on the saved portrait along with its fabrics" {
   expect picture.contains("Rags &amp; Co") and picture.contains(`<pattern id="corduroy"`)
 }
 
+test "a name that's pasted with a word processor's line break has a space there on the portrait" {
+  tab = homecoming()
+  tab.paste("His name", "Mr\u{b}Bear")
+  tab.click("Save the portrait")
+  expect tab.downloads()[0].text().contains(">Mr Bear<")
+}
+
 test "a bear who was never mended has a history that says so" {
   tab = take_up(journey_with(room: :nursery, is_home: true))
   expect tab.is_visible("He never had a single stitch.")
