@@ -2,7 +2,7 @@ import test_tabs { BrowserTab, becomes_true, css, wait }
 import ../helpers { drawn_fabrics, fabric_of, swatches, take_up }
 import ../rules/contact { patched }
 import ../rules/fabric { Fabric }
-import ../rules/game { journey_with }
+import ../rules/game { Game, journey_with }
 
 with test_tabs
 
@@ -71,6 +71,27 @@ test "a name that's pasted with a word processor's line break has a space there 
   tab.paste("His name", "Mr\u{b}Bear")
   tab.click("Save the portrait")
   expect tab.downloads()[0].text().contains(">Mr Bear<")
+}
+
+// This is the Char rule of XML 1.0.
+fn is_allowed_in_xml(code: Int) -> Bool {
+  code is 9 | 10 | 13 | 0x20..=0xd7ff | 0xe000..=0xfffd | 0x10000..=0x10ffff
+}
+
+test "whatever characters his name has, the saved portrait has only those that XML allows" {
+  set_time_limit(120s)
+  var name = "Ñandú 小熊 🧸"
+  for code in 0..=0xffff {
+    if not is_allowed_in_xml(code) and Char.of(code) is some(char) { name.push_char(char) }
+  }
+
+  var game = Game(journey_with(room: :nursery, is_home: true))
+  game.rename("{name}!")
+  tab = take_up(game.journey)
+  tab.click("Save the portrait")
+  picture = tab.downloads()[0].text()
+  for char in picture.chars { expect is_allowed_in_xml(Int(char)) }
+  expect picture.contains("Ñandú 小熊 🧸")
 }
 
 test "a bear who was never mended has a history that says so" {
