@@ -12,11 +12,7 @@ pub view Ending() {
   // While a repair is chosen, the portrait shows him as he was just after it.
   var chosen: Size? = none
   live sitter = if @chosen is some(count) { play.bear.after_repairs(count) } else { play.bear }
-  live name = if play.game.journey.name.is_blank() {
-    "Teddy"
-  } else {
-    play.game.journey.name.trim()
-  }
+  live name = shown_name(play.game.journey.name)
 
   <section class="ending">
     <figure>
@@ -47,6 +43,16 @@ pub view Ending() {
       </div>
     </div>
   </section>
+}
+
+// A name that's pasted may have characters that an SVG file can't hold. They become spaces.
+fn shown_name(typed: Str) -> Text {
+  var name = ""
+  for char in typed.chars {
+    name.push_char(if Int(char) is 0..=0x1f | 0xfffe | 0xffff { ' ' } else { char })
+  }
+
+  if name.is_blank() { "Teddy" } else { name.trim() }
 }
 
 view Tally() {
