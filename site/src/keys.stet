@@ -14,6 +14,8 @@ table command_for(key: Str) -> Command? {
   else                    => none
 }
 
+fn source_of(event: KeyEvent) -> Text { event.key.lower_ascii() }
+
 // A held key acts once. Its repeats would otherwise work whichever menu it has just opened.
 pub fn ignore_repeat(event: KeyEvent) {
   if event.repeat { event.prevent_default() }
@@ -21,13 +23,12 @@ pub fn ignore_repeat(event: KeyEvent) {
 
 pub fn press(event: KeyEvent) {
   if event.ctrl or event.meta or event.alt or play.phase is not :playing | :interlude { return }
-  key = event.key.lower_ascii()
-  command = command_for(key) else return
+  command = command_for(event.key.lower_ascii()) else return
   event.prevent_default()
   if event.repeat { return }
   match command {
-    :left => play.start_spin(key, :left)
-    :right => play.start_spin(key, :right)
+    :left => play.start_spin(source_of(event), :left)
+    :right => play.start_spin(source_of(event), :right)
     :hop => play.hop()
     :thump => play.thump()
     :go_back => if play.phase == :playing { play.return_to_stop() }
@@ -38,5 +39,5 @@ pub fn press(event: KeyEvent) {
 pub fn release(event: KeyEvent) {
   // A hop by Space mustn't also press whichever button has the focus.
   if event.key == " " and play.phase == :playing { event.prevent_default() }
-  controls.release(event.key.lower_ascii())
+  controls.release(source_of(event))
 }
