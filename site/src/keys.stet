@@ -14,7 +14,8 @@ table command_for(key: Str) -> Command? {
   else                    => none
 }
 
-fn source_of(event: KeyEvent) -> Text { event.key.lower_ascii() }
+// A held key is known by its place on the keyboard, since what it types can change while it's down.
+fn source_of(event: KeyEvent) -> Text { event.code }
 
 // A held key acts once. Its repeats would otherwise work whichever menu it has just opened.
 pub fn ignore_repeat(event: KeyEvent) {
