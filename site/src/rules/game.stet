@@ -103,6 +103,11 @@ pub fn Game.return_to_stop(edit self) {
 // Goes on to the next room, or ends the journey if this was the last.
 pub fn Game.go_through_door(edit self) {
   claim @journey.bear == old @journey.bear and @journey.picked == old @journey.picked
+  claim if old @journey.room == :nursery {
+    @journey.is_home
+  } else {
+    Int(@journey.room) == Int(old @journey.room) + 1 and @journey.stop == 0
+  }
 
   if @journey.room.next() is some(next) {
     self = Game(Journey { ..@journey, room: next, stop: 0 })
@@ -185,6 +190,9 @@ fn Game.step(edit self, seconds: F64, spin: Spin) -> List<Event> {
     }
   }
 
+  // He's moved among this room's furniture, and whatever he touches there acts on him.
+  claim Tumble.fly.calls.size == 1 and Tumble.land.calls.size == 1
+  claim before Tumble.fly(_, _, slabs, _) { identical(slabs, old @room.slabs) }
   claim before Tumble.land(_, _, contacts, _) {
     any Tumble.fly returned touching { identical(contacts, touching) }
   }
