@@ -41,7 +41,7 @@ test "the left and thump buttons do as their keys do" {
 
 test "on a phone, either way up, nothing over the room overlaps or runs off the screen" {
   set_time_limit(120s)
-  (width, height) = each((360, 700), (740, 360))
+  (width, height) = each((360, 700), (740, 360), (640, 360))
   tab = start_on_phone(width, height)
   boxes = tab.bounding_boxes(css(".hud .label, .hud button"))
   expect boxes.size == 10
