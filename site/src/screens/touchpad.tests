@@ -1,5 +1,6 @@
 import test_tabs { BrowserTab, css, open_blank_tab, wait }
-import ../helpers { hero_position }
+import ../helpers { hero_position, take_up_on_touch_screen }
+import ../rules/game { journey_with }
 
 with test_tabs
 
@@ -41,12 +42,23 @@ test "the left and thump buttons do as their keys do" {
 
 test "on a phone, either way up, nothing over the room overlaps or runs off the screen" {
   set_time_limit(120s)
-  (width, height) = each((360, 700), (740, 360), (640, 360))
-  tab = start_on_phone(width, height)
-  boxes = tab.bounding_boxes(css(".hud .label, .hud button"))
-  expect boxes.size == 10
-  for i, box in boxes {
-    expect box.x >= 0.0 and box.x + box.width <= F64(width) and box.y + box.height <= F64(height)
-    expect not boxes[..i].any(other => other.overlaps(box))
+
+  // This room has the longest name, and this reel has a long hint.
+  tab = take_up_on_touch_screen(journey_with(room: :bathroom, stop: 1), 360, 700)
+  wait(1s)
+  for (short, long) in [
+    (320, 568), (360, 640), (360, 700), (360, 740), (375, 667), (390, 844), (430, 932),
+  ] {
+    for (width, height) in [(short, long), (long, short)] {
+      tab.resize(width, height)
+      boxes = tab.bounding_boxes(css(".hud .label, .hud button"))
+      expect boxes.size == 10
+      for i, box in boxes {
+        expect box.x >= 0.0
+          and box.x + box.width <= F64(width)
+          and box.y + box.height <= F64(height)
+        expect not boxes[..i].any(other => other.overlaps(box))
+      }
+    }
   }
 }
