@@ -92,6 +92,11 @@ progress::-moz-progress-bar { background: #e0a12e }
   .parts li { width: 3.3rem }
 }
 
+/* On a small one, the row of parts starts under the bag, to leave room for the buttons. */
+@media (max-height: 480px) and (max-width: 700px) {
+  .hud { grid-template: "room room hint tools" auto "bag bag hint ." 1fr "left parts parts right" auto / min-content auto 1fr min-content }
+}
+
 @media (max-width: 760px) and (min-height: 481px) {
   .hud {
     grid-template: "room tools" auto "hint hint" 1fr "bag bag" auto "parts parts" auto "left right" auto / 1fr 1fr;
