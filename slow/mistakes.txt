@@ -266,3 +266,25 @@ the thump button hops: screens/touchpad.stet
 a step is too long for a thin shelf: rules/game.stet
 - 1.0 / 240.0
 + 1.0 / 40.0
+
+# Two tabs, joins and held keys
+
+a tab doesn't hear another's save: play.stet
+- , on.outside_change: give_way())
++ )
+
+a frozen tab saves without looking: play.stet
+- @saved.read_again()\n  if
++ if
+
+a tab that has given way still goes through its door: play.stet
+- leave_room.stop()\n  stop_to_mend
++ stop_to_mend
+
+he catches on the corner at a join: rules/contact.stet
+- across_joins(slabs, center, lobe.radius)
++ across_joins(slabs[..0], center, lobe.radius)
+
+a held Enter opens the pause menu again: screens/hud.stet
+- on.keydown={keys.ignore_repeat(event)}
++ on.keyup={keys.ignore_repeat(event)}
