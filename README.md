@@ -10,6 +10,14 @@ It's a page of HTML and SVG, written in Stet. Stet's pages are experimental, and
     slow/plant.py       # plants known mistakes, and says what catches each
     stet release        # writes the site to site/dist
 
+## Questions for the owner
+
+- **Should a leap need satin?** Hops and thumps on a slope can carry him over without it: often on rubber, and now and then on plush. To stop that, the gaps would have to be wider, or a thump would have to add no speed on a slope.
+- **Must a patch differ from the fabric that it covers?** The brief says "a different fabric", but felt can be mended with felt, and all six parts can end up alike. The alternative is to leave the torn fabric out of the choice.
+- **Should a torn part cost him anything?** With an empty bag, he can land on it for ever at no further harm. The alternative is to send him back to the reel.
+- **Should the player be told of a save that's refused?** The first screen just offers a new bear. Play never makes such a save, so it takes an edit by hand or another version of the page.
+- **Should Pause work while the room stands still?** It's ignored for up to two seconds at a tear, a mishap or a door, after which he waits in a dialog or at a reel.
+
 ## How to play
 
 | Key | What it does |
@@ -32,7 +40,7 @@ The brief left these open:
 
 ## The rules that it keeps
 
-**Each contact uses the fabric on the part that actually touches.** It's proved that a contact names a part whose circle overlaps the surface, that no such overlap is missed on furniture that's within his reach, and that the code for friction and bounce runs once for each contact, with that part's fabric. The proof stops at the geometry. Whether a circle overlaps, what's within reach and the motion that results are only tested. Those tests compare the touching parts with a slow replay, and slide, grip and bounce with a patch on each of the six parts and each of the six turned down.
+**Each contact uses the fabric on the part that actually touches.** It's proved that a contact names a part whose circle overlaps the surface, that no such overlap is missed on furniture that's within his reach, and that in each step the code for friction and bounce runs once for each contact, with that part's fabric. The proof stops at the geometry. Whether a circle overlaps, what's within reach and the motion that results are only tested. Those tests compare the touching parts with a slow replay, and slide, grip and bounce with a patch on each of the six parts and each of the six turned down. They also check that two pieces of furniture that meet flush act as one.
 
 **Every part wears exactly one outer fabric.** It's proved that this is the part's latest patch, or plush if it has none, and that tumbling never changes it.
 
@@ -43,7 +51,7 @@ The brief left these open:
 - A hard landing wears only the earliest of the contacts that came in hard.
 - A part that has just torn is reported once, no other part is, and at most one tears.
 
-How long ago a contact began is only tested. The slow replay checks it to a hundredth of a step, on slopes, corners, belts and every room's furniture, with and without spin. It's proved that no fabric takes less damage than felt or more than plush, but the amounts are only tested, as is the speed of a contact.
+How long ago a contact began is only tested. The slow replay checks it to a hundredth of a step, on slopes, corners, belts and every room's furniture, with and without spin. It's proved that no fabric takes less damage than felt or more than plush, but the amounts are only tested, and so is that a hard landing does any damage at all. The speed of a contact, which makes it hard or soft, is only tested too.
 
 **Scraps are neither made nor lost.** It's proved that a frame adds just the scraps that it reports: one for each loose scrap that he takes, in that scrap's fabric, and at most one from the workbasket at his reel. A workbasket's offer leaves him wearing or carrying its fabric, and gives nothing if he already does. No loose scrap is taken twice, so the tally can't pass 27. Going back to a reel or through a door leaves his wear, his patches and his bag as they were. How near he has to be to a scrap or a reel is only tested.
 
@@ -54,17 +62,18 @@ How long ago a contact began is only tested. The slow replay checks it to a hund
 
 A reel that the room doesn't have becomes its first. Nothing checks a save's name or places, or where its scraps came from, so one that's edited by hand can still have a full bag.
 
-It's also proved that a hard landing beside a sleeper wakes them unless it's on felt, that neither felt nor a soft landing wakes anyone, and that "New bear" throws the old one away only after the player has confirmed it. The compiler checks that only a frame of play can wear him or give him a scrap.
+It's also proved that a hard landing beside a sleeper wakes them unless it's on felt, that neither felt nor a soft landing wakes anyone, that each door leads to the next room and the last one home, and that "New bear" throws the old one away only after the player has confirmed it. The compiler checks that only a frame of play can wear him or give him a scrap.
 
 These are only tested:
-- A scripted player, with the same controls, finishes each room from plain plush and an empty bag. At 30, 60 and 144 frames a second, it finishes the whole house, and reaches each of the 27 loose scraps from a reel. Nobody has collected them all in one journey.
+- A scripted player, with the same controls, finishes each room from plain plush and an empty bag. At 30, 60 and 144 frames a second, it finishes the whole house, and reaches each of the 27 loose scraps from a reel. At 60, it finds a way to collect them all in one journey.
 - The cat sleeps on the rug, and the child in the bed.
-- The first obstacle for each fabric stops the plain attempts without it. A clever player may find other ways round.
+- The first obstacle for each fabric stops the plain attempts without it. The satin leaps have other ways round.
 - The marker and his head stay clear of the labels all through the drop by the cat, at four sizes of screen, and the marker ends up where he lands.
-- When the journey is saved, and what two tabs do to it.
-- What the page shows: the fabrics on the drawing and where each part is, the scraps, the bag, the hints, the portrait and its history, and the layout on a phone. The sounds are played in a test, but nobody has listened to them.
+- When the journey is saved, and that a tab never saves over another's newer journey. A browser has no lock on its storage, so two saves within a few milliseconds could still lose one.
+- The controls: a thump drives him down wherever he is, and holding a key doesn't work the menu that it opens.
+- What the page shows: the fabrics on the drawing and where each part is, the scraps, the bag, the hints, the portrait and its history, and the layout on phones from 320 by 568 up. The sounds are played in a test, but nobody has listened to them.
 
-slow/mistakes.txt has 64 mistakes to plant, and each is caught by a test, a proof or the compiler. The tests were written with that list in hand, and 5 of its last 12 got past at first, so expect other slips in the controls and the drawing to get past too.
+slow/mistakes.txt has 69 mistakes to plant, and each is caught by a test, a proof or the compiler. The tests were written with that list in hand, and 5 of a fresh batch of 12 got past at first, so expect other slips in the controls and the drawing to get past too.
 
 ## The code
 

@@ -1,5 +1,4 @@
-// A flight of stairs to tumble down, and then a banister that only satin is fast enough to leap
-// from.
+// A flight of stairs to tumble down, and then a banister to slide down on satin and leap from.
 import ../rules/room { Hazard, Room, Scrap, Stop }
 import ../rules/slab { Slab, block, chute }
 import ../rules/vector { at }
