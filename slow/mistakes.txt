@@ -285,6 +285,6 @@ he catches on the corner at a join: rules/contact.stet
 - across_joins(slabs, center, lobe.radius)
 + across_joins(slabs[..0], center, lobe.radius)
 
-a held Enter opens the pause menu again: screens/hud.stet
+a held Escape shuts the pause menu again: screens/menus.stet
 - on.keydown={keys.ignore_repeat(event)}
 + on.keyup={keys.ignore_repeat(event)}

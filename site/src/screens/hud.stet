@@ -1,7 +1,6 @@
 // What's shown over the room: where he is, what to do, what he's wearing and what's in his bag.
 import icons { Icon }
 import ../art/cloth { Swatch }
-import ../keys
 import ../play
 import ../rules/bear { worn_through }
 import ../rules/fabric { patches }
@@ -22,7 +21,7 @@ pub view Hud() {
       <h1>{play.room_name.title}</h1>
     </header>
     <div class="hint" role="status"><p class="label" key={@hint}>{@hint}</p></div>
-    <div class="tools" on.keydown={keys.ignore_repeat(event)}>
+    <div class="tools">
       <button aria-label="Sound" aria-pressed={not sound.is_muted} on.click={sound.toggle()}>
         <Icon name={if sound.is_muted { icons.volume_x } else { icons.volume_2 }}/>
       </button>
