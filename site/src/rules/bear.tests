@@ -7,6 +7,19 @@ pub fn carrying(scraps: [Patch]) -> Bear {
   bear
 }
 
+// A bear who wears these patches and is otherwise in plush, with these parts torn.
+pub fn torn_bear(worn: [(Part, Patch)], torn: [Part], bag: [Patch]) -> Bear {
+  var bear = carrying(bag)
+  for (part, patch) in worn {
+    bear.collect(patch)
+    bear.take_damage(part, 100, "the floor")
+    expect bear.mend(part, patch)
+  }
+
+  for part in torn { bear.take_damage(part, 100, "the floor") }
+  bear
+}
+
 test "knocks add up until the part tears, and the tear remembers where it happened" {
   var bear = Bear()
   bear.take_damage(:head, 60, "the stairs")

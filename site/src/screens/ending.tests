@@ -1,5 +1,5 @@
 import test_tabs { BrowserTab, becomes_true, css, wait }
-import ../helpers { drawn_fabrics, fabric_of, swatches, take_up }
+import ../helpers { drawn_fabrics, fabric_of, open_muted, swatches, take_up }
 import ../rules/contact { patched }
 import ../rules/fabric { Fabric }
 import ../rules/game { Game, journey_with }
@@ -132,4 +132,21 @@ test "a part that was mended often shows its latest three patches, and the histo
   tab = take_up(journey_with(room: :nursery, bear: bear, is_home: true))
   expect tab.texts(css("[data-tag=tummy] text")) == ["2", "3", "4"]
   expect tab.count(css("li")) == 4
+}
+
+test "a journey that was saved with satin over satin keeps its history" {
+  conditions = List.filled(6, `{"wear":0,"place":""}`).join(",")
+  saved = `{"bear":{"conditions":[` + conditions + `],"found":["satin","satin"],"repairs":[`
+    + `{"part":"tummy","fabric":"satin","torn_on":"the floor in the attic"},`
+    + `{"part":"tummy","fabric":"satin","torn_on":"a step on the stairs"}]},`
+    + `"room":"nursery","stop":0,"picked":[],"is_home":true,"name":""}`
+  tab = open_muted()
+  tab.store(:local, "journey", saved)
+  tab.reload()
+  tab.click("See his portrait")
+  expect tab.texts(css("li b")) == ["Tummy, patched with satin", "Tummy, patched with satin"]
+  expect tab.texts(css("li small")) == [
+    "The plush wore through on the floor in the attic.",
+    "The satin wore through on a step on the stairs.",
+  ]
 }

@@ -1,6 +1,6 @@
 import test_tabs { becomes_true, css, wait }
 import ../helpers { bag, drawn_fabrics, hero_position, hold, start, take_up, thump }
-import ../rules/bear { Bear, carrying }
+import ../rules/bear { Bear, carrying, torn_bear }
 import ../rules/contact { patched }
 import ../rules/fabric { Fabric }
 import ../rules/game { Journey, journey_with }
@@ -131,4 +131,46 @@ test "keys that are pressed between a tear and its dialog do nothing, then or af
   tab.click("Sew on the felt")
   wait(370ms)
   expect hero_position(tab).y > torn_at.y - 20.0
+}
+
+test "the fabric that tore is listed, but can't be sewn on again" {
+  bear = torn_bear([(:tummy, :satin)], [:tummy], [:satin, :satin, :felt])
+  tab = take_up(journey_with(bear: bear))
+  expect tab.is_disabled("Satin") and tab.is_checked("Felt") and tab.is_focused("Felt")
+  expect tab.texts(css(".choice small")) == ["2 scraps", "none", "none", "1 scrap"]
+  expect tab.texts(css(".choice em")) == ["just tore"]
+  expect tab.has_text(css(".choice:first-child"), "just tore")
+  tab.click("Sew on the felt")
+  expect drawn_fabrics(tab, "#hero") == ["plush", "plush", "plush", "felt", "plush", "plush"]
+  expect bag(tab) == ["2", "0", "0", "0"]
+}
+
+test "a tear waits while the bag has only the fabric that tore" {
+  tab = take_up(journey_with(bear: torn_bear([(:tummy, :satin)], [:tummy], [:satin])))
+  wait(1s)
+  expect tab.count(css("dialog")) == 0 and tab.texts(css(".parts .torn small")) == ["Tummy"]
+  hold(tab, "right", 3s)
+  expect tab.is_checked("Felt")
+  tab.click("Sew on the felt")
+  expect bag(tab) == ["1", "0", "0", "0"]
+}
+
+test "a tear that waits doesn't hold up another that can be mended" {
+  bear = torn_bear([(:head, :felt), (:tummy, :satin)], [:head, :tummy], [:felt])
+  tab = take_up(journey_with(bear: bear))
+  expect tab.is_visible("His tummy has torn!")
+  tab.click("Sew on the felt")
+  expect drawn_fabrics(tab, "#hero") == ["felt", "plush", "plush", "felt", "plush", "plush"]
+  expect tab.texts(css(".parts .torn small")) == ["Head"] and bag(tab) == ["0", "0", "0", "0"]
+  hold(tab, "right", 1s)
+  expect tab.count(css("dialog")) == 0 and hero_position(tab).x > 300.0
+}
+
+test "a workbasket makes up for the only rubber that he wore, once it's mended with felt" {
+  bear = torn_bear([(:tummy, :rubber)], [:tummy], [:felt])
+  tab = take_up(journey_with(room: :bathroom, stop: 1, bear: bear))
+  expect bag(tab) == ["0", "0", "0", "1"]
+  tab.click("Sew on the felt")
+  wait(1s)
+  expect bag(tab) == ["0", "0", "1", "0"] and tab.has_text(css(".hint"), "He needs rubber here.")
 }
