@@ -26,6 +26,10 @@ pub live bear = @game.journey.bear
 pub live room_name = @game.journey.room
 pub live saved_journey = @saved.value
 
+// The play never goes on while a tear can be mended, and the dialog never opens unless one can.
+tested claim if @phase == :playing { @bear.part_to_mend() is none }
+tested claim if @phase == :mending { @bear.part_to_mend() is not none }
+
 fn saved_game() -> Game { Game(@saved.value) }
 
 // This reads what's saved afresh, since another tab may have played on.

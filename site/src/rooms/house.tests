@@ -1,6 +1,9 @@
 import json
+import ../rules/bear { Bear, torn_bear }
 import ../rules/body { Spin }
+import ../rules/fabric { Patch }
 import ../rules/game { Journey }
+import ../rules/part { Part }
 import ./attic { play_attic }
 import ./bathroom { play_bathroom }
 import ./laundry { play_laundry }
@@ -42,6 +45,33 @@ test "he can sit safely at every stop" {
       start = pilot.game.position()
       pilot.hold(:still, 1.0)
       expect (pilot.game.position() - start).length() < 2.0 and not pilot.is_done()
+    }
+  }
+}
+
+test "whatever he wears and carries, he can get into the fabric of each workbasket" (
+  outfit: [Patch?; 6],
+  is_torn: [Bool; 6],
+  bag: [Patch?; 3],
+) {
+  worn = Part.all.filter_map(part => outfit[Int(part)].map(patch => (part, patch)))
+  bear = torn_bear(worn, Part.all.filter(part => is_torn[Int(part)]), bag.filter_map(it => it))
+  dress_at_every_workbasket(bear)
+}
+
+test "so can a bear who's in one fabric all over, with only that in his bag" {
+  patch: Patch = each(:satin, :corduroy, :rubber, :felt)
+  torn: List<Part> = each([], [:tummy], Part.all)
+  dress_at_every_workbasket(torn_bear(Part.all.map(part => (part, patch)), torn, [patch]))
+}
+
+fn dress_at_every_workbasket(bear: Bear) {
+  for room in RoomName.all {
+    for number, stop in room_named(room).stops {
+      needed = stop.basket else continue
+      var pilot = Pilot(room, number, bear)
+      pilot.dress()
+      expect pilot.game.journey.bear.wears(needed)
     }
   }
 }

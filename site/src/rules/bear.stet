@@ -84,11 +84,22 @@ pub fn Bear.after_repairs(self, count: Size) -> Bear {
   Bear { conditions: [Condition {}; 6], found: @found, repairs: @repairs[..count] }
 }
 
+// A torn part is mended with a scrap from the bag, in another fabric than the one that tore.
+pub spec fn Bear.allows_repair(self, part: Part, scrap: Fabric) -> Bool {
+  @is_torn(part) and @scraps_of(scrap) > 0 and scrap != @fabric_on(part)
+}
+
 // The part that's to be mended now. A tear has to wait while the bag is empty.
 pub fn Bear.part_to_mend(self) -> Part? {
-  claim if result is some(part) { @is_torn(part) }
-  claim (result is not none)
-    == ((any part: Part { @is_torn(part) }) and (any fabric: Fabric { @scraps_of(fabric) > 0 }))
+  claim if result is some(part) {
+    any scrap: Fabric { @allows_repair(part, scrap) }
+  }
+
+  claim if result is none {
+    every part: Part {
+      every scrap: Fabric { not @allows_repair(part, scrap) }
+    }
+  }
 
   if Fabric.all.all(fabric => @scraps_of(fabric) == 0) { return none }
   Part.all.first_where(part => @is_torn(part))
@@ -115,7 +126,7 @@ pub fn Bear.take_damage(edit self, part: Part, damage: Wear, place: Str) {
 
 // Sews a scrap over a torn part. Returns false if the part isn't torn, or he has no such scrap.
 pub fn Bear.mend(edit self, part: Part, scrap: Fabric) -> Bool {
-  claim result == (old @is_torn(part) and old @scraps_of(scrap) > 0)
+  claim result == old @allows_repair(part, scrap)
   claim if not result { identical(self, old self) }
   claim if result { @fabric_on(part) == scrap and @wear_on(part) == 0 }
   claim if result { @scraps_of(scrap) == old @scraps_of(scrap) - 1 }
@@ -127,6 +138,12 @@ pub fn Bear.mend(edit self, part: Part, scrap: Fabric) -> Bool {
   claim every other: Part {
     other == part
       or (@fabric_on(other) == old @fabric_on(other) and @wear_on(other) == old @wear_on(other))
+  }
+
+  // No tear goes away and leaves him landing just as he did. Bear itself can't claim this of his
+  // history, since a journey that was saved with satin over satin still has to be read.
+  claim every other: Part {
+    if old @is_torn(other) and not @is_torn(other) { @fabric_on(other) != old @fabric_on(other) }
   }
 
   if not @is_torn(part) or @scraps_of(scrap) == 0 { return false }

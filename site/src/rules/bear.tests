@@ -66,8 +66,9 @@ test "he matches a plain model that keeps a bag and a fabric for each part" (
         torn.add(part)
       }
       :mend(part, scrap) => {
-        expect bear.mend(part, scrap) == (torn.has(part) and bag.has(scrap))
-        if torn.has(part) and bag.find(scrap) is some(at) {
+        is_due = torn.has(part) and outer.get(part) != scrap
+        expect bear.mend(part, scrap) == (is_due and bag.has(scrap))
+        if is_due and bag.find(scrap) is some(at) {
           _ = bag.remove(at)
           torn.swap_remove(part)
           outer[part] = scrap
@@ -79,5 +80,8 @@ test "he matches a plain model that keeps a bag and a fabric for each part" (
     for fabric in Fabric.all {
       expect bear.scraps_of(fabric) == bag.count(it => it == fabric)
     }
+
+    expect bear.part_to_mend()
+      == Part.all.first_where(part => torn.has(part) and bag.any(it => outer.get(part) != it))
   }
 }

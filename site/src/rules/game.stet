@@ -118,7 +118,7 @@ pub fn Game.go_through_door(edit self) {
 
 // Makes a repair, and returns whether it went through, as Bear.mend does.
 pub fn Game.mend(edit self, part: Part, scrap: Fabric) -> Bool {
-  claim result == (old @journey.bear.is_torn(part) and old @journey.bear.scraps_of(scrap) > 0)
+  claim result == old @journey.bear.allows_repair(part, scrap)
   claim @journey == Journey { ..old @journey, bear: (old @journey.bear).with_patch(part, scrap) }
 
   @journey.bear.mend(part, scrap)
@@ -293,6 +293,12 @@ fn offer_scrap(edit bear: Bear, fabric: Patch) -> Bool {
   claim bear.wears(fabric) or bear.scraps_of(fabric) > 0
   claim result == not (old bear.wears(fabric) or old bear.scraps_of(fabric) > 0)
 
+  // Nor is he left with a scrap of it that a torn part won't take.
+  claim bear.wears(fabric)
+    or (every part: Part {
+      if bear.is_torn(part) { bear.allows_repair(part, fabric) }
+    })
+
   if bear.wears(fabric) or bear.scraps_of(fabric) > 0 { return false }
   bear.collect(fabric)
   true
@@ -307,8 +313,8 @@ pub fn Game.missing_fabric(self) -> Fabric? {
 // Of the scraps in his bag, it's the one that he needs, or else the one that he has most of.
 pub fn Game.suggested_scrap(self) -> Fabric {
   // The mending dialog never opens on a patch that can't be sewn on.
-  claim if @journey.bear.part_to_mend() is not none {
-    @journey.bear.scraps_of(result) > 0 and result != :plush
+  claim if @journey.bear.part_to_mend() is some(part) {
+    @journey.bear.allows_repair(part, result) and result != :plush
   }
 
   bear = @journey.bear

@@ -136,7 +136,9 @@ test "a part that was mended often shows its latest three patches, and the histo
 
 test "a journey that was saved with satin over satin keeps its history" {
   conditions = List.filled(6, `{"wear":0,"place":""}`).join(",")
-  saved = `{"bear":{"conditions":[` + conditions + `],"found":["satin","satin"],"repairs":[`
+  saved = `{"bear":{"conditions":[`
+    + conditions
+    + `],"found":["satin","satin"],"repairs":[`
     + `{"part":"tummy","fabric":"satin","torn_on":"the floor in the attic"},`
     + `{"part":"tummy","fabric":"satin","torn_on":"a step on the stairs"}]},`
     + `"room":"nursery","stop":0,"picked":[],"is_home":true,"name":""}`
