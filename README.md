@@ -13,7 +13,6 @@ It's a page of HTML and SVG, written in Stet. Stet's pages are experimental, and
 ## Questions for the owner
 
 - **Should a leap need satin?** Hops and thumps on a slope can carry him over without it: often on rubber, and now and then on plush. To stop that, the gaps would have to be wider, or a thump would have to add no speed on a slope.
-- **Must a patch differ from the fabric that it covers?** The brief says "a different fabric", but felt can be mended with felt, and all six parts can end up alike. The alternative is to leave the torn fabric out of the choice.
 - **Should a torn part cost him anything?** With an empty bag, he can land on it for ever at no further harm. The alternative is to send him back to the reel.
 - **Should the player be told of a save that's refused?** The first screen just offers a new bear. Play never makes such a save, so it takes an edit by hand or another version of the page.
 - **Should Pause work while the room stands still?** It's ignored for up to two seconds at a tear, a mishap or a door, after which he waits in a dialog or at a reel.
@@ -32,7 +31,8 @@ A touch screen gets buttons for the four arrows.
 
 The brief left these open:
 - He has six parts: a head, a tummy, two arms and two legs. Left and right are as you see them.
-- A tear has to be mended if there's a scrap in the bag. With an empty bag it waits, and the torn part goes on behaving as its fabric does.
+- A patch has to differ from the fabric that the torn part wears now. It may match another part, or an earlier patch on this one. A saved journey whose history has satin over satin is still read.
+- A tear has to be mended if there's a scrap in the bag that will do. Otherwise it waits, and the torn part goes on behaving as its fabric does. A tear that waits doesn't hold up another.
 - Where the way on calls for a fabric, a workbasket gives one scrap of it to a bear who neither wears nor carries any.
 - Time slows in a long fall, and a marker shows where he'll land and the fabric that he's turning toward it. The marker is an estimate. While that spot is off the screen or behind a label, the marker waits as near to it as it can be seen.
 - Falling short, falling in water or waking a sleeper sends him back to the last reel, with his wear and his patches.
@@ -44,7 +44,7 @@ The brief left these open:
 
 **Every part wears exactly one outer fabric.** It's proved that this is the part's latest patch, or plush if it has none, and that tumbling never changes it.
 
-**A repair spends exactly one scrap.** It's proved that a repair goes through just when the part is torn and he has that scrap, that it takes one scrap of that fabric and no other, and that it leaves the other parts alone. A refused repair changes nothing, and the patch that's suggested is always in the bag. The compiler checks that only the mending dialog can make a repair. That it makes the one that was chosen, and only when asked, is tested.
+**A repair spends exactly one scrap, of a different fabric.** It's proved that a repair goes through just when the part is torn, he has that scrap and it isn't the fabric that tore, that it takes one scrap of that fabric and no other, and that it leaves the other parts alone. A refused repair changes nothing. It's also proved that a part is picked for mending just when some tear can be mended, and that the patch that's suggested can be sewn on it. The compiler checks that only the mending dialog can make a repair. That it makes the one that was chosen, and only when asked, is tested. So is that the dialog opens only when a part is picked, and that the play never goes on meanwhile.
 
 **Only the part that took the damage can tear.** A part is torn just when its wear is full. For every frame, it's proved that:
 - A part's wear grows by just the damage of its own landings, each for its own fabric and speed. Wear never goes down, and a soft landing wears nothing.
@@ -53,7 +53,7 @@ The brief left these open:
 
 How long ago a contact began is only tested. The slow replay checks it to a hundredth of a step, on slopes, corners, belts and every room's furniture, with and without spin. It's proved that no fabric takes less damage than felt or more than plush, but the amounts are only tested, and so is that a hard landing does any damage at all. The speed of a contact, which makes it hard or soft, is only tested too.
 
-**Scraps are neither made nor lost.** It's proved that a frame adds just the scraps that it reports: one for each loose scrap that he takes, in that scrap's fabric, and at most one from the workbasket at his reel. A workbasket's offer leaves him wearing or carrying its fabric, and gives nothing if he already does. No loose scrap is taken twice, so the tally can't pass 27. Going back to a reel or through a door leaves his wear, his patches and his bag as they were. How near he has to be to a scrap or a reel is only tested.
+**Scraps are neither made nor lost.** It's proved that a frame adds just the scraps that it reports: one for each loose scrap that he takes, in that scrap's fabric, and at most one from the workbasket at his reel. A workbasket's offer leaves him wearing its fabric, or carrying a scrap of it that any torn part will take. It gives nothing if he already wears or carries it. No loose scrap is taken twice, so the tally can't pass 27. Going back to a reel or through a door leaves his wear, his patches and his bag as they were. How near he has to be to a scrap or a reel is only tested.
 
 **A saved journey is checked each time that it's read,** and it's proved that play never makes one that those checks refuse. One is refused if it has:
 - a plush scrap, or more patches of a fabric than scraps of it;
@@ -66,6 +66,7 @@ It's also proved that a hard landing beside a sleeper wakes them unless it's on 
 
 These are only tested:
 - A scripted player, with the same controls, finishes each room from plain plush and an empty bag. At 30, 60 and 144 frames a second, it finishes the whole house, and reaches each of the 27 loose scraps from a reel. At 60, it finds a way to collect them all in one journey.
+- At every workbasket, it gets him into that fabric, starting from random patches, tears and scraps.
 - The cat sleeps on the rug, and the child in the bed.
 - The first obstacle for each fabric stops the plain attempts without it. The satin leaps have other ways round.
 - The marker and his head stay clear of the labels all through the drop by the cat, at four sizes of screen, and the marker ends up where he lands.

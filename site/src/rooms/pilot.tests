@@ -42,7 +42,7 @@ fn Pilot.frame(edit self, spin: Spin) {
   }
 
   while @game.journey.bear.part_to_mend() is some(part) {
-    expect @game.mend(part, @game.suggested_scrap())
+    expect @game.mend(part, @game.suggested_scrap(part))
   }
 }
 

@@ -89,7 +89,12 @@ pub spec fn Bear.allows_repair(self, part: Part, scrap: Fabric) -> Bool {
   @is_torn(part) and @scraps_of(scrap) > 0 and scrap != @fabric_on(part)
 }
 
-// The part that's to be mended now. A tear has to wait while the bag is empty.
+// Whether he has a scrap of this fabric that will do for this part.
+pub fn Bear.can_patch(self, part: Part, scrap: Fabric) -> Bool {
+  @scraps_of(scrap) > 0 and scrap != @fabric_on(part)
+}
+
+// The part that's to be mended now. A tear has to wait until he has a scrap that will do.
 pub fn Bear.part_to_mend(self) -> Part? {
   claim if result is some(part) {
     any scrap: Fabric { @allows_repair(part, scrap) }
@@ -101,8 +106,7 @@ pub fn Bear.part_to_mend(self) -> Part? {
     }
   }
 
-  if Fabric.all.all(fabric => @scraps_of(fabric) == 0) { return none }
-  Part.all.first_where(part => @is_torn(part))
+  Part.all.first_where(part => @is_torn(part) and Fabric.all.any(scrap => @can_patch(part, scrap)))
 }
 
 pub fn Bear.collect(edit self, scrap: Patch) {
@@ -124,7 +128,7 @@ pub fn Bear.take_damage(edit self, part: Part, damage: Wear, place: Str) {
   @conditions[Int(part)] = Condition { wear: min(@wear_on(part) + damage, worn_through), place }
 }
 
-// Sews a scrap over a torn part. Returns false if the part isn't torn, or he has no such scrap.
+// Sews a scrap over a torn part. Returns false if the part isn't torn, or the scrap won't do.
 pub fn Bear.mend(edit self, part: Part, scrap: Fabric) -> Bool {
   claim result == old @allows_repair(part, scrap)
   claim if not result { identical(self, old self) }
@@ -146,7 +150,7 @@ pub fn Bear.mend(edit self, part: Part, scrap: Fabric) -> Bool {
     if old @is_torn(other) and not @is_torn(other) { @fabric_on(other) != old @fabric_on(other) }
   }
 
-  if not @is_torn(part) or @scraps_of(scrap) == 0 { return false }
+  if not @is_torn(part) or not @can_patch(part, scrap) { return false }
   @repairs.push(Repair { part, fabric: scrap, torn_on: @last_knock(part) })
   @conditions[Int(part)] = Condition {}
   true

@@ -310,16 +310,19 @@ pub fn Game.missing_fabric(self) -> Fabric? {
   if @journey.bear.wears(needed) { none } else { needed }
 }
 
-// Of the scraps in his bag, it's the one that he needs, or else the one that he has most of.
-pub fn Game.suggested_scrap(self) -> Fabric {
+// Of the scraps that will do for the part that's to be mended, it's the one that he needs, or else
+// the one that he has most of.
+pub fn Game.suggested_scrap(self, part: Part) -> Fabric {
+  require @journey.bear.part_to_mend() == part
+
   // The mending dialog never opens on a patch that can't be sewn on.
-  claim if @journey.bear.part_to_mend() is some(part) {
-    @journey.bear.allows_repair(part, result) and result != :plush
-  }
+  claim @journey.bear.allows_repair(part, result) and result != :plush
 
   bear = @journey.bear
-  if @missing_fabric() is some(needed) and bear.scraps_of(needed) > 0 { return needed }
-  Fabric.all.max_by(fabric => bear.scraps_of(fabric)) else panic("there are fabrics")
+  choices = Fabric.all.filter(scrap => bear.can_patch(part, scrap))
+  if @missing_fabric() is some(needed) and choices.has(needed) { return needed }
+  choices.max_by(scrap => bear.scraps_of(scrap))
+    else panic("a part to mend has a scrap that will do")
 }
 
 pub fn Game.hint(self) -> Text {

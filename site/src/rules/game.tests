@@ -1,4 +1,4 @@
-import ./bear { carrying }
+import ./bear { carrying, torn_bear }
 import ./vector { at }
 
 // A journey that's part of the way along.
@@ -109,4 +109,14 @@ test "time slows in a long fall, and a thump brings it straight back" {
   game.tumble.thump_down()
   _ = game.advance(1.0 / 60.0, :still)
   expect game.pace == 1.0
+}
+
+test "of the scraps that will do, he's offered the one that he needs, or else the commonest" {
+  bag: List<Patch> = [:satin, :satin, :satin, :corduroy, :rubber, :felt, :felt]
+  bear = torn_bear([(:tummy, :satin)], [:tummy], bag)
+  expect Game(Journey { bear }).suggested_scrap(:tummy) == :felt
+  expect Game(Journey { bear, room: :bathroom, stop: 1 }).suggested_scrap(:tummy) == :rubber
+
+  // This workbasket has satin, which he has to be mended out of.
+  expect Game(Journey { bear, room: :stairs, stop: 1 }).suggested_scrap(:tummy) == :felt
 }

@@ -31,10 +31,14 @@ button { width: 100% }
 }
 
 .choice input { position: absolute; inset: 0; width: 100%; height: 100%; margin: 0; opacity: 0; cursor: inherit }
+.choice em { color: var(--primary); white-space: nowrap }
 .choice small { margin-left: auto; white-space: nowrap }
 .choice:has(:checked) { border-color: var(--primary); background: #fff }
 .choice:has(:focus-visible) { outline: 2px solid var(--primary); outline-offset: 1px }
 .choice:has(:disabled) { opacity: .45; cursor: not-allowed }
+
+/* The fabric that tore is faded less, so that the reason can be read. */
+.choice:has(em):has(:disabled) { border-style: dashed; background: none; opacity: .8 }
 
 @media (prefers-reduced-motion: no-preference) {
   .sewing { animation: sew .55s ease-in-out infinite alternate }

@@ -10,7 +10,7 @@ import ../rules/part { Part }
 import ../rules/shape
 
 pub view Mending(part: Part) {
-  var suggestion = play.game.suggested_scrap()
+  var suggestion = play.game.suggested_scrap(part)
   var choice = @suggestion
 
   // A tear has to be mended, so Escape does nothing.
@@ -29,12 +29,19 @@ pub view Mending(part: Part) {
               name="scrap"
               aria-label={fabric.label}
               checked={fabric == @choice}
-              disabled={count == 0}
+              disabled={not play.bear.can_patch(part, fabric)}
               autofocus={fabric == @suggestion}
               on.change={@choice = fabric}
             />
             <Swatch fabric={fabric}/>
-            <span><b>{fabric.label}</b>" {fabric.knack}"</span>
+            <span>
+              <b>{fabric.label}</b>" "
+              if fabric == play.bear.fabric_on(part) {
+                <em>"just tore"</em>
+              } else {
+                "{fabric.knack}"
+              }
+            </span>
             <small>
               if count == 0 { "none" } else { "{count.with_noun("scrap", "scraps")}" }
             </small>
