@@ -1,5 +1,5 @@
 import json
-import test_tabs { BrowserTab, css, open_tab, wait }
+import test_tabs { BrowserTab, becomes_true, css, open_tab, wait }
 import ../helpers { bag, drawn_fabrics, hero_position, hold, open_muted, start, take_up }
 import ../rules/bear { carrying }
 import ../rules/fabric { Fabric }
@@ -26,6 +26,33 @@ test "a pause holds him in the air, and forgets the keys that were down" {
   tab.click("Carry on")
   wait(3s)
   expect hero_position(tab).y > 505.0 and hero_position(tab).x < 450.0
+}
+
+test "Escape during a splash opens the pause menu, with him at his reel" {
+  set_time_limit(120s)
+  tab = take_up(journey_with(room: :bathroom, stop: 2))
+  tab.set_frame_rate(20)
+  tab.key_down("right")
+  expect becomes_true(5s, () => tab.has_text(css(".hint"), "Splash!"))
+  tab.press("escape")
+  wait(3s)
+  expect tab.is_visible("Paused")
+  tab.click("Carry on")
+  wait(1s)
+  expect hero_position(tab).x == 1380.0 and not tab.is_visible("Paused")
+}
+
+test "the Pause button at a door opens the menu in the next room" {
+  set_time_limit(120s)
+  tab = take_up(journey_with(room: :stairs, stop: 2))
+  tab.set_frame_rate(20)
+  tab.key_down("right")
+  expect becomes_true(5s, () => tab.count(css(".leaving")) == 1)
+  tab.click("Pause")
+  wait(1s)
+  expect tab.is_visible("Paused") and tab.texts(css("h1")) == ["The Library"]
+  tab.reload()
+  expect tab.is_visible("Continue in the library")
 }
 
 test "holding Escape leaves the game paused" {
