@@ -1,5 +1,5 @@
 import test_tabs { BrowserTab, becomes_true, css, open_tab, wait }
-import ./helpers { bag, hero_position, hold, start, take_up, thump }
+import ./helpers { bag, fall_on, hero_position, hold, start, take_up, thump }
 import ./rules/contact { patched }
 import ./rules/game { journey_with }
 
@@ -116,10 +116,7 @@ test "the door leads to the next room, which is where a reload finds him" {
 fn drop_by_the_cat(fabric: Str) -> BrowserTab {
   tab = take_up(journey_with(room: :library, stop: 3, bear: patched(:head, :felt)))
   tab.set_frame_rate(20)
-  tab.key_down("right")
-  expect becomes_true(5s, () => tab.count(css(".aim")) == 1)
-  tab.key_up("right")
-  while tab.texts(css(".parts [aria-current=true] b")) != [fabric] { tab.press("right") }
+  fall_on(tab, fabric)
   expect tab.attribute(css(".aim path"), "fill") == "url(#{fabric.lower_ascii()})"
   expect becomes_true(5s, () => tab.count(css(".aim")) == 0)
   wait(200ms)

@@ -1,6 +1,6 @@
 // Ways for page tests to work the controls and to read the picture.
 import json
-import test_tabs { BrowserTab, css, open_blank_tab, open_tab, wait }
+import test_tabs { BrowserTab, becomes_true, css, open_blank_tab, open_tab, wait }
 import ./rules/game { Journey }
 import ./rules/vector { Vector, at }
 
@@ -84,4 +84,12 @@ pub fn bag(tab: BrowserTab) -> List<Text> { tab.texts(css(".bag b")) }
 pub fn thump(tab: BrowserTab) {
   tab.press("down")
   wait(2s)
+}
+
+// Rolls him off a ledge to the right, and taps as he falls until this fabric is leading.
+pub fn fall_on(tab: BrowserTab, fabric: Str) {
+  tab.key_down("right")
+  expect becomes_true(5s, () => tab.count(css(".aim")) == 1)
+  tab.key_up("right")
+  while tab.texts(css(".parts [aria-current=true] b")) != [fabric] { tab.press("right") }
 }

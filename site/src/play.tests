@@ -1,7 +1,7 @@
 import json
 import test_tabs { BrowserTab, becomes_true, css, open_tab, wait }
-import ./helpers { bag, hold, start, take_up }
-import ./rules/bear { carrying }
+import ./helpers { bag, fall_on, hero_position, hold, start, take_up }
+import ./rules/bear { carrying, torn_bear }
 import ./rules/contact { patched }
 import ./rules/game { journey_with }
 
@@ -91,4 +91,91 @@ test "with no room to save, he plays on, and is saved once there's room again" {
   tab.reload()
   tab.click("Continue in the attic")
   expect bag(tab) == ["1", "0", "0", "1"]
+}
+
+// Each way in which the room comes to stand still.
+type Standstill = mishap | door | tear | second_tear | tear_with_mishap | last_door
+
+// Plays until the room has just stopped. Where he rolls there, → is still held.
+fn play_until(standstill: Standstill) -> BrowserTab {
+  tab = take_up(match standstill {
+    :mishap => journey_with(room: :bathroom, stop: 2)
+    :door => journey_with(room: :stairs, stop: 2)
+    :tear => journey_with(bear: carrying([:felt]))
+    :second_tear => journey_with(bear: torn_bear([], [:head, :tummy], [:felt, :felt]))
+    :tear_with_mishap => journey_with(room: :library, stop: 3)
+    :last_door => journey_with(room: :nursery, stop: 4, bear: patched(:head, :felt))
+  })
+
+  tab.set_frame_rate(20)
+  match standstill {
+    :tear => tab.press("down")
+    :second_tear => tab.click("Sew on the felt")
+    :last_door => {
+      fall_on(tab, "Felt")
+      wait(4s)
+      tab.key_down("right")
+    }
+    else => tab.key_down("right")
+  }
+
+  expect becomes_true(10s, () => {
+    tab.count(css(".leaving, #hero .tear")) > 0 or tab.has_text(css(".hint"), "Splash!")
+  })
+
+  tab
+}
+
+fn ask_for_pause(tab: BrowserTab, control: Str) {
+  if control == "Pause" { tab.click(control) } else { tab.press(control) }
+}
+
+test "a pause while the room stands still stops the play once, before he has moved" {
+  set_time_limit(120s)
+  standstill = each(Standstill.all)
+  tab = play_until(standstill)
+  ask_for_pause(tab, each("escape", "Pause"))
+  wait(3s)
+  expect tab.is_visible("Paused") == (standstill is :mishap | :door)
+  match standstill {
+    :mishap | :door => {
+      expect hero_position(tab).x == if standstill == :door { 220.0 } else { 1380.0 }
+      tab.click("Carry on")
+    }
+    :tear | :second_tear | :tear_with_mishap => tab.click("Sew on the felt")
+    :last_door => {
+      tab.click("New bear")
+      tab.click("Start again")
+    }
+  }
+
+  // No menu follows, and he can be played again.
+  wait(1s)
+  expect tab.count(css("dialog")) == 0
+  rest = hero_position(tab)
+  tab.press("up")
+  wait(300ms)
+  expect hero_position(tab).y < rest.y - 50.0
+}
+
+test "a pause that's asked for twice, or at the last moment, is still a pause" {
+  set_time_limit(120s)
+  tab = play_until(:mishap)
+  for delay in each<List<Duration>>([0s, 500ms], [1700ms]) {
+    wait(delay)
+    expect tab.has_text(css(".hint"), "Splash!")
+    tab.press("p")
+  }
+
+  wait(2s)
+  expect tab.is_visible("Paused")
+}
+
+test "a hop by Space while the room stands still doesn't press the Pause button" {
+  set_time_limit(120s)
+  tab = play_until(:door)
+  tab.focus("Pause")
+  tab.press("space")
+  wait(1s)
+  expect tab.is_visible("The Library") and not tab.is_visible("Paused")
 }

@@ -1,5 +1,5 @@
 import test_tabs { BrowserTab, becomes_true, css, wait }
-import ../helpers { drawn_fabrics, fabric_of, open_muted, swatches, take_up }
+import ../helpers { drawn_fabrics, fabric_of, fall_on, open_muted, swatches, take_up }
 import ../rules/contact { patched }
 import ../rules/fabric { Fabric }
 import ../rules/game { Game, journey_with }
@@ -104,10 +104,7 @@ test "a soft landing on the bed leads to the portrait, and a new bear starts in 
   set_time_limit(120s)
   tab = take_up(journey_with(room: :nursery, stop: 4, bear: patched(:head, :felt)))
   tab.set_frame_rate(20)
-  tab.key_down("right")
-  expect becomes_true(5s, () => tab.count(css(".aim")) == 1)
-  tab.key_up("right")
-  while tab.texts(css(".parts [aria-current=true] b")) != ["Felt"] { tab.press("right") }
+  fall_on(tab, "Felt")
   wait(4s)
   tab.key_down("right")
   expect becomes_true(6s, () => tab.is_visible("Teddy is home"))
