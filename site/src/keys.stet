@@ -39,6 +39,6 @@ pub fn press(event: KeyEvent) {
 
 pub fn release(event: KeyEvent) {
   // A hop by Space mustn't also press whichever button has the focus.
-  if event.key == " " and play.phase == :playing { event.prevent_default() }
+  if event.key == " " and play.phase is :playing | :interlude { event.prevent_default() }
   controls.release(source_of(event))
 }

@@ -21,6 +21,7 @@ pub var game = saved_game()
 pub var focus = camera.focus_of(@game)
 pub var mishap: Mishap? = none
 pub var has_given_way = false
+var is_pause_waiting = false
 
 pub live bear = @game.journey.bear
 pub live room_name = @game.journey.room
@@ -29,6 +30,9 @@ pub live saved_journey = @saved.value
 // The play never goes on while a tear can be mended, and the dialog never opens unless one can.
 tested claim if @phase == :playing { @bear.part_to_mend() is none }
 tested claim if @phase == :mending { @bear.part_to_mend() is not none }
+
+// A pause is neither passed over nor left for later.
+tested claim if @is_pause_waiting { @phase == :interlude }
 
 fn saved_game() -> Game { Game(@saved.value) }
 
@@ -86,8 +90,10 @@ pub fn thump() {
   if @phase == :playing { @game.tumble.thump_down() }
 }
 
+// A pause that's asked for in an interlude waits for its end.
 pub fn pause() {
   if @phase == :playing { open(:paused) }
+  if @phase == :interlude { @is_pause_waiting = true }
 }
 
 pub fn return_to_stop() {
@@ -114,16 +120,21 @@ pub fn rename(name: Str) {
 pub fn carry_on() {
   if @game.journey.is_home {
     open(:home)
-  } else if @bear.part_to_mend() is none {
-    @phase = :playing
-  } else {
+  } else if @bear.part_to_mend() is not none {
     open(:mending)
+  } else if @is_pause_waiting {
+    open(:paused)
+  } else {
+    @phase = :playing
   }
 }
 
-// A dialog keeps its keys to itself, so the page might not hear the held ones being let go.
 fn open(screen: Phase) {
+  // A dialog keeps its keys to itself, so the page might not hear the held ones being let go.
   controls.release_all()
+
+  // Any screen is pause enough.
+  @is_pause_waiting = false
   @phase = screen
 }
 
