@@ -142,6 +142,7 @@ test "a journey that was saved with satin over satin keeps its history" {
   tab = open_muted()
   tab.store(:local, "journey", saved)
   tab.reload()
+  expect not tab.has_text(css(".title"), "couldn't be read")
   tab.click("See his portrait")
   expect tab.texts(css("li b")) == ["Tummy, patched with satin", "Tummy, patched with satin"]
   expect tab.texts(css("li small")) == [

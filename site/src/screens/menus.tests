@@ -133,6 +133,21 @@ test "a save that can't be read gives a new bear" {
   expect tab.texts(css("h1")) == ["The Attic"]
 }
 
+const refusal = "The saved journey couldn't be read, so he'll start afresh."
+
+test "the first screen tells of a refused save, until another takes its place" {
+  tab = open_muted()
+  expect not tab.is_visible(refusal)
+  tab.store(:local, "journey", "not json")
+  tab.reload()
+  expect tab.is_visible(refusal)
+  tab.click("Start rolling")
+  hold(tab, "right", 3s)
+  tab.reload()
+  expect not tab.is_visible(refusal) and tab.is_visible("Continue in the attic")
+  expect tab.stored(:local, "journey.unread") == "not json"
+}
+
 // Opens the page on a save that has been edited by hand.
 fn open_forged(journey: Journey, honest: Str, forged: Str) -> BrowserTab {
   tab = open_muted()
