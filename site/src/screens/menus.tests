@@ -148,6 +148,40 @@ test "the first screen tells of a refused save, until another takes its place" {
   expect tab.stored(:local, "journey.unread") == "not json"
 }
 
+test "it tells of one just while the saved text is refused, whatever was there before" {
+  set_time_limit(120s)
+  honest = json.encode(journey_with(bear: carrying([:felt])))
+  saves: List<(Text?, Bool)> = [
+    (none, false),
+    (json.encode(Journey()), false),
+    (honest, false),
+    ("", true),
+    (honest.first_bytes(40), true),
+    (honest.replace("attic", "cellar"), true),
+    (honest.replace("felt", "plush"), true),
+  ]
+  (first, is_first_refused) = each(saves)
+  tab = open_muted()
+  for (next, is_next_refused) in saves {
+    tab.store(:local, "journey", first)
+    tab.reload()
+    expect tab.is_visible(refusal) == is_first_refused
+
+    // Another tab saves while this one waits.
+    tab.store(:local, "journey", next)
+    expect tab.is_visible(refusal) == is_next_refused
+  }
+}
+
+test "a refused save is told of again if nothing has been saved since" {
+  tab = open_muted()
+  tab.store(:local, "journey", "not json")
+  tab.click("Start rolling")
+  wait(500ms)
+  tab.reload()
+  expect tab.is_visible(refusal)
+}
+
 // Opens the page on a save that has been edited by hand.
 fn open_forged(journey: Journey, honest: Str, forged: Str) -> BrowserTab {
   tab = open_muted()
