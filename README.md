@@ -14,7 +14,6 @@ It's a page of HTML and SVG, written in Stet. Stet's pages are experimental, and
 
 - **Should a leap need satin?** Hops and thumps on a slope can carry him over without it: often on rubber, and now and then on plush. To stop that, the gaps would have to be wider, or a thump would have to add no speed on a slope.
 - **Should a torn part cost him anything?** With an empty bag, he can land on it for ever at no further harm. The alternative is to send him back to the reel.
-- **Should the player be told of a save that's refused?** The first screen just offers a new bear. Play never makes such a save, so it takes an edit by hand or another version of the page.
 
 ## How to play
 
@@ -36,7 +35,7 @@ The brief left these open:
 - Time slows in a long fall, and a marker shows where he'll land and the fabric that he's turning toward it. The marker is an estimate. While that spot is off the screen or behind a label, the marker waits as near to it as it can be seen.
 - Falling short, falling in water or waking a sleeper sends him back to the last reel, with his wear and his patches.
 - A pause during a mishap or at a door opens the menu once he's at his reel. Where the mending dialog or the ending comes next, no menu follows it.
-- The journey is saved in the browser. When one tab saves, any other goes back to the first screen, and can take up the journey from there. A save that's refused gives a new bear, and its text is kept under "journey.unread".
+- The journey is saved in the browser. When one tab saves, any other goes back to the first screen, and can take up the journey from there. A save that's refused gives a new bear, and the first screen says so until the next save, when its text is set aside under "journey.unread".
 
 ## The rules that it keeps
 
@@ -72,7 +71,7 @@ These are only tested:
 - The marker and his head stay clear of the labels all through the drop by the cat, at four sizes of screen, and the marker ends up where he lands.
 - When the journey is saved, and that a tab never saves over another's newer journey. A browser has no lock on its storage, so two saves within a few milliseconds could still lose one.
 - The controls: a thump drives him down wherever he is, a pause is never lost while the room stands still, and holding a key doesn't work the menu that it opens.
-- What the page shows: the fabrics on the drawing and where each part is, the scraps, the bag, the hints, the portrait and its history, and the layout on phones from 320 by 568 up. The sounds are played in a test, but nobody has listened to them.
+- What the page shows: the fabrics on the drawing and where each part is, the scraps, the bag, the hints, the word of a refused save, the portrait and its history, and the layout on phones from 320 by 568 up. The sounds are played in a test, but nobody has listened to them.
 
 slow/mistakes.txt has 69 mistakes to plant, and each is caught by a test, a proof or the compiler. The tests were written with that list in hand, and 5 of a fresh batch of 12 got past at first, so expect other slips in the controls and the drawing to get past too.
 

@@ -26,6 +26,7 @@ var is_pause_waiting = false
 pub live bear = @game.journey.bear
 pub live room_name = @game.journey.room
 pub live saved_journey = @saved.value
+pub live is_save_refused = @saved.is_unreadable
 
 // The play never goes on while a tear can be mended, and the dialog never opens unless one can.
 tested claim if @phase == :playing { @bear.part_to_mend() is none }

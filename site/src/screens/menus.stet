@@ -48,6 +48,9 @@ pub view Title() {
             <b>"His journey has gone on in another tab, so this one has stopped."</b>
           </p>
         }
+        if play.is_save_refused {
+          <p role="alert"><b>"The saved journey couldn't be read, so he'll start afresh."</b></p>
+        }
         <div class="row">
           <button class="primary" autofocus on.click={play.take_up_journey()}>
             {invitation(play.saved_journey)}
