@@ -61,6 +61,8 @@ How long ago a contact began is only tested. The slow replay checks it to a hund
 
 A reel that the room doesn't have becomes its first. Nothing checks a save's name or places, or where its scraps came from, so one that's edited by hand can still have a full bag.
 
+It's proved that when the page hears a key go up, that key's hold on him ends, whatever else is held. That the page hears it, and that he then settles, is tested.
+
 It's also proved that a hard landing beside a sleeper wakes them unless it's on felt, that neither felt nor a soft landing wakes anyone, that each door leads to the next room and the last one home, and that "New bear" throws the old one away only after the player has confirmed it. The compiler checks that only a frame of play can wear him or give him a scrap.
 
 These are only tested:
@@ -73,7 +75,7 @@ These are only tested:
 - The controls: a thump drives him down wherever he is, a pause is never lost while the room stands still, and holding a key doesn't work the menu that it opens.
 - What the page shows: the fabrics on the drawing and where each part is, the scraps, the bag, the hints, the word of a refused save, the portrait and its history, and the layout on phones from 320 by 568 up. The sounds are played in a test, but nobody has listened to them.
 
-slow/mistakes.txt has 69 mistakes to plant, and each is caught by a test, a proof or the compiler. The tests were written with that list in hand, and 5 of a fresh batch of 12 got past at first, so expect other slips in the controls and the drawing to get past too.
+slow/mistakes.txt has 70 mistakes to plant, and each is caught by a test, a proof or the compiler. The tests were written with that list in hand, and 5 of a fresh batch of 12 got past at first, so expect other slips in the controls and the drawing to get past too.
 
 ## The code
 

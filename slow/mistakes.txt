@@ -288,3 +288,7 @@ he catches on the corner at a join: rules/contact.stet
 a held Escape shuts the pause menu again: screens/menus.stet
 - on.keydown={keys.ignore_repeat(event)}
 + on.keyup={keys.ignore_repeat(event)}
+
+a key that's let go under Alt goes on steering: keys.stet
+- controls.release(source_of(event))
++ if not event.alt { controls.release(source_of(event)) }

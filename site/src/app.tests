@@ -22,6 +22,20 @@ test "he rolls while a key is held, and settles when it's let go" {
   expect (hero_position(tab) - rest).length() < 1.0
 }
 
+test "he settles when a key is let go, whichever modifier has gone down meanwhile" {
+  tab = start()
+  tab.key_down("d")
+  wait(300ms)
+  modifier = each("alt", "ctrl", "meta", "shift")
+  tab.key_down(modifier)
+  tab.key_up("d")
+  tab.key_up(modifier)
+  wait(1500ms)
+  rest = hero_position(tab)
+  wait(1s)
+  expect rest.x > 250.0 and hero_position(tab) == rest
+}
+
 test "with both ways held, the later key wins until it's let go" {
   tab = start()
   tab.key_down("right")

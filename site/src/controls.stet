@@ -14,7 +14,11 @@ pub fn hold(source: Str, spin: Spin) {
   @holds.push(Hold { source, spin })
 }
 
-pub fn release(source: Str) { @holds.retain(hold => hold.source != source) }
+pub fn release(source: Str) {
+  claim @holds == old @holds.filter(hold => hold.source != source)
+
+  @holds.retain(hold => hold.source != source)
+}
 
 pub fn release_all() { @holds = [] }
 

@@ -38,6 +38,10 @@ pub fn press(event: KeyEvent) {
 }
 
 pub fn release(event: KeyEvent) {
+  // A key that's let go stops steering him, whatever else is held and whatever the page is showing.
+  claim controls.release.calls.size == 1
+  claim before controls.release(source) { source == event.code }
+
   // A hop by Space mustn't also press whichever button has the focus.
   if event.key == " " and play.phase is :playing | :interlude { event.prevent_default() }
   controls.release(source_of(event))
