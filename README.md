@@ -10,11 +10,6 @@ It's a page of HTML and SVG, written in Stet. Stet's pages are experimental, and
     slow/plant.py       # plants known mistakes, and says what catches each
     stet release        # writes the site to site/dist
 
-## Questions for the owner
-
-- **Should a leap need satin?** Hops and thumps on a slope can carry him over without it: often on rubber, and now and then on plush. To stop that, the gaps would have to be wider, or a thump would have to add no speed on a slope.
-- **Should a torn part cost him anything?** With an empty bag, he can land on it for ever at no further harm. The alternative is to send him back to the reel.
-
 ## How to play
 
 | Key | What it does |
@@ -27,11 +22,12 @@ It's a page of HTML and SVG, written in Stet. Stet's pages are experimental, and
 
 A touch screen gets buttons for the four arrows.
 
-The brief left these open:
+Beyond the brief, the rules are these:
 - He has six parts: a head, a tummy, two arms and two legs. Left and right are as you see them.
 - A patch has to differ from the fabric that the torn part wears now. It may match another part, or an earlier patch on this one. A saved journey whose history has satin over satin is still read.
-- A tear has to be mended if there's a scrap in the bag that will do. Otherwise it waits, and the torn part goes on behaving as its fabric does. A tear that waits doesn't hold up another.
+- A tear has to be mended if there's a scrap in the bag that will do. Otherwise it waits, and the torn part goes on behaving as its fabric does, at no further cost. A tear that waits doesn't hold up another.
 - Where the way on calls for a fabric, a workbasket gives one scrap of it to a bear who neither wears nor carries any.
+- A leap doesn't need satin. Hops and thumps on a slope can carry him over without it, and a player who finds another way across has earned it.
 - Time slows in a long fall, and a marker shows where he'll land and the fabric that he's turning toward it. The marker is an estimate. While that spot is off the screen or behind a label, the marker waits as near to it as it can be seen.
 - Falling short, falling in water or waking a sleeper sends him back to the last reel, with his wear and his patches.
 - A pause during a mishap or at a door opens the menu once he's at his reel. Where the mending dialog or the ending comes next, no menu follows it.
@@ -59,7 +55,7 @@ How long ago a contact began is only tested. The slow replay checks it to a hund
 - a loose scrap that's listed twice, doesn't exist or lies in a room ahead, or more loose scraps than scraps found;
 - wear that's out of range, or a homecoming outside the nursery.
 
-A reel that the room doesn't have becomes its first. Nothing checks a save's name or places, or where its scraps came from, so one that's edited by hand can still have a full bag.
+A reel that the room doesn't have becomes its first.
 
 It's proved that when the page hears a key go up, that key's hold on him ends, whatever else is held. That the page hears it, and that he then settles, is tested.
 
@@ -71,11 +67,16 @@ These are only tested:
 - The cat sleeps on the rug, and the child in the bed.
 - The first obstacle for each fabric stops the plain attempts without it. The satin leaps have other ways round.
 - The marker and his head stay clear of the labels all through the drop by the cat, at four sizes of screen, and the marker ends up where he lands.
-- When the journey is saved, and that a tab never saves over another's newer journey. A browser has no lock on its storage, so two saves within a few milliseconds could still lose one.
+- When the journey is saved, and that a tab never saves over another's newer journey, within the limit below.
 - The controls: a thump drives him down wherever he is, a pause is never lost while the room stands still, and holding a key doesn't work the menu that it opens.
 - What the page shows: the fabrics on the drawing and where each part is, the scraps, the bag, the hints, the word of a refused save, the portrait and its history, and the layout on phones from 320 by 568 up. The sounds are played in a test, but nobody has listened to them.
 
 slow/mistakes.txt has 70 mistakes to plant, and each is caught by a test, a proof or the compiler. The tests were written with that list in hand, and 5 of a fresh batch of 12 got past at first, so expect other slips in the controls and the drawing to get past too.
+
+## Limits
+
+- Nothing checks a save's name or places, or where its scraps came from, so one that's edited by hand may have a full bag.
+- A browser has no lock on its storage, so if two tabs save within a few milliseconds, one save may be lost.
 
 ## The code
 
