@@ -202,7 +202,7 @@ the dialog always says that plush wore through: screens/mending.stet
 + plush
 
 the dialog doesn't suggest the fabric that he needs: rules/game.stet
-- and bear.scraps_of(needed) > 0 { return needed }
+- and choices.has(needed) { return needed }
 + and bear.scraps_of(needed) > 1 { return needed }
 
 the history shows the wrong swatch: screens/ending.stet
@@ -292,3 +292,33 @@ a held Escape shuts the pause menu again: screens/menus.stet
 a key that's let go under Alt goes on steering: keys.stet
 - controls.release(source_of(event))
 + if not event.alt { controls.release(source_of(event)) }
+
+# A different fabric, a pause that waits, and a refused save
+
+a patch can be of the fabric that tore: rules/bear.stet
+- or not @can_patch(part, scrap) { return false }
++ or @scraps_of(scrap) == 0 { return false }
+
+a tear that waits holds up the others: rules/bear.stet
+- Part.all.first_where(part => @is_torn(part) and
++ Part.all.filter(part => @is_torn(part)).first_where(part => Part.all.first_where(it => @is_torn(it)) == part and
+
+the fabric that tore can be chosen: screens/mending.stet
+- not play.bear.can_patch(part, fabric)
++ count == 0
+
+every fabric that he wears has just torn: screens/mending.stet
+- if fabric == play.bear.fabric_on(part) {
++ if play.bear.wears(fabric) {
+
+a pause at a door is dropped: play.stet
+- if @phase == :interlude { @is_pause_waiting
++ if rescue.running { @is_pause_waiting
+
+the pause menu follows the mending dialog: play.stet
+- enough.\n  @is_pause_waiting = false
++ enough.\n  if screen == :paused { @is_pause_waiting = false }
+
+a first visit is told of a refused save: play.stet
+- @saved.is_unreadable
++ @saved.found is none

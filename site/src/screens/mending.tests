@@ -158,7 +158,7 @@ test "a tear waits while the bag has only the fabric that tore" {
 test "a tear that waits doesn't hold up another that can be mended" {
   bear = torn_bear([(:head, :felt), (:tummy, :satin)], [:head, :tummy], [:felt])
   tab = take_up(journey_with(bear: bear))
-  expect tab.is_visible("His tummy has torn!")
+  expect tab.is_visible("His tummy has torn!") and tab.texts(css(".choice em")) == ["just tore"]
   tab.click("Sew on the felt")
   expect drawn_fabrics(tab, "#hero") == ["felt", "plush", "plush", "felt", "plush", "plush"]
   expect tab.texts(css(".parts .torn small")) == ["Head"] and bag(tab) == ["0", "0", "0", "0"]
