@@ -57,7 +57,7 @@ How long ago a contact began is only tested. The slow replay checks it to a hund
 
 A reel that the room doesn't have becomes its first.
 
-It's proved that when the page hears a key go up, that key's hold on him ends, whatever else is held. That the page hears it, and that he then settles, is tested.
+It's proved that when the page hears a key go up, it takes that key off the list of those that steer him, whatever else is held. That the page hears it, that the press was listed under the same name, and that he then settles are only tested.
 
 It's also proved that a hard landing beside a sleeper wakes them unless it's on felt, that neither felt nor a soft landing wakes anyone, that each door leads to the next room and the last one home, and that "New bear" throws the old one away only after the player has confirmed it. The compiler checks that only a frame of play can wear him or give him a scrap.
 
