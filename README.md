@@ -18,6 +18,7 @@ It's a page of HTML and SVG, written in Stet. Stet's pages are experimental, and
 | ↑, W or Space | Hop |
 | ↓ or S | Thump down hard, to bounce on rubber or to tear a part on purpose |
 | R | Go back to the last cotton reel |
+| M | Open or close the map |
 | Esc or P | Pause |
 
 A touch screen gets buttons for the four arrows.
@@ -26,11 +27,16 @@ Beyond the brief, the rules are these:
 - He has six parts: a head, a tummy, two arms and two legs. Left and right are as you see them.
 - A patch has to differ from the fabric that the torn part wears now. It may match another part, or an earlier patch on this one. A saved journey whose history has satin over satin is still read.
 - A tear has to be mended if there's a scrap in the bag that will do. Otherwise it waits, and the torn part goes on behaving as its fabric does, at no further cost. A tear that waits doesn't hold up another.
-- Where the way on calls for a fabric, a workbasket gives one scrap of it to a bear who neither wears nor carries any.
+- Where the way on calls for a fabric, a workbasket gives one scrap of it to a bear who neither wears nor carries any. Until he wears it, the hint says what it's for, and in a long fall says no more than that. On an upright phone, he rests there a third of the way across, so that the way on shows.
 - A leap doesn't need satin. Hops and thumps on a slope can carry him over without it, and a player who finds another way across has earned it.
 - Time slows in a long fall, and a marker shows where he'll land and the fabric that he's turning toward it. The marker is an estimate. While that spot is off the screen or behind a label, the marker waits as near to it as it can be seen.
 - Falling short, falling in water or waking a sleeper sends him back to the last reel, with his wear and his patches.
-- A pause during a mishap or at a door opens the menu once he's at his reel. Where the mending dialog or the ending comes next, no menu follows it.
+- A pause or an M during a mishap or at a door waits until he's at his reel, and the later of the two wins. Where the mending dialog or the ending comes next, neither follows it.
+- The map opens from the play, the pause menu or the ending, and closes to the same place. M does nothing at the first screen, in the mending dialog or while his name is being typed.
+- In each room that he has reached, the map shows the reels, and which loose scraps he has taken. The other rooms are dark. During play, the room's label has its count.
+- The map can put him at the furthest reel that he has reached, or any before it in the house, even one that he jumped over. A homecoming opens them all, and "Back to bed" too. He keeps all that he wears and carries, and a tear that can be mended is mended before he moves. "New bear" forgets how far he got.
+- A journey that was saved before there was a map has got as far as its own reel, or home.
+- The portrait has a quilt, with a square for each loose scrap in the map's order. A square is blank until he takes that scrap, and then keeps its fabric, whichever repair is shown.
 - The journey is saved in the browser. When one tab saves, any other goes back to the first screen, and can take up the journey from there. A save that's refused gives a new bear, and the first screen says so until the next save, when its text is set aside under "journey.unread".
 
 ## The rules that it keeps
