@@ -15,7 +15,7 @@ import ./screens/stage { Stage }
 claim before play.start_over() { dialog.confirm returned true }
 
 // Nor can other code get round that, by swapping the whole game for another.
-claim never uses Game.new except [play.start_over, play.saved_game, Game.go_through_door]
+claim never uses Game.new except [play.start_over, play.saved_game, Game.arrive_at]
 
 // Only the mending dialog makes a repair.
 claim never uses Bear.mend except [Mending]

@@ -11,6 +11,7 @@ import ./event {
 }
 import ./fabric { Fabric, Patch }
 import ./part { Part }
+import ./place { Place, further_of }
 import ./room { Room, RoomName, Stop, is_over, sleeper_on }
 import ./tumble { Tumble }
 import ./vector { Vector }
@@ -32,10 +33,17 @@ pub type Journey {
   pub readonly picked: List<(RoomName, Int)> = [],
   pub readonly is_home: Bool = false,
   pub readonly name: Text = "",
+  // This is none until he next moves on or back, in a new journey or one from before the map.
+  got_to: Place? = none,
 }
+  // He's never beyond the furthest place that he has got to.
+  claim if @got_to is some(furthest) {
+    furthest.exists() and not place_of(@room, @stop, @is_home).is_beyond(furthest)
+  }
   // Each loose scrap that he has taken really lay in a room that he has been in.
   claim every (room, number) in @picked {
-    0 <= number < room.scrap_count and Int(room) <= Int(@room)
+    0 <= number < room.scrap_count
+      and not Place.reel(room, 0).is_beyond(@got_to else place_of(@room, @stop, @is_home))
   }
   // None was taken twice.
   // allow(slow-guard): the house has few scraps, so a long list soon repeats one, and is refused.
@@ -48,6 +56,34 @@ pub type Journey {
 pub Journey is Json
 
 pub fn Journey.new() -> Journey { Journey {} }
+
+// A saved reel that the room doesn't have counts as its first.
+fn place_of(room: RoomName, stop: Size, is_home: Bool) -> Place {
+  if is_home {
+    :bed
+  } else {
+    :reel(room, if stop < room.stop_count { stop } else { 0 })
+  }
+}
+
+pub fn Journey.place(self) -> Place { place_of(@room, @stop, @is_home) }
+
+pub fn Journey.furthest(self) -> Place { @got_to else @place() }
+
+// Whether he has got as far as this. A reel that he jumped over counts too.
+pub fn Journey.has_reached(self, place: Place) -> Bool {
+  place.exists() and not place.is_beyond(@furthest())
+}
+
+fn Journey.move_to(edit self, place: Place) {
+  require place.exists()
+
+  @got_to = further_of(@furthest(), place)
+  (@room, @stop, @is_home) = match place {
+    :reel(room, stop) => (room, stop, false)
+    :bed => (:nursery, RoomName.nursery.stop_count - 1, true)
+  }
+}
 
 // How many of the house's loose scraps he has found.
 pub fn Journey.loose_scraps_found(self) -> Int {
@@ -75,10 +111,13 @@ pub type Game {
 }
   claim @journey.stop < @room.stops.size
   claim @room.scraps.size == @journey.room.scrap_count
+  claim @room.stops.size == @journey.room.stop_count
 
 // Takes up a journey at the last stop that he passed.
 pub fn Game.new(take journey: Journey) -> Game {
   claim result.journey == Journey { ..journey, stop: result.journey.stop }
+  claim result.journey.place() == journey.place()
+    and result.journey.furthest() == journey.furthest()
 
   room = house.room_named(journey.room)
   if journey.stop >= room.stops.size { journey.stop = 0 }
@@ -109,11 +148,17 @@ pub fn Game.go_through_door(edit self) {
     Int(@journey.room) == Int(old @journey.room) + 1 and @journey.stop == 0
   }
 
-  if @journey.room.next() is some(next) {
-    self = Game(Journey { ..@journey, room: next, stop: 0 })
-  } else {
-    @journey.is_home = true
-  }
+  // A door that he has been through before loses him nothing.
+  claim @journey.furthest() == further_of(old @journey.furthest(), @journey.place())
+
+  @arrive_at(if @journey.room.next() is some(next) { :reel(next, 0) } else { :bed })
+}
+
+fn Game.arrive_at(edit self, place: Place) {
+  require place.exists()
+
+  @journey.move_to(place)
+  self = Game(@journey)
 }
 
 // Makes a repair, and returns whether it went through, as Bear.mend does.
@@ -148,6 +193,9 @@ pub fn Game.advance(edit self, seconds: F64, spin: Spin) -> List<Event> {
   claim @journey.bear.found == old @journey.bear.found + finds_in(result)
   claim @journey.picked.starts_with(old @journey.picked)
   claim @journey.room == old @journey.room and @journey.is_home == old @journey.is_home
+
+  // He has got further just when he has come to a later reel, and rolling back loses him nothing.
+  claim @journey.furthest() == further_of(old @journey.furthest(), @journey.place())
 
   // There's one for each loose scrap that he has just taken, and at most one more, from a
   // workbasket.
@@ -276,6 +324,7 @@ fn Game.visit_stops(edit self) -> List<Event> {
   var events = List<Event>()
   number = @room.stops.find_where(stop => is_over(@position(), stop.spot)) else return events
   if number != @journey.stop {
+    @journey.got_to = further_of(@journey.furthest(), :reel(@journey.room, number))
     @journey.stop = number
     events.push(:reached_stop)
   }

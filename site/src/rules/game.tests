@@ -120,3 +120,77 @@ test "of the scraps that will do, he's offered the one that he needs, or else th
   // This workbasket has satin, which he has to be mended out of.
   expect Game(Journey { bear, room: :stairs, stop: 1 }).suggested_scrap(:tummy) == :felt
 }
+
+test "rolling back to an earlier reel doesn't lose how far he got" {
+  var game = Game(Journey {})
+  _ = play_for(edit game, 3.0, :right)
+  expect game.journey.furthest() == :reel(:attic, 1)
+
+  game.tumble = Tumble(at(210.0, 560.0))
+  _ = play_for(edit game, 0.1)
+  expect game.journey.place() == :reel(:attic, 0) and game.journey.furthest() == :reel(:attic, 1)
+}
+
+// The text that the program saved before there was a map.
+pub fn old_save(
+  room: Str,
+  stop: Int,
+  bear: Bear = Bear(),
+  picked: List<(Text, Int)> = [],
+  is_home: Bool = false,
+  name: Str = "",
+) -> Text {
+  json.fill(
+    `{"bear":?,"room":?,"stop":?,"picked":?,"is_home":?,"name":?}`,
+    bear,
+    room,
+    stop,
+    picked,
+    is_home,
+    name,
+  )
+}
+
+test "a journey from before the map has got as far as its own reel, or home" {
+  (saved, furthest): (Text, Place) = each(
+    (old_save("attic", 0), :reel(:attic, 0)),
+    (old_save("library", 2), :reel(:library, 2)),
+    (old_save("library", 4), :reel(:library, 0)),
+    (old_save("nursery", 4), :reel(:nursery, 4)),
+    (old_save("nursery", 0, is_home: true), :bed),
+  )
+  journey = json.decode<Journey>(saved)
+  expect journey.furthest() == furthest and Game(journey).journey.furthest() == furthest
+  expect json.encode(journey) == saved
+}
+
+test "a saved journey is refused if he, or a scrap that he took, is beyond where he has got" {
+  journey = Journey {
+    bear: carrying([:satin]),
+    room: :stairs,
+    stop: 1,
+    picked: [(:library, 0)],
+    got_to: :reel(:library, 2),
+  }
+
+  saved = json.encode(journey)
+  expect json.try_decode<Journey>(saved) == journey
+
+  (honest, forged) = each(
+    (`"room":"stairs","stop":1`, `"room":"library","stop":3`),
+    (`"room":"stairs","stop":1`, `"room":"bathroom","stop":0`),
+    (`["library",0]`, `["bathroom",0]`),
+    (`["library",2]`, `["stairs",2]`),
+    (`["library",2]`, `["library",4]`),
+    (`,"got_to":{"reel":["library",2]}`, ""),
+  )
+  expect saved.contains(honest)
+  expect json.try_decode<Journey>(saved.replace(honest, forged)) is none
+}
+
+test "a saved homecoming is refused if he hasn't got home, or isn't in the nursery" {
+  saved = json.encode(Journey { room: :nursery, is_home: true, got_to: :bed })
+  expect json.try_decode<Journey>(saved) is not none
+  expect json.try_decode<Journey>(saved.replace(`"bed"`, `{"reel":["nursery",4]}`)) is none
+  expect json.try_decode<Journey>(saved.replace("nursery", "attic")) is none
+}

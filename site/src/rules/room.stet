@@ -5,14 +5,14 @@ import ./slab { Kind, Slab, block }
 import ./vector { Vector }
 
 // The rooms, in the order that he goes through them. A saved journey is checked against the counts
-// of their loose scraps, which are here so that it doesn't depend on the rest of their layouts.
-pub table RoomName | title: Str     | phrase: Str       | scrap_count: Int {
-  attic            | "The Attic"    | "in the attic"    | 5
-  stairs           | "The Stairs"   | "on the stairs"   | 5
-  library          | "The Library"  | "in the library"  | 6
-  bathroom         | "The Bathroom" | "in the bathroom" | 4
-  laundry          | "The Laundry"  | "in the laundry"  | 4
-  nursery          | "The Nursery"  | "in the nursery"  | 3
+// of their loose scraps and stops, which are here so that it doesn't depend on their layouts.
+pub table RoomName | title: Str     | phrase: Str       | scrap_count: Int | stop_count: Size {
+  attic            | "The Attic"    | "in the attic"    | 5                | 4
+  stairs           | "The Stairs"   | "on the stairs"   | 5                | 3
+  library          | "The Library"  | "in the library"  | 6                | 4
+  bathroom         | "The Bathroom" | "in the bathroom" | 4                | 4
+  laundry          | "The Laundry"  | "in the laundry"  | 4                | 4
+  nursery          | "The Nursery"  | "in the nursery"  | 3                | 5
 }
 
 pub RoomName is Json

@@ -1,0 +1,33 @@
+// The places that he can be put: the reels of each room, and at last the bed.
+import json { Json }
+import ./room { RoomName }
+
+// A room's stops are counted from 0.
+pub type Place = reel(room: RoomName, stop: Size) | bed
+
+pub Place is Json
+
+pub fn Place.exists(self) -> Bool {
+  match self {
+    :reel(room, stop) => stop < room.stop_count
+    :bed => true
+  }
+}
+
+// Whether this comes later in the house than the other.
+pub fn Place.is_beyond(self, other: Place) -> Bool {
+  match (self, other) {
+    (_, :bed) => false
+    (:bed, _) => true
+    (:reel(room, stop), :reel(other_room, other_stop)) => {
+      Int(room) > Int(other_room) or (room == other_room and stop > other_stop)
+    }
+  }
+}
+
+pub fn further_of(a: Place, b: Place) -> Place {
+  claim result == a or result == b
+  claim not a.is_beyond(result) and not b.is_beyond(result)
+
+  if a.is_beyond(b) { a } else { b }
+}
