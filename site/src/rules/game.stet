@@ -154,6 +154,26 @@ pub fn Game.go_through_door(edit self) {
   @arrive_at(if @journey.room.next() is some(next) { :reel(next, 0) } else { :bed })
 }
 
+// Puts him at rest in a place that's chosen on the map. Returns false if he hasn't got that far.
+pub fn Game.go_back_to(edit self, place: Place) -> Bool {
+  claim result == old @journey.has_reached(place)
+  claim if result { @journey.place() == place } else { identical(self, old self) }
+  claim if result { identical(@tumble, Tumble(@stop().spot)) }
+
+  // It never takes him further than he has got, and never loses how far that is.
+  claim not @journey.place().is_beyond(old @journey.furthest())
+  claim @journey.furthest() == old @journey.furthest()
+
+  // He keeps his wear, his patches, his bag, his history and his name, and what he took stays
+  // taken.
+  claim @journey.bear == old @journey.bear and @journey.name == old @journey.name
+  claim @journey.picked == old @journey.picked
+
+  if not @journey.has_reached(place) { return false }
+  @arrive_at(place)
+  true
+}
+
 fn Game.arrive_at(edit self, place: Place) {
   require place.exists()
 

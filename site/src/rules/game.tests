@@ -1,4 +1,5 @@
 import ./bear { carrying, torn_bear }
+import ./place { places }
 import ./vector { at }
 
 // A journey that's part of the way along.
@@ -193,4 +194,70 @@ test "a saved homecoming is refused if he hasn't got home, or isn't in the nurse
   expect json.try_decode<Journey>(saved) is not none
   expect json.try_decode<Journey>(saved.replace(`"bed"`, `{"reel":["nursery",4]}`)) is none
   expect json.try_decode<Journey>(saved.replace("nursery", "attic")) is none
+}
+
+test "he can go back to the furthest reel and to all before it, and nowhere else" {
+  start = Game(Journey { room: :library, stop: 2, bear: torn_bear([], [:head], [:felt]) })
+  for i, place in places + [Place.reel(:attic, 4)] {
+    var game = copy start
+    expect game.go_back_to(place) == (i < 10)
+    expect game.journey.place() == if i < 10 { place } else { :reel(:library, 2) }
+    expect game.journey.bear == start.journey.bear
+  }
+}
+
+test "going back in the middle of a fall puts him at rest, and time runs as usual" {
+  var game = Game(Journey { room: :library, stop: 3 })
+  game.tumble = Tumble(at(2500.0, 1100.0))
+  _ = play_for(edit game, 0.8)
+  expect game.pace < 1.0 and game.go_back_to(:reel(:stairs, 2))
+  expect game.position() == at(5330.0, 2022.0) and game.tumble.body.velocity == at(0.0, 0.0)
+  expect game.pace == 1.0
+}
+
+// A `visit` sets him down at one of the room's reels, and a `grab` on one of its scraps.
+type Outing = choose(u8) | visit(u8) | grab(u8) | door | reload
+
+test "however he goes to and fro, the journey agrees with a plain model, and reads back" (
+  outings: List<Outing>,
+) {
+  // The model numbers the places from 0 to 24.
+  var game = Game(Journey {}), here = 0, furthest = 0, taken = Set<(RoomName, Int)>()
+  for outing in outings {
+    room = game.journey.room
+    first = places.find(:reel(room, 0)) else panic("every room has a reel")
+    match outing {
+      :choose(n) => {
+        wanted = Int(n) % 25
+        expect game.go_back_to(places[wanted]) == (wanted <= furthest)
+        if wanted <= furthest { here = wanted }
+      }
+      :visit(n) if here < 24 => {
+        stop = Int(n) % room.stop_count
+        game.tumble = Tumble(game.room.stops[stop].spot)
+        _ = game.advance(0.001, :still)
+        here = first + stop
+      }
+      :grab(n) if here < 24 => {
+        number = Int(n) % room.scrap_count
+        game.tumble = Tumble(game.room.scraps[number].position + at(0.0, 48.0))
+        found = game.journey.bear.found.size
+        _ = game.advance(0.001, :still)
+        expect game.journey.bear.found.size - found == if taken.has((room, number)) { 0 } else { 1 }
+        taken.add((room, number))
+      }
+      :door if here < 24 => {
+        game.go_through_door()
+        here = first + room.stop_count
+      }
+      :reload => game = Game(json.decode<Journey>(json.encode(game.journey)))
+      else => continue
+    }
+
+    furthest = max(furthest, here)
+    expect game.journey.place() == places[here] and game.journey.is_home == (here == 24)
+    expect places.filter(place => game.journey.has_reached(place)) == places[..furthest + 1]
+    expect game.journey.picked.size == taken.size
+    expect json.try_decode<Journey>(json.encode(game.journey)) == game.journey
+  }
 }

@@ -7,6 +7,11 @@ pub type Place = reel(room: RoomName, stop: Size) | bed
 
 pub Place is Json
 
+// All of them, in the order of the house.
+pub const places: List<Place> = RoomName.all.flat_map(
+  room => List.filled_by(room.stop_count, stop => Place.reel(room, stop))
+) + [Place.bed]
+
 pub fn Place.exists(self) -> Bool {
   match self {
     :reel(room, stop) => stop < room.stop_count
@@ -30,4 +35,11 @@ pub fn further_of(a: Place, b: Place) -> Place {
   claim not a.is_beyond(result) and not b.is_beyond(result)
 
   if a.is_beyond(b) { a } else { b }
+}
+
+test "the house has 24 reels and then the bed, each beyond all those before it" {
+  expect places.size == 25 and places.first() == :reel(:attic, 0) and places.last() == :bed
+  for i, place in places {
+    for j, other in places { expect place.is_beyond(other) == (i > j) }
+  }
 }
