@@ -80,6 +80,9 @@ pub fn swatches(tab: BrowserTab, list: Str) -> List<Text> {
 // The counts of satin, corduroy, rubber and felt in his bag.
 pub fn bag(tab: BrowserTab) -> List<Text> { tab.texts(css(".bag b")) }
 
+// The count of loose scraps on the room's label.
+pub fn tally(tab: BrowserTab) -> Text { tab.texts(css(".hud .tally b")).join("") }
+
 // Thumps him down, and waits for whatever comes of it.
 pub fn thump(tab: BrowserTab) {
   tab.press("down")

@@ -98,6 +98,11 @@ pub fn Journey.loose_scraps_found(self) -> Int {
   @picked.size
 }
 
+// How many of a room's loose scraps he has taken, as in "3 of 5".
+pub fn Journey.tally_in(self, room: RoomName) -> Text {
+  "{@picked.count(taken => taken.0 == room)} of {room.scrap_count}"
+}
+
 spec fn scraps_before(room: RoomName) -> Int {
   RoomName.all.sum(other => if Int(other) < Int(room) { other.scrap_count } else { 0 })
 }

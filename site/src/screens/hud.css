@@ -26,8 +26,10 @@ small { display: block; color: #75573d; font-size: .75rem; line-height: 1.2; whi
 ul { display: flex; margin: 0; padding: 0; list-style: none }
 li { margin: 0 }
 
-header { grid-area: room; justify-self: start }
-h1 { margin: 0; font-size: 1.2rem; line-height: 1.2; white-space: nowrap }
+header { grid-area: room; justify-self: start; display: grid; grid-template: "number tally" "name name"; column-gap: .5rem }
+.tally { grid-area: tally; display: flex; align-items: center; gap: .2rem; margin: 0 0 0 auto; color: #a53a31; font-size: .75rem; line-height: 1.2; white-space: nowrap }
+.tally :global(svg) { width: 1em; height: 1em }
+h1 { grid-area: name; margin: 0; font-size: 1.2rem; line-height: 1.2; white-space: nowrap }
 
 .hint { grid-area: hint; justify-self: center; max-width: 36rem }
 .hint p { padding: .65rem 1.2rem; font-size: 1.05rem; line-height: 1.35; text-align: center }

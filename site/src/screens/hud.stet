@@ -19,6 +19,11 @@ pub view Hud() {
     <header class="label">
       <small>"Room {Int(play.room_name) + 1} of {RoomName.all.size}"</small>
       <h1>{play.room_name.title}</h1>
+      <p class="tally" title="Loose scraps found here">
+        <Icon name={icons.scissors}/>
+        <span class="sr-only">"Loose scraps found here: "</span>
+        <b>{play.game.journey.tally_in(play.room_name)}</b>
+      </p>
     </header>
     <div class="hint" role="status"><p class="label" key={@hint}>{@hint}</p></div>
     <div class="tools">

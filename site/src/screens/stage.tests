@@ -1,6 +1,7 @@
 import test_tabs { BoundingBox, BrowserTab, becomes_true, css, wait }
 import ../helpers {
-  fabric_of, hero_position, hold, position_of, start, swatches, take_up, take_up_on_touch_screen,
+  bag, fabric_of, hero_position, hold, position_of, start, swatches, take_up,
+  take_up_on_touch_screen, tally,
 }
 import ../rooms/house
 import ../rules/bear { Bear, carrying }
@@ -48,6 +49,21 @@ test "a room shows its number and all of its scraps, whatever he picked up elsew
   wait(100ms)
   expect tab.texts(css("header small")) == ["Room 2 of 6"]
   expect tab.count(css(".scrap")) == 4 and tab.count(css(".scrap[data-fabric=felt]")) == 0
+}
+
+test "the room's label counts its own loose scraps, and not the workbasket's or another room's" {
+  picked: List<(RoomName, Int)> = [(:attic, 0), (:attic, 1), (:stairs, 2)]
+  bear = carrying([:felt, :corduroy, :felt])
+  tab = take_up(journey_with(room: :stairs, stop: 1, bear: bear, picked: picked))
+  wait(500ms)
+  expect bag(tab) == ["1", "1", "0", "2"] and tally(tab) == "1 of 5"
+}
+
+test "the count goes up as he takes a scrap" {
+  tab = start()
+  expect tally(tab) == "0 of 5"
+  hold(tab, "right", 2200ms)
+  expect tally(tab) == "1 of 5"
 }
 
 test "every loose scrap and workbasket is drawn where it is, in the fabric that it gives" {
