@@ -6,6 +6,7 @@ import ./play
 import ./rules/bear { Bear }
 import ./rules/game { Game }
 import ./screens/ending { Ending }
+import ./screens/house_map { HouseMap }
 import ./screens/hud { Hud }
 import ./screens/mending { Mending }
 import ./screens/menus
@@ -19,6 +20,9 @@ claim never uses Game.new except [play.start_over, play.saved_game, Game.arrive_
 
 // Only the mending dialog makes a repair.
 claim never uses Bear.mend except [Mending]
+
+// He's only taken to another place by the map or by a door.
+claim never uses Game.go_back_to except [HouseMap]
 
 // He finds scraps and takes knocks only in a frame of play.
 claim never uses Bear.collect except [Game.advance]
@@ -36,6 +40,7 @@ view House() {
   <Stage/>
   if play.phase == :title { <menus.Title/> } else { <Hud/> }
   if play.phase == :paused { <menus.Paused/> }
+  if play.phase == :map { <HouseMap/> }
   if play.phase == :mending and play.bear.part_to_mend() is some(part) {
     <Mending key={part} part={part}/>
   }

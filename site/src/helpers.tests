@@ -19,9 +19,11 @@ pub fn start() -> BrowserTab {
 }
 
 // Opens the page on a journey that was saved earlier.
-pub fn take_up(journey: Journey) -> BrowserTab {
+pub fn take_up(journey: Journey) -> BrowserTab { take_up_saved(json.encode(journey)) }
+
+pub fn take_up_saved(saved: Str) -> BrowserTab {
   tab = open_muted()
-  tab.store(:local, "journey", json.encode(journey))
+  tab.store(:local, "journey", saved)
   tab.reload()
   tab.click(css(".title .primary"))
   tab

@@ -2,7 +2,7 @@
 import ./controls
 import ./play
 
-type Command = left | right | hop | thump | go_back | pause
+type Command = left | right | hop | thump | go_back | pause | map
 
 table command_for(key: Str) -> Command? {
   "arrowleft" or "a"      => :left
@@ -11,7 +11,13 @@ table command_for(key: Str) -> Command? {
   "arrowdown" or "s"      => :thump
   "r"                     => :go_back
   "escape" or "p"         => :pause
+  "m"                     => :map
   else                    => none
+}
+
+// A key that's pressed with one of these belongs to the browser.
+fn command_of(event: KeyEvent) -> Command? {
+  if event.ctrl or event.meta or event.alt { none } else { command_for(event.key.lower_ascii()) }
 }
 
 // A held key is known by its place on the keyboard, since what it types can change while it's down.
@@ -23,8 +29,8 @@ pub fn ignore_repeat(event: KeyEvent) {
 }
 
 pub fn press(event: KeyEvent) {
-  if event.ctrl or event.meta or event.alt or play.phase is not :playing | :interlude { return }
-  command = command_for(event.key.lower_ascii()) else return
+  if play.phase is not :playing | :interlude { return }
+  command = command_of(event) else return
   event.prevent_default()
   if event.repeat { return }
   match command {
@@ -34,7 +40,13 @@ pub fn press(event: KeyEvent) {
     :thump => play.thump()
     :go_back => if play.phase == :playing { play.return_to_stop() }
     :pause => play.pause()
+    :map => play.open_map()
   }
+}
+
+pub fn press_on_map(event: KeyEvent) {
+  ignore_repeat(event)
+  if command_of(event) == :map and not event.repeat { play.close_map() }
 }
 
 pub fn release(event: KeyEvent) {

@@ -8,11 +8,12 @@ import ./rules/event { Event }
 import ./rules/fabric { Fabric }
 import ./rules/game { Game, Journey }
 import ./rules/part { Part }
+import ./rules/place { Place }
 import ./rules/room { Mishap }
 import ./sound
 
 // In an interlude, the room stands still for a moment to show what has just happened.
-pub type Phase = title | playing | paused | interlude | mending | home
+pub type Phase = title | playing | paused | map | interlude | mending | home
 
 live saved = storage.slot("journey", Journey(), on.outside_change: give_way())
 
@@ -95,6 +96,19 @@ pub fn thump() {
 pub fn pause() {
   if @phase == :playing { open(:paused) }
   if @phase == :interlude { @is_pause_waiting = true }
+}
+
+pub fn open_map() {
+  if @phase == :playing { open(:map) }
+}
+
+pub fn close_map() { carry_on() }
+
+pub fn go_back_to(place: Place) {
+  if not @game.go_back_to(place) { return }
+  cut_to_bear()
+  carry_on()
+  save()
 }
 
 pub fn return_to_stop() {

@@ -66,10 +66,12 @@ pub view Weaves() {
   </defs>
 }
 
-// A square of fabric, 40 across, that has been cut out with pinking shears.
+// A square that's 40 across, and has been cut out with pinking shears.
+const pinked_square = "M-20-20{"l4 3l4-3".repeat(5)}{"l-3 4l3 4".repeat(5)}{"l-4-3l-4 3".repeat(5)}{"l3-4l-3-4".repeat(5)}z"
+
 pub view Cutting(fabric: Fabric) {
   <path
-    d="M-20-20{"l4 3l4-3".repeat(5)}{"l-3 4l3 4".repeat(5)}{"l-4-3l-4 3".repeat(5)}{"l3-4l-3-4".repeat(5)}z"
+    d={pinked_square}
     fill={weave(fabric)}
     stroke="#3a2318"
     stroke-width="1.2"
@@ -80,4 +82,20 @@ pub view Cutting(fabric: Fabric) {
 // A cutting to put in a line of text.
 pub view Swatch(fabric: Fabric) {
   <svg class="swatch" viewBox="-22 -22 44 44" aria-hidden="true"><Cutting fabric={fabric}/></svg>
+}
+
+// The place for a swatch that he hasn't found. It's too thin to show a weave, so it has an initial.
+pub view Outline(fabric: Fabric) {
+  <svg class="swatch" viewBox="-22 -22 44 44" aria-hidden="true">
+    <path
+      d={pinked_square}
+      fill="none"
+      stroke={color(fabric)}
+      stroke-width="3.5"
+      stroke-linejoin="round"
+    />
+    <text y="8" text-anchor="middle" font-size="23" font-weight="bold" fill={color(fabric)}>
+      {fabric.label.first_bytes(1)}
+    </text>
+  </svg>
 }

@@ -98,6 +98,16 @@ pub fn Journey.loose_scraps_found(self) -> Int {
   @picked.size
 }
 
+pub data LooseScrap { fabric: Patch, is_taken: Bool }
+
+// A room's loose scraps, in the order that the map shows them.
+pub fn Journey.loose_scraps_in(self, room: RoomName) -> List<LooseScrap> {
+  scraps = house.room_named(room).scraps
+  List.filled_by(scraps.size, number => {
+    LooseScrap { fabric: scraps[number].fabric, is_taken: @picked.has((room, number)) }
+  })
+}
+
 // How many of a room's loose scraps he has taken, as in "3 of 5".
 pub fn Journey.tally_in(self, room: RoomName) -> Text {
   "{@picked.count(taken => taken.0 == room)} of {room.scrap_count}"

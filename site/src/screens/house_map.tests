@@ -1,0 +1,159 @@
+import test_tabs { BrowserTab, becomes_true, css, open_tab, wait }
+import ../helpers { bag, hero_position, hold, start, take_up, take_up_saved, tally }
+import ../rooms/house
+import ../rules/bear { carrying }
+import ../rules/game { journey_with, old_save }
+import ../rules/vector { at }
+
+with test_tabs
+
+// How many reels can be chosen in each room.
+fn offered(tab: BrowserTab) -> List<Int> {
+  RoomName.all.map(room => tab.count(css(".{room.name} .reel:not([disabled])")))
+}
+
+// The swatches in a room, such as "felt" for one that's filled and "(felt)" for an outline.
+fn scraps_shown(tab: BrowserTab, room: RoomName) -> Text {
+  List
+    .filled_by(tab.count(css(".{room.name} li")), i => {
+      path = css(".{room.name} li:nth-child({i + 1}) path")
+      (fill, stroke) = (tab.attribute(path, "fill") else "", tab.attribute(path, "stroke") else "")
+      match (fill, stroke) {
+        ("none", "#f58fb4") => "(satin)"
+        ("none", "#58a862") => "(corduroy)"
+        ("none", "#35b3dc") => "(rubber)"
+        ("none", "#9a72dc") => "(felt)"
+        else => fill.replace("url(#", "").replace(")", "")
+      }
+    })
+    .join(" ")
+}
+
+fn marked(tab: BrowserTab) -> Text {
+  expect tab.count(css(".token")) == 1 and tab.count(css("[aria-current=location] .token")) == 1
+  tab.name_of(css(".map [aria-current=location]"))
+}
+
+fn is_map_open(tab: BrowserTab) -> Bool { tab.is_visible("The house") }
+
+fn expect_a_new_bears_map(tab: BrowserTab) {
+  expect tab.texts(css(".map .tally")) == ["0 of 5"]
+  expect scraps_shown(tab, :attic) == "(felt) (corduroy) (rubber) (felt) (satin)"
+  expect offered(tab) == [1, 0, 0, 0, 0, 0] and tab.count(css(".reel")) == 4
+  expect marked(tab) == "The Attic, reel 1"
+  expect tab.texts(css(".unlit"))
+    == ["The Stairs", "The Library", "The Bathroom", "The Laundry", "The Nursery"]
+  expect tab.count(css(".unlit svg")) == 0 and not tab.is_visible("Back to bed")
+}
+
+fn expect_play_to_go_on(tab: BrowserTab) {
+  expect tab.count(css("dialog")) == 0
+  rest = hero_position(tab)
+  tab.press("up")
+  wait(300ms)
+  expect hero_position(tab).y < rest.y - 50.0
+}
+
+test "a new bear's map has only the attic lit, and the play goes on once it's closed" {
+  tab = start()
+  tab.press("m")
+  expect_a_new_bears_map(tab)
+  way_out = each("escape", "m", "shift+m", "Close")
+  if way_out == "Close" { tab.click(way_out) } else { tab.press(way_out) }
+  expect_play_to_go_on(tab)
+}
+
+test "the map holds him in the air, and forgets the keys that were down" {
+  tab = start()
+  tab.key_down("right")
+  tab.press("up")
+  wait(300ms)
+  tab.press("m")
+  held_at = hero_position(tab)
+  wait(1s)
+  expect is_map_open(tab) and hero_position(tab) == held_at
+  tab.click("Close")
+  expect hero_position(tab) == held_at
+  wait(3s)
+  expect hero_position(tab).y > 505.0 and hero_position(tab).x < 450.0
+}
+
+// He's at the library's third reel, with the attic's first felt and the library's satin.
+fn library_save() -> Text {
+  old_save("library", 2, carrying([:felt, :satin]), [("attic", 0), ("library", 0)])
+}
+
+// Goes back to the attic's first reel, and rolls over where the felt was to its second.
+fn revisit_the_attic() -> BrowserTab {
+  tab = take_up_saved(library_save())
+  tab.set_frame_rate(20)
+  tab.press("m")
+  expect offered(tab) == [4, 3, 3, 0, 0, 0] and marked(tab) == "The Library, reel 3"
+  tab.click("The Attic, reel 1")
+  expect hero_position(tab).x == 210.0
+  tab.key_down("right")
+  expect becomes_true(5s, () => hero_position(tab).x > 950.0)
+  tab.key_up("right")
+  tab
+}
+
+test "going back keeps his bag, what he took and how far he got, through a reload too" {
+  tab = revisit_the_attic()
+  expect bag(tab) == ["1", "0", "0", "1"] and tally(tab) == "1 of 5"
+  tab.reload()
+  tab.click("Continue in the attic")
+  tab.press("m")
+  expect offered(tab) == [4, 3, 3, 0, 0, 0] and marked(tab) == "The Attic, reel 2"
+  expect tab.texts(css(".map .tally")) == ["1 of 5", "0 of 5", "1 of 6"]
+  expect scraps_shown(tab, :attic) == "felt (corduroy) (rubber) (felt) (satin)"
+  expect scraps_shown(tab, :stairs) == "(corduroy) (rubber) (felt) (satin) (corduroy)"
+  expect scraps_shown(tab, :library) == "satin (rubber) (corduroy) (felt) (corduroy) (rubber)"
+  expect tab.name_of(css(".library li:first-child")) == "Satin, found"
+  expect tab.name_of(css(".library li:last-child")) == "Rubber, not found yet"
+}
+
+test "he can fetch a scrap that he missed, and a door that he goes through again loses him nothing" {
+  set_time_limit(120s)
+  tab = revisit_the_attic()
+  tab.press("m")
+  tab.click("The Attic, reel 4")
+  tab.key_down("left")
+  expect becomes_true(10s, () => tally(tab) == "2 of 5")
+  tab.key_up("left")
+  expect bag(tab) == ["1", "0", "0", "2"]
+
+  tab.press("m")
+  tab.click("The Stairs, reel 3")
+  tab.key_down("right")
+  expect becomes_true(5s, () => tab.is_visible("The Library"))
+  tab.press("m")
+  expect marked(tab) == "The Library, reel 1"
+  expect tab.is_enabled("The Library, reel 3") and tab.is_disabled("The Library, reel 4")
+}
+
+test "each reel on the map puts him at that reel, and is saved at once" {
+  set_time_limit(120s)
+  tab = take_up(journey_with(room: :nursery, stop: 4))
+  room = each(RoomName.all)
+  for number, stop in house.room_named(room).stops {
+    tab.press("m")
+    tab.click("{room.title}, reel {number + 1}")
+    expect hero_position(tab) == stop.spot - at(0.0, 48.0)
+    tab.reload()
+    tab.click("Continue {room.phrase}")
+    expect hero_position(tab) == stop.spot - at(0.0, 48.0)
+  }
+}
+
+test "when one of two tabs chooses a reel, the other's map gives way to the first screen" {
+  first = take_up_saved(library_save())
+  second = open_tab("/")
+  second.click("Continue in the library")
+  wait(1s)
+  for tab in [first, second] { tab.press("m") }
+  expect is_map_open(first) and is_map_open(second)
+  first.click("The Stairs, reel 1")
+  expect not is_map_open(second) and first.texts(css("h1")) == ["The Stairs"]
+  second.click("Continue on the stairs")
+  expect_play_to_go_on(second)
+}
