@@ -44,9 +44,11 @@ pub fn press(event: KeyEvent) {
   }
 }
 
-pub fn press_on_map(event: KeyEvent) {
+// A dialog keeps its keys to itself, so the pause menu and the map each pass theirs on to this.
+pub fn press_in_menu(event: KeyEvent) {
   ignore_repeat(event)
-  if command_of(event) == :map and not event.repeat { play.close_map() }
+  if event.repeat or command_of(event) != :map { return }
+  if play.phase == :map { play.close_map() } else { play.open_map() }
 }
 
 pub fn release(event: KeyEvent) {

@@ -22,7 +22,10 @@ pub var game = saved_game()
 pub var focus = camera.focus_of(@game)
 pub var mishap: Mishap? = none
 pub var has_given_way = false
-var is_pause_waiting = false
+
+// The pause menu or the map, if one was asked for in this interlude.
+var waiting: Phase? = none
+var map_opened_from = Phase.playing
 
 pub live bear = @game.journey.bear
 pub live room_name = @game.journey.room
@@ -33,8 +36,8 @@ pub live is_save_refused = @saved.is_unreadable
 tested claim if @phase == :playing { @bear.part_to_mend() is none }
 tested claim if @phase == :mending { @bear.part_to_mend() is not none }
 
-// A pause is neither passed over nor left for later.
-tested claim if @is_pause_waiting { @phase == :interlude }
+// A pause or the map is neither passed over nor left for later.
+tested claim if @waiting is not none { @phase == :interlude }
 
 fn saved_game() -> Game { Game(@saved.value) }
 
@@ -92,17 +95,22 @@ pub fn thump() {
   if @phase == :playing { @game.tumble.thump_down() }
 }
 
-// A pause that's asked for in an interlude waits for its end.
-pub fn pause() {
-  if @phase == :playing { open(:paused) }
-  if @phase == :interlude { @is_pause_waiting = true }
-}
+pub fn pause() { interrupt_with(:paused) }
 
 pub fn open_map() {
-  if @phase == :playing { open(:map) }
+  @map_opened_from = @phase
+  if @phase == :paused { open(:map) } else { interrupt_with(:map) }
 }
 
-pub fn close_map() { carry_on() }
+pub fn close_map() {
+  if @map_opened_from == :paused { open(:paused) } else { carry_on() }
+}
+
+// A screen that's asked for in an interlude waits for its end, and the latest to be asked for wins.
+fn interrupt_with(screen: Phase) {
+  if @phase == :playing { open(screen) }
+  if @phase == :interlude { @waiting = screen }
+}
 
 pub fn go_back_to(place: Place) {
   if not @game.go_back_to(place) { return }
@@ -137,8 +145,8 @@ pub fn carry_on() {
     open(:home)
   } else if @bear.part_to_mend() is not none {
     open(:mending)
-  } else if @is_pause_waiting {
-    open(:paused)
+  } else if @waiting is some(screen) {
+    open(screen)
   } else {
     @phase = :playing
   }
@@ -149,7 +157,7 @@ fn open(screen: Phase) {
   controls.release_all()
 
   // Any screen is pause enough.
-  @is_pause_waiting = false
+  @waiting = none
   @phase = screen
 }
 

@@ -21,7 +21,7 @@ test "a hop in a forgotten tab doesn't undo the journey that another has finishe
 }
 
 // Each way in which a tab comes to save.
-type Deed = hop | tear | find | mishap | door | mend | rename | new_bear
+type Deed = hop | tear | find | mishap | door | mend | rename | new_bear | go_back
 
 fn get_ready_for(deed: Deed) -> BrowserTab {
   var torn = carrying([:felt])
@@ -29,13 +29,14 @@ fn get_ready_for(deed: Deed) -> BrowserTab {
   tab = take_up(match deed {
     :hop | :tear | :find => journey_with(bear: carrying([:felt]))
     :mishap => journey_with(room: :bathroom, stop: 2)
-    :door => journey_with(room: :stairs, stop: 2)
+    :door | :go_back => journey_with(room: :stairs, stop: 2)
     :mend => journey_with(bear: torn)
     :rename | :new_bear => journey_with(room: :nursery, is_home: true)
   })
 
   tab.set_frame_rate(20)
   if deed == :new_bear { tab.click("New bear") }
+  if deed == :go_back { tab.press("m") }
   if deed is :mishap | :door {
     tab.key_down("right")
     expect becomes_true(5s, () => {
@@ -54,6 +55,7 @@ fn attempt(tab: BrowserTab, deed: Deed) {
     :mend => if tab.is_visible("Sew on the felt") { tab.click("Sew on the felt") }
     :rename => if tab.is_visible("His name") { tab.type("His name", "B") }
     :new_bear => if tab.is_visible("Start again") { tab.click("Start again") }
+    :go_back => if tab.is_visible("The house") { tab.click("The Attic, reel 1") }
     :mishap | :door => tab.key_up("right")
   }
 
@@ -130,17 +132,20 @@ fn ask_for_pause(tab: BrowserTab, control: Str) {
   if control == "Pause" { tab.click(control) } else { tab.press(control) }
 }
 
-test "a pause while the room stands still stops the play once, before he has moved" {
+test "a pause or an M while the room stands still stops the play once, before he has moved" {
   set_time_limit(120s)
   standstill = each(Standstill.all)
   tab = play_until(standstill)
-  ask_for_pause(tab, each("escape", "Pause"))
+  control = each("escape", "Pause", "m")
+  ask_for_pause(tab, control)
+  expect tab.count(css("dialog")) == 0
   wait(3s)
-  expect tab.is_visible("Paused") == (standstill is :mishap | :door)
+  expect tab.is_visible("Paused") == (standstill is :mishap | :door and control != "m")
+  expect tab.is_visible("The house") == (standstill is :mishap | :door and control == "m")
   match standstill {
     :mishap | :door => {
       expect hero_position(tab).x == if standstill == :door { 220.0 } else { 1380.0 }
-      tab.click("Carry on")
+      tab.click(if control == "m" { "Close" } else { "Carry on" })
     }
     :tear | :second_tear | :tear_with_mishap => tab.click("Sew on the felt")
     :last_door => {
@@ -169,6 +174,29 @@ test "a pause that's asked for twice, or at the last moment, is still a pause" {
 
   wait(2s)
   expect tab.is_visible("Paused")
+}
+
+test "of a pause and an M during a splash, the later wins, and the other doesn't follow it" {
+  set_time_limit(120s)
+  (keys, screen, way_out): (List<Text>, Str, Str) = each(
+    (["m", "escape"], "Paused", "Carry on"),
+    (["escape", "m"], "The house", "Close"),
+    (["m", "m"], "The house", "Close"),
+  )
+  tab = play_until(:mishap)
+  for key in keys { tab.press(key) }
+  wait(3s)
+  expect tab.texts(css("dialog h2")) == [screen]
+  if screen == "Paused" {
+    tab.click("Map")
+    expect tab.texts(css("dialog h2")) == ["The house"]
+    tab.click("Close")
+    expect tab.texts(css("dialog h2")) == ["Paused"]
+  }
+
+  tab.click(way_out)
+  wait(1s)
+  expect tab.count(css("dialog")) == 0 and hero_position(tab).x == 1380.0
 }
 
 test "a hop by Space while the room stands still doesn't press the Pause button" {

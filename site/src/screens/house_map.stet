@@ -13,7 +13,7 @@ pub view HouseMap() {
     class="sampler map"
     aria-labelledby="map-title"
     on.close={play.close_map()}
-    on.keydown={keys.press_on_map(event)}
+    on.keydown={keys.press_in_menu(event)}
   >
     <hgroup>
       <h2 id="map-title">"The house"</h2>

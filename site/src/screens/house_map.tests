@@ -1,7 +1,7 @@
 import test_tabs { BrowserTab, becomes_true, css, open_tab, wait }
 import ../helpers { bag, hero_position, hold, start, take_up, take_up_saved, tally }
 import ../rooms/house
-import ../rules/bear { carrying }
+import ../rules/bear { carrying, torn_bear }
 import ../rules/game { journey_with, old_save }
 import ../rules/vector { at }
 
@@ -36,6 +36,10 @@ fn marked(tab: BrowserTab) -> Text {
 
 fn is_map_open(tab: BrowserTab) -> Bool { tab.is_visible("The house") }
 
+fn work(tab: BrowserTab, control: Str) {
+  if control is "Map" | "Close" { tab.click(control) } else { tab.press(control) }
+}
+
 fn expect_a_new_bears_map(tab: BrowserTab) {
   expect tab.texts(css(".map .tally")) == ["0 of 5"]
   expect scraps_shown(tab, :attic) == "(felt) (corduroy) (rubber) (felt) (satin)"
@@ -58,8 +62,7 @@ test "a new bear's map has only the attic lit, and the play goes on once it's cl
   tab = start()
   tab.press("m")
   expect_a_new_bears_map(tab)
-  way_out = each("escape", "m", "shift+m", "Close")
-  if way_out == "Close" { tab.click(way_out) } else { tab.press(way_out) }
+  work(tab, each("escape", "m", "shift+m", "Close"))
   expect_play_to_go_on(tab)
 }
 
@@ -76,6 +79,38 @@ test "the map holds him in the air, and forgets the keys that were down" {
   expect hero_position(tab) == held_at
   wait(3s)
   expect hero_position(tab).y > 505.0 and hero_position(tab).x < 450.0
+}
+
+test "a map that's opened from the pause menu closes to it, and the next one doesn't" {
+  tab = start()
+  tab.click("Pause")
+  (way_in, way_out) = each(("Map", "escape"), ("Map", "m"), ("m", "Close"))
+  work(tab, way_in)
+  expect is_map_open(tab) and not tab.is_visible("Paused")
+  work(tab, way_out)
+  expect tab.is_visible("Paused") and not is_map_open(tab)
+  tab.click("Carry on")
+  work(tab, "m")
+  work(tab, way_out)
+  expect_play_to_go_on(tab)
+}
+
+test "a reel that's chosen from the pause menu's map starts the play" {
+  tab = start()
+  for button in ["Pause", "Map", "The Attic, reel 1"] { tab.click(button) }
+  expect_play_to_go_on(tab)
+}
+
+test "M does nothing at the first screen, with Ctrl, or in the mending dialog" {
+  tab = take_up(journey_with(bear: torn_bear([], [:head], [:felt])))
+  tab.press("m")
+  expect tab.is_visible("His head has torn!") and not is_map_open(tab)
+  tab.click("Sew on the felt")
+  tab.press("ctrl+m")
+  expect_play_to_go_on(tab)
+  tab.reload()
+  tab.press("m")
+  expect not is_map_open(tab)
 }
 
 // He's at the library's third reel, with the attic's first felt and the library's satin.

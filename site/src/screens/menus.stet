@@ -68,12 +68,13 @@ pub view Paused() {
     class="sampler paused"
     aria-label="Paused"
     on.close={play.carry_on()}
-    on.keydown={keys.ignore_repeat(event)}
+    on.keydown={keys.press_in_menu(event)}
   >
     <h2>"Paused"</h2>
     <Guide/>
     <div class="row">
       <button class="primary" autofocus on.click={play.carry_on()}>"Carry on"</button>
+      <button on.click={play.open_map()}>"Map"</button>
       <button on.click={play.return_to_stop()}>"Back to the last reel"</button>
       <StartOver/>
     </div>
@@ -111,6 +112,7 @@ view Guide() {
       <li><kbd>"↑"</kbd>"Hop"</li>
       <li><kbd>"↓"</kbd>"Thump down hard"</li>
       <li class="keyboard-only"><kbd>"R"</kbd>"Back to the last reel"</li>
+      <li class="keyboard-only"><kbd>"M"</kbd>"Map"</li>
     </ul>
   </div>
 }

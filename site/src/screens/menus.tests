@@ -69,6 +69,7 @@ test "a key that opens or closes a menu does no more for being held" {
   (key, clicks, focus): (Str, List<Text>, Str) = each(
     ("escape", [], "Pause"),
     ("p", [], "Pause"),
+    ("m", [], "Pause"),
     ("enter", [], "Pause"),
     ("escape", ["Pause"], "Carry on"),
     ("enter", ["Pause"], "Carry on"),
@@ -76,17 +77,23 @@ test "a key that opens or closes a menu does no more for being held" {
     ("enter", ["Pause"], "New bear"),
     ("escape", ["Pause", "New bear"], "Cancel"),
     ("enter", ["Pause", "New bear"], "Cancel"),
+    ("enter", ["Pause"], "Map"),
+    ("m", ["Pause"], "Carry on"),
+    ("m", ["Pause", "Map"], "Close"),
+    ("escape", ["Pause", "Map"], "Close"),
+    ("enter", ["Pause", "Map"], "Close"),
+    ("enter", ["Pause", "Map"], "The Attic, reel 1"),
   )
   tab = start()
   for button in clicks { tab.click(button) }
   tab.focus(focus)
-  before = tab.count(css("dialog"))
+  before = tab.texts(css("dialog h2"))
   tab.key_down(key)
-  after = tab.count(css("dialog"))
+  after = tab.texts(css("dialog h2"))
   expect after != before
   for _ in 0..3 {
     tab.key_repeat(key)
-    expect tab.count(css("dialog")) == after
+    expect tab.texts(css("dialog h2")) == after
   }
 }
 
