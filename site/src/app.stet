@@ -30,7 +30,7 @@ claim never uses Bear.take_damage except [Game.advance]
 
 view Page() {
   <main on.keydown={keys.press(event)} on.keyup={keys.release(event)}>
-    if play.phase == :home { <Ending/> } else { <House/> }
+    if play.is_at_ending { <Ending/> } else { <House/> }
     <dialog.ConfirmDialog/>
   </main>
 }

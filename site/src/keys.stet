@@ -29,8 +29,9 @@ pub fn ignore_repeat(event: KeyEvent) {
 }
 
 pub fn press(event: KeyEvent) {
-  if play.phase is not :playing | :interlude { return }
   command = command_of(event) else return
+  is_map_key_at_home = play.phase == :home and command == :map and not event.in_text_field
+  if play.phase is not :playing | :interlude and not is_map_key_at_home { return }
   event.prevent_default()
   if event.repeat { return }
   match command {

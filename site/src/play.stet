@@ -29,6 +29,7 @@ var map_opened_from = Phase.playing
 
 pub live bear = @game.journey.bear
 pub live room_name = @game.journey.room
+pub live is_at_ending = @phase == :home or (@phase == :map and @map_opened_from == :home)
 pub live saved_journey = @saved.value
 pub live is_save_refused = @saved.is_unreadable
 
@@ -99,7 +100,7 @@ pub fn pause() { interrupt_with(:paused) }
 
 pub fn open_map() {
   @map_opened_from = @phase
-  if @phase == :paused { open(:map) } else { interrupt_with(:map) }
+  if @phase is :paused | :home { open(:map) } else { interrupt_with(:map) }
 }
 
 pub fn close_map() {

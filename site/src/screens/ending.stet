@@ -6,6 +6,7 @@ import ../play
 import ../rooms/house
 import ../rules/bear { Bear }
 import ../rules/part { Part }
+import ./house_map { HouseMap }
 import ./menus { StartOver }
 
 pub view Ending() {
@@ -39,10 +40,14 @@ pub view Ending() {
           on.input={play.rename(value)}
         />
         <button class="primary" on.click={save_picture()}>"Save the portrait"</button>
+        <button on.click={play.open_map()}>"Map"</button>
         <StartOver/>
       </div>
     </div>
   </section>
+
+  // "Back to bed" shows him as he is now, whichever repair was being shown.
+  if play.phase == :map { <HouseMap on.choose={@chosen = none}/> }
 }
 
 // A name that's pasted may have characters that an SVG file can't hold. They become spaces.

@@ -8,7 +8,12 @@ import ../play
 import ../rules/place { Place }
 import ../rules/room { RoomName }
 
-pub view HouseMap() {
+pub view HouseMap(on.choose) {
+  fn choose(place: Place) {
+    on.choose()
+    play.go_back_to(place)
+  }
+
   <dialog.Dialog
     class="sampler map"
     aria-labelledby="map-title"
@@ -20,7 +25,7 @@ pub view HouseMap() {
       <p>"Choose a reel."</p>
     </hgroup>
     <div class="house">
-      for room in RoomName.all { <DollsRoom room={room}/> }
+      for room in RoomName.all { <DollsRoom room={room} on.choose={choose(value)}/> }
     </div>
     <div class="row">
       <button on.click={play.close_map()}>"Close"</button>
@@ -28,7 +33,7 @@ pub view HouseMap() {
   </dialog.Dialog>
 }
 
-view DollsRoom(room: RoomName) {
+view DollsRoom(room: RoomName, on.choose: Place) {
   live is_lit = play.game.journey.has_reached(:reel(room, 0))
 
   <section class="room {room.name}" class.unlit={not @is_lit} aria-label={room.title}>
@@ -38,7 +43,19 @@ view DollsRoom(room: RoomName) {
       <b class="tally">{play.game.journey.tally_in(room)}</b>
       <Scraps room={room}/>
       <div class="reels">
-        for stop in 0..room.stop_count { <ReelButton room={room} stop={stop}/> }
+        for stop in 0..room.stop_count {
+          <Choice
+            place={:reel(room, stop)}
+            class="reel"
+            aria-label="{room.title}, reel {stop + 1}"
+            on.choose={on.choose(value)}
+          >
+            <Spool number={stop + 1}/>
+          </Choice>
+        }
+        if room == :nursery and play.game.journey.has_reached(:bed) {
+          <Choice place={:bed} class="bed" on.choose={on.choose(value)}>"Back to bed"</Choice>
+        }
       </div>
     }
   </section>
@@ -59,19 +76,18 @@ view Scraps(room: RoomName) {
   </ul>
 }
 
-view ReelButton(room: RoomName, stop: Size) {
-  live place = Place.reel(room, stop)
-  live is_here = play.game.journey.place() == @place
+view Choice(place: Place, children: view(), on.choose: Place, ...button) {
+  live is_here = play.game.journey.place() == place
 
   <button
-    class="plain reel"
-    aria-label="{room.title}, reel {stop + 1}"
+    class="plain"
     aria-current={if @is_here { "location" } else { "false" }}
     autofocus={@is_here}
-    disabled={not play.game.journey.has_reached(@place)}
-    on.click={play.go_back_to(@place)}
+    disabled={not play.game.journey.has_reached(place)}
+    on.click={on.choose(place)}
+    ...
   >
-    <Spool number={stop + 1}/>
+    children()
     if @is_here { <Token/> }
   </button>
 }

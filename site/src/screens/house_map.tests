@@ -1,5 +1,5 @@
 import test_tabs { BrowserTab, becomes_true, css, open_tab, wait }
-import ../helpers { bag, hero_position, hold, start, take_up, take_up_saved, tally }
+import ../helpers { bag, hero_position, hold, start, take_up, take_up_saved, tally, drawn_fabrics }
 import ../rooms/house
 import ../rules/bear { carrying, torn_bear }
 import ../rules/game { journey_with, old_save }
@@ -172,6 +172,7 @@ test "each reel on the map puts him at that reel, and is saved at once" {
   room = each(RoomName.all)
   for number, stop in house.room_named(room).stops {
     tab.press("m")
+    expect not tab.is_visible("Back to bed")
     tab.click("{room.title}, reel {number + 1}")
     expect hero_position(tab) == stop.spot - at(0.0, 48.0)
     tab.reload()
@@ -191,4 +192,110 @@ test "when one of two tabs chooses a reel, the other's map gives way to the firs
   expect not is_map_open(second) and first.texts(css("h1")) == ["The Stairs"]
   second.click("Continue on the stairs")
   expect_play_to_go_on(second)
+}
+
+// Bruno is home, with two repairs and no loose scraps.
+pub fn brunos_save() -> Text {
+  bear = torn_bear([(:head, :satin), (:left_leg, :rubber)], [], [])
+  old_save("nursery", 4, bear, is_home: true, name: "Bruno")
+}
+
+// Takes him from the ending to the attic's first felt, and back to bed.
+pub fn fetch_the_first_felt(tab: BrowserTab) {
+  tab.click("Map")
+  tab.click("The Attic, reel 1")
+  hold(tab, "right", 2200ms)
+  tab.press("m")
+  tab.click("Back to bed")
+}
+
+test "a bear who has been home can go out for a scrap and back to bed, until there's a new bear" {
+  tab = take_up_saved(brunos_save())
+  history = tab.texts(css("ol li"))
+  tab.click("Map")
+  expect offered(tab) == [4, 3, 4, 4, 4, 5] and marked(tab) == "Back to bed"
+  tab.click("Close")
+
+  fetch_the_first_felt(tab)
+  expect tab.is_visible("Bruno is home") and tab.texts(css("dd")) == ["2", "1 of 27", "4 of 6"]
+  expect history.size == 2 and tab.texts(css("ol li")) == history
+  tab.reload()
+  tab.click("See his portrait")
+
+  tab.click("New bear")
+  tab.click("Start again")
+  tab.press("m")
+  expect_a_new_bears_map(tab)
+  tab.reload()
+  tab.click("Start rolling")
+  tab.press("m")
+  expect_a_new_bears_map(tab)
+}
+
+test "while he's out again, the first screen says where, and the bed still waits for him" {
+  tab = take_up_saved(brunos_save())
+  tab.press("m")
+  tab.click("The Library, reel 2")
+  tab.reload()
+  tab.click("Continue in the library")
+  for button in ["Pause", "Map"] { tab.click(button) }
+  expect offered(tab) == [4, 3, 4, 4, 4, 5] and marked(tab) == "The Library, reel 2"
+  tab.click("Back to bed")
+  expect tab.is_visible("Bruno is home") and tab.count(css("dialog")) == 0
+}
+
+test "the map closes to the ending as it was, but going back to bed shows him as he is now" {
+  tab = take_up_saved(brunos_save())
+  tab.click(css("ol li:first-child button"))
+  for way_out in ["Close", "escape", "m"] {
+    tab.click("Map")
+    expect is_map_open(tab)
+    work(tab, way_out)
+    expect not is_map_open(tab) and tab.is_visible("As he was after repair 1")
+  }
+
+  tab.click("Map")
+  tab.click("Back to bed")
+  expect not tab.is_visible("As he was after repair 1")
+  expect drawn_fabrics(tab, "#portrait") == ["satin", "plush", "plush", "plush", "rubber", "plush"]
+}
+
+test "an M in his name is only a letter, and one under the question of a new bear does nothing" {
+  tab = take_up(journey_with(room: :nursery, is_home: true))
+  tab.press_in("His name", "m")
+  expect not is_map_open(tab) and tab.value("His name") == "m"
+  tab.click("New bear")
+  tab.press("m")
+  expect not is_map_open(tab)
+}
+
+test "a key that opens or closes the map at the ending does no more for being held" {
+  key = each("m", "enter")
+  tab = take_up_saved(brunos_save())
+  for (focus, is_open) in [("Map", true), ("Close", false)] {
+    tab.focus(focus)
+    tab.key_down(key)
+    for _ in 0..3 {
+      expect is_map_open(tab) == is_open
+      tab.key_repeat(key)
+    }
+
+    tab.key_up(key)
+  }
+}
+
+// He came home with a torn head, and one felt in the bag.
+pub fn torn_homecoming() -> Text {
+  old_save("nursery", 4, torn_bear([], [:head], [:felt]), is_home: true)
+}
+
+test "a tear that he came home with is mended before he moves, and the workbasket works as ever" {
+  tab = take_up_saved(torn_homecoming())
+  tab.click("Map")
+  tab.click("The Bathroom, reel 2")
+  hold(tab, "right", 1s)
+  expect tab.is_visible("His head has torn!") and hero_position(tab).x == 700.0
+  tab.click("Sew on the felt")
+  wait(1s)
+  expect bag(tab) == ["0", "0", "1", "0"] and tally(tab) == "0 of 4"
 }
