@@ -1,6 +1,6 @@
 // Ways for page tests to work the controls and to read the picture.
 import json
-import test_tabs { BrowserTab, becomes_true, css, open_blank_tab, open_tab, wait }
+import test_tabs { BoundingBox, BrowserTab, becomes_true, css, open_blank_tab, open_tab, wait }
 import ./rules/game { Journey }
 import ./rules/vector { Vector, at }
 
@@ -57,6 +57,13 @@ pub fn position_of(tab: BrowserTab, selector: Str) -> Vector {
   (pair, _) = transform.replace("translate(", "").cut(')')
   [x, y] = pair.split(' ').list().filter_map(word => word.to_float()) else panic("{transform}")
   at(x, y)
+}
+
+pub fn is_inside(box: BoundingBox, outer: BoundingBox) -> Bool {
+  outer.x <= box.x
+    and box.x + box.width <= outer.x + outer.width
+    and outer.y <= box.y
+    and box.y + box.height <= outer.y + outer.height
 }
 
 // The fabric that a shape is filled with.

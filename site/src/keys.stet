@@ -15,9 +15,10 @@ table command_for(key: Str) -> Command? {
   else                    => none
 }
 
-// A key that's pressed with one of these belongs to the browser.
+pub fn is_for_browser(event: KeyEvent) -> Bool { event.ctrl or event.meta or event.alt }
+
 fn command_of(event: KeyEvent) -> Command? {
-  if event.ctrl or event.meta or event.alt { none } else { command_for(event.key.lower_ascii()) }
+  if is_for_browser(event) { none } else { command_for(event.key.lower_ascii()) }
 }
 
 // A held key is known by its place on the keyboard, since what it types can change while it's down.

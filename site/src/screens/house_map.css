@@ -87,10 +87,10 @@ h3 { grid-area: name }
 .reel:enabled:hover { background: #fff2 }
 .reel:disabled { color: #9a8f96; opacity: .35 }
 .reel[aria-current=location] { background: #f2c14e55; color: #f0625a }
-.bed { position: relative; flex: 0 1 7.4em; align-self: center; height: calc(100% - .3em); margin: 0 .5em 0 auto; padding: 0 .4em; border-radius: .5em; background: #f6d783; color: var(--ink); font-size: .85em; font-weight: bold; line-height: 1.1; text-align: center; white-space: normal; outline-color: var(--linen); outline-offset: 1px }
+.bed { display: flex; align-items: center; justify-content: center; gap: .2em; flex: 0 1 7.4em; align-self: center; height: calc(100% - .3em); margin: 0 .5em 0 auto; padding: 0 .4em; border-radius: .5em; background: #f6d783; color: var(--ink); font-size: .85em; font-weight: bold; line-height: 1.1; text-align: center; white-space: normal; outline-color: var(--linen); outline-offset: 1px }
 .bed:hover { background: var(--linen) }
 .token { position: absolute; right: -16%; bottom: 0; z-index: 1; width: auto; height: 62%; filter: drop-shadow(0 0 2px #000); pointer-events: none }
-.bed .token { inset: auto -.5em 62% auto }
+.bed .token { position: static; flex: none; width: 1.9em; filter: none }
 
 /* On an upright phone it's a tall, thin house, with a room to each floor. */
 @media (max-width: 559px) {

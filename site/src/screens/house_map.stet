@@ -1,11 +1,12 @@
 // The map: a doll's house that shows what he has found in each room, and takes him back there.
 import widgets/dialog
+import widgets/list_keys
 import ../art/cloth { Outline, Swatch }
 import ../art/miniatures { Furnishing, Spool }
 import ../art/teddy { Teddy }
 import ../keys
 import ../play
-import ../rules/place { Place }
+import ../rules/place { Place, places }
 import ../rules/room { RoomName }
 
 pub view HouseMap(on.choose) {
@@ -78,18 +79,35 @@ view Scraps(room: RoomName) {
 
 view Choice(place: Place, children: view(), on.choose: Place, ...button) {
   live is_here = play.game.journey.place() == place
+  live number = places.find(place) else panic("the map shows only places that exist")
 
   <button
+    id="place-{@number}"
     class="plain"
     aria-current={if @is_here { "location" } else { "false" }}
     autofocus={@is_here}
     disabled={not play.game.journey.has_reached(place)}
     on.click={on.choose(place)}
+    on.keydown={move_focus(event, @number)}
     ...
   >
     children()
     if @is_here { <Token/> }
   </button>
+}
+
+// Left and right go from reel to reel, and up and down from the start of one room to the next.
+fn move_focus(event: KeyEvent, from: Int) {
+  if event.repeat or keys.is_for_browser(event) { return }
+  along = list_keys.move_for(event.key, :row)
+  move = (along else list_keys.move_for(event.key, :column)) else return
+  event.prevent_default()
+  to = list_keys.item_after(move, from, places.size, :leave, number => {
+    place = places[number]
+    play.game.journey.has_reached(place) and (along is not none or place is :reel(_, 0) | :bed)
+  })
+
+  if to is some(number) { Window.focus("place-{number}") }
 }
 
 // He marks where he is himself.

@@ -1,5 +1,8 @@
-import test_tabs { BrowserTab, becomes_true, css, open_tab, wait }
-import ../helpers { bag, hero_position, hold, start, take_up, take_up_saved, tally, drawn_fabrics }
+import test_tabs { BoundingBox, BrowserTab, becomes_true, css, open_tab, wait }
+import ../helpers {
+  bag, hero_position, hold, is_inside, start, take_up, take_up_saved, take_up_on_touch_screen,
+  tally, drawn_fabrics,
+}
 import ../rooms/house
 import ../rules/bear { carrying, torn_bear }
 import ../rules/game { journey_with, old_save }
@@ -298,4 +301,87 @@ test "a tear that he came home with is mended before he moves, and the workbaske
   tab.click("Sew on the felt")
   wait(1s)
   expect bag(tab) == ["0", "0", "1", "0"] and tally(tab) == "0 of 4"
+}
+
+test "the arrow keys start from his reel, go only where he has been, and Enter chooses" {
+  tab = take_up_saved(library_save())
+  tab.press("m")
+  expect tab.is_focused("The Library, reel 3")
+  for (key, reel) in [
+    ("right", "The Library, reel 3"),
+    ("down", "The Library, reel 3"),
+    ("left", "The Library, reel 2"),
+    ("up", "The Library, reel 1"),
+    ("up", "The Stairs, reel 1"),
+    ("left", "The Attic, reel 4"),
+    ("down", "The Stairs, reel 1"),
+    ("right", "The Stairs, reel 2"),
+  ] {
+    tab.press(key)
+    expect tab.is_focused(reel)
+  }
+
+  tab.press(each("enter", "space"))
+  expect hero_position(tab).x == 2000.0 and tab.texts(css("h1")) == ["The Stairs"]
+  expect_play_to_go_on(tab)
+}
+
+test "an arrow that's still held from rolling him doesn't run through the reels" {
+  tab = take_up_saved(library_save())
+  tab.key_down("left")
+  tab.press("m")
+  tab.key_repeat("left")
+  expect tab.is_focused("The Library, reel 3")
+}
+
+test "the keys reach the bed too" {
+  tab = take_up_saved(brunos_save())
+  for key in ["m", "left", "enter"] { tab.press(key) }
+  expect hero_position(tab).x == 6500.0
+  for key in ["m", "down", "enter"] { tab.press(key) }
+  expect tab.is_visible("Bruno is home")
+}
+
+test "the whole map fits a screen of any size, either way up, with room for a finger on each button" {
+  set_time_limit(120s)
+  tab = take_up_on_touch_screen(journey_with(room: :nursery, is_home: true), 390, 800)
+  tab.tap("Map")
+  for (short, long) in [(320, 568), (360, 640), (390, 844), (559, 568), (560, 900), (800, 1280)] {
+    for (width, height) in [(short, long), (long, short)] {
+      tab.resize(width, height)
+      map = tab.bounding_box(css(".map"))
+      expect is_inside(map, BoundingBox { x: 0.0, y: 0.0, width: F64(width), height: F64(height) })
+
+      buttons = tab.bounding_boxes(css(".map button"))
+      expect buttons.size == 26 and buttons.all(box => box.width >= 36.0 and box.height >= 36.0)
+      boxes = buttons + tab.bounding_boxes(css(".map h2, .map h3, .map .tally, .map .scraps"))
+      for i, box in boxes {
+        expect is_inside(box, map) and not boxes[..i].any(other => shrunk(other).overlaps(box))
+      }
+
+      for room in RoomName.all {
+        walls = tab.bounding_box(css(".{room.name}"))
+        contents = tab.bounding_boxes(css(".{room.name} :is(h3, .tally, .scraps, button)"))
+        expect contents.all(box => is_inside(box, walls))
+      }
+    }
+  }
+}
+
+// Neighbors touch, give or take some rounding.
+fn shrunk(box: BoundingBox) -> BoundingBox {
+  BoundingBox { x: box.x + 0.1, y: box.y + 0.1, width: box.width - 0.2, height: box.height - 0.2 }
+}
+
+test "on the smallest phone, a finger can get to the map, a reel and the bed" {
+  set_time_limit(120s)
+  (width, height) = each((320, 568), (568, 320))
+  tab = take_up_on_touch_screen(journey_with(room: :nursery, is_home: true), width, height)
+  for button in ["Map", "The Laundry, reel 3"] { tab.tap(button) }
+  expect hero_position(tab).x == 2380.0
+  tab.tap("Pause")
+  menu = tab.bounding_box(css(".paused"))
+  expect tab.bounding_boxes(css(".paused button")).all(button => is_inside(button, menu))
+  for button in ["Map", "Close", "Map", "Back to bed"] { tab.tap(button) }
+  expect tab.is_visible("Teddy is home")
 }

@@ -23,7 +23,7 @@ h1 { margin: 0; color: #a53a31; font-size: clamp(2rem, 5vw, 3rem); line-height: 
 h1 small { display: block; color: #75573d; font-size: .5em; font-style: italic; font-weight: normal }
 h2 { margin: 0 0 1rem; font-size: 1.6rem }
 
-.paused { width: min(46rem, 100vw - 1.5rem); max-width: none }
+.paused { width: min(50rem, 100vw - 1.5rem); max-width: none }
 .paused .row { justify-content: center; margin-top: 1.5rem }
 
 .guide { grid-column: 1 / -1; display: grid; gap: 1rem; padding-top: 1.25rem; border-top: 2px dashed var(--thread) }
@@ -58,6 +58,16 @@ kbd {
   .fabrics { display: grid; grid-template-columns: 1fr 1fr; text-align: left }
   .fabrics b { display: block }
   .keys { justify-content: center }
+}
+
+/* On a phone that's on its side, the buttons have to show, since they're the way to the map. */
+@media (max-height: 480px) {
+  .paused { padding: 1.1rem 1.4rem }
+  .paused h2 { margin-bottom: .4rem; font-size: 1.3rem }
+  .paused .guide { gap: .5rem; padding-top: .6rem }
+  .paused .fabrics b { display: inline }
+  .paused li { --swatch: 1.7rem }
+  .paused .row { margin-top: .75rem }
 }
 
 @media (pointer: coarse) { .keyboard-only { display: none } }
