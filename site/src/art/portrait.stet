@@ -1,15 +1,19 @@
 // His portrait. It needs no style sheet, so that it looks the same when it's saved as a file.
 import ../rules/bear { Bear }
+import ../rules/fabric { Patch }
 import ../rules/part { Part }
 import ../rules/shape
 import ../rules/vector { Vector, at }
-import ./cloth { Cutting, Weaves }
+import ./cloth { Cutting, Weaves, weave }
 import ./teddy { Teddy }
 
 const bear_scale = 3.2
 
 // There's room for this many cuttings beside a part, and they're its latest.
 const most_cuttings = 3
+
+const quilt_columns = 9
+const square_size = 38
 
 table tag_position(part: Part) -> Vector {
   :head      => at(0.0, -208.0)
@@ -20,10 +24,10 @@ table tag_position(part: Part) -> Vector {
   :left_arm  => at(-176.0, -128.0)
 }
 
-pub view Portrait(bear: Bear, name: Str) {
+pub view Portrait(bear: Bear, name: Str, quilt: [Patch?]) {
   <svg
     id="portrait"
-    viewBox="-300 -310 600 680"
+    viewBox="-300 -310 600 812"
     role="img"
     aria-label="A portrait of {name}"
     font-family="Iowan Old Style, Palatino, Georgia, serif"
@@ -48,7 +52,38 @@ pub view Portrait(bear: Bear, name: Str) {
     >
       {name}
     </text>
+    <g transform="translate(0 319)"><Quilt squares={quilt}/></g>
   </svg>
+}
+
+// It hangs from the origin, and is read as a page is. A blank square is plain calico.
+view Quilt(squares: [Patch?]) {
+  (width, height) = (quilt_columns * square_size, squares.size.ceil_div(quilt_columns) * square_size)
+
+  <g class="quilt" transform="translate({-width / 2} 0)">
+    <rect x="-8" y="-8" width={width + 16} height={height + 16} rx="7" fill="#b8483e"/>
+    for i, square in squares key i {
+      (x, y) = (i % quilt_columns * square_size, i / quilt_columns * square_size)
+      <g transform="translate({x} {y})">
+        <rect
+          class="square"
+          width={square_size}
+          height={square_size}
+          fill={if square is some(fabric) { weave(fabric) } else { "#efe0c2" }}
+          stroke="#7d5a2c"
+        />
+        <rect
+          x="4"
+          y="4"
+          width={square_size - 8}
+          height={square_size - 8}
+          fill="none"
+          stroke={if square is none { "#c9a574" } else { "#fff8e8" }}
+          stroke-dasharray="3 3"
+        />
+      </g>
+    }
+  </g>
 }
 
 view Frame() {
@@ -56,12 +91,12 @@ view Frame() {
     <stop offset="0" stop-color="#4f7f78"/>
     <stop offset="1" stop-color="#1f3a3b"/>
   </radialGradient>
-  <rect x="-300" y="-310" width="600" height="680" rx="14" fill="#a8782e"/>
+  <rect x="-300" y="-310" width="600" height="812" rx="14" fill="#a8782e"/>
   <rect
     x="-286"
     y="-296"
     width="572"
-    height="652"
+    height="784"
     rx="8"
     fill="none"
     stroke="#e3bb62"
@@ -71,7 +106,7 @@ view Frame() {
     x="-286"
     y="-296"
     width="572"
-    height="652"
+    height="784"
     fill="none"
     stroke="#b88a38"
     stroke-width="9"
@@ -82,7 +117,7 @@ view Frame() {
     x="-268"
     y="-278"
     width="536"
-    height="616"
+    height="748"
     fill="url(#velvet)"
     stroke="#5c3f16"
     stroke-width="4"
@@ -91,7 +126,7 @@ view Frame() {
     x="-252"
     y="-262"
     width="504"
-    height="584"
+    height="716"
     rx="6"
     fill="none"
     stroke="#e3bb62"

@@ -108,6 +108,12 @@ pub fn Journey.loose_scraps_in(self, room: RoomName) -> List<LooseScrap> {
   })
 }
 
+// A square for each of the house's loose scraps, which has its fabric once he has taken it.
+pub fn Journey.quilt(self) -> List<Patch?> {
+  RoomName.all.flat_map(room => @loose_scraps_in(room))
+    .map(scrap => if scrap.is_taken { scrap.fabric } else { none })
+}
+
 // How many of a room's loose scraps he has taken, as in "3 of 5".
 pub fn Journey.tally_in(self, room: RoomName) -> Text {
   "{@picked.count(taken => taken.0 == room)} of {room.scrap_count}"

@@ -17,7 +17,7 @@ pub view Ending() {
 
   <section class="ending">
     <figure>
-      <Portrait bear={@sitter} name={@name}/>
+      <Portrait bear={@sitter} name={@name} quilt={play.game.journey.quilt()}/>
       <figcaption role="status">
         if @chosen is some(count) {
           "As he was after repair {count}"

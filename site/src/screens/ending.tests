@@ -1,8 +1,13 @@
 import test_tabs { BrowserTab, becomes_true, css, wait }
-import ../helpers { drawn_fabrics, fabric_of, fall_on, open_muted, swatches, take_up }
+import ../helpers {
+  drawn_fabrics, fabric_of, fall_on, is_inside, open_muted, swatches, take_up, take_up_saved,
+}
+import ../rules/bear { torn_bear }
 import ../rules/contact { patched }
-import ../rules/fabric { Fabric }
-import ../rules/game { Game, journey_with }
+import ../rules/fabric { Fabric, patches }
+import ../rules/game { Game, Journey, journey_with }
+import ../rules/room { RoomName }
+import ./house_map { brunos_save, fetch_the_first_felt }
 
 with test_tabs
 
@@ -149,4 +154,73 @@ test "a journey that was saved with satin over satin keeps its history" {
     "The plush wore through on the floor in the attic.",
     "The satin wore through on a step on the stairs.",
   ]
+}
+
+// The fabric of each square, or "" for a blank one.
+fn quilt_on(tab: BrowserTab) -> List<Text> {
+  List.filled_by(tab.count(css("#portrait .square")), i => {
+    fabric_of(tab, ".quilt > g:nth-of-type({i + 1}) .square").replace("#efe0c2", "")
+  })
+}
+
+fn quilt_in_file(picture: Str) -> List<Text> {
+  picture.split('<').list().filter(tag => tag.contains(`class="square`)).map(tag => {
+    (_, some(rest)) = tag.cut_text(`fill="`) else panic("{tag} has no fill")
+    rest.cut('"').0.replace("url(#", "").replace(")", "").replace("#efe0c2", "")
+  })
+}
+
+test "a scrap that he goes back for joins the quilt, in the saved picture and at any repair" {
+  set_time_limit(120s)
+  tab = take_up_saved(brunos_save())
+  tab.set_frame_rate(20)
+  var squares: List<Text> = List.filled(27, "")
+  expect quilt_on(tab) == squares
+
+  fetch_the_first_felt(tab)
+  squares[0] = "felt"
+  expect quilt_on(tab) == squares
+  tab.click("Save the portrait")
+  tab.click(css("li:first-child button"))
+  expect tab.is_visible("As he was after repair 1") and quilt_on(tab) == squares
+  tab.click("Save the portrait")
+  expect tab.downloads().map(file => quilt_in_file(file.text())) == [squares, squares]
+}
+
+test "the quilt is in the map's order, has scraps that are sewn on him, and none from a workbasket" {
+  bear = torn_bear([(:head, :rubber), (:tummy, :corduroy)], [], [:satin, :satin, :felt])
+  picked: List<(RoomName, Int)> = [(:nursery, 2), (:library, 0), (:attic, 1)]
+  tab = take_up(journey_with(room: :nursery, bear: bear, picked: picked, is_home: true))
+  var squares: List<Text> = List.filled(27, "")
+  (squares[1], squares[10], squares[26]) = ("corduroy", "satin", "rubber")
+  expect quilt_on(tab) == squares
+}
+
+// He has taken every loose scrap, and has had three patches on each part.
+fn fullest_homecoming() -> Journey {
+  picked = RoomName.all.flat_map(room => List.filled_by(room.scrap_count, n => (room, n)))
+  worn = Part.all.flat_map(part => patches[..3].map(patch => (part, patch)))
+  bear = torn_bear(worn, [], List.filled(9, Fabric.felt))
+  var game = Game(journey_with(room: :nursery, bear: bear, picked: picked, is_home: true))
+  game.rename("Sir Wm Wobblesworth")
+  game.journey
+}
+
+test "a full quilt has all 27 in rows of nine, and hides nothing" {
+  set_time_limit(120s)
+  tab = take_up(fullest_homecoming())
+  expect quilt_on(tab).map(fabric => fabric.first_bytes(1)).join("")
+    == "fcrfs" + "crfsc" + "srcfcr" + "fscf" + "frsf" + "sfr"
+
+  quilt = tab.bounding_box(css(".quilt"))
+  expect is_inside(quilt, tab.bounding_box(css("#portrait > rect[stroke-dasharray='8 7']")))
+  others = tab.bounding_boxes(css("#portrait > path, #portrait :is(.teddy, .tag, .name)"))
+  expect others.size == 9 and not others.any(other => other.overlaps(quilt))
+
+  squares = tab.bounding_boxes(css(".square"))
+  for i in 1..27 {
+    (last, next) = (squares[i - 1], squares[i])
+    expect if i % 9 == 0 { next.y > last.y + last.height / 2.0 } else { next.y == last.y }
+    expect if i % 9 == 0 { next.x == squares[0].x } else { next.x > last.x + last.width / 2.0 }
+  }
 }
