@@ -154,6 +154,23 @@ test "the fabric that the fall's marker shows is the one that lands by the cat" 
   expect hero_position(loud).x == 1880.0 and loud.count(css(".cat.awake")) == 0
 }
 
+test "the hint by the cat says why he needs felt, and no more than that once he's falling" {
+  set_time_limit(120s)
+  tab = take_up(journey_with(room: :library, stop: 3))
+  tab.set_frame_rate(20)
+  wait(500ms)
+  expect tab.texts(css(".hint")) == [
+    "He needs felt here, to land quietly. Turn a part you can spare to the floor, and press ↓ to thump it until it tears.",
+  ]
+
+  tab.key_down("right")
+  expect becomes_true(5s, () => tab.count(css(".aim")) == 1)
+  while tab.count(css(".aim")) == 1 {
+    expect tab.texts(css(".hint")) == ["He needs felt here, to land quietly."]
+    wait(100ms)
+  }
+}
+
 test "the sound is on at first, plays without a fault, and stays off once it's turned off" {
   set_time_limit(120s)
   tab = open_tab("/")

@@ -19,6 +19,15 @@ pub type Patch = Fabric where it != :plush
 
 pub const patches: List<Patch> = [:satin, :corduroy, :rubber, :felt]
 
+// Why the way on would call for it.
+pub table purpose(patch: Patch) -> Str {
+  :satin    => "to slide"
+  :corduroy => "to grip"
+  :rubber   => "to bounce"
+  :felt     => "to land quietly"
+  :plush    => panic("a patch is never plush")
+}
+
 // The bag and the mending dialog show just these, so no scrap can go unseen.
 claim every patch: Patch { patches.has(patch) }
 

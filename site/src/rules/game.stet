@@ -9,7 +9,7 @@ import ./event {
   Event, finds_in, has_hit_hard, landings_use_his_fabrics, loud_landings_wake, tears_are_reported,
   wear_adds_up, wears_only_from_hard_landings,
 }
-import ./fabric { Fabric, Patch }
+import ./fabric { Fabric, Patch, purpose }
 import ./part { Part }
 import ./place { Place, further_of }
 import ./room { Room, RoomName, Stop, is_over, sleeper_on }
@@ -110,7 +110,8 @@ pub fn Journey.loose_scraps_in(self, room: RoomName) -> List<LooseScrap> {
 
 // A square for each of the house's loose scraps, which has its fabric once he has taken it.
 pub fn Journey.quilt(self) -> List<Patch?> {
-  RoomName.all.flat_map(room => @loose_scraps_in(room))
+  RoomName.all
+    .flat_map(room => @loose_scraps_in(room))
     .map(scrap => if scrap.is_taken { scrap.fabric } else { none })
 }
 
@@ -395,7 +396,7 @@ fn offer_scrap(edit bear: Bear, fabric: Patch) -> Bool {
 }
 
 // The fabric that the way on calls for, if he isn't wearing it yet.
-pub fn Game.missing_fabric(self) -> Fabric? {
+pub fn Game.missing_fabric(self) -> Patch? {
   needed = try @stop().basket
   if @journey.bear.wears(needed) { none } else { needed }
 }
@@ -417,9 +418,13 @@ pub fn Game.suggested_scrap(self, part: Part) -> Fabric {
 
 pub fn Game.hint(self) -> Text {
   needed = @missing_fabric() else return @stop().hint
+  need = "He needs {needed.name} here, {purpose(needed)}."
+
+  // In a long fall, there's no floor to thump and no workbasket at hand.
+  if @tumble.is_in_long_fall() or @pace < 1.0 { return need }
   if @journey.bear.scraps_of(needed) == 0 {
-    return "He needs {needed.name} here. There's a scrap of it in the workbasket."
+    return "{need} There's a scrap of it in the workbasket."
   }
 
-  "He needs {needed.name} here. Turn a part you can spare to the floor, and press ↓ to thump it until it tears."
+  "{need} Turn a part you can spare to the floor, and press ↓ to thump it until it tears."
 }

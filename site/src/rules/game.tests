@@ -61,9 +61,34 @@ test "a scrap that he took in one room doesn't use up one in the next" {
 
 test "a workbasket gives one scrap, and the hint says where to get it" {
   var game = Game(Journey { room: :laundry, stop: 1 })
-  expect game.hint() == "He needs corduroy here. There's a scrap of it in the workbasket."
+  expect game.hint() == "He needs corduroy here, to grip. There's a scrap of it in the workbasket."
   _ = play_for(edit game, 1.0)
   expect game.journey.bear.found == [Fabric.corduroy]
+}
+
+test "the hint says what each fabric is for" {
+  (stop, need) = each(
+    (1, "He needs rubber here, to bounce."),
+    (2, "He needs corduroy here, to grip."),
+    (3, "He needs satin here, to slide."),
+    (4, "He needs felt here, to land quietly."),
+  )
+  expect Game(Journey { room: :nursery, stop }).hint().starts_with("{need} There's")
+}
+
+test "the advice is left out for as long as time is slowed, and is back once he's down" {
+  var game = Game(Journey { room: :library, stop: 3, bear: carrying(each([], [:felt])) })
+  game.tumble = Tumble(at(3600.0, 1100.0))
+  advised = game.hint()
+  var slow_frames = 0
+  for _ in 0..300 {
+    _ = game.advance(1.0 / 60.0, :still)
+    if game.pace == 1.0 { continue }
+    slow_frames += 1
+    expect game.hint() == "He needs felt here, to land quietly."
+  }
+
+  expect slow_frames > 60 and game.hint() == advised
 }
 
 test "a saved journey is refused if play couldn't have made it" {

@@ -301,6 +301,7 @@ test "a tear that he came home with is mended before he moves, and the workbaske
   tab.click("Sew on the felt")
   wait(1s)
   expect bag(tab) == ["0", "0", "1", "0"] and tally(tab) == "0 of 4"
+  expect tab.texts(css(".hint"))[0].starts_with("He needs rubber here, to bounce. ")
 }
 
 test "the arrow keys start from his reel, go only where he has been, and Enter chooses" {

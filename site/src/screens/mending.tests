@@ -172,5 +172,6 @@ test "a workbasket makes up for the only rubber that he wore, once it's mended w
   expect bag(tab) == ["0", "0", "0", "1"]
   tab.click("Sew on the felt")
   wait(1s)
-  expect bag(tab) == ["0", "0", "1", "0"] and tab.has_text(css(".hint"), "He needs rubber here.")
+  expect bag(tab) == ["0", "0", "1", "0"]
+    and tab.has_text(css(".hint"), "He needs rubber here, to bounce.")
 }

@@ -168,9 +168,9 @@ test "no label or button reaches into the open area, on either side of each chan
   set_time_limit(120s)
 
   // This is the longest hint that there is.
-  tab = take_up_on_touch_screen(journey_with(room: :laundry, stop: 1), 1280, 800)
+  tab = take_up_on_touch_screen(journey_with(room: :library, stop: 3), 1280, 800)
   wait(1s)
-  expect tab.has_text(css(".hint"), "He needs corduroy here. Turn a part")
+  expect tab.has_text(css(".hint"), "He needs felt here, to land quietly. Turn a part")
   for (width, height) in [
     (1241, 700), (1240, 700), (761, 481), (760, 481), (761, 480), (360, 640), (640, 360),
   ] {

@@ -43,8 +43,9 @@ test "the left and thump buttons do as their keys do" {
 test "on a phone, either way up, nothing over the room overlaps or runs off the screen" {
   set_time_limit(120s)
 
-  // This room has the longest name, and this reel has a long hint.
-  tab = take_up_on_touch_screen(journey_with(room: :bathroom, stop: 1), 360, 700)
+  // The bathroom has the longest name, and the library has the longest hint.
+  journey = each(journey_with(room: :bathroom, stop: 1), journey_with(room: :library, stop: 3))
+  tab = take_up_on_touch_screen(journey, 360, 700)
   wait(1s)
   for (short, long) in [
     (320, 568), (360, 640), (360, 700), (360, 740), (375, 667), (390, 844), (430, 932),
