@@ -11,6 +11,7 @@ import ./rules/part { Part }
 import ./rules/place { Place }
 import ./rules/room { Mishap }
 import ./sound
+import ./viewport
 
 // In an interlude, the room stands still for a moment to show what has just happened.
 pub type Phase = title | playing | paused | map | interlude | mending | home
@@ -19,7 +20,7 @@ live saved = storage.slot("journey", Journey(), on.outside_change: give_way())
 
 pub var phase = Phase.title
 pub var game = saved_game()
-pub var focus = camera.focus_of(@game)
+pub var focus = camera.focus_of(@game, viewport.is_upright_phone)
 pub var mishap: Mishap? = none
 pub var has_given_way = false
 
@@ -57,7 +58,7 @@ fn begin(take next: Game) {
 }
 
 fn cut_to_bear() {
-  @focus = camera.focus_of(@game)
+  @focus = camera.focus_of(@game, viewport.is_upright_phone)
   effects.clear()
 }
 
@@ -173,7 +174,7 @@ task run_frames {
     seconds = min(now - last_frame, 50.0) / 1000.0
     last_frame = now
     events = @game.advance(seconds, controls.spin)
-    @focus = camera.follow(@focus, @game, seconds)
+    @focus = camera.follow(@focus, @game, viewport.is_upright_phone, seconds)
     effects.relax(seconds)
     if events.is_empty() { continue }
     react_to(events)

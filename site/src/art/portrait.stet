@@ -58,7 +58,8 @@ pub view Portrait(bear: Bear, name: Str, quilt: [Patch?]) {
 
 // It hangs from the origin, and is read as a page is. A blank square is plain calico.
 view Quilt(squares: [Patch?]) {
-  (width, height) = (quilt_columns * square_size, squares.size.ceil_div(quilt_columns) * square_size)
+  (width, height) =
+    (quilt_columns * square_size, squares.size.ceil_div(quilt_columns) * square_size)
 
   <g class="quilt" transform="translate({-width / 2} 0)">
     <rect x="-8" y="-8" width={width + 16} height={height + 16} rx="7" fill="#b8483e"/>

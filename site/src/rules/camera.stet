@@ -11,16 +11,37 @@ pub fn view_size(window_width: Int, window_height: Int) -> Vector {
   window * max(least_view.x / window.x, least_view.y / window.y)
 }
 
+pub fn is_upright_phone(window_width: Int, window_height: Int) -> Bool {
+  window_width <= 760 and window_height > window_width
+}
+
 // It looks ahead of him, and down toward where he'll land.
-pub fn focus_of(game: Game) -> Vector {
+pub fn focus_of(game: Game, is_narrow: Bool) -> Vector {
   here = game.position()
   drop = (game.tumble.ahead?.path.last()?.y else here.y) - here.y
   lead = (game.tumble.body.velocity.x * 0.45).clamp(-300.0, 400.0)
-  here + at(lead, (drop * 0.6).clamp(0.0, 290.0) - 10.0)
+
+  // What a workbasket is for lies to its right, and would be off an upright phone's narrow screen.
+  // So at rest he's a third of the way across, and the usual lead takes over as he gets going.
+  extra = if is_narrow and is_by_workbasket(game) {
+    max(least_view.x / 6.0 - lead.abs(), 0.0)
+  } else {
+    0.0
+  }
+
+  here + at(lead + extra, (drop * 0.6).clamp(0.0, 290.0) - 10.0)
 }
 
-pub fn follow(focus: Vector, game: Game, seconds: F64) -> Vector {
-  focus + (focus_of(game) - focus) * min(seconds * 4.5, 1.0)
+// This reaches from behind the reel to beyond the basket, and as high as a hop.
+fn is_by_workbasket(game: Game) -> Bool {
+  game.room.stops.any(stop => {
+    offset = game.position() - stop.spot
+    stop.basket is not none and offset.x.abs() < 220.0 and -280.0 < offset.y < 0.0
+  })
+}
+
+pub fn follow(focus: Vector, game: Game, is_narrow: Bool, seconds: F64) -> Vector {
+  focus + (focus_of(game, is_narrow) - focus) * min(seconds * 4.5, 1.0)
 }
 
 // The view's top left corner. It stays between the room's walls. Its middle stays a fixed way above
@@ -76,3 +97,5 @@ expect view_size(380, 800) == at(760.0, 1600.0)
 expect corner(at(100.0, 500.0), at(1000.0, 800.0), at(3000.0, 1200.0)) == at(0.0, 100.0)
 expect corner(at(2900.0, 1190.0), at(1000.0, 800.0), at(3000.0, 1200.0)) == at(2000.0, 500.0)
 expect corner(at(100.0, 500.0), at(4000.0, 800.0), at(3000.0, 1200.0)).x == -500.0
+expect is_upright_phone(390, 800) and not is_upright_phone(568, 320)
+expect not is_upright_phone(768, 1024)

@@ -18,26 +18,19 @@ import ../rules/contact
 import ../rules/room { RoomName }
 import ../rules/shape
 import ../rules/vector { Vector }
+import ../viewport
 
 // The marker reaches this far from the spot that it marks.
 const marker_reach = 60.0
 
-var window_size = Window.size()
-live view_size = camera.view_size(@window_size.0, @window_size.1)
-live open_area = camera.open_area(@window_size.0, @window_size.1)
+live view_size = camera.view_size(viewport.size.0, viewport.size.1)
+live open_area = camera.open_area(viewport.size.0, viewport.size.1)
 
 live corner = camera.keep_in_sight(
   camera.corner(play.focus, @view_size, play.game.room.size),
   play.game.position(),
   @open_area,
 )
-
-task follow_window_size {
-  loop {
-    await Window.wait_for(["resize"])
-    @window_size = Window.size()
-  }
-}
 
 fn translate(to: Vector) -> Text { "translate({to.x.to_fixed(1)} {to.y.to_fixed(1)})" }
 

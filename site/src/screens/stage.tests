@@ -1,7 +1,7 @@
 import test_tabs { BoundingBox, BrowserTab, becomes_true, css, wait }
 import ../helpers {
   bag, fabric_of, hero_position, hold, position_of, start, swatches, take_up,
-  take_up_on_touch_screen, tally,
+  take_up_on_touch_screen, take_up_saved, tally,
 }
 import ../rooms/house
 import ../rules/bear { Bear, carrying }
@@ -9,6 +9,7 @@ import ../rules/contact { patched }
 import ../rules/game { journey_with }
 import ../rules/part { Part }
 import ../rules/vector { at }
+import ./house_map { torn_homecoming }
 
 with test_tabs
 
@@ -23,6 +24,56 @@ test "the camera keeps him on the screen and clear of the labels, even on the fl
   expect hero.x > 0.0 and hero.x + hero.width < F64(width)
   expect hero.y > 0.0 and hero.y + hero.height < F64(height)
   expect not tab.bounding_boxes(css(".hud .label")).any(label => label.overlaps(hero))
+}
+
+// How far across the screen he is, as a share of its width.
+fn way_across(tab: BrowserTab) -> F64 {
+  view_box = tab.attribute(css(".stage"), "viewBox") else ""
+  width = view_box.split(' ').list()[2].to_float() else panic("{view_box}")
+  (hero_position(tab).x + position_of(tab, ".stage > g").x) / width
+}
+
+test "on an upright phone he rests a third of the way across at each workbasket, and only there" {
+  set_time_limit(120s)
+  (width, height, share) = each((320, 568, 1.0 / 3.0), (740, 700, 0.5))
+  name = each(RoomName.all)
+  tab = take_up(journey_with(room: :nursery, stop: 4))
+  tab.set_frame_rate(20)
+  tab.resize(width, height)
+  for number, stop in house.room_named(name).stops {
+    // Near a wall, it's the wall that places the view.
+    if stop.spot.x < 430.0 { continue }
+    tab.press("m")
+    tab.click("{name.title}, reel {number + 1}")
+    wait(300ms)
+    expect (way_across(tab) - if stop.basket is none { 0.5 } else { share }).abs() < 0.01
+  }
+}
+
+test "so he does if he rolls on to the basket itself, and the phone is then turned upright" {
+  set_time_limit(120s)
+  tab = take_up(journey_with(room: :bathroom))
+  tab.set_frame_rate(20)
+  tab.resize(800, 390)
+  tab.key_down("right")
+  expect becomes_true(5s, () => hero_position(tab).x > 700.0)
+  tab.key_up("right")
+  wait(2s)
+  expect 750.0 < hero_position(tab).x < 900.0
+  tab.resize(390, 800)
+  wait(1500ms)
+  expect (way_across(tab) - 1.0 / 3.0).abs() < 0.01
+}
+
+test "at 390 by 800, he rests between 100 and 160 pixels in at the bathroom's first workbasket" {
+  set_time_limit(120s)
+  tab = take_up_saved(torn_homecoming())
+  tab.set_frame_rate(20)
+  tab.resize(390, 800)
+  for button in ["Map", "The Bathroom, reel 2", "Sew on the felt"] { tab.click(button) }
+  wait(1s)
+  hero = tab.bounding_box(css("#hero"))
+  expect 100.0 < hero.x and hero.x + hero.width < 160.0
 }
 
 test "a worn part is drawn threadbare, and its bar shows what's left" {
