@@ -51,11 +51,18 @@ button { width: 100% }
   .preview { width: 11rem; margin: auto }
 }
 
+/* On a phone that's on its side, the choices are two abreast, each with its count under its name. */
 @media (max-height: 480px) {
-  .mending[open] { grid-template-columns: 1fr 2.6fr; gap: 1rem; padding: 1.4rem }
-  form { gap: .45rem }
+  .mending[open] { grid-template-columns: 1fr 3.4fr; gap: .8rem; max-height: calc(100dvh - .5rem); padding: 1.1rem 1.3rem }
+  .preview { width: 100% }
+  form { gap: .4rem }
+  h2 { font-size: 1.3rem }
+  form > p { font-size: .9rem; line-height: 1.2 }
   fieldset { grid-template-columns: 1fr 1fr }
-  .choice { gap: .4rem; font-size: .85rem; --swatch: 1.7rem }
+  .choice { display: grid; grid-template: "swatch name" "swatch count" / auto 1fr; gap: 0 .4rem; padding: .25rem .4rem; font-size: .85rem; line-height: 1.25; --swatch: 1.7rem }
+  .choice :global(.swatch) { grid-area: swatch }
+  .choice span { grid-area: name }
+  .choice small { grid-area: count; margin-left: 0; font-size: inherit }
 }
 
 @media (pointer: coarse) { .key-help { display: none } }

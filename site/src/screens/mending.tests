@@ -1,8 +1,11 @@
-import test_tabs { becomes_true, css, wait }
-import ../helpers { bag, drawn_fabrics, hero_position, hold, start, take_up, thump }
+import test_tabs { BoundingBox, becomes_true, css, wait }
+import ../helpers {
+  bag, drawn_fabrics, hero_position, hold, is_inside, start, take_up, take_up_on_touch_screen,
+  thump,
+}
 import ../rules/bear { Bear, carrying, torn_bear }
 import ../rules/contact { patched }
-import ../rules/fabric { Fabric }
+import ../rules/fabric { Fabric, Patch, patches }
 import ../rules/game { Journey, journey_with }
 
 with test_tabs
@@ -174,4 +177,30 @@ test "a workbasket makes up for the only rubber that he wore, once it's mended w
   wait(1s)
   expect bag(tab) == ["0", "0", "1", "0"]
     and tab.has_text(css(".hint"), "He needs rubber here, to bounce.")
+}
+
+test "on a phone that's on its side, each count is in its box and the whole dialog shows" {
+  set_time_limit(120s)
+
+  // These are the longest words that the dialog can have.
+  scraps: List<Patch> = patches.flat_map(patch => List.filled(12, patch))
+  var bear = torn_bear([(:right_arm, each<Patch>(:corduroy, :satin))], [], scraps)
+  bear.take_damage(:right_arm, 100, "the ironing board in the laundry")
+  tab = if each(true, false) {
+    take_up_on_touch_screen(journey_with(bear: bear), 568, 320)
+  } else {
+    take_up(journey_with(bear: bear))
+  }
+
+  for (width, height) in [(568, 320), (600, 320), (640, 360), (844, 390)] {
+    tab.resize(width, height)
+    dialog = tab.bounding_box(css(".mending"))
+    expect is_inside(dialog, BoundingBox { x: 0.0, y: 0.0, width: F64(width), height: F64(height) })
+    expect tab.bounding_boxes(css(".mending > *, .mending button"))
+      .all(box => is_inside(box, dialog))
+    for i, box in tab.bounding_boxes(css(".choice")) {
+      contents = tab.bounding_boxes(css(".choice:nth-child({i + 1}) :is(.swatch, b, em, small)"))
+      expect contents.size >= 3 and contents.all(content => is_inside(content, box))
+    }
+  }
 }
