@@ -21,7 +21,7 @@ claim never uses Game.new except [play.start_over, play.saved_game, Game.arrive_
 // Only the mending dialog makes a repair.
 claim never uses Bear.mend except [Mending]
 
-// He's only taken to another place by the map or by a door.
+// Only the map takes him back.
 claim never uses Game.go_back_to except [HouseMap]
 
 // He finds scraps and takes knocks only in a frame of play.

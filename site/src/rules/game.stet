@@ -55,6 +55,11 @@ pub type Journey {
 
 pub Journey is Json
 
+// Wherever he has gone, what's saved is read back as it was.
+pub proof fn reads_back(journey: Journey) {
+  claim json.try_decode<Journey>(json.encode(journey)) == journey
+}
+
 pub fn Journey.new() -> Journey { Journey {} }
 
 // A saved reel that the room doesn't have counts as its first.
@@ -102,6 +107,9 @@ pub data LooseScrap { fabric: Patch, is_taken: Bool }
 
 // A room's loose scraps, in the order that the map shows them.
 pub fn Journey.loose_scraps_in(self, room: RoomName) -> List<LooseScrap> {
+  claim result.size == room.scrap_count
+  claim every number in 0..result.size { result[number].is_taken == @picked.has((room, number)) }
+
   scraps = house.room_named(room).scraps
   List.filled_by(scraps.size, number => {
     LooseScrap { fabric: scraps[number].fabric, is_taken: @picked.has((room, number)) }
@@ -110,6 +118,13 @@ pub fn Journey.loose_scraps_in(self, room: RoomName) -> List<LooseScrap> {
 
 // A square for each of the house's loose scraps, which has its fabric once he has taken it.
 pub fn Journey.quilt(self) -> List<Patch?> {
+  claim result.size == house.scrap_count
+  claim every room: RoomName {
+    every number in 0..room.scrap_count {
+      (result[scraps_before(room) + number] is not none) == @picked.has((room, number))
+    }
+  }
+
   RoomName.all
     .flat_map(room => @loose_scraps_in(room))
     .map(scrap => if scrap.is_taken { scrap.fabric } else { none })
@@ -198,6 +213,10 @@ pub fn Game.go_back_to(edit self, place: Place) -> Bool {
 
 fn Game.arrive_at(edit self, place: Place) {
   require place.exists()
+
+  // This is the one place where a game is made afresh around the same bear.
+  claim @journey.bear == old @journey.bear and @journey.name == old @journey.name
+  claim @journey.picked == old @journey.picked
 
   @journey.move_to(place)
   self = Game(@journey)

@@ -21,12 +21,24 @@ pub fn Place.exists(self) -> Bool {
 
 // Whether this comes later in the house than the other.
 pub fn Place.is_beyond(self, other: Place) -> Bool {
+  claim if @exists() and other.exists() { result == (reels_before(self) > reels_before(other)) }
+
   match (self, other) {
     (_, :bed) => false
     (:bed, _) => true
     (:reel(room, stop), :reel(other_room, other_stop)) => {
       Int(room) > Int(other_room) or (room == other_room and stop > other_stop)
     }
+  }
+}
+
+spec fn reels_before(place: Place) -> Int {
+  match place {
+    :reel(room, stop) => {
+      RoomName.all.sum(other => if Int(other) < Int(room) { Int(other.stop_count) } else { 0 })
+        + stop
+    }
+    :bed => RoomName.all.sum(room => Int(room.stop_count))
   }
 }
 
