@@ -335,6 +335,21 @@ test "an arrow that's still held from rolling him doesn't run through the reels"
   expect tab.is_focused("The Library, reel 3")
 }
 
+test "the keys still close the map after a click on something that can't be chosen" {
+  set_time_limit(120s)
+  tab = start()
+  tab.set_frame_rate(20)
+  tab.press("m")
+
+  // That's the attic's third reel, or a dark room.
+  tab.point_at(css(each(".attic .reels", ".nursery")), 150.0, 30.0)
+  tab.pointer_down()
+  tab.pointer_up()
+  expect marked(tab) == "The Attic, reel 1"
+  tab.press(each("m", "escape"))
+  expect_play_to_go_on(tab)
+}
+
 test "the keys reach the bed too" {
   tab = take_up_saved(brunos_save())
   for key in ["m", "left", "enter"] { tab.press(key) }
