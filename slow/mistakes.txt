@@ -8,8 +8,8 @@ the camera ignores the floor's height: rules/camera.stet
 + min(focus.y, room_size.y - 900.0) - view.y / 2.0
 
 the camera doesn't follow him: play.stet
-- @focus = camera.follow(@focus, @game, seconds)
-+ @focus = camera.follow(@focus, @game, 0.0)
+- viewport.is_upright_phone, seconds)
++ viewport.is_upright_phone, 0.0)
 
 light wear isn't drawn: art/teddy.stet
 - } else if wear > 0 {
@@ -120,8 +120,8 @@ going back to a reel undoes his wear: rules/game.stet
 + (@tumble, @journey.bear) = (Tumble(@stop().spot), @journey.bear.after_repairs(@journey.bear.repairs.size))
 
 a door keeps his stop's number: rules/game.stet
-- room: next, stop: 0
-+ room: next
+- :reel(next, 0)
++ :reel(next, min(@journey.stop, 2))
 
 he can leave a room in the air: rules/game.stet
 - is_over(here, @room.exit) and not @tumble.is_in_air()
@@ -286,8 +286,8 @@ he catches on the corner at a join: rules/contact.stet
 + across_joins(slabs[..0], center, lobe.radius)
 
 a held Escape shuts the pause menu again: screens/menus.stet
-- on.keydown={keys.ignore_repeat(event)}
-+ on.keyup={keys.ignore_repeat(event)}
+- on.keydown={keys.press_in_menu(event)}
++ on.keydown={if not event.repeat { keys.press_in_menu(event) }}
 
 a key that's let go under Alt goes on steering: keys.stet
 - controls.release(source_of(event))
@@ -312,13 +312,51 @@ every fabric that he wears has just torn: screens/mending.stet
 + if play.bear.wears(fabric) {
 
 a pause at a door is dropped: play.stet
-- if @phase == :interlude { @is_pause_waiting
-+ if rescue.running { @is_pause_waiting
+- if @phase == :interlude { @waiting
++ if rescue.running { @waiting
 
 the pause menu follows the mending dialog: play.stet
-- enough.\n  @is_pause_waiting = false
-+ enough.\n  if screen == :paused { @is_pause_waiting = false }
+- enough.\n  @waiting = none
++ enough.\n  if screen is :paused | :map { @waiting = none }
 
 a first visit is told of a refused save: play.stet
 - @saved.is_unreadable
 + @saved.found is none
+
+# The map, going back and the quilt
+
+going back forgets how far he got: rules/game.stet
+- @got_to = further_of(@furthest(), place)
++ @got_to = place
+
+an old save at a reel that doesn't exist opens its whole room: rules/game.stet
+- { stop } else { 0 })
++ { stop } else { room.stop_count - 1 })
+
+a reel that's chosen isn't saved: play.stet
+- (place) { return }\n  cut_to_bear()\n  carry_on()\n  save()
++ (place) { return }\n  cut_to_bear()\n  carry_on()
+
+the earlier of a pause and an M wins: play.stet
+- { @waiting = screen }
++ { @waiting = @waiting else screen }
+
+an M in his name opens the map: keys.stet
+-  and not event.in_text_field
++  and not event.shift
+
+a room is dark until its second reel: screens/house_map.stet
+- has_reached(:reel(room, 0))
++ has_reached(:reel(room, min(Int(room), 1)))
+
+back to bed shows him at an earlier repair: screens/ending.stet
+- <HouseMap on.choose={@chosen = none}/>
++ <HouseMap/>
+
+the quilt has each room's fabrics backward: rules/game.stet
+- scraps[number].fabric, is_taken
++ scraps[scraps.size - 1 - number].fabric, is_taken
+
+he's a third of the way across on every screen: rules/camera.stet
+- if is_narrow and is_by_workbasket(game)
++ if is_by_workbasket(game)
