@@ -274,6 +274,7 @@ pub fn Game.advance(edit self, seconds: F64, spin: Spin) -> List<Event> {
     invariant wears_only_from_hard_landings(old @journey.bear, events, @journey.bear)
     invariant loud_landings_wake(events, old @journey.bear)
     invariant events.count(event => event is :tore(_)) == 0
+    invariant @journey.got_to == old @journey.got_to and @journey.stop == old @journey.stop
     invariant finds_in(events).is_empty() and @journey.bear.found == old @journey.bear.found
 
     events.append(@step(seconds * @pace / F64(steps), spin))
@@ -327,6 +328,7 @@ fn Game.look_around(edit self) -> List<Event> {
 
   claim @journey.bear.found == old @journey.bear.found + finds_in(result)
   claim 0 <= finds_in(result).size - (@journey.picked.size - old @journey.picked.size) <= 1
+  claim @journey.furthest() == further_of(old @journey.furthest(), @journey.place())
 
   var events = @pick_up_scraps()
   events.append(@visit_stops())
@@ -381,6 +383,7 @@ fn Game.visit_stops(edit self) -> List<Event> {
   }
 
   claim @journey.picked == old @journey.picked
+  claim @journey.furthest() == further_of(old @journey.furthest(), @journey.place())
 
   var events = List<Event>()
   number = @room.stops.find_where(stop => is_over(@position(), stop.spot)) else return events
