@@ -1,6 +1,6 @@
 # The Patchwork Tumble
 
-Roll a teddy bear from the attic to his owner's bed, through six rooms. Hard landings wear through whichever part hits first, and you mend each tear with a scrap that he has found. Satin slides, corduroy grips, rubber bounces and felt lands softly, so the later rooms are a matter of turning the right patch to each surface. It ends with his portrait and the history of his repairs.
+Roll a teddy bear from the attic to his owner's bed, through six rooms. Hard landings wear through whichever part hits first, and you mend each tear with a scrap that he has found. Satin slides, corduroy grips, rubber bounces and felt lands softly, so the later rooms are a matter of turning the right patch to each surface. It ends with his portrait and the history of his repairs, and a map lets him go back for the scraps that he missed.
 
 It's a page of HTML and SVG, written in Stet. Stet's pages are experimental, and this one has only been tried in Chromium.
 
@@ -21,19 +21,19 @@ It's a page of HTML and SVG, written in Stet. Stet's pages are experimental, and
 | M | Open or close the map |
 | Esc or P | Pause |
 
-A touch screen gets buttons for the four arrows.
+A touch screen gets buttons for the four arrows, and gets to the map by Pause. On the map, ← and → go from reel to reel, ↑ and ↓ from room to room, and Enter chooses.
 
 Beyond the brief, the rules are these:
 - He has six parts: a head, a tummy, two arms and two legs. Left and right are as you see them.
 - A patch has to differ from the fabric that the torn part wears now. It may match another part, or an earlier patch on this one. A saved journey whose history has satin over satin is still read.
 - A tear has to be mended if there's a scrap in the bag that will do. Otherwise it waits, and the torn part goes on behaving as its fabric does, at no further cost. A tear that waits doesn't hold up another.
-- Where the way on calls for a fabric, a workbasket gives one scrap of it to a bear who neither wears nor carries any. Until he wears it, the hint says what it's for, and in a long fall says no more than that. On an upright phone, he rests there a third of the way across, so that the way on shows.
+- Where the way on calls for a fabric, a workbasket gives one scrap of it to a bear who neither wears nor carries any. Until he wears it, the hint says what it's for, and in a long fall says no more than that. On an upright phone, which is a window that's taller than it's wide and at most 760 pixels across, he rests there a third of the way across, so that the way on shows.
 - A leap doesn't need satin. Hops and thumps on a slope can carry him over without it, and a player who finds another way across has earned it.
 - Time slows in a long fall, and a marker shows where he'll land and the fabric that he's turning toward it. The marker is an estimate. While that spot is off the screen or behind a label, the marker waits as near to it as it can be seen.
 - Falling short, falling in water or waking a sleeper sends him back to the last reel, with his wear and his patches.
 - A pause or an M during a mishap or at a door waits until he's at his reel, and the later of the two wins. Where the mending dialog or the ending comes next, neither follows it.
-- The map opens from the play, the pause menu or the ending, and closes to the same place. M does nothing at the first screen, in the mending dialog or while his name is being typed.
-- In each room that he has reached, the map shows the reels, and which loose scraps he has taken. The other rooms are dark. During play, the room's label has its count.
+- M opens the map from the play, the pause menu or the ending, and it closes to the same place. M does nothing at the first screen, in the mending dialog or while his name is being typed.
+- In each room that he has reached, the map shows the reels, and which loose scraps he has taken. One that he hasn't is an outline, with its fabric's color and initial. The other rooms are dark. He's drawn at his reel, or on "Back to bed" when he's home. During play, the room's label has its count.
 - The map can put him at the furthest reel that he has reached, or any before it in the house, even one that he jumped over. A homecoming opens them all, and "Back to bed" too. He keeps all that he wears and carries, and a tear that can be mended is mended before he moves. "New bear" forgets how far he got.
 - A journey that was saved before there was a map has got as far as its own reel, or home.
 - The portrait has a quilt, with a square for each loose scrap in the map's order. A square is blank until he takes that scrap, and then keeps its fabric, whichever repair is shown.
@@ -56,12 +56,21 @@ How long ago a contact began is only tested. The slow replay checks it to a hund
 
 **Scraps are neither made nor lost.** It's proved that a frame adds just the scraps that it reports: one for each loose scrap that he takes, in that scrap's fabric, and at most one from the workbasket at his reel. A workbasket's offer leaves him wearing its fabric, or carrying a scrap of it that any torn part will take. It gives nothing if he already wears or carries it. No loose scrap is taken twice, so the tally can't pass 27. Going back to a reel or through a door leaves his wear, his patches and his bag as they were. How near he has to be to a scrap or a reel is only tested.
 
-**A saved journey is checked each time that it's read,** and it's proved that play never makes one that those checks refuse. One is refused if it has:
+**The map never takes him further than he has got, and going back loses him nothing.** It's proved that:
+- A choice goes through just when that place exists and is no later in the house than his furthest, and puts him at rest at that reel, or home. A refused one changes nothing.
+- It leaves his furthest place, his wear, patches, bag, history and name, and the scraps that he has taken, as they were.
+- A frame of play or a door never lowers his furthest place, and raises it only to where he now is.
+- The quilt has 27 squares. A square is filled, and a scrap is listed as taken for the map, just when he has taken that scrap.
+
+The compiler checks that only the map can send him back. That a button sends him to its own reel, that the journey is then saved, and which fabric each swatch and square has are only tested. So is that a save from before the map has got just as far as its own reel, or home. Random runs of choices, reels, scraps, doors and reloads are also compared with a plain model.
+
+**A saved journey is checked each time that it's read,** and it's proved that neither play nor the map makes one that those checks refuse, and that its text reads back as the same journey. One is refused if it has:
 - a plush scrap, or more patches of a fabric than scraps of it;
-- a loose scrap that's listed twice, doesn't exist or lies in a room ahead, or more loose scraps than scraps found;
+- a loose scrap that's listed twice, doesn't exist or lies in a room that he hasn't reached, or more loose scraps than scraps found;
+- him beyond his furthest place, or a furthest reel that the house doesn't have;
 - wear that's out of range, or a homecoming outside the nursery.
 
-A reel that the room doesn't have becomes its first.
+If he's at a reel that the room doesn't have, it becomes its first.
 
 It's proved that when the page hears a key go up, it takes that key off the list of those that steer him, whatever else is held. That the page hears it, that the press was listed under the same name, and that he then settles are only tested.
 
@@ -74,22 +83,23 @@ These are only tested:
 - The first obstacle for each fabric stops the plain attempts without it. The satin leaps have other ways round.
 - The marker and his head stay clear of the labels all through the drop by the cat, at four sizes of screen, and the marker ends up where he lands.
 - When the journey is saved, and that a tab never saves over another's newer journey, within the limit below.
-- The controls: a thump drives him down wherever he is, a pause is never lost while the room stands still, and holding a key doesn't work the menu that it opens.
-- What the page shows: the fabrics on the drawing and where each part is, the scraps, the bag, the hints, the word of a refused save, the portrait and its history, and the layout on phones from 320 by 568 up. The sounds are played in a test, but nobody has listened to them.
+- The controls: a thump drives him down wherever he is, a pause or an M is never lost while the room stands still, and holding a key doesn't work the menu that it opens.
+- What the page shows: the fabrics on the drawing and where each part is, the scraps, the bag, the hints, the counts, the map, where he rests on a phone, the word of a refused save, the portrait with its quilt and its history, and the layout on phones from 320 by 568 up. The sounds are played in a test, but nobody has listened to them.
 
-slow/mistakes.txt has 77 mistakes to plant, and each is caught by a test, a proof or the compiler. The tests were written with that list in hand, and 5 of a fresh batch of 12 got past at first, so expect other slips in the controls and the drawing to get past too.
+slow/mistakes.txt has 86 mistakes to plant, and each is caught by a test, a proof or the compiler. The tests were written with that list in hand, and 5 of a fresh batch of 12 got past at first, so expect other slips in the controls and the drawing to get past too.
 
 ## Limits
 
 - Nothing checks a save's name or places, or where its scraps came from, so one that's edited by hand may have a full bag.
+- A version from before the map forgets how far he has got, and refuses a journey in which he has gone back to a room before a scrap that he took.
 - A browser has no lock on its storage, so if two tabs save within a few milliseconds, one save may be lost.
 
 ## The code
 
 In site/src:
-- rules/ has the bear, the physics and the journey, with no vars or views. Start with bear.stet, contact.stet and tumble.stet. event.stet says what a frame is proved to do, and touch_model.tests is the slow replay.
+- rules/ has the bear, the physics and the journey, with no vars or views. Start with bear.stet, contact.stet and tumble.stet. place.stet has the order of the house, event.stet says what a frame is proved to do, and touch_model.tests is the slow replay.
 - rooms/ has each room's layout and scenery, and the scripted player in pilot.tests.
-- art/ has the drawings, and screens/ has the stage, the menus and the ending.
+- art/ has the drawings, and screens/ has the stage, the menus, the map and the ending.
 - play.stet holds the game and runs its frames, and app.stet has the claims on which code may change the bear.
 
-It uses Stet's look, icons and dialogs. It leaves out widgets/shortcuts, which hears presses but not held keys, and widgets/toasts, since a hint has to stay for as long as it applies. The history is a short list in a fixed order, so it doesn't use extra/data_table.
+It uses Stet's look, icons and dialogs, and widgets/list_keys on the map. It leaves out widgets/shortcuts, which hears presses but not held keys, and widgets/toasts, since a hint has to stay for as long as it applies. The history is a short list in a fixed order, so it doesn't use extra/data_table. The map always fits the screen, so it doesn't use extra/zoomable.
