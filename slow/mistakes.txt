@@ -330,8 +330,8 @@ going back forgets how far he got: rules/game.stet
 + @got_to = place
 
 an old save at a reel that doesn't exist opens its whole room: rules/game.stet
-- { stop } else { 0 })
-+ { stop } else { room.stop_count - 1 })
+- { journey.stop = 0 }
++ { journey.stop = room.stops.size - 1 }
 
 a reel that's chosen isn't saved: play.stet
 - (place) { return }\n  cut_to_bear()\n  carry_on()\n  save()

@@ -169,6 +169,19 @@ test "he can fetch a scrap that he missed, and a door that he goes through again
   expect tab.is_enabled("The Library, reel 3") and tab.is_disabled("The Library, reel 4")
 }
 
+test "a room is lit as soon as he's through its door, and not before" {
+  set_time_limit(120s)
+  tab = take_up(journey_with(room: :stairs, stop: 2))
+  tab.set_frame_rate(20)
+  tab.press("m")
+  expect offered(tab) == [4, 3, 0, 0, 0, 0] and tab.count(css(".unlit")) == 4
+  tab.press("m")
+  tab.key_down("right")
+  expect becomes_true(5s, () => tab.is_visible("The Library"))
+  tab.press("m")
+  expect offered(tab) == [4, 3, 1, 0, 0, 0] and tab.count(css(".unlit")) == 3
+}
+
 test "each reel on the map puts him at that reel, and is saved at once" {
   set_time_limit(120s)
   tab = take_up(journey_with(room: :nursery, stop: 4))
