@@ -17,16 +17,19 @@ It's a page of HTML and SVG, written in Stet. Stet's pages are experimental, and
 | ← → or A D | Hold to roll. Tap to turn the next part to the ground, and he keeps it there |
 | ↑, W or Space | Hop |
 | ↓ or S | Thump down hard, to bounce on rubber or to tear a part on purpose |
+| N | Darn the part that's highlighted |
 | R | Go back to the last cotton reel |
 | M | Open or close the map |
 | Esc or P | Pause |
 
-A touch screen gets buttons for the four arrows, and gets to the map by Pause. On the map, ← and → go from reel to reel, ↑ and ↓ from room to room, and Enter chooses.
+A touch screen gets buttons for the four arrows, and gets to the map by Pause. A click or a tap on a part's box darns that part. On the map, ← and → go from reel to reel, ↑ and ↓ from room to room, and Enter chooses.
 
 Beyond the brief, the rules are these:
 - He has six parts: a head, a tummy, two arms and two legs. Left and right are as you see them.
 - A patch has to differ from the fabric that the torn part wears now. It may match another part, or an earlier patch on this one. A saved journey whose history has satin over satin is still read.
 - A tear has to be mended if there's a scrap in the bag that will do. Otherwise it waits, and the torn part goes on behaving as its fabric does, at no further cost. A tear that waits doesn't hold up another.
+- A part that's worn can be darned, if the bag has a scrap of the fabric that it wears, and its box then shows a needle. A darn spends that scrap and fills the part's bar. It works only during play, and isn't a repair, so the ending neither counts nor lists it.
+- **A part that has torn can't be darned,** though its bar isn't full. The brief has every tear mended with a different fabric, and a darn would close one with the same. So the tear waits for another fabric, and its box has no needle.
 - Where the way on calls for a fabric, a workbasket gives one scrap of it to a bear who neither wears nor carries any. Until he wears it, the hint says what it's for, and in a long fall says no more than that. On an upright phone, which is a window that's taller than it's wide and at most 760 pixels across, he rests there a third of the way across, so that the way on shows.
 - A leap doesn't need satin. Hops and thumps on a slope can carry him over without it, and a player who finds another way across has earned it.
 - Time slows in a long fall, and a marker shows where he'll land and the fabric that he's turning toward it. The marker is an estimate. While that spot is off the screen or behind a label, the marker waits as near to it as it can be seen.
