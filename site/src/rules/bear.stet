@@ -1,7 +1,7 @@
 // What the bear is wearing, how worn it is, and the scraps that he carries.
 //
 // Neither his fabrics nor his bag are stored. Both are worked out from what he has found and how he
-// has been mended, so they can't disagree with the history under his portrait.
+// has been mended and darned, so they can't disagree with the history under his portrait.
 import json { Json }
 import ./fabric { Fabric, Patch }
 import ./part { Part }
@@ -21,10 +21,13 @@ pub type Bear {
   conditions: [Condition; 6],
   pub readonly found: List<Fabric>,
   pub readonly repairs: List<Repair>,
+  // The scraps that were spent on darns, which are no part of his history.
+  pub readonly darns: List<Fabric> = [],
 }
-  // Every patch was cut from a scrap of its own fabric, and no scrap was used twice.
+  // Every patch and darn was cut from a scrap of its own fabric, and no scrap was used twice.
   claim every fabric in Fabric.all {
-    @repairs.count(repair => repair.fabric == fabric) <= @found.count(scrap => scrap == fabric)
+    @repairs.count(repair => repair.fabric == fabric) + @darns.count(scrap => scrap == fabric)
+      <= @found.count(scrap => scrap == fabric)
   }
   claim not @found.has(:plush)
 
@@ -61,7 +64,9 @@ pub fn Bear.last_knock(self, part: Part) -> Str { @conditions[Int(part)].place }
 pub fn Bear.scraps_of(self, fabric: Fabric) -> Int {
   claim result >= 0
 
-  @found.count(scrap => scrap == fabric) - @repairs.count(repair => repair.fabric == fabric)
+  @found.count(scrap => scrap == fabric)
+    - @repairs.count(repair => repair.fabric == fabric)
+    - @darns.count(scrap => scrap == fabric)
 }
 
 pub fn Bear.wears(self, fabric: Fabric) -> Bool { Part.all.any(part => @fabric_on(part) == fabric) }
@@ -81,7 +86,7 @@ pub fn Bear.after_repairs(self, count: Size) -> Bear {
   require count <= @repairs.size
   claim result.repairs == @repairs[..count]
 
-  Bear { conditions: [Condition {}; 6], found: @found, repairs: @repairs[..count] }
+  Bear { ..self, conditions: [Condition {}; 6], repairs: @repairs[..count] }
 }
 
 // A torn part is mended with a scrap from the bag, in another fabric than the one that tore.
@@ -159,5 +164,48 @@ pub fn Bear.mend(edit self, part: Part, scrap: Fabric) -> Bool {
 // How he would be after that repair.
 pub fn Bear.with_patch(take self, part: Part, scrap: Fabric) -> Bear {
   _ = @mend(part, scrap)
+  self
+}
+
+// A worn part is darned with a scrap of the fabric that it wears. A torn one can't be, since a tear
+// is always mended with a different fabric.
+pub fn Bear.can_darn(self, part: Part) -> Bool {
+  claim result == (0 < @wear_on(part) < worn_through and @scraps_of(@fabric_on(part)) > 0)
+  claim if result { @fabric_on(part) != :plush }
+
+  @wear_on(part) > 0 and not @is_torn(part) and @scraps_of(@fabric_on(part)) > 0
+}
+
+// Makes a worn part as good as new. Returns false if it can't be darned.
+pub fn Bear.darn(edit self, part: Part) -> Bool {
+  spec worn = old @fabric_on(part)
+  claim result == old @can_darn(part)
+  claim if not result { identical(self, old self) }
+  claim if result {
+    @wear_on(part) == 0 and @scraps_of(worn) == old @scraps_of(worn) - 1
+  }
+
+  claim every other: Fabric { other == worn or @scraps_of(other) == old @scraps_of(other) }
+  claim every other: Part {
+    other == part or @conditions[Int(other)] == old @conditions[Int(other)]
+  }
+
+  // He lands as he did, and his history is as it was.
+  claim every other: Part { @fabric_on(other) == old @fabric_on(other) }
+  claim @repairs == old @repairs and @found == old @found
+
+  // A darn is no way out of a tear, and never leaves one to be mended in the middle of the play.
+  claim every other: Part { @is_torn(other) == old @is_torn(other) }
+  claim if old @part_to_mend() is none { @part_to_mend() is none }
+
+  if not @can_darn(part) { return false }
+  @darns.push(@fabric_on(part))
+  @conditions[Int(part)] = Condition {}
+  true
+}
+
+// How he would be after that darn.
+pub fn Bear.with_darn(take self, part: Part) -> Bear {
+  _ = @darn(part)
   self
 }

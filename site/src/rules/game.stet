@@ -230,6 +230,17 @@ pub fn Game.mend(edit self, part: Part, scrap: Fabric) -> Bool {
   @journey.bear.mend(part, scrap)
 }
 
+// Darns a part, and returns whether it went through, as Bear.darn does.
+pub fn Game.darn(edit self, part: Part) -> Bool {
+  claim result == old @journey.bear.can_darn(part)
+  claim @journey == Journey { ..old @journey, bear: (old @journey.bear).with_darn(part) }
+
+  // He moves on just as he would have.
+  claim identical(self, Game { ..old self, journey: @journey })
+
+  @journey.bear.darn(part)
+}
+
 pub fn Game.rename(edit self, name: Str) {
   claim @journey == Journey { ..old @journey, name }
 
@@ -240,6 +251,9 @@ pub fn Game.rename(edit self, name: Str) {
 pub fn Game.advance(edit self, seconds: F64, spin: Spin) -> List<Event> {
   // Tumbling never mends him, so his fabrics change only by the player's choice.
   claim @journey.bear.repairs == old @journey.bear.repairs
+
+  // Nor does it spend a scrap on a darn, or give back one that was.
+  claim @journey.bear.darns == old @journey.bear.darns
 
   claim landings_use_his_fabrics(result, old @journey.bear)
   claim wear_adds_up(old @journey.bear, result, @journey.bear)

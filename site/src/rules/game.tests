@@ -1,4 +1,4 @@
-import ./bear { carrying, torn_bear }
+import ./bear { carrying, torn_bear, worn_bear }
 import ./place { places }
 import ./vector { at }
 
@@ -157,7 +157,9 @@ test "rolling back to an earlier reel doesn't lose how far he got" {
   expect game.journey.place() == :reel(:attic, 0) and game.journey.furthest() == :reel(:attic, 1)
 }
 
-// The text that the program saved before there was a map.
+const no_darns = `,"darns":[]`
+
+// The text that the program saved before there was a map, or any darning.
 pub fn old_save(
   room: Str,
   stop: Int,
@@ -174,7 +176,7 @@ pub fn old_save(
     picked,
     is_home,
     name,
-  )
+  ).replace(no_darns, "")
 }
 
 test "a journey from before the map has got as far as its own reel, or home" {
@@ -187,7 +189,37 @@ test "a journey from before the map has got as far as its own reel, or home" {
   )
   journey = json.decode<Journey>(saved)
   expect journey.furthest() == furthest and Game(journey).journey.furthest() == furthest
-  expect json.encode(journey) == saved
+  expect json.encode(journey).replace(no_darns, "") == saved
+}
+
+// The program saved this before there was darning. He's at the bathroom's second reel, with a
+// rubber tummy at 60 and one rubber in the bag.
+pub const bathroom_save = `{"bear":{"conditions":[{"wear":0,"place":""},{"wear":0,"place":""},{"wear":0,"place":""},{"wear":40,"place":"the floor in the bathroom"},{"wear":0,"place":""},{"wear":0,"place":""}],"found":["rubber","rubber"],"repairs":[{"part":"tummy","fabric":"rubber","torn_on":"the floor"}]},"room":"bathroom","stop":1,"picked":[],"is_home":false,"name":"","got_to":{"reel":["bathroom",1]}}`
+
+test "a journey from before there was darning is read with its whole bag" {
+  journey = json.decode<Journey>(bathroom_save)
+  expect journey.bear.scraps_of(:rubber) == 1 and journey.bear.can_darn(:tummy)
+  expect json.encode(journey).replace(no_darns, "") == bathroom_save
+}
+
+test "a darn in the air leaves him to move just as he would have" {
+  var plain = Game(Journey { stop: 2, bear: worn_bear([(:tummy, :felt, 50)], [:felt]) })
+  _ = play_for(edit plain, 1.0, :right)
+  var darned = copy plain
+  expect darned.tumble.is_in_air() and darned.darn(:tummy)
+  for _ in 0..100 {
+    expect play_for(edit darned, 0.02) == play_for(edit plain, 0.02)
+    expect darned.tumble == plain.tumble
+  }
+}
+
+test "a workbasket makes up for the rubber that he darned with, once he no longer wears any" {
+  var game = Game(json.decode<Journey>(bathroom_save))
+  expect game.darn(:tummy) and play_for(edit game, 1.0).all(event => event is not :found(_))
+  game.journey.bear.collect(:felt)
+  game.journey.bear.take_damage(:tummy, 100, "the floor")
+  expect not game.mend(:tummy, :rubber) and game.mend(:tummy, :felt)
+  expect play_for(edit game, 1.0).has(:found(:rubber)) and game.journey.bear.scraps_of(:rubber) == 1
 }
 
 test "a saved journey is refused if he, or a scrap that he took, is beyond where he has got" {
@@ -241,13 +273,15 @@ test "going back in the middle of a fall puts him at rest, and time runs as usua
 }
 
 // A `visit` sets him down at one of the room's reels, and a `grab` on one of its scraps.
-type Outing = choose(u8) | visit(u8) | grab(u8) | door | reload
+type Outing = choose(u8) | visit(u8) | grab(u8) | door | reload | darn
 
 test "however he goes to and fro, the journey agrees with a plain model, and reads back" (
   outings: List<Outing>,
 ) {
   // The model numbers the places from 0 to 24.
-  var game = Game(Journey {}), here = 0, furthest = 0, taken = Set<(RoomName, Int)>()
+  (bear, felt_patches) = each((Bear(), 0), (worn_bear([(:head, :felt, 100)], [:felt]), 1))
+  var game = Game(Journey { bear }), here = 0, furthest = 0, taken = Set<(RoomName, Int)>()
+  var felts_spent = felt_patches
   for outing in outings {
     room = game.journey.room
     first = places.find(:reel(room, 0)) else panic("every room has a reel")
@@ -276,8 +310,15 @@ test "however he goes to and fro, the journey agrees with a plain model, and rea
         here = first + room.stop_count
       }
       :reload => game = Game(json.decode<Journey>(json.encode(game.journey)))
+      :darn => {
+        game.journey.bear.take_damage(:head, 1, "the floor")
+        if game.darn(:head) { felts_spent += 1 }
+      }
       else => continue
     }
+
+    felts_found = game.journey.bear.found.count(scrap => scrap == :felt)
+    expect game.journey.bear.scraps_of(:felt) == felts_found - felts_spent
 
     furthest = max(furthest, here)
     expect game.journey.place() == places[here] and game.journey.is_home == (here == 24)
