@@ -2,6 +2,7 @@
 import json
 import test_tabs { BoundingBox, BrowserTab, becomes_true, css, open_blank_tab, open_tab, wait }
 import ./rules/game { Journey }
+import ./rules/part { Part }
 import ./rules/vector { Vector, at }
 
 // The simulated browser has no sound, so a test that makes any has to run in Chromium, which is
@@ -88,6 +89,12 @@ pub fn swatches(tab: BrowserTab, list: Str) -> List<Text> {
 
 // The counts of satin, corduroy, rubber and felt in his bag.
 pub fn bag(tab: BrowserTab) -> List<Text> { tab.texts(css(".bag b")) }
+
+// How full a part's bar is.
+pub fn strength(tab: BrowserTab, part: Part) -> Int {
+  value = tab.attribute(css("progress[aria-label='{part.label} strength']"), "value")
+  value?.to_int() else panic("{part.label} has no strength")
+}
 
 // The count of loose scraps on the room's label.
 pub fn tally(tab: BrowserTab) -> Text { tab.texts(css(".hud .tally b")).join("") }

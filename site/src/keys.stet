@@ -2,13 +2,14 @@
 import ./controls
 import ./play
 
-type Command = left | right | hop | thump | go_back | pause | map
+type Command = left | right | hop | thump | darn | go_back | pause | map
 
 table command_for(key: Str) -> Command? {
   "arrowleft" or "a"      => :left
   "arrowright" or "d"     => :right
   "arrowup" or "w" or " " => :hop
   "arrowdown" or "s"      => :thump
+  "n"                     => :darn
   "r"                     => :go_back
   "escape" or "p"         => :pause
   "m"                     => :map
@@ -40,6 +41,7 @@ pub fn press(event: KeyEvent) {
     :right => play.start_spin(source_of(event), :right)
     :hop => play.hop()
     :thump => play.thump()
+    :darn => play.darn(play.highlighted)
     :go_back => if play.phase == :playing { play.return_to_stop() }
     :pause => play.pause()
     :map => play.open_map()

@@ -29,6 +29,7 @@ var waiting: Phase? = none
 var map_opened_from = Phase.playing
 
 pub live bear = @game.journey.bear
+pub live highlighted = @game.tumble.body.leading
 pub live room_name = @game.journey.room
 pub live is_at_ending = @phase == :home or (@phase == :map and @map_opened_from == :home)
 pub live saved_journey = @saved.value
@@ -133,6 +134,12 @@ pub fn mend(part: Part, scrap: Fabric) {
 
   // The wait before another repair stops a double click from making both.
   if @bear.part_to_mend() is none { carry_on() } else { stop_to_mend() }
+  save()
+}
+
+pub fn darn(part: Part) {
+  if @phase != :playing or not @game.darn(part) { return }
+  sound.sew()
   save()
 }
 

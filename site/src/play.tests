@@ -1,7 +1,7 @@
 import json
 import test_tabs { BrowserTab, becomes_true, css, open_tab, wait }
 import ./helpers { bag, fall_on, hero_position, hold, start, take_up }
-import ./rules/bear { carrying, torn_bear }
+import ./rules/bear { carrying, torn_bear, worn_bear }
 import ./rules/contact { patched }
 import ./rules/game { journey_with }
 
@@ -21,7 +21,7 @@ test "a hop in a forgotten tab doesn't undo the journey that another has finishe
 }
 
 // Each way in which a tab comes to save.
-type Deed = hop | tear | find | mishap | door | mend | rename | new_bear | go_back
+type Deed = hop | tear | find | mishap | door | mend | darn | rename | new_bear | go_back
 
 fn get_ready_for(deed: Deed) -> BrowserTab {
   var torn = carrying([:felt])
@@ -31,6 +31,7 @@ fn get_ready_for(deed: Deed) -> BrowserTab {
     :mishap => journey_with(room: :bathroom, stop: 2)
     :door | :go_back => journey_with(room: :stairs, stop: 2)
     :mend => journey_with(bear: torn)
+    :darn => journey_with(bear: worn_bear([(:tummy, :felt, 50)], [:felt]))
     :rename | :new_bear => journey_with(room: :nursery, is_home: true)
   })
 
@@ -53,6 +54,7 @@ fn attempt(tab: BrowserTab, deed: Deed) {
     :tear => tab.press("down")
     :find => hold(tab, "right", 2s)
     :mend => if tab.is_visible("Sew on the felt") { tab.click("Sew on the felt") }
+    :darn => tab.press("n")
     :rename => if tab.is_visible("His name") { tab.type("His name", "B") }
     :new_bear => if tab.is_visible("Start again") { tab.click("Start again") }
     :go_back => if tab.is_visible("The house") { tab.click("The Attic, reel 1") }

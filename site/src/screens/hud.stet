@@ -55,13 +55,11 @@ view Bag() {
 }
 
 view Parts() {
-  live leading = play.game.tumble.body.leading
-
   <ul class="parts label" aria-label="What he's wearing">
     for part in rolling_order {
       fabric = play.bear.fabric_on(part)
       <li
-        aria-current={if part == @leading { "true" } else { "false" }}
+        aria-current={if part == play.highlighted { "true" } else { "false" }}
         class.torn={play.bear.is_torn(part)}
       >
         <Swatch fabric={fabric}/>

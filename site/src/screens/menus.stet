@@ -111,6 +111,7 @@ view Guide() {
       <li><kbd>"←"</kbd><kbd>"→"</kbd>"Hold to roll, tap to turn"</li>
       <li><kbd>"↑"</kbd>"Hop"</li>
       <li><kbd>"↓"</kbd>"Thump down hard"</li>
+      <li class="keyboard-only"><kbd>"N"</kbd>"Darn"</li>
       <li class="keyboard-only"><kbd>"R"</kbd>"Back to the last reel"</li>
       <li class="keyboard-only"><kbd>"M"</kbd>"Map"</li>
     </ul>

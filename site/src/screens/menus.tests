@@ -14,6 +14,14 @@ test "nothing moves behind the first screen" {
   expect hero_position(tab) == before and not tab.is_visible("New bear")
 }
 
+test "the first screen and the pause menu list N among the keys" {
+  for tab in [open_muted(), start()] {
+    if tab.is_visible("Pause") { tab.click("Pause") }
+    expect tab.texts(css(".keys kbd")) == ["←", "→", "↑", "↓", "N", "R", "M"]
+    expect tab.texts(css(".keys li"))[3] == "N Darn"
+  }
+}
+
 test "a pause holds him in the air, and forgets the keys that were down" {
   tab = start()
   tab.key_down("right")
