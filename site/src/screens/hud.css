@@ -36,7 +36,7 @@ h1 { grid-area: name; margin: 0; font-size: 1.2rem; line-height: 1.2; white-spac
 
 .tools { grid-area: tools; display: flex; gap: .5rem; justify-self: end }
 
-button {
+.tools button {
   width: 2.7rem;
   height: 2.7rem;
   padding: 0;
@@ -55,6 +55,7 @@ button {
 .parts { grid-area: parts; place-self: end center; gap: .15rem; padding: .5rem; --swatch: 1.8rem }
 
 .parts li {
+  position: relative;
   display: grid;
   grid-template-columns: auto 1fr;
   column-gap: .35rem;
@@ -70,6 +71,9 @@ button {
 .parts [aria-current=true] small { color: #ecd6ae }
 .parts .torn b { color: #c5322b }
 .parts .torn[aria-current=true] b { color: #ffa79f }
+
+.darn { position: absolute; inset: 0; width: 100%; height: 100%; border-radius: inherit }
+.needle { position: absolute; top: 1px; left: 1px; width: 1.15rem; height: 1.15rem }
 
 progress { grid-column: span 2; width: 100%; height: 4px; margin-top: .25rem; appearance: none; border: 0; background: #8a6a4a44 }
 progress::-webkit-progress-bar { background: none }
