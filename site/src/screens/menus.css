@@ -12,7 +12,7 @@
   grid-template-columns: 1fr 1.5fr;
   gap: 1.5rem 2rem;
   align-items: center;
-  max-width: 52rem;
+  max-width: 54rem;
   margin: auto;
 }
 
@@ -23,7 +23,7 @@ h1 { margin: 0; color: #a53a31; font-size: clamp(2rem, 5vw, 3rem); line-height: 
 h1 small { display: block; color: #75573d; font-size: .5em; font-style: italic; font-weight: normal }
 h2 { margin: 0 0 1rem; font-size: 1.6rem }
 
-.paused { width: min(50rem, 100vw - 1.5rem); max-width: none }
+.paused { width: min(54rem, 100vw - 1.5rem); max-width: none }
 .paused .row { justify-content: center; margin-top: 1.5rem }
 
 .guide { grid-column: 1 / -1; display: grid; gap: 1rem; padding-top: 1.25rem; border-top: 2px dashed var(--thread) }
