@@ -51,6 +51,16 @@ button { width: 100% }
   .preview { width: 11rem; margin: auto }
 }
 
+/* On a short phone that's upright, the words close up, and the hoop takes the height that's left. */
+@media (max-width: 600px) and (min-height: 481px) and (max-height: 840px) {
+  .mending[open] { gap: .4rem; max-height: calc(100dvh - .5rem); padding: 1.2rem }
+  .preview { width: clamp(4rem, 100dvh - 27.5rem, 11rem) }
+  form { gap: .5rem }
+  h2 { font-size: 1.3rem }
+  form > p { font-size: .9rem; line-height: 1.2 }
+  .choice { gap: .5rem; padding: .35rem .5rem; font-size: .9rem; line-height: 1.25; --swatch: 1.8rem }
+}
+
 /* On a phone that's on its side, the choices are two abreast, each with its count under its name. */
 @media (max-height: 480px) {
   .mending[open] { grid-template-columns: 1fr 3.4fr; gap: .8rem; max-height: calc(100dvh - .5rem); padding: 1.1rem 1.3rem }

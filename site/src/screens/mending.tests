@@ -179,7 +179,7 @@ test "a workbasket makes up for the only rubber that he wore, once it's mended w
     and tab.has_text(css(".hint"), "He needs rubber here, to bounce.")
 }
 
-test "on a phone that's on its side, each count is in its box and the whole dialog shows" {
+test "on a phone, either way up, each count is in its box and the whole dialog shows" {
   set_time_limit(120s)
 
   // These are the longest words that the dialog can have.
@@ -192,7 +192,10 @@ test "on a phone that's on its side, each count is in its box and the whole dial
     take_up(journey_with(bear: bear))
   }
 
-  for (width, height) in [(568, 320), (600, 320), (640, 360), (844, 390)] {
+  for (width, height) in [
+    (568, 320), (600, 320), (640, 360), (844, 390), (320, 568), (360, 640), (375, 667), (360, 740),
+    (320, 780), (390, 844),
+  ] {
     tab.resize(width, height)
     dialog = tab.bounding_box(css(".mending"))
     expect is_inside(dialog, BoundingBox { x: 0.0, y: 0.0, width: F64(width), height: F64(height) })
