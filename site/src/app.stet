@@ -21,6 +21,10 @@ claim never uses Game.new except [play.start_over, play.saved_game, Game.arrive_
 // Only the mending dialog makes a repair.
 claim never uses Bear.mend except [Mending]
 
+// A darn is made only by play.sew_darn, and only a key or a part's box asks for one.
+claim never uses Bear.darn except [play.sew_darn]
+claim never uses play.sew_darn except [keys.press, Hud]
+
 // Only the map takes him back.
 claim never uses Game.go_back_to except [HouseMap]
 

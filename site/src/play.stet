@@ -138,9 +138,18 @@ pub fn mend(part: Part, scrap: Fabric) {
 }
 
 pub fn darn(part: Part) {
-  if @phase != :playing or not @game.darn(part) { return }
+  if sew_darn(part) { save() }
+}
+
+// Returns whether the part was darned.
+fn sew_darn(part: Part) -> Bool {
+  claim result == (old @phase == :playing and old @game.journey.bear.can_darn(part))
+  claim if not result { identical(@game, old @game) }
+  claim sound.sew.calls.size == if result { 1 } else { 0 }
+
+  if @phase != :playing or not @game.darn(part) { return false }
   sound.sew()
-  save()
+  true
 }
 
 pub fn rename(name: Str) {
