@@ -360,3 +360,29 @@ the quilt has each room's fabrics backward: rules/game.stet
 he's a third of the way across on every screen: rules/camera.stet
 - if is_narrow and is_by_workbasket(game)
 + if is_by_workbasket(game)
+
+# Darning
+
+a tear can be darned: rules/bear.stet
+- > 0 and not @is_torn(part) and
++ > 0 and
+
+a darn isn't saved: play.stet
+- if sew_darn(part) { save() }
++ _ = sew_darn(part)
+
+a darn is silent: play.stet
+- { return false }\n  sound.sew()
++ { return false }
+
+a darn can be made during a mishap: play.stet
+- @phase != :playing or not @game.darn
++ @phase is not :playing | :interlude or not @game.darn
+
+N always darns his tummy: keys.stet
+- play.darn(play.highlighted)
++ play.darn(:tummy)
+
+a box waits for a click, which a second finger never makes: screens/hud.stet
+- event.button == 0 { play.darn(part) }}\n    on.click={if event.click_count == 0
++ event.button == 1 { play.darn(part) }}\n    on.click={if event.button == 0
