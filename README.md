@@ -28,7 +28,7 @@ Beyond the brief, the rules are these:
 - He has six parts: a head, a tummy, two arms and two legs. Left and right are as you see them.
 - A patch has to differ from the fabric that the torn part wears now. It may match another part, or an earlier patch on this one. A saved journey whose history has satin over satin is still read.
 - A tear has to be mended if there's a scrap in the bag that will do. Otherwise it waits, and the torn part goes on behaving as its fabric does, at no further cost. A tear that waits doesn't hold up another.
-- A part that's worn can be darned, if the bag has a scrap of the fabric that it wears, and its box then shows a needle. A darn spends that scrap and fills the part's bar. It works only during play, and isn't a repair, so the ending neither counts nor lists it.
+- A part that's worn can be darned, if the bag has a scrap of the fabric that it wears, and its box then shows a needle. A darn spends that scrap and fills the part's bar. It works only during play, though the needle stays while the room stands still. It isn't a repair, so the ending neither counts nor lists it.
 - **A part that has torn can't be darned,** though its bar isn't full. The brief has every tear mended with a different fabric, and a darn would close one with the same. So the tear waits for another fabric, and its box has no needle.
 - Where the way on calls for a fabric, a workbasket gives one scrap of it to a bear who neither wears nor carries any. Until he wears it, the hint says what it's for, and in a long fall says no more than that. On an upright phone, which is a window that's taller than it's wide and at most 760 pixels across, he rests there a third of the way across, so that the way on shows.
 - A leap doesn't need satin. Hops and thumps on a slope can carry him over without it, and a player who finds another way across has earned it.
@@ -50,8 +50,16 @@ Beyond the brief, the rules are these:
 
 **A repair spends exactly one scrap, of a different fabric.** It's proved that a repair goes through just when the part is torn, he has that scrap and it isn't the fabric that tore, that it takes one scrap of that fabric and no other, and that it leaves the other parts alone. A refused repair changes nothing. It's also proved that a part is picked for mending just when some tear can be mended, and that the patch that's suggested can be sewn on it. The compiler checks that only the mending dialog can make a repair. That it makes the one that was chosen, and only when asked, is tested. So is that the dialog opens only when a part is picked, and that the play never goes on meanwhile.
 
+**A darn spends exactly one scrap, and changes no other part.** It's proved that:
+- A darn goes through just when the play is going on, the part is worn but not torn, and he has a scrap of the fabric that it wears. So plush is never darned. A refused one changes nothing.
+- It takes one scrap of that fabric and no other, fills that part's bar, and calls for the sewing sound.
+- It leaves the other parts, every fabric and tear, his history, the loose scraps that he has taken and his motion as they were.
+- Neither a frame of play, a reel, a door nor the map gives back a scrap that went on a patch or a darn.
+
+The compiler checks that only the keys and the labels over the room can ask for a darn. That N and each box ask for their own part, and only once, that the needle shows and that the journey is then saved are only tested.
+
 **Only the part that took the damage can tear.** A part is torn just when its wear is full. For every frame, it's proved that:
-- A part's wear grows by just the damage of its own landings, each for its own fabric and speed. Wear never goes down, and a soft landing wears nothing.
+- A part's wear grows by just the damage of its own landings, each for its own fabric and speed. No frame lowers it, and a soft landing wears nothing.
 - A hard landing wears only the earliest of the contacts that came in hard.
 - A part that has just torn is reported once, no other part is, and at most one tears.
 
@@ -67,8 +75,8 @@ How long ago a contact began is only tested. The slow replay checks it to a hund
 
 The compiler checks that only the map can send him back. That a button sends him to its own reel, that the journey is then saved, and which fabric each swatch and square has are only tested. So is that a save from before the map has got just as far as its own reel, or home. Random runs of choices, reels, scraps, doors and reloads are also compared with a plain model.
 
-**A saved journey is checked each time that it's read,** and it's proved that neither play nor the map makes one that those checks refuse, and that its text reads back as the same journey. One is refused if it has:
-- a plush scrap, or more patches of a fabric than scraps of it;
+**A saved journey is checked each time that it's read,** and it's proved that neither play, a darn nor the map makes one that those checks refuse, and that its text reads back as the same journey. One is refused if it has:
+- a plush scrap, or more patches and darns of a fabric than scraps of it;
 - a loose scrap that's listed twice, doesn't exist or lies in a room that he hasn't reached, or more loose scraps than scraps found;
 - him beyond his furthest place, or a furthest reel that the house doesn't have;
 - wear that's out of range, or a homecoming outside the nursery.
@@ -87,14 +95,15 @@ These are only tested:
 - The marker and his head stay clear of the labels all through the drop by the cat, at four sizes of screen, and the marker ends up where he lands.
 - When the journey is saved, and that a tab never saves over another's newer journey, within the limit below.
 - The controls: a thump drives him down wherever he is, a pause or an M is never lost while the room stands still, and holding a key doesn't work the menu that it opens.
-- What the page shows: the fabrics on the drawing and where each part is, the scraps, the bag, the hints, the counts, the map, where he rests on a phone, the word of a refused save, the portrait with its quilt and its history, and the layout on phones from 320 by 568 up. The sounds are played in a test, but nobody has listened to them.
+- What the page shows: the fabrics on the drawing and where each part is, the scraps, the bag, the needles, the hints, the counts, the map, where he rests on a phone, the word of a refused save, the portrait with its quilt and its history, and the layout on phones from 320 by 568 up. The sounds are played in a test, but nobody has listened to them.
 
-slow/mistakes.txt has 86 mistakes to plant, and each is caught by a test, a proof or the compiler. The tests were written with that list in hand, and 5 of a fresh batch of 12 got past at first, so expect other slips in the controls and the drawing to get past too.
+slow/mistakes.txt has 92 mistakes to plant, and each is caught by a test, a proof or the compiler. The tests were written with that list in hand, and 5 of a fresh batch of 12 got past at first, so expect other slips in the controls and the drawing to get past too.
 
 ## Limits
 
 - Nothing checks a save's name or places, or where its scraps came from, so one that's edited by hand may have a full bag.
 - A version from before the map forgets how far he has got, and refuses a journey in which he has gone back to a room before a scrap that he took.
+- A version from before darning forgets the darns, so their scraps come back to the bag.
 - A browser has no lock on its storage, so if two tabs save within a few milliseconds, one save may be lost.
 
 ## The code
