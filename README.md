@@ -44,11 +44,22 @@ Beyond the brief, the rules are these:
 
 ## The rules that it keeps
 
-**Each contact uses the fabric on the part that actually touches.** It's proved that a contact names a part whose circle overlaps the surface, that no such overlap is missed on furniture that's within his reach, and that in each step the code for friction and bounce runs once for each contact, with that part's fabric. The proof stops at the geometry. Whether a circle overlaps, what's within reach and the motion that results are only tested. Those tests compare the touching parts with a slow replay, and slide, grip and bounce with a patch on each of the six parts and each of the six turned down. They also check that two pieces of furniture that meet flush act as one.
+The proofs cover the game's rules, and little of the page around them. For every rule below, it's only tested that a key, click or tap does the one thing that was asked for, to the right part or reel, and that the result is shown and saved. REVIEWS.md has a case where that fails: a double tap on a menu's button can also darn a part.
+
+**Each contact uses the fabric on the part that actually touches.** Each part is made of circles, and touches a surface when one of them overlaps it. It's proved that:
+- Every contact belongs to a part that touches, and no touch on nearby furniture is missed.
+- Friction and bounce are worked out once for each contact, with that part's fabric.
+
+The geometry is only tested: whether a circle overlaps, which furniture is nearby, and how he then moves. Those tests compare the touching parts with a replay in much finer steps, and slide, grip and bounce with a patch on each of the six parts and each of the six turned down. They also check that two pieces of furniture that meet flush act as one.
 
 **Every part wears exactly one outer fabric.** It's proved that this is the part's latest patch, or plush if it has none, and that tumbling never changes it.
 
-**A repair spends exactly one scrap, of a different fabric.** It's proved that a repair goes through just when the part is torn, he has that scrap and it isn't the fabric that tore, that it takes one scrap of that fabric and no other, and that it leaves the other parts alone. A refused repair changes nothing. It's also proved that a part is picked for mending just when some tear can be mended, and that the patch that's suggested can be sewn on it. The compiler checks that only the mending dialog can make a repair. That it makes the one that was chosen, and only when asked, is tested. So is that the dialog opens only when a part is picked, and that the play never goes on meanwhile.
+**A repair spends exactly one scrap, of a different fabric.** It's proved that:
+- A repair goes through just when the part is torn, he has that scrap and it isn't the fabric that tore. A refused one changes nothing.
+- It takes one scrap of that fabric and no other, and leaves the other parts alone.
+- The game picks a part to mend just when some tear can be mended, and suggests a patch that can be sewn on it.
+
+The compiler checks that only the mending dialog can make a repair. It's only tested that the dialog opens just when there's a part to mend, and that the play stops meanwhile.
 
 **A darn spends exactly one scrap, and changes no other part.** It's proved that:
 - A darn goes through just when the play is going on, the part is worn but not torn, and he has a scrap of the fabric that it wears. So plush is never darned. A refused one changes nothing.
@@ -56,16 +67,25 @@ Beyond the brief, the rules are these:
 - It leaves the other parts, every fabric and tear, his history, the loose scraps that he has taken and his motion as they were.
 - Neither a frame of play, a reel, a door nor the map gives back a scrap that went on a patch or a darn.
 
-The compiler checks that only the keys and the labels over the room can ask for a darn. That N and each box ask for their own part, and only once, that the needle shows and that the journey is then saved are only tested.
+The compiler checks that only the keys and the labels over the room can ask for a darn.
 
-**Only the part that took the damage can tear.** A part is torn just when its wear is full. For every frame, it's proved that:
+**Only the part that took the damage can tear.** A part is torn just when its wear is full. For every frame of play, it's proved that:
 - A part's wear grows by just the damage of its own landings, each for its own fabric and speed. No frame lowers it, and a soft landing wears nothing.
-- A hard landing wears only the earliest of the contacts that came in hard.
-- A part that has just torn is reported once, no other part is, and at most one tears.
+- If several parts hit hard together, only the one that touched first is worn.
+- At most one part tears, and the game announces that tear once, and no other.
 
-How long ago a contact began is only tested. The slow replay checks it to a hundredth of a step, on slopes, corners, belts and every room's furniture, with and without spin. It's proved that no fabric takes less damage than felt or more than plush, but the amounts are only tested, and so is that a hard landing does any damage at all. The speed of a contact, which makes it hard or soft, is only tested too.
+It's also proved that no fabric takes less damage than felt or more than plush. These are only tested:
+- Which part touched first. The finer replay checks that on slopes, corners, belts and every room's furniture, with and without spin.
+- How fast a part hits, which makes a landing hard or soft.
+- How much damage a hard landing does, and that it does any at all.
 
-**Scraps are neither made nor lost.** It's proved that a frame adds just the scraps that it reports: one for each loose scrap that he takes, in that scrap's fabric, and at most one from the workbasket at his reel. A workbasket's offer leaves him wearing its fabric, or carrying a scrap of it that any torn part will take. It gives nothing if he already wears or carries it. No loose scrap is taken twice, so the tally can't pass 27. Going back to a reel or through a door leaves his wear, his patches and his bag as they were. How near he has to be to a scrap or a reel is only tested.
+**Scraps are neither made nor lost.** It's proved that:
+- A frame of play gives him one scrap for each loose scrap that he takes, in that scrap's fabric, and at most one more, from the workbasket at his reel.
+- A workbasket gives only its own fabric, and only if he neither wears nor carries it.
+- No loose scrap is taken twice, so the tally can't pass 27.
+- Going back to a reel or through a door leaves his wear, his patches and his bag as they were.
+
+**He can always get the fabric that the way on needs.** It's proved that once a workbasket has made its offer, he either wears its fabric already, or carries a scrap of it that any torn part will take. That the offer is made when he comes to its reel is only tested, and so is how near he has to be to a scrap or a reel.
 
 **The map never takes him further than he has got, and going back loses him nothing.** It's proved that:
 - A choice goes through just when that place exists and is no later in the house than his furthest, and puts him at rest at that reel, or home. A refused one changes nothing.
@@ -73,9 +93,9 @@ How long ago a contact began is only tested. The slow replay checks it to a hund
 - A frame of play or a door never lowers his furthest place, and raises it only to where he now is.
 - The quilt has 27 squares. A square is filled, and a scrap is listed as taken for the map, just when he has taken that scrap.
 
-The compiler checks that only the map can send him back. That a button sends him to its own reel, that the journey is then saved, and which fabric each swatch and square has are only tested. So is that a save from before the map has got just as far as its own reel, or home. Random runs of choices, reels, scraps, doors and reloads are also compared with a plain model.
+The compiler checks that only the map can send him back. It's only tested that each swatch and square has the right fabric, and that a save from before the map has got just as far as its own reel, or home. Random runs of choices, reels, scraps, doors and reloads are also compared with a plain model.
 
-**A saved journey is checked each time that it's read,** and it's proved that neither play, a darn nor the map makes one that those checks refuse, and that its text reads back as the same journey. One is refused if it has:
+**A saved journey can always be read back.** It's proved that any journey that comes of playing, darning or using the map reads back just as it was. A save is checked each time that it's read, and is refused if it has:
 - a plush scrap, or more patches and darns of a fabric than scraps of it;
 - a loose scrap that's listed twice, doesn't exist or lies in a room that he hasn't reached, or more loose scraps than scraps found;
 - him beyond his furthest place, or a furthest reel that the house doesn't have;
@@ -83,9 +103,13 @@ The compiler checks that only the map can send him back. That a button sends him
 
 If he's at a reel that the room doesn't have, it becomes its first.
 
-It's proved that when the page hears a key go up, it takes that key off the list of those that steer him, whatever else is held. That the page hears it, that the press was listed under the same name, and that he then settles are only tested.
+It's also proved that:
+- Once the page hears a key go up, that key is off the list of those that steer him, whatever else is held. That the page hears it, that it's matched with its press, and that he then settles are only tested.
+- A hard landing on the cat's rug or the child's bed wakes the sleeper unless it's on felt, and neither felt nor a soft landing wakes anyone. That he's then sent back is only tested.
+- Each door leads to the next room, and the last one home. That each room has its own furniture is only tested.
+- "New bear" throws the old one away only after the player has confirmed it.
 
-It's also proved that a hard landing beside a sleeper wakes them unless it's on felt, that neither felt nor a soft landing wakes anyone, that each door leads to the next room and the last one home, and that "New bear" throws the old one away only after the player has confirmed it. The compiler checks that only a frame of play can wear him or give him a scrap.
+The compiler checks that only a frame of play can wear him or give him a scrap.
 
 These are only tested:
 - A scripted player, with the same controls, finishes each room from plain plush and an empty bag. At 30, 60 and 144 frames a second, it finishes the whole house, and reaches each of the 27 loose scraps from a reel. At 60, it finds a way to collect them all in one journey.
@@ -95,7 +119,7 @@ These are only tested:
 - The marker and his head stay clear of the labels all through the drop by the cat, at four sizes of screen, and the marker ends up where he lands.
 - When the journey is saved, and that a tab never saves over another's newer journey, within the limit below.
 - The controls: a thump drives him down wherever he is, a pause or an M is never lost while the room stands still, and holding a key doesn't work the menu that it opens.
-- What the page shows: the fabrics on the drawing and where each part is, the scraps, the bag, the needles, the hints, the counts, the map, where he rests on a phone, the word of a refused save, the portrait with its quilt and its history, and the layout on phones from 320 by 568 up. The sounds are played in a test, but nobody has listened to them.
+- What the page shows: the fabrics on the drawing and where each part is, the scraps, the bag, the needles, the hints, the counts, the map, where he rests on a phone, the word of a refused save, the portrait with its quilt and its history, and the layout on phones, in windows from 320 by 568 up. REVIEWS.md has sizes at which it doesn't fit. The sounds are played in a test, but nobody has listened to them.
 
 slow/mistakes.txt has 92 mistakes to plant, and each is caught by a test, a proof or the compiler. The tests were written with that list in hand, and 5 of a fresh batch of 12 got past at first, so expect other slips in the controls and the drawing to get past too.
 
