@@ -50,6 +50,18 @@ pub fn hold(tab: BrowserTab, key: Str, time: Duration) {
   tab.key_up(key)
 }
 
+pub fn middle_of(box: BoundingBox) -> Vector {
+  at(box.x + box.width / 2.0, box.y + box.height / 2.0)
+}
+
+// Taps a point over the room, whether or not a dialog has come to be there.
+pub fn tap_at(tab: BrowserTab, point: Vector) {
+  front = css(if tab.count(css("dialog")) == 0 { ".hud" } else { "dialog" })
+  corner = tab.bounding_box(front)
+  tab.finger_down(front, point.x - corner.x, point.y - corner.y)
+  tab.finger_up()
+}
+
 pub fn hero_position(tab: BrowserTab) -> Vector { position_of(tab, "#hero") }
 
 // Where something is drawn in the room. Its transform begins "translate(X Y)".

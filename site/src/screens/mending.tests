@@ -1,12 +1,13 @@
 import test_tabs { BoundingBox, becomes_true, css, wait }
 import ../helpers {
-  bag, drawn_fabrics, hero_position, hold, is_inside, start, take_up, take_up_on_touch_screen,
-  thump,
+  bag, drawn_fabrics, hero_position, hold, is_inside, middle_of, start, strength, take_up,
+  take_up_on_touch_screen, tap_at, thump,
 }
 import ../rules/bear { Bear, carrying, torn_bear }
 import ../rules/contact { patched }
 import ../rules/fabric { Fabric, Patch, patches }
 import ../rules/game { Journey, journey_with }
+import ../rules/vector { at }
 
 with test_tabs
 
@@ -206,4 +207,40 @@ test "on a phone, either way up, each count is in its box and the whole dialog s
       expect contents.size >= 3 and contents.all(content => is_inside(content, box))
     }
   }
+}
+
+test "taps on Thump that go on as the dialog opens choose no patch" {
+  set_time_limit(120s)
+  tab = take_up_on_touch_screen(journey_with(bear: carrying([:satin, :felt])), 320, 568)
+  wait(1s)
+  for _ in 0..4 {
+    tap_at(tab, at(202.0, 508.0))
+    wait(600ms)
+  }
+
+  expect tab.is_visible("His tummy has torn!") and bag(tab) == ["1", "0", "0", "1"]
+  wait(1s)
+  for button in ["Felt", "Sew on the felt"] { tab.tap(button) }
+  expect drawn_fabrics(tab, "#hero")[3] == "felt" and strength(tab, :tummy) == 100
+  expect bag(tab) == ["1", "0", "0", "0"]
+}
+
+test "the dialog for a second tear has a wait of its own" {
+  set_time_limit(120s)
+  bear = torn_bear([], [:head, :tummy], [:felt, :felt])
+  tab = take_up_on_touch_screen(journey_with(bear: bear), 375, 667)
+  wait(1s)
+  button = middle_of(tab.bounding_box("Sew on the felt"))
+  tap_at(tab, button)
+  wait(150ms)
+  tap_at(tab, button)
+  expect drawn_fabrics(tab, "#hero")[0] == "felt" and bag(tab) == ["0", "0", "0", "1"]
+
+  expect becomes_true(1s, () => tab.is_visible("His tummy has torn!"))
+  wait(500ms)
+  tab.tap("Sew on the felt")
+  expect tab.is_visible("His tummy has torn!") and bag(tab) == ["0", "0", "0", "1"]
+  wait(1s)
+  tab.tap("Sew on the felt")
+  expect drawn_fabrics(tab, "#hero")[3] == "felt" and bag(tab) == ["0", "0", "0", "0"]
 }

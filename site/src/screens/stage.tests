@@ -1,6 +1,6 @@
 import test_tabs { BoundingBox, BrowserTab, becomes_true, css, wait }
 import ../helpers {
-  bag, fabric_of, hero_position, hold, position_of, start, swatches, take_up,
+  middle_of, bag, fabric_of, hero_position, hold, position_of, start, swatches, take_up,
   take_up_on_touch_screen, take_up_saved, tally,
 }
 import ../rooms/house
@@ -152,8 +152,6 @@ test "a roller towel is drawn at the slope that he rides" {
   transform = tab.attribute(css(".inked[transform^='translate(940']"), "transform") else ""
   expect transform.replace(".0", "") == "translate(940 1620) rotate(-45)"
 }
-
-fn middle_of(box: BoundingBox) -> Vector { at(box.x + box.width / 2.0, box.y + box.height / 2.0) }
 
 test "each part is drawn on the circles that it touches with, and so is its tear" {
   set_time_limit(120s)
