@@ -1,4 +1,4 @@
-import test_tabs { BoundingBox, becomes_true, css, wait }
+import test_tabs { BoundingBox, BrowserTab, becomes_true, css, wait }
 import ../helpers {
   bag, drawn_fabrics, hero_position, hold, is_inside, middle_of, start, strength, take_up,
   take_up_on_touch_screen, tap_at, thump,
@@ -243,4 +243,89 @@ test "the dialog for a second tear has a wait of its own" {
   wait(1s)
   tab.tap("Sew on the felt")
   expect drawn_fabrics(tab, "#hero")[3] == "felt" and bag(tab) == ["0", "0", "0", "0"]
+}
+
+// Each way in which the dialog comes to open.
+type Opening = first_screen | tear | second_tear | map
+
+// Plays until the dialog has just opened for his tummy, with satin suggested and felt to spare.
+fn open_dialog(opening: Opening) -> BrowserTab {
+  scraps: List<Patch> = [:satin, :satin, :satin, :felt]
+  tab = take_up(match opening {
+    :first_screen => journey_with(bear: torn_bear([], [:tummy], scraps))
+    :tear => journey_with(bear: carrying(scraps))
+    :second_tear => journey_with(bear: torn_bear([], [:head, :tummy], scraps))
+    :map => journey_with(room: :nursery, bear: torn_bear([], [:tummy], scraps), is_home: true)
+  })
+
+  if opening != :first_screen { wait(2s) }
+  if opening == :tear { tab.press("down") }
+  if opening == :second_tear { tab.press("enter") }
+  if opening == :map {
+    for button in ["Map", "The Attic, reel 1"] { tab.click(button) }
+  }
+
+  for _ in 0..400 {
+    if tab.is_visible("His tummy has torn!") { return tab }
+    wait(5ms)
+  }
+
+  panic("the dialog didn't open")
+}
+
+test "a click counts just if it begins once the dialog has been open for a second" {
+  set_time_limit(120s)
+  tab = open_dialog(each(Opening.all))
+  control = each("Felt", "Sew on the satin")
+  (begins, lasts) = each((0ms, 0ms), (990ms, 0ms), (990ms, 2s), (1s, 0ms), (1s, 2s))
+  before = (tab.screen(), tab.stored(:local, "journey"))
+  wait(begins)
+  tab.hover(control)
+  tab.pointer_down()
+  wait(lasts)
+  tab.pointer_up()
+  if begins < 1s {
+    expect (tab.screen(), tab.stored(:local, "journey")) == before and tab.is_focused("Satin")
+    wait(10ms + 1s - begins)
+    tab.click(control)
+  }
+
+  if control == "Felt" { tab.click("Sew on the felt") }
+  expect drawn_fabrics(tab, "#hero")[3] == if control == "Felt" { "felt" } else { "satin" }
+}
+
+test "the keys work at once, even after a click that was ignored" {
+  tab = open_dialog(each(Opening.all))
+  if each(true, false) { tab.click("Sew on the satin") }
+  for key in ["down", "enter"] { tab.press(key) }
+  expect drawn_fabrics(tab, "#hero")[3] == "felt"
+}
+
+test "a finger that comes down too soon does nothing, wherever it is and however late it lifts" {
+  set_time_limit(120s)
+  tab = take_up_on_touch_screen(
+    journey_with(bear: torn_bear([], [:tummy], [:satin, :felt])),
+    320,
+    568,
+  )
+  before = tab.screen()
+
+  // A choice's edge belongs to its label, and its middle to its input.
+  controls = [(css(".choice:last-child"), 1.0), ("Felt", 100.0), ("Sew on the satin", 100.0)]
+  for (control, x) in controls {
+    tab.finger_down(control, x, 20.0)
+    tab.finger_up()
+    expect tab.screen() == before
+  }
+
+  wait(900ms)
+  (control, x) = each(controls)
+  tab.finger_down(control, x, 20.0)
+  wait(200ms)
+  tab.finger_up()
+  expect tab.screen() == before
+
+  tab.finger_down(control, x, 20.0)
+  tab.finger_up()
+  expect tab.is_visible("Sew on the felt") or drawn_fabrics(tab, "#hero")[3] == "satin"
 }
