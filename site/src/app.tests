@@ -1,5 +1,5 @@
 import test_tabs { BrowserTab, becomes_true, css, open_tab, wait }
-import ./helpers { bag, fall_on, hero_position, hold, start, take_up, thump }
+import ./helpers { bag, fall_on, hero_position, hold, sew, start, take_up, thump }
 import ./rules/contact { patched }
 import ./rules/game { journey_with }
 
@@ -93,7 +93,7 @@ test "at a workbasket, the hints lead from no satin to sliding on it" {
   expect bag(tab) == ["1", "0", "0", "0"]
   expect tab.has_text(css(".hint"), "press ↓ to thump it until it tears")
   thump(tab)
-  tab.click("Sew on the satin")
+  sew(tab, "satin")
   wait(1s)
   expect bag(tab) == ["0", "0", "0", "0"]
   expect tab.has_text(css(".hint"), "tap until the satin is underneath")
@@ -179,7 +179,7 @@ test "the sound is on at first, plays without a fault, and stays off once it's t
   expect tab.attribute("Sound", "aria-pressed") == "true"
   thump(tab)
   hold(tab, "right", 3s)
-  tab.click("Sew on the felt")
+  sew(tab, "felt")
   tab.click("Sound")
   tab.reload()
   tab.click("Continue in the attic")

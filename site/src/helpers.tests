@@ -117,6 +117,12 @@ pub fn thump(tab: BrowserTab) {
   wait(2s)
 }
 
+// Waits until the mending dialog takes a click, and sews on the patch that it has chosen.
+pub fn sew(tab: BrowserTab, fabric: Str) {
+  wait(1s)
+  tab.click("Sew on the {fabric}")
+}
+
 // Rolls him off a ledge to the right, and taps as he falls until this fabric is leading.
 pub fn fall_on(tab: BrowserTab, fabric: Str) {
   tab.key_down("right")

@@ -1,6 +1,6 @@
 import json
 import test_tabs { BrowserTab, becomes_true, css, open_tab, wait }
-import ./helpers { bag, fall_on, hero_position, hold, start, take_up }
+import ./helpers { bag, fall_on, hero_position, hold, sew, start, take_up }
 import ./rules/bear { carrying, torn_bear, worn_bear }
 import ./rules/contact { patched }
 import ./rules/game { journey_with }
@@ -53,7 +53,7 @@ fn attempt(tab: BrowserTab, deed: Deed) {
     :hop => tab.press("up")
     :tear => tab.press("down")
     :find => hold(tab, "right", 2s)
-    :mend => if tab.is_visible("Sew on the felt") { tab.click("Sew on the felt") }
+    :mend => if tab.is_visible("Sew on the felt") { sew(tab, "felt") }
     :darn => tab.press("n")
     :rename => if tab.is_visible("His name") { tab.type("His name", "B") }
     :new_bear => if tab.is_visible("Start again") { tab.click("Start again") }
@@ -114,7 +114,7 @@ fn play_until(standstill: Standstill) -> BrowserTab {
   tab.set_frame_rate(20)
   match standstill {
     :tear => tab.press("down")
-    :second_tear => tab.click("Sew on the felt")
+    :second_tear => sew(tab, "felt")
     :last_door => {
       fall_on(tab, "Felt")
       wait(4s)
@@ -149,7 +149,7 @@ test "a pause or an M while the room stands still stops the play once, before he
       expect hero_position(tab).x == if standstill == :door { 220.0 } else { 1380.0 }
       tab.click(if control == "m" { "Close" } else { "Carry on" })
     }
-    :tear | :second_tear | :tear_with_mishap => tab.click("Sew on the felt")
+    :tear | :second_tear | :tear_with_mishap => sew(tab, "felt")
     :last_door => {
       tab.click("New bear")
       tab.click("Start again")

@@ -1,7 +1,7 @@
 import test_tabs { BoundingBox, BrowserTab, becomes_true, css, open_tab, wait }
 import ../helpers {
-  bag, hero_position, hold, is_inside, start, take_up, take_up_saved, take_up_on_touch_screen,
-  tally, drawn_fabrics,
+  bag, drawn_fabrics, hero_position, hold, is_inside, sew, start, take_up, take_up_on_touch_screen,
+  take_up_saved, tally,
 }
 import ../rooms/house
 import ../rules/bear { carrying, torn_bear }
@@ -108,7 +108,7 @@ test "M does nothing at the first screen, with Ctrl, or in the mending dialog" {
   tab = take_up(journey_with(bear: torn_bear([], [:head], [:felt])))
   tab.press("m")
   expect tab.is_visible("His head has torn!") and not is_map_open(tab)
-  tab.click("Sew on the felt")
+  sew(tab, "felt")
   tab.press("ctrl+m")
   expect_play_to_go_on(tab)
   tab.reload()
@@ -311,7 +311,7 @@ test "a tear that he came home with is mended before he moves, and the workbaske
   tab.click("The Bathroom, reel 2")
   hold(tab, "right", 1s)
   expect tab.is_visible("His head has torn!") and hero_position(tab).x == 700.0
-  tab.click("Sew on the felt")
+  sew(tab, "felt")
   wait(1s)
   expect bag(tab) == ["0", "0", "1", "0"] and tally(tab) == "0 of 4"
   expect tab.texts(css(".hint"))[0].starts_with("He needs rubber here, to bounce. ")

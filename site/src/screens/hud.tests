@@ -1,7 +1,7 @@
 import test_tabs { BrowserTab, becomes_true, css, open_tab, wait }
 import ../helpers {
-  bag, drawn_fabrics, fabric_of, tally, hero_position, hold, is_inside, strength, take_up,
-  take_up_on_touch_screen, take_up_saved, thump,
+  bag, drawn_fabrics, fabric_of, hero_position, hold, is_inside, sew, strength, take_up,
+  take_up_on_touch_screen, take_up_saved, tally, thump,
 }
 import ../rules/bear { worn_bear }
 import ../rules/fabric { Patch }
@@ -78,7 +78,7 @@ test "a tear can't be darned, and waits for another fabric" {
   expect_n_to_do_nothing(tab)
   hold(tab, "right", 3s)
   expect_n_to_do_nothing(tab)
-  tab.click("Sew on the felt")
+  sew(tab, "felt")
   expect bag(tab) == ["1", "0", "0", "0"]
 }
 

@@ -8,13 +8,30 @@ import ../rules/bear { Bear }
 import ../rules/fabric { patches }
 import ../rules/part { Part }
 import ../rules/shape
+import ../taps
 
 pub view Mending(part: Part) {
   var suggestion = play.game.suggested_scrap(part)
   var choice = @suggestion
+  var opened_at = taps.now()
 
-  // A tear has to be mended, so Escape does nothing.
-  <dialog.AlertDialog class="sampler mending" aria-labelledby="mending-title" on.close={}>
+  // This starts out false, for a finger that was already down when the dialog opened.
+  var does_press_count = false
+
+  // A click that has no count came from a key, with no press before it.
+  fn ignore_if_early(event: PointerEvent) {
+    if event.click_count > 0 and not @does_press_count { event.prevent_default() }
+  }
+
+  // A tear has to be mended, so Escape does nothing. An early press doesn't even move the focus.
+  <dialog.AlertDialog
+    class="sampler mending"
+    aria-labelledby="mending-title"
+    on.close={}
+    on.pointerdown={@does_press_count = taps.counts_in_mending(event, @opened_at)}
+    on.mousedown={ignore_if_early(event)}
+    on.click={ignore_if_early(event)}
+  >
     <Preview bear={play.bear.with_patch(part, @choice)} part={part}/>
     // A key that's still held from rolling him mustn't run through the choices.
     <form on.submit={play.mend(part, @choice)} on.keydown={keys.ignore_repeat(event)}>

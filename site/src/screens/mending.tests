@@ -1,6 +1,6 @@
 import test_tabs { BoundingBox, BrowserTab, becomes_true, css, wait }
 import ../helpers {
-  bag, drawn_fabrics, hero_position, hold, is_inside, middle_of, start, strength, take_up,
+  bag, drawn_fabrics, hero_position, hold, is_inside, middle_of, sew, start, strength, take_up,
   take_up_on_touch_screen, tap_at, thump,
 }
 import ../rules/bear { Bear, carrying, torn_bear }
@@ -23,7 +23,7 @@ test "a tear with an empty bag waits, and is mended with the first scrap that he
   expect tab.is_visible("The plush wore through on the drawers in the attic.")
   expect tab.texts(css(".choice small")) == ["none", "none", "none", "1 scrap"]
   expect tab.is_disabled("Satin") and tab.is_checked("Felt")
-  tab.click("Sew on the felt")
+  sew(tab, "felt")
 
   expect bag(tab) == ["0", "0", "0", "0"]
   expect drawn_fabrics(tab, "#hero") == ["plush", "plush", "plush", "felt", "plush", "plush"]
@@ -69,6 +69,7 @@ fn torn_twice() -> Journey {
 test "trying a patch on spends nothing, and sewing it spends one scrap" {
   tab = take_up(torn_twice())
   expect tab.texts(css(".choice small")) == ["2 scraps", "none", "1 scrap", "none"]
+  wait(1s)
   tab.click("Rubber")
   expect drawn_fabrics(tab, ".preview") == ["rubber", "plush", "plush", "plush", "plush", "plush"]
   expect drawn_fabrics(tab, "#hero").all(fabric => fabric == "plush")
@@ -78,14 +79,14 @@ test "trying a patch on spends nothing, and sewing it spends one scrap" {
   expect bag(tab) == ["2", "0", "0", "0"] and tab.count(css("dialog")) == 0
   wait(1s)
   expect tab.is_visible("His left leg has torn!") and tab.is_disabled("Rubber")
-  tab.click("Sew on the satin")
+  sew(tab, "satin")
   expect bag(tab) == ["1", "0", "0", "0"]
   expect drawn_fabrics(tab, "#hero") == ["rubber", "plush", "plush", "plush", "satin", "plush"]
 }
 
 test "a reload neither escapes a repair nor gives back its scrap" {
   tab = take_up(torn_twice())
-  tab.click("Sew on the satin")
+  sew(tab, "satin")
   tab.reload()
   tab.click("Continue in the attic")
   expect tab.is_visible("His left leg has torn!") and bag(tab) == ["1", "0", "1", "0"]
@@ -95,7 +96,7 @@ test "a repair is saved the moment that it's made" {
   var bear = carrying([:satin])
   bear.take_damage(:head, 100, "a beam in the attic")
   tab = take_up(journey_with(bear: bear))
-  tab.click("Sew on the satin")
+  sew(tab, "satin")
   tab.reload()
   expect drawn_fabrics(tab, ".cover") == ["satin", "plush", "plush", "plush", "plush", "plush"]
   tab.click("Continue in the attic")
@@ -132,7 +133,7 @@ test "keys that are pressed between a tear and its dialog do nothing, then or af
   wait(1s)
   expect hero_position(tab) == torn_at
   expect tab.is_visible("The plush wore through on a cupboard in the library.")
-  tab.click("Sew on the felt")
+  sew(tab, "felt")
   wait(370ms)
   expect hero_position(tab).y > torn_at.y - 20.0
 }
@@ -144,7 +145,7 @@ test "the fabric that tore is listed, but can't be sewn on again" {
   expect tab.texts(css(".choice small")) == ["2 scraps", "none", "none", "1 scrap"]
   expect tab.texts(css(".choice em")) == ["just tore"]
   expect tab.has_text(css(".choice:first-child"), "just tore")
-  tab.click("Sew on the felt")
+  sew(tab, "felt")
   expect drawn_fabrics(tab, "#hero") == ["plush", "plush", "plush", "felt", "plush", "plush"]
   expect bag(tab) == ["2", "0", "0", "0"]
 }
@@ -155,7 +156,7 @@ test "a tear waits while the bag has only the fabric that tore" {
   expect tab.count(css("dialog")) == 0 and tab.texts(css(".parts .torn small")) == ["Tummy"]
   hold(tab, "right", 3s)
   expect tab.is_checked("Felt")
-  tab.click("Sew on the felt")
+  sew(tab, "felt")
   expect bag(tab) == ["1", "0", "0", "0"]
 }
 
@@ -163,7 +164,7 @@ test "a tear that waits doesn't hold up another that can be mended" {
   bear = torn_bear([(:head, :felt), (:tummy, :satin)], [:head, :tummy], [:felt])
   tab = take_up(journey_with(bear: bear))
   expect tab.is_visible("His tummy has torn!") and tab.texts(css(".choice em")) == ["just tore"]
-  tab.click("Sew on the felt")
+  sew(tab, "felt")
   expect drawn_fabrics(tab, "#hero") == ["felt", "plush", "plush", "felt", "plush", "plush"]
   expect tab.texts(css(".parts .torn small")) == ["Head"] and bag(tab) == ["0", "0", "0", "0"]
   hold(tab, "right", 1s)
@@ -174,7 +175,7 @@ test "a workbasket makes up for the only rubber that he wore, once it's mended w
   bear = torn_bear([(:tummy, :rubber)], [:tummy], [:felt])
   tab = take_up(journey_with(room: :bathroom, stop: 1, bear: bear))
   expect bag(tab) == ["0", "0", "0", "1"]
-  tab.click("Sew on the felt")
+  sew(tab, "felt")
   wait(1s)
   expect bag(tab) == ["0", "0", "1", "0"]
     and tab.has_text(css(".hint"), "He needs rubber here, to bounce.")
@@ -258,19 +259,16 @@ fn open_dialog(opening: Opening) -> BrowserTab {
     :map => journey_with(room: :nursery, bear: torn_bear([], [:tummy], scraps), is_home: true)
   })
 
-  if opening != :first_screen { wait(2s) }
+  tab.set_frame_rate(20)
+  if opening != :first_screen { wait(1s) }
   if opening == :tear { tab.press("down") }
   if opening == :second_tear { tab.press("enter") }
   if opening == :map {
     for button in ["Map", "The Attic, reel 1"] { tab.click(button) }
   }
 
-  for _ in 0..400 {
-    if tab.is_visible("His tummy has torn!") { return tab }
-    wait(5ms)
-  }
-
-  panic("the dialog didn't open")
+  expect becomes_true(2s, () => tab.is_visible("His tummy has torn!"))
+  tab
 }
 
 test "a click counts just if it begins once the dialog has been open for a second" {
@@ -286,7 +284,7 @@ test "a click counts just if it begins once the dialog has been open for a secon
   tab.pointer_up()
   if begins < 1s {
     expect (tab.screen(), tab.stored(:local, "journey")) == before and tab.is_focused("Satin")
-    wait(10ms + 1s - begins)
+    wait(1s)
     tab.click(control)
   }
 

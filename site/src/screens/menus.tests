@@ -243,6 +243,7 @@ test "if two tabs go to mend the same tear, the first to sew mends it, and one s
   first = take_up(journey_with(bear: bear))
   second = open_tab("/")
   second.click("Continue in the attic")
+  wait(1s)
   first.click("Satin")
   second.click("Felt")
   first.click("Sew on the satin")

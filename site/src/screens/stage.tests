@@ -1,6 +1,6 @@
 import test_tabs { BoundingBox, BrowserTab, becomes_true, css, wait }
 import ../helpers {
-  middle_of, bag, fabric_of, hero_position, hold, position_of, start, swatches, take_up,
+  bag, fabric_of, hero_position, hold, middle_of, position_of, sew, start, swatches, take_up,
   take_up_on_touch_screen, take_up_saved, tally,
 }
 import ../rooms/house
@@ -70,7 +70,8 @@ test "at 390 by 800, he rests between 100 and 160 pixels in at the bathroom's fi
   tab = take_up_saved(torn_homecoming())
   tab.set_frame_rate(20)
   tab.resize(390, 800)
-  for button in ["Map", "The Bathroom, reel 2", "Sew on the felt"] { tab.click(button) }
+  for button in ["Map", "The Bathroom, reel 2"] { tab.click(button) }
+  sew(tab, "felt")
   wait(1s)
   hero = tab.bounding_box(css("#hero"))
   expect 100.0 < hero.x and hero.x + hero.width < 160.0

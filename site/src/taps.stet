@@ -1,0 +1,14 @@
+// A tap that's meant for one screen can land on the next, and no page can know what it was meant
+// for. So whatever can spend a scrap ignores the taps and clicks that begin just after a change.
+import browser
+
+// Times are in milliseconds, as an event's are.
+const mending_wait = 1000.0
+
+// This is the clock that stamps the events. On a busy page a press is heard well after it began,
+// so it's judged by its stamp.
+pub fn now() -> F64 { window.performance.now() }
+
+pub fn counts_in_mending(press: PointerEvent, opened_at: F64) -> Bool {
+  press.time_stamp >= opened_at + mending_wait
+}
