@@ -1,9 +1,9 @@
 import test_tabs { BrowserTab, becomes_true, css, open_tab, wait }
 import ../helpers {
-  bag, drawn_fabrics, fabric_of, hero_position, hold, is_inside, sew, strength, take_up,
-  take_up_on_touch_screen, take_up_saved, tally, thump,
+  bag, drawn_fabrics, fabric_of, hero_position, hold, is_inside, middle_of, sew, strength, take_up,
+  take_up_on_touch_screen, take_up_saved, tally, tap_at, thump,
 }
-import ../rules/bear { worn_bear }
+import ../rules/bear { Bear, worn_bear }
 import ../rules/fabric { Patch }
 import ../rules/game { Journey, bathroom_save, journey_with }
 
@@ -262,4 +262,41 @@ test "a darn changes nothing at the ending, though its scrap was a loose one" {
   expect tab.count(css("#portrait .threadbare")) == 0
   tab.tap(css("ol li:first-child button"))
   expect drawn_fabrics(tab, "#portrait") == ["satin", "plush", "plush", "plush", "plush", "plush"]
+}
+
+fn double_tap(tab: BrowserTab, button: Str) {
+  point = middle_of(tab.bounding_box(button))
+  tap_at(tab, point)
+  wait(150ms)
+  tap_at(tab, point)
+}
+
+test "a double tap on the mending dialog's button makes one repair, and no darn" {
+  set_time_limit(120s)
+  bear = worn_bear([(:head, :plush, 0), (:tummy, :satin, 90)], [:satin, :felt])
+  tab = take_up_on_touch_screen(journey_with(bear: bear), 375, 667)
+  wait(1s)
+  tab.tap("Felt")
+  double_tap(tab, "Sew on the felt")
+  expect drawn_fabrics(tab, "#hero")[0] == "felt" and strength(tab, :tummy) == 90
+  expect bag(tab) == ["1", "0", "0", "0"]
+  wait(1s)
+  tab.tap(css(box_of(:tummy)))
+  expect strength(tab, :tummy) == 100 and bag(tab) == ["0", "0", "0", "0"]
+}
+
+// All six parts are satin at 50, and the bag has one satin.
+fn threadbare_satin() -> Bear {
+  worn_bear(Part.all.map(part => (part, :satin, 50)), [:satin])
+}
+
+test "a double tap on the way out of the pause menu or the map darns nothing" {
+  set_time_limit(120s)
+  (width, height, key, button) =
+    each((375, 667, "p", "Back to the last reel"), (390, 844, "m", "Close"))
+  tab = take_up_on_touch_screen(journey_with(bear: threadbare_satin()), width, height)
+  wait(1s)
+  tab.press(key)
+  double_tap(tab, button)
+  expect Part.all.all(part => strength(tab, part) == 50) and bag(tab) == ["1", "0", "0", "0"]
 }
