@@ -300,3 +300,117 @@ test "a double tap on the way out of the pause menu or the map darns nothing" {
   double_tap(tab, button)
   expect Part.all.all(part => strength(tab, part) == 50) and bag(tab) == ["1", "0", "0", "0"]
 }
+
+// Each way in which a menu, a dialog or the map gives way to the play.
+type Closing =
+  | first_screen
+  | new_bear
+  | carry_on
+  | last_reel
+  | escape
+  | map_button
+  | map_key
+  | map_reel
+  | map_from_home
+  | sew_button
+  | sew_key
+
+// The journey in which to try it. Only the mending dialog needs a tear, and rubber to mend it with.
+fn journey_for(closing: Closing) -> Journey {
+  var bear = threadbare_satin()
+  if closing is :sew_button | :sew_key {
+    bear.collect(:rubber)
+    bear.take_damage(:head, 100, "the floor")
+  }
+
+  is_home = closing == :map_from_home
+  journey_with(room: if is_home { :nursery } else { :attic }, bear: bear, is_home: is_home)
+}
+
+// The page has just left its first screen. This leaves it with a menu just closed.
+fn close_by(tab: BrowserTab, closing: Closing) {
+  (keys, buttons): (List<Text>, List<Text>) = match closing {
+    :first_screen => return
+    :new_bear => (["p"], ["New bear", "Start again"])
+    :carry_on => (["p"], ["Carry on"])
+    :last_reel => (["p"], ["Back to the last reel"])
+    :escape => (["p", "escape"], [])
+    :map_button => (["m"], ["Close"])
+    :map_key => (["m", "m"], [])
+    :map_reel | :map_from_home => (["m"], ["The Attic, reel 1"])
+    :sew_button => ([], ["Sew on the rubber"])
+    :sew_key => (["enter"], [])
+  }
+
+  wait(1s)
+  for key in keys { tab.press(key) }
+  for button in buttons { tab.click(button) }
+  expect tab.count(css("dialog")) == 0
+}
+
+test "however a menu closes, the boxes ignore a click for just half a second" {
+  set_time_limit(120s)
+  closing = each(Closing.all.filter(it => it != :new_bear))
+  tab = take_up(journey_for(closing))
+  tab.set_frame_rate(20)
+  close_by(tab, closing)
+  for delay in [0ms, 499ms] {
+    wait(delay)
+    for part in needles(tab) {
+      tab.click(css("{box_of(part)} button"))
+      expect bag(tab) == ["1", "0", "0", "0"] and strength(tab, part) == 50
+    }
+  }
+
+  wait(1ms)
+  tab.click("Darn his tummy")
+  expect bag(tab) == ["0", "0", "0", "0"] and strength(tab, :tummy) == 100
+}
+
+test "however a menu closes, Thump ignores a tap for half a second" {
+  set_time_limit(120s)
+  closing = each(Closing.all)
+  tab = take_up_on_touch_screen(journey_for(closing), 375, 667)
+  close_by(tab, closing)
+  wait(490ms)
+  tab.tap("Thump")
+  wait(150ms)
+  expect hero_position(tab).y > 505.0
+  tab.tap("Thump")
+  wait(150ms)
+  expect hero_position(tab).y < 480.0
+}
+
+test "N darns at once after a menu, and so does Enter on a box" {
+  tab = take_up(journey_with(bear: threadbare_satin()))
+  close_by(tab, :carry_on)
+  wait(150ms)
+  if each(true, false) { tab.press("n") } else { tab.press_in("Darn his tummy", "enter") }
+  expect strength(tab, :tummy) == 100 and bag(tab) == ["0", "0", "0", "0"]
+}
+
+test "the other buttons over the room work at once after a menu" {
+  set_time_limit(120s)
+  tab = take_up_on_touch_screen(journey_with(), 375, 667)
+  for button in ["Pause", "Carry on", "Spin right", "Hop"] { tab.tap(button) }
+  wait(150ms)
+  expect hero_position(tab).y < 480.0
+  expect tab.texts(css(".parts [aria-current=true] small")) == ["Right leg"]
+}
+
+test "there's no wait after R or a door, where no menu has closed" {
+  set_time_limit(120s)
+  bear = worn_bear([(:head, :felt, 50)], [:felt])
+  tab = take_up(journey_with(room: :stairs, stop: 2, bear: bear))
+  tab.set_frame_rate(20)
+  wait(1s)
+  if each(true, false) {
+    tab.press("r")
+  } else {
+    tab.key_down("right")
+    expect becomes_true(5s, () => tab.is_visible("The Library"))
+  }
+
+  tab.click("Darn his head")
+  expect strength(tab, :head) == 100
+}
