@@ -11,6 +11,7 @@ import ./rules/part { Part }
 import ./rules/place { Place }
 import ./rules/room { Mishap }
 import ./sound
+import ./taps
 import ./viewport
 
 // In an interlude, the room stands still for a moment to show what has just happened.
@@ -166,6 +167,7 @@ pub fn carry_on() {
   } else if @waiting is some(screen) {
     open(screen)
   } else {
+    if @phase is not :playing | :interlude { taps.note_menu_closed() }
     @phase = :playing
   }
 }

@@ -4,6 +4,9 @@ import browser
 
 // Times are in milliseconds, as an event's are.
 const mending_wait = 1000.0
+const menu_wait = 500.0
+
+var menu_closed_at = 0.0
 
 // This is the clock that stamps the events. On a busy page a press is heard well after it began,
 // so it's judged by its stamp.
@@ -11,4 +14,11 @@ pub fn now() -> F64 { window.performance.now() }
 
 pub fn counts_in_mending(press: PointerEvent, opened_at: F64) -> Bool {
   press.time_stamp >= opened_at + mending_wait
+}
+
+pub fn note_menu_closed() { @menu_closed_at = now() }
+
+// This is for a part's box and for Thump, which may lie behind any menu's button.
+pub fn counts_over_room(press: PointerEvent) -> Bool {
+  press.time_stamp >= @menu_closed_at + menu_wait
 }

@@ -7,6 +7,7 @@ import ../rules/fabric { patches }
 import ../rules/part { Part }
 import ../rules/room { RoomName }
 import ../sound
+import ../taps
 import ./touchpad { Touchpad }
 
 // Spinning right brings the parts round in this order.
@@ -81,11 +82,13 @@ view Parts() {
 // It covers the part's whole box, and shows only a needle.
 view DarnButton(part: Part) {
   // A tap makes no click while another finger is rolling him, so this acts on the press. A click
-  // that has no count came from the keyboard or a screen reader, with no press before it.
+  // that has no count came from the keyboard or a screen reader, with no press before it. A
+  // press that's ignored doesn't take the focus, or the next Enter would darn.
   <button
     class="plain darn"
     aria-label="Darn his {part.label.lower_ascii()}"
-    on.pointerdown={if event.button == 0 { play.darn(part) }}
+    on.pointerdown={if event.button == 0 and taps.counts_over_room(event) { play.darn(part) }}
+    on.mousedown={if not taps.counts_over_room(event) { event.prevent_default() }}
     on.click={if event.click_count == 0 { play.darn(part) }}
   >
     <svg class="needle" viewBox="0 0 20 20" aria-hidden="true" fill="none" stroke-linecap="round">

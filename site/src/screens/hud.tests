@@ -166,6 +166,7 @@ test "a click on a box darns that part if it has a needle, and Space then makes 
   )
   tab = take_up(journey_with(bear: bear))
   tab.set_frame_rate(20)
+  wait(500ms)
   expect_n_to_do_nothing(tab)
   click_box(tab, :right_arm)
   tab.right_click("Darn his left leg")
@@ -186,6 +187,7 @@ fn worn_all_over(fabric: Patch) -> Journey {
 test "each box darns its own part, once, by the mouse or by Enter" {
   part = each(Part.all)
   tab = take_up(worn_all_over(:felt))
+  wait(500ms)
   button = css("{box_of(part)} button")
   expect tab.name_of(button) == "Darn his {part.label.lower_ascii()}"
   if each(true, false) { tab.click(button) } else { tab.press_in(button, "enter") }
@@ -198,6 +200,7 @@ test "a key that's held through a click on a box goes on rolling him, until it's
   set_time_limit(120s)
   tab = take_up(worn_all_over(:felt))
   tab.set_frame_rate(20)
+  wait(500ms)
   tab.key_down("right")
   click_box(tab, :head)
   wait(700ms)
@@ -218,6 +221,7 @@ test "Space hops, and doesn't darn, while a box has the focus" {
 test "one thumb darns while the other rolls him" {
   set_time_limit(120s)
   tab = take_up_on_touch_screen(worn_all_over(:felt), 390, 800)
+  wait(500ms)
   tab.finger_down("Spin right", 30.0, 30.0)
   tab.finger_down(css(box_of(:head)), 30.0, 40.0, finger: 2)
   tab.finger_up(finger: 2)
@@ -241,6 +245,7 @@ test "a needle is inside its box, covers none of its words, and moves nothing" {
     }
   }
 
+  wait(500ms)
   boxes = tab.bounding_boxes(css(".parts li"))
   for part in [Part.head, :tummy] { tab.tap(css(box_of(part))) }
   expect needles(tab).is_empty() and tab.bounding_boxes(css(".parts li")) == boxes
@@ -252,7 +257,9 @@ test "a darn changes nothing at the ending, though its scrap was a loose one" {
   home = journey_with(room: :nursery, stop: 4, bear: bear, picked: [(:attic, 4)], is_home: true)
   tab = take_up_on_touch_screen(home, 390, 800)
   history = tab.texts(css("ol li"))
-  for button in ["Map", "The Attic, reel 1", css(box_of(:head))] { tab.tap(button) }
+  for button in ["Map", "The Attic, reel 1"] { tab.tap(button) }
+  wait(500ms)
+  tab.tap(css(box_of(:head)))
   expect strength(tab, :head) == 100 and bag(tab) == ["0", "0", "0", "0"] and tally(tab) == "1 of 5"
 
   for button in ["Pause", "Map", "Back to bed"] { tab.tap(button) }
@@ -357,8 +364,10 @@ test "however a menu closes, the boxes ignore a click for just half a second" {
   for delay in [0ms, 499ms] {
     wait(delay)
     for part in needles(tab) {
-      tab.click(css("{box_of(part)} button"))
+      button = css("{box_of(part)} button")
+      tab.click(button)
       expect bag(tab) == ["1", "0", "0", "0"] and strength(tab, part) == 50
+      expect not tab.is_focused(button)
     }
   }
 

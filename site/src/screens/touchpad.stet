@@ -3,6 +3,7 @@ import icons { Icon }
 import ../controls
 import ../play
 import ../rules/body { Spin }
+import ../taps
 
 pub view Touchpad() {
   <div class="pad left" on.contextmenu.prevent={}>
@@ -10,7 +11,7 @@ pub view Touchpad() {
     <SpinButton spin={:right}><Icon name={icons.arrow_right}/></SpinButton>
   </div>
   <div class="pad right" on.contextmenu.prevent={}>
-    <button aria-label="Thump" on.pointerdown={play.thump()}>
+    <button aria-label="Thump" on.pointerdown={if taps.counts_over_room(event) { play.thump() }}>
       <Icon name={icons.arrow_down}/>
     </button>
     <button aria-label="Hop" on.pointerdown={play.hop()}><Icon name={icons.arrow_up}/></button>
