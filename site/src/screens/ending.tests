@@ -1,6 +1,7 @@
 import test_tabs { BrowserTab, becomes_true, css, wait }
 import ../helpers {
-  drawn_fabrics, fabric_of, fall_on, is_inside, open_muted, swatches, take_up, take_up_saved,
+  drawn_fabrics, fabric_of, fall_on, is_inside, middle_of, open_muted, swatches, take_up,
+  take_up_on_touch_screen, take_up_saved,
 }
 import ../rules/bear { torn_bear }
 import ../rules/contact { patched }
@@ -223,4 +224,25 @@ test "a full quilt has all 27 in rows of nine, and hides nothing" {
     expect if i % 9 == 0 { next.y > last.y + last.height / 2.0 } else { next.y == last.y }
     expect if i % 9 == 0 { next.x == squares[0].x } else { next.x > last.x + last.width / 2.0 }
   }
+}
+
+test "on a phone, each repair can be scrolled to, read and tapped, and so can his name and the map" {
+  set_time_limit(120s)
+  (width, height) = each((568, 320), (667, 375), (375, 548), (760, 560))
+  bear = torn_bear([(:head, :felt), (:tummy, :satin), (:head, :rubber), (:left_leg, :felt)], [], [])
+  home = journey_with(room: :nursery, bear: bear, is_home: true)
+  tab = take_up_on_touch_screen(home, width, height)
+  for number in 1..=4 {
+    repair = css("li:nth-child({number}) button")
+    tab.scroll_by(repair, 0.0, middle_of(tab.bounding_box(repair)).y - F64(height) / 2.0)
+    expect not tab.bounding_box(css("figure")).overlaps(tab.bounding_box(repair))
+    tab.tap(repair)
+    expect tab.texts(css("figcaption")) == ["As he was after repair {number}"]
+  }
+
+  tab.scroll_by("Map", 0.0, 2000.0)
+  tab.tap("His name")
+  tab.type("His name", "Rags")
+  tab.tap("Map")
+  expect tab.is_visible("The house") and tab.texts(css("h1")) == ["Rags is home"]
 }
