@@ -1,7 +1,7 @@
-import test_tabs { BrowserTab, becomes_true, css, wait }
+import test_tabs { BoundingBox, BrowserTab, becomes_true, css, wait }
 import ../helpers {
   drawn_fabrics, fabric_of, fall_on, is_inside, middle_of, open_muted, swatches, take_up,
-  take_up_on_touch_screen, take_up_saved,
+  take_up_on_touch_screen, take_up_saved, windows,
 }
 import ../rules/bear { torn_bear }
 import ../rules/contact { patched }
@@ -245,4 +245,28 @@ test "on a phone, each repair can be scrolled to, read and tapped, and so can hi
   tab.type("His name", "Rags")
   tab.tap("Map")
   expect tab.is_visible("The house") and tab.texts(css("h1")) == ["Rags is home"]
+}
+
+test "in every window, the portrait covers nothing, and there's room for any repair and each button" {
+  set_time_limit(120s)
+
+  // No name takes more lines than this one.
+  var game = Game(fullest_homecoming())
+  game.rename("W".repeat(18))
+  tab = take_up_on_touch_screen(game.journey, 1280, 800)
+  for (width, height) in windows() {
+    tab.resize(width, height)
+    for end in ["h1", ".row > :last-child"] {
+      // The page scrolls to whatever has the focus.
+      tab.focus(css(end))
+      story = tab.bounding_box(css(".story"))
+      expect not tab.bounding_boxes(css("#portrait, figcaption")).any(box => box.overlaps(story))
+    }
+
+    list = tab.bounding_box(css("ol"))
+    expect tab.bounding_boxes(css("li")).all(repair => repair.height <= list.height)
+    window = BoundingBox { x: 0.0, y: 0.0, width: F64(width), height: F64(height) }
+    expect tab.bounding_boxes(css(".row > *")).all(control => is_inside(control, window))
+    expect not tab.overflows_horizontally(css("html, .story, ol"))
+  }
 }
