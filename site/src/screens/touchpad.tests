@@ -1,5 +1,5 @@
-import test_tabs { BrowserTab, css, open_blank_tab, wait }
-import ../helpers { hero_position, take_up_on_touch_screen }
+import test_tabs { BoundingBox, BrowserTab, css, open_blank_tab, wait }
+import ../helpers { hero_position, is_inside, take_up_on_touch_screen }
 import ../rules/game { journey_with }
 
 with test_tabs
@@ -61,5 +61,24 @@ test "on a phone, either way up, nothing over the room overlaps or runs off the 
         expect not boxes[..i].any(other => other.overlaps(box))
       }
     }
+  }
+}
+
+// The four labels, one of which holds the boxes, and the six buttons.
+fn expect_all_in_plain_sight(tab: BrowserTab, width: Int, height: Int) {
+  window = BoundingBox { x: 0.0, y: 0.0, width: F64(width), height: F64(height) }
+  boxes = tab.bounding_boxes(css(".hud .label, .hud button"))
+  expect boxes.size == 10 and boxes.filter(box => not is_inside(box, window)) == []
+  for i, box in boxes { expect not boxes[..i].any(other => other.overlaps(box)) }
+}
+
+test "on an upright tablet, everything over the room is on the screen, and Pause takes a tap" {
+  set_time_limit(120s)
+  tab = start_on_phone(768, 1024)
+  for width in [760, 761, 768, 790, 800] {
+    tab.resize(width, 1024)
+    expect_all_in_plain_sight(tab, width, 1024)
+    tab.tap("Pause")
+    tab.tap("Carry on")
   }
 }
