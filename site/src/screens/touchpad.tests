@@ -1,6 +1,9 @@
 import test_tabs { BoundingBox, BrowserTab, css, open_blank_tab, wait }
-import ../helpers { hero_position, is_inside, take_up_on_touch_screen }
+import ../helpers { hero_position, is_inside, take_up_on_touch_screen, windows }
+import ../rules/bear { carrying }
+import ../rules/fabric { patches }
 import ../rules/game { journey_with }
+import ../rules/room { RoomName }
 
 with test_tabs
 
@@ -52,14 +55,7 @@ test "on a phone, either way up, nothing over the room overlaps or runs off the 
   ] {
     for (width, height) in [(short, long), (long, short)] {
       tab.resize(width, height)
-      boxes = tab.bounding_boxes(css(".hud .label, .hud button"))
-      expect boxes.size == 10
-      for i, box in boxes {
-        expect box.x >= 0.0
-          and box.x + box.width <= F64(width)
-          and box.y + box.height <= F64(height)
-        expect not boxes[..i].any(other => other.overlaps(box))
-      }
+      expect_all_in_plain_sight(tab, width, height)
     }
   }
 }
@@ -80,5 +76,17 @@ test "on an upright tablet, everything over the room is on the screen, and Pause
     expect_all_in_plain_sight(tab, width, 1024)
     tab.tap("Pause")
     tab.tap("Carry on")
+  }
+}
+
+test "in every window, nothing over the room overlaps or runs off the screen, however full the bag" {
+  set_time_limit(120s)
+  (room, stop) = each<(RoomName, Size)>((:bathroom, 1), (:library, 3))
+  bear = carrying(patches.flat_map(patch => List.filled(12, patch)))
+  tab = take_up_on_touch_screen(journey_with(room, stop, bear), 360, 700)
+  wait(1s)
+  for (width, height) in windows() {
+    tab.resize(width, height)
+    expect_all_in_plain_sight(tab, width, height)
   }
 }
