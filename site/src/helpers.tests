@@ -47,7 +47,7 @@ pub fn take_up_on_touch_screen(journey: Journey, width: Int, height: Int) -> Bro
 // Windows from 568 by 320 or 320 by 568 up, on each side of every change in the layout of the
 // room's labels or the ending.
 pub fn windows() -> List<(Int, Int)> {
-  [320, 568, 700, 701, 760, 761, 860, 1240, 1241]
+  [320, 568, 700, 701, 760, 761, 860, 900, 901, 1240, 1241]
     .flat_map(width => [320, 480, 481, 560, 561, 568, 1024].map(height => (width, height)))
     .filter(((width, height)) => max(width, height) >= 568)
 }

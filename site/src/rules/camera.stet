@@ -56,7 +56,7 @@ pub fn corner(focus: Vector, view: Vector, room_size: Vector) -> Vector {
 pub data Area { left: F64, top: F64, right: F64, bottom: F64 }
 
 // The piece of the view that has no labels or buttons over it. These margins are in pixels, and go
-// with the three layouts in screens/hud.css.
+// with the layouts in screens/hud.css.
 pub fn open_area(window_width: Int, window_height: Int) -> Area {
   (side, top, bottom) = if window_height <= 480 {
     (8.0, 105.0, 80.0)

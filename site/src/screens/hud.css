@@ -86,6 +86,12 @@ progress::-moz-progress-bar { background: #e0a12e }
   .parts b { font-size: .68rem }
 }
 
+/* On an upright tablet, the row of parts starts beside the bag, and may run on below the buttons. */
+@media (max-width: 900px) and (min-height: 481px) {
+  .hud { grid-template: "room hint hint tools" auto "left left right right" 1fr "bag bag parts parts" auto / min-content auto 1fr min-content }
+  .parts { justify-self: start }
+}
+
 /* On a phone that's on its side, the room needs all the height that it can get. */
 @media (max-height: 480px) {
   .hud { grid-template: "room hint tools" auto "bag hint ." 1fr "left parts right" auto / 1fr auto 1fr; gap: .35rem; padding: .4rem }
@@ -99,7 +105,7 @@ progress::-moz-progress-bar { background: #e0a12e }
 }
 
 /* On a small one, the row of parts starts under the bag, to leave room for the buttons. */
-@media (max-height: 480px) and (max-width: 700px) {
+@media (max-height: 480px) and (max-width: 760px) {
   .hud { grid-template: "room room hint tools" auto "bag bag hint ." 1fr "left parts parts right" auto / min-content auto 1fr min-content }
 }
 

@@ -222,7 +222,8 @@ test "no label or button reaches into the open area, on either side of each chan
   wait(1s)
   expect tab.has_text(css(".hint"), "He needs felt here, to land quietly. Turn a part")
   for (width, height) in [
-    (1241, 700), (1240, 700), (761, 481), (760, 481), (761, 480), (360, 640), (640, 360),
+    (1241, 700), (1240, 700), (901, 481), (900, 481), (761, 481), (760, 481), (761, 480),
+    (360, 640), (640, 360),
   ] {
     tab.resize(width, height)
     area = camera.open_area(width, height)
