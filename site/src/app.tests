@@ -1,5 +1,6 @@
 import test_tabs { BrowserTab, becomes_true, css, open_tab, wait }
 import ./helpers { bag, fall_on, hero_position, hold, sew, start, take_up, thump }
+import ./rules/bear { worn_bear }
 import ./rules/contact { patched }
 import ./rules/game { journey_with }
 
@@ -191,4 +192,35 @@ test "no run of clicks, keys and reloads breaks the page" {
   tab = start()
   tab.set_frame_rate(20)
   tab.run_random_steps(60)
+}
+
+test "he gets a scrap from the workbasket as he comes back onto it, and only one" {
+  set_time_limit(120s)
+  bear = worn_bear([(:tummy, :rubber, 5)], [:felt])
+  tab = take_up(journey_with(room: :bathroom, stop: 1, bear: bear))
+  tab.set_frame_rate(20)
+  hold(tab, "right", 2s)
+  while tab.texts(css(".parts [aria-current=true] small")) != ["Tummy"] { tab.press("right") }
+  wait(1s)
+  thump(tab)
+  tab.press("enter")
+
+  // The rubber bounced him as it tore.
+  wait(4s)
+  expect tab.has_text(css(".hint"), "There's a scrap of it in the workbasket.")
+
+  // The basket is drawn from 748 to 860.
+  while hero_position(tab).x > 860.0 {
+    tab.press("left")
+    wait(600ms)
+  }
+
+  expect hero_position(tab).x > 790.0 and bag(tab) == ["0", "0", "1", "0"]
+  expect tab.has_text(css(".hint"), "press ↓ to thump it until it tears")
+
+  tab.key_down("left")
+  expect becomes_true(3s, () => hero_position(tab).x < 700.0)
+  tab.key_up("left")
+  hold(tab, "right", 3s)
+  expect hero_position(tab).x > 900.0 and bag(tab) == ["0", "0", "1", "0"]
 }
