@@ -32,7 +32,7 @@ Beyond the brief, the rules are these:
 - **For half a second after any menu, dialog or map closes, a tap or click on a part's box or on Thump does nothing.** The first screen counts as a menu. The keys and the other buttons work at once.
 - A part that's worn can be darned, if the bag has a scrap of the fabric that it wears, and its box then shows a needle. A darn spends that scrap and fills the part's bar. It works only during play, though the needle stays while the room stands still. It isn't a repair, so the ending neither counts nor lists it.
 - **A part that has torn can't be darned,** though its bar isn't full. The brief has every tear mended with a different fabric, and a darn would close one with the same. So the tear waits for another fabric, and its box has no needle.
-- Where the way on calls for a fabric, a workbasket gives one scrap of it to a bear who neither wears nor carries any. Until he wears it, the hint says what it's for, and in a long fall says no more than that. On an upright phone, which is a window that's taller than it's wide and at most 760 pixels across, he rests there a third of the way across, so that the way on shows.
+- Where the way on calls for a fabric, a workbasket gives one scrap of it to a bear who neither wears nor carries any. He gets it at the basket's reel, or anywhere on the basket while that reel is his, which it is whenever the hint sends him there. Until he wears it, the hint says what it's for, and in a long fall says no more than that. On an upright phone, which is a window that's taller than it's wide and at most 760 pixels across, he rests there a third of the way across, so that the way on shows.
 - A leap doesn't need satin. Hops and thumps on a slope can carry him over without it, and a player who finds another way across has earned it.
 - Time slows in a long fall, and a marker shows where he'll land and the fabric that he's turning toward it. The marker is an estimate. While that spot is off the screen or behind a label, the marker waits as near to it as it can be seen.
 - Falling short, falling in water or waking a sleeper sends him back to the last reel, with his wear and his patches.

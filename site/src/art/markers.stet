@@ -1,5 +1,6 @@
 // The things that he can pick up or pass, each drawn with its foot at the origin.
 import ../rules/fabric { Fabric }
+import ../rules/room { basket_offset }
 import ./cloth { Cutting }
 
 pub view LooseScrap(fabric: Fabric) {
@@ -27,7 +28,7 @@ pub view Reel(is_current: Bool) {
 }
 
 pub view Workbasket(fabric: Fabric) {
-  <g class="basket" transform="translate(104 0)">
+  <g class="basket" transform="translate({basket_offset} 0)">
     <circle cy="-60" r="130" fill="url(#glow)"/>
     <path d="M-42-50a42 62 0 0 1 84 0" fill="none" stroke="#8c3f46" stroke-width="7"/>
     <g transform="translate(-16 -62) rotate(-18)"><Cutting fabric={fabric}/></g>

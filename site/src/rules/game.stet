@@ -400,13 +400,15 @@ fn Game.visit_stops(edit self) -> List<Event> {
   claim @journey.furthest() == further_of(old @journey.furthest(), @journey.place())
 
   var events = List<Event>()
-  number = @room.stops.find_where(stop => is_over(@position(), stop.spot)) else return events
-  if number != @journey.stop {
+  here = @position()
+  if @room.stops.find_where(stop => is_over(here, stop.spot)) is some(number)
+      and number != @journey.stop {
     @journey.got_to = further_of(@journey.furthest(), :reel(@journey.room, number))
     @journey.stop = number
     events.push(:reached_stop)
   }
 
+  if not @stop().is_in_reach(here) { return events }
   if @stop().basket is some(fabric) and offer_scrap(edit @journey.bear, fabric) {
     events.push(:found(fabric))
   }

@@ -2,7 +2,7 @@
 import json { Json }
 import ./fabric { Patch }
 import ./slab { Kind, Slab, block }
-import ./vector { Vector }
+import ./vector { Vector, at }
 
 // The rooms, in the order that he goes through them. A saved journey is checked against the counts
 // of their loose scraps and stops, which are here so that it doesn't depend on their layouts.
@@ -24,6 +24,14 @@ pub data Scrap { fabric: Patch, position: Vector }
 // A place that he goes back to after a mishap. `spot` is on the ground. If the way on calls for a
 // fabric, there's a workbasket of it here.
 pub data Stop { spot: Vector, hint: Text, basket: Patch? = none }
+
+// A workbasket stands this far to the right of its stop's spot.
+pub const basket_offset = 104.0
+
+// Whether a point is at this stop, or over the place for its workbasket.
+pub fn Stop.is_in_reach(self, point: Vector) -> Bool {
+  is_over(point, @spot) or is_over(point, @spot + at(basket_offset, 0.0))
+}
 
 pub table Mishap | message: Str {
   short          | "Oof! He fell short."
