@@ -22,7 +22,7 @@ It's a page of HTML and SVG, written in Stet. Stet's pages are experimental, and
 | M | Open or close the map |
 | Esc or P | Pause |
 
-A touch screen gets buttons for the four arrows, and gets to the map by Pause. A click or a tap on a part's box darns that part. On the map, ← and → go from reel to reel, ↑ and ↓ from room to room, and Enter chooses.
+A touch screen gets buttons for the four arrows, and gets to the map by Pause. A click or a tap on a part's box darns that part, and on a touch screen the first screen and the pause menu show the needle and say so. On the map, ← and → go from reel to reel, ↑ and ↓ from room to room, and Enter chooses.
 
 Beyond the brief, the rules are these:
 - He has six parts: a head, a tummy, two arms and two legs. Left and right are as you see them.
@@ -131,6 +131,13 @@ slow/mistakes.txt has 92 mistakes to plant, and each is caught by a test, a proo
 - A version from before the map forgets how far he has got, and refuses a journey in which he has gone back to a room before a scrap that he took.
 - A version from before darning forgets the darns, so their scraps come back to the bag.
 - A browser has no lock on its storage, so if two tabs save within a few milliseconds, one save may be lost.
+- The layouts are for windows from 568 by 320 or 320 by 568 up. In an upright window that's 480 pixels tall or less, the arrows may lie over the row of parts, and buttons may run off the screen.
+- The letter keys need a Latin layout. Without one, a click on a box is the way to darn.
+- With forced colors, the row of parts has no strength bars and no highlight.
+- A key that's held through the browser's Back and Forward goes on rolling him until it's pressed again.
+- Pause ignores a tap while another finger is down.
+- The notice of a failed save may cover the arrows until it's dismissed.
+- On a phone, the portrait may have scrolled out of sight when a repair is chosen.
 
 ## The code
 
