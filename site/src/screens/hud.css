@@ -73,7 +73,7 @@ h1 { grid-area: name; margin: 0; font-size: 1.2rem; line-height: 1.2; white-spac
 .parts .torn[aria-current=true] b { color: #ffa79f }
 
 .darn { position: absolute; inset: 0; width: 100%; height: 100%; border-radius: inherit }
-.needle { position: absolute; top: 1px; left: 1px; width: 1.15rem; height: 1.15rem }
+.darn :global(.needle) { position: absolute; top: 1px; left: 1px; width: 1.15rem; height: 1.15rem }
 
 progress { grid-column: span 2; width: 100%; height: 4px; margin-top: .25rem; appearance: none; border: 0; background: #8a6a4a44 }
 progress::-webkit-progress-bar { background: none }

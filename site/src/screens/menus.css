@@ -30,6 +30,8 @@ h2 { margin: 0 0 1rem; font-size: 1.6rem }
 ul { display: flex; flex-wrap: wrap; justify-content: space-between; gap: .6rem 1.1rem; margin: 0; padding: 0; list-style: none }
 li { display: flex; align-items: center; gap: .45rem; margin: 0; --swatch: 2.2rem }
 .keys { font-size: .92rem }
+.darning { display: none; align-items: center; gap: .45rem; margin: 0; font-size: .92rem; line-height: 1.25; text-align: left }
+.darning :global(.needle) { flex: none; width: 1.7rem; height: 1.7rem }
 
 kbd {
   display: grid;
@@ -60,6 +62,16 @@ kbd {
   .keys { justify-content: center }
 }
 
+/* On a short phone that's upright, both menus close up to make room for the needle. */
+@media (any-pointer: coarse) and (max-width: 600px) and (min-height: 481px) and (max-height: 740px) {
+  .cover, .paused { padding: 1.25rem }
+  .cover, .blurb, .guide { gap: .7rem }
+  .cover > svg { width: clamp(5rem, 100dvh - 29rem, 10rem) }
+  .guide { padding-top: .7rem }
+  .paused h2 { margin-bottom: .4rem }
+  .paused .row { margin-top: .75rem }
+}
+
 /* On a phone that's on its side, the buttons have to show, since they're the way to the map. */
 @media (max-height: 480px) {
   .paused { padding: 1.1rem 1.4rem }
@@ -71,3 +83,4 @@ kbd {
 }
 
 @media (pointer: coarse) { .keyboard-only { display: none } }
+@media (any-pointer: coarse) { .darning { display: flex } }

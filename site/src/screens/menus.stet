@@ -1,6 +1,7 @@
 // The first screen and the pause menu, which both explain the fabrics and the keys.
 import widgets/dialog
 import ../art/cloth { Swatch }
+import ../art/needle { Needle }
 import ../art/teddy { Teddy }
 import ../keys
 import ../play
@@ -102,6 +103,8 @@ pub view StartOver() {
 
 view Guide() {
   <div class="guide">
+    // This comes first, so that a small phone shows it before any scrolling.
+    <p class="darning"><Needle/>"A tap on a box with a needle darns that part for one scrap."</p>
     <ul class="fabrics">
       for fabric in patches {
         <li><Swatch fabric={fabric}/><span><b>{fabric.label}</b>" {fabric.knack}"</span></li>

@@ -1,6 +1,9 @@
 import json
-import test_tabs { BrowserTab, becomes_true, css, open_tab, wait }
-import ../helpers { bag, drawn_fabrics, hero_position, hold, open_muted, start, take_up }
+import test_tabs { BoundingBox, BrowserTab, becomes_true, css, open_tab, wait }
+import ../helpers {
+  bag, drawn_fabrics, hero_position, hold, is_inside, open_muted, start, take_up,
+  take_up_on_touch_screen,
+}
 import ../rules/bear { carrying }
 import ../rules/fabric { Fabric }
 import ../rules/game { Journey, journey_with }
@@ -20,6 +23,29 @@ test "the first screen and the pause menu list N among the keys" {
     expect tab.texts(css(".keys kbd")) == ["←", "→", "↑", "↓", "N", "R", "M"]
     expect tab.texts(css(".keys li"))[3] == "N Darn"
   }
+}
+
+const needle_advice = "A tap on a box with a needle darns that part for one scrap."
+
+test "on the smallest phone, both menus explain the needle, and show it and their buttons at once" {
+  set_time_limit(120s)
+  (width, height) = each((320, 568), (568, 320))
+  window = BoundingBox { x: 0.0, y: 0.0, width: F64(width), height: F64(height) }
+
+  // This gives the first screen its longest label, and its second button.
+  tab = take_up_on_touch_screen(journey_with(room: :bathroom), width, height)
+  for menu in [".paused", ".title"] {
+    if menu == ".paused" { tab.tap("Pause") } else { tab.reload() }
+    expect tab.is_visible(needle_advice) and tab.is_visible(css("{menu} .needle"))
+    frame = tab.bounding_box(css(menu))
+    for box in tab.bounding_boxes(css("{menu} :is(.darning, button)")) {
+      expect is_inside(box, frame) and is_inside(box, window)
+    }
+  }
+}
+
+test "with no touch screen, the menus say nothing of tapping a box" {
+  expect not open_muted().is_visible(needle_advice)
 }
 
 test "a pause holds him in the air, and forgets the keys that were down" {
