@@ -2,9 +2,9 @@ import json
 import test_tabs { BoundingBox, BrowserTab, becomes_true, css, open_tab, wait }
 import ../helpers {
   bag, drawn_fabrics, hero_position, hold, is_inside, open_muted, start, take_up,
-  take_up_on_touch_screen,
+  take_up_on_touch_screen, windows,
 }
-import ../rules/bear { carrying }
+import ../rules/bear { carrying, torn_bear }
 import ../rules/fabric { Fabric }
 import ../rules/game { Journey, journey_with }
 
@@ -40,6 +40,30 @@ test "on the smallest phone, both menus explain the needle, and show it and thei
     frame = tab.bounding_box(css(menu))
     for box in tab.bounding_boxes(css("{menu} :is(.darning, button)")) {
       expect is_inside(box, frame) and is_inside(box, window)
+    }
+  }
+}
+
+test "in every window, a menu's first and last controls can each be brought wholly into sight" {
+  set_time_limit(120s)
+  (menu, torn, way_in, ends): (Str, List<Part>, List<Text>, List<Text>) = each(
+    (".title", [], [], ["Continue in the bathroom", "New bear"]),
+    (".paused", [], ["Pause"], ["Carry on", "New bear"]),
+    (".confirm", [], ["Pause", "New bear"], ["Cancel", "Start again"]),
+    (".mending", [:head], [], ["Satin", "Sew on the satin"]),
+  )
+  journey = journey_with(room: :bathroom, bear: torn_bear([], torn, [:satin]))
+  tab = take_up_on_touch_screen(journey, 390, 800)
+  if menu == ".title" { tab.reload() }
+  for button in way_in { tab.tap(button) }
+  for (width, height) in windows() {
+    tab.resize(width, height)
+    frame = tab.bounding_box(css(menu))
+    expect is_inside(frame, BoundingBox { x: 0.0, y: 0.0, width: F64(width), height: F64(height) })
+    for control in ends {
+      // A menu scrolls to whatever has the focus.
+      tab.focus(control)
+      expect is_inside(tab.bounding_box(control), frame)
     }
   }
 }
