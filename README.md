@@ -87,7 +87,7 @@ It's also proved that no fabric takes less damage than felt or more than plush. 
 - No loose scrap is taken twice, so the tally can't pass 27.
 - Going back to a reel or through a door leaves his wear, his patches and his bag as they were.
 
-**He can always get the fabric that the way on needs.** It's proved that once a workbasket has made its offer, he either wears its fabric already, or carries a scrap of it that any torn part will take. That the offer is made when he comes to its reel is only tested, and so is how near he has to be to a scrap or a reel.
+**He can always get the fabric that the way on needs.** It's proved that when the game finds him within reach of his reel or its workbasket, he's left either wearing that fabric or carrying a scrap of it, and that any torn part will take that scrap. It's only tested that the game looks in each frame, that the reach covers the reel and the whole basket as it's drawn, and how near he has to be to a loose scrap.
 
 **The map never takes him further than he has got, and going back loses him nothing.** It's proved that:
 - A choice goes through just when that place exists and is no later in the house than his furthest, and puts him at rest at that reel, or home. A refused one changes nothing.

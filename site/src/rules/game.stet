@@ -396,6 +396,11 @@ fn Game.visit_stops(edit self) -> List<Event> {
       and old @journey.bear.scraps_of(fabric) == 0
   }
 
+  // At that reel or on its basket, he's never left without the fabric.
+  claim if @stop().basket is some(fabric) and @stop().is_in_reach(@position()) {
+    @journey.bear.wears(fabric) or @journey.bear.scraps_of(fabric) > 0
+  }
+
   claim @journey.picked == old @journey.picked
   claim @journey.furthest() == further_of(old @journey.furthest(), @journey.place())
 
