@@ -6,7 +6,7 @@ import browser
 const mending_wait = 1000.0
 const menu_wait = 500.0
 
-var menu_closed_at = 0.0
+var menu_closed_at: F64? = none
 
 // This is the clock that stamps the events. On a busy page a press is heard well after it began,
 // so it's judged by its stamp.
@@ -20,5 +20,6 @@ pub fn note_menu_closed() { @menu_closed_at = now() }
 
 // This is for a part's box and for Thump, which may lie behind any menu's button.
 pub fn counts_over_room(press: PointerEvent) -> Bool {
-  press.time_stamp >= @menu_closed_at + menu_wait
+  closed_at = @menu_closed_at else return true
+  press.time_stamp >= closed_at + menu_wait
 }
