@@ -123,7 +123,7 @@ These are only tested:
 - The controls: a thump drives him down wherever he is, a pause or an M is never lost while the room stands still, and holding a key doesn't work the menu that it opens.
 - What the page shows: the fabrics on the drawing and where each part is, the scraps, the bag, the needles, the hints, the counts, the map, where he rests on a phone, the word of a refused save, the portrait with its quilt and its history, and the layout on phones, in windows from 320 by 568 up. REVIEWS.md has sizes at which it doesn't fit. The sounds are played in a test, but nobody has listened to them.
 
-slow/mistakes.txt has 92 mistakes to plant, and each is caught by a test, a proof or the compiler. The tests were written with that list in hand, and 5 of a fresh batch of 12 got past at first, so expect other slips in the controls and the drawing to get past too.
+slow/mistakes.txt has 98 mistakes to plant, and each is caught by a test, a proof or the compiler. The tests were written with that list in hand, and 5 of a fresh batch of 12 got past at first, so expect other slips in the controls and the drawing to get past too.
 
 ## Limits
 

@@ -260,8 +260,8 @@ a tap to the left turns him right: rules/body.stet
 + :left => -1
 
 the thump button hops: screens/touchpad.stet
-- on.pointerdown={play.thump()}
-+ on.pointerdown={play.hop()}
+- play.thump()
++ play.hop()
 
 a step is too long for a thin shelf: rules/game.stet
 - 1.0 / 240.0
@@ -383,6 +383,32 @@ N always darns his tummy: keys.stet
 - play.darn(play.highlighted)
 + play.darn(:tummy)
 
-a box waits for a click, which a second finger never makes: screens/hud.stet
-- event.button == 0 { play.darn(part) }}\n    on.click={if event.click_count == 0
-+ event.button == 1 { play.darn(part) }}\n    on.click={if event.button == 0
+a box doesn't hear a second finger, which makes no click: screens/hud.stet
+- event.button == 0 and taps
++ event.button == 0 and not event.touch and taps
+
+# Stray taps, the workbasket's reach and the needle
+
+the mending dialog judges a click by when it ends: screens/mending.stet
+- and not @does_press_count
++ and not taps.counts_in_mending(event, @opened_at)
+
+the mending dialog makes the keys wait too: screens/mending.stet
+- event.click_count > 0 and
++ event.click_count >= 0 and
+
+the first screen starts no wait: play.stet
+- is not :playing | :interlude { taps
++ is not :playing | :interlude | :title { taps
+
+a door starts a wait: play.stet
+- is not :playing | :interlude { taps
++ != :playing { taps
+
+Thump doesn't wait: screens/touchpad.stet
+- if taps.counts_over_room(event)
++ if taps.counts_over_room(event) or event.touch
+
+a workbasket's far edge gives nothing: rules/room.stet
+- at(basket_offset, 0.0)
++ at(basket_offset - 20.0, 0.0)
