@@ -121,7 +121,9 @@ These are only tested:
 - The marker and his head stay clear of the labels all through the drop by the cat, at four sizes of screen, and the marker ends up where he lands.
 - When the journey is saved, and that a tab never saves over another's newer journey, within the limit below.
 - The controls: a thump drives him down wherever he is, a pause or an M is never lost while the room stands still, and holding a key doesn't work the menu that it opens.
-- What the page shows: the fabrics on the drawing and where each part is, the scraps, the bag, the needles, the hints, the counts, the map, where he rests on a phone, the word of a refused save, the portrait with its quilt and its history, and the layout on phones, in windows from 320 by 568 up. REVIEWS.md has sizes at which it doesn't fit. The sounds are played in a test, but nobody has listened to them.
+- What the page shows: the fabrics on the drawing and where each part is, the scraps, the bag, the needles, the hints, the counts, the map, where he rests on a phone, the word of a refused save, and the portrait with its quilt and its history. The sounds are played in a test, but nobody has listened to them.
+- The two waits: a tap or click within either spends no scrap and changes no part. They're tried just before and after they end, for each way of opening the mending dialog and of closing a menu.
+- The layout, in windows from 568 by 320 or 320 by 568 up: every button can be seen and tapped, nothing over the room overlaps or runs off the screen, and the portrait covers nothing. It's tried at about 70 sizes, on each side of the changes in layout, with emulated touch and one set of fonts.
 
 slow/mistakes.txt has 98 mistakes to plant, and each is caught by a test, a proof or the compiler. The tests were written with that list in hand, and 5 of a fresh batch of 12 got past at first, so expect other slips in the controls and the drawing to get past too.
 
@@ -145,6 +147,6 @@ In site/src:
 - rules/ has the bear, the physics and the journey, with no vars or views. Start with bear.stet, contact.stet and tumble.stet. place.stet has the order of the house, event.stet says what a frame is proved to do, and touch_model.tests is the slow replay.
 - rooms/ has each room's layout and scenery, and the scripted player in pilot.tests.
 - art/ has the drawings, and screens/ has the stage, the menus, the map and the ending.
-- play.stet holds the game and runs its frames, and app.stet has the claims on which code may change the bear.
+- play.stet holds the game and runs its frames, taps.stet has the two waits, and app.stet has the claims on which code may change the bear.
 
 It uses Stet's look, icons and dialogs, and widgets/list_keys on the map. It leaves out widgets/shortcuts, which hears presses but not held keys, and widgets/toasts, since a hint has to stay for as long as it applies. The history is a short list in a fixed order, so it doesn't use extra/data_table. The map always fits the screen, so it doesn't use extra/zoomable.
