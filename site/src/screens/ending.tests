@@ -233,6 +233,8 @@ test "on a phone, each repair can be scrolled to, read and tapped, and so can hi
   home = journey_with(room: :nursery, bear: bear, is_home: true)
   tab = take_up_on_touch_screen(home, width, height)
   for number in 1..=4 {
+    // With no time to scroll, a tap in the same place as the last would be half of a double tap.
+    wait(1s)
     repair = css("li:nth-child({number}) button")
     tab.scroll_by(repair, 0.0, middle_of(tab.bounding_box(repair)).y - F64(height) / 2.0)
     expect not tab.bounding_box(css("figure")).overlaps(tab.bounding_box(repair))
