@@ -29,7 +29,7 @@ Beyond the brief, the rules are these:
 - A patch has to differ from the fabric that the torn part wears now. It may match another part, or an earlier patch on this one. A saved journey whose history has satin over satin is still read.
 - A tear has to be mended if there's a scrap in the bag that will do. Otherwise it waits, and the torn part goes on behaving as its fabric does, at no further cost. A tear that waits doesn't hold up another.
 - **Each mending dialog ignores a tap or click that begins before it has been open for one second,** however late it ends. The keys work at once.
-- **For half a second after any menu, dialog or map closes, a tap or click on a part's box or on Thump does nothing.** The first screen counts as a menu. The keys and the other buttons work at once.
+- **For half a second after any menu, dialog or map closes, a tap or click on a part's box or on Thump does nothing.** The first screen counts as a menu. The keys and the other buttons work at once, except that Stet itself drops the second half of a double tap where the first has put a menu's or the ending's button.
 - A part that's worn can be darned, if the bag has a scrap of the fabric that it wears, and its box then shows a needle. A darn spends that scrap and fills the part's bar. It works only during play, though the needle stays while the room stands still. It isn't a repair, so the ending neither counts nor lists it.
 - **A part that has torn can't be darned,** though its bar isn't full. The brief has every tear mended with a different fabric, and a darn would close one with the same. So the tear waits for another fabric, and its box has no needle.
 - Where the way on calls for a fabric, a workbasket gives one scrap of it to a bear who neither wears nor carries any. He gets it at the basket's reel, or anywhere on the basket while that reel is his, which it is whenever the hint sends him there. Until he wears it, the hint says what it's for, and in a long fall says no more than that. On an upright phone, which is a window that's taller than it's wide and at most 760 pixels across, he rests there a third of the way across, so that the way on shows.

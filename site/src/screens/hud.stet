@@ -28,11 +28,19 @@ pub view Hud() {
       </p>
     </header>
     <div class="hint" role="status"><p class="label" key={@hint}>{@hint}</p></div>
+    // Stet would drop a quick tap where a menu's button just was, but these two work at once.
     <div class="tools">
-      <button aria-label="Sound" aria-pressed={not sound.is_muted} on.click={sound.toggle()}>
+      <button
+        aria-label="Sound"
+        data-allow-double-press=""
+        aria-pressed={not sound.is_muted}
+        on.click={sound.toggle()}
+      >
         <Icon name={if sound.is_muted { icons.volume_x } else { icons.volume_2 }}/>
       </button>
-      <button aria-label="Pause" on.click={play.pause()}><Icon name={icons.pause}/></button>
+      <button aria-label="Pause" data-allow-double-press="" on.click={play.pause()}>
+        <Icon name={icons.pause}/>
+      </button>
     </div>
     <Bag/>
     <Parts/>

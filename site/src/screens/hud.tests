@@ -6,6 +6,7 @@ import ../helpers {
 import ../rules/bear { Bear, worn_bear }
 import ../rules/fabric { Patch }
 import ../rules/game { Journey, bathroom_save, journey_with }
+import ../rules/vector { at }
 
 with test_tabs
 
@@ -405,6 +406,20 @@ test "the other buttons over the room work at once after a menu" {
   wait(150ms)
   expect hero_position(tab).y < 480.0
   expect tab.texts(css(".parts [aria-current=true] small")) == ["Right leg"]
+}
+
+test "Sound and Pause work at once even where the map's Close button just was" {
+  set_time_limit(120s)
+  (button, point) = each(("Sound", at(489.0, 40.0)), ("Pause", at(526.0, 42.0)))
+  tab = take_up_on_touch_screen(journey_with(), 568, 400)
+  wait(1s)
+  tab.press("m")
+  tap_at(tab, point)
+  expect tab.count(css("dialog")) == 0
+  wait(150ms)
+  tap_at(tab, point)
+  expect tab.is_visible("Paused") == (button == "Pause")
+  expect tab.attribute(css("[aria-label=Sound]"), "aria-pressed") == "{button == "Sound"}"
 }
 
 test "there's no wait after R or a door, where no menu has closed" {
