@@ -1,7 +1,9 @@
 import test_tabs { BrowserTab, becomes_true, css, open_tab, wait }
-import ./helpers { bag, fall_on, hero_position, hold, sew, start, take_up, thump }
-import ./rules/bear { worn_bear }
-import ./rules/contact { patched }
+import ./helpers {
+  bag, fall_on, hero_position, highlighted_part, hold, roll_off_the_ledge, roll_until, sew, start,
+  take_up, thump,
+}
+import ./rules/bear { bear_with }
 import ./rules/game { journey_with }
 
 with test_tabs
@@ -104,8 +106,7 @@ test "falling short says so, and puts him back at the reel" {
   set_time_limit(120s)
   tab = take_up(journey_with(room: :stairs, stop: 1))
   tab.set_frame_rate(20)
-  tab.key_down("right")
-  expect becomes_true(10s, () => tab.is_visible("Oof! He fell short."))
+  roll_until(tab, () => tab.is_visible("Oof! He fell short."), within: 10s)
   tab.key_up("right")
   wait(2s)
   expect hero_position(tab).x == 2000.0 and not tab.is_visible("Oof! He fell short.")
@@ -129,7 +130,7 @@ test "the door leads to the next room, which is where a reload finds him" {
 
 // Rolls him off the last shelf in the library, and taps until this fabric is leading.
 fn drop_by_the_cat(fabric: Str) -> BrowserTab {
-  tab = take_up(journey_with(room: :library, stop: 3, bear: patched(:head, :felt)))
+  tab = take_up(journey_with(room: :library, stop: 3, bear: bear_with(wearing: [(:head, :felt)])))
   tab.set_frame_rate(20)
   fall_on(tab, fabric)
   expect tab.attribute(css(".aim path"), "fill") == "url(#{fabric.lower_ascii()})"
@@ -164,8 +165,7 @@ test "the hint by the cat says why he needs felt, and no more than that once he'
     "He needs felt here, to land quietly. Turn a part you can spare to the floor, and press ↓ to thump it until it tears.",
   ]
 
-  tab.key_down("right")
-  expect becomes_true(5s, () => tab.count(css(".aim")) == 1)
+  roll_off_the_ledge(tab)
   while tab.count(css(".aim")) == 1 {
     expect tab.texts(css(".hint")) == ["He needs felt here, to land quietly."]
     wait(100ms)
@@ -196,11 +196,11 @@ test "no run of clicks, keys and reloads breaks the page" {
 
 test "he gets a scrap from the workbasket as he comes back onto it, and only one" {
   set_time_limit(120s)
-  bear = worn_bear([(:tummy, :rubber, 5)], [:felt])
+  bear = bear_with(wearing: [(:tummy, :rubber)], strengths: [(:tummy, 5)], bag: [:felt])
   tab = take_up(journey_with(room: :bathroom, stop: 1, bear: bear))
   tab.set_frame_rate(20)
   hold(tab, "right", 2s)
-  while tab.texts(css(".parts [aria-current=true] small")) != ["Tummy"] { tab.press("right") }
+  while highlighted_part(tab) != "Tummy" { tab.press("right") }
   wait(1s)
   thump(tab)
   tab.press("enter")

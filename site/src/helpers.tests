@@ -1,7 +1,8 @@
 // Ways for page tests to work the controls and to read the picture.
 import json
 import test_tabs { BoundingBox, BrowserTab, becomes_true, css, open_blank_tab, open_tab, wait }
-import ./rules/game { Journey }
+import ./rules/bear { Bear }
+import ./rules/game { Journey, journey_with }
 import ./rules/part { Part }
 import ./rules/vector { Vector, at }
 
@@ -52,6 +53,11 @@ pub fn windows() -> List<(Int, Int)> {
     .filter(((width, height)) => max(width, height) >= 568)
 }
 
+// Clicks a button, whose label begins with a capital, or presses a key, whose name doesn't.
+pub fn use_control(tab: BrowserTab, control: Str) {
+  if control[0] is 'A'..='Z' { tab.click(control) } else { tab.press(control) }
+}
+
 pub fn hold(tab: BrowserTab, key: Str, time: Duration) {
   tab.key_down(key)
   wait(time)
@@ -87,6 +93,10 @@ pub fn is_inside(box: BoundingBox, outer: BoundingBox) -> Bool {
     and box.y + box.height <= outer.y + outer.height
 }
 
+pub fn window_box(width: Int, height: Int) -> BoundingBox {
+  BoundingBox { x: 0.0, y: 0.0, width: F64(width), height: F64(height) }
+}
+
 // The fabric that a shape is filled with.
 pub fn fabric_of(tab: BrowserTab, selector: Str) -> Text {
   fill = tab.attribute(css(selector), "fill") else panic("{selector} has no fill")
@@ -110,6 +120,11 @@ pub fn swatches(tab: BrowserTab, list: Str) -> List<Text> {
 // The counts of satin, corduroy, rubber and felt in his bag.
 pub fn bag(tab: BrowserTab) -> List<Text> { tab.texts(css(".bag b")) }
 
+// The label of the part that's turned to the ground.
+pub fn highlighted_part(tab: BrowserTab) -> Text {
+  tab.texts(css(".parts [aria-current=true] small")).join(", ")
+}
+
 // How full a part's bar is.
 pub fn strength(tab: BrowserTab, part: Part) -> Int {
   value = tab.attribute(css("progress[aria-label='{part.label} strength']"), "value")
@@ -131,10 +146,44 @@ pub fn sew(tab: BrowserTab, fabric: Str) {
   tab.click("Sew on the {fabric}")
 }
 
+// He's at a reel from which he rolls into the bath.
+pub fn by_the_bath(bear: Bear = Bear()) -> Journey { journey_with(:bathroom, 2, bear) }
+
+// He's at the last reel on the stairs, from which he rolls to the library's door.
+pub fn by_the_door(bear: Bear = Bear()) -> Journey { journey_with(:stairs, 2, bear) }
+
+// Holds → until something is so, and leaves it held.
+pub fn roll_until(tab: BrowserTab, is_there: fn() -> Bool, within: Duration = 5s) {
+  tab.key_down("right")
+  expect becomes_true(within, is_there)
+}
+
+pub fn is_splashing(tab: BrowserTab) -> Bool { tab.has_text(css(".hint"), "Splash!") }
+
+// These two stop while the room stands still.
+pub fn roll_into_the_bath(tab: BrowserTab) { roll_until(tab, () => is_splashing(tab)) }
+
+pub fn roll_to_the_door(tab: BrowserTab) { roll_until(tab, () => tab.count(css(".leaving")) == 1) }
+
+pub fn roll_into_the_library(tab: BrowserTab) {
+  roll_until(tab, () => tab.is_visible("The Library"))
+}
+
+// It stops as soon as the fall's marker shows.
+pub fn roll_off_the_ledge(tab: BrowserTab) { roll_until(tab, () => tab.count(css(".aim")) == 1) }
+
 // Rolls him off a ledge to the right, and taps as he falls until this fabric is leading.
 pub fn fall_on(tab: BrowserTab, fabric: Str) {
-  tab.key_down("right")
-  expect becomes_true(5s, () => tab.count(css(".aim")) == 1)
+  roll_off_the_ledge(tab)
   tab.key_up("right")
   while tab.texts(css(".parts [aria-current=true] b")) != [fabric] { tab.press("right") }
+}
+
+// No menu is open, and he hops when he's told to.
+pub fn expect_play_to_go_on(tab: BrowserTab) {
+  expect tab.count(css("dialog")) == 0
+  rest = hero_position(tab)
+  tab.press("up")
+  wait(300ms)
+  expect hero_position(tab).y < rest.y - 50.0
 }

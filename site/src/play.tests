@@ -1,15 +1,18 @@
 import json
 import test_tabs { BrowserTab, becomes_true, css, open_tab, wait }
-import ./helpers { bag, fall_on, hero_position, hold, sew, start, take_up }
-import ./rules/bear { carrying, torn_bear, worn_bear }
-import ./rules/contact { patched }
+import ./helpers {
+  bag, by_the_bath, by_the_door, expect_play_to_go_on, fall_on, hero_position, hold, is_splashing,
+  roll_into_the_bath, roll_to_the_door, roll_until, sew, start, take_up, use_control,
+}
+import ./rules/bear { bear_with }
 import ./rules/game { journey_with }
 
 with test_tabs
 
 test "a hop in a forgotten tab doesn't undo the journey that another has finished" {
   forgotten = start()
-  finished = take_up(journey_with(room: :nursery, bear: patched(:head, :felt), is_home: true))
+  mended = bear_with(wearing: [(:head, :felt)])
+  finished = take_up(journey_with(room: :nursery, bear: mended, is_home: true))
   finished.type("His name", "Rags")
   finished.close()
 
@@ -24,27 +27,22 @@ test "a hop in a forgotten tab doesn't undo the journey that another has finishe
 type Deed = hop | tear | find | mishap | door | mend | darn | rename | new_bear | go_back
 
 fn get_ready_for(deed: Deed) -> BrowserTab {
-  var torn = carrying([:felt])
-  torn.take_damage(:head, 100, "a beam in the attic")
   tab = take_up(match deed {
-    :hop | :tear | :find => journey_with(bear: carrying([:felt]))
-    :mishap => journey_with(room: :bathroom, stop: 2)
-    :door | :go_back => journey_with(room: :stairs, stop: 2)
-    :mend => journey_with(bear: torn)
-    :darn => journey_with(bear: worn_bear([(:tummy, :felt, 50)], [:felt]))
+    :hop | :tear | :find => journey_with(bear: bear_with(bag: [:felt]))
+    :mishap => by_the_bath()
+    :door | :go_back => by_the_door()
+    :mend => journey_with(bear: bear_with(torn: [:head], bag: [:felt]))
+    :darn => journey_with(
+      bear: bear_with(wearing: [(:tummy, :felt)], strengths: [(:tummy, 50)], bag: [:felt])
+    )
     :rename | :new_bear => journey_with(room: :nursery, is_home: true)
   })
 
   tab.set_frame_rate(20)
   if deed == :new_bear { tab.click("New bear") }
   if deed == :go_back { tab.press("m") }
-  if deed is :mishap | :door {
-    tab.key_down("right")
-    expect becomes_true(5s, () => {
-      tab.count(css(".leaving")) == 1 or tab.has_text(css(".hint"), "Splash!")
-    })
-  }
-
+  if deed == :mishap { roll_into_the_bath(tab) }
+  if deed == :door { roll_to_the_door(tab) }
   tab
 }
 
@@ -72,7 +70,7 @@ test "whatever a tab does, it never saves over a journey that it hasn't taken up
   tab = get_ready_for(deed)
 
   // A tab that's frozen doesn't hear of another's saves.
-  newer = json.encode(journey_with(room: :laundry, bear: patched(:tummy, :satin)))
+  newer = json.encode(journey_with(room: :laundry, bear: bear_with(wearing: [(:tummy, :satin)])))
   is_heard = each(true, false)
   tab.store(:local, "journey", newer, is_heard: is_heard)
   attempt(tab, deed)
@@ -83,7 +81,7 @@ test "whatever a tab does, it never saves over a journey that it hasn't taken up
 }
 
 test "with no room to save, he plays on, and is saved once there's room again" {
-  tab = take_up(journey_with(bear: carrying([:satin])))
+  tab = take_up(journey_with(bear: bear_with(bag: [:satin])))
   tab.set_storage_full(true)
   hold(tab, "right", 3s)
   expect bag(tab) == ["1", "0", "0", "1"]
@@ -103,12 +101,12 @@ type Standstill = mishap | door | tear | second_tear | tear_with_mishap | last_d
 // Plays until the room has just stopped. Where he rolls there, → is still held.
 fn play_until(standstill: Standstill) -> BrowserTab {
   tab = take_up(match standstill {
-    :mishap => journey_with(room: :bathroom, stop: 2)
-    :door => journey_with(room: :stairs, stop: 2)
-    :tear => journey_with(bear: carrying([:felt]))
-    :second_tear => journey_with(bear: torn_bear([], [:head, :tummy], [:felt, :felt]))
+    :mishap => by_the_bath()
+    :door => by_the_door()
+    :tear => journey_with(bear: bear_with(bag: [:felt]))
+    :second_tear => journey_with(bear: bear_with(torn: [:head, :tummy], bag: [:felt, :felt]))
     :tear_with_mishap => journey_with(room: :library, stop: 3)
-    :last_door => journey_with(room: :nursery, stop: 4, bear: patched(:head, :felt))
+    :last_door => journey_with(room: :nursery, stop: 4, bear: bear_with(wearing: [(:head, :felt)]))
   })
 
   tab.set_frame_rate(20)
@@ -123,15 +121,8 @@ fn play_until(standstill: Standstill) -> BrowserTab {
     else => tab.key_down("right")
   }
 
-  expect becomes_true(10s, () => {
-    tab.count(css(".leaving, #hero .tear")) > 0 or tab.has_text(css(".hint"), "Splash!")
-  })
-
+  expect becomes_true(10s, () => tab.count(css(".leaving, #hero .tear")) > 0 or is_splashing(tab))
   tab
-}
-
-fn ask_for_pause(tab: BrowserTab, control: Str) {
-  if control == "Pause" { tab.click(control) } else { tab.press(control) }
 }
 
 test "a pause or an M while the room stands still stops the play once, before he has moved" {
@@ -139,7 +130,7 @@ test "a pause or an M while the room stands still stops the play once, before he
   standstill = each(Standstill.all)
   tab = play_until(standstill)
   control = each("escape", "Pause", "m")
-  ask_for_pause(tab, control)
+  use_control(tab, control)
   expect tab.count(css("dialog")) == 0
   wait(3s)
   expect tab.is_visible("Paused") == (standstill is :mishap | :door and control != "m")
@@ -158,11 +149,7 @@ test "a pause or an M while the room stands still stops the play once, before he
 
   // No menu follows, and he can be played again.
   wait(1s)
-  expect tab.count(css("dialog")) == 0
-  rest = hero_position(tab)
-  tab.press("up")
-  wait(300ms)
-  expect hero_position(tab).y < rest.y - 50.0
+  expect_play_to_go_on(tab)
 }
 
 test "a pause that's asked for twice, or at the last moment, is still a pause" {
@@ -170,7 +157,7 @@ test "a pause that's asked for twice, or at the last moment, is still a pause" {
   tab = play_until(:mishap)
   for delay in each<List<Duration>>([0s, 500ms], [1700ms]) {
     wait(delay)
-    expect tab.has_text(css(".hint"), "Splash!")
+    expect is_splashing(tab)
     tab.press("p")
   }
 

@@ -1,4 +1,4 @@
-import ../rules/contact { patched }
+import ../rules/bear { bear_with }
 import ../rules/fabric { Fabric }
 import ../rules/part { Part }
 import ./pilot { Pilot }
@@ -28,13 +28,13 @@ fn cross_bath(edit pilot: Pilot) {
 
 test "only rubber bounces him onto the washstand, whichever part it's on" {
   fabric = each(Fabric.all)
-  var pilot = Pilot(:bathroom, stop: 1, bear: patched(each(Part.all), fabric))
+  var pilot = Pilot(:bathroom, stop: 1, bear: bear_with(wearing: [(each(Part.all), fabric)]))
   pilot.bounce_up(1050.0, fabric, thumps: 1)
   expect (pilot.x() > 1050.0) == (fabric == :rubber)
 }
 
 test "a second thump gets him onto the tall cupboard, even from right against it" {
-  var pilot = Pilot(:bathroom, stop: 3, bear: patched(each(Part.all), :rubber))
+  var pilot = Pilot(:bathroom, stop: 3, bear: bear_with(wearing: [(each(Part.all), :rubber)]))
   pilot.hold(:right, each(0.0, 2.0))
   pilot.bounce_up(3700.0, :rubber, thumps: 2)
   expect pilot.x() > 3700.0

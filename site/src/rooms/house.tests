@@ -1,7 +1,7 @@
 import json
-import ../rules/bear { Bear, torn_bear }
+import ../rules/bear { Bear, bear_with }
 import ../rules/body { Spin }
-import ../rules/fabric { Patch }
+import ../rules/fabric { Fabric, Patch }
 import ../rules/game { Journey }
 import ../rules/part { Part }
 import ./attic { play_attic }
@@ -54,15 +54,17 @@ test "whatever he wears and carries, he can get into the fabric of each workbask
   is_torn: [Bool; 6],
   bag: [Patch?; 3],
 ) {
-  worn = Part.all.filter_map(part => outfit[Int(part)].map(patch => (part, patch)))
-  bear = torn_bear(worn, Part.all.filter(part => is_torn[Int(part)]), bag.filter_map(it => it))
-  dress_at_every_workbasket(bear)
+  wearing: List<(Part, Fabric)> = Part.all.map(part => (part, outfit[Int(part)] else :plush))
+  torn = Part.all.filter(part => is_torn[Int(part)])
+  dress_at_every_workbasket(bear_with(wearing: wearing, torn: torn, bag: bag.filter_map(it => it)))
 }
 
 test "so can a bear who's in one fabric all over, with only that in his bag" {
   patch: Patch = each(:satin, :corduroy, :rubber, :felt)
   torn: List<Part> = each([], [:tummy], Part.all)
-  dress_at_every_workbasket(torn_bear(Part.all.map(part => (part, patch)), torn, [patch]))
+  dress_at_every_workbasket(
+    bear_with(wearing: Part.all.map(part => (part, patch)), torn: torn, bag: [patch])
+  )
 }
 
 fn dress_at_every_workbasket(bear: Bear) {

@@ -1,4 +1,4 @@
-import ../rules/contact { patched }
+import ../rules/bear { bear_with }
 import ../rules/fabric { Fabric }
 import ../rules/part { Part }
 import ./pilot { Pilot }
@@ -17,7 +17,7 @@ pub fn play_laundry(edit pilot: Pilot) {
 
 test "only corduroy rides the towel to the top, whichever part it's on" {
   fabric = each(Fabric.all)
-  var pilot = Pilot(:laundry, stop: 1, bear: patched(each(Part.all), fabric))
+  var pilot = Pilot(:laundry, stop: 1, bear: bear_with(wearing: [(each(Part.all), fabric)]))
   pilot.ride_belt(1000.0, 1900.0, fabric)
   expect (pilot.x() > 1900.0) == (fabric == :corduroy)
 }

@@ -1,4 +1,4 @@
-import ../rules/contact { patched }
+import ../rules/bear { bear_with }
 import ../rules/part { Part }
 import ./pilot { Pilot }
 
@@ -10,7 +10,7 @@ pub fn play_stairs(edit pilot: Pilot) {
 }
 
 test "satin carries him over the stairwell, whichever part it's on" {
-  var pilot = Pilot(:stairs, stop: 1, bear: patched(each(Part.all), :satin))
+  var pilot = Pilot(:stairs, stop: 1, bear: bear_with(wearing: [(each(Part.all), :satin)]))
   pilot.slide_from(2450.0, :satin)
   expect pilot.mishap is none and pilot.x() > 4860.0
 }
@@ -29,7 +29,7 @@ test "the stairs can be finished by a bear who arrives with nothing" {
 }
 
 test "there's banister enough to roll a good way down it before he starts turning" {
-  var pilot = Pilot(:stairs, stop: 1, bear: patched(each(Part.all), :satin))
+  var pilot = Pilot(:stairs, stop: 1, bear: bear_with(wearing: [(each(Part.all), :satin)]))
   pilot.slide_from(2800.0, :satin)
   expect pilot.mishap is none and pilot.x() > 4860.0
 }

@@ -1,39 +1,36 @@
 import json
 
-// A bear in plush, with these scraps in his bag.
-pub fn carrying(scraps: [Patch]) -> Bear {
+// A bear in unworn plush with an empty bag, apart from what's given. His patches are sewn on in
+// order, so a part can be listed twice. Then he's worn down to `strengths`, and `torn` is torn.
+pub fn bear_with(
+  wearing: [(Part, Fabric)] = [],
+  strengths: [(Part, Wear)] = [],
+  torn: [Part] = [],
+  bag: [Patch] = [],
+  knocked_on: Str = "the floor",
+) -> Bear {
   var bear = Bear()
-  for scrap in scraps { bear.collect(scrap) }
+  for scrap in bag { bear.collect(scrap) }
+  for (part, fabric) in wearing {
+    if fabric != :plush { tear_and_mend(edit bear, part, fabric, knocked_on) }
+  }
+
+  for (part, strength) in strengths { bear.take_damage(part, 100 - strength, knocked_on) }
+  for part in torn { bear.take_damage(part, 100, knocked_on) }
   bear
 }
 
-// A bear who wears these patches and is otherwise in plush, with these parts torn.
-pub fn torn_bear(worn: [(Part, Patch)], torn: [Part], bag: [Patch]) -> Bear {
-  var bear = carrying(bag)
-  for (part, patch) in worn {
-    bear.collect(patch)
-    bear.take_damage(part, 100, "the floor")
-    expect bear.mend(part, patch)
-  }
-
-  for part in torn { bear.take_damage(part, 100, "the floor") }
-  bear
+// Adds a repair to his history, with a scrap that's found for it.
+pub fn tear_and_mend(edit bear: Bear, part: Part, patch: Patch, torn_on: Str) {
+  bear.collect(patch)
+  bear.take_damage(part, 100, torn_on)
+  expect bear.mend(part, patch)
 }
 
-// A bear with these fabrics at these strengths, who is otherwise in unworn plush.
-pub fn worn_bear(parts: [(Part, Fabric, Wear)], bag: [Patch]) -> Bear {
-  var bear = carrying(bag)
-  for (part, fabric, strength) in parts {
-    if fabric != :plush {
-      bear.collect(fabric)
-      bear.take_damage(part, 100, "the floor")
-      expect bear.mend(part, fabric)
-    }
-
-    bear.take_damage(part, 100 - strength, "the floor")
-  }
-
-  bear
+// Every part wears this fabric, with its bar half full.
+pub fn half_worn_in(fabric: Patch, bag: [Patch], torn: [Part] = []) -> Bear {
+  wearing: List<(Part, Fabric)> = Part.all.map(part => (part, fabric))
+  bear_with(wearing: wearing, strengths: Part.all.map(part => (part, 50)), torn: torn, bag: bag)
 }
 
 test "knocks add up until the part tears, and the tear remembers where it happened" {
@@ -47,8 +44,7 @@ test "knocks add up until the part tears, and the tear remembers where it happen
 }
 
 test "a tear waits for a scrap" {
-  var bear = Bear()
-  bear.take_damage(:tummy, 100, "the stairs")
+  var bear = bear_with(torn: [:tummy])
   expect bear.part_to_mend() is none
   expect not bear.mend(:tummy, :felt)
   bear.collect(:felt)
@@ -56,10 +52,7 @@ test "a tear waits for a scrap" {
 }
 
 test "a saved bear who wears a patch that he never found can't be read" {
-  var bear = Bear()
-  bear.collect(:felt)
-  bear.take_damage(:head, 100, "a shelf")
-  expect bear.mend(:head, :felt)
+  bear = bear_with(wearing: [(:head, :felt)])
   saved = json.encode(bear)
   expect json.try_decode<Bear>(saved) == bear
   expect json.try_decode<Bear>(saved.replace(`["felt"]`, `["satin"]`)) is none
@@ -67,7 +60,11 @@ test "a saved bear who wears a patch that he never found can't be read" {
 
 test "a darn fills the bar for one scrap, however much was missing, unless the part has torn" {
   (strength, is_darned): (Wear, Bool) = each((0, false), (1, true), (99, true), (100, false))
-  var bear = worn_bear([(:head, :satin, strength), (:tummy, :satin, 50)], [:satin, :felt, :satin])
+  var bear = bear_with(
+    wearing: [(:head, :satin), (:tummy, :satin)],
+    strengths: [(:head, strength), (:tummy, 50)],
+    bag: [:satin, :felt, :satin],
+  )
   expect bear.darn(:head) == is_darned
   expect 100 - bear.wear_on(:head) == if is_darned { 100 } else { strength }
   expect bear.scraps_of(:satin) == if is_darned { 1 } else { 2 }
@@ -75,7 +72,8 @@ test "a darn fills the bar for one scrap, however much was missing, unless the p
 }
 
 test "a saved bear who has spent a scrap twice, or one that he never found, can't be read" {
-  bear = worn_bear([(:head, :felt, 50)], [:felt]).with_darn(:head)
+  bear =
+    bear_with(wearing: [(:head, :felt)], strengths: [(:head, 50)], bag: [:felt]).with_darn(:head)
   saved = json.encode(bear)
   expect json.try_decode<Bear>(saved) == bear
   forged = each(`["felt","felt"]`, `["satin"]`, `["plush"]`)
@@ -90,7 +88,11 @@ test "he matches a plain model that keeps a bag and a fabric for each part" (
   // He starts either in plush, or with worn patches and spares, so that darns are common.
   var bear = Bear(), bag = List<Fabric>(), outer = Map<Part, Fabric>(), strengths = [100; 6]
   if each(false, true) {
-    bear = worn_bear([(:head, :felt, 40), (:tummy, :felt, 1)], [:felt, :felt])
+    bear = bear_with(
+      wearing: [(:head, :felt), (:tummy, :felt)],
+      strengths: [(:head, 40), (:tummy, 1)],
+      bag: [:felt, :felt],
+    )
     bag = [:felt, :felt]
     for (part, strength) in [(Part.head, 40), (:tummy, 1)] {
       outer[part] = :felt

@@ -1,20 +1,11 @@
 import random
+import ./bear { bear_with }
 import ./slab { block, plank }
 import ./touch_model
 import ./vector { at }
 
 const step = 1.0 / 240.0
 const floor = block(:floor, -5000.0, 0.0, 10000.0, 200.0)
-
-// A bear in plush, apart from one part that's in this fabric.
-pub fn patched(part: Part, fabric: Fabric) -> Bear {
-  var bear = Bear()
-  if fabric == :plush { return bear }
-  bear.collect(fabric)
-  bear.take_damage(part, 100, "the floor")
-  _ = bear.mend(part, fabric)
-  bear
-}
 
 // He's `height` above the origin, with this part turned toward ground of this tilt.
 pub fn leading_with(part: Part, height: F64, tilt: F64 = 0.0) -> Body {
@@ -58,7 +49,7 @@ test "the part that's turned to the ground is the only one that touches it" {
 test "satin slides only when it's the part that touches" {
   for patch in Part.all {
     for down in Part.all {
-      distance = slide(patched(patch, :satin), down, 22.0)
+      distance = slide(bear_with(wearing: [(patch, :satin)]), down, 22.0)
 
       // Half of 1500 × (sin 22° - 0.02 cos 22°) is 267.
       expect if down == patch { 255.0 < distance < 280.0 } else { distance < 15.0 }
@@ -69,7 +60,7 @@ test "satin slides only when it's the part that touches" {
 test "corduroy grips a steep slope only when it's the part that touches" {
   for patch in Part.all {
     for down in Part.all {
-      distance = slide(patched(patch, :corduroy), down, 45.0)
+      distance = slide(bear_with(wearing: [(patch, :corduroy)]), down, 45.0)
       expect if down == patch { distance < 20.0 } else { distance > 200.0 }
     }
   }
@@ -78,7 +69,7 @@ test "corduroy grips a steep slope only when it's the part that touches" {
 test "rubber bounces only when it's the part that touches" {
   for patch in Part.all {
     for down in Part.all {
-      height = bounce_height(patched(patch, :rubber), down)
+      height = bounce_height(bear_with(wearing: [(patch, :rubber)]), down)
 
       // 300 × 0.85² is 217.
       expect if down == patch { 195.0 < height < 230.0 } else { height < 10.0 }

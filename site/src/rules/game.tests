@@ -1,4 +1,4 @@
-import ./bear { carrying, torn_bear, worn_bear }
+import ./bear { bear_with }
 import ./place { places }
 import ./vector { at }
 
@@ -54,7 +54,7 @@ test "a saved stop that the room doesn't have becomes its first" {
 }
 
 test "a scrap that he took in one room doesn't use up one in the next" {
-  bear = carrying([:felt, :felt])
+  bear = bear_with(bag: [:felt, :felt])
   game = Game(Journey { bear, room: :stairs, picked: [(:attic, 0), (:stairs, 2)] })
   expect not game.has_picked(0) and game.has_picked(2)
 }
@@ -77,7 +77,7 @@ test "the hint says what each fabric is for" {
 }
 
 test "the advice is left out for as long as time is slowed, and is back once he's down" {
-  var game = Game(Journey { room: :library, stop: 3, bear: carrying(each([], [:felt])) })
+  var game = Game(Journey { room: :library, stop: 3, bear: bear_with(bag: each([], [:felt])) })
   game.tumble = Tumble(at(3600.0, 1100.0))
   advised = game.hint()
   var slow_frames = 0
@@ -92,7 +92,7 @@ test "the advice is left out for as long as time is slowed, and is back once he'
 }
 
 test "a saved journey is refused if play couldn't have made it" {
-  bear = carrying([:felt, :satin, :rubber])
+  bear = bear_with(bag: [:felt, :satin, :rubber])
   journey = Journey { bear, room: :stairs, picked: [(:attic, 0), (:stairs, 4)] }
   saved = json.encode(journey)
   expect json.try_decode<Journey>(saved) == journey
@@ -139,7 +139,7 @@ test "time slows in a long fall, and a thump brings it straight back" {
 
 test "of the scraps that will do, he's offered the one that he needs, or else the commonest" {
   bag: List<Patch> = [:satin, :satin, :satin, :corduroy, :rubber, :felt, :felt]
-  bear = torn_bear([(:tummy, :satin)], [:tummy], bag)
+  bear = bear_with(wearing: [(:tummy, :satin)], torn: [:tummy], bag: bag)
   expect Game(Journey { bear }).suggested_scrap(:tummy) == :felt
   expect Game(Journey { bear, room: :bathroom, stop: 1 }).suggested_scrap(:tummy) == :rubber
 
@@ -203,7 +203,11 @@ test "a journey from before there was darning is read with its whole bag" {
 }
 
 test "a darn in the air leaves him to move just as he would have" {
-  var plain = Game(Journey { stop: 2, bear: worn_bear([(:tummy, :felt, 50)], [:felt]) })
+  var plain = Game(Journey {
+    stop: 2,
+    bear: bear_with(wearing: [(:tummy, :felt)], strengths: [(:tummy, 50)], bag: [:felt]),
+  })
+
   _ = play_for(edit plain, 1.0, :right)
   var darned = copy plain
   expect darned.tumble.is_in_air() and darned.darn(:tummy)
@@ -224,7 +228,7 @@ test "a workbasket makes up for the rubber that he darned with, once he no longe
 
 test "a saved journey is refused if he, or a scrap that he took, is beyond where he has got" {
   journey = Journey {
-    bear: carrying([:satin]),
+    bear: bear_with(bag: [:satin]),
     room: :stairs,
     stop: 1,
     picked: [(:library, 0)],
@@ -254,7 +258,7 @@ test "a saved homecoming is refused if he hasn't got home, or isn't in the nurse
 }
 
 test "he can go back to the furthest reel and to all before it, and nowhere else" {
-  start = Game(Journey { room: :library, stop: 2, bear: torn_bear([], [:head], [:felt]) })
+  start = Game(Journey { room: :library, stop: 2, bear: bear_with(torn: [:head], bag: [:felt]) })
   for i, place in places + [Place.reel(:attic, 4)] {
     var game = copy start
     expect game.go_back_to(place) == (i < 10)
@@ -279,7 +283,7 @@ test "however he goes to and fro, the journey agrees with a plain model, and rea
   outings: List<Outing>,
 ) {
   // The model numbers the places from 0 to 24.
-  (bear, felt_patches) = each((Bear(), 0), (worn_bear([(:head, :felt, 100)], [:felt]), 1))
+  (bear, felt_patches) = each((Bear(), 0), (bear_with(wearing: [(:head, :felt)], bag: [:felt]), 1))
   var game = Game(Journey { bear }), here = 0, furthest = 0, taken = Set<(RoomName, Int)>()
   var felts_spent = felt_patches
   for outing in outings {

@@ -1,6 +1,6 @@
 import random
 import ../rooms/house
-import ./contact { patched }
+import ./bear { bear_with }
 import ./slab { block, plank }
 import ./touch_model
 import ./vector { toward }
@@ -56,7 +56,7 @@ test "each nudge in a fall brings the next part round, and that part alone tears
 }
 
 test "felt takes the same fall almost unmarked" {
-  var tumble = Tumble(at(0.0, -500.0)), bear = patched(:tummy, :felt)
+  var tumble = Tumble(at(0.0, -500.0)), bear = bear_with(wearing: [(:tummy, :felt)])
   _ = run(edit tumble, edit bear, :still, 2.0)
 
   // He lands at 1,225, which is 125 points for plush, and felt takes a twentieth of that.
@@ -178,7 +178,7 @@ test "a surface that's made of two slabs wears him, turns him back and is foreca
       spin: rng.float() * 16.0 - 8.0,
     }
 
-    bear = patched(Part.all[rng.below(6)], fabric)
+    bear = bear_with(wearing: [(Part.all[rng.below(6)], fabric)])
     (right_body, right_bear) = after_first_touch(body, bear, whole)
     (his_body, his_bear) = after_first_touch(body, bear, halves)
     expect wear(his_bear) == wear(right_bear)
@@ -199,7 +199,8 @@ test "on every room's furniture, a thump drives him down, whatever he touches on
   for _ in 0..300 {
     var tumble = thrown_at(slabs[rng.below(slabs.size)], edit rng)
     if slabs.any(slab => slab.overlap(tumble.body.position, shape.reach) is not none) { continue }
-    var bear = patched(Part.all[rng.below(6)], Fabric.all[rng.below(5)]), has_dived = false
+    var bear = bear_with(wearing: [(Part.all[rng.below(6)], Fabric.all[rng.below(5)])])
+    var has_dived = false
     (spin, pressed_at) = (Spin.all[rng.below(3)], rng.below(240))
     for step in 0..pressed_at + 360 {
       if step == pressed_at {

@@ -1,10 +1,9 @@
-import test_tabs { BoundingBox, BrowserTab, becomes_true, css, wait }
+import test_tabs { BrowserTab, css, wait }
 import ../helpers {
-  drawn_fabrics, fabric_of, fall_on, is_inside, middle_of, open_muted, swatches, take_up,
-  take_up_on_touch_screen, take_up_saved, windows,
+  drawn_fabrics, fabric_of, fall_on, is_inside, middle_of, open_muted, roll_until, swatches,
+  take_up, take_up_on_touch_screen, take_up_saved, window_box, windows,
 }
-import ../rules/bear { torn_bear }
-import ../rules/contact { patched }
+import ../rules/bear { bear_with, tear_and_mend }
 import ../rules/fabric { Fabric, patches }
 import ../rules/game { Game, Journey, journey_with }
 import ../rules/room { RoomName }
@@ -14,18 +13,10 @@ with test_tabs
 
 // His head was patched twice and his left leg once, and one scrap is left over.
 fn homecoming() -> BrowserTab {
-  var bear = Bear()
-  bear.collect(:rubber)
-  for (part, scrap, place) in [
-    (Part.head, Fabric.felt, "the floor in the attic"),
-    (:left_leg, :corduroy, "a step on the stairs"),
-    (:head, :satin, "a shelf in the library"),
-  ] {
-    bear.collect(scrap)
-    bear.take_damage(part, 100, place)
-    expect bear.mend(part, scrap)
-  }
-
+  var bear = bear_with(bag: [:rubber])
+  tear_and_mend(edit bear, :head, :felt, "the floor in the attic")
+  tear_and_mend(edit bear, :left_leg, :corduroy, "a step on the stairs")
+  tear_and_mend(edit bear, :head, :satin, "a shelf in the library")
   take_up(
     journey_with(room: :nursery, bear: bear, picked: [(:attic, 0), (:stairs, 2)], is_home: true)
   )
@@ -108,12 +99,11 @@ test "a bear who was never mended has a history that says so" {
 
 test "a soft landing on the bed leads to the portrait, and a new bear starts in the attic" {
   set_time_limit(120s)
-  tab = take_up(journey_with(room: :nursery, stop: 4, bear: patched(:head, :felt)))
+  tab = take_up(journey_with(room: :nursery, stop: 4, bear: bear_with(wearing: [(:head, :felt)])))
   tab.set_frame_rate(20)
   fall_on(tab, "Felt")
   wait(4s)
-  tab.key_down("right")
-  expect becomes_true(6s, () => tab.is_visible("Teddy is home"))
+  roll_until(tab, () => tab.is_visible("Teddy is home"), within: 6s)
   expect tab.texts(css("li b")) == ["Head, patched with felt"]
   tab.reload()
   tab.click("See his portrait")
@@ -125,13 +115,8 @@ test "a soft landing on the bed leads to the portrait, and a new bear starts in 
 }
 
 test "a part that was mended often shows its latest three patches, and the history has them all" {
-  var bear = Bear()
-  for scrap in [Fabric.felt, :satin, :rubber, :corduroy] {
-    bear.collect(scrap)
-    bear.take_damage(:tummy, 100, "the floor in the attic")
-    expect bear.mend(:tummy, scrap)
-  }
-
+  bear =
+    bear_with(wearing: [(:tummy, :felt), (:tummy, :satin), (:tummy, :rubber), (:tummy, :corduroy)])
   tab = take_up(journey_with(room: :nursery, bear: bear, is_home: true))
   expect tab.texts(css("[data-tag=tummy] text")) == ["2", "3", "4"]
   expect tab.count(css("li")) == 4
@@ -189,7 +174,7 @@ test "a scrap that he goes back for joins the quilt, in the saved picture and at
 }
 
 test "the quilt is in the map's order, has scraps that are sewn on him, and none from a workbasket" {
-  bear = torn_bear([(:head, :rubber), (:tummy, :corduroy)], [], [:satin, :satin, :felt])
+  bear = bear_with(wearing: [(:head, :rubber), (:tummy, :corduroy)], bag: [:satin, :satin, :felt])
   picked: List<(RoomName, Int)> = [(:nursery, 2), (:library, 0), (:attic, 1)]
   tab = take_up(journey_with(room: :nursery, bear: bear, picked: picked, is_home: true))
   var squares: List<Text> = List.filled(27, "")
@@ -200,8 +185,8 @@ test "the quilt is in the map's order, has scraps that are sewn on him, and none
 // He has taken every loose scrap, and has had three patches on each part.
 fn fullest_homecoming() -> Journey {
   picked = RoomName.all.flat_map(room => List.filled_by(room.scrap_count, n => (room, n)))
-  worn = Part.all.flat_map(part => patches[..3].map(patch => (part, patch)))
-  bear = torn_bear(worn, [], List.filled(9, Fabric.felt))
+  worn: List<(Part, Fabric)> = Part.all.flat_map(part => patches[..3].map(patch => (part, patch)))
+  bear = bear_with(wearing: worn, bag: List.filled(9, Fabric.felt))
   var game = Game(journey_with(room: :nursery, bear: bear, picked: picked, is_home: true))
   game.rename("Sir Wm Wobblesworth")
   game.journey
@@ -229,7 +214,8 @@ test "a full quilt has all 27 in rows of nine, and hides nothing" {
 test "on a phone, each repair can be scrolled to, read and tapped, and so can his name and the map" {
   set_time_limit(120s)
   (width, height) = each((568, 320), (667, 375), (375, 548), (760, 560))
-  bear = torn_bear([(:head, :felt), (:tummy, :satin), (:head, :rubber), (:left_leg, :felt)], [], [])
+  bear =
+    bear_with(wearing: [(:head, :felt), (:tummy, :satin), (:head, :rubber), (:left_leg, :felt)])
   home = journey_with(room: :nursery, bear: bear, is_home: true)
   tab = take_up_on_touch_screen(home, width, height)
   for number in 1..=4 {
@@ -267,7 +253,7 @@ test "in every window, the portrait covers nothing, and there's room for any rep
 
     list = tab.bounding_box(css("ol"))
     expect tab.bounding_boxes(css("li")).all(repair => repair.height <= list.height)
-    window = BoundingBox { x: 0.0, y: 0.0, width: F64(width), height: F64(height) }
+    window = window_box(width, height)
     expect tab.bounding_boxes(css(".row > *")).all(control => is_inside(control, window))
     expect not tab.overflows_horizontally(css("html, .story, ol"))
   }

@@ -1,10 +1,11 @@
 import test_tabs { BoundingBox, BrowserTab, becomes_true, css, open_tab, wait }
 import ../helpers {
-  bag, drawn_fabrics, hero_position, hold, is_inside, sew, start, take_up, take_up_on_touch_screen,
-  take_up_saved, tally,
+  bag, by_the_door, drawn_fabrics, expect_play_to_go_on, hero_position, hold, is_inside,
+  roll_into_the_library, roll_until, sew, start, take_up, take_up_on_touch_screen, take_up_saved,
+  tally, use_control, window_box,
 }
 import ../rooms/house
-import ../rules/bear { carrying, torn_bear }
+import ../rules/bear { bear_with }
 import ../rules/game { journey_with, old_save }
 import ../rules/vector { at }
 
@@ -39,10 +40,6 @@ fn marked(tab: BrowserTab) -> Text {
 
 fn is_map_open(tab: BrowserTab) -> Bool { tab.is_visible("The house") }
 
-fn work(tab: BrowserTab, control: Str) {
-  if control is "Map" | "Close" { tab.click(control) } else { tab.press(control) }
-}
-
 fn expect_a_new_bears_map(tab: BrowserTab) {
   expect tab.texts(css(".map .tally")) == ["0 of 5"]
   expect scraps_shown(tab, :attic) == "(felt) (corduroy) (rubber) (felt) (satin)"
@@ -53,19 +50,11 @@ fn expect_a_new_bears_map(tab: BrowserTab) {
   expect tab.count(css(".unlit svg")) == 0 and not tab.is_visible("Back to bed")
 }
 
-fn expect_play_to_go_on(tab: BrowserTab) {
-  expect tab.count(css("dialog")) == 0
-  rest = hero_position(tab)
-  tab.press("up")
-  wait(300ms)
-  expect hero_position(tab).y < rest.y - 50.0
-}
-
 test "a new bear's map has only the attic lit, and the play goes on once it's closed" {
   tab = start()
   tab.press("m")
   expect_a_new_bears_map(tab)
-  work(tab, each("escape", "m", "shift+m", "Close"))
+  use_control(tab, each("escape", "m", "shift+m", "Close"))
   expect_play_to_go_on(tab)
 }
 
@@ -88,13 +77,13 @@ test "a map that's opened from the pause menu closes to it, and the next one doe
   tab = start()
   tab.click("Pause")
   (way_in, way_out) = each(("Map", "escape"), ("Map", "m"), ("m", "Close"))
-  work(tab, way_in)
+  use_control(tab, way_in)
   expect is_map_open(tab) and not tab.is_visible("Paused")
-  work(tab, way_out)
+  use_control(tab, way_out)
   expect tab.is_visible("Paused") and not is_map_open(tab)
   tab.click("Carry on")
-  work(tab, "m")
-  work(tab, way_out)
+  use_control(tab, "m")
+  use_control(tab, way_out)
   expect_play_to_go_on(tab)
 }
 
@@ -105,7 +94,7 @@ test "a reel that's chosen from the pause menu's map starts the play" {
 }
 
 test "M does nothing at the first screen, with Ctrl, or in the mending dialog" {
-  tab = take_up(journey_with(bear: torn_bear([], [:head], [:felt])))
+  tab = take_up(journey_with(bear: bear_with(torn: [:head], bag: [:felt])))
   tab.press("m")
   expect tab.is_visible("His head has torn!") and not is_map_open(tab)
   sew(tab, "felt")
@@ -118,7 +107,7 @@ test "M does nothing at the first screen, with Ctrl, or in the mending dialog" {
 
 // He's at the library's third reel, with the attic's first felt and the library's satin.
 fn library_save() -> Text {
-  old_save("library", 2, carrying([:felt, :satin]), [("attic", 0), ("library", 0)])
+  old_save("library", 2, bear_with(bag: [:felt, :satin]), [("attic", 0), ("library", 0)])
 }
 
 // Goes back to the attic's first reel, and rolls over where the felt was to its second.
@@ -129,8 +118,7 @@ fn revisit_the_attic() -> BrowserTab {
   expect offered(tab) == [4, 3, 3, 0, 0, 0] and marked(tab) == "The Library, reel 3"
   tab.click("The Attic, reel 1")
   expect hero_position(tab).x == 210.0
-  tab.key_down("right")
-  expect becomes_true(5s, () => hero_position(tab).x > 950.0)
+  roll_until(tab, () => hero_position(tab).x > 950.0)
   tab.key_up("right")
   tab
 }
@@ -162,8 +150,7 @@ test "he can fetch a scrap that he missed, and a door that he goes through again
 
   tab.press("m")
   tab.click("The Stairs, reel 3")
-  tab.key_down("right")
-  expect becomes_true(5s, () => tab.is_visible("The Library"))
+  roll_into_the_library(tab)
   tab.press("m")
   expect marked(tab) == "The Library, reel 1"
   expect tab.is_enabled("The Library, reel 3") and tab.is_disabled("The Library, reel 4")
@@ -171,13 +158,12 @@ test "he can fetch a scrap that he missed, and a door that he goes through again
 
 test "a room is lit as soon as he's through its door, and not before" {
   set_time_limit(120s)
-  tab = take_up(journey_with(room: :stairs, stop: 2))
+  tab = take_up(by_the_door())
   tab.set_frame_rate(20)
   tab.press("m")
   expect offered(tab) == [4, 3, 0, 0, 0, 0] and tab.count(css(".unlit")) == 4
   tab.press("m")
-  tab.key_down("right")
-  expect becomes_true(5s, () => tab.is_visible("The Library"))
+  roll_into_the_library(tab)
   tab.press("m")
   expect offered(tab) == [4, 3, 1, 0, 0, 0] and tab.count(css(".unlit")) == 3
 }
@@ -212,7 +198,7 @@ test "when one of two tabs chooses a reel, the other's map gives way to the firs
 
 // Bruno is home, with two repairs and no loose scraps.
 pub fn brunos_save() -> Text {
-  bear = torn_bear([(:head, :satin), (:left_leg, :rubber)], [], [])
+  bear = bear_with(wearing: [(:head, :satin), (:left_leg, :rubber)])
   old_save("nursery", 4, bear, is_home: true, name: "Bruno")
 }
 
@@ -266,7 +252,7 @@ test "the map closes to the ending as it was, but going back to bed shows him as
   for way_out in ["Close", "escape", "m"] {
     tab.click("Map")
     expect is_map_open(tab)
-    work(tab, way_out)
+    use_control(tab, way_out)
     expect not is_map_open(tab) and tab.is_visible("As he was after repair 1")
   }
 
@@ -302,7 +288,7 @@ test "a key that opens or closes the map at the ending does no more for being he
 
 // He came home with a torn head, and one felt in the bag.
 pub fn torn_homecoming() -> Text {
-  old_save("nursery", 4, torn_bear([], [:head], [:felt]), is_home: true)
+  old_save("nursery", 4, bear_with(torn: [:head], bag: [:felt]), is_home: true)
 }
 
 test "a tear that he came home with is mended before he moves, and the workbasket works as ever" {
@@ -379,7 +365,7 @@ test "the whole map fits a screen of any size, either way up, with room for a fi
     for (width, height) in [(short, long), (long, short)] {
       tab.resize(width, height)
       map = tab.bounding_box(css(".map"))
-      expect is_inside(map, BoundingBox { x: 0.0, y: 0.0, width: F64(width), height: F64(height) })
+      expect is_inside(map, window_box(width, height))
 
       buttons = tab.bounding_boxes(css(".map button"))
       expect buttons.size == 26 and buttons.all(box => box.width >= 36.0 and box.height >= 36.0)

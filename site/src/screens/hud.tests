@@ -1,9 +1,10 @@
-import test_tabs { BrowserTab, becomes_true, css, open_tab, wait }
+import test_tabs { BrowserTab, css, open_tab, wait }
 import ../helpers {
-  bag, drawn_fabrics, fabric_of, hero_position, hold, is_inside, middle_of, sew, strength, take_up,
-  take_up_on_touch_screen, take_up_saved, tally, tap_at, thump,
+  bag, by_the_bath, by_the_door, drawn_fabrics, fabric_of, hero_position, highlighted_part, hold,
+  is_inside, middle_of, roll_into_the_bath, roll_into_the_library, roll_to_the_door, sew, strength,
+  take_up, take_up_on_touch_screen, take_up_saved, tally, tap_at, thump,
 }
-import ../rules/bear { Bear, worn_bear }
+import ../rules/bear { bear_with, half_worn_in }
 import ../rules/fabric { Patch }
 import ../rules/game { Journey, bathroom_save, journey_with }
 import ../rules/vector { at }
@@ -32,7 +33,8 @@ fn expect_n_to_do_nothing(tab: BrowserTab) {
 }
 
 test "N darns a satin tummy after each thump, until the satin runs out" {
-  tab = take_up(journey_with(bear: worn_bear([(:tummy, :satin, 100)], [:satin, :satin, :felt])))
+  bear = bear_with(wearing: [(:tummy, :satin)], bag: [:satin, :satin, :felt])
+  tab = take_up(journey_with(bear: bear))
   expect needles(tab).is_empty()
   expect_n_to_do_nothing(tab)
   for satins_left in ["1", "0"] {
@@ -55,7 +57,11 @@ test "N darns a satin tummy after each thump, until the satin runs out" {
 }
 
 test "N darns whichever part is highlighted, and no other" {
-  bear = worn_bear([(:tummy, :felt, 50), (:right_leg, :felt, 50)], [:felt, :felt])
+  bear = bear_with(
+    wearing: [(:tummy, :felt), (:right_leg, :felt)],
+    strengths: [(:tummy, 50), (:right_leg, 50)],
+    bag: [:felt, :felt],
+  )
   tab = take_up(journey_with(bear: bear))
   tab.press("ctrl+n")
   tab.press("right")
@@ -65,7 +71,8 @@ test "N darns whichever part is highlighted, and no other" {
 }
 
 test "a held N darns once" {
-  tab = take_up(journey_with(bear: worn_bear([(:tummy, :satin, 50)], [:satin, :satin])))
+  bear = bear_with(wearing: [(:tummy, :satin)], strengths: [(:tummy, 50)], bag: [:satin, :satin])
+  tab = take_up(journey_with(bear: bear))
   tab.key_down("n")
   thump(tab)
   tab.key_repeat("n")
@@ -73,7 +80,8 @@ test "a held N darns once" {
 }
 
 test "a tear can't be darned, and waits for another fabric" {
-  tab = take_up(journey_with(bear: worn_bear([(:tummy, :satin, 17)], [:satin])))
+  bear = bear_with(wearing: [(:tummy, :satin)], strengths: [(:tummy, 17)], bag: [:satin])
+  tab = take_up(journey_with(bear: bear))
   thump(tab)
   expect tab.texts(css(".parts .torn small")) == ["Tummy"] and needles(tab).is_empty()
   expect_n_to_do_nothing(tab)
@@ -116,8 +124,8 @@ test "a darn is saved at once, so a second tab gives way, and finds the scrap sp
 
 test "there's no darning in a menu, the map or a splash, but there is in the middle of a hop" {
   set_time_limit(120s)
-  bear = worn_bear([(:tummy, :felt, 50)], [:felt])
-  tab = take_up(journey_with(room: :bathroom, stop: 2, bear: bear))
+  bear = bear_with(wearing: [(:tummy, :felt)], strengths: [(:tummy, 50)], bag: [:felt])
+  tab = take_up(by_the_bath(bear))
   tab.set_frame_rate(20)
   for key in ["escape", "m"] {
     tab.press(key)
@@ -126,8 +134,7 @@ test "there's no darning in a menu, the map or a splash, but there is in the mid
     tab.press(key)
   }
 
-  tab.key_down("right")
-  expect becomes_true(5s, () => tab.has_text(css(".hint"), "Splash!"))
+  roll_into_the_bath(tab)
   tab.key_up("right")
   expect_n_to_do_nothing(tab)
   tab.click("Darn his tummy")
@@ -147,11 +154,10 @@ test "there's no darning in a menu, the map or a splash, but there is in the mid
 
 test "N and the boxes do nothing at a door, then or afterward" {
   set_time_limit(120s)
-  bear = worn_bear(Part.all.map(part => (part, :felt, 50)), [:felt])
-  tab = take_up(journey_with(room: :stairs, stop: 2, bear: bear))
+  bear = half_worn_in(:felt, [:felt])
+  tab = take_up(by_the_door(bear))
   tab.set_frame_rate(20)
-  tab.key_down("right")
-  expect becomes_true(5s, () => tab.count(css(".leaving")) == 1)
+  roll_to_the_door(tab)
   tab.key_up("right")
   expect_n_to_do_nothing(tab)
   tab.click("Darn his head")
@@ -161,9 +167,10 @@ test "N and the boxes do nothing at a door, then or afterward" {
 
 test "a click on a box darns that part if it has a needle, and Space then makes him hop" {
   set_time_limit(120s)
-  bear = worn_bear(
-    [(:head, :corduroy, 99), (:left_leg, :corduroy, 1), (:right_arm, :plush, 30)],
-    [:corduroy, :rubber],
+  bear = bear_with(
+    wearing: [(:head, :corduroy), (:left_leg, :corduroy)],
+    strengths: [(:head, 99), (:left_leg, 1), (:right_arm, 30)],
+    bag: [:corduroy, :rubber],
   )
   tab = take_up(journey_with(bear: bear))
   tab.set_frame_rate(20)
@@ -182,7 +189,7 @@ test "a click on a box darns that part if it has a needle, and Space then makes 
 }
 
 fn worn_all_over(fabric: Patch) -> Journey {
-  journey_with(bear: worn_bear(Part.all.map(part => (part, fabric, 50)), [fabric, fabric]))
+  journey_with(bear: half_worn_in(fabric, [fabric, fabric]))
 }
 
 test "each box darns its own part, once, by the mouse or by Enter" {
@@ -254,7 +261,11 @@ test "a needle is inside its box, covers none of its words, and moves nothing" {
 
 test "a darn changes nothing at the ending, though its scrap was a loose one" {
   set_time_limit(120s)
-  bear = worn_bear([(:head, :satin, 50), (:left_leg, :rubber, 100)], [:satin])
+  bear = bear_with(
+    wearing: [(:head, :satin), (:left_leg, :rubber)],
+    strengths: [(:head, 50)],
+    bag: [:satin],
+  )
   home = journey_with(room: :nursery, stop: 4, bear: bear, picked: [(:attic, 4)], is_home: true)
   tab = take_up_on_touch_screen(home, 390, 800)
   history = tab.texts(css("ol li"))
@@ -281,7 +292,9 @@ fn double_tap(tab: BrowserTab, button: Str) {
 
 test "a double tap on the mending dialog's button makes one repair, and no darn" {
   set_time_limit(120s)
-  bear = worn_bear([(:head, :plush, 0), (:tummy, :satin, 90)], [:satin, :felt])
+  scraps: List<Patch> = [:satin, :felt]
+  bear =
+    bear_with(wearing: [(:tummy, :satin)], strengths: [(:tummy, 90)], torn: [:head], bag: scraps)
   tab = take_up_on_touch_screen(journey_with(bear: bear), 375, 667)
   wait(1s)
   tab.tap("Felt")
@@ -293,16 +306,11 @@ test "a double tap on the mending dialog's button makes one repair, and no darn"
   expect strength(tab, :tummy) == 100 and bag(tab) == ["0", "0", "0", "0"]
 }
 
-// All six parts are satin at 50, and the bag has one satin.
-fn threadbare_satin() -> Bear {
-  worn_bear(Part.all.map(part => (part, :satin, 50)), [:satin])
-}
-
 test "a double tap on the way out of the pause menu or the map darns nothing" {
   set_time_limit(120s)
   (width, height, key, button) =
     each((375, 667, "p", "Back to the last reel"), (390, 844, "m", "Close"))
-  tab = take_up_on_touch_screen(journey_with(bear: threadbare_satin()), width, height)
+  tab = take_up_on_touch_screen(journey_with(bear: half_worn_in(:satin, [:satin])), width, height)
   wait(1s)
   tab.press(key)
   double_tap(tab, button)
@@ -325,10 +333,10 @@ type Closing =
 
 // The journey in which to try it. Only the mending dialog needs a tear, and rubber to mend it with.
 fn journey_for(closing: Closing) -> Journey {
-  var bear = threadbare_satin()
-  if closing is :sew_button | :sew_key {
-    bear.collect(:rubber)
-    bear.take_damage(:head, 100, "the floor")
+  bear = if closing is :sew_button | :sew_key {
+    half_worn_in(:satin, [:satin, :rubber], torn: [:head])
+  } else {
+    half_worn_in(:satin, [:satin])
   }
 
   is_home = closing == :map_from_home
@@ -392,7 +400,7 @@ test "however a menu closes, Thump ignores a tap for half a second" {
 }
 
 test "N darns at once after a menu, and so does Enter on a box" {
-  tab = take_up(journey_with(bear: threadbare_satin()))
+  tab = take_up(journey_with(bear: half_worn_in(:satin, [:satin])))
   close_by(tab, :carry_on)
   wait(150ms)
   if each(true, false) { tab.press("n") } else { tab.press_in("Darn his tummy", "enter") }
@@ -405,7 +413,7 @@ test "the other buttons over the room work at once after a menu" {
   for button in ["Pause", "Carry on", "Spin right", "Hop"] { tab.tap(button) }
   wait(150ms)
   expect hero_position(tab).y < 480.0
-  expect tab.texts(css(".parts [aria-current=true] small")) == ["Right leg"]
+  expect highlighted_part(tab) == "Right leg"
 }
 
 test "Sound and Pause work at once even where the map's Close button just was" {
@@ -424,16 +432,11 @@ test "Sound and Pause work at once even where the map's Close button just was" {
 
 test "there's no wait after R or a door, where no menu has closed" {
   set_time_limit(120s)
-  bear = worn_bear([(:head, :felt, 50)], [:felt])
-  tab = take_up(journey_with(room: :stairs, stop: 2, bear: bear))
+  bear = bear_with(wearing: [(:head, :felt)], strengths: [(:head, 50)], bag: [:felt])
+  tab = take_up(by_the_door(bear))
   tab.set_frame_rate(20)
   wait(1s)
-  if each(true, false) {
-    tab.press("r")
-  } else {
-    tab.key_down("right")
-    expect becomes_true(5s, () => tab.is_visible("The Library"))
-  }
+  if each(true, false) { tab.press("r") } else { roll_into_the_library(tab) }
 
   tab.click("Darn his head")
   expect strength(tab, :head) == 100

@@ -1,11 +1,10 @@
-import test_tabs { BoundingBox, BrowserTab, becomes_true, css, wait }
+import test_tabs { BrowserTab, becomes_true, css, wait }
 import ../helpers {
-  bag, drawn_fabrics, hero_position, hold, is_inside, middle_of, sew, start, strength, take_up,
-  take_up_on_touch_screen, tap_at, thump,
+  bag, drawn_fabrics, hero_position, highlighted_part, hold, is_inside, middle_of, roll_until, sew,
+  start, strength, take_up, take_up_on_touch_screen, tap_at, thump, window_box,
 }
-import ../rules/bear { Bear, carrying, torn_bear }
-import ../rules/contact { patched }
-import ../rules/fabric { Fabric, Patch, patches }
+import ../rules/bear { bear_with }
+import ../rules/fabric { Patch }
 import ../rules/game { Journey, journey_with }
 import ../rules/vector { at }
 
@@ -48,7 +47,7 @@ test "a tap turns the next part to the floor, and that's the one that a thump te
   tab = start()
   tab.press("right")
   wait(1s)
-  expect tab.texts(css(".parts [aria-current=true] small")) == ["Right leg"]
+  expect highlighted_part(tab) == "Right leg"
 
   // His right leg is at (28, 22), so it's straight down after a turn of 51.8 degrees.
   expect (tab.attribute(css("#hero"), "transform") else "").ends_with("rotate(51.8)")
@@ -57,13 +56,8 @@ test "a tap turns the next part to the floor, and that's the one that a thump te
   expect tab.count(css("#hero [data-part=right_leg] .tear")) == 1
 }
 
-// His head and his left leg are torn, and he has two satin scraps and one of rubber.
 fn torn_twice() -> Journey {
-  var bear = Bear()
-  for scrap in [Fabric.satin, :rubber, :satin] { bear.collect(scrap) }
-  bear.take_damage(:head, 100, "a beam in the attic")
-  bear.take_damage(:left_leg, 100, "a box in the attic")
-  journey_with(bear: bear)
+  journey_with(bear: bear_with(torn: [:head, :left_leg], bag: [:satin, :rubber, :satin]))
 }
 
 test "trying a patch on spends nothing, and sewing it spends one scrap" {
@@ -93,8 +87,7 @@ test "a reload neither escapes a repair nor gives back its scrap" {
 }
 
 test "a repair is saved the moment that it's made" {
-  var bear = carrying([:satin])
-  bear.take_damage(:head, 100, "a beam in the attic")
+  bear = bear_with(torn: [:head], bag: [:satin])
   tab = take_up(journey_with(bear: bear))
   sew(tab, "satin")
   tab.reload()
@@ -107,22 +100,24 @@ test "a tear that wakes the cat is mended once he's back at the reel, before he 
   set_time_limit(120s)
   tab = take_up(journey_with(room: :library, stop: 3))
   tab.set_frame_rate(20)
-  tab.key_down("right")
-  expect becomes_true(10s, () => tab.count(css(".cat.awake")) == 1)
+  roll_until(tab, () => tab.count(css(".cat.awake")) == 1, within: 10s)
   wait(2s)
   expect tab.is_visible("Sew on the felt") and hero_position(tab).x == 1880.0
 }
 
 test "the dialog names the fabric that wore through" {
-  var bear = patched(:left_arm, :corduroy)
-  bear.collect(:felt)
-  bear.take_damage(:left_arm, 100, "a box in the attic")
+  bear = bear_with(
+    wearing: [(:left_arm, :corduroy)],
+    torn: [:left_arm],
+    bag: [:felt],
+    knocked_on: "a box in the attic",
+  )
   tab = take_up(journey_with(bear: bear))
   expect tab.is_visible("The corduroy wore through on a box in the attic.")
 }
 
 test "keys that are pressed between a tear and its dialog do nothing, then or afterward" {
-  tab = take_up(journey_with(room: :library, stop: 2, bear: carrying([:felt])))
+  tab = take_up(journey_with(room: :library, stop: 2, bear: bear_with(bag: [:felt])))
   hold(tab, "right", 300ms)
   wait(1s)
   tab.press("down")
@@ -139,7 +134,7 @@ test "keys that are pressed between a tear and its dialog do nothing, then or af
 }
 
 test "the fabric that tore is listed, but can't be sewn on again" {
-  bear = torn_bear([(:tummy, :satin)], [:tummy], [:satin, :satin, :felt])
+  bear = bear_with(wearing: [(:tummy, :satin)], torn: [:tummy], bag: [:satin, :satin, :felt])
   tab = take_up(journey_with(bear: bear))
   expect tab.is_disabled("Satin") and tab.is_checked("Felt") and tab.is_focused("Felt")
   expect tab.texts(css(".choice small")) == ["2 scraps", "none", "none", "1 scrap"]
@@ -151,7 +146,8 @@ test "the fabric that tore is listed, but can't be sewn on again" {
 }
 
 test "a tear waits while the bag has only the fabric that tore" {
-  tab = take_up(journey_with(bear: torn_bear([(:tummy, :satin)], [:tummy], [:satin])))
+  bear = bear_with(wearing: [(:tummy, :satin)], torn: [:tummy], bag: [:satin])
+  tab = take_up(journey_with(bear: bear))
   wait(1s)
   expect tab.count(css("dialog")) == 0 and tab.texts(css(".parts .torn small")) == ["Tummy"]
   hold(tab, "right", 3s)
@@ -161,7 +157,7 @@ test "a tear waits while the bag has only the fabric that tore" {
 }
 
 test "a tear that waits doesn't hold up another that can be mended" {
-  bear = torn_bear([(:head, :felt), (:tummy, :satin)], [:head, :tummy], [:felt])
+  bear = bear_with(wearing: [(:head, :felt), (:tummy, :satin)], torn: [:head, :tummy], bag: [:felt])
   tab = take_up(journey_with(bear: bear))
   expect tab.is_visible("His tummy has torn!") and tab.texts(css(".choice em")) == ["just tore"]
   sew(tab, "felt")
@@ -172,7 +168,7 @@ test "a tear that waits doesn't hold up another that can be mended" {
 }
 
 test "a workbasket makes up for the only rubber that he wore, once it's mended with felt" {
-  bear = torn_bear([(:tummy, :rubber)], [:tummy], [:felt])
+  bear = bear_with(wearing: [(:tummy, :rubber)], torn: [:tummy], bag: [:felt])
   tab = take_up(journey_with(room: :bathroom, stop: 1, bear: bear))
   expect bag(tab) == ["0", "0", "0", "1"]
   sew(tab, "felt")
@@ -185,9 +181,12 @@ test "on a phone, either way up, each count is in its box and the whole dialog s
   set_time_limit(120s)
 
   // These are the longest words that the dialog can have.
-  scraps: List<Patch> = patches.flat_map(patch => List.filled(12, patch))
-  var bear = torn_bear([(:right_arm, each<Patch>(:corduroy, :satin))], [], scraps)
-  bear.take_damage(:right_arm, 100, "the ironing board in the laundry")
+  bear = bear_with(
+    wearing: [(:right_arm, each(:corduroy, :satin))],
+    torn: [:right_arm],
+    bag: patches.flat_map(patch => List.filled(12, patch)),
+    knocked_on: "the ironing board in the laundry",
+  )
   tab = if each(true, false) {
     take_up_on_touch_screen(journey_with(bear: bear), 568, 320)
   } else {
@@ -200,7 +199,7 @@ test "on a phone, either way up, each count is in its box and the whole dialog s
   ] {
     tab.resize(width, height)
     dialog = tab.bounding_box(css(".mending"))
-    expect is_inside(dialog, BoundingBox { x: 0.0, y: 0.0, width: F64(width), height: F64(height) })
+    expect is_inside(dialog, window_box(width, height))
     expect tab.bounding_boxes(css(".mending > *, .mending button"))
       .all(box => is_inside(box, dialog))
     for i, box in tab.bounding_boxes(css(".choice")) {
@@ -212,7 +211,7 @@ test "on a phone, either way up, each count is in its box and the whole dialog s
 
 test "taps on Thump that go on as the dialog opens choose no patch" {
   set_time_limit(120s)
-  tab = take_up_on_touch_screen(journey_with(bear: carrying([:satin, :felt])), 320, 568)
+  tab = take_up_on_touch_screen(journey_with(bear: bear_with(bag: [:satin, :felt])), 320, 568)
   wait(1s)
   for _ in 0..4 {
     tap_at(tab, at(202.0, 508.0))
@@ -228,7 +227,7 @@ test "taps on Thump that go on as the dialog opens choose no patch" {
 
 test "the dialog for a second tear has a wait of its own" {
   set_time_limit(120s)
-  bear = torn_bear([], [:head, :tummy], [:felt, :felt])
+  bear = bear_with(torn: [:head, :tummy], bag: [:felt, :felt])
   tab = take_up_on_touch_screen(journey_with(bear: bear), 375, 667)
   wait(1s)
   button = middle_of(tab.bounding_box("Sew on the felt"))
@@ -253,10 +252,11 @@ type Opening = first_screen | tear | second_tear | map
 fn open_dialog(opening: Opening) -> BrowserTab {
   scraps: List<Patch> = [:satin, :satin, :satin, :felt]
   tab = take_up(match opening {
-    :first_screen => journey_with(bear: torn_bear([], [:tummy], scraps))
-    :tear => journey_with(bear: carrying(scraps))
-    :second_tear => journey_with(bear: torn_bear([], [:head, :tummy], scraps))
-    :map => journey_with(room: :nursery, bear: torn_bear([], [:tummy], scraps), is_home: true)
+    :first_screen => journey_with(bear: bear_with(torn: [:tummy], bag: scraps))
+    :tear => journey_with(bear: bear_with(bag: scraps))
+    :second_tear => journey_with(bear: bear_with(torn: [:head, :tummy], bag: scraps))
+    :map =>
+      journey_with(room: :nursery, bear: bear_with(torn: [:tummy], bag: scraps), is_home: true)
   })
 
   tab.set_frame_rate(20)
@@ -302,7 +302,7 @@ test "the keys work at once, even after a click that was ignored" {
 test "a finger that comes down too soon does nothing, wherever it is and however late it lifts" {
   set_time_limit(120s)
   tab = take_up_on_touch_screen(
-    journey_with(bear: torn_bear([], [:tummy], [:satin, :felt])),
+    journey_with(bear: bear_with(torn: [:tummy], bag: [:satin, :felt])),
     320,
     568,
   )

@@ -1,12 +1,12 @@
 import json
-import test_tabs { BoundingBox, BrowserTab, becomes_true, css, open_tab, wait }
+import test_tabs { BrowserTab, css, open_tab, wait }
 import ../helpers {
-  bag, drawn_fabrics, hero_position, hold, is_inside, open_muted, start, take_up,
-  take_up_on_touch_screen, windows,
+  bag, by_the_bath, by_the_door, drawn_fabrics, hero_position, hold, is_inside, open_muted,
+  roll_into_the_bath, roll_to_the_door, start, take_up, take_up_on_touch_screen, window_box,
+  windows,
 }
-import ../rules/bear { carrying, torn_bear }
-import ../rules/fabric { Fabric }
-import ../rules/game { Journey, journey_with }
+import ../rules/bear { bear_with }
+import ../rules/game { journey_with }
 
 with test_tabs
 
@@ -30,7 +30,7 @@ const needle_advice = "A tap on a box with a needle darns that part for one scra
 test "on the smallest phone, both menus explain the needle, and show it and their buttons at once" {
   set_time_limit(120s)
   (width, height) = each((320, 568), (568, 320))
-  window = BoundingBox { x: 0.0, y: 0.0, width: F64(width), height: F64(height) }
+  window = window_box(width, height)
 
   // This gives the first screen its longest label, and its second button.
   tab = take_up_on_touch_screen(journey_with(room: :bathroom), width, height)
@@ -52,14 +52,14 @@ test "in every window, a menu's first and last controls can each be brought whol
     (".confirm", [], ["Pause", "New bear"], ["Cancel", "Start again"]),
     (".mending", [:head], [], ["Satin", "Sew on the satin"]),
   )
-  journey = journey_with(room: :bathroom, bear: torn_bear([], torn, [:satin]))
+  journey = journey_with(room: :bathroom, bear: bear_with(torn: torn, bag: [:satin]))
   tab = take_up_on_touch_screen(journey, 390, 800)
   if menu == ".title" { tab.reload() }
   for button in way_in { tab.tap(button) }
   for (width, height) in windows() {
     tab.resize(width, height)
     frame = tab.bounding_box(css(menu))
-    expect is_inside(frame, BoundingBox { x: 0.0, y: 0.0, width: F64(width), height: F64(height) })
+    expect is_inside(frame, window_box(width, height))
     for control in ends {
       // A menu scrolls to whatever has the focus.
       tab.focus(control)
@@ -88,10 +88,9 @@ test "a pause holds him in the air, and forgets the keys that were down" {
 
 test "Escape during a splash opens the pause menu, with him at his reel" {
   set_time_limit(120s)
-  tab = take_up(journey_with(room: :bathroom, stop: 2))
+  tab = take_up(by_the_bath())
   tab.set_frame_rate(20)
-  tab.key_down("right")
-  expect becomes_true(5s, () => tab.has_text(css(".hint"), "Splash!"))
+  roll_into_the_bath(tab)
   tab.press("escape")
   wait(3s)
   expect tab.is_visible("Paused")
@@ -102,10 +101,9 @@ test "Escape during a splash opens the pause menu, with him at his reel" {
 
 test "the Pause button at a door opens the menu in the next room" {
   set_time_limit(120s)
-  tab = take_up(journey_with(room: :stairs, stop: 2))
+  tab = take_up(by_the_door())
   tab.set_frame_rate(20)
-  tab.key_down("right")
-  expect becomes_true(5s, () => tab.count(css(".leaving")) == 1)
+  roll_to_the_door(tab)
   tab.click("Pause")
   wait(1s)
   expect tab.is_visible("Paused") and tab.texts(css("h1")) == ["The Library"]
@@ -215,7 +213,7 @@ test "the first screen tells of a refused save, until another takes its place" {
 
 test "it tells of one just while the saved text is refused, whatever was there before" {
   set_time_limit(120s)
-  honest = json.encode(journey_with(bear: carrying([:felt])))
+  honest = json.encode(journey_with(bear: bear_with(bag: [:felt])))
   saves: List<(Text?, Bool)> = [
     (none, false),
     (json.encode(Journey()), false),
@@ -259,8 +257,7 @@ fn open_forged(journey: Journey, honest: Str, forged: Str) -> BrowserTab {
 }
 
 test "a save with a plush scrap gives a new bear, and no offer to sew it on" {
-  var bear = carrying([:felt])
-  bear.take_damage(:head, 100, "a beam in the attic")
+  bear = bear_with(torn: [:head], bag: [:felt])
   tab = open_forged(journey_with(bear: bear), `"felt"`, `"plush"`)
   tab.click("Start rolling")
   wait(1s)
@@ -268,7 +265,7 @@ test "a save with a plush scrap gives a new bear, and no offer to sew it on" {
 }
 
 test "a save that lists one loose scrap 40 times gives a new bear, and is set aside" {
-  bear = carrying(List.filled(40, Fabric.felt))
+  bear = bear_with(bag: List.filled(40, Fabric.felt))
   home = journey_with(room: :nursery, bear: bear, picked: [(:attic, 0)], is_home: true)
   repeated = List.filled(40, `["attic",0]`).join(",")
   tab = open_forged(home, `["attic",0]`, repeated)
@@ -288,8 +285,7 @@ test "a tab that's waiting at the first screen takes up what another has played 
 }
 
 test "if two tabs go to mend the same tear, the first to sew mends it, and one scrap is spent" {
-  var bear = carrying([:satin, :felt])
-  bear.take_damage(:head, 100, "a beam in the attic")
+  bear = bear_with(torn: [:head], bag: [:satin, :felt])
   first = take_up(journey_with(bear: bear))
   second = open_tab("/")
   second.click("Continue in the attic")

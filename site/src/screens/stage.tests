@@ -1,11 +1,10 @@
-import test_tabs { BoundingBox, BrowserTab, becomes_true, css, wait }
+import test_tabs { BoundingBox, BrowserTab, css, wait }
 import ../helpers {
-  bag, fabric_of, hero_position, hold, middle_of, position_of, sew, start, swatches, take_up,
-  take_up_on_touch_screen, take_up_saved, tally,
+  bag, fabric_of, hero_position, hold, middle_of, position_of, roll_off_the_ledge, roll_until, sew,
+  start, swatches, take_up, take_up_on_touch_screen, take_up_saved, tally,
 }
 import ../rooms/house
-import ../rules/bear { Bear, carrying }
-import ../rules/contact { patched }
+import ../rules/bear { Bear, bear_with }
 import ../rules/game { Game, journey_with, play_for }
 import ../rules/part { Part }
 import ../rules/room { Stop }
@@ -57,8 +56,7 @@ test "so he does if he rolls on to the basket itself, and the phone is then turn
   tab = take_up(journey_with(room: :bathroom))
   tab.set_frame_rate(20)
   tab.resize(800, 390)
-  tab.key_down("right")
-  expect becomes_true(5s, () => hero_position(tab).x > 700.0)
+  roll_until(tab, () => hero_position(tab).x > 700.0)
   tab.key_up("right")
   wait(2s)
   expect 750.0 < hero_position(tab).x < 900.0
@@ -80,9 +78,7 @@ test "at 390 by 800, he rests between 100 and 160 pixels in at the bathroom's fi
 }
 
 test "a worn part is drawn threadbare, and its bar shows what's left" {
-  var bear = Bear()
-  bear.take_damage(:left_arm, 30, "a box in the attic")
-  tab = take_up(journey_with(bear: bear))
+  tab = take_up(journey_with(bear: bear_with(strengths: [(:left_arm, 70)])))
   expect tab.count(css("#hero .threadbare")) == 1
   expect tab.count(css("#hero [data-part=left_arm] .threadbare")) == 1
   expect tab.attribute(css("progress[aria-label='Left arm strength']"), "value") == "70"
@@ -98,7 +94,7 @@ test "the flag flies only at the last reel that he passed" {
 test "a room shows its number and all of its scraps, whatever he picked up elsewhere" {
   picked: List<(RoomName, Int)> = [(:attic, 0), (:attic, 1), (:stairs, 2)]
   tab = take_up(
-    journey_with(room: :stairs, bear: carrying([:felt, :corduroy, :felt]), picked: picked)
+    journey_with(room: :stairs, bear: bear_with(bag: [:felt, :corduroy, :felt]), picked: picked)
   )
   wait(100ms)
   expect tab.texts(css("header small")) == ["Room 2 of 6"]
@@ -107,7 +103,7 @@ test "a room shows its number and all of its scraps, whatever he picked up elsew
 
 test "the room's label counts its own loose scraps, and not the workbasket's or another room's" {
   picked: List<(RoomName, Int)> = [(:attic, 0), (:attic, 1), (:stairs, 2)]
-  bear = carrying([:felt, :corduroy, :felt])
+  bear = bear_with(bag: [:felt, :corduroy, :felt])
   tab = take_up(journey_with(room: :stairs, stop: 1, bear: bear, picked: picked))
   wait(500ms)
   expect bag(tab) == ["1", "1", "0", "2"] and tally(tab) == "1 of 5"
@@ -156,7 +152,11 @@ test "resting at a reel or anywhere on its workbasket gives one scrap, if he lac
     fabric = stop.basket else continue
     (left, right) = rim_of(tab, stop)
     for x in List.filled_by(9, i => left + (right - left) * F64(i) / 8.0) + [stop.spot.x] {
-      for (bear, gain) in [(Bear(), 1), (carrying([fabric]), 0), (patched(:head, fabric), 0)] {
+      for (bear, gain) in [
+        (Bear(), 1),
+        (bear_with(bag: [fabric]), 0),
+        (bear_with(wearing: [(:head, fabric)]), 0),
+      ] {
         var game = Game(journey_with(name, number, bear))
         game.tumble = Tumble(at(x, stop.spot.y))
         expect game.hint().ends_with("in the workbasket.") == (gain == 1)
@@ -178,7 +178,7 @@ fn placed_at(spot: Vector) -> Text {
 }
 
 test "the swatches in the row of parts and in the bag go with their words" {
-  tab = take_up(journey_with(bear: patched(:left_leg, :rubber)))
+  tab = take_up(journey_with(bear: bear_with(wearing: [(:left_leg, :rubber)])))
   expect tab.texts(css(".parts small"))[2] == "Left leg"
   expect swatches(tab, ".parts") == ["plush", "plush", "rubber", "plush", "plush", "plush"]
   expect swatches(tab, ".bag") == ["satin", "corduroy", "rubber", "felt"]
@@ -194,9 +194,7 @@ test "a roller towel is drawn at the slope that he rides" {
 
 test "each part is drawn on the circles that it touches with, and so is its tear" {
   set_time_limit(120s)
-  var bear = Bear()
-  for part in Part.all { bear.take_damage(part, 100, "a box in the attic") }
-  tab = take_up(journey_with(bear: bear))
+  tab = take_up(journey_with(bear: bear_with(torn: Part.all)))
 
   // At this size, a pixel is one of the room's units. He's sitting upright.
   tab.resize(1280, 800)
@@ -232,8 +230,7 @@ test "all through the drop by the cat, he and the marker can be seen, and it end
   set_time_limit(120s)
   (width, height) = each((1280, 800), (1024, 600), (360, 700), (740, 360))
   tab = take_up_on_touch_screen(journey_with(room: :library, stop: 3), width, height)
-  tab.key_down("right")
-  expect becomes_true(5s, () => tab.count(css(".aim")) == 1)
+  roll_off_the_ledge(tab)
   tab.key_up("right")
 
   var spots = List<Vector>()

@@ -1,25 +1,15 @@
-import test_tabs { BoundingBox, BrowserTab, css, open_blank_tab, wait }
-import ../helpers { hero_position, is_inside, take_up_on_touch_screen, windows }
-import ../rules/bear { carrying }
+import test_tabs { BrowserTab, css, wait }
+import ../helpers { hero_position, is_inside, take_up_on_touch_screen, window_box, windows }
+import ../rules/bear { bear_with }
 import ../rules/fabric { patches }
-import ../rules/game { journey_with }
+import ../rules/game { Journey, journey_with }
 import ../rules/room { RoomName }
 
 with test_tabs
 
-fn start_on_phone(width: Int, height: Int) -> BrowserTab {
-  tab = open_blank_tab()
-  tab.add_touch_screen()
-  tab.resize(width, height)
-  tab.visit("/")
-  tab.set_frame_rate(20)
-  tab.tap("Start rolling")
-  tab
-}
-
 test "one thumb rolls him while the other hops, and a canceled touch lets go" {
   set_time_limit(120s)
-  tab = start_on_phone(390, 800)
+  tab = take_up_on_touch_screen(Journey(), 390, 800)
   tab.finger_down("Spin right", 30.0, 30.0)
   wait(300ms)
   tab.finger_down("Hop", 30.0, 30.0, finger: 2)
@@ -35,7 +25,7 @@ test "one thumb rolls him while the other hops, and a canceled touch lets go" {
 
 test "the left and thump buttons do as their keys do" {
   set_time_limit(120s)
-  tab = start_on_phone(390, 800)
+  tab = take_up_on_touch_screen(Journey(), 390, 800)
   tab.tap("Spin left")
   wait(1s)
   tab.tap("Thump")
@@ -62,7 +52,7 @@ test "on a phone, either way up, nothing over the room overlaps or runs off the 
 
 // The four labels, one of which holds the boxes, and the six buttons.
 fn expect_all_in_plain_sight(tab: BrowserTab, width: Int, height: Int) {
-  window = BoundingBox { x: 0.0, y: 0.0, width: F64(width), height: F64(height) }
+  window = window_box(width, height)
   boxes = tab.bounding_boxes(css(".hud .label, .hud button"))
   expect boxes.size == 10 and boxes.filter(box => not is_inside(box, window)) == []
   for i, box in boxes { expect not boxes[..i].any(other => other.overlaps(box)) }
@@ -70,7 +60,7 @@ fn expect_all_in_plain_sight(tab: BrowserTab, width: Int, height: Int) {
 
 test "on an upright tablet, everything over the room is on the screen, and Pause takes a tap" {
   set_time_limit(120s)
-  tab = start_on_phone(768, 1024)
+  tab = take_up_on_touch_screen(Journey(), 768, 1024)
   for width in [760, 761, 768, 790, 800] {
     tab.resize(width, 1024)
     expect_all_in_plain_sight(tab, width, 1024)
@@ -82,7 +72,7 @@ test "on an upright tablet, everything over the room is on the screen, and Pause
 test "in every window, nothing over the room overlaps or runs off the screen, however full the bag" {
   set_time_limit(120s)
   (room, stop) = each<(RoomName, Size)>((:bathroom, 1), (:library, 3))
-  bear = carrying(patches.flat_map(patch => List.filled(12, patch)))
+  bear = bear_with(bag: patches.flat_map(patch => List.filled(12, patch)))
   tab = take_up_on_touch_screen(journey_with(room, stop, bear), 360, 700)
   wait(1s)
   for (width, height) in windows() {
