@@ -187,3 +187,12 @@ pub fn expect_play_to_go_on(tab: BrowserTab) {
   wait(300ms)
   expect hero_position(tab).y < rest.y - 50.0
 }
+
+// Takes him from the ending to the attic's first felt, and back to bed.
+pub fn fetch_the_first_felt(tab: BrowserTab) {
+  tab.click("Map")
+  tab.click("The Attic, reel 1")
+  hold(tab, "right", 2200ms)
+  tab.press("m")
+  tab.click("Back to bed")
+}

@@ -2,7 +2,7 @@ import json
 import test_tabs { BrowserTab, becomes_true, css, open_tab, wait }
 import ./helpers {
   bag, by_the_bath, by_the_door, expect_play_to_go_on, fall_on, hero_position, hold, is_splashing,
-  roll_into_the_bath, roll_to_the_door, roll_until, sew, start, take_up, use_control,
+  roll_into_the_bath, roll_to_the_door, sew, start, take_up, use_control,
 }
 import ./rules/bear { bear_with }
 import ./rules/game { journey_with }

@@ -1,3 +1,4 @@
+import ../old_saves { bathroom_save, save_before_the_map, without_darns }
 import ./bear { bear_with }
 import ./place { places }
 import ./vector { at }
@@ -157,49 +158,23 @@ test "rolling back to an earlier reel doesn't lose how far he got" {
   expect game.journey.place() == :reel(:attic, 0) and game.journey.furthest() == :reel(:attic, 1)
 }
 
-const no_darns = `,"darns":[]`
-
-// The text that the program saved before there was a map, or any darning.
-pub fn old_save(
-  room: Str,
-  stop: Int,
-  bear: Bear = Bear(),
-  picked: List<(Text, Int)> = [],
-  is_home: Bool = false,
-  name: Str = "",
-) -> Text {
-  json.fill(
-    `{"bear":?,"room":?,"stop":?,"picked":?,"is_home":?,"name":?}`,
-    bear,
-    room,
-    stop,
-    picked,
-    is_home,
-    name,
-  ).replace(no_darns, "")
-}
-
 test "a journey from before the map has got as far as its own reel, or home" {
   (saved, furthest): (Text, Place) = each(
-    (old_save("attic", 0), :reel(:attic, 0)),
-    (old_save("library", 2), :reel(:library, 2)),
-    (old_save("library", 4), :reel(:library, 0)),
-    (old_save("nursery", 4), :reel(:nursery, 4)),
-    (old_save("nursery", 0, is_home: true), :bed),
+    (save_before_the_map("attic", 0), :reel(:attic, 0)),
+    (save_before_the_map("library", 2), :reel(:library, 2)),
+    (save_before_the_map("library", 4), :reel(:library, 0)),
+    (save_before_the_map("nursery", 4), :reel(:nursery, 4)),
+    (save_before_the_map("nursery", 0, is_home: true), :bed),
   )
   journey = json.decode<Journey>(saved)
   expect journey.furthest() == furthest and Game(journey).journey.furthest() == furthest
-  expect json.encode(journey).replace(no_darns, "") == saved
+  expect without_darns(json.encode(journey)) == saved
 }
-
-// The program saved this before there was darning. He's at the bathroom's second reel, with a
-// rubber tummy at 60 and one rubber in the bag.
-pub const bathroom_save = `{"bear":{"conditions":[{"wear":0,"place":""},{"wear":0,"place":""},{"wear":0,"place":""},{"wear":40,"place":"the floor in the bathroom"},{"wear":0,"place":""},{"wear":0,"place":""}],"found":["rubber","rubber"],"repairs":[{"part":"tummy","fabric":"rubber","torn_on":"the floor"}]},"room":"bathroom","stop":1,"picked":[],"is_home":false,"name":"","got_to":{"reel":["bathroom",1]}}`
 
 test "a journey from before there was darning is read with its whole bag" {
   journey = json.decode<Journey>(bathroom_save)
   expect journey.bear.scraps_of(:rubber) == 1 and journey.bear.can_darn(:tummy)
-  expect json.encode(journey).replace(no_darns, "") == bathroom_save
+  expect without_darns(json.encode(journey)) == bathroom_save
 }
 
 test "a darn in the air leaves him to move just as he would have" {

@@ -1,13 +1,13 @@
 import test_tabs { BrowserTab, css, wait }
 import ../helpers {
-  drawn_fabrics, fabric_of, fall_on, is_inside, middle_of, open_muted, roll_until, swatches,
-  take_up, take_up_on_touch_screen, take_up_saved, window_box, windows,
+  drawn_fabrics, fabric_of, fall_on, fetch_the_first_felt, is_inside, middle_of, open_muted,
+  roll_until, swatches, take_up, take_up_on_touch_screen, take_up_saved, window_box, windows,
 }
+import ../old_saves { brunos_save, satin_over_satin_save }
 import ../rules/bear { bear_with, tear_and_mend }
 import ../rules/fabric { Fabric, patches }
 import ../rules/game { Game, Journey, journey_with }
 import ../rules/room { RoomName }
-import ./house_map { brunos_save, fetch_the_first_felt }
 
 with test_tabs
 
@@ -123,15 +123,8 @@ test "a part that was mended often shows its latest three patches, and the histo
 }
 
 test "a journey that was saved with satin over satin keeps its history" {
-  conditions = List.filled(6, `{"wear":0,"place":""}`).join(",")
-  saved = `{"bear":{"conditions":[`
-    + conditions
-    + `],"found":["satin","satin"],"repairs":[`
-    + `{"part":"tummy","fabric":"satin","torn_on":"the floor in the attic"},`
-    + `{"part":"tummy","fabric":"satin","torn_on":"a step on the stairs"}]},`
-    + `"room":"nursery","stop":0,"picked":[],"is_home":true,"name":""}`
   tab = open_muted()
-  tab.store(:local, "journey", saved)
+  tab.store(:local, "journey", satin_over_satin_save)
   tab.reload()
   expect not tab.has_text(css(".title"), "couldn't be read")
   tab.click("See his portrait")

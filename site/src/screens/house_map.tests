@@ -1,12 +1,13 @@
 import test_tabs { BoundingBox, BrowserTab, becomes_true, css, open_tab, wait }
 import ../helpers {
-  bag, by_the_door, drawn_fabrics, expect_play_to_go_on, hero_position, hold, is_inside,
-  roll_into_the_library, roll_until, sew, start, take_up, take_up_on_touch_screen, take_up_saved,
-  tally, use_control, window_box,
+  bag, by_the_door, drawn_fabrics, expect_play_to_go_on, fetch_the_first_felt, hero_position, hold,
+  is_inside, roll_into_the_library, roll_until, sew, start, take_up, take_up_on_touch_screen,
+  take_up_saved, tally, use_control, window_box,
 }
+import ../old_saves { brunos_save, library_save, torn_homecoming_save }
 import ../rooms/house
 import ../rules/bear { bear_with }
-import ../rules/game { journey_with, old_save }
+import ../rules/game { journey_with }
 import ../rules/vector { at }
 
 with test_tabs
@@ -105,11 +106,6 @@ test "M does nothing at the first screen, with Ctrl, or in the mending dialog" {
   expect not is_map_open(tab)
 }
 
-// He's at the library's third reel, with the attic's first felt and the library's satin.
-fn library_save() -> Text {
-  old_save("library", 2, bear_with(bag: [:felt, :satin]), [("attic", 0), ("library", 0)])
-}
-
 // Goes back to the attic's first reel, and rolls over where the felt was to its second.
 fn revisit_the_attic() -> BrowserTab {
   tab = take_up_saved(library_save())
@@ -196,21 +192,6 @@ test "when one of two tabs chooses a reel, the other's map gives way to the firs
   expect_play_to_go_on(second)
 }
 
-// Bruno is home, with two repairs and no loose scraps.
-pub fn brunos_save() -> Text {
-  bear = bear_with(wearing: [(:head, :satin), (:left_leg, :rubber)])
-  old_save("nursery", 4, bear, is_home: true, name: "Bruno")
-}
-
-// Takes him from the ending to the attic's first felt, and back to bed.
-pub fn fetch_the_first_felt(tab: BrowserTab) {
-  tab.click("Map")
-  tab.click("The Attic, reel 1")
-  hold(tab, "right", 2200ms)
-  tab.press("m")
-  tab.click("Back to bed")
-}
-
 test "a bear who has been home can go out for a scrap and back to bed, until there's a new bear" {
   tab = take_up_saved(brunos_save())
   history = tab.texts(css("ol li"))
@@ -286,13 +267,8 @@ test "a key that opens or closes the map at the ending does no more for being he
   }
 }
 
-// He came home with a torn head, and one felt in the bag.
-pub fn torn_homecoming() -> Text {
-  old_save("nursery", 4, bear_with(torn: [:head], bag: [:felt]), is_home: true)
-}
-
 test "a tear that he came home with is mended before he moves, and the workbasket works as ever" {
-  tab = take_up_saved(torn_homecoming())
+  tab = take_up_saved(torn_homecoming_save())
   tab.click("Map")
   tab.click("The Bathroom, reel 2")
   hold(tab, "right", 1s)

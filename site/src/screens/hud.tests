@@ -4,9 +4,10 @@ import ../helpers {
   is_inside, middle_of, roll_into_the_bath, roll_into_the_library, roll_to_the_door, sew, strength,
   take_up, take_up_on_touch_screen, take_up_saved, tally, tap_at, thump,
 }
+import ../old_saves { bathroom_save }
 import ../rules/bear { bear_with, half_worn_in }
 import ../rules/fabric { Patch }
-import ../rules/game { Journey, bathroom_save, journey_with }
+import ../rules/game { Journey, journey_with }
 import ../rules/vector { at }
 
 with test_tabs

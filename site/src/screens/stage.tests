@@ -3,6 +3,7 @@ import ../helpers {
   bag, fabric_of, hero_position, hold, middle_of, position_of, roll_off_the_ledge, roll_until, sew,
   start, swatches, take_up, take_up_on_touch_screen, take_up_saved, tally,
 }
+import ../old_saves { torn_homecoming_save }
 import ../rooms/house
 import ../rules/bear { Bear, bear_with }
 import ../rules/game { Game, journey_with, play_for }
@@ -10,7 +11,6 @@ import ../rules/part { Part }
 import ../rules/room { Stop }
 import ../rules/tumble { Tumble }
 import ../rules/vector { at }
-import ./house_map { torn_homecoming }
 
 with test_tabs
 
@@ -67,7 +67,7 @@ test "so he does if he rolls on to the basket itself, and the phone is then turn
 
 test "at 390 by 800, he rests between 100 and 160 pixels in at the bathroom's first workbasket" {
   set_time_limit(120s)
-  tab = take_up_saved(torn_homecoming())
+  tab = take_up_saved(torn_homecoming_save())
   tab.set_frame_rate(20)
   tab.resize(390, 800)
   for button in ["Map", "The Bathroom, reel 2"] { tab.click(button) }
