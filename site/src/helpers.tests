@@ -68,14 +68,6 @@ pub fn middle_of(box: BoundingBox) -> Vector {
   at(box.x + box.width / 2.0, box.y + box.height / 2.0)
 }
 
-// Taps a point over the room, whether or not a dialog has come to be there.
-pub fn tap_at(tab: BrowserTab, point: Vector) {
-  front = css(if tab.count(css("dialog")) == 0 { ".hud" } else { "dialog" })
-  corner = tab.bounding_box(front)
-  tab.finger_down(front, point.x - corner.x, point.y - corner.y)
-  tab.finger_up()
-}
-
 pub fn hero_position(tab: BrowserTab) -> Vector { position_of(tab, "#hero") }
 
 // Where something is drawn in the room. Its transform begins "translate(X Y)".
@@ -129,6 +121,14 @@ pub fn highlighted_part(tab: BrowserTab) -> Text {
 pub fn strength(tab: BrowserTab, part: Part) -> Int {
   value = tab.attribute(css("progress[aria-label='{part.label} strength']"), "value")
   value?.to_int() else panic("{part.label} has no strength")
+}
+
+// The selector of a part's box in the row of parts.
+pub fn box_of(part: Part) -> Text { ".parts li:has([aria-label='{part.label} strength'])" }
+
+// The parts whose boxes show a needle.
+pub fn needles(tab: BrowserTab) -> List<Part> {
+  Part.all.filter(part => tab.count(css("{box_of(part)} .needle")) == 1)
 }
 
 // The count of loose scraps on the room's label.

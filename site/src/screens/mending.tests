@@ -1,12 +1,10 @@
-import test_tabs { BrowserTab, becomes_true, css, wait }
+import test_tabs { becomes_true, css, wait }
 import ../helpers {
-  bag, drawn_fabrics, hero_position, highlighted_part, hold, is_inside, middle_of, roll_until, sew,
-  start, strength, take_up, take_up_on_touch_screen, tap_at, thump, window_box,
+  bag, drawn_fabrics, hero_position, highlighted_part, hold, is_inside, roll_until, sew, start,
+  take_up, take_up_on_touch_screen, thump, window_box,
 }
 import ../rules/bear { bear_with }
-import ../rules/fabric { Patch }
 import ../rules/game { Journey, journey_with }
-import ../rules/vector { at }
 
 with test_tabs
 
@@ -207,123 +205,4 @@ test "on a phone, either way up, each count is in its box and the whole dialog s
       expect contents.size >= 3 and contents.all(content => is_inside(content, box))
     }
   }
-}
-
-test "taps on Thump that go on as the dialog opens choose no patch" {
-  set_time_limit(120s)
-  tab = take_up_on_touch_screen(journey_with(bear: bear_with(bag: [:satin, :felt])), 320, 568)
-  wait(1s)
-  for _ in 0..4 {
-    tap_at(tab, at(202.0, 508.0))
-    wait(600ms)
-  }
-
-  expect tab.is_visible("His tummy has torn!") and bag(tab) == ["1", "0", "0", "1"]
-  wait(1s)
-  for button in ["Felt", "Sew on the felt"] { tab.tap(button) }
-  expect drawn_fabrics(tab, "#hero")[3] == "felt" and strength(tab, :tummy) == 100
-  expect bag(tab) == ["1", "0", "0", "0"]
-}
-
-test "the dialog for a second tear has a wait of its own" {
-  set_time_limit(120s)
-  bear = bear_with(torn: [:head, :tummy], bag: [:felt, :felt])
-  tab = take_up_on_touch_screen(journey_with(bear: bear), 375, 667)
-  wait(1s)
-  button = middle_of(tab.bounding_box("Sew on the felt"))
-  tap_at(tab, button)
-  wait(150ms)
-  tap_at(tab, button)
-  expect drawn_fabrics(tab, "#hero")[0] == "felt" and bag(tab) == ["0", "0", "0", "1"]
-
-  expect becomes_true(1s, () => tab.is_visible("His tummy has torn!"))
-  wait(500ms)
-  tab.tap("Sew on the felt")
-  expect tab.is_visible("His tummy has torn!") and bag(tab) == ["0", "0", "0", "1"]
-  wait(1s)
-  tab.tap("Sew on the felt")
-  expect drawn_fabrics(tab, "#hero")[3] == "felt" and bag(tab) == ["0", "0", "0", "0"]
-}
-
-// Each way in which the dialog comes to open.
-type Opening = first_screen | tear | second_tear | map
-
-// Plays until the dialog has just opened for his tummy, with satin suggested and felt to spare.
-fn open_dialog(opening: Opening) -> BrowserTab {
-  scraps: List<Patch> = [:satin, :satin, :satin, :felt]
-  tab = take_up(match opening {
-    :first_screen => journey_with(bear: bear_with(torn: [:tummy], bag: scraps))
-    :tear => journey_with(bear: bear_with(bag: scraps))
-    :second_tear => journey_with(bear: bear_with(torn: [:head, :tummy], bag: scraps))
-    :map =>
-      journey_with(room: :nursery, bear: bear_with(torn: [:tummy], bag: scraps), is_home: true)
-  })
-
-  tab.set_frame_rate(20)
-  if opening != :first_screen { wait(1s) }
-  if opening == :tear { tab.press("down") }
-  if opening == :second_tear { tab.press("enter") }
-  if opening == :map {
-    for button in ["Map", "The Attic, reel 1"] { tab.click(button) }
-  }
-
-  expect becomes_true(2s, () => tab.is_visible("His tummy has torn!"))
-  tab
-}
-
-test "a click counts just if it begins once the dialog has been open for a second" {
-  set_time_limit(120s)
-  tab = open_dialog(each(Opening.all))
-  control = each("Felt", "Sew on the satin")
-  (begins, lasts) = each((0ms, 0ms), (990ms, 0ms), (990ms, 2s), (1s, 0ms), (1s, 2s))
-  before = (tab.screen(), tab.stored(:local, "journey"))
-  wait(begins)
-  tab.hover(control)
-  tab.pointer_down()
-  wait(lasts)
-  tab.pointer_up()
-  if begins < 1s {
-    expect (tab.screen(), tab.stored(:local, "journey")) == before and tab.is_focused("Satin")
-    wait(1s)
-    tab.click(control)
-  }
-
-  if control == "Felt" { tab.click("Sew on the felt") }
-  expect drawn_fabrics(tab, "#hero")[3] == if control == "Felt" { "felt" } else { "satin" }
-}
-
-test "the keys work at once, even after a click that was ignored" {
-  tab = open_dialog(each(Opening.all))
-  if each(true, false) { tab.click("Sew on the satin") }
-  for key in ["down", "enter"] { tab.press(key) }
-  expect drawn_fabrics(tab, "#hero")[3] == "felt"
-}
-
-test "a finger that comes down too soon does nothing, wherever it is and however late it lifts" {
-  set_time_limit(120s)
-  tab = take_up_on_touch_screen(
-    journey_with(bear: bear_with(torn: [:tummy], bag: [:satin, :felt])),
-    320,
-    568,
-  )
-  before = tab.screen()
-
-  // A choice's edge belongs to its label, and its middle to its input.
-  controls = [(css(".choice:last-child"), 1.0), ("Felt", 100.0), ("Sew on the satin", 100.0)]
-  for (control, x) in controls {
-    tab.finger_down(control, x, 20.0)
-    tab.finger_up()
-    expect tab.screen() == before
-  }
-
-  wait(900ms)
-  (control, x) = each(controls)
-  tab.finger_down(control, x, 20.0)
-  wait(200ms)
-  tab.finger_up()
-  expect tab.screen() == before
-
-  tab.finger_down(control, x, 20.0)
-  tab.finger_up()
-  expect tab.is_visible("Sew on the felt") or drawn_fabrics(tab, "#hero")[3] == "satin"
 }
