@@ -1,13 +1,15 @@
+// Darning on the page, by N and by a part's box. The rule itself is tested in rules/bear.tests.
 import test_tabs { BrowserTab, css, open_tab, wait }
-import ../helpers {
+import ./helpers {
   bag, box_of, by_the_bath, by_the_door, drawn_fabrics, fabric_of, hero_position, hold, is_inside,
   needles, roll_into_the_bath, roll_to_the_door, sew, strength, take_up, take_up_on_touch_screen,
   take_up_saved, tally, thump,
 }
-import ../old_saves { bathroom_save }
-import ../rules/bear { bear_with, half_worn_in }
-import ../rules/fabric { Patch }
-import ../rules/game { Journey, journey_with }
+import ./old_saves { bathroom_save }
+import ./rules/bear { bear_with, half_worn_in }
+import ./rules/fabric { Patch }
+import ./rules/game { Journey, journey_with }
+import ./rules/part { Part }
 
 with test_tabs
 
