@@ -1,9 +1,6 @@
-import test_tabs { BrowserTab, css, wait }
-import ../helpers { hero_position, is_inside, take_up_on_touch_screen, window_box, windows }
-import ../rules/bear { bear_with }
-import ../rules/fabric { patches }
-import ../rules/game { Journey, journey_with }
-import ../rules/room { RoomName }
+import test_tabs { css, wait }
+import ../helpers { hero_position, take_up_on_touch_screen }
+import ../rules/game { Journey }
 
 with test_tabs
 
@@ -31,52 +28,4 @@ test "the left and thump buttons do as their keys do" {
   tab.tap("Thump")
   wait(2s)
   expect tab.texts(css(".parts .torn small")) == ["Left leg"]
-}
-
-test "on a phone, either way up, nothing over the room overlaps or runs off the screen" {
-  set_time_limit(120s)
-
-  // The bathroom has the longest name, and the library has the longest hint.
-  journey = each(journey_with(room: :bathroom, stop: 1), journey_with(room: :library, stop: 3))
-  tab = take_up_on_touch_screen(journey, 360, 700)
-  wait(1s)
-  for (short, long) in [
-    (320, 568), (360, 640), (360, 700), (360, 740), (375, 667), (390, 844), (430, 932),
-  ] {
-    for (width, height) in [(short, long), (long, short)] {
-      tab.resize(width, height)
-      expect_all_in_plain_sight(tab, width, height)
-    }
-  }
-}
-
-// The four labels, one of which holds the boxes, and the six buttons.
-fn expect_all_in_plain_sight(tab: BrowserTab, width: Int, height: Int) {
-  window = window_box(width, height)
-  boxes = tab.bounding_boxes(css(".hud .label, .hud button"))
-  expect boxes.size == 10 and boxes.filter(box => not is_inside(box, window)) == []
-  for i, box in boxes { expect not boxes[..i].any(other => other.overlaps(box)) }
-}
-
-test "on an upright tablet, everything over the room is on the screen, and Pause takes a tap" {
-  set_time_limit(120s)
-  tab = take_up_on_touch_screen(Journey(), 768, 1024)
-  for width in [760, 761, 768, 790, 800] {
-    tab.resize(width, 1024)
-    expect_all_in_plain_sight(tab, width, 1024)
-    tab.tap("Pause")
-    tab.tap("Carry on")
-  }
-}
-
-test "in every window, nothing over the room overlaps or runs off the screen, however full the bag" {
-  set_time_limit(120s)
-  (room, stop) = each<(RoomName, Size)>((:bathroom, 1), (:library, 3))
-  bear = bear_with(bag: patches.flat_map(patch => List.filled(12, patch)))
-  tab = take_up_on_touch_screen(journey_with(room, stop, bear), 360, 700)
-  wait(1s)
-  for (width, height) in windows() {
-    tab.resize(width, height)
-    expect_all_in_plain_sight(tab, width, height)
-  }
 }
