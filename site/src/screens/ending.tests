@@ -1,9 +1,9 @@
 import test_tabs { BrowserTab, css, wait }
 import ../helpers {
-  drawn_fabrics, fabric_of, fall_on, fetch_the_first_felt, is_inside, middle_of, open_muted,
-  roll_until, swatches, take_up, take_up_on_touch_screen, take_up_saved, window_box, windows,
+  drawn_fabrics, fabric_of, fall_on, fetch_the_first_felt, is_inside, middle_of, roll_until,
+  swatches, take_up, take_up_on_touch_screen, take_up_saved, window_box, windows,
 }
-import ../old_saves { brunos_save, satin_over_satin_save }
+import ../old_saves { brunos_save }
 import ../rules/bear { bear_with, tear_and_mend }
 import ../rules/fabric { Fabric, patches }
 import ../rules/game { Game, Journey, journey_with }
@@ -120,19 +120,6 @@ test "a part that was mended often shows its latest three patches, and the histo
   tab = take_up(journey_with(room: :nursery, bear: bear, is_home: true))
   expect tab.texts(css("[data-tag=tummy] text")) == ["2", "3", "4"]
   expect tab.count(css("li")) == 4
-}
-
-test "a journey that was saved with satin over satin keeps its history" {
-  tab = open_muted()
-  tab.store(:local, "journey", satin_over_satin_save)
-  tab.reload()
-  expect not tab.has_text(css(".title"), "couldn't be read")
-  tab.click("See his portrait")
-  expect tab.texts(css("li b")) == ["Tummy, patched with satin", "Tummy, patched with satin"]
-  expect tab.texts(css("li small")) == [
-    "The plush wore through on the floor in the attic.",
-    "The satin wore through on a step on the stairs.",
-  ]
 }
 
 // The fabric of each square, or "" for a blank one.

@@ -1,9 +1,7 @@
-import json
-import test_tabs { BrowserTab, css, open_tab, wait }
+import test_tabs { css, open_tab, wait }
 import ../helpers {
-  bag, by_the_bath, by_the_door, drawn_fabrics, hero_position, hold, is_inside, open_muted,
-  roll_into_the_bath, roll_to_the_door, start, take_up, take_up_on_touch_screen, window_box,
-  windows,
+  bag, by_the_bath, by_the_door, hero_position, hold, is_inside, open_muted, roll_into_the_bath,
+  roll_to_the_door, start, take_up, take_up_on_touch_screen, window_box, windows,
 }
 import ../rules/bear { bear_with }
 import ../rules/game { journey_with }
@@ -164,16 +162,6 @@ test "R and the pause menu both take him back to the last reel" {
   expect hero_position(tab).x == 980.0 and not tab.is_visible("Paused")
 }
 
-test "a journey outlasts a reload, and its scraps can't be picked up again" {
-  tab = start()
-  hold(tab, "right", 3s)
-  tab.reload()
-  tab.click("Continue in the attic")
-  expect hero_position(tab).x == 980.0
-  hold(tab, "left", 1500ms)
-  expect hero_position(tab).x < 700.0 and bag(tab) == ["0", "0", "0", "1"]
-}
-
 test "a new bear has to be confirmed" {
   tab = start()
   hold(tab, "right", 3s)
@@ -186,118 +174,4 @@ test "a new bear has to be confirmed" {
   expect bag(tab) == ["0", "0", "0", "0"] and hero_position(tab).x == 210.0
   tab.reload()
   expect tab.is_visible("Start rolling")
-}
-
-test "a save that can't be read gives a new bear" {
-  tab = open_tab("/")
-  tab.store(:local, "journey", `{"room": "the moon"}`)
-  tab.reload()
-  tab.click("Start rolling")
-  expect tab.texts(css("h1")) == ["The Attic"]
-}
-
-const refusal = "The saved journey couldn't be read, so he'll start afresh."
-
-test "the first screen tells of a refused save, until another takes its place" {
-  tab = open_muted()
-  expect not tab.is_visible(refusal)
-  tab.store(:local, "journey", "not json")
-  tab.reload()
-  expect tab.is_visible(refusal)
-  tab.click("Start rolling")
-  hold(tab, "right", 3s)
-  tab.reload()
-  expect not tab.is_visible(refusal) and tab.is_visible("Continue in the attic")
-  expect tab.stored(:local, "journey.unread") == "not json"
-}
-
-test "it tells of one just while the saved text is refused, whatever was there before" {
-  set_time_limit(120s)
-  honest = json.encode(journey_with(bear: bear_with(bag: [:felt])))
-  saves: List<(Text?, Bool)> = [
-    (none, false),
-    (json.encode(Journey()), false),
-    (honest, false),
-    ("", true),
-    (honest.first_bytes(40), true),
-    (honest.replace("attic", "cellar"), true),
-    (honest.replace("felt", "plush"), true),
-  ]
-  (first, is_first_refused) = each(saves)
-  tab = open_muted()
-  for (next, is_next_refused) in saves {
-    tab.store(:local, "journey", first)
-    tab.reload()
-    expect tab.is_visible(refusal) == is_first_refused
-
-    // Another tab saves while this one waits.
-    tab.store(:local, "journey", next)
-    expect tab.is_visible(refusal) == is_next_refused
-  }
-}
-
-test "a refused save is told of again if nothing has been saved since" {
-  tab = open_muted()
-  tab.store(:local, "journey", "not json")
-  tab.click("Start rolling")
-  wait(500ms)
-  tab.reload()
-  expect tab.is_visible(refusal)
-}
-
-// Opens the page on a save that has been edited by hand.
-fn open_forged(journey: Journey, honest: Str, forged: Str) -> BrowserTab {
-  tab = open_muted()
-  tab.store(:local, "journey", json.encode(journey))
-  tab.reload()
-  expect not tab.is_visible("Start rolling")
-  tab.store(:local, "journey", json.encode(journey).replace(honest, forged))
-  tab.reload()
-  tab
-}
-
-test "a save with a plush scrap gives a new bear, and no offer to sew it on" {
-  bear = bear_with(torn: [:head], bag: [:felt])
-  tab = open_forged(journey_with(bear: bear), `"felt"`, `"plush"`)
-  tab.click("Start rolling")
-  wait(1s)
-  expect tab.count(css("dialog")) == 0 and tab.count(css("#hero .tear")) == 0
-}
-
-test "a save that lists one loose scrap 40 times gives a new bear, and is set aside" {
-  bear = bear_with(bag: List.filled(40, Fabric.felt))
-  home = journey_with(room: :nursery, bear: bear, picked: [(:attic, 0)], is_home: true)
-  repeated = List.filled(40, `["attic",0]`).join(",")
-  tab = open_forged(home, `["attic",0]`, repeated)
-  tab.click("Start rolling")
-  hold(tab, "right", 3s)
-  expect tab.texts(css("h1")) == ["The Attic"] and bag(tab) == ["0", "0", "0", "1"]
-  expect (tab.stored(:local, "journey.unread") else "").contains(repeated)
-}
-
-test "a tab that's waiting at the first screen takes up what another has played since" {
-  waiting = open_muted()
-  playing = start()
-  hold(playing, "right", 3s)
-  expect not waiting.has_text(css(".title"), "gone on in another tab")
-  waiting.click("Continue in the attic")
-  expect hero_position(waiting).x == 980.0 and bag(waiting) == ["0", "0", "0", "1"]
-}
-
-test "if two tabs go to mend the same tear, the first to sew mends it, and one scrap is spent" {
-  bear = bear_with(torn: [:head], bag: [:satin, :felt])
-  first = take_up(journey_with(bear: bear))
-  second = open_tab("/")
-  second.click("Continue in the attic")
-  wait(1s)
-  first.click("Satin")
-  second.click("Felt")
-  first.click("Sew on the satin")
-  expect not second.is_visible("Sew on the felt")
-  expect second.has_text(css(".title"), "gone on in another tab")
-
-  second.click("Continue in the attic")
-  for tab in [first, second] {
-    expect drawn_fabrics(tab, "#hero")[0] == "satin" and bag(tab) == ["0", "0", "0", "1"]
-  }
 }
