@@ -1,12 +1,74 @@
 import test_tabs { BrowserTab, becomes_true, css, wait }
 import ./helpers {
-  by_the_bath, by_the_door, expect_play_to_go_on, fall_on, hero_position, is_splashing, sew,
-  take_up, use_control,
+  by_the_bath, by_the_door, expect_play_to_go_on, fall_on, hero_position, is_splashing,
+  roll_into_the_bath, roll_to_the_door, roll_until, sew, start, take_up, use_control,
 }
 import ./rules/bear { bear_with }
 import ./rules/game { journey_with }
 
 with test_tabs
+
+test "he doesn't move on while the tab is hidden" {
+  tab = start()
+  tab.press("up")
+  wait(300ms)
+  tab.hide()
+  wait(10s)
+  tab.show()
+  wait(50ms)
+  expect hero_position(tab).y < 420.0
+}
+
+test "falling short says so, and puts him back at the reel" {
+  set_time_limit(120s)
+  tab = take_up(journey_with(room: :stairs, stop: 1))
+  tab.set_frame_rate(20)
+  roll_until(tab, () => tab.is_visible("Oof! He fell short."), within: 10s)
+  tab.key_up("right")
+  wait(2s)
+  expect hero_position(tab).x == 2000.0 and not tab.is_visible("Oof! He fell short.")
+}
+
+test "the door leads to the next room, which is where a reload finds him" {
+  set_time_limit(120s)
+  tab = take_up(journey_with(stop: 3))
+  tab.set_frame_rate(20)
+  tab.key_down("right")
+  for _ in 0..12 {
+    if tab.is_visible("The Stairs") { break }
+    tab.press("up")
+    wait(800ms)
+  }
+
+  expect tab.is_visible("The Stairs")
+  tab.reload()
+  expect tab.is_visible("Continue on the stairs")
+}
+
+test "Escape during a splash opens the pause menu, with him at his reel" {
+  set_time_limit(120s)
+  tab = take_up(by_the_bath())
+  tab.set_frame_rate(20)
+  roll_into_the_bath(tab)
+  tab.press("escape")
+  wait(3s)
+  expect tab.is_visible("Paused")
+  tab.click("Carry on")
+  wait(1s)
+  expect hero_position(tab).x == 1380.0 and not tab.is_visible("Paused")
+}
+
+test "the Pause button at a door opens the menu in the next room" {
+  set_time_limit(120s)
+  tab = take_up(by_the_door())
+  tab.set_frame_rate(20)
+  roll_to_the_door(tab)
+  tab.click("Pause")
+  wait(1s)
+  expect tab.is_visible("Paused") and tab.texts(css("h1")) == ["The Library"]
+  tab.reload()
+  expect tab.is_visible("Continue in the library")
+}
 
 // Each way in which the room comes to stand still.
 type Standstill = mishap | door | tear | second_tear | tear_with_mishap | last_door

@@ -1,7 +1,7 @@
 import test_tabs { becomes_true, css, wait }
 import ../helpers {
-  bag, drawn_fabrics, hero_position, highlighted_part, hold, is_inside, roll_until, sew, start,
-  take_up, take_up_on_touch_screen, thump, window_box,
+  bag, drawn_fabrics, hero_position, hold, is_inside, roll_until, sew, start, take_up,
+  take_up_on_touch_screen, thump, window_box,
 }
 import ../rules/bear { bear_with }
 import ../rules/game { Journey, journey_with }
@@ -39,19 +39,6 @@ test "Escape doesn't get out of a repair, and he doesn't move until it's made" {
   expect tab.is_visible("His tummy has torn!") and hero_position(tab) == waiting_at
   tab.press("enter")
   expect not tab.is_visible("His tummy has torn!")
-}
-
-test "a tap turns the next part to the floor, and that's the one that a thump tears" {
-  tab = start()
-  tab.press("right")
-  wait(1s)
-  expect highlighted_part(tab) == "Right leg"
-
-  // His right leg is at (28, 22), so it's straight down after a turn of 51.8 degrees.
-  expect (tab.attribute(css("#hero"), "transform") else "").ends_with("rotate(51.8)")
-  thump(tab)
-  expect tab.texts(css(".parts .torn small")) == ["Right leg"]
-  expect tab.count(css("#hero [data-part=right_leg] .tear")) == 1
 }
 
 fn torn_twice() -> Journey {

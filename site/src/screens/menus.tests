@@ -1,7 +1,7 @@
 import test_tabs { css, open_tab, wait }
 import ../helpers {
-  bag, by_the_bath, by_the_door, hero_position, hold, is_inside, open_muted, roll_into_the_bath,
-  roll_to_the_door, start, take_up, take_up_on_touch_screen, window_box, windows,
+  bag, hero_position, hold, is_inside, open_muted, start, take_up_on_touch_screen, window_box,
+  windows,
 }
 import ../rules/bear { bear_with }
 import ../rules/game { journey_with }
@@ -82,31 +82,6 @@ test "a pause holds him in the air, and forgets the keys that were down" {
   tab.click("Carry on")
   wait(3s)
   expect hero_position(tab).y > 505.0 and hero_position(tab).x < 450.0
-}
-
-test "Escape during a splash opens the pause menu, with him at his reel" {
-  set_time_limit(120s)
-  tab = take_up(by_the_bath())
-  tab.set_frame_rate(20)
-  roll_into_the_bath(tab)
-  tab.press("escape")
-  wait(3s)
-  expect tab.is_visible("Paused")
-  tab.click("Carry on")
-  wait(1s)
-  expect hero_position(tab).x == 1380.0 and not tab.is_visible("Paused")
-}
-
-test "the Pause button at a door opens the menu in the next room" {
-  set_time_limit(120s)
-  tab = take_up(by_the_door())
-  tab.set_frame_rate(20)
-  roll_to_the_door(tab)
-  tab.click("Pause")
-  wait(1s)
-  expect tab.is_visible("Paused") and tab.texts(css("h1")) == ["The Library"]
-  tab.reload()
-  expect tab.is_visible("Continue in the library")
 }
 
 test "holding Escape leaves the game paused" {

@@ -1,5 +1,7 @@
-import test_tabs { BrowserTab, css, wait }
-import ../helpers { fabric_of, hold, middle_of, position_of, start, take_up }
+import test_tabs { BrowserTab, becomes_true, css, wait }
+import ../helpers {
+  fabric_of, fall_on, hero_position, hold, middle_of, position_of, start, take_up,
+}
 import ../rooms/house
 import ../rules/bear { Bear, bear_with }
 import ../rules/game { Game, journey_with, play_for }
@@ -9,6 +11,12 @@ import ../rules/tumble { Tumble }
 import ../rules/vector { at }
 
 with test_tabs
+
+test "he starts out in plush all over" {
+  tab = start()
+  expect tab.count(css("#hero [data-part]")) == 6
+  expect tab.count(css("#hero [data-part][fill='url(#plush)']")) == 6
+}
 
 test "a worn part is drawn threadbare, and its bar shows what's left" {
   tab = take_up(journey_with(bear: bear_with(strengths: [(:left_arm, 70)])))
@@ -22,6 +30,13 @@ test "the flag flies only at the last reel that he passed" {
   hold(tab, "right", 3s)
   expect tab.count(css(".flag")) == 1
   expect tab.count(css("[transform='translate(980.0 630.0)'] .flag")) == 1
+}
+
+test "a scrap disappears when he rolls through it" {
+  tab = start()
+  expect tab.count(css(".scrap[data-fabric=felt]")) == 2
+  hold(tab, "right", 2200ms)
+  expect tab.count(css(".scrap[data-fabric=felt]")) == 1
 }
 
 test "every loose scrap and workbasket is drawn where it is, in the fabric that it gives" {
@@ -117,4 +132,32 @@ test "each part is drawn on the circles that it touches with, and so is its tear
     tear = middle_of(tab.bounding_box(css("#hero [data-part={part.name}] .tear")))
     expect lobes.any(lobe => (center + lobe.center - tear).length() < lobe.radius)
   }
+}
+
+// Rolls him off the last shelf in the library, and taps until this fabric is leading.
+fn drop_by_the_cat(fabric: Str) -> BrowserTab {
+  tab = take_up(journey_with(room: :library, stop: 3, bear: bear_with(wearing: [(:head, :felt)])))
+  tab.set_frame_rate(20)
+  fall_on(tab, fabric)
+  expect tab.attribute(css(".aim path"), "fill") == "url(#{fabric.lower_ascii()})"
+  expect becomes_true(5s, () => tab.count(css(".aim")) == 0)
+  wait(200ms)
+  tab
+}
+
+test "the fabric that the fall's marker shows is the one that lands by the cat" {
+  set_time_limit(120s)
+  quiet = drop_by_the_cat("Felt")
+  expect quiet.texts(css(".burst text")) == ["hush"]
+  expect quiet.count(css(".cat.awake")) == 0 and hero_position(quiet).y > 1700.0
+
+  // He falls 620 and lands at 1,364, which is 152 points for plush and so 7 for felt.
+  expect quiet.attribute(css("progress[aria-label='Head strength']"), "value") == "93"
+  quiet.close()
+
+  loud = drop_by_the_cat("Plush")
+  expect loud.texts(css(".burst text")) == ["rrrip!"]
+  expect loud.count(css(".cat.awake")) == 1 and loud.has_text(css(".hint"), "woke the cat")
+  wait(2s)
+  expect hero_position(loud).x == 1880.0 and loud.count(css(".cat.awake")) == 0
 }
