@@ -78,6 +78,11 @@ pub fn position_of(tab: BrowserTab, selector: Str) -> Vector {
   at(x, y)
 }
 
+// The selector of whatever is drawn at this spot in the room.
+pub fn placed_at(spot: Vector) -> Text {
+  "[transform='translate({spot.x.to_fixed(1)} {spot.y.to_fixed(1)})']"
+}
+
 pub fn is_inside(box: BoundingBox, outer: BoundingBox) -> Bool {
   outer.x <= box.x
     and box.x + box.width <= outer.x + outer.width

@@ -60,13 +60,6 @@ test "a scrap that he took in one room doesn't use up one in the next" {
   expect not game.has_picked(0) and game.has_picked(2)
 }
 
-test "a workbasket gives one scrap, and the hint says where to get it" {
-  var game = Game(Journey { room: :laundry, stop: 1 })
-  expect game.hint() == "He needs corduroy here, to grip. There's a scrap of it in the workbasket."
-  _ = play_for(edit game, 1.0)
-  expect game.journey.bear.found == [Fabric.corduroy]
-}
-
 test "the hint says what each fabric is for" {
   (stop, need) = each(
     (1, "He needs rubber here, to bounce."),

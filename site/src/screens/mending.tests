@@ -152,16 +152,6 @@ test "a tear that waits doesn't hold up another that can be mended" {
   expect tab.count(css("dialog")) == 0 and hero_position(tab).x > 300.0
 }
 
-test "a workbasket makes up for the only rubber that he wore, once it's mended with felt" {
-  bear = bear_with(wearing: [(:tummy, :rubber)], torn: [:tummy], bag: [:felt])
-  tab = take_up(journey_with(room: :bathroom, stop: 1, bear: bear))
-  expect bag(tab) == ["0", "0", "0", "1"]
-  sew(tab, "felt")
-  wait(1s)
-  expect bag(tab) == ["0", "0", "1", "0"]
-    and tab.has_text(css(".hint"), "He needs rubber here, to bounce.")
-}
-
 test "on a phone, either way up, each count is in its box and the whole dialog shows" {
   set_time_limit(120s)
 

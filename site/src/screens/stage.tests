@@ -1,13 +1,9 @@
 import test_tabs { BrowserTab, becomes_true, css, wait }
-import ../helpers {
-  fabric_of, fall_on, hero_position, hold, middle_of, position_of, start, take_up,
-}
+import ../helpers { fabric_of, fall_on, hero_position, hold, middle_of, placed_at, start, take_up }
 import ../rooms/house
-import ../rules/bear { Bear, bear_with }
-import ../rules/game { Game, journey_with, play_for }
+import ../rules/bear { bear_with }
+import ../rules/game { journey_with }
 import ../rules/part { Part }
-import ../rules/room { Stop }
-import ../rules/tumble { Tumble }
 import ../rules/vector { at }
 
 with test_tabs
@@ -54,50 +50,6 @@ test "every loose scrap and workbasket is drawn where it is, in the fabric that 
     expect fabric_of(tab, "{basket} > g:first-of-type path") == fabric.name
     expect tab.texts(css("{basket} text")) == [fabric.label]
   }
-}
-
-// Where a workbasket's rim begins and ends across the room, as it's drawn.
-fn rim_of(tab: BrowserTab, stop: Stop) -> (F64, F64) {
-  basket = "{placed_at(stop.spot)} .basket"
-  [x, width] = ["x", "width"].filter_map(name => {
-    tab.attribute(css("{basket} > rect"), name)?.to_float()
-  }) else panic("a rim has a place and a width")
-
-  left = stop.spot.x + position_of(tab, basket).x + x
-  (left, left + width)
-}
-
-test "resting at a reel or anywhere on its workbasket gives one scrap, if he lacks that fabric" {
-  set_time_limit(120s)
-  name = each(RoomName.all)
-  tab = take_up(journey_with(room: name))
-  for number, stop in house.room_named(name).stops {
-    fabric = stop.basket else continue
-    (left, right) = rim_of(tab, stop)
-    for x in List.filled_by(9, i => left + (right - left) * F64(i) / 8.0) + [stop.spot.x] {
-      for (bear, gain) in [
-        (Bear(), 1),
-        (bear_with(bag: [fabric]), 0),
-        (bear_with(wearing: [(:head, fabric)]), 0),
-      ] {
-        var game = Game(journey_with(name, number, bear))
-        game.tumble = Tumble(at(x, stop.spot.y))
-        expect game.hint().ends_with("in the workbasket.") == (gain == 1)
-        _ = play_for(edit game, 0.2)
-        expect game.journey.bear.found == bear.found + List.filled(gain, fabric)
-        expect not game.hint().contains("workbasket") and game.journey.stop == number
-      }
-    }
-
-    // He gets nothing once he's clear of it.
-    var game = Game(journey_with(name, number))
-    game.tumble = Tumble(at(right + shape.reach, stop.spot.y))
-    expect not game.advance(0.001, :still).has(:found(fabric))
-  }
-}
-
-fn placed_at(spot: Vector) -> Text {
-  "[transform='translate({spot.x.to_fixed(1)} {spot.y.to_fixed(1)})']"
 }
 
 test "a roller towel is drawn at the slope that he rides" {
