@@ -27,6 +27,23 @@ test "a tap turns the next part to the floor, and that's the one that a thump te
   expect tab.count(css("#hero [data-part=right_leg] .tear")) == 1
 }
 
+test "A turns him, W hops and S thumps, as the arrows do" {
+  tab = start()
+  tab.press("a")
+  wait(1s)
+  expect highlighted_part(tab) == "Left leg"
+
+  rest = hero_position(tab)
+  tab.press("w")
+  wait(370ms)
+  expect 95.0 < rest.y - hero_position(tab).y < 110.0
+
+  wait(1s)
+  tab.press("s")
+  wait(2s)
+  expect tab.texts(css(".parts .torn small")) == ["Left leg"]
+}
+
 test "holding the hop key hops once" {
   key = each("up", "space")
   tab = start()

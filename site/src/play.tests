@@ -1,6 +1,6 @@
 import test_tabs { BrowserTab, becomes_true, css, wait }
 import ./helpers {
-  by_the_bath, by_the_door, expect_play_to_go_on, fall_on, hero_position, is_splashing,
+  bag, by_the_bath, by_the_door, expect_play_to_go_on, fall_on, hero_position, is_splashing,
   roll_into_the_bath, roll_to_the_door, roll_until, sew, start, take_up, use_control,
 }
 import ./rules/bear { bear_with }
@@ -27,6 +27,18 @@ test "falling short says so, and puts him back at the reel" {
   tab.key_up("right")
   wait(2s)
   expect hero_position(tab).x == 2000.0 and not tab.is_visible("Oof! He fell short.")
+}
+
+test "a hard landing on the bed puts him back at the reel, where the tear is mended" {
+  set_time_limit(120s)
+  tab = take_up(journey_with(room: :nursery, stop: 4))
+  tab.set_frame_rate(20)
+  roll_until(tab, () => tab.count(css("#hero .tear")) == 1, within: 10s)
+  tab.key_up("right")
+  expect tab.texts(css(".hint")) == ["Shh! She nearly woke. Only felt lands quietly."]
+  wait(2s)
+  expect hero_position(tab).x == 6500.0 and bag(tab) == ["0", "0", "0", "1"]
+  expect tab.is_visible("Sew on the felt")
 }
 
 test "the door leads to the next room, which is where a reload finds him" {

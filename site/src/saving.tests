@@ -13,6 +13,13 @@ import ./rules/game { Journey, journey_with }
 
 with test_tabs
 
+test "three seconds of rolling save exactly this text" {
+  tab = start()
+  hold(tab, "right", 3s)
+  expect tab.stored(:local, "journey")
+    == `{"bear":{"conditions":[{"wear":0,"place":""},{"wear":0,"place":""},{"wear":0,"place":""},{"wear":0,"place":""},{"wear":0,"place":""},{"wear":0,"place":""}],"found":["felt"],"repairs":[],"darns":[]},"room":"attic","stop":1,"picked":[["attic",0]],"is_home":false,"name":"","got_to":{"reel":["attic",1]}}`
+}
+
 test "a journey outlasts a reload, and its scraps can't be picked up again" {
   tab = start()
   hold(tab, "right", 3s)

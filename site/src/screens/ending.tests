@@ -63,6 +63,26 @@ test "his name is kept, and is on the saved portrait along with its fabrics" {
   expect picture.contains("Rags &amp; Co") and picture.contains(`<pattern id="corduroy"`)
 }
 
+test "the spaces round his name stay in the field, but aren't shown" {
+  (typed, heading) = each(("   ", "Teddy is home"), ("  Rags  ", "Rags is home"))
+  tab = homecoming()
+  tab.type("His name", typed)
+  expect tab.texts(css("h1")) == [heading] and tab.value("His name") == typed
+}
+
+test "a name of over twelve characters is set smaller on the portrait" {
+  (name, size) = each(("Twelve chars", "28"), ("Thirteen char", "19"))
+  tab = homecoming()
+  tab.type("His name", name)
+  expect tab.attribute(css("#portrait .name"), "font-size") == size
+}
+
+test "the portrait is saved as patchwork-bear.svg" {
+  tab = homecoming()
+  tab.click("Save the portrait")
+  expect tab.downloads().map(file => file.name) == ["patchwork-bear.svg"]
+}
+
 test "a name that's pasted with a word processor's line break has a space there on the portrait" {
   tab = homecoming()
   tab.paste("His name", "Mr\u{b}Bear")

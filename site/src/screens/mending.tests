@@ -63,6 +63,34 @@ test "trying a patch on spends nothing, and sewing it spends one scrap" {
   expect drawn_fabrics(tab, "#hero") == ["rubber", "plush", "plush", "plush", "satin", "plush"]
 }
 
+test "the down arrow goes round the scraps that will do, from the one that's suggested" {
+  tab = take_up(journey_with(bear: bear_with(torn: [:tummy], bag: [:felt, :rubber, :corduroy])))
+  expect tab.is_visible("Sew on the corduroy")
+  for fabric in ["rubber", "felt", "corduroy"] {
+    tab.press("down")
+    expect tab.is_visible("Sew on the {fabric}")
+  }
+}
+
+test "the dialog for a second tear opens 0.7 seconds after the first is mended" {
+  tab = take_up(journey_with(bear: bear_with(torn: [:head, :tummy], bag: [:felt, :felt])))
+  expect tab.is_visible("His head has torn!")
+  tab.press("enter")
+  wait(699ms)
+  expect tab.count(css("dialog")) == 0
+  wait(1ms)
+  expect tab.is_visible("His tummy has torn!")
+}
+
+test "the dialog explains its keys, except on a touch screen" {
+  set_time_limit(120s)
+  help = "Choose with the arrow keys, and sew with Enter."
+  journey = journey_with(bear: bear_with(torn: [:tummy], bag: [:felt]))
+  has_keyboard = each(true, false)
+  tab = if has_keyboard { take_up(journey) } else { take_up_on_touch_screen(journey, 390, 800) }
+  expect tab.is_visible("His tummy has torn!") and tab.is_visible(help) == has_keyboard
+}
+
 test "a reload neither escapes a repair nor gives back its scrap" {
   tab = take_up(torn_twice())
   sew(tab, "satin")

@@ -23,6 +23,14 @@ test "the first screen and the pause menu list N among the keys" {
   }
 }
 
+test "on a touch screen, the pause menu lists the arrows, and not N, R or M" {
+  set_time_limit(120s)
+  tab = take_up_on_touch_screen(Journey(), 390, 800)
+  tab.tap("Pause")
+  expect tab.texts(css(".keys li"))
+    == ["← → Hold to roll, tap to turn", "↑ Hop", "↓ Thump down hard"]
+}
+
 const needle_advice = "A tap on a box with a needle darns that part for one scrap."
 
 test "on the smallest phone, both menus explain the needle, and show it and their buttons at once" {

@@ -1,6 +1,7 @@
 import test_tabs { BrowserTab, becomes_true, css, wait }
 import ../../helpers {
-  bag, hero_position, highlighted_part, hold, placed_at, position_of, sew, take_up, thump,
+  bag, by_the_bath, hero_position, highlighted_part, hold, placed_at, position_of, sew, take_up,
+  thump,
 }
 import ../../rooms/house
 import ../bear { Bear, bear_with }
@@ -71,6 +72,14 @@ test "resting at a reel or anywhere on its workbasket gives one scrap, if he lac
   }
 }
 
+// Turns him a part at a time, until he rests to the left of `x`.
+fn tap_left_past(tab: BrowserTab, x: F64) {
+  while hero_position(tab).x > x {
+    tab.press("left")
+    wait(600ms)
+  }
+}
+
 test "he gets a scrap from the workbasket as he comes back onto it, and only one" with test_tabs {
   set_time_limit(120s)
   bear = bear_with(wearing: [(:tummy, :rubber)], strengths: [(:tummy, 5)], bag: [:felt])
@@ -87,11 +96,7 @@ test "he gets a scrap from the workbasket as he comes back onto it, and only one
   expect tab.has_text(css(".hint"), "There's a scrap of it in the workbasket.")
 
   // The basket is drawn from 748 to 860.
-  while hero_position(tab).x > 860.0 {
-    tab.press("left")
-    wait(600ms)
-  }
-
+  tap_left_past(tab, 860.0)
   expect hero_position(tab).x > 790.0 and bag(tab) == ["0", "0", "1", "0"]
   expect tab.has_text(css(".hint"), "press ↓ to thump it until it tears")
 
@@ -111,4 +116,23 @@ test "a workbasket makes up for the only rubber that he wore, once it's mended w
   wait(1s)
   expect bag(tab) == ["0", "0", "1", "0"]
     and tab.has_text(css(".hint"), "He needs rubber here, to bounce.")
+}
+
+test "a workbasket gives nothing to a bear from a later reel, until he comes to its own"
+    with test_tabs {
+  set_time_limit(120s)
+  tab = take_up(by_the_bath())
+
+  // He's let go short of the washstand's edge, or he would roll right past the basket.
+  tab.key_down("left")
+  expect becomes_true(5s, () => hero_position(tab).x < 1110.0)
+  tab.key_up("left")
+  wait(3s)
+  tap_left_past(tab, 850.0)
+  expect hero_position(tab).x > 790.0 and bag(tab) == ["0", "0", "0", "0"]
+  expect tab.texts(css(".hint")) == ["Hop from sponge to sponge. He'd rather not have a bath."]
+
+  tap_left_past(tab, 770.0)
+  expect bag(tab) == ["0", "0", "1", "0"]
+  expect tab.texts(css(".hint"))[0].starts_with("He needs rubber here, to bounce.")
 }
