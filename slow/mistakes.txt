@@ -16,8 +16,8 @@ light wear isn't drawn: art/teddy.stet
 + } else if wear > 50 {
 
 the flag flies at every reel so far: screens/stage.stet
-- is_current={i == @current_stop}
-+ is_current={i <= @current_stop}
+- is_current={i == @current_reel}
++ is_current={i <= @current_reel}
 
 a scrap is hidden by one from another room: screens/stage.stet
 - @picked.has((play.room_name, i))
@@ -116,12 +116,12 @@ a loose scrap counts twice: rules/game.stet
 + for _ in 0..2 { @journey.bear.collect(scrap.fabric) }
 
 going back to a reel undoes his wear: rules/game.stet
-- @tumble = Tumble(@stop().spot)
-+ (@tumble, @journey.bear) = (Tumble(@stop().spot), @journey.bear.after_repairs(@journey.bear.repairs.size))
+- @tumble = Tumble(@reel().spot)
++ (@tumble, @journey.bear) = (Tumble(@reel().spot), @journey.bear.after_repairs(@journey.bear.repairs.size))
 
-a door keeps his stop's number: rules/game.stet
+a door keeps his reel's number: rules/game.stet
 - :reel(next, 0)
-+ :reel(next, min(@journey.stop, 2))
++ :reel(next, min(@journey.reel, 2))
 
 he can leave a room in the air: rules/game.stet
 - is_over(here, @room.exit) and not @tumble.is_in_air()
@@ -144,8 +144,8 @@ a door isn't saved: play.stet
 + @game.go_through_door(); if @game.journey.is_home { return carry_on() }
 
 a tear that comes with a mishap isn't mended: play.stet
-- @game.return_to_stop()
-+ @game.return_to_stop(); if @phase == :interlude { cut_to_bear(); @phase = :playing; return }
+- @game.return_to_reel()
++ @game.return_to_reel(); if @phase == :interlude { cut_to_bear(); @phase = :playing; return }
 
 the first screen takes up a stale journey: play.stet
 - pub fn take_up_journey() { begin(saved_game()) }
@@ -236,7 +236,7 @@ a reel counts from below: rules/room.stet
 + spot.y - point.y < 280.0
 
 a mishap leaves him where he is: play.stet
-- @mishap = none\n  return_to_stop()
+- @mishap = none\n  return_to_reel()
 + @mishap = none\n  carry_on()
 
 he can hop while the room stands still: play.stet
@@ -244,8 +244,8 @@ he can hop while the room stands still: play.stet
 + @game.tumble.hop()
 
 R works while a tear is waiting: keys.stet
-- if play.phase == :playing { play.return_to_stop() }
-+ play.return_to_stop()
+- if play.phase == :playing { play.return_to_reel() }
++ play.return_to_reel()
 
 a thump is slowed like any fall: rules/game.stet
 - if @tumble.is_diving() { 1.0 } else {
@@ -278,8 +278,8 @@ a frozen tab saves without looking: play.stet
 + if
 
 a tab that has given way still goes through its door: play.stet
-- leave_room.stop()\n  stop_to_mend
-+ stop_to_mend
+- leave_room.stop()\n  show_tear
++ show_tear
 
 he catches on the corner at a join: rules/contact.stet
 - across_joins(slabs, center, lobe.radius)
@@ -330,8 +330,8 @@ going back forgets how far he got: rules/game.stet
 + @got_to = place
 
 an old save at a reel that doesn't exist opens its whole room: rules/game.stet
-- { journey.stop = 0 }
-+ { journey.stop = room.stops.size - 1 }
+- { journey.reel = 0 }
++ { journey.reel = room.reels.size - 1 }
 
 a reel that's chosen isn't saved: play.stet
 - (place) { return }\n  cut_to_bear()\n  carry_on()\n  save()

@@ -6,7 +6,7 @@ with test_tabs
 
 test "the hint by the cat says why he needs felt, and no more than that once he's falling" {
   set_time_limit(120s)
-  tab = take_up(journey_with(room: :library, stop: 3))
+  tab = take_up(journey_with(room: :library, reel: 3))
   tab.set_frame_rate(20)
   wait(500ms)
   expect tab.texts(css(".hint")) == [

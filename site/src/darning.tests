@@ -262,7 +262,7 @@ test "a darn changes nothing at the ending, though its scrap was a loose one" {
     strengths: [(:head, 50)],
     bag: [:satin],
   )
-  home = journey_with(room: :nursery, stop: 4, bear: bear, picked: [(:attic, 4)], is_home: true)
+  home = journey_with(room: :nursery, reel: 4, bear: bear, picked: [(:attic, 4)], is_home: true)
   tab = take_up_on_touch_screen(home, 390, 800)
   history = tab.texts(css("ol li"))
   for button in ["Map", "The Attic, reel 1"] { tab.tap(button) }

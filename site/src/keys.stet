@@ -42,7 +42,7 @@ pub fn press(event: KeyEvent) {
     :hop => play.hop()
     :thump => play.thump()
     :darn => play.darn(play.highlighted)
-    :go_back => if play.phase == :playing { play.return_to_stop() }
+    :go_back => if play.phase == :playing { play.return_to_reel() }
     :pause => play.pause()
     :map => play.open_map()
   }

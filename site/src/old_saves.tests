@@ -8,7 +8,7 @@ pub fn without_darns(saved: Str) -> Text { saved.replace(`,"darns":[]`, "") }
 // A save from before there was a map, or any darning.
 pub fn save_before_the_map(
   room: Str,
-  stop: Int,
+  reel: Int,
   bear: Bear = Bear(),
   picked: List<(Text, Int)> = [],
   is_home: Bool = false,
@@ -18,7 +18,7 @@ pub fn save_before_the_map(
     `{"bear":?,"room":?,"stop":?,"picked":?,"is_home":?,"name":?}`,
     bear,
     room,
-    stop,
+    reel,
     picked,
     is_home,
     name,

@@ -80,7 +80,7 @@ fn give_way() {
   if @phase == :title { return }
   rescue.stop()
   leave_room.stop()
-  stop_to_mend.stop()
+  show_tear.stop()
   @mishap = none
   @has_given_way = true
   open(:title)
@@ -123,8 +123,8 @@ pub fn go_back_to(place: Place) {
   save()
 }
 
-pub fn return_to_stop() {
-  @game.return_to_stop()
+pub fn return_to_reel() {
+  @game.return_to_reel()
   cut_to_bear()
   carry_on()
 }
@@ -134,7 +134,7 @@ pub fn mend(part: Part, scrap: Fabric) {
   sound.sew()
 
   // The wait before another repair stops a double click from making both.
-  if @bear.part_to_mend() is none { carry_on() } else { stop_to_mend() }
+  if @bear.part_to_mend() is none { carry_on() } else { show_tear() }
   save()
 }
 
@@ -208,7 +208,7 @@ fn react_to(events: [Event]) {
   }
 
   if @bear.part_to_mend() is not none {
-    stop_to_mend()
+    show_tear()
   } else if events.has(:left_room) {
     leave_room()
   }
@@ -221,7 +221,7 @@ action rescue(what: Mishap) {
   @mishap = what
   await sleep(1800ms)
   @mishap = none
-  return_to_stop()
+  return_to_reel()
 }
 
 pub action leave_room() {
@@ -235,7 +235,7 @@ pub action leave_room() {
   save()
 }
 
-action stop_to_mend() {
+action show_tear() {
   skip if running
 
   @phase = :interlude

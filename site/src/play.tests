@@ -21,7 +21,7 @@ test "he doesn't move on while the tab is hidden" {
 
 test "falling short says so, and puts him back at the reel" {
   set_time_limit(120s)
-  tab = take_up(journey_with(room: :stairs, stop: 1))
+  tab = take_up(journey_with(room: :stairs, reel: 1))
   tab.set_frame_rate(20)
   roll_until(tab, () => tab.is_visible("Oof! He fell short."), within: 10s)
   tab.key_up("right")
@@ -31,7 +31,7 @@ test "falling short says so, and puts him back at the reel" {
 
 test "a hard landing on the bed puts him back at the reel, where the tear is mended" {
   set_time_limit(120s)
-  tab = take_up(journey_with(room: :nursery, stop: 4))
+  tab = take_up(journey_with(room: :nursery, reel: 4))
   tab.set_frame_rate(20)
   roll_until(tab, () => tab.count(css("#hero .tear")) == 1, within: 10s)
   tab.key_up("right")
@@ -43,7 +43,7 @@ test "a hard landing on the bed puts him back at the reel, where the tear is men
 
 test "the door leads to the next room, which is where a reload finds him" {
   set_time_limit(120s)
-  tab = take_up(journey_with(stop: 3))
+  tab = take_up(journey_with(reel: 3))
   tab.set_frame_rate(20)
   tab.key_down("right")
   for _ in 0..12 {
@@ -92,8 +92,8 @@ fn play_until(standstill: Standstill) -> BrowserTab {
     :door => by_the_door()
     :tear => journey_with(bear: bear_with(bag: [:felt]))
     :second_tear => journey_with(bear: bear_with(torn: [:head, :tummy], bag: [:felt, :felt]))
-    :tear_with_mishap => journey_with(room: :library, stop: 3)
-    :last_door => journey_with(room: :nursery, stop: 4, bear: bear_with(wearing: [(:head, :felt)]))
+    :tear_with_mishap => journey_with(room: :library, reel: 3)
+    :last_door => journey_with(room: :nursery, reel: 4, bear: bear_with(wearing: [(:head, :felt)]))
   })
 
   tab.set_frame_rate(20)

@@ -28,7 +28,7 @@ pub fn play(event: Event) {
     :landed(landing) => sound(landing_tone(landing.fabric), landing.speed / 3500.0)
     :tore(_) => sound(Tone { from: 45.0, to: 170.0, seconds: 0.4, is_rough: true }, 0.5)
     :found(_) => chime([784.0, 1175.0])
-    :reached_stop => chime([659.0])
+    :reached_reel => chime([659.0])
     :mishap(_) => sound(Tone { from: 520.0, to: 160.0, seconds: 0.7 }, 0.2)
     :left_room => chime([523.0, 659.0, 784.0, 1047.0])
   }

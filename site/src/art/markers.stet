@@ -10,7 +10,7 @@ pub view LooseScrap(fabric: Fabric) {
   </g>
 }
 
-// A cotton reel marks a stop, and its needle flies a flag at the one that he would go back to.
+// A cotton reel's needle flies a flag if it's the one that he would go back to.
 pub view Reel(is_current: Bool) {
   <g class="inked" transform="translate(-84 0)">
     <path d="M0-48v-66" stroke="#dfe3ea" stroke-width="3"/>

@@ -1,5 +1,5 @@
 // The first room teaches rolling and hopping, and ends with a drop that tears plush.
-import ../rules/room { Room, Scrap, Stop }
+import ../rules/room { Reel, Room, Scrap }
 import ../rules/slab { block }
 import ../rules/vector { at }
 
@@ -16,14 +16,14 @@ pub const layout = Room {
     block(:books, 2620.0, 1016.0, 140.0, 64.0),
     block(:trunk, 2760.0, 950.0, 260.0, 130.0),
   ],
-  stops: [
-    Stop { spot: at(210.0, 560.0), hint: "Hold → to roll him out of the attic." },
-    Stop { spot: at(980.0, 630.0), hint: "Press ↑ to hop. Gather the scraps: he'll need them." },
-    Stop {
+  reels: [
+    Reel { spot: at(210.0, 560.0), hint: "Hold → to roll him out of the attic." },
+    Reel { spot: at(980.0, 630.0), hint: "Press ↑ to hop. Gather the scraps: he'll need them." },
+    Reel {
       spot: at(1790.0, 630.0),
       hint: "It's a long way down. Whichever part lands first takes the knock.",
     },
-    Stop {
+    Reel {
       spot: at(2400.0, 1080.0),
       hint: "Tap ← or → to turn the next part to the floor. The dark label below shows which it is.",
     },

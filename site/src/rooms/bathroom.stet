@@ -1,5 +1,5 @@
 // Two cupboards that only rubber bounces high enough for, with a bath to cross between them.
-import ../rules/room { Hazard, Room, Scrap, Stop }
+import ../rules/room { Hazard, Reel, Room, Scrap }
 import ../rules/slab { block }
 import ../rules/vector { at }
 
@@ -16,18 +16,18 @@ pub const layout = Room {
     block(:towels, 2950.0, 1160.0, 750.0, 240.0),
     block(:cupboard, 3700.0, 770.0, 800.0, 630.0),
   ],
-  stops: [
-    Stop { spot: at(220.0, 1400.0), hint: "That washstand is far too high to hop." },
-    Stop {
+  reels: [
+    Reel { spot: at(220.0, 1400.0), hint: "That washstand is far too high to hop." },
+    Reel {
       spot: at(700.0, 1400.0),
       basket: :rubber,
       hint: "Beside the washstand, turn the rubber down and press ↓ to bounce. Hold → on the way up.",
     },
-    Stop {
+    Reel {
       spot: at(1380.0, 1130.0),
       hint: "Hop from sponge to sponge. He'd rather not have a bath.",
     },
-    Stop {
+    Reel {
       spot: at(3300.0, 1160.0),
       basket: :rubber,
       hint: "This one's higher still. Bounce on the rubber, and press ↓ again in the air.",

@@ -18,7 +18,7 @@ pub fn play_bathroom(edit pilot: Pilot) {
 fn cross_bath(edit pilot: Pilot) {
   for turns in 0..6 {
     pilot.mishap = none
-    pilot.game.return_to_stop()
+    pilot.game.return_to_reel()
     for _ in 0..turns { pilot.tap(:left) }
     for edge in [1640.0, 2010.0, 2410.0, 2810.0] { pilot.hop_at(edge) }
     pilot.roll_to(3300.0)
@@ -28,20 +28,20 @@ fn cross_bath(edit pilot: Pilot) {
 
 test "only rubber bounces him onto the washstand, whichever part it's on" {
   fabric = each(Fabric.all)
-  var pilot = Pilot(:bathroom, stop: 1, bear: bear_with(wearing: [(each(Part.all), fabric)]))
+  var pilot = Pilot(:bathroom, reel: 1, bear: bear_with(wearing: [(each(Part.all), fabric)]))
   pilot.bounce_up(1050.0, fabric, thumps: 1)
   expect (pilot.x() > 1050.0) == (fabric == :rubber)
 }
 
 test "a second thump gets him onto the tall cupboard, even from right against it" {
-  var pilot = Pilot(:bathroom, stop: 3, bear: bear_with(wearing: [(each(Part.all), :rubber)]))
+  var pilot = Pilot(:bathroom, reel: 3, bear: bear_with(wearing: [(each(Part.all), :rubber)]))
   pilot.hold(:right, each(0.0, 2.0))
   pilot.bounce_up(3700.0, :rubber, thumps: 2)
   expect pilot.x() > 3700.0
 }
 
 test "rolling on without a hop ends in the bath" {
-  var pilot = Pilot(:bathroom, stop: 2)
+  var pilot = Pilot(:bathroom, reel: 2)
   pilot.hold(:right, 8.0)
   expect pilot.mishap == :splash
 }

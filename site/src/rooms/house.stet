@@ -7,7 +7,7 @@ import ./nursery
 import ./stairs
 
 pub fn room_named(name: RoomName) -> Room {
-  claim result.scraps.size == name.scrap_count and result.stops.size == name.stop_count
+  claim result.scraps.size == name.scrap_count and result.reels.size == name.reel_count
 
   layout = match name {
     :attic => attic.layout

@@ -26,7 +26,7 @@ test "one bear can go through the whole house, on a slow screen or a fast one" {
     }
 
     // He passes every reel, so the routes to the scraps start where a player can get to.
-    for stop in 1..pilot.game.room.stops.size { expect pilot.stops_reached.has((room, stop)) }
+    for reel in 1..pilot.game.room.reels.size { expect pilot.reels_reached.has((room, reel)) }
     expect pilot.has_left
     pilot.game.go_through_door()
     pilot.has_left = false
@@ -38,10 +38,10 @@ test "one bear can go through the whole house, on a slow screen or a fast one" {
   expect pilot.game.journey.is_home
 }
 
-test "he can sit safely at every stop" {
+test "he can sit safely at every reel" {
   for room in RoomName.all {
-    for stop in 0..room_named(room).stops.size {
-      var pilot = Pilot(room, stop)
+    for reel in 0..room_named(room).reels.size {
+      var pilot = Pilot(room, reel)
       start = pilot.game.position()
       pilot.hold(:still, 1.0)
       expect (pilot.game.position() - start).length() < 2.0 and not pilot.is_done()
@@ -69,8 +69,8 @@ test "so can a bear who's in one fabric all over, with only that in his bag" {
 
 fn dress_at_every_workbasket(bear: Bear) {
   for room in RoomName.all {
-    for number, stop in room_named(room).stops {
-      needed = stop.basket else continue
+    for number, reel in room_named(room).reels {
+      needed = reel.basket else continue
       var pilot = Pilot(room, number, bear)
       pilot.dress()
       expect pilot.game.journey.bear.wears(needed)
@@ -80,12 +80,12 @@ fn dress_at_every_workbasket(bear: Bear) {
 
 type Move = hold(Spin) | hop | thump
 
-test "no play at any stop puts him inside the furniture, or out of the room" (
+test "no play at any reel puts him inside the furniture, or out of the room" (
   room: RoomName,
-  stop: u8,
+  reel: u8,
   moves: List<Move>,
 ) {
-  var pilot = Pilot(room, Int(stop) % room_named(room).stops.size)
+  var pilot = Pilot(room, Int(reel) % room_named(room).reels.size)
   for move in moves {
     match move {
       :hold(spin) => pilot.hold(spin, 0.8)

@@ -1,5 +1,5 @@
 // Two roller towels that only corduroy can ride, with a satin leap from one to the other.
-import ../rules/room { Hazard, Room, Scrap, Stop }
+import ../rules/room { Hazard, Reel, Room, Scrap }
 import ../rules/slab { block, chute, plank }
 import ../rules/vector { at }
 
@@ -13,19 +13,19 @@ pub const layout = Room {
     block(:towels, 5260.0, 1510.0, 700.0, 700.0),
     block(:cupboard, 6480.0, 1110.0, 520.0, 1100.0),
   ],
-  stops: [
-    Stop { spot: at(200.0, 1500.0), hint: "The only way on is up that roller towel." },
-    Stop {
+  reels: [
+    Reel { spot: at(200.0, 1500.0), hint: "The only way on is up that roller towel." },
+    Reel {
       spot: at(620.0, 1500.0),
       basket: :corduroy,
       hint: "Roll against the towel, and tap until the corduroy touches it. Then let it carry him.",
     },
-    Stop {
+    Reel {
       spot: at(2380.0, 740.0),
       basket: :satin,
       hint: "Turn the satin to the ironing board, and fly over the suds.",
     },
-    Stop {
+    Reel {
       spot: at(5700.0, 1510.0),
       basket: :corduroy,
       hint: "One more towel. Turn the corduroy to it, and hold still.",

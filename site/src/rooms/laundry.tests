@@ -17,13 +17,13 @@ pub fn play_laundry(edit pilot: Pilot) {
 
 test "only corduroy rides the towel to the top, whichever part it's on" {
   fabric = each(Fabric.all)
-  var pilot = Pilot(:laundry, stop: 1, bear: bear_with(wearing: [(each(Part.all), fabric)]))
+  var pilot = Pilot(:laundry, reel: 1, bear: bear_with(wearing: [(each(Part.all), fabric)]))
   pilot.ride_belt(1000.0, 1900.0, fabric)
   expect (pilot.x() > 1900.0) == (fabric == :corduroy)
 }
 
 test "plush can't roll or hop up the towel" {
-  var pilot = Pilot(:laundry, stop: 1)
+  var pilot = Pilot(:laundry, reel: 1)
   pause = each(0.1, 0.5, 1.0)
   for _ in 0..(12.0 / pause).to_int_clamped() {
     pilot.hold(:right, pause)
@@ -40,7 +40,7 @@ test "the laundry can be finished by a bear who arrives with nothing" {
 
 test "a thump as he rolls against the towel wears him, whenever it's pressed" {
   for frames in 80..100 {
-    var pilot = Pilot(:laundry, stop: 1)
+    var pilot = Pilot(:laundry, reel: 1)
     pilot.hold(:right, (F64(frames) + 0.5) / 60.0)
     before = copy pilot.game.journey.bear
     pilot.thump()

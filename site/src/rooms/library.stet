@@ -1,5 +1,5 @@
 // Three shelves to zigzag along, and then a long drop that only felt takes without waking the cat.
-import ../rules/room { Room, Scrap, Stop }
+import ../rules/room { Reel, Room, Scrap }
 import ../rules/slab { block }
 import ../rules/vector { at }
 
@@ -21,14 +21,14 @@ pub const layout = Room {
     block(:rug, 2286.0, 1780.0, 1164.0, 400.0),
     block(:floor, 3450.0, 1780.0, 450.0, 400.0),
   ],
-  stops: [
-    Stop { spot: at(220.0, 400.0), hint: "Take a run at each gap, and hop." },
-    Stop {
+  reels: [
+    Reel { spot: at(220.0, 400.0), hint: "Take a run at each gap, and hop." },
+    Reel {
       spot: at(1850.0, 780.0),
       hint: "Back to the left. In a long fall, time slows so that you can turn him.",
     },
-    Stop { spot: at(200.0, 1160.0), hint: "And along to the right. Is that snoring?" },
-    Stop {
+    Reel { spot: at(200.0, 1160.0), hint: "And along to the right. Is that snoring?" },
+    Reel {
       spot: at(1880.0, 1160.0),
       basket: :felt,
       hint: "The cat's asleep below. Roll off, and tap ← or → as he falls, so that he lands on felt.",

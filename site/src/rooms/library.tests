@@ -18,14 +18,14 @@ pub fn play_library(edit pilot: Pilot) {
 
 test "there's time to turn felt to the rug from any part, and no other fabric lets the cat sleep" {
   fabric = each(Fabric.all)
-  var pilot = Pilot(:library, stop: 3, bear: bear_with(wearing: [(each(Part.all), fabric)]))
+  var pilot = Pilot(:library, reel: 3, bear: bear_with(wearing: [(each(Part.all), fabric)]))
   pilot.drop_on(fabric)
   expect pilot.y() > 1650.0
   expect pilot.mishap == (if fabric == :felt { none } else { some(:cat) })
 }
 
 test "wearing felt isn't enough, if another part lands" {
-  var pilot = Pilot(:library, stop: 3, bear: bear_with(wearing: [(each(Part.all), :felt)]))
+  var pilot = Pilot(:library, reel: 3, bear: bear_with(wearing: [(each(Part.all), :felt)]))
   pilot.drop_on(:plush)
   expect pilot.mishap == :cat
 }

@@ -1,5 +1,5 @@
 // The last room calls for rubber, corduroy, satin and felt, one after another.
-import ../rules/room { Hazard, Room, Scrap, Stop }
+import ../rules/room { Hazard, Reel, Room, Scrap }
 import ../rules/slab { block, chute, plank }
 import ../rules/vector { at }
 
@@ -14,27 +14,27 @@ pub const layout = Room {
     block(:cupboard, 5960.0, 1390.0, 940.0, 1300.0),
     block(:bed, 6900.0, 2010.0, 1200.0, 600.0),
   ],
-  stops: [
-    Stop {
+  reels: [
+    Reel {
       spot: at(200.0, 1900.0),
       hint: "Her room at last. It will take all four fabrics to reach the bed.",
     },
-    Stop {
+    Reel {
       spot: at(660.0, 1900.0),
       basket: :rubber,
       hint: "Bounce on the rubber, up the blocks and onto the drawers.",
     },
-    Stop {
+    Reel {
       spot: at(1760.0, 1240.0),
       basket: :corduroy,
       hint: "Turn the corduroy to the scarf, and ride it up.",
     },
-    Stop {
+    Reel {
       spot: at(3160.0, 620.0),
       basket: :satin,
       hint: "Satin for the slide, and then get ready with the felt.",
     },
-    Stop {
+    Reel {
       spot: at(6500.0, 1390.0),
       basket: :felt,
       hint: "She's fast asleep. Land on felt, and roll up beside her.",

@@ -27,7 +27,7 @@ test "a bear who arrives with nothing is patched with all four fabrics on his wa
 }
 
 test "a hard landing on the bed doesn't get him home" {
-  var pilot = Pilot(:nursery, stop: 4)
+  var pilot = Pilot(:nursery, reel: 4)
   pilot.hold(:right, 8.0)
   expect pilot.mishap == :child and not pilot.has_left
 }

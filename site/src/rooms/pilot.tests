@@ -13,16 +13,16 @@ pub data Pilot {
   held: Spin = :still,
   mishap: Mishap? = none,
   has_left: Bool = false,
-  stops_reached: List<(RoomName, Int)> = [],
+  reels_reached: List<(RoomName, Int)> = [],
 }
 
 pub fn Pilot.new(
   room: RoomName,
-  stop: Size = 0,
+  reel: Size = 0,
   bear: Bear = Bear(),
   frame_rate: F64 = 60.0,
 ) -> Pilot {
-  Pilot { game: Game(journey_with(room, stop, bear)), frame_rate }
+  Pilot { game: Game(journey_with(room, reel, bear)), frame_rate }
 }
 
 pub fn Pilot.x(self) -> F64 { @game.position().x }
@@ -34,8 +34,8 @@ fn Pilot.frame(edit self, spin: Spin) {
   @held = spin
   for event in @game.advance(1.0 / @frame_rate, spin) {
     if event is :mishap(mishap) { @mishap = mishap }
-    if event is :reached_stop {
-      @stops_reached.push((@game.journey.room, @game.journey.stop))
+    if event is :reached_reel {
+      @reels_reached.push((@game.journey.room, @game.journey.reel))
     }
 
     if event is :left_room { @has_left = true }
@@ -94,9 +94,9 @@ pub fn Pilot.thump(edit self) {
 
 // Does as the hints say at a workbasket, until he wears its fabric. It leaves him at the reel.
 pub fn Pilot.dress(edit self) {
-  fabric = @game.stop().basket else panic("there's no workbasket at {@game.position()}")
+  fabric = @game.reel().basket else panic("there's no workbasket at {@game.position()}")
   for _ in 0..30 {
-    @game.return_to_stop()
+    @game.return_to_reel()
     @hold(:still, 0.1)
     if @game.journey.bear.wears(fabric) { return }
     weakest = Part.all.max_by(part => @game.journey.bear.fabric_on(part).wear_percent)
@@ -111,8 +111,8 @@ pub fn Pilot.dress(edit self) {
 pub fn Pilot.slide_from(edit self, x: F64, fabric: Fabric) {
   @roll_to(x)
   @turn_to(fabric)
-  stop = @game.journey.stop
-  @hold_until(:still, 6.0, it => it.game.journey.stop != stop)
+  reel = @game.journey.reel
+  @hold_until(:still, 6.0, it => it.game.journey.reel != reel)
 }
 
 // Rolls off a ledge to the right, and turns a fabric down on the way.

@@ -17,9 +17,9 @@ type Move =
   | rest
   | go_back
 
-data Route { stop: Size, moves: List<Move> }
+data Route { reel: Size, moves: List<Move> }
 
-fn from(stop: Size, moves: List<Move>) -> Route { Route { stop, moves } }
+fn from(reel: Size, moves: List<Move>) -> Route { Route { reel, moves } }
 
 table route_to(room: RoomName, scrap: Int) -> Route? {
   :attic    | 0 => from(0, [:roll_to(800.0)])
@@ -71,7 +71,7 @@ fn make_move(edit pilot: Pilot, move: Move) {
     :drop_on_felt => pilot.drop_on(:felt)
     :bounce_up(wall, thumps) => pilot.bounce_up(wall, :rubber, thumps)
     :rest => pilot.hold(:still, 1.5)
-    :go_back => pilot.game.return_to_stop()
+    :go_back => pilot.game.return_to_reel()
   }
 }
 
@@ -80,7 +80,7 @@ test "each of the 27 loose scraps can be reached without a mishap, on a slow scr
   room = each(RoomName.all)
   for scrap in 0..house.room_named(room).scraps.size {
     route = route_to(room, scrap) else panic("scrap {scrap} {room.phrase} needs a route")
-    var pilot = Pilot(room, route.stop, frame_rate: frame_rate)
+    var pilot = Pilot(room, route.reel, frame_rate: frame_rate)
     for move in route.moves { make_move(edit pilot, move) }
     expect pilot.game.journey.picked.has((room, scrap)) and pilot.mishap is none
   }
@@ -125,7 +125,7 @@ fn tour(start: Pilot) -> Pilot? {
   for _ in 0..100 {
     var pilot = copy start
     for move in tour_of(room) {
-      if pilot.is_done() or (move == :dress and pilot.game.stop().basket is none) { break }
+      if pilot.is_done() or (move == :dress and pilot.game.reel().basket is none) { break }
       shift = rng.float() * 40.0 - 20.0
       make_move(edit pilot, match move {
         :roll_to(x) => :roll_to(x + shift)

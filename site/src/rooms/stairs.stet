@@ -1,5 +1,5 @@
 // A flight of stairs to tumble down, and then a banister to slide down on satin and leap from.
-import ../rules/room { Hazard, Room, Scrap, Stop }
+import ../rules/room { Hazard, Reel, Room, Scrap }
 import ../rules/slab { Slab, block, chute }
 import ../rules/vector { at }
 
@@ -21,17 +21,17 @@ pub const layout = Room {
     block(:drawers, 4860.0, 2070.0, 560.0, 800.0),
     block(:cupboard, 5420.0, 2070.0, 580.0, 800.0),
   ],
-  stops: [
-    Stop {
+  reels: [
+    Reel {
       spot: at(220.0, 400.0),
       hint: "Take the stairs gently, or leap for the scraps and pay in plush.",
     },
-    Stop {
+    Reel {
       spot: at(2000.0, 1300.0),
       basket: :satin,
       hint: "Roll onto the banister, tap until the satin is underneath, and then let him slide.",
     },
-    Stop { spot: at(5330.0, 2070.0), hint: "Wheee! On to the library." },
+    Reel { spot: at(5330.0, 2070.0), hint: "Wheee! On to the library." },
   ],
   scraps: [
     Scrap { fabric: :corduroy, position: at(760.0, 520.0) },

@@ -34,9 +34,9 @@ pub fn focus_of(game: Game, is_narrow: Bool) -> Vector {
 
 // This reaches from behind the reel to beyond the basket, and as high as a hop.
 fn is_by_workbasket(game: Game) -> Bool {
-  game.room.stops.any(stop => {
-    offset = game.position() - stop.spot
-    stop.basket is not none and offset.x.abs() < 220.0 and -280.0 < offset.y < 0.0
+  game.room.reels.any(reel => {
+    offset = game.position() - reel.spot
+    reel.basket is not none and offset.x.abs() < 220.0 and -280.0 < offset.y < 0.0
   })
 }
 

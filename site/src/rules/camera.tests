@@ -14,7 +14,7 @@ with test_tabs
 test "the camera keeps him on the screen and clear of the labels, even on the floor" {
   set_time_limit(120s)
   (width, height) = each((1280, 800), (390, 800))
-  tab = take_up(journey_with(room: :bathroom, stop: 1))
+  tab = take_up(journey_with(room: :bathroom, reel: 1))
   tab.set_frame_rate(20)
   tab.resize(width, height)
   hold(tab, "right", 1s)
@@ -35,16 +35,16 @@ test "on an upright phone he rests a third of the way across at each workbasket,
   set_time_limit(120s)
   (width, height, share) = each((320, 568, 1.0 / 3.0), (740, 700, 0.5))
   name = each(RoomName.all)
-  tab = take_up(journey_with(room: :nursery, stop: 4))
+  tab = take_up(journey_with(room: :nursery, reel: 4))
   tab.set_frame_rate(20)
   tab.resize(width, height)
-  for number, stop in house.room_named(name).stops {
+  for number, reel in house.room_named(name).reels {
     // Near a wall, it's the wall that places the view.
-    if stop.spot.x < 430.0 { continue }
+    if reel.spot.x < 430.0 { continue }
     tab.press("m")
     tab.click("{name.title}, reel {number + 1}")
     wait(300ms)
-    expect (way_across(tab) - if stop.basket is none { 0.5 } else { share }).abs() < 0.01
+    expect (way_across(tab) - if reel.basket is none { 0.5 } else { share }).abs() < 0.01
   }
 }
 
@@ -85,7 +85,7 @@ fn is_in_plain_sight(tab: BrowserTab, box: BoundingBox, width: Int, height: Int)
 test "all through the drop by the cat, he and the marker can be seen, and it ends up where he lands" {
   set_time_limit(120s)
   (width, height) = each((1280, 800), (1024, 600), (360, 700), (740, 360))
-  tab = take_up_on_touch_screen(journey_with(room: :library, stop: 3), width, height)
+  tab = take_up_on_touch_screen(journey_with(room: :library, reel: 3), width, height)
   roll_off_the_ledge(tab)
   tab.key_up("right")
 

@@ -11,7 +11,7 @@ pub type Event =
   | landed(Landing)
   | tore(Landing)
   | found(Fabric)
-  | reached_stop
+  | reached_reel
   | mishap(Mishap)
   | left_room
 

@@ -1,4 +1,4 @@
-// His journey through the house: the scraps that he picks up, the stops that he passes, and the
+// His journey through the house: the scraps that he picks up, the reels that he passes, and the
 // doors between the rooms.
 import json { Json }
 import ../rooms/house
@@ -12,7 +12,7 @@ import ./event {
 import ./fabric { Fabric, Patch, purpose }
 import ./part { Part }
 import ./place { Place, further_of }
-import ./room { Room, RoomName, Stop, is_over, sleeper_on }
+import ./room { Reel, Room, RoomName, is_over, sleeper_on }
 import ./tumble { Tumble }
 import ./vector { Vector }
 
@@ -29,7 +29,7 @@ const slow_pace = 0.3
 pub type Journey {
   pub readonly bear: Bear = Bear(),
   pub readonly room: RoomName = :attic,
-  pub readonly stop: Size = 0,
+  pub readonly reel: Size = 0,
   pub readonly picked: List<(RoomName, Int)> = [],
   pub readonly is_home: Bool = false,
   pub readonly name: Text = "",
@@ -38,12 +38,12 @@ pub type Journey {
 }
   // He's never beyond the furthest place that he has got to.
   claim if @got_to is some(furthest) {
-    furthest.exists() and not place_of(@room, @stop, @is_home).is_beyond(furthest)
+    furthest.exists() and not place_of(@room, @reel, @is_home).is_beyond(furthest)
   }
   // Each loose scrap that he has taken really lay in a room that he has been in.
   claim every (room, number) in @picked {
     0 <= number < room.scrap_count
-      and not Place.reel(room, 0).is_beyond(@got_to else place_of(@room, @stop, @is_home))
+      and not Place.reel(room, 0).is_beyond(@got_to else place_of(@room, @reel, @is_home))
   }
   // None was taken twice.
   // allow(slow-guard): the house has few scraps, so a long list soon repeats one, and is refused.
@@ -53,7 +53,7 @@ pub type Journey {
   claim @picked.size <= @bear.found.size
   claim if @is_home { @room == :nursery }
 
-pub Journey is Json
+pub Journey is Json { reel as "stop" }
 
 // Wherever he has gone, what's saved is read back as it was.
 pub proof fn reads_back(journey: Journey) {
@@ -63,15 +63,15 @@ pub proof fn reads_back(journey: Journey) {
 pub fn Journey.new() -> Journey { Journey {} }
 
 // A saved reel that the room doesn't have counts as its first.
-fn place_of(room: RoomName, stop: Size, is_home: Bool) -> Place {
+fn place_of(room: RoomName, reel: Size, is_home: Bool) -> Place {
   if is_home {
     :bed
   } else {
-    :reel(room, if stop < room.stop_count { stop } else { 0 })
+    :reel(room, if reel < room.reel_count { reel } else { 0 })
   }
 }
 
-pub fn Journey.place(self) -> Place { place_of(@room, @stop, @is_home) }
+pub fn Journey.place(self) -> Place { place_of(@room, @reel, @is_home) }
 
 pub fn Journey.furthest(self) -> Place { @got_to else @place() }
 
@@ -84,9 +84,9 @@ fn Journey.move_to(edit self, place: Place) {
   require place.exists()
 
   @got_to = further_of(@furthest(), place)
-  (@room, @stop, @is_home) = match place {
-    :reel(room, stop) => (room, stop, false)
-    :bed => (:nursery, RoomName.nursery.stop_count - 1, true)
+  (@room, @reel, @is_home) = match place {
+    :reel(room, number) => (room, number, false)
+    :bed => (:nursery, RoomName.nursery.reel_count - 1, true)
   }
 }
 
@@ -146,33 +146,33 @@ pub type Game {
   pub tumble: Tumble,
   pace: F64 = 1.0,
 }
-  claim @journey.stop < @room.stops.size
+  claim @journey.reel < @room.reels.size
   claim @room.scraps.size == @journey.room.scrap_count
-  claim @room.stops.size == @journey.room.stop_count
+  claim @room.reels.size == @journey.room.reel_count
 
-// Takes up a journey at the last stop that he passed.
+// Takes up a journey at the last reel that he passed.
 pub fn Game.new(take journey: Journey) -> Game {
-  claim result.journey == Journey { ..journey, stop: result.journey.stop }
+  claim result.journey == Journey { ..journey, reel: result.journey.reel }
   claim result.journey.place() == journey.place()
     and result.journey.furthest() == journey.furthest()
 
   room = house.room_named(journey.room)
-  if journey.stop >= room.stops.size { journey.stop = 0 }
-  tumble = Tumble(room.stops[journey.stop].spot)
+  if journey.reel >= room.reels.size { journey.reel = 0 }
+  tumble = Tumble(room.reels[journey.reel].spot)
   Game { journey, room, tumble }
 }
 
-pub fn Game.stop(self) -> read Stop { @room.stops[@journey.stop] }
+pub fn Game.reel(self) -> read Reel { @room.reels[@journey.reel] }
 
 pub fn Game.position(self) -> Vector { @tumble.body.position }
 
 pub fn Game.has_picked(self, scrap: Int) -> Bool { @journey.picked.has((@journey.room, scrap)) }
 
-pub fn Game.return_to_stop(edit self) {
+pub fn Game.return_to_reel(edit self) {
   // He keeps his wear, his patches and his bag, and the scraps that he took stay taken.
   claim @journey == old @journey
 
-  @tumble = Tumble(@stop().spot)
+  @tumble = Tumble(@reel().spot)
   @pace = 1.0
 }
 
@@ -182,7 +182,7 @@ pub fn Game.go_through_door(edit self) {
   claim if old @journey.room == :nursery {
     @journey.is_home
   } else {
-    Int(@journey.room) == Int(old @journey.room) + 1 and @journey.stop == 0
+    Int(@journey.room) == Int(old @journey.room) + 1 and @journey.reel == 0
   }
 
   // A door that he has been through before loses him nothing.
@@ -195,7 +195,7 @@ pub fn Game.go_through_door(edit self) {
 pub fn Game.go_back_to(edit self, place: Place) -> Bool {
   claim result == old @journey.has_reached(place)
   claim if result { @journey.place() == place } else { identical(self, old self) }
-  claim if result { identical(@tumble, Tumble(@stop().spot)) }
+  claim if result { identical(@tumble, Tumble(@reel().spot)) }
 
   // It never takes him further than he has got, and never loses how far that is.
   claim not @journey.place().is_beyond(old @journey.furthest())
@@ -288,7 +288,7 @@ pub fn Game.advance(edit self, seconds: F64, spin: Spin) -> List<Event> {
     invariant wears_only_from_hard_landings(old @journey.bear, events, @journey.bear)
     invariant loud_landings_wake(events, old @journey.bear)
     invariant events.count(event => event is :tore(_)) == 0
-    invariant @journey.got_to == old @journey.got_to and @journey.stop == old @journey.stop
+    invariant @journey.got_to == old @journey.got_to and @journey.reel == old @journey.reel
     invariant finds_in(events).is_empty() and @journey.bear.found == old @journey.bear.found
 
     events.append(@step(seconds * @pace / F64(steps), spin))
@@ -345,7 +345,7 @@ fn Game.look_around(edit self) -> List<Event> {
   claim @journey.furthest() == further_of(old @journey.furthest(), @journey.place())
 
   var events = @pick_up_scraps()
-  events.append(@visit_stops())
+  events.append(@visit_reels())
   here = @position()
   if @room.hazards.first_where(hazard => hazard.has(here)) is some(hazard) {
     events.push(:mishap(hazard.mishap))
@@ -386,18 +386,18 @@ fn Game.pick_up_scraps(edit self) -> List<Event> {
   events
 }
 
-fn Game.visit_stops(edit self) -> List<Event> {
+fn Game.visit_reels(edit self) -> List<Event> {
   // The only other scrap that he can get is one from the workbasket at his reel, if he lacks it.
   claim @journey.bear.found == old @journey.bear.found + finds_in(result)
   claim finds_in(result).size <= 1
   claim every fabric in finds_in(result) {
-    @stop().basket == fabric
+    @reel().basket == fabric
       and not old @journey.bear.wears(fabric)
       and old @journey.bear.scraps_of(fabric) == 0
   }
 
   // At that reel or on its basket, he's never left without the fabric.
-  claim if @stop().basket is some(fabric) and @stop().is_in_reach(@position()) {
+  claim if @reel().basket is some(fabric) and @reel().is_in_reach(@position()) {
     @journey.bear.wears(fabric) or @journey.bear.scraps_of(fabric) > 0
   }
 
@@ -406,15 +406,15 @@ fn Game.visit_stops(edit self) -> List<Event> {
 
   var events = List<Event>()
   here = @position()
-  if @room.stops.find_where(stop => is_over(here, stop.spot)) is some(number)
-      and number != @journey.stop {
+  if @room.reels.find_where(reel => is_over(here, reel.spot)) is some(number)
+      and number != @journey.reel {
     @journey.got_to = further_of(@journey.furthest(), :reel(@journey.room, number))
-    @journey.stop = number
-    events.push(:reached_stop)
+    @journey.reel = number
+    events.push(:reached_reel)
   }
 
-  if not @stop().is_in_reach(here) { return events }
-  if @stop().basket is some(fabric) and offer_scrap(edit @journey.bear, fabric) {
+  if not @reel().is_in_reach(here) { return events }
+  if @reel().basket is some(fabric) and offer_scrap(edit @journey.bear, fabric) {
     events.push(:found(fabric))
   }
 
@@ -440,7 +440,7 @@ fn offer_scrap(edit bear: Bear, fabric: Patch) -> Bool {
 
 // The fabric that the way on calls for, if he isn't wearing it yet.
 pub fn Game.missing_fabric(self) -> Patch? {
-  needed = try @stop().basket
+  needed = try @reel().basket
   if @journey.bear.wears(needed) { none } else { needed }
 }
 
@@ -460,7 +460,7 @@ pub fn Game.suggested_scrap(self, part: Part) -> Fabric {
 }
 
 pub fn Game.hint(self) -> Text {
-  needed = @missing_fabric() else return @stop().hint
+  needed = @missing_fabric() else return @reel().hint
   need = "He needs {needed.name} here, {purpose(needed)}."
 
   // In a long fall, there's no floor to thump and no workbasket at hand.

@@ -6,12 +6,12 @@ import ./vector { at }
 // A journey that's part of the way along.
 pub fn journey_with(
   room: RoomName = :attic,
-  stop: Size = 0,
+  reel: Size = 0,
   bear: Bear = Bear(),
   picked: List<(RoomName, Int)> = [],
   is_home: Bool = false,
 ) -> Journey {
-  Journey { bear, room, stop, picked, is_home }
+  Journey { bear, room, reel, picked, is_home }
 }
 
 // Plays for a time, or until he leaves the room, and returns what happened.
@@ -29,29 +29,29 @@ test "a scrap is picked up once, however often he passes it" {
   var game = Game(Journey {})
   _ = play_for(edit game, 2.2, :right)
   expect game.journey.bear.found == [Fabric.felt]
-  game.return_to_stop()
+  game.return_to_reel()
   game.tumble = Tumble(at(210.0, 560.0))
   _ = play_for(edit game, 2.2, :right)
   expect game.journey.bear.found == [Fabric.felt]
 }
 
 test "the drop from the beam tears one part, and the tear is reported once" {
-  var game = Game(Journey { stop: 2 })
+  var game = Game(Journey { reel: 2 })
   events = play_for(edit game, 3.0, :right)
   expect events.count(event => event is :tore(_)) == 1
   expect Part.all.count(part => game.journey.bear.is_torn(part)) == 1
 }
 
-test "he goes back to the last stop that he passed, as worn as he was" {
-  var game = Game(Journey { stop: 2 })
+test "he goes back to the last reel that he passed, as worn as he was" {
+  var game = Game(Journey { reel: 2 })
   _ = play_for(edit game, 4.0, :right)
   bear = copy game.journey.bear
-  game.return_to_stop()
+  game.return_to_reel()
   expect game.position() == at(2400.0, 1032.0) and game.journey.bear == bear
 }
 
-test "a saved stop that the room doesn't have becomes its first" {
-  expect Game(Journey { stop: 99 }).position() == at(210.0, 512.0)
+test "a saved reel that the room doesn't have becomes its first" {
+  expect Game(Journey { reel: 99 }).position() == at(210.0, 512.0)
 }
 
 test "a scrap that he took in one room doesn't use up one in the next" {
@@ -61,17 +61,17 @@ test "a scrap that he took in one room doesn't use up one in the next" {
 }
 
 test "the hint says what each fabric is for" {
-  (stop, need) = each(
+  (reel, need) = each(
     (1, "He needs rubber here, to bounce."),
     (2, "He needs corduroy here, to grip."),
     (3, "He needs satin here, to slide."),
     (4, "He needs felt here, to land quietly."),
   )
-  expect Game(Journey { room: :nursery, stop }).hint().starts_with("{need} There's")
+  expect Game(Journey { room: :nursery, reel }).hint().starts_with("{need} There's")
 }
 
 test "the advice is left out for as long as time is slowed, and is back once he's down" {
-  var game = Game(Journey { room: :library, stop: 3, bear: bear_with(bag: each([], [:felt])) })
+  var game = Game(Journey { room: :library, reel: 3, bear: bear_with(bag: each([], [:felt])) })
   game.tumble = Tumble(at(3600.0, 1100.0))
   advised = game.hint()
   var slow_frames = 0
@@ -135,10 +135,10 @@ test "of the scraps that will do, he's offered the one that he needs, or else th
   bag: List<Patch> = [:satin, :satin, :satin, :corduroy, :rubber, :felt, :felt]
   bear = bear_with(wearing: [(:tummy, :satin)], torn: [:tummy], bag: bag)
   expect Game(Journey { bear }).suggested_scrap(:tummy) == :felt
-  expect Game(Journey { bear, room: :bathroom, stop: 1 }).suggested_scrap(:tummy) == :rubber
+  expect Game(Journey { bear, room: :bathroom, reel: 1 }).suggested_scrap(:tummy) == :rubber
 
   // This workbasket has satin, which he has to be mended out of.
-  expect Game(Journey { bear, room: :stairs, stop: 1 }).suggested_scrap(:tummy) == :felt
+  expect Game(Journey { bear, room: :stairs, reel: 1 }).suggested_scrap(:tummy) == :felt
 }
 
 test "rolling back to an earlier reel doesn't lose how far he got" {
@@ -172,7 +172,7 @@ test "a journey from before there was darning is read with its whole bag" {
 
 test "a darn in the air leaves him to move just as he would have" {
   var plain = Game(Journey {
-    stop: 2,
+    reel: 2,
     bear: bear_with(wearing: [(:tummy, :felt)], strengths: [(:tummy, 50)], bag: [:felt]),
   })
 
@@ -198,7 +198,7 @@ test "a saved journey is refused if he, or a scrap that he took, is beyond where
   journey = Journey {
     bear: bear_with(bag: [:satin]),
     room: :stairs,
-    stop: 1,
+    reel: 1,
     picked: [(:library, 0)],
     got_to: :reel(:library, 2),
   }
@@ -226,7 +226,7 @@ test "a saved homecoming is refused if he hasn't got home, or isn't in the nurse
 }
 
 test "he can go back to the furthest reel and to all before it, and nowhere else" {
-  start = Game(Journey { room: :library, stop: 2, bear: bear_with(torn: [:head], bag: [:felt]) })
+  start = Game(Journey { room: :library, reel: 2, bear: bear_with(torn: [:head], bag: [:felt]) })
   for i, place in places + [Place.reel(:attic, 4)] {
     var game = copy start
     expect game.go_back_to(place) == (i < 10)
@@ -236,7 +236,7 @@ test "he can go back to the furthest reel and to all before it, and nowhere else
 }
 
 test "going back in the middle of a fall puts him at rest, and time runs as usual" {
-  var game = Game(Journey { room: :library, stop: 3 })
+  var game = Game(Journey { room: :library, reel: 3 })
   game.tumble = Tumble(at(2500.0, 1100.0))
   _ = play_for(edit game, 0.8)
   expect game.pace < 1.0 and game.go_back_to(:reel(:stairs, 2))
@@ -264,10 +264,10 @@ test "however he goes to and fro, the journey agrees with a plain model, and rea
         if wanted <= furthest { here = wanted }
       }
       :visit(n) if here < 24 => {
-        stop = Int(n) % room.stop_count
-        game.tumble = Tumble(game.room.stops[stop].spot)
+        reel = Int(n) % room.reel_count
+        game.tumble = Tumble(game.room.reels[reel].spot)
         _ = game.advance(0.001, :still)
-        here = first + stop
+        here = first + reel
       }
       :grab(n) if here < 24 => {
         number = Int(n) % room.scrap_count
@@ -279,7 +279,7 @@ test "however he goes to and fro, the journey agrees with a plain model, and rea
       }
       :door if here < 24 => {
         game.go_through_door()
-        here = first + room.stop_count
+        here = first + room.reel_count
       }
       :reload => game = Game(json.decode<Journey>(json.encode(game.journey)))
       :darn => {

@@ -2,19 +2,19 @@
 import json { Json }
 import ./room { RoomName }
 
-// A room's stops are counted from 0.
-pub type Place = reel(room: RoomName, stop: Size) | bed
+// A room's reels are counted from 0.
+pub type Place = reel(room: RoomName, number: Size) | bed
 
 pub Place is Json
 
 // All of them, in the order of the house.
 pub const places: List<Place> = RoomName.all.flat_map(
-  room => List.filled_by(room.stop_count, stop => Place.reel(room, stop))
+  room => List.filled_by(room.reel_count, number => Place.reel(room, number))
 ) + [Place.bed]
 
 pub fn Place.exists(self) -> Bool {
   match self {
-    :reel(room, stop) => stop < room.stop_count
+    :reel(room, number) => number < room.reel_count
     :bed => true
   }
 }
@@ -26,19 +26,19 @@ pub fn Place.is_beyond(self, other: Place) -> Bool {
   match (self, other) {
     (_, :bed) => false
     (:bed, _) => true
-    (:reel(room, stop), :reel(other_room, other_stop)) => {
-      Int(room) > Int(other_room) or (room == other_room and stop > other_stop)
+    (:reel(room, number), :reel(other_room, other_number)) => {
+      Int(room) > Int(other_room) or (room == other_room and number > other_number)
     }
   }
 }
 
 spec fn reels_before(place: Place) -> Int {
   match place {
-    :reel(room, stop) => {
-      RoomName.all.sum(other => if Int(other) < Int(room) { Int(other.stop_count) } else { 0 })
-        + stop
+    :reel(room, number) => {
+      RoomName.all.sum(other => if Int(other) < Int(room) { Int(other.reel_count) } else { 0 })
+        + number
     }
-    :bed => RoomName.all.sum(room => Int(room.stop_count))
+    :bed => RoomName.all.sum(room => Int(room.reel_count))
   }
 }
 

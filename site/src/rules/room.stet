@@ -5,8 +5,8 @@ import ./slab { Kind, Slab, block }
 import ./vector { Vector, at }
 
 // The rooms, in the order that he goes through them. A saved journey is checked against the counts
-// of their loose scraps and stops, which are here so that it doesn't depend on their layouts.
-pub table RoomName | title: Str     | phrase: Str       | scrap_count: Int | stop_count: Size {
+// of their loose scraps and reels, which are here so that it doesn't depend on their layouts.
+pub table RoomName | title: Str     | phrase: Str       | scrap_count: Int | reel_count: Size {
   attic            | "The Attic"    | "in the attic"    | 5                | 4
   stairs           | "The Stairs"   | "on the stairs"   | 5                | 3
   library          | "The Library"  | "in the library"  | 6                | 4
@@ -21,15 +21,15 @@ pub fn RoomName.next(self) -> RoomName? { RoomName.all.get(Int(self) + 1) }
 
 pub data Scrap { fabric: Patch, position: Vector }
 
-// A place that he goes back to after a mishap. `spot` is on the ground. If the way on calls for a
-// fabric, there's a workbasket of it here.
-pub data Stop { spot: Vector, hint: Text, basket: Patch? = none }
+// A cotton reel, which he goes back to after a mishap. `spot` is on the ground. If the way on calls
+// for a fabric, there's a workbasket of it here.
+pub data Reel { spot: Vector, hint: Text, basket: Patch? = none }
 
-// A workbasket stands this far to the right of its stop's spot.
+// A workbasket stands this far to the right of its reel's spot.
 pub const basket_offset = 104.0
 
-// Whether a point is at this stop, or over the place for its workbasket.
-pub fn Stop.is_in_reach(self, point: Vector) -> Bool {
+// Whether a point is at this reel, or over the place for its workbasket.
+pub fn Reel.is_in_reach(self, point: Vector) -> Bool {
   is_over(point, @spot) or is_over(point, @spot + at(basket_offset, 0.0))
 }
 
@@ -53,7 +53,7 @@ pub data Hazard { mishap: Mishap, left: F64, right: F64, top: F64 }
 pub data Room {
   size: Vector,
   slabs: List<Slab>,
-  stops: List<Stop>,
+  reels: List<Reel>,
   scraps: List<Scrap>,
   hazards: List<Hazard> = [],
   exit: Vector,

@@ -119,7 +119,7 @@ test "a bear who was never mended has a history that says so" {
 
 test "a soft landing on the bed leads to the portrait, and a new bear starts in the attic" {
   set_time_limit(120s)
-  tab = take_up(journey_with(room: :nursery, stop: 4, bear: bear_with(wearing: [(:head, :felt)])))
+  tab = take_up(journey_with(room: :nursery, reel: 4, bear: bear_with(wearing: [(:head, :felt)])))
   tab.set_frame_rate(20)
   fall_on(tab, "Felt")
   wait(4s)

@@ -44,14 +44,14 @@ view DollsRoom(room: RoomName, on.choose: Place) {
       <b class="tally">{play.game.journey.tally_in(room)}</b>
       <Scraps room={room}/>
       <div class="reels">
-        for stop in 0..room.stop_count {
+        for number in 0..room.reel_count {
           <Choice
-            place={:reel(room, stop)}
+            place={:reel(room, number)}
             class="reel"
-            aria-label="{room.title}, reel {stop + 1}"
+            aria-label="{room.title}, reel {number + 1}"
             on.choose={on.choose(value)}
           >
-            <Spool number={stop + 1}/>
+            <Spool number={number + 1}/>
           </Choice>
         }
         if room == :nursery and play.game.journey.has_reached(:bed) {

@@ -166,16 +166,16 @@ test "a room is lit as soon as he's through its door, and not before" {
 
 test "each reel on the map puts him at that reel, and is saved at once" {
   set_time_limit(120s)
-  tab = take_up(journey_with(room: :nursery, stop: 4))
+  tab = take_up(journey_with(room: :nursery, reel: 4))
   room = each(RoomName.all)
-  for number, stop in house.room_named(room).stops {
+  for number, reel in house.room_named(room).reels {
     tab.press("m")
     expect not tab.is_visible("Back to bed")
     tab.click("{room.title}, reel {number + 1}")
-    expect hero_position(tab) == stop.spot - at(0.0, 48.0)
+    expect hero_position(tab) == reel.spot - at(0.0, 48.0)
     tab.reload()
     tab.click("Continue {room.phrase}")
-    expect hero_position(tab) == stop.spot - at(0.0, 48.0)
+    expect hero_position(tab) == reel.spot - at(0.0, 48.0)
   }
 }
 

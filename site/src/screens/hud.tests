@@ -23,7 +23,7 @@ test "a room shows its number and all of its scraps, whatever he picked up elsew
 test "the room's label counts its own loose scraps, and not the workbasket's or another room's" {
   picked: List<(RoomName, Int)> = [(:attic, 0), (:attic, 1), (:stairs, 2)]
   bear = bear_with(bag: [:felt, :corduroy, :felt])
-  tab = take_up(journey_with(room: :stairs, stop: 1, bear: bear, picked: picked))
+  tab = take_up(journey_with(room: :stairs, reel: 1, bear: bear, picked: picked))
   wait(500ms)
   expect bag(tab) == ["1", "1", "0", "2"] and tally(tab) == "1 of 5"
 }
@@ -54,7 +54,7 @@ test "on a phone, either way up, nothing over the room overlaps or runs off the 
   set_time_limit(120s)
 
   // The bathroom has the longest name, and the library has the longest hint.
-  journey = each(journey_with(room: :bathroom, stop: 1), journey_with(room: :library, stop: 3))
+  journey = each(journey_with(room: :bathroom, reel: 1), journey_with(room: :library, reel: 3))
   tab = take_up_on_touch_screen(journey, 360, 700)
   wait(1s)
   for (short, long) in [
@@ -80,9 +80,9 @@ test "on an upright tablet, everything over the room is on the screen, and Pause
 
 test "in every window, nothing over the room overlaps or runs off the screen, however full the bag" {
   set_time_limit(120s)
-  (room, stop) = each<(RoomName, Size)>((:bathroom, 1), (:library, 3))
+  (room, reel) = each<(RoomName, Size)>((:bathroom, 1), (:library, 3))
   bear = bear_with(bag: patches.flat_map(patch => List.filled(12, patch)))
-  tab = take_up_on_touch_screen(journey_with(room, stop, bear), 360, 700)
+  tab = take_up_on_touch_screen(journey_with(room, reel, bear), 360, 700)
   wait(1s)
   for (width, height) in windows() {
     tab.resize(width, height)
@@ -94,7 +94,7 @@ test "no label or button reaches into the open area, on either side of each chan
   set_time_limit(120s)
 
   // This is the longest hint that there is.
-  tab = take_up_on_touch_screen(journey_with(room: :library, stop: 3), 1280, 800)
+  tab = take_up_on_touch_screen(journey_with(room: :library, reel: 3), 1280, 800)
   wait(1s)
   expect tab.has_text(css(".hint"), "He needs felt here, to land quietly. Turn a part")
   for (width, height) in [

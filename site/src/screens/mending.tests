@@ -111,7 +111,7 @@ test "a repair is saved the moment that it's made" {
 
 test "a tear that wakes the cat is mended once he's back at the reel, before he can move" {
   set_time_limit(120s)
-  tab = take_up(journey_with(room: :library, stop: 3))
+  tab = take_up(journey_with(room: :library, reel: 3))
   tab.set_frame_rate(20)
   roll_until(tab, () => tab.count(css(".cat.awake")) == 1, within: 10s)
   wait(2s)
@@ -130,7 +130,7 @@ test "the dialog names the fabric that wore through" {
 }
 
 test "keys that are pressed between a tear and its dialog do nothing, then or afterward" {
-  tab = take_up(journey_with(room: :library, stop: 2, bear: bear_with(bag: [:felt])))
+  tab = take_up(journey_with(room: :library, reel: 2, bear: bear_with(bag: [:felt])))
   hold(tab, "right", 300ms)
   wait(1s)
   tab.press("down")

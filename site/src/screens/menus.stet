@@ -76,7 +76,7 @@ pub view Paused() {
     <div class="row">
       <button class="primary" autofocus on.click={play.carry_on()}>"Carry on"</button>
       <button on.click={play.open_map()}>"Map"</button>
-      <button on.click={play.return_to_stop()}>"Back to the last reel"</button>
+      <button on.click={play.return_to_reel()}>"Back to the last reel"</button>
       <StartOver/>
     </div>
   </dialog.Dialog>

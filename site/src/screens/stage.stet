@@ -74,13 +74,13 @@ view Fittings(name: RoomName) {
 
 view Pickups() {
   live room = house.room_named(play.room_name)
-  live current_stop = play.game.journey.stop
+  live current_reel = play.game.journey.reel
   live picked = play.game.journey.picked
 
-  for i, stop in @room.stops key i {
-    <g transform={translate(stop.spot)}>
-      <markers.Reel is_current={i == @current_stop}/>
-      if stop.basket is some(fabric) { <markers.Workbasket fabric={fabric}/> }
+  for i, reel in @room.reels key i {
+    <g transform={translate(reel.spot)}>
+      <markers.Reel is_current={i == @current_reel}/>
+      if reel.basket is some(fabric) { <markers.Workbasket fabric={fabric}/> }
     </g>
   }
   for i, scrap in @room.scraps key i {

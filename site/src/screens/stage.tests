@@ -43,10 +43,10 @@ test "every loose scrap and workbasket is drawn where it is, in the fabric that 
     expect fabric_of(tab, "{placed_at(scrap.position)} .scrap path") == scrap.fabric.name
   }
 
-  expect tab.count(css(".basket")) == room.stops.count(stop => stop.basket is not none)
-  for stop in room.stops {
-    fabric = stop.basket else continue
-    basket = "{placed_at(stop.spot)} .basket"
+  expect tab.count(css(".basket")) == room.reels.count(reel => reel.basket is not none)
+  for reel in room.reels {
+    fabric = reel.basket else continue
+    basket = "{placed_at(reel.spot)} .basket"
     expect fabric_of(tab, "{basket} > g:first-of-type path") == fabric.name
     expect tab.texts(css("{basket} text")) == [fabric.label]
   }
@@ -88,7 +88,7 @@ test "each part is drawn on the circles that it touches with, and so is its tear
 
 // Rolls him off the last shelf in the library, and taps until this fabric is leading.
 fn drop_by_the_cat(fabric: Str) -> BrowserTab {
-  tab = take_up(journey_with(room: :library, stop: 3, bear: bear_with(wearing: [(:head, :felt)])))
+  tab = take_up(journey_with(room: :library, reel: 3, bear: bear_with(wearing: [(:head, :felt)])))
   tab.set_frame_rate(20)
   fall_on(tab, fabric)
   expect tab.attribute(css(".aim path"), "fill") == "url(#{fabric.lower_ascii()})"

@@ -7,20 +7,20 @@ import ../../rooms/house
 import ../bear { Bear, bear_with }
 import ../fabric { Fabric }
 import ../game { Game, journey_with, play_for }
-import ../room { RoomName, Stop }
+import ../room { Reel, RoomName }
 import ../shape
 import ../tumble { Tumble }
 import ../vector { at }
 
 test "a workbasket gives one scrap, and the hint says where to get it" {
-  var game = Game(journey_with(room: :laundry, stop: 1))
+  var game = Game(journey_with(room: :laundry, reel: 1))
   expect game.hint() == "He needs corduroy here, to grip. There's a scrap of it in the workbasket."
   _ = play_for(edit game, 1.0)
   expect game.journey.bear.found == [Fabric.corduroy]
 }
 
 test "at a workbasket, the hints lead from no satin to sliding on it" with test_tabs {
-  tab = take_up(journey_with(room: :stairs, stop: 1))
+  tab = take_up(journey_with(room: :stairs, reel: 1))
   wait(1s)
   expect bag(tab) == ["1", "0", "0", "0"]
   expect tab.has_text(css(".hint"), "press ↓ to thump it until it tears")
@@ -32,13 +32,13 @@ test "at a workbasket, the hints lead from no satin to sliding on it" with test_
 }
 
 // Where a workbasket's rim begins and ends across the room, as it's drawn.
-fn rim_of(tab: BrowserTab, stop: Stop) -> (F64, F64) {
-  basket = "{placed_at(stop.spot)} .basket"
+fn rim_of(tab: BrowserTab, reel: Reel) -> (F64, F64) {
+  basket = "{placed_at(reel.spot)} .basket"
   [x, width] = ["x", "width"].filter_map(name => {
     tab.attribute(css("{basket} > rect"), name)?.to_float()
   }) else panic("a rim has a place and a width")
 
-  left = stop.spot.x + position_of(tab, basket).x + x
+  left = reel.spot.x + position_of(tab, basket).x + x
   (left, left + width)
 }
 
@@ -47,27 +47,27 @@ test "resting at a reel or anywhere on its workbasket gives one scrap, if he lac
   set_time_limit(120s)
   name = each(RoomName.all)
   tab = take_up(journey_with(room: name))
-  for number, stop in house.room_named(name).stops {
-    fabric = stop.basket else continue
-    (left, right) = rim_of(tab, stop)
-    for x in List.filled_by(9, i => left + (right - left) * F64(i) / 8.0) + [stop.spot.x] {
+  for number, reel in house.room_named(name).reels {
+    fabric = reel.basket else continue
+    (left, right) = rim_of(tab, reel)
+    for x in List.filled_by(9, i => left + (right - left) * F64(i) / 8.0) + [reel.spot.x] {
       for (bear, gain) in [
         (Bear(), 1),
         (bear_with(bag: [fabric]), 0),
         (bear_with(wearing: [(:head, fabric)]), 0),
       ] {
         var game = Game(journey_with(name, number, bear))
-        game.tumble = Tumble(at(x, stop.spot.y))
+        game.tumble = Tumble(at(x, reel.spot.y))
         expect game.hint().ends_with("in the workbasket.") == (gain == 1)
         _ = play_for(edit game, 0.2)
         expect game.journey.bear.found == bear.found + List.filled(gain, fabric)
-        expect not game.hint().contains("workbasket") and game.journey.stop == number
+        expect not game.hint().contains("workbasket") and game.journey.reel == number
       }
     }
 
     // He gets nothing once he's clear of it.
     var game = Game(journey_with(name, number))
-    game.tumble = Tumble(at(right + shape.reach, stop.spot.y))
+    game.tumble = Tumble(at(right + shape.reach, reel.spot.y))
     expect not game.advance(0.001, :still).has(:found(fabric))
   }
 }
@@ -83,7 +83,7 @@ fn tap_left_past(tab: BrowserTab, x: F64) {
 test "he gets a scrap from the workbasket as he comes back onto it, and only one" with test_tabs {
   set_time_limit(120s)
   bear = bear_with(wearing: [(:tummy, :rubber)], strengths: [(:tummy, 5)], bag: [:felt])
-  tab = take_up(journey_with(room: :bathroom, stop: 1, bear: bear))
+  tab = take_up(journey_with(room: :bathroom, reel: 1, bear: bear))
   tab.set_frame_rate(20)
   hold(tab, "right", 2s)
   while highlighted_part(tab) != "Tummy" { tab.press("right") }
@@ -110,7 +110,7 @@ test "he gets a scrap from the workbasket as he comes back onto it, and only one
 test "a workbasket makes up for the only rubber that he wore, once it's mended with felt"
     with test_tabs {
   bear = bear_with(wearing: [(:tummy, :rubber)], torn: [:tummy], bag: [:felt])
-  tab = take_up(journey_with(room: :bathroom, stop: 1, bear: bear))
+  tab = take_up(journey_with(room: :bathroom, reel: 1, bear: bear))
   expect bag(tab) == ["0", "0", "0", "1"]
   sew(tab, "felt")
   wait(1s)
