@@ -296,15 +296,15 @@ a key that's let go under Alt goes on steering: keys.stet
 # A different fabric, a pause that waits, and a refused save
 
 a patch can be of the fabric that tore: rules/bear.stet
-- or not @can_patch(part, scrap) { return false }
+- or not @has_scrap_for(part, scrap) { return false }
 + or @scraps_of(scrap) == 0 { return false }
 
 a tear that waits holds up the others: rules/bear.stet
-- Part.all.first_where(part => @is_torn(part) and
-+ Part.all.filter(part => @is_torn(part)).first_where(part => Part.all.first_where(it => @is_torn(it)) == part and
+- part => @is_torn(part) and Fabric
++ part => Part.all.first_where(it => @is_torn(it)) == part and Fabric
 
 the fabric that tore can be chosen: screens/mending.stet
-- not play.bear.can_patch(part, fabric)
+- not play.bear.has_scrap_for(part, fabric)
 + count == 0
 
 every fabric that he wears has just torn: screens/mending.stet
@@ -358,7 +358,7 @@ the quilt has each room's fabrics backward: rules/game.stet
 + scraps[scraps.size - 1 - number].fabric, is_taken
 
 he's a third of the way across on every screen: rules/camera.stet
-- if is_narrow and is_by_workbasket(game)
+- if is_upright_phone and is_by_workbasket(game)
 + if is_by_workbasket(game)
 
 # Darning

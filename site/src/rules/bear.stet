@@ -95,7 +95,7 @@ pub spec fn Bear.allows_repair(self, part: Part, scrap: Fabric) -> Bool {
 }
 
 // Whether he has a scrap of this fabric that will do for this part.
-pub fn Bear.can_patch(self, part: Part, scrap: Fabric) -> Bool {
+pub fn Bear.has_scrap_for(self, part: Part, scrap: Fabric) -> Bool {
   @scraps_of(scrap) > 0 and scrap != @fabric_on(part)
 }
 
@@ -111,7 +111,9 @@ pub fn Bear.part_to_mend(self) -> Part? {
     }
   }
 
-  Part.all.first_where(part => @is_torn(part) and Fabric.all.any(scrap => @can_patch(part, scrap)))
+  Part.all.first_where(
+    part => @is_torn(part) and Fabric.all.any(scrap => @has_scrap_for(part, scrap))
+  )
 }
 
 pub fn Bear.collect(edit self, scrap: Patch) {
@@ -155,7 +157,7 @@ pub fn Bear.mend(edit self, part: Part, scrap: Fabric) -> Bool {
     if old @is_torn(other) and not @is_torn(other) { @fabric_on(other) != old @fabric_on(other) }
   }
 
-  if not @is_torn(part) or not @can_patch(part, scrap) { return false }
+  if not @is_torn(part) or not @has_scrap_for(part, scrap) { return false }
   @repairs.push(Repair { part, fabric: scrap, torn_on: @last_knock(part) })
   @conditions[Int(part)] = Condition {}
   true

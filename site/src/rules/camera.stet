@@ -16,14 +16,14 @@ pub fn is_upright_phone(window_width: Int, window_height: Int) -> Bool {
 }
 
 // It looks ahead of him, and down toward where he'll land.
-pub fn focus_of(game: Game, is_narrow: Bool) -> Vector {
+pub fn focus_of(game: Game, is_upright_phone: Bool) -> Vector {
   here = game.position()
   drop = (game.tumble.ahead?.path.last()?.y else here.y) - here.y
   lead = (game.tumble.body.velocity.x * 0.45).clamp(-300.0, 400.0)
 
   // What a workbasket is for lies to its right, and would be off an upright phone's narrow screen.
   // So at rest he's a third of the way across, and the usual lead takes over as he gets going.
-  extra = if is_narrow and is_by_workbasket(game) {
+  extra = if is_upright_phone and is_by_workbasket(game) {
     max(least_view.x / 6.0 - lead.abs(), 0.0)
   } else {
     0.0
@@ -40,8 +40,8 @@ fn is_by_workbasket(game: Game) -> Bool {
   })
 }
 
-pub fn follow(focus: Vector, game: Game, is_narrow: Bool, seconds: F64) -> Vector {
-  focus + (focus_of(game, is_narrow) - focus) * min(seconds * 4.5, 1.0)
+pub fn follow(focus: Vector, game: Game, is_upright_phone: Bool, seconds: F64) -> Vector {
+  focus + (focus_of(game, is_upright_phone) - focus) * min(seconds * 4.5, 1.0)
 }
 
 // The view's top left corner. It stays between the room's walls. Its middle stays a fixed way above

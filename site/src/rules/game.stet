@@ -453,7 +453,7 @@ pub fn Game.suggested_scrap(self, part: Part) -> Fabric {
   claim @journey.bear.allows_repair(part, result) and result != :plush
 
   bear = @journey.bear
-  choices = Fabric.all.filter(scrap => bear.can_patch(part, scrap))
+  choices = Fabric.all.filter(scrap => bear.has_scrap_for(part, scrap))
   if @missing_fabric() is some(needed) and choices.has(needed) { return needed }
   choices.max_by(scrap => bear.scraps_of(scrap))
     else panic("a part to mend has a scrap that will do")

@@ -46,7 +46,7 @@ pub view Mending(part: Part) {
               name="scrap"
               aria-label={fabric.label}
               checked={fabric == @choice}
-              disabled={not play.bear.can_patch(part, fabric)}
+              disabled={not play.bear.has_scrap_for(part, fabric)}
               autofocus={fabric == @suggestion}
               on.change={@choice = fabric}
             />
