@@ -31,7 +31,7 @@ rooms are numbered from 0: screens/hud.stet
 - Int(play.room_name) + 1
 + Int(play.room_name)
 
-the hint never points to the workbasket: rules/game.stet
+the hint never points to the workbasket: rules/hint.stet
 - scraps_of(needed) == 0 {
 + scraps_of(needed) < 0 {
 

@@ -9,7 +9,7 @@ import ./event {
   Event, finds_in, has_hit_hard, landings_use_his_fabrics, loud_landings_wake, tears_are_reported,
   wear_adds_up, wears_only_from_hard_landings,
 }
-import ./fabric { Fabric, Patch, purpose }
+import ./fabric { Fabric, Patch }
 import ./part { Part }
 import ./place { Place, further_of }
 import ./room { Reel, Room, RoomName, is_over, sleeper_on }
@@ -144,7 +144,8 @@ pub type Game {
   pub readonly journey: Journey,
   pub readonly room: Room,
   pub tumble: Tumble,
-  pace: F64 = 1.0,
+  // How fast time is running, where 1 is as usual.
+  pub readonly pace: F64 = 1.0,
 }
   claim @journey.reel < @room.reels.size
   claim @room.scraps.size == @journey.room.scrap_count
@@ -457,17 +458,4 @@ pub fn Game.suggested_scrap(self, part: Part) -> Fabric {
   if @missing_fabric() is some(needed) and choices.has(needed) { return needed }
   choices.max_by(scrap => bear.scraps_of(scrap))
     else panic("a part to mend has a scrap that will do")
-}
-
-pub fn Game.hint(self) -> Text {
-  needed = @missing_fabric() else return @reel().hint
-  need = "He needs {needed.name} here, {purpose(needed)}."
-
-  // In a long fall, there's no floor to thump and no workbasket at hand.
-  if @tumble.is_in_long_fall() or @pace < 1.0 { return need }
-  if @journey.bear.scraps_of(needed) == 0 {
-    return "{need} There's a scrap of it in the workbasket."
-  }
-
-  "{need} Turn a part you can spare to the floor, and press ↓ to thump it until it tears."
 }

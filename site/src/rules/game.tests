@@ -60,31 +60,6 @@ test "a scrap that he took in one room doesn't use up one in the next" {
   expect not game.has_picked(0) and game.has_picked(2)
 }
 
-test "the hint says what each fabric is for" {
-  (reel, need) = each(
-    (1, "He needs rubber here, to bounce."),
-    (2, "He needs corduroy here, to grip."),
-    (3, "He needs satin here, to slide."),
-    (4, "He needs felt here, to land quietly."),
-  )
-  expect Game(Journey { room: :nursery, reel }).hint().starts_with("{need} There's")
-}
-
-test "the advice is left out for as long as time is slowed, and is back once he's down" {
-  var game = Game(Journey { room: :library, reel: 3, bear: bear_with(bag: each([], [:felt])) })
-  game.tumble = Tumble(at(3600.0, 1100.0))
-  advised = game.hint()
-  var slow_frames = 0
-  for _ in 0..300 {
-    _ = game.advance(1.0 / 60.0, :still)
-    if game.pace == 1.0 { continue }
-    slow_frames += 1
-    expect game.hint() == "He needs felt here, to land quietly."
-  }
-
-  expect slow_frames > 60 and game.hint() == advised
-}
-
 test "a saved journey is refused if play couldn't have made it" {
   bear = bear_with(bag: [:felt, :satin, :rubber])
   journey = Journey { bear, room: :stairs, picked: [(:attic, 0), (:stairs, 4)] }

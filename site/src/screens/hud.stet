@@ -5,6 +5,7 @@ import ../art/needle { Needle }
 import ../play
 import ../rules/bear { worn_through }
 import ../rules/fabric { patches }
+import ../rules/hint { hint_for }
 import ../rules/part { Part }
 import ../rules/room { RoomName }
 import ../sound
@@ -15,7 +16,7 @@ import ./touchpad { Touchpad }
 const rolling_order: List<Part> = [:head, :left_arm, :left_leg, :tummy, :right_leg, :right_arm]
 
 pub view Hud() {
-  live hint = play.mishap?.message else play.game.hint()
+  live hint = play.mishap?.message else hint_for(play.game)
 
   <div class="hud">
     <header class="label">

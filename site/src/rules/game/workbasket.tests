@@ -7,6 +7,7 @@ import ../../rooms/house
 import ../bear { Bear, bear_with }
 import ../fabric { Fabric }
 import ../game { Game, journey_with, play_for }
+import ../hint { hint_for }
 import ../room { Reel, RoomName }
 import ../shape
 import ../tumble { Tumble }
@@ -14,7 +15,8 @@ import ../vector { at }
 
 test "a workbasket gives one scrap, and the hint says where to get it" {
   var game = Game(journey_with(room: :laundry, reel: 1))
-  expect game.hint() == "He needs corduroy here, to grip. There's a scrap of it in the workbasket."
+  expect hint_for(game)
+    == "He needs corduroy here, to grip. There's a scrap of it in the workbasket."
   _ = play_for(edit game, 1.0)
   expect game.journey.bear.found == [Fabric.corduroy]
 }
@@ -58,10 +60,10 @@ test "resting at a reel or anywhere on its workbasket gives one scrap, if he lac
       ] {
         var game = Game(journey_with(name, number, bear))
         game.tumble = Tumble(at(x, reel.spot.y))
-        expect game.hint().ends_with("in the workbasket.") == (gain == 1)
+        expect hint_for(game).ends_with("in the workbasket.") == (gain == 1)
         _ = play_for(edit game, 0.2)
         expect game.journey.bear.found == bear.found + List.filled(gain, fabric)
-        expect not game.hint().contains("workbasket") and game.journey.reel == number
+        expect not hint_for(game).contains("workbasket") and game.journey.reel == number
       }
     }
 
