@@ -353,7 +353,7 @@ back to bed shows him at an earlier repair: screens/ending.stet
 - <HouseMap on.choose={@chosen = none}/>
 + <HouseMap/>
 
-the quilt has each room's fabrics backward: rules/game.stet
+the quilt has each room's fabrics backward: rules/loose_scraps.stet
 - scraps[number].fabric, is_taken
 + scraps[scraps.size - 1 - number].fabric, is_taken
 

@@ -1,5 +1,6 @@
 // A way to each loose scrap, for a bear in plain plush who starts at a reel with an empty bag.
 import random
+import ../rules/loose_scraps
 import ../rules/room { RoomName }
 import ./house
 import ./pilot { Pilot }
@@ -150,7 +151,7 @@ test "there's a way for one bear to collect all 27 on his way home" {
     pilot.has_left = false
   }
 
-  expect pilot.game.journey.is_home and pilot.game.journey.loose_scraps_found() == 27
+  expect pilot.game.journey.is_home and loose_scraps.count_found(pilot.game.journey) == 27
 }
 
 expect house.scrap_count == 27

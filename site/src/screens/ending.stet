@@ -5,6 +5,7 @@ import ../art/portrait { Portrait }
 import ../play
 import ../rooms/house
 import ../rules/bear { Bear }
+import ../rules/loose_scraps
 import ../rules/part { Part }
 import ./house_map { HouseMap }
 import ./menus { StartOver }
@@ -17,7 +18,7 @@ pub view Ending() {
 
   <section class="ending">
     <figure>
-      <Portrait bear={@sitter} name={@name} quilt={play.game.journey.quilt()}/>
+      <Portrait bear={@sitter} name={@name} quilt={loose_scraps.quilt(play.game.journey)}/>
       <figcaption role="status">
         if @chosen is some(count) {
           "As he was after repair {count}"
@@ -65,7 +66,7 @@ view Tally() {
     <div><dt>"Repairs"</dt><dd>"{play.bear.repairs.size}"</dd></div>
     <div>
       <dt>"Loose scraps found"</dt>
-      <dd>"{play.game.journey.loose_scraps_found()} of {house.scrap_count}"</dd>
+      <dd>"{loose_scraps.count_found(play.game.journey)} of {house.scrap_count}"</dd>
     </div>
     <div>
       <dt>"Parts still in plush"</dt>

@@ -6,6 +6,7 @@ import ../art/miniatures { Furnishing, Spool }
 import ../art/teddy { Teddy }
 import ../keys
 import ../play
+import ../rules/loose_scraps
 import ../rules/place { Place, places }
 import ../rules/room { RoomName }
 
@@ -41,7 +42,7 @@ view DollsRoom(room: RoomName, on.choose: Place) {
     <h3>{room.title}</h3>
     if @is_lit {
       <Furnishing room={room}/>
-      <b class="tally">{play.game.journey.tally_in(room)}</b>
+      <b class="tally">{loose_scraps.tally_in(play.game.journey, room)}</b>
       <Scraps room={room}/>
       <div class="reels">
         for number in 0..room.reel_count {
@@ -64,7 +65,7 @@ view DollsRoom(room: RoomName, on.choose: Place) {
 
 view Scraps(room: RoomName) {
   <ul class="scraps" aria-label="Loose scraps">
-    for i, scrap in play.game.journey.loose_scraps_in(room) key i {
+    for i, scrap in loose_scraps.in_room(play.game.journey, room) key i {
       label = "{scrap.fabric.label}, {if scrap.is_taken { "found" } else { "not found yet" }}"
       <li aria-label={label} title={label}>
         if scrap.is_taken {

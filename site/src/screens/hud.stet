@@ -6,6 +6,7 @@ import ../play
 import ../rules/bear { worn_through }
 import ../rules/fabric { patches }
 import ../rules/hint { hint_for }
+import ../rules/loose_scraps
 import ../rules/part { Part }
 import ../rules/room { RoomName }
 import ../sound
@@ -25,7 +26,7 @@ pub view Hud() {
       <p class="tally" title="Loose scraps found here">
         <Icon name={icons.scissors}/>
         <span class="sr-only">"Loose scraps found here: "</span>
-        <b>{play.game.journey.tally_in(play.room_name)}</b>
+        <b>{loose_scraps.tally_in(play.game.journey, play.room_name)}</b>
       </p>
     </header>
     <div class="hint" role="status"><p class="label" key={@hint}>{@hint}</p></div>
