@@ -81,15 +81,15 @@ a landing is drawn at his center: rules/tumble.stet
 - point = position + first.lever
 + point = position
 
-a torn part tears again: rules/game.stet
+a torn part tears again: rules/game/frame.stet
 -  and not was_torn.has(landing.part)
 +  and was_torn.size < 7
 
-a frame goes on after a tear: rules/game.stet
+a frame goes on after a tear: rules/game/frame.stet
 - event is :tore(_) | :mishap(_)
 + event is :mishap(_)
 
-rubber lands as quietly as felt: rules/game.stet
+rubber lands as quietly as felt: rules/game/frame.stet
 - and landing.fabric != :felt
 + and landing.fabric is not :felt | :rubber
 
@@ -97,7 +97,7 @@ the bed has no sleeper: rules/room.stet
 - :bed => :child
 + :blocks => :child
 
-time doesn't slow in a fall: rules/game.stet
+time doesn't slow in a fall: rules/game/frame.stet
 - const slow_pace = 0.3
 + const slow_pace = 1.0
 
@@ -111,7 +111,7 @@ the forecast falls too slowly: rules/forecast.stet
 
 # Scraps and the journey
 
-a loose scrap counts twice: rules/game.stet
+a loose scrap counts twice: rules/game/frame.stet
 - @journey.bear.collect(scrap.fabric)
 + for _ in 0..2 { @journey.bear.collect(scrap.fabric) }
 
@@ -123,7 +123,7 @@ a door keeps his reel's number: rules/game.stet
 - :reel(next, 0)
 + :reel(next, min(@journey.reel, 2))
 
-he can leave a room in the air: rules/game.stet
+he can leave a room in the air: rules/game/frame.stet
 - is_over(here, @room.exit) and not @tumble.is_in_air()
 + is_over(here, @room.exit)
 
@@ -247,11 +247,11 @@ R works while a tear is waiting: keys.stet
 - if play.phase == :playing { play.return_to_reel() }
 + play.return_to_reel()
 
-a thump is slowed like any fall: rules/game.stet
+a thump is slowed like any fall: rules/game/frame.stet
 - if @tumble.is_diving() { 1.0 } else {
 + if false { 1.0 } else {
 
-the place of a tear names the wrong room: rules/game.stet
+the place of a tear names the wrong room: rules/game/frame.stet
 - contacts, @journey.room)
 + contacts, :attic)
 
@@ -263,7 +263,7 @@ the thump button hops: screens/touchpad.stet
 - play.thump()
 + play.hop()
 
-a step is too long for a thin shelf: rules/game.stet
+a step is too long for a thin shelf: rules/game/frame.stet
 - 1.0 / 240.0
 + 1.0 / 40.0
 
@@ -325,7 +325,7 @@ a first visit is told of a refused save: play.stet
 
 # The map, going back and the quilt
 
-going back forgets how far he got: rules/game.stet
+going back forgets how far he got: rules/game/journey.stet
 - @got_to = further_of(@furthest(), place)
 + @got_to = place
 

@@ -3,14 +3,10 @@ import ../../helpers {
   bag, by_the_bath, hero_position, highlighted_part, hold, placed_at, position_of, sew, take_up,
   thump,
 }
-import ../../rooms/house
-import ../bear { Bear, bear_with }
-import ../fabric { Fabric }
-import ../game { Game, journey_with, play_for }
+import ../../old_saves { bathroom_save }
+import ../bear { bear_with }
 import ../hint { hint_for }
-import ../room { Reel, RoomName }
 import ../shape
-import ../tumble { Tumble }
 import ../vector { at }
 
 test "a workbasket gives one scrap, and the hint says where to get it" {
@@ -19,6 +15,15 @@ test "a workbasket gives one scrap, and the hint says where to get it" {
     == "He needs corduroy here, to grip. There's a scrap of it in the workbasket."
   _ = play_for(edit game, 1.0)
   expect game.journey.bear.found == [Fabric.corduroy]
+}
+
+test "a workbasket makes up for the rubber that he darned with, once he no longer wears any" {
+  var game = Game(json.decode<Journey>(bathroom_save))
+  expect game.darn(:tummy) and play_for(edit game, 1.0).all(event => event is not :found(_))
+  game.journey.bear.collect(:felt)
+  game.journey.bear.take_damage(:tummy, 100, "the floor")
+  expect not game.mend(:tummy, :rubber) and game.mend(:tummy, :felt)
+  expect play_for(edit game, 1.0).has(:found(:rubber)) and game.journey.bear.scraps_of(:rubber) == 1
 }
 
 test "at a workbasket, the hints lead from no satin to sliding on it" with test_tabs {
