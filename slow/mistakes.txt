@@ -24,7 +24,7 @@ a scrap is hidden by one from another room: screens/stage.stet
 + @picked.any(taken => taken.1 == i)
 
 a scrap is used up by one from another room: rules/game.stet
-- @journey.picked.has((@journey.room, scrap))
+- @journey.picked.has((@journey.place.room(), scrap))
 + @journey.picked.any(taken => taken.1 == scrap)
 
 rooms are numbered from 0: screens/hud.stet
@@ -120,8 +120,8 @@ going back to a reel undoes his wear: rules/game.stet
 + (@tumble, @journey.bear) = (Tumble(@reel().spot), @journey.bear.after_repairs(@journey.bear.repairs.size))
 
 a door keeps his reel's number: rules/game.stet
-- :reel(next, 0)
-+ :reel(next, min(@journey.reel, 2))
+- { :reel(next, 0) }
++ { :reel(next, min(@reel_number(), 2)) }
 
 he can leave a room in the air: rules/game/frame.stet
 - is_over(here, @room.exit) and not @tumble.is_in_air()
@@ -141,7 +141,7 @@ a repair isn't saved: play.stet
 
 a door isn't saved: play.stet
 - @game.go_through_door()
-+ @game.go_through_door(); if @game.journey.is_home { return carry_on() }
++ @game.go_through_door(); if @game.journey.place == :bed { return carry_on() }
 
 a tear that comes with a mishap isn't mended: play.stet
 - @game.return_to_reel()
@@ -252,7 +252,7 @@ a thump is slowed like any fall: rules/game/frame.stet
 + if false { 1.0 } else {
 
 the place of a tear names the wrong room: rules/game/frame.stet
-- contacts, @journey.room)
+- contacts, @journey.place.room())
 + contacts, :attic)
 
 a tap to the left turns him right: rules/body.stet
@@ -326,12 +326,12 @@ a first visit is told of a refused save: play.stet
 # The map, going back and the quilt
 
 going back forgets how far he got: rules/game/journey.stet
-- @got_to = further_of(@furthest(), place)
-+ @got_to = place
+- @furthest = further_of(@furthest, place)
++ @furthest = place
 
-an old save at a reel that doesn't exist opens its whole room: rules/game.stet
-- { journey.reel = 0 }
-+ { journey.reel = room.reels.size - 1 }
+an old save at a reel that doesn't exist opens its whole room: rules/game/save.stet
+- { @stop } else { 0 }
++ { @stop } else { room.reel_count - 1 }
 
 a reel that's chosen isn't saved: play.stet
 - (place) { return }\n  cut_to_bear()\n  carry_on()\n  save()

@@ -31,7 +31,7 @@ var map_opened_from = Phase.playing
 
 pub live bear = @game.journey.bear
 pub live highlighted = @game.tumble.body.leading
-pub live room_name = @game.journey.room
+pub live room_name = @game.journey.place.room()
 pub live is_at_ending = @phase == :home or (@phase == :map and @map_opened_from == :home)
 pub live saved_journey = @saved.value
 pub live is_save_refused = @saved.is_unreadable
@@ -160,7 +160,7 @@ pub fn rename(name: Str) {
 
 // The play goes on only once every tear that can be mended has been.
 pub fn carry_on() {
-  if @game.journey.is_home {
+  if @game.journey.place == :bed {
     open(:home)
   } else if @bear.part_to_mend() is not none {
     open(:mending)

@@ -1,5 +1,5 @@
 // Saving the journey in the browser: reloads, refused saves and two tabs. Which saves are refused
-// is tested in rules/game/journey.tests.
+// is tested in rules/game/save.tests.
 import json
 import test_tabs { BrowserTab, css, open_tab, wait }
 import ./helpers {

@@ -15,7 +15,7 @@ import ./stairs { play_stairs }
 test "one bear can go through the whole house, on a slow screen or a fast one" {
   var pilot = Pilot(:attic, frame_rate: each(30.0, 60.0, 144.0))
   for room in RoomName.all {
-    expect pilot.game.journey.room == room and not pilot.game.journey.is_home
+    expect pilot.game.journey.place.room() == room and pilot.game.journey.place != :bed
     match room {
       :attic => play_attic(edit pilot)
       :stairs => play_stairs(edit pilot)
@@ -35,7 +35,7 @@ test "one bear can go through the whole house, on a slow screen or a fast one" {
     expect json.try_decode<Journey>(json.encode(pilot.game.journey)) == pilot.game.journey
   }
 
-  expect pilot.game.journey.is_home
+  expect pilot.game.journey.place == :bed
 }
 
 test "he can sit safely at every reel" {

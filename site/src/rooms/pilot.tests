@@ -35,7 +35,7 @@ fn Pilot.frame(edit self, spin: Spin) {
   for event in @game.advance(1.0 / @frame_rate, spin) {
     if event is :mishap(mishap) { @mishap = mishap }
     if event is :reached_reel {
-      @reels_reached.push((@game.journey.room, @game.journey.reel))
+      @reels_reached.push((@game.journey.place.room(), @game.reel_number()))
     }
 
     if event is :left_room { @has_left = true }
@@ -111,8 +111,8 @@ pub fn Pilot.dress(edit self) {
 pub fn Pilot.slide_from(edit self, x: F64, fabric: Fabric) {
   @roll_to(x)
   @turn_to(fabric)
-  reel = @game.journey.reel
-  @hold_until(:still, 6.0, it => it.game.journey.reel != reel)
+  reel = @game.reel_number()
+  @hold_until(:still, 6.0, it => it.game.reel_number() != reel)
 }
 
 // Rolls off a ledge to the right, and turns a fabric down on the way.

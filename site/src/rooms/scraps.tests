@@ -121,7 +121,7 @@ fn tour_of(room: RoomName) -> List<Move> {
 // How a hop turns out depends on the patches that he has by then, so this varies each spot a little
 // until a tour works.
 fn tour(start: Pilot) -> Pilot? {
-  room = start.game.journey.room
+  room = start.game.journey.place.room()
   var rng = random.new(1)
   for _ in 0..100 {
     var pilot = copy start
@@ -151,7 +151,7 @@ test "there's a way for one bear to collect all 27 on his way home" {
     pilot.has_left = false
   }
 
-  expect pilot.game.journey.is_home and loose_scraps.count_found(pilot.game.journey) == 27
+  expect pilot.game.journey.place == :bed and loose_scraps.count_found(pilot.game.journey) == 27
 }
 
 expect house.scrap_count == 27

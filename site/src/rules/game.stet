@@ -16,7 +16,7 @@ import ./room { Reel, Room, RoomName, is_over, sleeper_on }
 import ./tumble { Tumble }
 import ./vector { Vector }
 
-part game/journey, game/frame, game/workbasket
+part game/journey, game/save, game/frame, game/workbasket
 
 // Other modules can steer him, but can only read the rest.
 pub type Game {
@@ -26,27 +26,34 @@ pub type Game {
   // How fast time is running, where 1 is as usual.
   pub readonly pace: F64 = 1.0,
 }
-  claim @journey.reel < @room.reels.size
-  claim @room.scraps.size == @journey.room.scrap_count
-  claim @room.reels.size == @journey.room.reel_count
+  claim @journey.spelling.stop < @room.reels.size
+  claim @room.scraps.size == @journey.place.room().scrap_count
+  claim @room.reels.size == @journey.place.room().reel_count
 
 // Takes up a journey at the last reel that he passed.
 pub fn Game.new(take journey: Journey) -> Game {
-  claim result.journey == Journey { ..journey, reel: result.journey.reel }
-  claim result.journey.place() == journey.place()
-    and result.journey.furthest() == journey.furthest()
+  claim result.journey == Journey { ..journey, spelling: result.journey.spelling }
+  claim result.journey.spelling.has_got_to == journey.spelling.has_got_to
 
-  room = house.room_named(journey.room)
-  if journey.reel >= room.reels.size { journey.reel = 0 }
-  tumble = Tumble(room.reels[journey.reel].spot)
+  // A reel that the room doesn't have was read as its first, and is saved as that from now on.
+  journey.spelling.stop = journey.spelling.reel_in(journey.place.room())
+  room = house.room_named(journey.place.room())
+  tumble = Tumble(room.reels[journey.spelling.stop].spot)
   Game { journey, room, tumble }
 }
 
-pub fn Game.reel(self) -> read Reel { @room.reels[@journey.reel] }
+// Which of the room's reels is his. Once he's home, it's the one that he was saved at.
+pub fn Game.reel_number(self) -> Size {
+  if @journey.place is :reel(_, number) { number } else { @journey.spelling.stop }
+}
+
+pub fn Game.reel(self) -> read Reel { @room.reels[@reel_number()] }
 
 pub fn Game.position(self) -> Vector { @tumble.body.position }
 
-pub fn Game.has_picked(self, scrap: Int) -> Bool { @journey.picked.has((@journey.room, scrap)) }
+pub fn Game.has_picked(self, scrap: Int) -> Bool {
+  @journey.picked.has((@journey.place.room(), scrap))
+}
 
 pub fn Game.return_to_reel(edit self) {
   // He keeps his wear, his patches and his bag, and the scraps that he took stay taken.
@@ -59,27 +66,27 @@ pub fn Game.return_to_reel(edit self) {
 // Goes on to the next room, or ends the journey if this was the last.
 pub fn Game.go_through_door(edit self) {
   claim @journey.bear == old @journey.bear and @journey.picked == old @journey.picked
-  claim if old @journey.room == :nursery {
-    @journey.is_home
+  claim if old @journey.place.room() == :nursery {
+    @journey.place == :bed
   } else {
-    Int(@journey.room) == Int(old @journey.room) + 1 and @journey.reel == 0
+    @journey.place is :reel(next, 0) and Int(next) == Int(old @journey.place.room()) + 1
   }
 
   // A door that he has been through before loses him nothing.
-  claim @journey.furthest() == further_of(old @journey.furthest(), @journey.place())
+  claim @journey.furthest == further_of(old @journey.furthest, @journey.place)
 
-  @arrive_at(if @journey.room.next() is some(next) { :reel(next, 0) } else { :bed })
+  @arrive_at(if @journey.place.room().next() is some(next) { :reel(next, 0) } else { :bed })
 }
 
 // Puts him at rest in a place that's chosen on the map. Returns false if he hasn't got that far.
 pub fn Game.go_back_to(edit self, place: Place) -> Bool {
   claim result == old @journey.has_reached(place)
-  claim if result { @journey.place() == place } else { identical(self, old self) }
+  claim if result { @journey.place == place } else { identical(self, old self) }
   claim if result { identical(@tumble, Tumble(@reel().spot)) }
 
   // It never takes him further than he has got, and never loses how far that is.
-  claim not @journey.place().is_beyond(old @journey.furthest())
-  claim @journey.furthest() == old @journey.furthest()
+  claim not @journey.place.is_beyond(old @journey.furthest)
+  claim @journey.furthest == old @journey.furthest
 
   // He keeps his wear, his patches, his bag, his history and his name, and what he took stays
   // taken.

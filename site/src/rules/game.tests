@@ -10,7 +10,8 @@ pub fn journey_with(
   picked: List<(RoomName, Int)> = [],
   is_home: Bool = false,
 ) -> Journey {
-  Journey { bear, room, reel, picked, is_home }
+  save = Save { bear, room, stop: reel, picked, is_home }
+  json.decode<Journey>(json.encode(save))
 }
 
 // Plays for a time, or until he leaves the room, and returns what happened.
@@ -25,7 +26,7 @@ pub fn play_for(edit game: Game, seconds: F64, spin: Spin = :still) -> List<Even
 }
 
 test "he goes back to the last reel that he passed, as worn as he was" {
-  var game = Game(Journey { reel: 2 })
+  var game = Game(journey_with(reel: 2))
   _ = play_for(edit game, 4.0, :right)
   bear = copy game.journey.bear
   game.return_to_reel()
@@ -35,18 +36,20 @@ test "he goes back to the last reel that he passed, as worn as he was" {
 test "of the scraps that will do, he's offered the one that he needs, or else the commonest" {
   bag: List<Patch> = [:satin, :satin, :satin, :corduroy, :rubber, :felt, :felt]
   bear = bear_with(wearing: [(:tummy, :satin)], torn: [:tummy], bag: bag)
-  expect Game(Journey { bear }).suggested_scrap(:tummy) == :felt
-  expect Game(Journey { bear, room: :bathroom, reel: 1 }).suggested_scrap(:tummy) == :rubber
+  expect Game(journey_with(bear: bear)).suggested_scrap(:tummy) == :felt
+  expect Game(journey_with(room: :bathroom, reel: 1, bear: bear)).suggested_scrap(:tummy) == :rubber
 
   // This workbasket has satin, which he has to be mended out of.
-  expect Game(Journey { bear, room: :stairs, reel: 1 }).suggested_scrap(:tummy) == :felt
+  expect Game(journey_with(room: :stairs, reel: 1, bear: bear)).suggested_scrap(:tummy) == :felt
 }
 
 test "a darn in the air leaves him to move just as he would have" {
-  var plain = Game(Journey {
-    reel: 2,
-    bear: bear_with(wearing: [(:tummy, :felt)], strengths: [(:tummy, 50)], bag: [:felt]),
-  })
+  var plain = Game(
+    journey_with(
+      reel: 2,
+      bear: bear_with(wearing: [(:tummy, :felt)], strengths: [(:tummy, 50)], bag: [:felt]),
+    )
+  )
 
   _ = play_for(edit plain, 1.0, :right)
   var darned = copy plain
@@ -58,17 +61,17 @@ test "a darn in the air leaves him to move just as he would have" {
 }
 
 test "he can go back to the furthest reel and to all before it, and nowhere else" {
-  start = Game(Journey { room: :library, reel: 2, bear: bear_with(torn: [:head], bag: [:felt]) })
+  start = Game(journey_with(room: :library, reel: 2, bear: bear_with(torn: [:head], bag: [:felt])))
   for i, place in places + [Place.reel(:attic, 4)] {
     var game = copy start
     expect game.go_back_to(place) == (i < 10)
-    expect game.journey.place() == if i < 10 { place } else { :reel(:library, 2) }
+    expect game.journey.place == if i < 10 { place } else { :reel(:library, 2) }
     expect game.journey.bear == start.journey.bear
   }
 }
 
 test "going back in the middle of a fall puts him at rest, and time runs as usual" {
-  var game = Game(Journey { room: :library, reel: 3 })
+  var game = Game(journey_with(room: :library, reel: 3))
   game.tumble = Tumble(at(2500.0, 1100.0))
   _ = play_for(edit game, 0.8)
   expect game.pace < 1.0 and game.go_back_to(:reel(:stairs, 2))
@@ -84,10 +87,10 @@ test "however he goes to and fro, the journey agrees with a plain model, and rea
 ) {
   // The model numbers the places from 0 to 24.
   (bear, felt_patches) = each((Bear(), 0), (bear_with(wearing: [(:head, :felt)], bag: [:felt]), 1))
-  var game = Game(Journey { bear }), here = 0, furthest = 0, taken = Set<(RoomName, Int)>()
+  var game = Game(journey_with(bear: bear)), here = 0, furthest = 0, taken = Set<(RoomName, Int)>()
   var felts_spent = felt_patches
   for outing in outings {
-    room = game.journey.room
+    room = game.journey.place.room()
     first = places.find(:reel(room, 0)) else panic("every room has a reel")
     match outing {
       :choose(n) => {
@@ -125,7 +128,7 @@ test "however he goes to and fro, the journey agrees with a plain model, and rea
     expect game.journey.bear.scraps_of(:felt) == felts_found - felts_spent
 
     furthest = max(furthest, here)
-    expect game.journey.place() == places[here] and game.journey.is_home == (here == 24)
+    expect game.journey.place == places[here]
     expect places.filter(place => game.journey.has_reached(place)) == places[..furthest + 1]
     expect game.journey.picked.size == taken.size
     expect json.try_decode<Journey>(json.encode(game.journey)) == game.journey

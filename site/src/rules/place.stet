@@ -19,6 +19,10 @@ pub fn Place.exists(self) -> Bool {
   }
 }
 
+pub fn Place.room(self) -> RoomName {
+  if self is :reel(room, _) { room } else { :nursery }
+}
+
 // Whether this comes later in the house than the other.
 pub fn Place.is_beyond(self, other: Place) -> Bool {
   claim if @exists() and other.exists() { result == (reels_before(self) > reels_before(other)) }

@@ -79,7 +79,7 @@ view Scraps(room: RoomName) {
 }
 
 view Choice(place: Place, children: view(), on.choose: Place, ...button) {
-  live is_here = play.game.journey.place() == place
+  live is_here = play.game.journey.place == place
   live number = places.find(place) else panic("the map shows only places that exist")
 
   <button

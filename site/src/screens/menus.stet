@@ -24,8 +24,8 @@ fn well_mended_bear() -> Bear {
 }
 
 fn invitation(journey: Journey) -> Text {
-  if journey.is_home { return "See his portrait" }
-  if journey == Journey() { "Start rolling" } else { "Continue {journey.room.phrase}" }
+  if journey.place == :bed { return "See his portrait" }
+  if journey == Journey() { "Start rolling" } else { "Continue {journey.place.room().phrase}" }
 }
 
 pub view Title() {

@@ -74,7 +74,7 @@ view Fittings(name: RoomName) {
 
 view Pickups() {
   live room = house.room_named(play.room_name)
-  live current_reel = play.game.journey.reel
+  live current_reel = play.game.reel_number()
   live picked = play.game.journey.picked
 
   for i, reel in @room.reels key i {

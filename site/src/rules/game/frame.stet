@@ -29,10 +29,13 @@ pub fn Game.advance(edit self, seconds: F64, spin: Spin) -> List<Event> {
   // He gains just the scraps that are reported, and a loose scrap that he has taken stays taken.
   claim @journey.bear.found == old @journey.bear.found + finds_in(result)
   claim @journey.picked.starts_with(old @journey.picked)
-  claim @journey.room == old @journey.room and @journey.is_home == old @journey.is_home
+
+  // Only a door takes him out of the room, or to bed.
+  claim @journey.place.room() == old @journey.place.room()
+  claim (@journey.place == :bed) == (old @journey.place == :bed)
 
   // He has got further just when he has come to a later reel, and rolling back loses him nothing.
-  claim @journey.furthest() == further_of(old @journey.furthest(), @journey.place())
+  claim @journey.furthest == further_of(old @journey.furthest, @journey.place)
 
   // There's one for each loose scrap that he has just taken, and at most one more, from a
   // workbasket.
@@ -50,7 +53,7 @@ pub fn Game.advance(edit self, seconds: F64, spin: Spin) -> List<Event> {
     invariant wears_only_from_hard_landings(old @journey.bear, events, @journey.bear)
     invariant loud_landings_wake(events, old @journey.bear)
     invariant events.count(event => event is :tore(_)) == 0
-    invariant @journey.got_to == old @journey.got_to and @journey.reel == old @journey.reel
+    invariant @journey.place == old @journey.place and @journey.furthest == old @journey.furthest
     invariant finds_in(events).is_empty() and @journey.bear.found == old @journey.bear.found
 
     events.append(@step(seconds * @pace / F64(steps), spin))
@@ -85,7 +88,7 @@ fn Game.step(edit self, seconds: F64, spin: Spin) -> List<Event> {
 
   contacts = @tumble.fly(spin, @room.slabs, seconds)
   was_torn = Part.all.filter(part => @journey.bear.is_torn(part))
-  landing = @tumble.land(edit @journey.bear, contacts, @journey.room) else return []
+  landing = @tumble.land(edit @journey.bear, contacts, @journey.place.room()) else return []
   var events: List<Event> = [:landed(landing)]
   if @journey.bear.is_torn(landing.part) and not was_torn.has(landing.part) {
     events.push(:tore(landing))
@@ -104,7 +107,9 @@ fn Game.look_around(edit self) -> List<Event> {
 
   claim @journey.bear.found == old @journey.bear.found + finds_in(result)
   claim 0 <= finds_in(result).size - (@journey.picked.size - old @journey.picked.size) <= 1
-  claim @journey.furthest() == further_of(old @journey.furthest(), @journey.place())
+  claim @journey.furthest == further_of(old @journey.furthest, @journey.place)
+  claim @journey.place.room() == old @journey.place.room()
+  claim (@journey.place == :bed) == (old @journey.place == :bed)
 
   var events = @pick_up_scraps()
   events.append(@visit_reels())
@@ -127,37 +132,41 @@ fn Game.can_pick(self, number: Int) -> Bool {
 fn Game.pick_up_scraps(edit self) -> List<Event> {
   // He takes the loose scraps that are near and still there, and gets each one's own fabric.
   spec taken = range_list(0, old @room.scraps.size).filter(number => old @can_pick(number))
-  claim @journey.picked == old @journey.picked + taken.map(number => (old @journey.room, number))
+  claim @journey.picked
+    == old @journey.picked + taken.map(number => (old @journey.place.room(), number))
   claim finds_in(result) == taken.map(number => (old @room.scraps)[number].fabric)
   claim @journey.bear.found == old @journey.bear.found + finds_in(result)
+  claim every event in result { event is :found(_) }
 
   var events = List<Event>()
   for number, scrap in @room.scraps {
+    invariant every event in events { event is :found(_) }
     invariant @journey.picked
-      == old @journey.picked
-        + range_list(0, number).filter(n => old @can_pick(n)).map(n => (old @journey.room, n))
+      == old @journey.picked + range_list(0, number)
+        .filter(n => old @can_pick(n))
+        .map(n => (old @journey.place.room(), n))
     invariant finds_in(events)
       == range_list(0, number).filter(n => old @can_pick(n)).map(n => (old @room.scraps)[n].fabric)
     invariant every n in number..@room.scraps.size { @has_picked(n) == old @has_picked(n) }
 
     if not @can_pick(number) { continue }
     @journey.bear.collect(scrap.fabric)
-    @journey.picked.push((@journey.room, number))
+    @journey.picked.push((@journey.place.room(), number))
     events.push(:found(scrap.fabric))
   }
 
   events
 }
 
-// The reel that he's over becomes his, even if it's an earlier one.
+// The reel that he's over becomes his, even if it's an earlier one. Once in bed, he stays there.
 fn Game.visit_reels(edit self) -> List<Event> {
   claim @journey.bear == old @journey.bear and @journey.picked == old @journey.picked
-  claim @journey.furthest() == further_of(old @journey.furthest(), @journey.place())
+  claim @journey.furthest == further_of(old @journey.furthest, @journey.place)
 
   here = @position()
   number = @room.reels.find_where(reel => is_over(here, reel.spot)) else return []
-  if number == @journey.reel { return [] }
-  @journey.got_to = further_of(@journey.furthest(), :reel(@journey.room, number))
-  @journey.reel = number
+  place = Place.reel(@journey.place.room(), number)
+  if @journey.place == place or @journey.place == :bed { return [] }
+  @journey.move_to(place)
   [:reached_reel]
 }

@@ -68,7 +68,7 @@ test "resting at a reel or anywhere on its workbasket gives one scrap, if he lac
         expect hint_for(game).ends_with("in the workbasket.") == (gain == 1)
         _ = play_for(edit game, 0.2)
         expect game.journey.bear.found == bear.found + List.filled(gain, fabric)
-        expect not hint_for(game).contains("workbasket") and game.journey.reel == number
+        expect not hint_for(game).contains("workbasket") and game.reel_number() == number
       }
     }
 
