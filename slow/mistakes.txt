@@ -377,33 +377,33 @@ a darn is silent: play.stet
 
 a darn can be made during a mishap: play.stet
 - @phase != :playing or not @game.darn
-+ @phase is not :playing | :interlude or not @game.darn
++ @is_menu_open or not @game.darn
 
 N always darns his tummy: keys.stet
 - play.darn(play.highlighted)
 + play.darn(:tummy)
 
-a box doesn't hear a second finger, which makes no click: screens/hud.stet
-- event.button == 0 and taps
-+ event.button == 0 and not event.touch and taps
+a box doesn't hear a second finger, which makes no click: taps.stet
+- event.button == 0 and counts
++ event.button == 0 and not event.touch and counts
 
 # Stray taps, the workbasket's reach and the needle
 
-the mending dialog judges a click by when it ends: screens/mending.stet
+the mending dialog judges a click by when it ends: taps.stet
 - and not @does_press_count
-+ and not taps.counts_in_mending(event, @opened_at)
++ and event.time_stamp < @opened_at + mending_wait
 
-the mending dialog makes the keys wait too: screens/mending.stet
-- event.click_count > 0 and
-+ event.click_count >= 0 and
+the mending dialog makes the keys wait too: taps.stet
+- if not is_from_key(event) and not
++ if not
 
 the first screen starts no wait: play.stet
-- is not :playing | :interlude { taps
-+ is not :playing | :interlude | :title { taps
+- if @is_menu_open { taps
++ if @is_menu_open and @phase != :title { taps
 
 a door starts a wait: play.stet
-- is not :playing | :interlude { taps
-+ != :playing { taps
+- if @is_menu_open { taps
++ if @phase != :playing { taps
 
 Thump doesn't wait: screens/touchpad.stet
 - if taps.counts_over_room(event)

@@ -33,7 +33,7 @@ pub fn ignore_repeat(event: KeyEvent) {
 pub fn press(event: KeyEvent) {
   command = command_of(event) else return
   is_map_key_at_home = play.phase == :home and command == :map and not event.in_text_field
-  if play.phase is not :playing | :interlude and not is_map_key_at_home { return }
+  if play.is_menu_open and not is_map_key_at_home { return }
   event.prevent_default()
   if event.repeat { return }
   match command {
@@ -61,6 +61,6 @@ pub fn release(event: KeyEvent) {
   claim before controls.release(source) { source == event.code }
 
   // A hop by Space mustn't also press whichever button has the focus.
-  if event.key == " " and play.phase is :playing | :interlude { event.prevent_default() }
+  if event.key == " " and not play.is_menu_open { event.prevent_default() }
   controls.release(source_of(event))
 }

@@ -32,6 +32,9 @@ var map_opened_from = Phase.playing
 pub live bear = @game.journey.bear
 pub live highlighted = @game.tumble.body.leading
 pub live room_name = @game.journey.place.room()
+
+// The first screen, the map, the mending dialog and the ending all count as menus.
+pub live is_menu_open = @phase is not :playing | :interlude
 pub live is_at_ending = @phase == :home or (@phase == :map and @map_opened_from == :home)
 pub live saved_journey = @saved.value
 pub live is_save_refused = @saved.is_unreadable
@@ -133,7 +136,7 @@ pub fn mend(part: Part, scrap: Fabric) {
   if not @game.mend(part, scrap) { return }
   sound.sew()
 
-  // The wait before another repair stops a double click from making both.
+  // This patch and the next tear show in the room for a moment, before the dialog opens again.
   if @bear.part_to_mend() is none { carry_on() } else { show_tear() }
   save()
 }
@@ -167,7 +170,7 @@ pub fn carry_on() {
   } else if @waiting is some(screen) {
     open(screen)
   } else {
-    if @phase is not :playing | :interlude { taps.note_menu_closed() }
+    if @is_menu_open { taps.note_menu_closed() }
     @phase = :playing
   }
 }

@@ -92,16 +92,11 @@ view Parts() {
 
 // It covers the part's whole box, and shows only a needle.
 view DarnButton(part: Part) {
-  // A tap makes no click while another finger is rolling him, so this acts on the press. A click
-  // that has no count came from the keyboard or a screen reader, with no press before it. A
-  // press that's ignored doesn't take the focus, or the next Enter would darn.
-  <button
+  <taps.GuardedButton
     class="plain darn"
     aria-label="Darn his {part.label.lower_ascii()}"
-    on.pointerdown={if event.button == 0 and taps.counts_over_room(event) { play.darn(part) }}
-    on.mousedown={if not taps.counts_over_room(event) { event.prevent_default() }}
-    on.click={if event.click_count == 0 { play.darn(part) }}
+    on.press={play.darn(part)}
   >
     <Needle/>
-  </button>
+  </taps.GuardedButton>
 }

@@ -1,5 +1,4 @@
 // Choosing a patch for a torn part.
-import widgets/dialog
 import ../art/cloth { Swatch }
 import ../art/teddy { Teddy }
 import ../keys
@@ -13,25 +12,9 @@ import ../taps
 pub view Mending(part: Part) {
   var suggestion = play.game.suggested_scrap(part)
   var choice = @suggestion
-  var opened_at = taps.now()
 
-  // This starts out false, for a finger that was already down when the dialog opened.
-  var does_press_count = false
-
-  // A click that has no count came from a key, with no press before it.
-  fn ignore_if_early(event: PointerEvent) {
-    if event.click_count > 0 and not @does_press_count { event.prevent_default() }
-  }
-
-  // A tear has to be mended, so Escape does nothing. An early press doesn't even move the focus.
-  <dialog.AlertDialog
-    class="sampler mending"
-    aria-labelledby="mending-title"
-    on.close={}
-    on.pointerdown={@does_press_count = taps.counts_in_mending(event, @opened_at)}
-    on.mousedown={ignore_if_early(event)}
-    on.click={ignore_if_early(event)}
-  >
+  // A tear has to be mended, so Escape does nothing.
+  <taps.GuardedDialog class="sampler mending" aria-labelledby="mending-title" on.close={}>
     <Preview bear={play.bear.with_patch(part, @choice)} part={part}/>
     // A key that's still held from rolling him mustn't run through the choices.
     <form on.submit={play.mend(part, @choice)} on.keydown={keys.ignore_repeat(event)}>
@@ -68,7 +51,7 @@ pub view Mending(part: Part) {
       <button class="primary">"Sew on the {@choice.name}"</button>
       <small class="key-help">"Choose with the arrow keys, and sew with Enter."</small>
     </form>
-  </dialog.AlertDialog>
+  </taps.GuardedDialog>
 }
 
 // He lies in an embroidery hoop, with a needle in the part that's being mended.
