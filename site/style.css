@@ -5,6 +5,8 @@
 :root {
   --night: #241a24;
   --ink: #3a2318;
+  --faded-ink: #75573d;
+  --berry: #a53a31;
   --linen: #fbf1dc;
   --thread: #c9a574;
   --radius: 12px;

@@ -14,12 +14,12 @@ figure :global(svg) { width: 100%; max-height: calc(100dvh - 5.5rem); filter: dr
 figcaption { margin-top: .5rem; color: #e8d7b6; font-size: 1rem; font-style: italic }
 
 .story { display: flex; flex-direction: column; gap: .9rem; max-height: calc(100dvh - 2.5rem); overflow-y: auto; scrollbar-color: var(--thread) transparent }
-h1 { margin: 0; color: #a53a31; font-size: 2.3rem; outline: none; overflow-wrap: anywhere }
+h1 { margin: 0; color: var(--berry); font-size: 2.3rem; outline: none; overflow-wrap: anywhere }
 h2 { margin: 0; padding-top: .9rem; border-top: 2px dashed var(--thread); font-size: 1.15rem }
 
 dl { display: flex; justify-content: space-between; gap: 1rem; margin: 0 }
 dl div { display: flex; flex-direction: column; justify-content: space-between }
-dt { color: #75573d; font-size: .85rem }
+dt { color: var(--faded-ink); font-size: .85rem }
 dd { margin: 0; font-size: 1.4rem; font-weight: bold; white-space: nowrap }
 
 ol { flex-shrink: 0; margin: 0 -.5rem; padding: 0; overflow-y: auto; list-style: none }

@@ -15,8 +15,8 @@
 /* The title and the button are in the sky, on either side of the roof. */
 hgroup, .row, .house { grid-area: house; margin: 0 }
 hgroup { place-self: start; padding-left: .2em }
-h2 { margin: 0; color: #a53a31; font-size: 1.3em; line-height: 1.2 }
-hgroup p { margin: 0; color: #75573d; font-size: .8em; font-style: italic; line-height: 1.2 }
+h2 { margin: 0; color: var(--berry); font-size: 1.3em; line-height: 1.2 }
+hgroup p { margin: 0; color: var(--faded-ink); font-size: .8em; font-style: italic; line-height: 1.2 }
 .row { z-index: 1; place-self: start end }
 
 .house {

@@ -22,12 +22,12 @@
   box-shadow: 0 3px 10px #0006;
 }
 
-small { display: block; color: #75573d; font-size: .75rem; line-height: 1.2; white-space: nowrap }
+small { display: block; color: var(--faded-ink); font-size: .75rem; line-height: 1.2; white-space: nowrap }
 ul { display: flex; margin: 0; padding: 0; list-style: none }
 li { margin: 0 }
 
 header { grid-area: room; justify-self: start; display: grid; grid-template: "number tally" "name name"; column-gap: .5rem }
-.tally { grid-area: tally; display: flex; align-items: center; gap: .2rem; margin: 0 0 0 auto; color: #a53a31; font-size: .75rem; line-height: 1.2; white-space: nowrap }
+.tally { grid-area: tally; display: flex; align-items: center; gap: .2rem; margin: 0 0 0 auto; color: var(--berry); font-size: .75rem; line-height: 1.2; white-space: nowrap }
 .tally :global(svg) { width: 1em; height: 1em }
 h1 { grid-area: name; margin: 0; font-size: 1.2rem; line-height: 1.2; white-space: nowrap }
 

@@ -19,8 +19,8 @@
 .cover > svg { width: 100%; overflow: visible }
 .blurb { display: grid; gap: 1rem }
 .blurb p { margin: 0; font-size: 1.08rem; line-height: 1.5 }
-h1 { margin: 0; color: #a53a31; font-size: clamp(2rem, 5vw, 3rem); line-height: 1 }
-h1 small { display: block; color: #75573d; font-size: .5em; font-style: italic; font-weight: normal }
+h1 { margin: 0; color: var(--berry); font-size: clamp(2rem, 5vw, 3rem); line-height: 1 }
+h1 small { display: block; color: var(--faded-ink); font-size: .5em; font-style: italic; font-weight: normal }
 h2 { margin: 0 0 1rem; font-size: 1.6rem }
 
 .paused { width: min(54rem, 100vw - 1.5rem); max-width: none }
