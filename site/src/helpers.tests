@@ -46,10 +46,16 @@ pub fn take_up_on_touch_screen(journey: Journey, width: Int, height: Int) -> Bro
 }
 
 // Windows from 568 by 320 or 320 by 568 up, on each side of every change in the layout of the
-// room's labels or the ending.
+// room's labels or the ending. screens/hud.css lists the labels' layouts.
 pub fn windows() -> List<(Int, Int)> {
-  [320, 568, 700, 701, 760, 761, 860, 900, 901, 1240, 1241]
-    .flat_map(width => [320, 480, 481, 560, 561, 568, 1024].map(height => (width, height)))
+  // No layout changes at 700, 701 or 860. One used to after 700, where a full bag pushed Pause off
+  // the screen, and 860 tries the medium layout away from its edges.
+  widths = [320, 568, 700, 701, 760, 761, 860, 900, 901, 1240, 1241]
+
+  // The ending changes after 560, and 1024 is an upright tablet's height.
+  heights = [320, 480, 481, 560, 561, 568, 1024]
+  widths
+    .flat_map(width => heights.map(height => (width, height)))
     .filter(((width, height)) => max(width, height) >= 568)
 }
 

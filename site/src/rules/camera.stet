@@ -1,10 +1,19 @@
 // Which piece of the room is on the screen.
 import ./game { Game }
+import ./room { basket_offset, is_over }
 import ./shape
 import ./vector { Vector, at }
 
-// At least this much of the room shows, whatever the window's shape.
+// At least this much of the room shows, whatever the window's shape. It's in the room's units.
 const least_view = at(760.0, 800.0)
+
+// A window is short or narrow if it's at most this many pixels. screens/hud.css has the layouts.
+const short_height = 480
+const narrow_width = 760
+
+// He's by a workbasket within this distance of its reel, which reaches well past the basket's far
+// edge.
+const workbasket_range = basket_offset + 116.0
 
 pub fn view_size(window_width: Int, window_height: Int) -> Vector {
   window = at(F64(max(window_width, 1)), F64(max(window_height, 1)))
@@ -12,7 +21,7 @@ pub fn view_size(window_width: Int, window_height: Int) -> Vector {
 }
 
 pub fn is_upright_phone(window_width: Int, window_height: Int) -> Bool {
-  window_width <= 760 and window_height > window_width
+  window_width <= narrow_width and window_height > window_width
 }
 
 // It looks ahead of him, and down toward where he'll land.
@@ -32,11 +41,9 @@ pub fn focus_of(game: Game, is_upright_phone: Bool) -> Vector {
   here + at(lead + extra, (drop * 0.6).clamp(0.0, 290.0) - 10.0)
 }
 
-// This reaches from behind the reel to beyond the basket, and as high as a hop.
 fn is_by_workbasket(game: Game) -> Bool {
   game.room.reels.any(reel => {
-    offset = game.position() - reel.spot
-    reel.basket is not none and offset.x.abs() < 220.0 and -280.0 < offset.y < 0.0
+    reel.basket is not none and is_over(game.position(), reel.spot, range: workbasket_range)
   })
 }
 
@@ -55,12 +62,12 @@ pub fn corner(focus: Vector, view: Vector, room_size: Vector) -> Vector {
 // A piece of the view, measured from its top left corner.
 pub data Area { left: F64, top: F64, right: F64, bottom: F64 }
 
-// The piece of the view that has no labels or buttons over it. These margins are in pixels, and go
-// with the layouts in screens/hud.css.
+// The piece of the view that has no labels or buttons over it. These margins are in pixels. The
+// two short layouts share the first, and the medium and wide ones share the last.
 pub fn open_area(window_width: Int, window_height: Int) -> Area {
-  (side, top, bottom) = if window_height <= 480 {
+  (side, top, bottom) = if window_height <= short_height {
     (8.0, 105.0, 80.0)
-  } else if window_width <= 760 {
+  } else if window_width <= narrow_width {
     (8.0, 160.0, 225.0)
   } else {
     (165.0, 105.0, 105.0)

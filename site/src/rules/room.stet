@@ -71,7 +71,7 @@ pub fn Room.walled(take self) -> Room {
 
 pub fn Hazard.has(self, point: Vector) -> Bool { @left < point.x < @right and point.y > @top }
 
-// Whether a point is over a spot on the ground, and not far above it.
-pub fn is_over(point: Vector, spot: Vector) -> Bool {
-  (point.x - spot.x).abs() < 70.0 and 0.0 < spot.y - point.y < 280.0
+// Whether a point is within `range` of a spot on the ground to either side, and not far above it.
+pub fn is_over(point: Vector, spot: Vector, range: F64 = 70.0) -> Bool {
+  (point.x - spot.x).abs() < range and 0.0 < spot.y - point.y < 280.0
 }

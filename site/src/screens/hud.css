@@ -1,3 +1,13 @@
+/* Each window gets one of five layouts, by its size in pixels.
+
+                       Up to 760 across    Up to 900    Wider
+     Up to 480 tall    short and narrow    short        short
+     Taller            narrow              medium       wide
+
+   The first rules are the wide layout, and the others say how they differ from it. The camera has
+   to know where the labels are, so rules/camera.stet has the 480 and the 760 too. If you move a
+   boundary, move it there, and in `windows` in helpers.tests. */
+
 .hud {
   position: fixed;
   inset: 0;
@@ -80,36 +90,21 @@ progress::-webkit-progress-bar { background: none }
 progress::-webkit-progress-value { background: #e0a12e }
 progress::-moz-progress-bar { background: #e0a12e }
 
-@media (max-width: 1240px) {
+/* In any layout, a part's box is a small stack unless the window has room for six big ones. */
+@media (width <= 1240px) {
   .parts li { display: flex; flex-direction: column; width: 3.9rem; padding: .25rem .2rem }
   .parts small { font-size: .68rem }
   .parts b { font-size: .68rem }
 }
 
-/* On an upright tablet, the row of parts starts beside the bag, and may run on below the buttons. */
-@media (max-width: 900px) and (min-height: 481px) {
+/* Medium, as on an upright tablet. The row of parts starts beside the bag, and may run on below the buttons. */
+@media (height >= 481px) and (760px < width <= 900px) {
   .hud { grid-template: "room hint hint tools" auto "left left right right" 1fr "bag bag parts parts" auto / min-content auto 1fr min-content }
   .parts { justify-self: start }
 }
 
-/* On a phone that's on its side, the room needs all the height that it can get. */
-@media (max-height: 480px) {
-  .hud { grid-template: "room hint tools" auto "bag hint ." 1fr "left parts right" auto / 1fr auto 1fr; gap: .35rem; padding: .4rem }
-  .label { padding: .4rem .7rem }
-  .hint p { padding: .5rem .8rem; font-size: .82rem }
-  h1 { font-size: 1rem }
-  .bag { align-self: start; --swatch: 1.1rem }
-  .bag small, .parts small { display: none }
-  .parts { padding: .35rem; --swatch: 1.3rem }
-  .parts li { width: 3.3rem }
-}
-
-/* On a small one, the row of parts starts under the bag, to leave room for the buttons. */
-@media (max-height: 480px) and (max-width: 760px) {
-  .hud { grid-template: "room room hint tools" auto "bag bag hint ." 1fr "left parts parts right" auto / min-content auto 1fr min-content }
-}
-
-@media (max-width: 760px) and (min-height: 481px) {
+/* Narrow, as on an upright phone. The hint, the bag and the row of parts each get a line. */
+@media (height >= 481px) and (width <= 760px) {
   .hud {
     grid-template: "room tools" auto "hint hint" 1fr "bag bag" auto "parts parts" auto "left right" auto / 1fr 1fr;
     padding: .5rem;
@@ -120,6 +115,28 @@ progress::-moz-progress-bar { background: #e0a12e }
   .bag small { display: none }
   .parts { justify-self: stretch; gap: 0; padding: .4rem }
   .parts li { flex: 1; width: 0 }
+}
+
+/* Short, as on a phone that's on its side. The bag moves up, under the room's label. */
+@media (height <= 480px) and (width > 760px) {
+  .hud { grid-template: "room hint tools" auto "bag hint ." 1fr "left parts right" auto / 1fr auto 1fr }
+}
+
+/* Short and narrow, as on a small one. The row of parts starts under the bag, to leave room for the buttons. */
+@media (height <= 480px) and (width <= 760px) {
+  .hud { grid-template: "room room hint tools" auto "bag bag hint ." 1fr "left parts parts right" auto / min-content auto 1fr min-content }
+}
+
+/* In both short layouts, the room needs all the height that it can get. */
+@media (height <= 480px) {
+  .hud { gap: .35rem; padding: .4rem }
+  .label { padding: .4rem .7rem }
+  .hint p { padding: .5rem .8rem; font-size: .82rem }
+  h1 { font-size: 1rem }
+  .bag { align-self: start; --swatch: 1.1rem }
+  .bag small, .parts small { display: none }
+  .parts { padding: .35rem; --swatch: 1.3rem }
+  .parts li { width: 3.3rem }
 }
 
 @media (prefers-reduced-motion: no-preference) {
