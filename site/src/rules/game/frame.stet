@@ -111,6 +111,11 @@ fn Game.look_around(edit self) -> List<Event> {
   claim @journey.place.room() == old @journey.place.room()
   claim (@journey.place == :bed) == (old @journey.place == :bed)
 
+  // The workbasket that he's offered is that of the reel that he has just come to.
+  claim if @reel().basket is some(fabric) and @reel().is_in_reach(@position()) {
+    @journey.bear.wears(fabric) or @journey.bear.scraps_of(fabric) > 0
+  }
+
   var events = @pick_up_scraps()
   events.append(@visit_reels())
   events.append(@visit_workbasket())
