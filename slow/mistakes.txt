@@ -1,44 +1,6 @@
 # Mistakes for plant.py. Each has a name and a file in site/src, then the text to find, which must be
 # there just once, and what to put in its place. A line break in those is written \n.
 
-# The build's survivors weren't written down. These are what the tests that it added were aimed at.
-
-the camera ignores the floor's height: rules/camera.stet
-- min(focus.y, room_size.y - 300.0) - view.y / 2.0
-+ min(focus.y, room_size.y - 900.0) - view.y / 2.0
-
-the camera doesn't follow him: play.stet
-- viewport.is_upright_phone, seconds)
-+ viewport.is_upright_phone, 0.0)
-
-light wear isn't drawn: art/teddy.stet
-- } else if wear > 0 {
-+ } else if wear > 50 {
-
-the flag flies at every reel so far: screens/stage.stet
-- is_current={i == @current_reel}
-+ is_current={i <= @current_reel}
-
-a scrap is hidden by one from another room: screens/stage.stet
-- @picked.has((play.room_name, i))
-+ @picked.any(taken => taken.1 == i)
-
-a scrap is used up by one from another room: rules/game.stet
-- @journey.picked.has((@journey.place.room(), scrap))
-+ @journey.picked.any(taken => taken.1 == scrap)
-
-rooms are numbered from 0: screens/hud.stet
-- Int(play.room_name) + 1
-+ Int(play.room_name)
-
-the hint never points to the workbasket: rules/hint.stet
-- scraps_of(needed) == 0 {
-+ scraps_of(needed) < 0 {
-
-the portrait shows a part's earliest patches: art/portrait.stet
-- numbers[max(numbers.size - most_cuttings, 0)..]
-+ numbers[..min(numbers.size, most_cuttings)]
-
 # Contacts and wear
 
 a touch's age leaves out his spin: rules/contact.stet
@@ -77,10 +39,6 @@ a landing does the leading part's damage: rules/tumble.stet
 - damage = contact.damage(fabric, first.speed)
 + damage = contact.damage(bear.fabric_on(@body.leading), first.speed)
 
-a landing is drawn at his center: rules/tumble.stet
-- point = position + first.lever
-+ point = position
-
 a torn part tears again: rules/game/frame.stet
 -  and not was_torn.has(landing.part)
 +  and was_torn.size < 7
@@ -89,13 +47,19 @@ a frame goes on after a tear: rules/game/frame.stet
 - event is :tore(_) | :mishap(_)
 + event is :mishap(_)
 
-rubber lands as quietly as felt: rules/game/frame.stet
-- and landing.fabric != :felt
-+ and landing.fabric is not :felt | :rubber
+the place of a tear names the wrong room: rules/game/frame.stet
+- contacts, @journey.place.room())
++ contacts, :attic)
 
-the bed has no sleeper: rules/room.stet
-- :bed => :child
-+ :blocks => :child
+a step is too long for a thin shelf: rules/game/frame.stet
+- 1.0 / 240.0
++ 1.0 / 40.0
+
+he catches on the corner at a join: rules/contact.stet
+- across_joins(slabs, center, lobe.radius)
++ across_joins(slabs[..0], center, lobe.radius)
+
+# Falls, slow time and the marker
 
 time doesn't slow in a fall: rules/game/frame.stet
 - const slow_pace = 0.3
@@ -109,58 +73,6 @@ the forecast falls too slowly: rules/forecast.stet
 - velocity.y + gravity * step_seconds
 + velocity.y + gravity * 0.8 * step_seconds
 
-# Scraps and the journey
-
-a loose scrap counts twice: rules/game/frame.stet
-- @journey.bear.collect(scrap.fabric)
-+ for _ in 0..2 { @journey.bear.collect(scrap.fabric) }
-
-going back to a reel undoes his wear: rules/game.stet
-- @tumble = Tumble(@reel().spot)
-+ (@tumble, @journey.bear) = (Tumble(@reel().spot), @journey.bear.after_repairs(@journey.bear.repairs.size))
-
-a door keeps his reel's number: rules/game.stet
-- { :reel(next, 0) }
-+ { :reel(next, min(@reel_number(), 2)) }
-
-he can leave a room in the air: rules/game/frame.stet
-- is_over(here, @room.exit) and not @tumble.is_in_air()
-+ is_over(here, @room.exit)
-
-a scrap is out of reach: rooms/library.stet
-- at(3300.0, 1620.0)
-+ at(3300.0, 1220.0)
-
-a key makes a repair: keys.stet
-- :hop => play.hop()
-+ :hop => if event.shift { play.mend(:head, :felt) } else { play.hop() }
-
-a repair isn't saved: play.stet
-- if not @game.mend(part, scrap) { return }
-+ if not @game.mend(part, scrap) { return }; if @bear.part_to_mend() is none { return carry_on() }
-
-a door isn't saved: play.stet
-- @game.go_through_door()
-+ @game.go_through_door(); if @game.journey.place == :bed { return carry_on() }
-
-a tear that comes with a mishap isn't mended: play.stet
-- @game.return_to_reel()
-+ @game.return_to_reel(); if @phase == :interlude { cut_to_bear(); @phase = :playing; return }
-
-the first screen takes up a stale journey: play.stet
-- pub fn take_up_journey() { begin(saved_game()) }
-+ pub fn take_up_journey() { begin(@game) }
-
-a long gap between frames is played out: play.stet
-- min(now - last_frame, 50.0)
-+ min(now - last_frame, 5000.0)
-
-keys stay held when the window loses the focus: controls.stet
-- Window.wait_for(["blur"])
-+ Window.wait_for(["offline"])
-
-# What's drawn
-
 the marker can go off the screen: screens/stage.stet
 - @open_area.nearest(landing_spot - @corner, marker_reach)
 + (landing_spot - @corner)
@@ -169,33 +81,73 @@ the marker shows the tummy's fabric: screens/stage.stet
 - fabric_on(play.game.tumble.body.leading)
 + fabric_on(:tummy)
 
-he's drawn turning the wrong way: screens/stage.stet
-- @body.angle.to_degrees()
-+ (-@body.angle).to_degrees()
+a thump is slowed like any fall: rules/game/frame.stet
+- if @tumble.is_diving() { 1.0 } else {
++ if false { 1.0 } else {
+
+# Mishaps and sleepers
+
+rubber lands as quietly as felt: rules/game/frame.stet
+- and landing.fabric != :felt
++ and landing.fabric is not :felt | :rubber
+
+the bed has no sleeper: rules/room.stet
+- :bed => :child
++ :blocks => :child
+
+a splash is only noticed far down: rules/room.stet
+- point.y > @top }
++ point.y > @top + 150.0 }
+
+a mishap leaves him where he is: play.stet
+- @mishap = none\n  return_to_reel()
++ @mishap = none\n  carry_on()
+
+# Loose scraps and the quilt
+
+a scrap is hidden by one from another room: screens/stage.stet
+- @picked.has((play.room_name, i))
++ @picked.any(taken => taken.1 == i)
+
+a scrap is used up by one from another room: rules/game.stet
+- @journey.picked.has((@journey.place.room(), scrap))
++ @journey.picked.any(taken => taken.1 == scrap)
+
+a loose scrap counts twice: rules/game/frame.stet
+- @journey.bear.collect(scrap.fabric)
++ for _ in 0..2 { @journey.bear.collect(scrap.fabric) }
+
+a scrap is out of reach: rooms/library.stet
+- at(3300.0, 1620.0)
++ at(3300.0, 1220.0)
+
+the quilt has each room's fabrics backward: rules/loose_scraps.stet
+- scraps[number].fabric, is_taken
++ scraps[scraps.size - 1 - number].fabric, is_taken
+
+# Workbaskets and hints
+
+the hint never points to the workbasket: rules/hint.stet
+- scraps_of(needed) == 0 {
++ scraps_of(needed) < 0 {
 
 a workbasket shows the wrong fabric: screens/stage.stet
 - <markers.Workbasket fabric={fabric}/>
 + <markers.Workbasket fabric={if fabric == :rubber { :felt } else { fabric }}/>
 
-a loose scrap is drawn in the wrong fabric: art/markers.stet
-- <g class="bobbing"><Cutting fabric={fabric}/></g>
-+ <g class="bobbing"><Cutting fabric={:satin}/></g>
+a workbasket's far edge gives nothing: rules/room.stet
+- at(basket_offset, 0.0)
++ at(basket_offset - 20.0, 0.0)
 
-slopes are drawn level: art/furniture/furniture.stet
-- slab.tilt().to_degrees()
-+ slab.tilt()
+# Mending
 
-each part is drawn on the other side: art/teddy.stet
-- (x, y, r) = (lobe.center.x, lobe.center.y, lobe.radius)
-+ (x, y, r) = (-lobe.center.x, lobe.center.y, lobe.radius)
+a key makes a repair: keys.stet
+- :hop => play.hop()
++ :hop => if event.shift { play.mend(:head, :felt) } else { play.hop() }
 
-a tear is drawn on the opposite part: art/teddy.stet
-- middle.angle().to_degrees() + 90.0
-+ middle.angle().to_degrees() - 90.0
-
-the row of parts shows the wrong swatch: screens/hud.stet
-- <Swatch fabric={fabric}/>\n        <small>
-+ <Swatch fabric={:plush}/>\n        <small>
+a tear that comes with a mishap isn't mended: play.stet
+- @game.return_to_reel()
++ @game.return_to_reel(); if @phase == :interlude { cut_to_bear(); @phase = :playing; return }
 
 the dialog always says that plush wore through: screens/mending.stet
 - {play.bear.fabric_on(part).name}
@@ -205,95 +157,9 @@ the dialog doesn't suggest the fabric that he needs: rules/game.stet
 - and choices.has(needed) { return needed }
 + and bear.scraps_of(needed) > 1 { return needed }
 
-the history shows the wrong swatch: screens/ending.stet
-- <Swatch fabric={repair.fabric}/>
-+ <Swatch fabric={bear.fabric_on(repair.part)}/>
-
-a tag shows the wrong cutting: art/portrait.stet
-- bear.repairs[number - 1].fabric
-+ bear.fabric_on(part)
-
-the first screen shows another bear: screens/menus.stet
-- if @has_begun { play.saved_journey.bear } else { cover_star }
-+ cover_star
-
-# A second batch, chosen after the tests for the first had been written.
-
 a repair uses the suggested scrap, whatever was chosen: screens/mending.stet
 - play.mend(part, @choice)
 + play.mend(part, @suggestion)
-
-the bag counts scraps that he has spent: screens/hud.stet
-- count = play.bear.scraps_of(fabric)
-+ count = play.bear.found.count(scrap => scrap == fabric)
-
-a splash is only noticed far down: rules/room.stet
-- point.y > @top }
-+ point.y > @top + 150.0 }
-
-a reel counts from below: rules/room.stet
-- 0.0 < spot.y - point.y < 280.0
-+ spot.y - point.y < 280.0
-
-a mishap leaves him where he is: play.stet
-- @mishap = none\n  return_to_reel()
-+ @mishap = none\n  carry_on()
-
-he can hop while the room stands still: play.stet
-- if @phase == :playing { @game.tumble.hop() }
-+ @game.tumble.hop()
-
-R works while a tear is waiting: keys.stet
-- if play.phase == :playing { play.return_to_reel() }
-+ play.return_to_reel()
-
-a thump is slowed like any fall: rules/game/frame.stet
-- if @tumble.is_diving() { 1.0 } else {
-+ if false { 1.0 } else {
-
-the place of a tear names the wrong room: rules/game/frame.stet
-- contacts, @journey.place.room())
-+ contacts, :attic)
-
-a tap to the left turns him right: rules/body.stet
-- :left => 1
-+ :left => -1
-
-the thump button hops: screens/touchpad.stet
-- play.thump()
-+ play.hop()
-
-a step is too long for a thin shelf: rules/game/frame.stet
-- 1.0 / 240.0
-+ 1.0 / 40.0
-
-# Two tabs, joins and held keys
-
-a tab doesn't hear another's save: play.stet
-- , on.outside_change: give_way())
-+ )
-
-a frozen tab saves without looking: play.stet
-- @saved.read_again()\n  if
-+ if
-
-a tab that has given way still goes through its door: play.stet
-- leave_room.stop()\n  show_tear
-+ show_tear
-
-he catches on the corner at a join: rules/contact.stet
-- across_joins(slabs, center, lobe.radius)
-+ across_joins(slabs[..0], center, lobe.radius)
-
-a held Escape shuts the pause menu again: screens/menus.stet
-- on.keydown={keys.press_in_menu(event)}
-+ on.keydown={if not event.repeat { keys.press_in_menu(event) }}
-
-a key that's let go under Alt goes on steering: keys.stet
-- controls.release(source_of(event))
-+ if not event.alt { controls.release(source_of(event)) }
-
-# A different fabric, a pause that waits, and a refused save
 
 a patch can be of the fabric that tore: rules/bear.stet
 - or not @has_scrap_for(part, scrap) { return false }
@@ -311,65 +177,11 @@ every fabric that he wears has just torn: screens/mending.stet
 - if fabric == play.bear.fabric_on(part) {
 + if play.bear.wears(fabric) {
 
-a pause at a door is dropped: play.stet
-- if @phase == :interlude { @waiting
-+ if rescue.running { @waiting
-
-the pause menu follows the mending dialog: play.stet
-- enough.\n  @waiting = none
-+ enough.\n  if screen is :paused | :map { @waiting = none }
-
-a first visit is told of a refused save: play.stet
-- @saved.is_unreadable
-+ @saved.found is none
-
-# The map, going back and the quilt
-
-going back forgets how far he got: rules/game/journey.stet
-- @furthest = further_of(@furthest, place)
-+ @furthest = place
-
-an old save at a reel that doesn't exist opens its whole room: rules/game/save.stet
-- { @stop } else { 0 }
-+ { @stop } else { room.reel_count - 1 }
-
-a reel that's chosen isn't saved: play.stet
-- (place) { return }\n  cut_to_bear()\n  carry_on()\n  save()
-+ (place) { return }\n  cut_to_bear()\n  carry_on()
-
-the earlier of a pause and an M wins: play.stet
-- { @waiting = screen }
-+ { @waiting = @waiting else screen }
-
-an M in his name opens the map: keys.stet
--  and not event.in_text_field
-+  and not event.shift
-
-a room is dark until its second reel: screens/house_map.stet
-- has_reached(:reel(room, 0))
-+ has_reached(:reel(room, min(Int(room), 1)))
-
-back to bed shows him at an earlier repair: screens/ending.stet
-- <HouseMap on.choose={@chosen = none}/>
-+ <HouseMap/>
-
-the quilt has each room's fabrics backward: rules/loose_scraps.stet
-- scraps[number].fabric, is_taken
-+ scraps[scraps.size - 1 - number].fabric, is_taken
-
-he's a third of the way across on every screen: rules/camera.stet
-- if is_upright_phone and is_by_workbasket(game)
-+ if is_by_workbasket(game)
-
 # Darning
 
 a tear can be darned: rules/bear.stet
 - > 0 and not @is_torn(part) and
 + > 0 and
-
-a darn isn't saved: play.stet
-- if sew_darn(part) { save() }
-+ _ = sew_darn(part)
 
 a darn is silent: play.stet
 - { return false }\n  sound.sew()
@@ -387,7 +199,91 @@ a box doesn't hear a second finger, which makes no click: taps.stet
 - event.button == 0 and counts
 + event.button == 0 and not event.touch and counts
 
-# Stray taps, the workbasket's reach and the needle
+# Reels and doors
+
+the flag flies at every reel so far: screens/stage.stet
+- is_current={i == @current_reel}
++ is_current={i <= @current_reel}
+
+going back to a reel undoes his wear: rules/game.stet
+- @tumble = Tumble(@reel().spot)
++ (@tumble, @journey.bear) = (Tumble(@reel().spot), @journey.bear.after_repairs(@journey.bear.repairs.size))
+
+a door keeps his reel's number: rules/game.stet
+- { :reel(next, 0) }
++ { :reel(next, min(@reel_number(), 2)) }
+
+he can leave a room in the air: rules/game/frame.stet
+- is_over(here, @room.exit) and not @tumble.is_in_air()
++ is_over(here, @room.exit)
+
+a reel counts from below: rules/room.stet
+- 0.0 < spot.y - point.y < 280.0
++ spot.y - point.y < 280.0
+
+# The map
+
+going back forgets how far he got: rules/game/journey.stet
+- @furthest = further_of(@furthest, place)
++ @furthest = place
+
+an M in his name opens the map: keys.stet
+-  and not event.in_text_field
++  and not event.shift
+
+a room is dark until its second reel: screens/house_map.stet
+- has_reached(:reel(room, 0))
++ has_reached(:reel(room, min(Int(room), 1)))
+
+# Keys and buttons
+
+keys stay held when the window loses the focus: controls.stet
+- Window.wait_for(["blur"])
++ Window.wait_for(["offline"])
+
+he can hop while the room stands still: play.stet
+- if @phase == :playing { @game.tumble.hop() }
++ @game.tumble.hop()
+
+R works while a tear is waiting: keys.stet
+- if play.phase == :playing { play.return_to_reel() }
++ play.return_to_reel()
+
+a tap to the left turns him right: rules/body.stet
+- :left => 1
++ :left => -1
+
+the thump button hops: screens/touchpad.stet
+- play.thump()
++ play.hop()
+
+a held Escape shuts the pause menu again: screens/menus.stet
+- on.keydown={keys.press_in_menu(event)}
++ on.keydown={if not event.repeat { keys.press_in_menu(event) }}
+
+a key that's let go under Alt goes on steering: keys.stet
+- controls.release(source_of(event))
++ if not event.alt { controls.release(source_of(event)) }
+
+# Pausing
+
+a long gap between frames is played out: play.stet
+- min(now - last_frame, 50.0)
++ min(now - last_frame, 5000.0)
+
+a pause at a door is dropped: play.stet
+- if @phase == :interlude { @waiting
++ if rescue.running { @waiting
+
+the pause menu follows the mending dialog: play.stet
+- enough.\n  @waiting = none
++ enough.\n  if screen is :paused | :map { @waiting = none }
+
+the earlier of a pause and an M wins: play.stet
+- { @waiting = screen }
++ { @waiting = @waiting else screen }
+
+# The two waits
 
 the mending dialog judges a click by when it ends: taps.stet
 - and not @does_press_count
@@ -409,6 +305,124 @@ Thump doesn't wait: screens/touchpad.stet
 - if taps.counts_over_room(event)
 + if taps.counts_over_room(event) or event.touch
 
-a workbasket's far edge gives nothing: rules/room.stet
-- at(basket_offset, 0.0)
-+ at(basket_offset - 20.0, 0.0)
+# Saving, and two tabs
+
+a repair isn't saved: play.stet
+- if not @game.mend(part, scrap) { return }
++ if not @game.mend(part, scrap) { return }; if @bear.part_to_mend() is none { return carry_on() }
+
+a door isn't saved: play.stet
+- @game.go_through_door()
++ @game.go_through_door(); if @game.journey.place == :bed { return carry_on() }
+
+the first screen takes up a stale journey: play.stet
+- pub fn take_up_journey() { begin(saved_game()) }
++ pub fn take_up_journey() { begin(@game) }
+
+a tab doesn't hear another's save: play.stet
+- , on.outside_change: give_way())
++ )
+
+a frozen tab saves without looking: play.stet
+- @saved.read_again()\n  if
++ if
+
+a tab that has given way still goes through its door: play.stet
+- leave_room.stop()\n  show_tear
++ show_tear
+
+a first visit is told of a refused save: play.stet
+- @saved.is_unreadable
++ @saved.found is none
+
+an old save at a reel that doesn't exist opens its whole room: rules/game.stet
+- journey.spelling.stop = journey.spelling.reel_in(journey.place.room())
++ here = journey.place.room()\n  if journey.spelling.stop >= here.reel_count { journey.move_to(:reel(here, here.reel_count - 1)) }
+
+a reel that's chosen isn't saved: play.stet
+- (place) { return }\n  cut_to_bear()\n  carry_on()\n  save()
++ (place) { return }\n  cut_to_bear()\n  carry_on()
+
+a darn isn't saved: play.stet
+- if sew_darn(part) { save() }
++ _ = sew_darn(part)
+
+# The camera
+
+the camera ignores the floor's height: rules/camera.stet
+- min(focus.y, room_size.y - 300.0) - view.y / 2.0
++ min(focus.y, room_size.y - 900.0) - view.y / 2.0
+
+the camera doesn't follow him: play.stet
+- viewport.is_upright_phone, seconds)
++ viewport.is_upright_phone, 0.0)
+
+he's a third of the way across on every screen: rules/camera.stet
+- if is_upright_phone and is_by_workbasket(game)
++ if is_by_workbasket(game)
+
+# The room and the bear, as they're drawn
+
+light wear isn't drawn: art/teddy.stet
+- } else if wear > 0 {
++ } else if wear > 50 {
+
+a landing is drawn at his center: rules/tumble.stet
+- point = position + first.lever
++ point = position
+
+he's drawn turning the wrong way: screens/stage.stet
+- @body.angle.to_degrees()
++ (-@body.angle).to_degrees()
+
+a loose scrap is drawn in the wrong fabric: art/markers.stet
+- <g class="bobbing"><Cutting fabric={fabric}/></g>
++ <g class="bobbing"><Cutting fabric={:satin}/></g>
+
+slopes are drawn level: art/furniture/furniture.stet
+- slab.tilt().to_degrees()
++ slab.tilt()
+
+each part is drawn on the other side: art/teddy.stet
+- (x, y, r) = (lobe.center.x, lobe.center.y, lobe.radius)
++ (x, y, r) = (-lobe.center.x, lobe.center.y, lobe.radius)
+
+a tear is drawn on the opposite part: art/teddy.stet
+- middle.angle().to_degrees() + 90.0
++ middle.angle().to_degrees() - 90.0
+
+the first screen shows another bear: screens/menus.stet
+- if @has_begun { play.saved_journey.bear } else { cover_star }
++ cover_star
+
+# The labels over the room
+
+rooms are numbered from 0: screens/hud.stet
+- Int(play.room_name) + 1
++ Int(play.room_name)
+
+the row of parts shows the wrong swatch: screens/hud.stet
+- <Swatch fabric={fabric}/>\n        <small>
++ <Swatch fabric={:plush}/>\n        <small>
+
+the bag counts scraps that he has spent: screens/hud.stet
+- count = play.bear.scraps_of(fabric)
++ count = play.bear.found.count(scrap => scrap == fabric)
+
+# The ending
+
+the portrait shows a part's earliest patches: art/portrait.stet
+- numbers[max(numbers.size - most_cuttings, 0)..]
++ numbers[..min(numbers.size, most_cuttings)]
+
+the history shows the wrong swatch: screens/ending.stet
+- <Swatch fabric={repair.fabric}/>
++ <Swatch fabric={bear.fabric_on(repair.part)}/>
+
+a tag shows the wrong cutting: art/portrait.stet
+- bear.repairs[number - 1].fabric
++ bear.fabric_on(part)
+
+back to bed shows him at an earlier repair: screens/ending.stet
+- <HouseMap on.choose={@chosen = none}/>
++ <HouseMap/>

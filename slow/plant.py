@@ -1,8 +1,9 @@
 #!/usr/bin/env python3
 """Plants each mistake in mistakes.txt in a copy of the project, and says what catches it.
 
-Run it from the project's top. It takes up to a minute for each mistake, so give it some words to
-plant only those whose names have one of them. It fails if a mistake gets past, or can't be planted.
+Run it from the project's top. Each mistake can take a few minutes, and a whole run takes hours, so
+give it some words to plant only those whose names have one of them. It fails if a mistake gets
+past, or can't be planted.
 """
 import pathlib
 import re
