@@ -107,27 +107,28 @@ A proof covers every input, where a test tries only some. The proofs cover the g
 - **Only the part that took the damage can tear.** In a frame of play, a part's wear grows by just the damage of its own landings, each for its own fabric and speed. No frame lowers it, and a soft landing wears nothing. If several parts hit hard together, only the first to touch is worn. At most one part tears, and the game announces just that tear, once. No fabric takes less damage than felt or more than plush.
 - **A repair spends exactly one scrap.** It goes through just when the part is torn, he has that scrap and it isn't the fabric that tore. It leaves the other scraps and parts alone, and a refused one changes nothing. The game picks a part to mend just when some tear can be mended, and suggests a patch that will do.
 - **A darn spends exactly one scrap.** It goes through just when the play is going on, the part is worn but not torn, and he has a scrap of its fabric, so plush is never darned. It fills that bar and calls for the sewing sound. It leaves the other scraps and parts, every fabric and tear, his history and his motion as they were, and a refused one changes nothing.
-- **Scraps are neither made nor lost.** A frame gives him one scrap for each loose one that he takes, in its fabric, and at most one more, from the workbasket at his reel. A workbasket gives only its own fabric, and only if he neither wears nor carries it. No loose scrap is taken twice, so the count can't pass 27. A spent scrap never comes back, and going back to a reel or through a door leaves his wear, patches and bag as they were.
+- **Scraps are neither made nor lost.** A frame gives him one scrap for each loose one that he takes, in its fabric, and at most one more, from the workbasket at his reel. A workbasket gives only its own fabric, and only if he neither wears nor carries it. No loose scrap is taken twice, so the count can't pass 27. No frame gives back a spent scrap, and going back to a reel or through a door leaves his wear, patches and bag as they were.
 - **He can get the fabric that the way on needs.** When the game finds him within reach of his reel or its workbasket, he's left either wearing that fabric or carrying a scrap of it that any torn part will take.
 - **The map never takes him further than he has got.** A choice goes through just when that place exists and is no later than his furthest, and puts him at rest there. It leaves his furthest place, wear, patches, bag, history, name and loose scraps as they were, and a refused one changes nothing. A frame or a door never lowers his furthest place, and raises it only to where he now is.
 - **The quilt has 27 squares.** A square is filled, and a scrap is listed as taken for the map, just when he has taken that scrap.
 - **A save reads back as it was.** That holds for any journey that comes of playing, darning or using the map. The rules for refusing a save are checked each time that one is read.
 - **Only a hard landing that isn't on felt wakes a sleeper,** and on the rug or the bed it always does.
 - **Each door leads to the next room,** and the last one leads home.
-- **A key stops steering him once the page hears it go up,** whatever else is held.
+- **A key is dropped from those that steer him once the page hears it go up,** whatever else is held.
 - **"New bear" throws the old one away only after the player has confirmed it.**
 
-The compiler also checks which code may change him. Only the mending dialog can make a repair, and only the keys and the labels over the room can ask for a darn. Only the map can send him back, and only a frame of play can wear him or give him a scrap.
+The compiler also checks which code may change him. Only the mending dialog can make a repair, and only the keys and the labels over the room can ask for a darn. Only the map can put him at a chosen place, and only a frame of play can wear him or give him a scrap.
 
 ## What is only tested
 
-- **The controls are only tested.** A key, click or tap does the one thing that was asked for, and the result is shown and saved. The page hears a key go up and matches it with its press, and he then settles. A thump drives him down wherever he is, a pause or an M is never lost, and a held key doesn't work the menu that it opens.
-- **So is the geometry.** That covers whether a circle overlaps, which furniture is nearby, which part touched first and how he then moves. Touches are compared with a replay in much finer steps, on slopes, corners, belts and every room's furniture, with and without spin. Sliding, gripping and bouncing are tried with each part patched and each turned down, and furniture that meets flush acts as one piece.
-- **So is how hard he lands.** That covers how fast a part hits, how much damage a hard landing does, and that it does any at all.
-- **So is what the game does next.** The mending dialog opens just when there's a part to mend, and stops the play. A sleeper who wakes sends him back. The game looks for a workbasket in each frame, its reach covers the reel and the whole basket, and he has to be near a loose scrap to take it.
+No proof covers any of these.
+
+- **The controls do as they say.** A key, click or tap does the one thing that was asked for, and the result is shown and saved. The page hears a key go up and matches it with its press, and he then settles. A thump drives him down wherever he is, a pause or an M is never lost, and a held key doesn't work the menu that it opens.
+- **The geometry is right.** That covers whether a circle overlaps, which furniture is nearby, which part touched first, how fast it hit, how much damage that does, if any, and how he then moves. Touches are compared with a replay in much finer steps, on slopes, corners, belts and every room's furniture, with and without spin. Sliding, gripping and bouncing are tried with each part patched and each turned down, and furniture that meets flush acts as one piece.
+- **The game acts on what happens.** The mending dialog opens just when there's a part to mend, and stops the play. A sleeper who wakes sends him back. The game looks for a workbasket in each frame, its reach covers the reel and the whole basket, and he has to be near a loose scrap to take it.
 - **A scripted player tries the rooms,** with the same controls. It finishes each from plain plush and an empty bag. At 30, 60 and 144 frames a second, it finishes the house and reaches each loose scrap from a reel, and at 60 it collects them all in one journey. It gets him into every workbasket's fabric, from random patches, tears and scraps. The first obstacle for each fabric stops the plain attempts without it. Each room has its own furniture, with the cat on the rug and the child in the bed.
-- **Tests say when the journey is saved,** that a tab never saves over another's newer journey, and how far an older save has got. Refused saves, and random runs of choices, reels, scraps, doors and reloads, are compared with plain models.
-- **Tests read back what the page shows,** including the drawing, the labels, the hints, the word of a refused save, the map and the portrait, with the fabric of each swatch and square. They check where he rests on a phone. At four sizes of screen, his head and the marker stay clear of the labels in the drop by the cat, and the marker ends up where he lands. The sounds are played in a test, but nobody has listened to them.
+- **The journey is saved when it changes,** and a tab never saves over another's newer one, within the limit above. An older save has got just as far as its own reel, or home. Refused saves, and random runs of choices, reels, scraps, doors and reloads, are compared with plain models.
+- **The page shows the right things.** Tests read back the drawing, the labels, the hints, the word of a refused save, the map, the portrait, each swatch's fabric and where he rests on a phone. At four sizes of screen, his head and the marker stay clear of the labels in the drop by the cat, and the marker ends up where he lands. The sounds are played in a test, but nobody has listened to them.
 - **The two waits are tried just before and after they end,** for each way of opening the mending dialog and of closing a menu.
 - **The layout is tried at about 70 sizes,** on each side of its changes, with emulated touch and one set of fonts. Every button can be seen and tapped, nothing over the room overlaps or runs off the screen, and the portrait covers nothing.
 
